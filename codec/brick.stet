@@ -1,0 +1,147 @@
+// Stores one brick, which is a cube of eight blocks, as an entry in the index and a body.
+//
+// Either the whole brick shares one grid, or it's split and each block has its own, whichever is
+// smaller. A uniform brick is one whose shared grid has no width, and it has no body at all.
+//
+//   A grid    1 byte: the width, plus 32 if it's fine. 2 bytes: the base
+//   An entry  the shared grid, or else the byte 128 and the body's size in 2 bytes
+//   A body    the eight grids if it's split, each block's planes, and a 4-byte checksum
+
+import crc
+import ./grid { Block, Grid, Quantizer, Width, block_volume }
+import ./planes { plane_size }
+
+pub const brick_side = 8
+pub const blocks_in_brick = 8
+
+// Block number x + 2y + 4z is in half x, y and z of the brick.
+pub type Brick = [Block; blocks_in_brick]
+
+// Has bit n set if it includes block n.
+pub type BlockSet = u8
+
+pub type Entry = whole(Grid) | split(u16)
+
+pub const entry_size = 3
+const grid_size = 3
+const grids_size = blocks_in_brick * grid_size
+const checksum_size = 4
+const fine_flag: u8 = 32
+const split_tag: u8 = 128
+
+inline fn put_grid(grid: Grid, edit output: List<u8>) {
+  output.push(u8(grid.width) | if grid.is_fine { fine_flag } else { 0 })
+  output.put_le16(grid.base)
+}
+
+inline fn read_grid(bytes: [u8]) -> Grid? {
+  require bytes.size == grid_size
+
+  width = try Width.of(bytes[0] & ~fine_flag)
+  Grid { base: bytes.load_le16(1), width, is_fine: bytes[0] & fine_flag != 0 }
+}
+
+pub inline fn Entry.put(self, edit index: List<u8>) {
+  match self {
+    :whole(grid) => put_grid(grid, edit index)
+    :split(size) => {
+      index.push(split_tag)
+      index.put_le16(size)
+    }
+  }
+}
+
+pub inline fn Entry.read(bytes: [u8]) -> Entry? {
+  require bytes.size == entry_size
+
+  if bytes[0] == split_tag { :split(bytes.load_le16(1)) } else { :whole(try read_grid(bytes)) }
+}
+
+pub inline fn Entry.body_size(self) -> Size {
+  match self {
+    :whole(grid) if grid.width == 0 => 0
+    :whole(grid) => blocks_in_brick * grid.width * plane_size + checksum_size
+    :split(size) => size
+  }
+}
+
+// The checksum starts from the brick's number, so a body that's read from the wrong place fails it.
+inline fn checksum(contents: [u8], number: Size) -> u32 { crc.crc32c(u32.wrap(number), contents) }
+
+inline fn extremes(block: Block) -> (u16, u16) {
+  var low = u16(65535), high = u16(0)
+  for k in 0..block_volume { (low, high) = (min(low, block[k]), max(high, block[k])) }
+  (low, high)
+}
+
+// Appends the brick's body to `bodies`, and returns its entry.
+pub simd fn encode(
+  brick: Brick,
+  fine: BlockSet,
+  number: Size,
+  quantizer: Quantizer,
+  edit bodies: List<u8>,
+) -> Entry {
+  var lows = [u16(0); blocks_in_brick], highs = [u16(0); blocks_in_brick]
+  var low = u16(65535), high = u16(0)
+  for n in 0..blocks_in_brick {
+    (lows[n], highs[n]) = extremes(brick[n])
+    (low, high) = (min(low, lows[n]), max(high, highs[n]))
+  }
+
+  whole = quantizer.fit(low, high, fine != 0)
+  if whole.width == 0 { return :whole(whole) }
+
+  var grids = [whole; blocks_in_brick], split_size = grids_size + checksum_size
+  for n in 0..blocks_in_brick {
+    grids[n] = quantizer.fit(lows[n], highs[n], (fine >> n) & 1 != 0)
+    split_size += grids[n].width * plane_size
+  }
+
+  start = bodies.size
+  is_split = split_size < Entry.whole(whole).body_size()
+  if is_split {
+    for grid in grids { put_grid(grid, edit bodies) }
+  }
+
+  for n in 0..blocks_in_brick {
+    grid = if is_split { grids[n] } else { whole }
+    planes.pack(quantizer.codes(grid, brick[n]), grid.width, edit bodies)
+  }
+
+  bodies.put_le32(checksum(bodies[start..], number))
+  if is_split { :split(u16(split_size)) } else { :whole(whole) }
+}
+
+// Decodes the wanted blocks into `brick`. Returns false if the body is damaged.
+pub simd fn decode(
+  entry: Entry,
+  body: [u8],
+  wanted: BlockSet,
+  number: Size,
+  quantizer: Quantizer,
+  edit brick: Brick,
+) -> Bool {
+  contents = checked_contents(entry, body, number) else return false
+  var at = if entry is :split(_) { grids_size } else { 0 }
+  if at > contents.size { return false }
+  for n in 0..blocks_in_brick {
+    grid = match entry {
+      :whole(shared) => shared
+      :split(_) => read_grid(contents[n * grid_size..(n + 1) * grid_size]) else return false
+    }
+
+    packed = contents.slice(at, at + grid.width * plane_size) else return false
+    if (wanted >> n) & 1 != 0 { brick[n] = quantizer.densities(grid, planes.unpack(packed)) }
+    at += packed.size
+  }
+
+  at == contents.size
+}
+
+// Returns a body without its checksum, or none if that doesn't match.
+inline fn checked_contents(entry: Entry, body: [u8], number: Size) -> [u8]? {
+  if entry is :whole(grid) and grid.width == 0 { return body }
+  contents = try body.slice(0, body.size - checksum_size)
+  if checksum(contents, number) == body.load_le32(contents.size) { contents } else { none }
+}
