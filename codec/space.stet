@@ -1,0 +1,18 @@
+// Sizes and positions in a scan. In every list of voxels, x varies fastest and z slowest.
+
+// The most that the file's header can hold.
+pub type Side = Int where 1 <= it < 1 << 32
+
+// The number of voxels along each axis.
+pub data Shape { x: Side, y: Side, z: Side }
+
+pub data Point { x: Int, y: Int, z: Int }
+
+// The whole slices of a scan that are in memory, starting from the one at `first_z`.
+pub data Window { shape: Shape, first_z: Size, voxels: [u16] }
+
+// Returns the rows of one slice from `from_y` up to `to_y`, which is left out.
+pub inline fn Window.rows(self, from_y: Int, to_y: Int, z: Int) -> [u16] {
+  slice_start = (z - @first_z) * @shape.y
+  @voxels[(slice_start + from_y) * @shape.x..(slice_start + to_y) * @shape.x]
+}
