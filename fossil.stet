@@ -4,9 +4,21 @@
 pub module
 
 import ./codec/materials
+import ./codec/space
+import ./codec/writer
 
 pub type Settings = materials.Settings
 pub type BadSettings = materials.BadSettings
+pub type Side = space.Side
+pub type Shape = space.Shape
+pub type BadSize = writer.BadSize
+pub type WrongCount = writer.WrongCount
+
+// Compresses a scan that's all in memory. In `voxels`, x varies fastest and z slowest.
+pub fn compress(shape: Shape, voxels: [u16], settings: Settings) -> List<u8>
+    fails BadSettings | BadSize {
+  writer.compress(shape, voxels, settings)
+}
 
 // Returns how many of the voxels are in each material.
 pub fn count_materials(voxels: [u16], settings: Settings) -> List<Int> fails BadSettings {

@@ -8,8 +8,9 @@
 //   A body    the eight grids if it's split, each block's planes, and a 4-byte checksum
 
 import crc
-import ./grid { Block, Grid, Quantizer, Width, block_volume }
+import ./grid { Block, Grid, Quantizer, Width, block_side, block_volume }
 import ./planes { plane_size }
+import ./space { Point, Shape }
 
 pub const brick_side = 8
 pub const blocks_in_brick = 8
@@ -19,6 +20,18 @@ pub type Brick = [Block; blocks_in_brick]
 
 // Has bit n set if it includes block n.
 pub type BlockSet = u8
+
+// Returns the block that holds a voxel of a brick, and the voxel's place in that block.
+pub inline fn locate(x: Size, y: Size, z: Size) -> (Size, Size) {
+  block = x / block_side + 2 * (y / block_side) + 4 * (z / block_side)
+  (block, x % block_side + block_side * (y % block_side + block_side * (z % block_side)))
+}
+
+// Returns the number of the brick that holds a voxel of a scan.
+pub inline fn number_at(voxel: Point, shape: Shape) -> Size {
+  row = voxel.z / brick_side * shape.y.ceil_div(brick_side) + voxel.y / brick_side
+  row * shape.x.ceil_div(brick_side) + voxel.x / brick_side
+}
 
 pub type Entry = whole(Grid) | split(u16)
 

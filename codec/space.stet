@@ -6,6 +6,9 @@ pub type Side = Int where 1 <= it < 1 << 32
 // The number of voxels along each axis.
 pub data Shape { x: Side, y: Side, z: Side }
 
+// Returns none if there are too many to count.
+pub fn Shape.voxel_count(self) -> Size? { Size.of(try (try @x.checked_mul(@y)).checked_mul(@z)) }
+
 pub data Point { x: Int, y: Int, z: Int }
 
 // The whole slices of a scan that are in memory, starting from the one at `first_z`.

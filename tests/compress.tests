@@ -1,0 +1,44 @@
+import codec
+import fossil { Settings, Shape }
+import ./model
+
+const settings = Settings { thresholds: [100], fine_tolerance: 1, coarse_tolerance: 9, margin: 2 }
+
+// Files that were written before have to stay readable, so this must never change.
+test "the format, worked by hand" {
+  voxels: List<u16> = [10, 12, 10, 12, 10, 12, 10, 12, 11, 11, 11, 11, 99, 100]
+  parts = [
+    "464f5353494c 0100 0e000000 01000000 01000000 0100 0900 0200 01000000 6400",
+
+    // The second brick is split. Its first block is fine but uniform, and its second has a
+    // boundary. The other six are outside the scan.
+    "200b00 216300 000b00 000b00 000b00 000b00 000b00 000b00 0200000000000000 59b0a11e",
+
+    // The first brick is the single value 11, and the second has a body of 36 bytes.
+    "000b00 802400 0d00000000000000 0100000000000000 bd796453",
+  ]
+
+  compressed = fossil.compress(Shape { x: 14, y: 1, z: 1 }, voxels, settings)
+  expect codec.hex(compressed) == parts.join("").replace(" ", "")
+}
+
+test "a uniform scan takes three bytes for each brick" {
+  air = model.volume_of(Shape { x: 16, y: 41, z: 9 }, p => 20 + p.x)
+  expect fossil.compress(air.shape, air.voxels, settings).size == 32 + 2 * 6 * 2 * 3 + 20
+}
+
+test "the voxels have to fill the shape exactly" {
+  voxels = List.filled(each(0, 7, 9), u16(0))
+  expect fossil.compress(Shape { x: 2, y: 2, z: 2 }, voxels, settings) fails :wrong_count(_)
+}
+
+test "a shape that's too large to count is refused" {
+  side = each(1 << 20, (1 << 32) - 1)
+  expect fossil.compress(Shape { x: side, y: side, z: side }, [], settings) fails :too_large
+}
+
+test "bad settings are refused" {
+  bad = Settings { ..settings, thresholds: [2, 1] }
+  expect fossil.compress(Shape { x: 1, y: 1, z: 1 }, [5], bad) fails :thresholds_not_rising
+  expect fossil.count_materials([5], bad) fails :thresholds_not_rising
+}
