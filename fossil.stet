@@ -3,6 +3,8 @@
 
 pub module
 
+import ./codec/format
+import ./codec/index
 import ./codec/materials
 import ./codec/space
 import ./codec/writer
@@ -13,12 +15,24 @@ pub type Side = space.Side
 pub type Shape = space.Shape
 pub type BadSize = writer.BadSize
 pub type WrongCount = writer.WrongCount
+pub type Point = space.Point
+pub type Damaged = format.Damaged
+pub type Index = index.Index
 
 // Compresses a scan that's all in memory. In `voxels`, x varies fastest and z slowest.
 pub fn compress(shape: Shape, voxels: [u16], settings: Settings) -> List<u8>
     fails BadSettings | BadSize {
   writer.compress(shape, voxels, settings)
 }
+
+// A compressed scan that's in memory. It borrows its bytes.
+pub type Scan { pub readonly index: Index, bytes: [u8] }
+
+pub fn Scan.open(bytes: [u8]) -> Scan fails Damaged {
+  Scan { index: Index.read(bytes.size, (at, size) => part_of(bytes, at, size)), bytes }
+}
+
+fn part_of(bytes: [u8], at: Size, size: Size) -> List<u8>? { copy try bytes.slice(at, at + size) }
 
 // Returns how many of the voxels are in each material.
 pub fn count_materials(voxels: [u16], settings: Settings) -> List<Int> fails BadSettings {

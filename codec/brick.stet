@@ -27,6 +27,10 @@ pub inline fn locate(x: Size, y: Size, z: Size) -> (Size, Size) {
   (block, x % block_side + block_side * (y % block_side + block_side * (z % block_side)))
 }
 
+pub fn count_in(shape: Shape) -> Int {
+  shape.x.ceil_div(brick_side) * shape.y.ceil_div(brick_side) * shape.z.ceil_div(brick_side)
+}
+
 // Returns the number of the brick that holds a voxel of a scan.
 pub inline fn number_at(voxel: Point, shape: Shape) -> Size {
   row = voxel.z / brick_side * shape.y.ceil_div(brick_side) + voxel.y / brick_side

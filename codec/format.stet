@@ -14,10 +14,36 @@
 
 import crc
 import ./materials { Settings }
-import ./space { Shape }
+import ./space { Point, Shape, Side }
 
 const magic = "FOSSIL"
 const version = 1
+const count_size = 8
+const checksum_size = 4
+
+// The size of the header without its thresholds.
+pub const fixed_header_size = 30
+
+pub type Damaged =
+  | not_a_scan
+  | unknown_version(u16)
+  | truncated
+  | bad_header
+  | bad_trailer
+  | bad_brick(Point)  // This is the brick's lowest corner.
+
+Damaged is Shown {
+  fn text(self) -> Text {
+    match self {
+      :not_a_scan => "this isn't a compressed scan"
+      :unknown_version(number) => "the scan's format is version {number}, which isn't supported"
+      :truncated => "the scan is incomplete"
+      :bad_header => "the scan's header is damaged"
+      :bad_trailer => "the scan is incomplete, or its header or index is damaged"
+      :bad_brick(corner) => "the brick at ({corner.x}, {corner.y}, {corner.z}) is damaged"
+    }
+  }
+}
 
 pub fn header(shape: Shape, settings: Settings) -> List<u8> {
   var bytes = copy magic.bytes
@@ -31,11 +57,59 @@ pub fn header(shape: Shape, settings: Settings) -> List<u8> {
   bytes
 }
 
+// Returns the size of the whole header, given a file's first `fixed_header_size` bytes, or all of a
+// shorter file.
+pub fn header_size(start: [u8]) -> Size fails Damaged {
+  if not start.starts_with(magic) { fail Damaged.not_a_scan }
+  if start.le16(6) is some(found) and found != version { fail Damaged.unknown_version(found) }
+  threshold_count = start.le32(26) else fail Damaged.truncated
+
+  // They all differ, so there can't be more.
+  if threshold_count > 1 << 16 { fail Damaged.bad_header }
+  fixed_header_size + 2 * Int(threshold_count)
+}
+
+pub fn read_header(bytes: [u8]) -> (Shape, Settings) fails Damaged {
+  require bytes.size >= fixed_header_size, bytes.size % 2 == 0
+
+  shape = Shape { x: read_side(bytes, 8), y: read_side(bytes, 12), z: read_side(bytes, 16) }
+  settings = Settings {
+    fine_tolerance: bytes.load_le16(20),
+    coarse_tolerance: bytes.load_le16(22),
+    margin: bytes.load_le16(24),
+    thresholds: bytes[fixed_header_size..].load_le16s(threshold => threshold),
+  }
+
+  settings.check() catch _ { fail Damaged.bad_header }
+  (shape, settings)
+}
+
+inline fn read_side(bytes: [u8], at: Size) -> Side fails Damaged {
+  Side.of(bytes.load_le32(at)) else fail Damaged.bad_header
+}
+
+pub fn trailer_size(index_size: Size, material_count: Size) -> Int {
+  index_size + count_size * material_count + checksum_size
+}
+
 pub fn trailer(header_bytes: [u8], take index: List<u8>, counts: [Int]) -> List<u8> {
   var bytes = index
   for count in counts { bytes.put_le64(u64(count)) }
   bytes.put_le32(checksum(header_bytes, bytes))
   bytes
+}
+
+// Checks a trailer, and returns its index and its counts.
+pub fn read_trailer(
+  header_bytes: [u8],
+  take bytes: List<u8>,
+  index_size: Size,
+) -> (List<u8>, List<Int>) fails Damaged {
+  end = bytes.size - checksum_size
+  if checksum(header_bytes, bytes[..end]) != bytes.load_le32(end) { fail Damaged.bad_trailer }
+  counts = bytes[index_size..end].load_le64s(count => Int.of(count) else fail Damaged.bad_trailer)
+  bytes.truncate(index_size)
+  (bytes, counts)
 }
 
 fn checksum(header_bytes: [u8], trailer_bytes: [u8]) -> u32 {
