@@ -18,6 +18,7 @@ pub type WrongCount = writer.WrongCount
 pub type Point = space.Point
 pub type Damaged = format.Damaged
 pub type Index = index.Index
+pub type OutsideScan = index.OutsideScan
 
 // Compresses a scan that's all in memory. In `voxels`, x varies fastest and z slowest.
 pub fn compress(shape: Shape, voxels: [u16], settings: Settings) -> List<u8>
@@ -30,6 +31,18 @@ pub type Scan { pub readonly index: Index, bytes: [u8] }
 
 pub fn Scan.open(bytes: [u8]) -> Scan fails Damaged {
   Scan { index: Index.read(bytes.size, (at, size) => part_of(bytes, at, size)), bytes }
+}
+
+// Decodes a box of voxels, given its lowest corner.
+pub fn Scan.region(self, corner: Point, shape: Shape) -> List<u16> fails Damaged | OutsideScan {
+  @index.region(corner, shape, (at, size) => part_of(@bytes, at, size))
+}
+
+// Decodes the whole scan.
+pub fn Scan.voxels(self) -> List<u16> fails Damaged {
+  @region(Point { x: 0, y: 0, z: 0 }, @index.shape) catch OutsideScan(_) {
+    panic("a scan is inside itself")
+  }
 }
 
 fn part_of(bytes: [u8], at: Size, size: Size) -> List<u8>? { copy try bytes.slice(at, at + size) }

@@ -37,6 +37,15 @@ pub inline fn number_at(voxel: Point, shape: Shape) -> Size {
   row * shape.x.ceil_div(brick_side) + voxel.x / brick_side
 }
 
+// Returns the lowest corner of the brick that holds a voxel.
+pub fn corner_of(voxel: Point) -> Point {
+  Point {
+    x: voxel.x.round_down(brick_side),
+    y: voxel.y.round_down(brick_side),
+    z: voxel.z.round_down(brick_side),
+  }
+}
+
 pub type Entry = whole(Grid) | split(u16)
 
 pub const entry_size = 3

@@ -1,10 +1,13 @@
 // What a reader keeps in memory: a scan's description, and where to find each brick.
 
-import ./brick { Entry, entry_size }
+part regions
+
+import parallel
+import ./brick { BlockSet, Brick, Entry, blocks_in_brick, brick_side, entry_size }
 import ./format { Damaged }
-import ./grid { Quantizer }
+import ./grid { Quantizer, block_side, block_volume }
 import ./materials { Settings }
-import ./space { Shape }
+import ./space { Point, Shape }
 
 // An offset for every brick would take more memory than the entries do, so only one in this many is
 // kept, and the rest are added up from the entries.
@@ -61,4 +64,21 @@ fn find_offsets(entries: [u8], start: Size, end: Size) -> List<Size> fails Damag
 
   if at != end { fail Damaged.bad_trailer }
   offsets
+}
+
+inline fn Index.entry(self, number: Size) -> Entry {
+  Entry.read(@entries.chunk(number, entry_size))
+    else panic("each entry was checked when it was read")
+}
+
+// Returns the total size of the bodies from brick `from` up to brick `to`, which is left out.
+fn Index.size_of_bodies(self, from: Size, to: Size) -> Size {
+  var size = 0
+  for number in from..to { size += @entry(number).body_size() }
+  size
+}
+
+fn Index.offset_of_body(self, number: Size) -> Size {
+  known = number / bricks_per_offset
+  @offsets[known] + @size_of_bodies(known * bricks_per_offset, number)
 }

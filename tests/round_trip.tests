@@ -1,0 +1,117 @@
+import fossil { Point, Scan, Settings, Shape }
+import random
+import ./model { SmallMargin, SmallSide, Volume }
+
+const usual = Settings { thresholds: [900, 2000], fine_tolerance: 1, coarse_tolerance: 150 }
+
+// Checks each voxel against the first three rules in NOTES.md.
+fn expect_rules_hold(original: Volume, settings: Settings) {
+  file = fossil.compress(original.shape, original.voxels, settings)
+  scan = Scan.open(file)
+  decoded = Volume { shape: scan.index.shape, voxels: scan.voxels() }
+  expect decoded.shape == original.shape and decoded.voxels.size == original.voxels.size
+
+  var counts = List.filled(settings.thresholds.size + 1, 0)
+  for p in original.points() {
+    (before, after) = (original.at(p), decoded.at(p))
+    expect settings.thresholds.all(threshold => (before < threshold) == (after < threshold))
+    counts[settings.thresholds.count(threshold => before >= threshold)] += 1
+
+    change = (Int(after) - Int(before)).abs()
+    expect change <= settings.coarse_tolerance
+    expect change <= settings.fine_tolerance or not original.is_near_boundary(p, settings)
+  }
+
+  expect scan.index.counts == counts
+  expect fossil.count_materials(decoded.voxels, settings) == counts
+}
+
+test "rock with a few specks keeps the rules" (
+  x: SmallSide,
+  y: SmallSide,
+  z: SmallSide,
+  margin: SmallMargin,
+  seed: u64,
+) {
+  expect_rules_hold(model.speckled_rock(Shape { x, y, z }, 700, seed), Settings { ..usual, margin })
+}
+
+test "any densities keep the rules, under any settings" (
+  x: SmallSide,
+  y: SmallSide,
+  z: SmallSide,
+  palette: [u16; 6],
+  levels: Set<u16>,
+  tolerances: (u16, u16),
+  seed: u64,
+) {
+  var rng = random.new(seed)
+  volume = model.volume_of(Shape { x, y, z }, p => palette[(p.x / 6 + rng.below(2) * p.z) % 6])
+  settings = Settings {
+    thresholds: levels.keys().sorted(),
+    fine_tolerance: min(tolerances.0, tolerances.1),
+    coarse_tolerance: max(tolerances.0, tolerances.1),
+  }
+
+  expect_rules_hold(volume, settings)
+}
+
+test "a boundary in any of the 26 neighboring bricks makes the voxels beside it fine" {
+  (x, y, z) = (each(7, 12, 16), each(7, 12, 16), each(7, 12, 16))
+  speck = Point { x, y, z }
+
+  // Without the speck, each brick would become a single value, and miss the fine tolerance.
+  rock = model.volume_of(Shape { x: 17, y: 17, z: 17 }, p => {
+    if p == speck { 2000 } else { 1000 + (p.x + p.y + p.z) % 2 * 200 }
+  })
+
+  expect_rules_hold(rock, Settings { ..usual, margin: 1 })
+}
+
+test "so does one in another band of rows" {
+  // A band has 32 rows at a margin of 2, and 40 at a margin of 9.
+  (margin, y) = each((u16(2), 30), (u16(2), 33), (u16(9), 31), (u16(9), 48))
+  rock = model.volume_of(Shape { x: 9, y: 83, z: 2 }, p => {
+    if p.y == y and p.x == 8 { 0 } else { 1000 + (p.x + p.y) % 2 * 200 }
+  })
+
+  expect_rules_hold(rock, Settings { ..usual, margin })
+}
+
+test "tolerances of 0 lose nothing" {
+  var rng = random.new(1)
+  noise = model.volume_of(Shape { x: 9, y: 9, z: 9 }, _ => rng.below(65536))
+  expect_rules_hold(noise, Settings { ..usual, fine_tolerance: 0, coarse_tolerance: 0 })
+}
+
+test "every density can be a threshold" {
+  volume = Volume { shape: Shape { x: 3, y: 1, z: 1 }, voxels: [0, 40_000, 65535] }
+  expect_rules_hold(volume, Settings { ..usual, thresholds: List.filled_by(65536, i => u16(i)) })
+}
+
+test "a region is the same as that part of the whole scan" (seed: u64) {
+  rock = model.speckled_rock(Shape { x: 27, y: 18, z: 19 }, 700, seed)
+  file = fossil.compress(rock.shape, rock.voxels, usual)
+  scan = Scan.open(file)
+  whole = Volume { shape: rock.shape, voxels: scan.voxels() }
+
+  var rng = random.new(seed)
+  for _ in 0..10 {
+    corner = Point { x: rng.below(27), y: rng.below(18), z: rng.below(19) }
+    shape = Shape {
+      x: 1 + rng.below(27 - corner.x),
+      y: 1 + rng.below(18 - corner.y),
+      z: 1 + rng.below(19 - corner.z),
+    }
+
+    expect scan.region(corner, shape) == model.points(corner, shape).map(p => whole.at(p))
+  }
+}
+
+test "a region that reaches outside the scan is refused" {
+  file = fossil.compress(Shape { x: 2, y: 2, z: 2 }, [1000; 8], usual)
+  scan = Scan.open(file)
+  n = each(-1, 1, Int.max_value(), Int.min_value())
+  corner = each(Point { x: n, y: 0, z: 0 }, Point { x: 0, y: n, z: 0 }, Point { x: 0, y: 0, z: n })
+  expect scan.region(corner, scan.index.shape) fails fossil.OutsideScan { .. }
+}
