@@ -19,6 +19,8 @@ pub type Point = space.Point
 pub type Damaged = format.Damaged
 pub type Index = index.Index
 pub type OutsideScan = index.OutsideScan
+pub type Axis = index.Axis
+pub type Image = index.Image
 
 // Compresses a scan that's all in memory. In `voxels`, x varies fastest and z slowest.
 pub fn compress(shape: Shape, voxels: [u16], settings: Settings) -> List<u8>
@@ -31,6 +33,11 @@ pub type Scan { pub readonly index: Index, bytes: [u8] }
 
 pub fn Scan.open(bytes: [u8]) -> Scan fails Damaged {
   Scan { index: Index.read(bytes.size, (at, size) => part_of(bytes, at, size)), bytes }
+}
+
+// Decodes the slice whose voxels all have the given position on the axis.
+pub fn Scan.slice(self, axis: Axis, position: Int) -> Image fails Damaged | OutsideScan {
+  @index.slice(axis, position, (at, size) => part_of(@bytes, at, size))
 }
 
 // Decodes a box of voxels, given its lowest corner.

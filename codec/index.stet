@@ -1,6 +1,6 @@
 // What a reader keeps in memory: a scan's description, and where to find each brick.
 
-part regions
+part regions, slices
 
 import parallel
 import ./brick { BlockSet, Brick, Entry, blocks_in_brick, brick_side, entry_size }
