@@ -3,6 +3,7 @@
 
 pub module
 
+import ./codec/encoder
 import ./codec/format
 import ./codec/index
 import ./codec/materials
@@ -15,6 +16,7 @@ pub type Side = space.Side
 pub type Shape = space.Shape
 pub type BadSize = writer.BadSize
 pub type WrongCount = writer.WrongCount
+pub type Encoder = encoder.Encoder
 pub type Point = space.Point
 pub type Damaged = format.Damaged
 pub type Index = index.Index
