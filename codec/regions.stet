@@ -61,6 +61,8 @@ pub fn Index.region<E>(
   area = shape.x * shape.y
   bounds = [0] + layers.map(layer => (layer.z.to - z.from) * area)
   var voxels = List.filled(area * shape.z, u16(0))
+
+  // allow(slow-guard): the check takes one step for each layer.
   parallel.parts(edit voxels, bounds, (n, edit output) => {
     @decode_layer(layers[n], bodies[n], edit output)
   })
@@ -112,19 +114,30 @@ fn Index.decode_layer(self, layer: Region, bodies: [u8], edit output: [u16]) fai
 
 // Copies the piece of a layer that's in one brick to its place in the layer's output.
 inline fn scatter(voxels: Brick, piece: Region, layer: Region, edit output: [u16]) {
+  row_size = layer.x.size()
   for z in piece.z.from..piece.z.to {
-    for y in piece.y.from..piece.y.to {
-      row = (z - layer.z.from) * layer.y.size() + (y - layer.y.from)
-      start = row * layer.x.size() + (piece.x.from - layer.x.from)
-      if piece.x.size() == brick_side {
+    first_row = (z - layer.z.from) * layer.y.size() + (piece.y.from - layer.y.from)
+    edit rest = output[first_row * row_size + (piece.x.from - layer.x.from)..]
+    if piece.x.size() == brick_side {
+      for y in piece.y.from..piece.y.to {
+        edit row = rest[(y - piece.y.from) * row_size..][..brick_side]
         (block, at) = brick.locate(0, y % brick_side, z % brick_side)
-        edit target = output[start..start + brick_side]
-        target[..block_side].copy_from(voxels[block][at..at + block_side])
-        target[block_side..].copy_from(voxels[block + 1][at..at + block_side])
-      } else {
+        row[..block_side].copy_from(voxels[block][at..at + block_side])
+        row[block_side..].copy_from(voxels[block + 1][at..at + block_side])
+      }
+    } else if row_size == 1 and piece.y.size() == brick_side {
+      // In a slice across x, it's the brick's columns that are contiguous in the output.
+      edit column = rest[..brick_side]
+      (block, at) = brick.locate(piece.x.from % brick_side, 0, z % brick_side)
+      for y in 0..block_side {
+        column[y] = voxels[block][at + y * block_side]
+        column[y + block_side] = voxels[block + 2][at + y * block_side]
+      }
+    } else {
+      for y in piece.y.from..piece.y.to {
         for x in piece.x.from..piece.x.to {
           (block, at) = brick.locate(x % brick_side, y % brick_side, z % brick_side)
-          output[start + (x - piece.x.from)] = voxels[block][at]
+          rest[(y - piece.y.from) * row_size + (x - piece.x.from)] = voxels[block][at]
         }
       }
     }
