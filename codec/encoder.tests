@@ -38,7 +38,7 @@ test "a boundary in any slice is seen, and only a layer and its margins are held
     var encoder = Encoder(rock.shape, settings), file = List<u8>()
     for slice in rock.voxels.chunks(2) {
       file += encoder.push(slice)
-      expect encoder.held.size <= 2 * (8 + 2 * Int(margin))
+      expect encoder.ring.size <= 2 * (8 + 2 * Int(margin))
     }
 
     expect file + encoder.finish() == writer.compress(rock.shape, rock.voxels, settings)

@@ -14,7 +14,7 @@ fn expect_matches_model(volume: Volume, margin: u16) {
     }
   }
 
-  window = Window { shape, first_z: 0, voxels: volume.voxels }
+  window = Window { shape, depth: shape.z, voxels: volume.voxels }
   for height in [8, 24] {
     var found = List<u8>()
     for z in 0..shape.z by 8 {

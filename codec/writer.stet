@@ -24,7 +24,7 @@ pub fn compress(shape: Shape, voxels: [u16], settings: Settings) -> List<u8> {
   var writer = Writer(shape, settings)
   if voxels.size != writer.voxel_count { fail writer.wrong_count(voxels.size) }
   var output = format.header(shape, settings)
-  window = Window { shape, first_z: 0, voxels }
+  window = Window { shape, depth: shape.z, voxels }
   for z in 0..shape.z by brick_side { writer.add_layer(window, z, edit output) }
   output.append(writer.into_trailer())
   output
