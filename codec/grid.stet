@@ -19,8 +19,11 @@ pub data Grid { base: u16, width: Width, is_fine: Bool }
 
 // The size of a grid's cells.
 type Spacing { tolerance: u16, step: u16, reciprocal: u16 }
+  claim @step == 2 * @tolerance + 1 and @reciprocal == 65535 / @step
 
 fn Spacing.new(tolerance: u16) -> Spacing {
+  claim result.tolerance == min(tolerance, 32767)
+
   // The step has to fit a 16-bit lane. Rounding by less than was allowed does no harm.
   used = min(tolerance, 32767)
   step = 2 * used + 1
@@ -29,8 +32,24 @@ fn Spacing.new(tolerance: u16) -> Spacing {
 
 // Divides by the step. Vectors can't divide, so this multiplies, which falls short by at most 1.
 inline fn Spacing.divide(self, n: u16) -> u16 {
+  claim result == n / @step
+
   estimate = u16.wrap((u32(n) * u32(@reciprocal)) >> 16)
+  proof estimate_is_close(n, @step, @reciprocal, estimate)
+  prove estimate *% @step == estimate * @step
   estimate +% if n -% estimate *% @step >= @step { 1 } else { 0 }
+}
+
+proof fn estimate_is_close(n: Int, step: Int, reciprocal: Int, estimate: Int) {
+  require 0 <= n < 65536, 0 < step < 65536
+  require reciprocal == 65535 / step, estimate == n * reciprocal / 65536
+  claim 0 <= n - estimate * step < 2 * step
+  claim n / step == estimate + if n - estimate * step >= step { 1 } else { 0 }
+
+  prove 65536 - step <= reciprocal * step <= 65535
+  prove n * (65536 - step) <= n * reciprocal * step <= n * 65535
+  prove 65536 * estimate * step <= n * reciprocal * step < 65536 * (estimate + 1) * step
+  prove n * step < 65536 * step
 }
 
 // The part of a grid that's in one material. Both ends are included.
@@ -45,6 +64,19 @@ inline fn Span.code(self, density: u16, spacing: Spacing) -> u16 {
 inline fn Span.density(self, code: u16, spacing: Spacing) -> u16 {
   cell_start = @low +% (code -% @first_code) *% spacing.step
   min(cell_start.saturating_add(spacing.tolerance), @high)
+}
+
+// A density in a span has one of the span's codes, and that stands for a density which is still in
+// the span and within the tolerance. No code is larger than its density, so a span's first code is
+// never above its low end.
+pub proof fn rounding_is_safe(span: Span, spacing: Spacing, density: u16) {
+  require span.first_code <= span.low <= density <= span.high
+
+  spec code = span.code(density, spacing)
+  spec rounded = span.density(code, spacing)
+  claim span.first_code <= code <= span.code(span.high, spacing) and code <= density
+  claim span.low <= rounded <= span.high
+  claim density - spacing.tolerance <= rounded <= density + spacing.tolerance
 }
 
 // What all the grids of a scan have in common.

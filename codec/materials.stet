@@ -29,6 +29,9 @@ BadSettings is Shown {
 }
 
 pub fn Settings.check(self) fails BadSettings {
+  spec is_rising = every i in 1..@thresholds.size { @thresholds[i - 1] < @thresholds[i] }
+  claim succeeds == (is_rising and @fine_tolerance <= @coarse_tolerance and @margin >= 1)
+
   // Sorting them here would renumber the caller's materials.
   for i in 1..@thresholds.size {
     if @thresholds[i - 1] >= @thresholds[i] { fail BadSettings.thresholds_not_rising }
