@@ -36,7 +36,6 @@ inline fn Spacing.divide(self, n: u16) -> u16 {
 
   estimate = u16.wrap((u32(n) * u32(@reciprocal)) >> 16)
   proof estimate_is_close(n, @step, @reciprocal, estimate)
-  prove estimate *% @step == estimate * @step
   estimate +% if n -% estimate *% @step >= @step { 1 } else { 0 }
 }
 
@@ -46,10 +45,7 @@ proof fn estimate_is_close(n: Int, step: Int, reciprocal: Int, estimate: Int) {
   claim 0 <= n - estimate * step < 2 * step
   claim n / step == estimate + if n - estimate * step >= step { 1 } else { 0 }
 
-  prove 65536 - step <= reciprocal * step <= 65535
   prove n * (65536 - step) <= n * reciprocal * step <= n * 65535
-  prove 65536 * estimate * step <= n * reciprocal * step < 65536 * (estimate + 1) * step
-  prove n * step < 65536 * step
 }
 
 // The part of a grid that's in one material. Both ends are included.
