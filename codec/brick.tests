@@ -80,3 +80,20 @@ test "a forged body is refused if its grids don't account for its size" {
   body.put_le32(checksum(body, 7))
   expect (decoded(:split(u16(body.size)), body) is not none) == is_valid
 }
+
+test "a forged body whose codes go past the highest density still decodes" (
+  grids: [Grid; 8],
+  filler: u8,
+) {
+  var body = List<u8>()
+  for grid in grids { put_grid(grid, edit body) }
+  for grid in grids { body.grow_by(grid.width * plane_size, filler) }
+  body.put_le32(checksum(body, 7))
+  expect decoded(:split(u16(body.size)), body) is not none
+}
+
+test "a forged body that's too short for its grids is refused" {
+  var body = List.filled(each(0..grids_size), u8(0))
+  body.put_le32(checksum(body, 7))
+  expect decoded(:split(u16(body.size)), body) is none
+}

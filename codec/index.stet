@@ -30,7 +30,9 @@ pub type Index {
 pub fn Index.read<E>(file_size: Size, fetch: fn(Size, Size) -> List<u8>? fails E) -> Index
     fails Damaged | E {
   start = fetch_exactly(0, min(format.fixed_header_size, file_size), fetch)
-  header = fetch_exactly(0, format.header_size(start), fetch)
+  header_size = format.header_size(start)
+  if header_size > file_size { fail Damaged.truncated }
+  header = fetch_exactly(0, header_size, fetch)
   (shape, settings) = format.read_header(header)
   voxel_count = shape.voxel_count() else fail Damaged.bad_header
 

@@ -71,3 +71,21 @@ test "a fetch that fails or falls short is reported" {
   expect Index.read(file.size, (_, _) => none) fails :truncated
   expect Index.read(file.size, (at, size) => copy file[at..at + size - 1]) fails :truncated
 }
+
+test "a file that's cut short is never asked for more than it has" {
+  file = sample()
+  for file_size in 0..file.size {
+    expect Index.read(file_size, (at, size) => copy file[..file_size][at..at + size]) fails _
+  }
+}
+
+test "no forged byte in the header or the trailer causes a panic" {
+  for at in -34..34 {
+    for byte in [u8(0), 1, 7, 16, 32, 128, 255] {
+      file = forged(at, [byte])
+      scan = Scan.open(file) catch _ { continue }
+      voxels = scan.voxels() catch _ { continue }
+      expect voxels.size == scan.index.counts.sum()
+    }
+  }
+}
