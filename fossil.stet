@@ -10,19 +10,24 @@ import ./codec/materials
 import ./codec/space
 import ./codec/writer
 
+// What describes a scan, or a part of one.
 pub type Settings = materials.Settings
-pub type BadSettings = materials.BadSettings
 pub type Side = space.Side
 pub type Shape = space.Shape
-pub type BadSize = writer.BadSize
-pub type WrongCount = writer.WrongCount
-pub type Encoder = encoder.Encoder
 pub type Point = space.Point
-pub type Damaged = format.Damaged
-pub type Index = index.Index
-pub type OutsideScan = index.OutsideScan
 pub type Axis = index.Axis
 pub type Image = index.Image
+
+// For scans that are too large for memory, an Encoder writes one and an Index reads one.
+pub type Encoder = encoder.Encoder
+pub type Index = index.Index
+
+// The ways that a call can fail.
+pub type BadSettings = materials.BadSettings
+pub type BadSize = writer.BadSize
+pub type WrongCount = writer.WrongCount
+pub type Damaged = format.Damaged
+pub type OutsideScan = index.OutsideScan
 
 // Compresses a scan that's all in memory. In `voxels`, x varies fastest and z slowest.
 pub fn compress(shape: Shape, voxels: [u16], settings: Settings) -> List<u8>
