@@ -11,3 +11,11 @@
 3. Every other voxel is within my coarse tolerance.
 4. A slice in any direction shows the same densities as the whole scan, and reads only the bricks that it touches.
 5. A damaged file is refused. It doesn't crash my program or give me wrong densities.
+
+## Other rules
+- Thresholds that are out of order or repeated are refused, and not sorted, since their order numbers the materials. Having none is allowed.
+- Each side of a scan is from 1 to 2^32 - 1 voxels, and a scan has at most 2^56.
+- A slice or a region that reaches outside the scan is refused, and not cropped.
+- A file can't have anything after its end.
+- The same voxels and settings give the same file, on any number of cores.
+- Each compression of already decoded voxels can add its tolerance again. Their sides still never change.
