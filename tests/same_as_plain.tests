@@ -1,0 +1,85 @@
+import fossil { Axis, Point, Scan, Settings, Shape }
+import random
+import ../bench/specimen { Specimen }
+import ./model { SmallMargin, SmallSide, Volume }
+import ./plain
+
+// Checks the file, the whole scan, and some slices in each direction.
+fn expect_same_as_plain(volume: Volume, settings: Settings) {
+  shape = volume.shape
+  file = plain.compress(volume, settings)
+  expect fossil.compress(shape, volume.voxels, settings) == file
+
+  scan = Scan.open(file)
+  expected = plain.decode(file, shape, settings)
+  expect scan.voxels() == expected.voxels
+
+  origin = Point { x: 0, y: 0, z: 0 }
+  for part in 0..3 {
+    (x, y, z) = (part * (shape.x - 1) / 2, part * (shape.y - 1) / 2, part * (shape.z - 1) / 2)
+    for (axis, position, points) in [
+      (Axis.x, x, model.points(Point { ..origin, x }, Shape { ..shape, x: 1 })),
+      (Axis.y, y, model.points(Point { ..origin, y }, Shape { ..shape, y: 1 })),
+      (Axis.z, z, model.points(Point { ..origin, z }, Shape { ..shape, z: 1 })),
+    ] {
+      expect scan.slice(axis, position).voxels == points.map(p => expected.at(p))
+    }
+  }
+}
+
+fn specimen_of(shape: Shape) -> Volume {
+  var voxels = List.filled(shape.x * shape.y * shape.z, u16(0))
+  Specimen(shape).fill(0, edit voxels)
+  Volume { shape, voxels }
+}
+
+test "a noisy specimen is the same as in the plain version" {
+  expect_same_as_plain(specimen_of(Shape { x: 45, y: 43, z: 37 }), specimen.settings)
+}
+
+test "so is one that's long in any direction" {
+  shape = each(
+    Shape { x: 1101, y: 9, z: 5 },
+    Shape { x: 5, y: 1101, z: 9 },
+    Shape { x: 9, y: 5, z: 1101 },
+  )
+  expect_same_as_plain(specimen_of(shape), specimen.settings)
+}
+
+test "so is rock with a few specks" (
+  x: SmallSide,
+  y: SmallSide,
+  z: SmallSide,
+  margin: SmallMargin,
+  seed: u64,
+) {
+  settings = Settings { thresholds: [900, 2000], fine_tolerance: 1, coarse_tolerance: 150, margin }
+  expect_same_as_plain(model.speckled_rock(Shape { x, y, z }, 700, seed), settings)
+}
+
+test "so are blocks of any width, under any settings" (
+  x: SmallSide,
+  y: SmallSide,
+  z: SmallSide,
+  levels: Set<u16>,
+  seed: u64,
+) {
+  // Each block's densities are spread over a different range.
+  var rng = random.new(seed)
+  spreads = List.filled_by(125, _ => 1 << rng.below(17))
+  bases = spreads.map(spread => rng.below(65537 - spread))
+  volume = model.volume_of(Shape { x, y, z }, p => {
+    block = p.x / 4 + 5 * (p.y / 4) + 25 * (p.z / 4)
+    bases[block] + rng.below(spreads[block])
+  })
+
+  coarse = rng.below(1 << rng.below(17))
+  settings = Settings {
+    thresholds: levels.keys().sorted(),
+    fine_tolerance: u16(coarse >> rng.below(17)),
+    coarse_tolerance: u16(coarse),
+    margin: u16(1 + rng.below(3)),
+  }
+
+  expect_same_as_plain(volume, settings)
+}
