@@ -15,7 +15,7 @@ pub type Settings = materials.Settings
 pub type Side = space.Side
 pub type Shape = space.Shape
 pub type Point = space.Point
-pub type Axis = index.Axis
+pub type Axis = space.Axis
 pub type Image = index.Image
 
 // For scans that are too large for memory, an Encoder writes one and an Index reads one.
@@ -44,12 +44,12 @@ pub fn Scan.open(bytes: [u8]) -> Scan fails Damaged {
 
 // Decodes the slice whose voxels all have the given position on the axis.
 pub fn Scan.slice(self, axis: Axis, position: Int) -> Image fails Damaged | OutsideScan {
-  @index.slice(axis, position, (at, size) => part_of(@bytes, at, size))
+  index.slice_by(@index.shape, axis, position, (corner, shape) => @region(corner, shape))
 }
 
 // Decodes a box of voxels, given its lowest corner.
 pub fn Scan.region(self, corner: Point, shape: Shape) -> List<u16> fails Damaged | OutsideScan {
-  @index.region(corner, shape, (at, size) => part_of(@bytes, at, size))
+  index.region_in_memory(@index, corner, shape, @bytes)
 }
 
 // Decodes the whole scan.

@@ -8,7 +8,7 @@
 //   A body    the eight grids if it's split, each block's planes, and a 4-byte checksum
 
 import crc
-import ./grid { Block, Grid, Quantizer, Width, block_side, block_volume }
+import ./grid { Block, Grid, Quantizer, Width, block_side, block_volume, max_width }
 import ./planes { plane_size }
 import ./space { Point, Shape }
 
@@ -37,23 +37,22 @@ pub inline fn number_at(voxel: Point, shape: Shape) -> Size {
   row * shape.x.ceil_div(brick_side) + voxel.x / brick_side
 }
 
-// Returns the lowest corner of the brick that holds a voxel.
-pub fn corner_of(voxel: Point) -> Point {
-  Point {
-    x: voxel.x.round_down(brick_side),
-    y: voxel.y.round_down(brick_side),
-    z: voxel.z.round_down(brick_side),
-  }
+// Returns the lowest corner of a scan's brick.
+pub fn corner_of(number: Size, shape: Shape) -> Point {
+  (in_row, rows) = (shape.x.ceil_div(brick_side), shape.y.ceil_div(brick_side))
+  row = number / in_row
+  Point { x: number % in_row * brick_side, y: row % rows * brick_side, z: row / rows * brick_side }
 }
 
 pub type Entry = whole(Grid) | split(u16)
 
 pub const entry_size = 3
-const grid_size = 3
-const grids_size = blocks_in_brick * grid_size
+pub const grid_size = 3
+pub const grids_size = blocks_in_brick * grid_size
 const checksum_size = 4
-const fine_flag: u8 = 32
-const split_tag: u8 = 128
+pub const width_bits: u8 = 31
+pub const fine_flag: u8 = 32
+pub const split_tag: u8 = 128
 
 inline fn put_grid(grid: Grid, edit output: List<u8>) {
   output.push(u8(grid.width) | if grid.is_fine { fine_flag } else { 0 })
@@ -90,6 +89,15 @@ pub inline fn Entry.body_size(self) -> Size {
     :split(size) => size
   }
 }
+
+// The same, from the first byte of a valid entry and the number that follows it.
+pub inline fn body_size(tag: u8, value: u16) -> Size {
+  width = Int(tag & width_bits)
+  shared = if width == 0 { 0 } else { blocks_in_brick * width * plane_size + checksum_size }
+  if tag == split_tag { value } else { shared }
+}
+
+pub inline fn is_uniform(tag: u8) -> Bool { tag & ~fine_flag == 0 }
 
 // The checksum starts from the brick's number, so a body that's read from the wrong place fails it.
 inline fn checksum(contents: [u8], number: Size) -> u32 { crc.crc32c(u32.wrap(number), contents) }
@@ -139,35 +147,23 @@ pub simd fn encode(
   if is_split { :split(u16(split_size)) } else { :whole(whole) }
 }
 
-// Decodes the wanted blocks into `brick`. Returns false if the body is damaged.
-pub simd fn decode(
-  entry: Entry,
-  body: [u8],
-  wanted: BlockSet,
-  number: Size,
-  quantizer: Quantizer,
-  edit brick: Brick,
-) -> Bool {
-  contents = checked_contents(entry, body, number) else return false
-  var at = if entry is :split(_) { grids_size } else { 0 }
-  if at > contents.size { return false }
-  for n in 0..blocks_in_brick {
-    grid = match entry {
-      :whole(shared) => shared
-      :split(_) => read_grid(contents[n * grid_size..(n + 1) * grid_size]) else return false
+// Whether a body has the right checksum, and its grids are valid and account for its size.
+// `tag` is the first byte of its entry.
+pub inline fn is_intact(tag: u8, body: [u8], number: Size) -> Bool {
+  if is_uniform(tag) { return true }
+  end = body.size - checksum_size
+  if end < 0 { return false }
+  if tag == split_tag {
+    if end < grids_size { return false }
+    var widest = u8(0), plane_count = 0
+    for n in 0..blocks_in_brick {
+      width = body[n * grid_size] & ~fine_flag
+      widest = max(widest, width)
+      plane_count += width
     }
 
-    packed = contents.slice(at, at + grid.width * plane_size) else return false
-    if (wanted >> n) & 1 != 0 { brick[n] = quantizer.densities(grid, planes.unpack(packed)) }
-    at += packed.size
+    if widest > max_width or end != grids_size + plane_count * plane_size { return false }
   }
 
-  at == contents.size
-}
-
-// Returns a body without its checksum, or none if that doesn't match.
-inline fn checked_contents(entry: Entry, body: [u8], number: Size) -> [u8]? {
-  if entry is :whole(grid) and grid.width == 0 { return body }
-  contents = try body.slice(0, body.size - checksum_size)
-  if checksum(contents, number) == body.load_le32(contents.size) { contents } else { none }
+  checksum(body[..end], number) == body.load_le32(end)
 }

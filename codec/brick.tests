@@ -1,4 +1,5 @@
 import ./materials { Settings }
+import ./tiles { Bricks, Crop }
 
 const quantizer =
   Quantizer(Settings { thresholds: [1000], fine_tolerance: 1, coarse_tolerance: 20 })
@@ -21,8 +22,21 @@ fn encoded(brick: Brick, fine: BlockSet) -> (Entry, List<u8>) {
 }
 
 fn decoded(entry: Entry, body: [u8], number: Size = 7) -> Brick? {
-  var brick = blank
-  if decode(entry, body, 0xff, number, quantizer, edit brick) { brick } else { none }
+  var entries = List<u8>()
+  entry.put(edit entries)
+  if not is_intact(entries[0], body, number) { return none }
+
+  var brick = blank, tile = [u16(0); 64]
+  for z in 0..brick_side {
+    crop = Crop { left: 0, top: 0, width: brick_side }
+    tiles.decode_slice<16>(Bricks { entries, bodies: body }, z, crop, quantizer, edit tile)
+    for k, density in tile {
+      (block, at) = locate(k % brick_side, k / brick_side, z)
+      brick[block][at] = density
+    }
+  }
+
+  brick
 }
 
 test "a uniform brick is a single value, with no body" {

@@ -8,7 +8,9 @@ fn round(quantizer: Quantizer, samples: [u16]) -> (Grid, List<u16>, List<u16>) {
   block[..samples.size].copy_from(samples)
   grid = quantizer.fit(block.min() else never, block.max() else never, true)
   codes = quantizer.codes(grid, block)
-  densities = quantizer.densities(grid, codes)
+  grids = Grids { bases: [grid.base; lanes], widths: [u16(grid.width); lanes], fine: [1; lanes] }
+  both = quantizer.densities(grids, grid.base, [rows.row_at(codes, 0), rows.row_at(codes, lanes)])
+  densities = both[0][..] + both[1][..]
   (grid, copy codes[..samples.size], copy densities[..samples.size])
 }
 

@@ -1,13 +1,15 @@
 // What a reader keeps in memory: a scan's description, and where to find each brick.
 
-part regions, slices
+part regions, slices, strips
 
 import parallel
-import ./brick { BlockSet, Brick, Entry, blocks_in_brick, brick_side, entry_size }
+import ./brick { Entry, brick_side, entry_size }
 import ./format { Damaged }
-import ./grid { Quantizer, block_side, block_volume }
+import ./grid { Quantizer }
 import ./materials { Settings }
-import ./space { Point, Shape }
+import ./space { Axis, Point, Shape }
+import ./stacks { Extent, Stack }
+import ./tiles { Bricks }
 
 // An offset for every brick would take more memory than the entries do, so only one in this many is
 // kept, and the rest are added up from the entries.
@@ -65,6 +67,7 @@ fn find_offsets(entries: [u8], start: Size, end: Size) -> List<Size> fails Damag
   }
 
   if at != end { fail Damaged.bad_trailer }
+  offsets.push(end)
   offsets
 }
 
@@ -83,4 +86,11 @@ fn Index.size_of_bodies(self, from: Size, to: Size) -> Size {
 fn Index.offset_of_body(self, number: Size) -> Size {
   known = number / bricks_per_offset
   @offsets[known] + @size_of_bodies(known * bricks_per_offset, number)
+}
+
+inline fn Index.prefetch_offset(self, number: Size) {
+  known = number / bricks_per_offset
+  @offsets.prefetch(known)
+  @entries.prefetch(known * bricks_per_offset * entry_size)
+  @entries.prefetch(number * entry_size + 2)
 }

@@ -12,5 +12,8 @@ test "codes are packed as the format says, and come back the same" (numbers: Blo
   var packed = List<u8>()
   pack(codes, width, edit packed)
   expect packed == expected
-  expect unpack(packed) == codes
+
+  low = unpack<8>(bit => packed.le64(8 * bit) else 0)
+  high = unpack<8>(bit => packed.le64(64 + 8 * bit) else 0)
+  for k, code in codes { expect 256 * u16(high[k]) + low[k] == code }
 }

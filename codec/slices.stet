@@ -2,8 +2,6 @@
 
 part of index
 
-pub type Axis = x | y | z
-
 // A slice's voxels, row by row. Of the two axes that are left, the earlier one runs along a row.
 pub data Image { width: space.Side, height: space.Side, voxels: List<u16> }
 
@@ -15,12 +13,22 @@ pub fn Index.slice<E>(
   position: Int,
   fetch: fn(Size, Size) -> List<u8>? fails E,
 ) -> Image fails Damaged | OutsideScan | E {
+  slice_by(@shape, axis, position, (corner, shape) => @region(corner, shape, fetch))
+}
+
+// Returns a slice of a scan of the given shape, which `decode` gives as a region.
+pub inline fn slice_by<E>(
+  scan: Shape,
+  axis: Axis,
+  position: Int,
+  decode: fn(Point, Shape) -> List<u16> fails E,
+) -> Image fails E {
   origin = Point { x: 0, y: 0, z: 0 }
   (corner, shape, width, height) = match axis {
-    :x => (Point { ..origin, x: position }, Shape { ..@shape, x: 1 }, @shape.y, @shape.z)
-    :y => (Point { ..origin, y: position }, Shape { ..@shape, y: 1 }, @shape.x, @shape.z)
-    :z => (Point { ..origin, z: position }, Shape { ..@shape, z: 1 }, @shape.x, @shape.y)
+    :x => (Point { ..origin, x: position }, Shape { ..scan, x: 1 }, scan.y, scan.z)
+    :y => (Point { ..origin, y: position }, Shape { ..scan, y: 1 }, scan.x, scan.z)
+    :z => (Point { ..origin, z: position }, Shape { ..scan, z: 1 }, scan.x, scan.y)
   }
 
-  Image { width, height, voxels: @region(corner, shape, fetch) }
+  Image { width, height, voxels: decode(corner, shape) }
 }

@@ -9,6 +9,8 @@ pub data Shape { x: Side, y: Side, z: Side }
 // Returns none if there are too many to count.
 pub fn Shape.voxel_count(self) -> Size? { Size.of(try (try @x.checked_mul(@y)).checked_mul(@z)) }
 
+pub type Axis = x | y | z
+
 pub data Point { x: Int, y: Int, z: Int }
 
 // The slices of a scan that are in memory. They form a ring, where slice z is in place `z % depth`.

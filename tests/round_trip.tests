@@ -108,6 +108,33 @@ test "a region is the same as that part of the whole scan" (seed: u64) {
   }
 }
 
+test "so is one that's fetched, however thin it is" (seed: u64) {
+  rock = model.speckled_rock(Shape { x: 27, y: 18, z: 19 }, 700, seed)
+  file = fossil.compress(rock.shape, rock.voxels, usual)
+  scan = Scan.open(file)
+  whole = Volume { shape: rock.shape, voxels: scan.voxels() }
+
+  var rng = random.new(seed)
+  for _ in 0..20 {
+    corner = Point { x: rng.below(14), y: rng.below(5), z: rng.below(6) }
+    sides = List.filled_by(3, _ => [1, 2, 13][rng.below(3)])
+    shape = Shape { x: sides[0], y: sides[1], z: sides[2] }
+    region = scan.index.region(corner, shape, (at, size) => copy file[at..at + size])
+    expect region == model.points(corner, shape).map(p => whole.at(p))
+  }
+}
+
+test "a region that takes several batches is put together in order" {
+  // It has 33,000 bricks, and only every hundredth has a body.
+  shape = Shape { x: 2, y: 2, z: 264_000 }
+  voxels = List.filled_by(4 * shape.z, i => u16(i / 32 + Int(i % 3200 == 7)))
+  exact = Settings { thresholds: [], fine_tolerance: 0, coarse_tolerance: 0 }
+  file = fossil.compress(shape, voxels, exact)
+  (corner, rest) = (Point { x: 0, y: 0, z: 3 }, Shape { ..shape, z: shape.z - 3 })
+  region = Scan.open(file).index.region(corner, rest, (at, size) => copy file[at..at + size])
+  expect region == voxels[12..]
+}
+
 test "a region that reaches outside the scan is refused" {
   file = fossil.compress(Shape { x: 2, y: 2, z: 2 }, [1000; 8], usual)
   scan = Scan.open(file)

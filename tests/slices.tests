@@ -1,4 +1,5 @@
 import fossil { Axis, Damaged, Image, Point, Scan, Settings, Shape }
+import tasks
 import ./model { SmallSide, Volume }
 
 const settings = Settings { thresholds: [900, 2000], fine_tolerance: 1, coarse_tolerance: 150 }
@@ -101,6 +102,17 @@ test "any bit that's flipped is noticed" {
     damaged[bit / 8] ^= u8(1) << (bit % 8)
     expect decode_all(damaged) fails _
   }
+}
+
+test "a fetch may wait" {
+  file = three_bricks()
+  scan = Scan.open(file)
+  image = scan.index.slice(:z, 0, (at, size) => {
+    _ = tasks.sleep(1ms)
+    copy file[at..at + size]
+  })
+
+  expect image == scan.slice(:z, 0)
 }
 
 test "a file that shrinks after it was opened is refused" {

@@ -1,0 +1,349 @@
+// Decodes slices through a row of bricks. A tile is the 8×8 part of a slice that's in one brick.
+//
+// A tile passes through four blocks, its quadrants, which are decoded side by side. It takes two
+// rows of lanes, and a lane is in the same quadrant in both.
+//
+// A slice's direction is given as a `stride`, which is how far apart the voxels of a block are on
+// the axis that it cuts across: 1 for x, 4 for y and 16 for z.
+
+import ./brick { brick_side, entry_size, fine_flag, grid_size, grids_size, split_tag, width_bits }
+import ./grid { Grids, Quantizer, block_side, block_volume, max_width }
+import ./planes { CodeBytes, plane_size }
+import ./rows { Row, lanes, put_row, row_at }
+import ./space { Side }
+
+// The entries of a row of bricks, and bytes that start with their bodies. Those have to be intact.
+pub data Bricks { entries: [u8], bodies: [u8] }
+
+// Which voxels of the tiles are wanted. The size of the output gives the number of lines.
+pub data Crop { left: InBrick, top: InBrick, width: Side }
+
+pub type InBrick = Int where 0 <= it < brick_side
+
+type Tile = [Row; 2]
+
+// Returns the line of a tile that a lane is in.
+inline fn line_of(row: Int, lane: Int) -> Int { lane / 8 % 2 + 2 * row + lane / 16 * 4 }
+
+inline fn quadrant_of(lane: Int) -> Int { lane / 4 % 2 + lane / 16 * 2 }
+
+// Returns the number of the block that's a quadrant of the tiles in one half of a brick.
+inline fn block_of<stride>(half: Int, quadrant: Int) -> Int {
+  match stride {
+    1 => half + 2 * quadrant
+    4 => 2 * half + quadrant % 2 + quadrant / 2 * 4
+    else => 4 * half + quadrant
+  }
+}
+
+// Planes are read eight at a time, even past the end of a body, which saves a branch on each width.
+// So a body is handled as the start of a window that's large enough for any such read.
+const window_size = grids_size + 255 * plane_size + max_width * plane_size
+
+// The four blocks in one half of a brick.
+data Quadrants {
+  grids: Grids,
+  lowest_base: u16,
+
+  // Where each one's planes are in the body.
+  starts: [Int; 4],
+
+  // Whether all of the brick's widths are at most 2, as in plain rock, and whether any is over 8.
+  is_narrow: Bool,
+  is_wide: Bool,
+}
+
+const each_byte: u64 = 0x0101_0101_0101_0101
+
+inline fn four<T>(item: fn(Int) -> T) -> [T; 4] { [item(0), item(1), item(2), item(3)] }
+
+// `entry` has the three bytes of the brick's entry, as a little-endian number.
+inline fn Quadrants.read<stride>(entry: u32, window: [u8], half: Int) -> Quadrants {
+  require window.size == window_size, 0 <= half < 2
+
+  // Byte n of `tags` is the first byte of block n's grid.
+  var tags = u64(entry & 0xff) * each_byte, grids = [entry; 4], first_plane = 0
+  if entry & 0xff == split_tag {
+    tags = 0
+    for n in 0..8 { tags |= u64(window[grid_size * n]) << (8 * n) }
+    grids = four(n => window.load_le32(grid_size * block_of<stride>(half, n)))
+    first_plane = grids_size
+  }
+
+  // This product adds up, in each byte, the widths of the blocks before that one.
+  widths = tags & (u64(width_bits) * each_byte)
+  planes_before = (widths *% (each_byte - 1)) >> (8 * block_of<stride>(half, 0))
+  starts = four(n => {
+    first_plane + plane_size * Int((planes_before >> (8 * block_of<stride>(0, n))) & 0xff)
+  })
+
+  bases = four(n => u16.wrap(grids[n] >> 8))
+  lane_tags = to_lanes(four(n => u16.wrap(grids[n])))
+  var lane_grids = Grids { bases: to_lanes(bases), widths: lane_tags, fine: lane_tags }
+  for k in 0..lanes {
+    lane_grids.widths[k] &= width_bits
+    lane_grids.fine[k] &= fine_flag
+  }
+
+  Quadrants {
+    grids: lane_grids,
+    lowest_base: min(min(bases[0], bases[1]), min(bases[2], bases[3])),
+    starts,
+    is_narrow: not has_byte_above(widths, 2),
+    is_wide: has_byte_above(widths, 8),
+  }
+}
+
+// Gives each lane the value of its quadrant.
+inline fn to_lanes(values: [u16; 4]) -> Row {
+  var row: Row = [0; lanes]
+  for k in 0..lanes { row[k] = values[quadrant_of(k)] }
+  row
+}
+
+// Each byte has to be below 128.
+inline fn has_byte_above(bytes: u64, limit: u64) -> Bool {
+  (bytes +% (127 - limit) * each_byte) & (128 * each_byte) != 0
+}
+
+// Arranges the codes of a block in which each slice is one of a tile's quadrants.
+inline fn to_tile<stride>(bytes: CodeBytes) -> Tile {
+  column_stride = if stride == 1 { 4 } else { 1 }
+  line_stride = if stride == 16 { 4 } else { 16 }
+  var tile: Tile = [[0; lanes]; 2]
+  for row in 0..2 {
+    for k in 0..lanes {
+      at = k % 4 * column_stride + line_of(row, k) % 4 * line_stride + quadrant_of(k) * stride
+      tile[row][k] = bytes[at]
+    }
+  }
+
+  tile
+}
+
+// Returns eight bits of each code of a tile, from the planes that start with `first_bit`.
+inline fn Quadrants.one_tile<stride>(self, window: [u8], first_bit: Int, place: Int) -> Tile {
+  require window.size == window_size, 0 <= place < block_side
+
+  // The quadrants' planes are merged first, so that only one block has to be unpacked.
+  in_slice: u64 = match stride {
+    1 => 0x1111_1111_1111_1111
+    4 => 0x000f_000f_000f_000f
+    else => 0xffff
+  }
+
+  var merged = [u64(0); 8]
+  for n in 0..4 {
+    packed = window[@starts[n] + first_bit * plane_size..][..8 * plane_size]
+    for bit in 0..8 {
+      slice = (packed.load_le64(bit * plane_size) >> (stride * place)) & in_slice
+      merged[bit] |= slice <<% (stride * n)
+    }
+  }
+
+  to_tile<stride>(planes.unpack<8>(bit => merged[bit]))
+}
+
+// The same for all four tiles across z, from `count` planes.
+inline fn Quadrants.four_tiles<count>(self, window: [u8], first_bit: Int) -> [Row; 8] {
+  require window.size == window_size
+
+  var blocks: [CodeBytes; 4] = [[0; block_volume]; 4]
+  for n in 0..4 {
+    packed = window[@starts[n] + first_bit * plane_size..][..8 * plane_size]
+    blocks[n] = planes.unpack<count>(bit => packed.load_le64(bit * plane_size))
+  }
+
+  // Each of these has two slices of two blocks.
+  var pairs: [CodeBytes; 4] = [[0; block_volume]; 4]
+  for n in 0..4 {
+    for k in 0..block_volume {
+      pairs[n][k] = blocks[n / 2 * 2 + k / 32][n % 2 * 32 + k % 32]
+    }
+  }
+
+  var rows: [Row; 8] = [[0; lanes]; 8]
+  for z in 0..4 {
+    var bytes: CodeBytes = [0; block_volume]
+    for k in 0..block_volume {
+      bytes[k] = pairs[k / 32 * 2 + z / 2][k / 16 % 2 * 32 + z % 2 * 16 + k % 16]
+    }
+
+    tile = to_tile<16>(bytes)
+    (rows[2 * z], rows[2 * z + 1]) = (tile[0], tile[1])
+  }
+
+  rows
+}
+
+const low_bits: [u16; 16] = [0, 1, 3, 7, 15, 31, 63, 127, 255, 0, 0, 0, 0, 0, 0, 0]
+
+// Returns the densities of some rows, whose codes `unpack` gives eight bits at a time. The bits
+// past a code's width came from other blocks' planes, and are dropped.
+inline fn Quadrants.densities<n>(
+  self,
+  quantizer: Quantizer,
+  unpack: fn(Int) -> [Row; n],
+) -> [Row; n] {
+  var codes = unpack(0)
+  for k in 0..lanes {
+    mask = low_bits[Int(min(@grids.widths[k], 8))]
+    for row in 0..n { codes[row][k] &= mask }
+  }
+
+  if @is_wide {
+    upper = unpack(8)
+    for k in 0..lanes {
+      mask = low_bits[Int(min(@grids.widths[k].saturating_sub(8), 8))]
+      for row in 0..n { codes[row][k] |= (upper[row][k] & mask) <<% 8 }
+    }
+  }
+
+  quantizer.densities(@grids, @lowest_base, codes)
+}
+
+// Returns `n` rows for the brick with the given entry, and moves past its body. Unless the brick is
+// uniform, `decode` makes them from its entry and its window. `spare` is for the last few bodies.
+inline fn next_brick<n>(
+  entry: [u8],
+  bodies: [u8],
+  edit at: Size,
+  edit spare: [u8; window_size],
+  decode: fn(u32, [u8]) -> [Row; n],
+) -> [Row; n] {
+  require entry.size == entry_size
+
+  value = entry.load_le16(1)
+  if brick.is_uniform(entry[0]) { return [[value; lanes]; n] }
+
+  rest = bodies[at..]
+  size = brick.body_size(entry[0], value)
+  at += size
+  for line in 0..4 { rest.prefetch(2048 + 64 * line) }
+  if rest.size < window_size { spare[..size].copy_from(rest[..size]) }
+  window = if rest.size < window_size { spare[..] } else { rest[..window_size] }
+  decode(u32(entry[0]) | (u32(value) << 8), window)
+}
+
+// Tiles are collected this many at a time, and their lines are then copied to the output.
+const batch_size = 32
+const line_size = batch_size * brick_side
+
+type Lines = [[u16; line_size]; brick_side]
+
+inline fn put_tile(tile: Tile, column: Int, edit lines: Lines) {
+  require 0 <= column < batch_size
+
+  for row in 0..2 {
+    for part in 0..4 {
+      for k in 0..8 {
+        lines[line_of(row, 8 * part)][8 * column + k] = tile[row][8 * part + k]
+      }
+    }
+  }
+}
+
+// Copies what's wanted of the batch that starts with the tile `first`.
+inline fn Crop.deliver(self, lines: Lines, first: Size, edit output: [u16]) {
+  start = first * brick_side
+  (from, to) = (max(start, @left), min(start + line_size, @left + @width))
+  var at = from - @left, line = Int(@top)
+  while at < output.size {
+    copy_line(lines[line][from - start..to - start], edit output[at..at + to - from])
+    (at, line) = (at + @width, line + 1)
+  }
+}
+
+// This is `copy_from` without the call, which would empty the vector registers.
+inline fn copy_line(source: [u16], edit target: [u16]) {
+  require target.size == source.size
+
+  if source.size < lanes {
+    for k in 0..source.size { target[k] = source[k] }
+    return
+  }
+
+  for at in 0..source.size - lanes by lanes { put_row(row_at(source, at), at, edit target) }
+  put_row(row_at(source, source.size - lanes), source.size - lanes, edit target)
+}
+
+// Each tile asks for its own size of the output, so that all of its batch's part is in the cache by
+// the time that it's delivered.
+inline fn Crop.prefetch(self, column: Size, output: [u16]) {
+  at = column % brick_side * @width + column / brick_side * 64
+  output.prefetch(at)
+  output.prefetch(at + lanes)
+}
+
+// Decodes the slice that's at the given position in each brick.
+pub simd fn decode_slice<stride>(
+  bricks: Bricks,
+  position: InBrick,
+  crop: Crop,
+  quantizer: Quantizer,
+  edit output: [u16],
+) {
+  (half, place) = (position / block_side, position % block_side)
+  var lines: Lines = [[0; line_size]; brick_side], spare = [u8(0); window_size], at: Size = 0
+  count = bricks.entries.size / entry_size
+  for first in 0..count by batch_size {
+    for column in 0..min(batch_size, count - first) {
+      crop.prefetch(first + column, output)
+      entry = bricks.entries.chunk(first + column, entry_size)
+      tile = next_brick<2>(entry, bricks.bodies, edit at, edit spare, (word, window) => {
+        quadrants = Quadrants.read<stride>(word, window, half)
+        quadrants.densities<2>(quantizer, bit => quadrants.one_tile<stride>(window, bit, place))
+      })
+
+      put_tile(tile, column, edit lines)
+    }
+
+    crop.deliver(lines, first, edit output)
+  }
+}
+
+// Decodes the four slices across z that are in one half of each brick.
+pub simd fn decode_half(
+  bricks: Bricks,
+  half: Int,
+  crop: Crop,
+  quantizer: Quantizer,
+  edit a: [u16],
+  edit b: [u16],
+  edit c: [u16],
+  edit d: [u16],
+) {
+  require 0 <= half < 2
+
+  var lines: [Lines; 4] = [[[0; line_size]; brick_side]; 4]
+  var spare = [u8(0); window_size], at: Size = 0
+  count = bricks.entries.size / entry_size
+  for first in 0..count by batch_size {
+    for column in 0..min(batch_size, count - first) {
+      crop.prefetch(first + column, a)
+      crop.prefetch(first + column, b)
+      crop.prefetch(first + column, c)
+      crop.prefetch(first + column, d)
+      entry = bricks.entries.chunk(first + column, entry_size)
+      rows = next_brick<8>(entry, bricks.bodies, edit at, edit spare, (word, window) => {
+        quadrants = Quadrants.read<16>(word, window, half)
+        quadrants.densities<8>(quantizer, bit => {
+          if quadrants.is_narrow {
+            quadrants.four_tiles<2>(window, bit)
+          } else {
+            quadrants.four_tiles<8>(window, bit)
+          }
+        })
+      })
+
+      for z in 0..4 {
+        put_tile([rows[2 * z], rows[2 * z + 1]], column, edit lines[z])
+      }
+    }
+
+    crop.deliver(lines[0], first, edit a)
+    crop.deliver(lines[1], first, edit b)
+    crop.deliver(lines[2], first, edit c)
+    crop.deliver(lines[3], first, edit d)
+  }
+}
