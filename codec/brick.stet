@@ -59,13 +59,6 @@ inline fn put_grid(grid: Grid, edit output: List<u8>) {
   output.put_le16(grid.base)
 }
 
-inline fn read_grid(bytes: [u8]) -> Grid? {
-  require bytes.size == grid_size
-
-  width = try Width.of(bytes[0] & ~fine_flag)
-  Grid { base: bytes.load_le16(1), width, is_fine: bytes[0] & fine_flag != 0 }
-}
-
 pub inline fn Entry.put(self, edit index: List<u8>) {
   match self {
     :whole(grid) => put_grid(grid, edit index)
@@ -76,12 +69,6 @@ pub inline fn Entry.put(self, edit index: List<u8>) {
   }
 }
 
-pub inline fn Entry.read(bytes: [u8]) -> Entry? {
-  require bytes.size == entry_size
-
-  if bytes[0] == split_tag { :split(bytes.load_le16(1)) } else { :whole(try read_grid(bytes)) }
-}
-
 pub inline fn Entry.body_size(self) -> Size {
   match self {
     :whole(grid) if grid.width == 0 => 0
@@ -90,11 +77,15 @@ pub inline fn Entry.body_size(self) -> Size {
   }
 }
 
-// The same, from the first byte of a valid entry and the number that follows it.
-pub inline fn body_size(tag: u8, value: u16) -> Size {
-  width = Int(tag & width_bits)
-  shared = if width == 0 { 0 } else { blocks_in_brick * width * plane_size + checksum_size }
+// The same, from a valid entry's first byte, which is its tag, and the number that follows that.
+pub inline fn body_size(tag: u16, value: u16) -> u16 {
+  width = tag & width_bits
+  shared = if width == 0 { 0 } else { blocks_in_brick * plane_size * width + checksum_size }
   if tag == split_tag { value } else { shared }
+}
+
+pub inline fn is_valid(tag: u16) -> Bool {
+  (tag == split_tag) | (tag & ~u16(fine_flag) <= max_width)
 }
 
 pub inline fn is_uniform(tag: u8) -> Bool { tag & ~fine_flag == 0 }

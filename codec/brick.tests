@@ -63,7 +63,7 @@ test "each block meets its own tolerance" (noise: Brick, fine: BlockSet, spreads
   (entry, body) = encoded(brick, fine)
   var index = List<u8>()
   entry.put(edit index)
-  expect Entry.read(index) == entry and entry.body_size() == body.size
+  expect is_valid(index[0]) and body_size(index[0], index.load_le16(1)) == body.size
 
   rounded = decoded(entry, body) else panic("it was just encoded")
   for n in 0..blocks_in_brick {

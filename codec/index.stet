@@ -3,17 +3,14 @@
 part regions, slices, strips
 
 import parallel
-import ./brick { Entry, brick_side, entry_size }
+import ./brick { brick_side, entry_size }
 import ./format { Damaged }
 import ./grid { Quantizer }
 import ./materials { Settings }
+import ./offsets { Offsets }
 import ./space { Axis, Point, Shape }
 import ./stacks { Extent, Stack }
 import ./tiles { Bricks }
-
-// An offset for every brick would take more memory than the entries do, so only one in this many is
-// kept, and the rest are added up from the entries.
-const bricks_per_offset = 16
 
 pub type Index {
   pub readonly shape: Shape,
@@ -24,7 +21,7 @@ pub type Index {
 
   quantizer: Quantizer,
   entries: List<u8>,
-  offsets: List<Size>,
+  offsets: Offsets,
 }
 
 // Reads the index of a compressed scan of `file_size` bytes, without reading any brick.
@@ -45,8 +42,8 @@ pub fn Index.read<E>(file_size: Size, fetch: fn(Size, Size) -> List<u8>? fails E
   (entries, counts) = format.read_trailer(header, trailer, index_size)
   if counts.sum(count => i128(count)) != voxel_count { fail Damaged.bad_trailer }
 
-  offsets = find_offsets(entries, header.size, trailer_start)
-  Index { shape, quantizer: Quantizer(settings), settings, counts, entries, offsets }
+  starts = Offsets.find(entries, header.size, trailer_start) else fail Damaged.bad_trailer
+  Index { shape, quantizer: Quantizer(settings), settings, counts, entries, offsets: starts }
 }
 
 fn fetch_exactly<E>(at: Size, size: Size, fetch: fn(Size, Size) -> List<u8>? fails E) -> List<u8>
@@ -54,43 +51,4 @@ fn fetch_exactly<E>(at: Size, size: Size, fetch: fn(Size, Size) -> List<u8>? fai
   bytes = fetch(at, size) else fail Damaged.truncated
   if bytes.size != size { fail Damaged.truncated }
   bytes
-}
-
-// Also checks that each entry is valid, and that their bodies run exactly from `start` to `end`.
-fn find_offsets(entries: [u8], start: Size, end: Size) -> List<Size> fails Damaged {
-  var offsets = List<Size>(), at = start
-  for number in 0..entries.size / entry_size {
-    if number % bricks_per_offset == 0 { offsets.push(at) }
-    entry = Entry.read(entries.chunk(number, entry_size)) else fail Damaged.bad_trailer
-    if entry.body_size() > end - at { fail Damaged.bad_trailer }
-    at += entry.body_size()
-  }
-
-  if at != end { fail Damaged.bad_trailer }
-  offsets.push(end)
-  offsets
-}
-
-inline fn Index.entry(self, number: Size) -> Entry {
-  Entry.read(@entries.chunk(number, entry_size))
-    else panic("each entry was checked when it was read")
-}
-
-// Returns the total size of the bodies from brick `from` up to brick `to`, which is left out.
-fn Index.size_of_bodies(self, from: Size, to: Size) -> Size {
-  var size = 0
-  for number in from..to { size += @entry(number).body_size() }
-  size
-}
-
-fn Index.offset_of_body(self, number: Size) -> Size {
-  known = number / bricks_per_offset
-  @offsets[known] + @size_of_bodies(known * bricks_per_offset, number)
-}
-
-inline fn Index.prefetch_offset(self, number: Size) {
-  known = number / bricks_per_offset
-  @offsets.prefetch(known)
-  @entries.prefetch(known * bricks_per_offset * entry_size)
-  @entries.prefetch(number * entry_size + 2)
 }

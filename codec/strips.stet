@@ -40,8 +40,8 @@ fn Index.strips(self, stack: Stack) -> List<Strip> {
 }
 
 simd fn Index.solid_strip(self, first: Size, count: Size) -> Strip {
-  at = @offset_of_body(first)
-  size = @offset_of_body(first + count) - at
+  at = @offsets.of_body(first, @entries)
+  size = @offsets.of_body(first + count, @entries) - at
   entries = @entries[first * entry_size..(first + count) * entry_size]
   Strip { first, number_step: 1, entries, ranges: if size > 0 { [Range { at, size }] } else { [] } }
 }
@@ -51,13 +51,13 @@ simd fn Index.spread_strip(self, first: Size, number_step: Size, count: Size) ->
   ranges.reserve(count)
   for n in 0..count {
     number = first + n * number_step
-    @prefetch_offset(number + 12 * number_step)
+    @offsets.prefetch(number + 12 * number_step, @entries)
     entry = @entries.chunk(number, entry_size)
     entries.chunk(n, entry_size).copy_from(entry)
     size = brick.body_size(entry[0], entry.load_le16(1))
     if size == 0 { continue }
 
-    at = @offset_of_body(number)
+    at = @offsets.of_body(number, @entries)
     if edit ranges.last() is some(last) and last.at + last.size == at {
       last.size += size
     } else {
