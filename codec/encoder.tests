@@ -27,7 +27,7 @@ test "however a scan is cut into pieces, the file is the same" (
   expect file == writer.compress(rock.shape, rock.voxels, settings)
 }
 
-test "a boundary in any slice is seen, and only a layer and its margins are held" {
+test "a boundary in any slice is seen, and only a layer and one margin are held" {
   margin = each(u16(1), 2, 8, 9, 65535)
   settings = Settings { ..usual, margin }
   for speck in 0..35 {
@@ -38,7 +38,7 @@ test "a boundary in any slice is seen, and only a layer and its margins are held
     var encoder = Encoder(rock.shape, settings), file = List<u8>()
     for slice in rock.voxels.chunks(2) {
       file += encoder.push(slice)
-      expect encoder.ring.size <= 2 * (8 + 2 * Int(margin))
+      expect encoder.writer.stored.size <= 8 + Int(margin) and encoder.partial.is_empty()
     }
 
     expect file + encoder.finish() == writer.compress(rock.shape, rock.voxels, settings)

@@ -5,21 +5,18 @@
 // of its cell, which is nudged down if a threshold has cut the cell short.
 
 import masks
-import ./materials { material_of }
+import ./extremes { Extremes }
+import ./materials
 import ./rows { Row, lanes }
 
 // A block is a cube of voxels that are rounded together. x varies fastest, and z slowest.
 pub const block_side = 4
 pub const block_volume = 64
-pub type Block = [u16; block_volume]
 
 pub const max_width = 16
-pub type Width = Int where 0 <= it <= max_width
 
-// The width is the number of bits in a code. If it's 0, every voxel has the density `base`.
-pub data Grid { base: u16, width: Width, is_fine: Bool }
-
-// A grid for each lane of a row. A lane of `fine` is 0 if its grid is coarse.
+// A grid for each lane of a row. Its width is the number of bits in a code. If that's 0, every
+// voxel has the density of its base. A lane of `fine` is 0 if its grid is coarse.
 pub data Grids { bases: Row, widths: Row, fine: Row }
 
 // The size of a grid's cells.
@@ -61,7 +58,7 @@ proof fn estimate_is_close(n: Int, step: Int, reciprocal: Int, estimate: Int) {
 }
 
 // The part of a grid that's in one material. Both ends are included.
-type Span { material: Size, low: u16, high: u16, first_code: u16 }
+type Span { low: u16, high: u16, first_code: u16 }
 
 // This and `density` wrap because they also run on lanes outside the span, whose results are
 // unused.
@@ -90,7 +87,7 @@ pub proof fn rounding_is_safe(span: Span, spacing: Spacing, density: u16) {
 
 // What all the grids of a scan have in common.
 pub type Quantizer {
-  thresholds: List<u16>,
+  pub readonly thresholds: List<u16>,
   fine: Spacing,
   coarse: Spacing,
 
@@ -112,54 +109,8 @@ pub fn Quantizer.new(settings: materials.Settings) -> Quantizer {
   }
 }
 
-inline fn Quantizer.spacing(self, is_fine: Bool) -> Spacing {
-  if is_fine { @fine } else { @coarse }
-}
-
-inline fn Quantizer.span(self, material: Size, low: u16, first_code: u16) -> Span {
-  high = if @thresholds.get(material) is some(next) { next - 1 } else { 65535 }
-  Span { material, low, high, first_code }
-}
-
-// Calls `visit` with each span of the grid that starts at `base`, for as long as it returns true.
-inline fn Quantizer.each_span(self, base: u16, spacing: Spacing, visit: fn(Span) -> Bool) {
-  var span = @span(material_of(base, @thresholds), base, 0)
-  while visit(span) and span.material < @thresholds.size {
-    decreases @thresholds.size - span.material
-
-    span = @span(span.material + 1, span.high + 1, span.code(span.high, spacing) + 1)
-  }
-}
-
-// Returns the narrowest grid that holds the densities from `low` to `high`.
-pub inline fn Quantizer.fit(self, low: u16, high: u16, is_fine: Bool) -> Grid {
-  require low <= high
-
-  spacing = @spacing(is_fine)
-  var last_code = u16(0)
-  @each_span(low, spacing, span => {
-    last_code = span.code(high, spacing)
-    span.high < high
-  })
-
-  base = if last_code == 0 { low + (high - low) / 2 } else { low }
-  Grid { base, width: last_code.bit_width(), is_fine }
-}
-
-// Returns the codes of densities that the grid was fitted to.
-pub inline fn Quantizer.codes(self, grid: Grid, densities: Block) -> Block {
-  var codes: Block = [0; block_volume]
-  if grid.width == 0 { return codes }
-  spacing = @spacing(grid.is_fine)
-  @each_span(grid.base, spacing, span => {
-    for k in 0..block_volume {
-      codes[k] = if densities[k] >= span.low { span.code(densities[k], spacing) } else { codes[k] }
-    }
-
-    grid.goes_past(span, spacing)
-  })
-
-  codes
+pub inline fn Quantizer.material_of(self, density: u16) -> Size {
+  @thresholds.partition_point(threshold => threshold <= density)
 }
 
 // A spacing for each lane.
@@ -182,6 +133,71 @@ inline fn Quantizer.spacings(self, is_fine: Row) -> Spacings {
   spacings
 }
 
+// The span that each lane's grid has reached, on its way up through the thresholds.
+type Spans { lows: Row, first_codes: Row }
+
+inline fn Spans.at(self, lane: Int) -> Span {
+  Span { low: @lows[lane], high: 65535, first_code: @first_codes[lane] }
+}
+
+// Moves on to the spans that start at a threshold, except in lanes that start at or above it.
+inline fn Spans.cross(edit self, threshold: u16, spacings: Spacings) {
+  for k in 0..lanes {
+    next_code = @at(k).code(threshold -% 1, spacings.at(k)) +% 1
+    @first_codes[k] = if @lows[k] < threshold { next_code } else { 0 }
+    @lows[k] = max(@lows[k], threshold)
+  }
+}
+
+// Returns the codes of some rows of densities, where each lane has its own grid. `thresholds` has
+// to include each one that's above a lane's base and not above one of its densities.
+pub inline fn Quantizer.codes<n>(
+  self,
+  bases: Row,
+  fine: Row,
+  thresholds: [u16],
+  densities: [Row; n],
+) -> [Row; n] {
+  spacings = @spacings(fine)
+  var reached = Spans { lows: bases, first_codes: [0; lanes] }, spans = [reached; n]
+  for threshold in thresholds {
+    reached.cross(threshold, spacings)
+    for row in 0..n {
+      for k in 0..lanes {
+        is_above = densities[row][k] >= threshold
+        spans[row].lows[k] = if is_above { reached.lows[k] } else { spans[row].lows[k] }
+        spans[row].first_codes[k] = if is_above {
+          reached.first_codes[k]
+        } else {
+          spans[row].first_codes[k]
+        }
+      }
+    }
+  }
+
+  var codes = densities
+  for row in 0..n {
+    for k in 0..lanes {
+      codes[row][k] = spans[row].at(k).code(densities[row][k], spacings.at(k))
+    }
+  }
+
+  codes
+}
+
+// Returns the narrowest grids that hold the given densities. `thresholds` is as for `codes`.
+pub inline fn Quantizer.fit(self, extremes: Extremes, fine: Row, thresholds: [u16]) -> Grids {
+  (lows, highs) = (extremes.lows, extremes.highs)
+  last_codes = @codes(lows, fine, thresholds, [highs])[0]
+  var grids = Grids { bases: lows, widths: [0; lanes], fine }
+  for k in 0..lanes {
+    grids.bases[k] = if last_codes[k] == 0 { lows[k] +% (highs[k] -% lows[k]) / 2 } else { lows[k] }
+    grids.widths[k] = u16(last_codes[k].bit_width())
+  }
+
+  grids
+}
+
 // Returns the densities of some rows of codes, where each lane has its own grid. `lowest` is the
 // lowest of their bases.
 pub inline fn Quantizer.densities<n>(self, grids: Grids, lowest: u16, codes: [Row; n]) -> [Row; n] {
@@ -199,11 +215,11 @@ pub inline fn Quantizer.densities<n>(self, grids: Grids, lowest: u16, codes: [Ro
 
   // Each pass overwrites the densities whose codes reach its material. A lane whose grid starts
   // above that material keeps a first code of 0, so the next pass overwrites all of it.
-  var densities = codes, lows = grids.bases, first_codes: Row = [0; lanes]
+  var densities = codes, reached = Spans { lows: grids.bases, first_codes: [0; lanes] }
   for high in @highs[@first_highs[lowest >> 8]..] {
     for row in 0..n {
       for k in 0..lanes {
-        span = Span { material: 0, low: lows[k], high, first_code: first_codes[k] }
+        span = Span { ..reached.at(k), high }
         density = span.density(codes[row][k], spacings.at(k))
         densities[row][k] = if codes[row][k] >= span.first_code {
           density
@@ -214,19 +230,9 @@ pub inline fn Quantizer.densities<n>(self, grids: Grids, lowest: u16, codes: [Ro
     }
 
     if high == 65535 { break }
-    for k in 0..lanes {
-      span = Span { material: 0, low: lows[k], high, first_code: first_codes[k] }
-      first_codes[k] = if span.low <= high { span.code(high, spacings.at(k)) +% 1 } else { 0 }
-      lows[k] = max(span.low, high + 1)
-    }
-
-    if masks.bitmask_x32(k => highest[k] >= first_codes[k]) == 0 { break }
+    reached.cross(high + 1, spacings)
+    if masks.bitmask_x32(k => highest[k] >= reached.first_codes[k]) == 0 { break }
   }
 
   densities
-}
-
-// Whether the grid has codes for densities above the span.
-inline fn Grid.goes_past(self, span: Span, spacing: Spacing) -> Bool {
-  Int(span.code(span.high, spacing)) + 1 < 1 << @width
 }

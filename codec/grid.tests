@@ -2,16 +2,33 @@ fn quantizer_for(take thresholds: List<u16>, tolerance: u16) -> Quantizer {
   Quantizer(materials.Settings { thresholds, fine_tolerance: tolerance, coarse_tolerance: 65535 })
 }
 
+data Grid { base: u16, width: Int, is_fine: Bool }
+
+const all_fine: Row = [1; lanes]
+
+fn Quantizer.fit_all(self, low: u16, high: u16) -> Grids {
+  @fit(Extremes { lows: [low; lanes], highs: [high; lanes] }, all_fine, @thresholds)
+}
+
+fn Grids.first(self) -> Grid {
+  Grid { base: @bases[0], width: @widths[0], is_fine: @fine[0] != 0 }
+}
+
 // Returns the grid that fits the samples, with their codes and what those stand for.
 fn round(quantizer: Quantizer, samples: [u16]) -> (Grid, List<u16>, List<u16>) {
-  var block: Block = [samples[0]; block_volume]
-  block[..samples.size].copy_from(samples)
-  grid = quantizer.fit(block.min() else never, block.max() else never, true)
-  codes = quantizer.codes(grid, block)
-  grids = Grids { bases: [grid.base; lanes], widths: [u16(grid.width); lanes], fine: [1; lanes] }
-  both = quantizer.densities(grids, grid.base, [rows.row_at(codes, 0), rows.row_at(codes, lanes)])
-  densities = both[0][..] + both[1][..]
-  (grid, copy codes[..samples.size], copy densities[..samples.size])
+  var block = [[samples[0]; lanes]; 2]
+  for k, sample in samples { block[k / lanes][k % lanes] = sample }
+  grids = quantizer.fit_all(samples.min() else never, samples.max() else never)
+
+  // A grid with no width has no codes.
+  found = quantizer.codes(grids.bases, all_fine, quantizer.thresholds, block)
+  codes = if grids.widths[0] == 0 { [[u16(0); lanes]; 2] } else { found }
+  densities = quantizer.densities(grids, grids.bases[0], codes)
+  (
+    grids.first(),
+    List.filled_by(samples.size, k => codes[k / lanes][k % lanes]),
+    List.filled_by(samples.size, k => densities[k / lanes][k % lanes]),
+  )
 }
 
 fn expect_rules_hold(thresholds: [u16], tolerance: u16, samples: [u16]) {
@@ -33,14 +50,14 @@ test "a cell that a threshold cuts short is nudged, worked by hand" {
 
 test "densities that fit in one cell become their middle, and take no bits" {
   quantizer = quantizer_for([100], 3)
-  expect quantizer.fit(10, 16, true) == Grid { base: 13, width: 0, is_fine: true }
-  expect quantizer.fit(0, 0, true) == Grid { base: 0, width: 0, is_fine: true }
-  expect quantizer.fit(10, 17, true).width == 1
-  expect quantizer.fit(99, 100, true).width == 1
+  expect quantizer.fit_all(10, 16).first() == Grid { base: 13, width: 0, is_fine: true }
+  expect quantizer.fit_all(0, 0).first() == Grid { base: 0, width: 0, is_fine: true }
+  expect quantizer.fit_all(10, 17).first().width == 1
+  expect quantizer.fit_all(99, 100).first().width == 1
 }
 
 test "any densities keep their side and their tolerance" (
-  block: Block,
+  block: [u16; block_volume],
   levels: Set<u16>,
   tolerance: u16,
 ) {

@@ -1,21 +1,20 @@
 // Packs a block's codes as bit planes. Plane b is a little-endian 64-bit word, whose bit k is bit b
 // of code k. So a block takes exactly 8 bytes for each bit of its width.
 
-import ./grid { Block, Width, block_volume }
+import masks
+import ./grid { block_volume }
 
 pub const plane_size = 8
 
 // Eight bits of each of a block's codes.
 pub type CodeBytes = [u8; block_volume]
 
-pub inline fn pack(codes: Block, width: Width, edit output: List<u8>) {
-  for bit in 0..width {
-    var plane = u64(0)
-    for k in 0..block_volume {
-      plane |= if (codes[k] >> bit) & 1 != 0 { u64(1) << k } else { 0 }
-    }
+// Writes the planes of the bytes' lowest `count` bits at the start of the output.
+pub inline fn pack<count>(bytes: CodeBytes, edit output: [u8]) {
+  require output.size >= count * plane_size
 
-    output.put_le64(plane)
+  for bit in 0..count {
+    output.store_le64(bit * plane_size, masks.bitmask_x64(k => bytes[k] & (u8(1) << bit) != 0))
   }
 }
 

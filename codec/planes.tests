@@ -1,4 +1,11 @@
-test "codes are packed as the format says, and come back the same" (numbers: Block, width: Width) {
+import arrays
+
+type Width = Int where 0 <= it <= 16
+
+test "codes are packed as the format says, and come back the same" (
+  numbers: [u16; block_volume],
+  width: Width,
+) {
   var codes = numbers
   for edit code in codes { code = u16(Int(code) % (1 << width)) }
 
@@ -9,11 +16,12 @@ test "codes are packed as the format says, and come back the same" (numbers: Blo
     }
   }
 
-  var packed = List<u8>()
-  pack(codes, width, edit packed)
-  expect packed == expected
+  var packed = List.filled(128, u8(0))
+  pack<8>(arrays.map(codes, code => u8(code % 256)), edit packed)
+  pack<8>(arrays.map(codes, code => u8(code / 256)), edit packed[64..])
+  expect packed == expected + List.filled(128 - 8 * width, u8(0))
 
-  low = unpack<8>(bit => packed.le64(8 * bit) else 0)
-  high = unpack<8>(bit => packed.le64(64 + 8 * bit) else 0)
+  low = unpack<8>(bit => packed.load_le64(8 * bit))
+  high = unpack<8>(bit => packed.load_le64(64 + 8 * bit))
   for k, code in codes { expect 256 * u16(high[k]) + low[k] == code }
 }

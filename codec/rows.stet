@@ -14,3 +14,5 @@ pub inline fn put_row(row: Row, at: Int, edit items: [u16]) {
   edit part = items[at..at + lanes]
   for k in 0..lanes { part[k] = row[k] }
 }
+
+pub inline fn four<T>(item: fn(Int) -> T) -> [T; 4] { [item(0), item(1), item(2), item(3)] }

@@ -12,12 +12,3 @@ pub fn Shape.voxel_count(self) -> Size? { Size.of(try (try @x.checked_mul(@y)).c
 pub type Axis = x | y | z
 
 pub data Point { x: Int, y: Int, z: Int }
-
-// The slices of a scan that are in memory. They form a ring, where slice z is in place `z % depth`.
-pub data Window { shape: Shape, depth: Side, voxels: [u16] }
-
-// Returns the rows of one slice from `from_y` up to `to_y`, which is left out.
-pub inline fn Window.rows(self, from_y: Int, to_y: Int, z: Int) -> [u16] {
-  slice_start = z % @depth * @shape.y
-  @voxels[(slice_start + from_y) * @shape.x..(slice_start + to_y) * @shape.x]
-}

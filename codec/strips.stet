@@ -54,7 +54,7 @@ simd fn Index.spread_strip(self, first: Size, number_step: Size, count: Size) ->
     @offsets.prefetch(number + 12 * number_step, @entries)
     entry = @entries.chunk(number, entry_size)
     entries.chunk(n, entry_size).copy_from(entry)
-    size = brick.body_size(entry[0], entry.load_le16(1))
+    size = brick.size_in(entry)
     if size == 0 { continue }
 
     at = @offsets.of_body(number, @entries)
@@ -143,10 +143,10 @@ simd fn Strip.find_damage(self, bodies: [u8]) -> Size? {
   var rest = bodies
   for n in 0..@entries.size / entry_size {
     entry = @entries.chunk(n, entry_size)
-    size = brick.body_size(entry[0], entry.load_le16(1))
+    size = brick.size_in(entry)
     for line in 0..5 { rest.prefetch(2048 + 64 * line) }
     number = @first + n * @number_step
-    if not brick.is_intact(entry[0], rest[..size], number) { return number }
+    if not brick.is_intact(entry, rest[..size], number) { return number }
     rest = rest[size..]
   }
 

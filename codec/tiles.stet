@@ -9,7 +9,7 @@
 import ./brick { brick_side, entry_size, fine_flag, grid_size, grids_size, split_tag, width_bits }
 import ./grid { Grids, Quantizer, block_side, block_volume, max_width }
 import ./planes { CodeBytes, plane_size }
-import ./rows { Row, lanes, put_row, row_at }
+import ./rows { Row, four, lanes, put_row, row_at }
 import ./space { Side }
 
 // The entries of a row of bricks, and bytes that start with their bodies. Those have to be intact.
@@ -54,8 +54,6 @@ data Quadrants {
 }
 
 const each_byte: u64 = 0x0101_0101_0101_0101
-
-inline fn four<T>(item: fn(Int) -> T) -> [T; 4] { [item(0), item(1), item(2), item(3)] }
 
 // `entry` has the three bytes of the brick's entry, as a little-endian number.
 inline fn Quadrants.read<stride>(entry: u32, window: [u8], half: Int) -> Quadrants {

@@ -69,9 +69,9 @@ test "a boundary in any of the 26 neighboring bricks makes the voxels beside it 
 }
 
 test "so does one in another band of rows" {
-  // A band has 32 rows at a margin of 2, and 40 at a margin of 9.
-  (margin, y) = each((u16(2), 30), (u16(2), 33), (u16(9), 31), (u16(9), 48))
-  rock = model.volume_of(Shape { x: 9, y: 83, z: 2 }, p => {
+  // In a scan this narrow, the second band starts at row 128.
+  (margin, y) = each((u16(2), 126), (u16(2), 129), (u16(9), 119), (u16(9), 136))
+  rock = model.volume_of(Shape { x: 9, y: 147, z: 2 }, p => {
     if p.y == y and p.x == 8 { 0 } else { 1000 + (p.x + p.y) % 2 * 200 }
   })
 

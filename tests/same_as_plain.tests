@@ -46,6 +46,23 @@ test "so is one that's long in any direction" {
   expect_same_as_plain(specimen_of(shape), specimen.settings)
 }
 
+test "so is one with several bands, at any margin" {
+  margin = each(u16(1), 2, 3, 7)
+  expect_same_as_plain(specimen_of(Shape { x: 131, y: 263, z: 3 }), Settings {
+    ..specimen.settings,
+    margin,
+  })
+}
+
+test "so is one with a margin that's wider than the scan, or with hundreds of thresholds" {
+  many = List.filled_by(300, n => u16(n * 137))
+  settings = each(
+    Settings { ..specimen.settings, margin: 65535 },
+    Settings { ..specimen.settings, thresholds: many },
+  )
+  expect_same_as_plain(specimen_of(Shape { x: 19, y: 13, z: 21 }), settings)
+}
+
 test "so is rock with a few specks" (
   x: SmallSide,
   y: SmallSide,

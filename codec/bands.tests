@@ -1,5 +1,32 @@
 import ../tests/model { SmallMargin, SmallSide, Volume }
-import ./space { Shape }
+import ./materials { Settings }
+import ./plans
+
+// Returns which blocks are fine in each brick of a band, in each layer.
+fn fine_blocks(volume: Volume, from_y: Size, to_y: Size, settings: Settings) -> List<List<u8>> {
+  shape = volume.shape
+  var band = Band(shape, from_y, to_y, settings.margin), layers = List<List<u8>>(), added = 0
+  var stored = List.filled(stored_size(band.brick_count()), u16(0))
+  for z in 0..shape.z by 8 {
+    while added < min(z + 8 + settings.margin, shape.z) {
+      band.add_slice(volume.voxels.chunk(added, shape.x * shape.y), added, edit stored)
+      added += 1
+    }
+
+    var fine = List.filled(band.brick_count().round_up(group_size), u8(0))
+    for n in 0..fine.size / group_size {
+      for quarter, reaches in band.take_group(n, z).reaches {
+        for lane, flag in plans.fine_flags(reaches, settings.thresholds) {
+          fine[n * group_size + lane / 2] |= u8(flag != 0) << (2 * quarter + lane % 2)
+        }
+      }
+    }
+
+    layers.push(fine[..band.brick_count()])
+  }
+
+  layers
+}
 
 // Checks each row of bricks as a band of its own, and each layer as one band.
 fn expect_matches_model(volume: Volume, margin: u16) {
@@ -14,17 +41,14 @@ fn expect_matches_model(volume: Volume, margin: u16) {
     }
   }
 
-  window = Window { shape, depth: shape.z, voxels: volume.voxels }
   for height in [8, 24] {
+    by_band = List.filled_by(shape.y.ceil_div(height), n => {
+      fine_blocks(volume, n * height, min((n + 1) * height, shape.y), settings)
+    })
+
     var found = List<u8>()
-    for z in 0..shape.z by 8 {
-      for y in 0..shape.y by height {
-        found += fine_blocks(
-          window,
-          Band { from_y: y, to_y: min(y + height, shape.y), z },
-          settings,
-        )
-      }
+    for layer in 0..shape.z.ceil_div(8) {
+      for band in by_band { found += band[layer] }
     }
 
     expect found == expected

@@ -1,0 +1,77 @@
+// The lowest and highest densities that have been seen at each of many places.
+
+import ./rows { Row, lanes, put_row, row_at }
+
+// A lane that has seen nothing has a low that's above its high.
+pub data Extremes { lows: Row, highs: Row }
+
+pub inline fn Extremes.empty() -> Extremes { Extremes { lows: [65535; lanes], highs: [0; lanes] } }
+
+pub inline fn Extremes.of(row: Row) -> Extremes { Extremes { lows: row, highs: row } }
+
+pub inline fn Extremes.include(edit self, other: Extremes) {
+  for k in 0..lanes { @lows[k] = min(@lows[k], other.lows[k]) }
+  for k in 0..lanes { @highs[k] = max(@highs[k], other.highs[k]) }
+}
+
+// Empties the lanes from `count` on.
+pub inline fn Extremes.keep_first(edit self, count: Size) {
+  end = u16(min(count, lanes))
+  for k in 0..lanes {
+    @lows[k] = if u16(k) < end { @lows[k] } else { 65535 }
+  }
+
+  for k in 0..lanes {
+    @highs[k] = if u16(k) < end { @highs[k] } else { 0 }
+  }
+}
+
+// Joins each even lane with the next. The first half of the result is from `self`.
+pub inline fn Extremes.by_pairs(self, next: Extremes) -> Extremes {
+  var even = Extremes { lows: pick<0>(@lows, next.lows), highs: pick<0>(@highs, next.highs) }
+  even.include(Extremes { lows: pick<1>(@lows, next.lows), highs: pick<1>(@highs, next.highs) })
+  even
+}
+
+inline fn pick<start>(first: Row, second: Row) -> Row {
+  var row: Row = [0; lanes]
+  for k in 0..lanes {
+    row[k] = if k < lanes / 2 { first[2 * k + start] } else { second[2 * k + start - lanes] }
+  }
+
+  row
+}
+
+// Returns the extremes of all the lanes together.
+pub inline fn Extremes.overall(self) -> (u16, u16) {
+  var low = u16(65535), high = u16(0)
+  for k in 0..lanes { low = min(low, @lows[k]) }
+  for k in 0..lanes { high = max(high, @highs[k]) }
+  (low, high)
+}
+
+pub type ExtremesList { lows: List<u16>, highs: List<u16> }
+
+pub fn ExtremesList.new(size: Size) -> ExtremesList {
+  ExtremesList { lows: List.filled(size, u16(65535)), highs: List.filled(size, u16(0)) }
+}
+
+pub inline fn ExtremesList.at(self, place: Int) -> Extremes {
+  Extremes { lows: row_at(@lows, place), highs: row_at(@highs, place) }
+}
+
+pub inline fn ExtremesList.put(edit self, place: Int, extremes: Extremes) {
+  put_row(extremes.lows, place, edit @lows)
+  put_row(extremes.highs, place, edit @highs)
+}
+
+pub inline fn ExtremesList.include(edit self, place: Int, extremes: Extremes) {
+  var joined = @at(place)
+  joined.include(extremes)
+  @put(place, joined)
+}
+
+pub inline fn ExtremesList.prefetch(self, place: Int) {
+  @lows.prefetch(place)
+  @highs.prefetch(place)
+}
