@@ -22,6 +22,9 @@ pub type Image = index.Image
 pub type Encoder = encoder.Encoder
 pub type Index = index.Index
 
+// Steps through neighboring slices of an Index's scan without fetching their bricks again.
+pub type Viewer = index.Viewer
+
 // The ways that a call can fail.
 pub type BadSettings = materials.BadSettings
 pub type BadSize = writer.BadSize

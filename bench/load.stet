@@ -7,7 +7,7 @@
 //     load [X Y Z]
 
 import crc
-import fossil { Axis, Encoder, Index, Point, Scan, Shape }
+import fossil { Axis, Encoder, Index, Point, Scan, Shape, Viewer }
 import io
 import parallel
 import random
@@ -91,6 +91,17 @@ fn read(file: io.File) {
     var step = Step { name: "slices across {axis.name}" }
     for position in tour(index.shape, axis) {
       image = step.time(() => index.slice(axis, position, (at, size) => file.read_exact(at, size)))
+      step.add_voxels(image.voxels)
+    }
+
+    step.report()
+  }
+
+  // These are the same slices again, to compare the two ways of browsing.
+  for axis in Axis.all {
+    var step = Step { name: "viewer across {axis.name}" }, viewer = Viewer(index)
+    for position in tour(index.shape, axis) {
+      image = step.time(() => viewer.slice(axis, position, (at, size) => file.read_exact(at, size)))
       step.add_voxels(image.voxels)
     }
 

@@ -32,3 +32,35 @@ pub inline fn slice_by<E>(
 
   Image { width, height, voxels: decode(corner, shape) }
 }
+
+// Decodes slices as `Index.slice` does, but keeps the bricks of the last one. Eight neighboring
+// slices touch the same bricks, so stepping through them fetches and checks those only once.
+pub type Viewer { index: read Index, held: Sheet? = none }
+
+// The bricks that are touched by the slices across an axis whose `position / 8` is `number`.
+type Sheet { axis: Axis, number: Size, fetched: Fetched }
+
+pub fn Viewer.new(index: Index) -> Viewer { Viewer { index } }
+
+// `fetch` has to read the same file in every call.
+pub fn Viewer.slice<E>(
+  edit self,
+  axis: Axis,
+  position: Int,
+  fetch: fn(Size, Size) -> List<u8>? fails E,
+) -> Image fails Damaged | OutsideScan | E {
+  slice_by(@index.shape, axis, position, (corner, shape) => {
+    stack = @index.stack(corner, shape)
+    number = position / brick_side
+    if not (@held is some(last) and last.axis == axis and last.number == number) {
+      // The old sheet goes first, so that its memory can be used again.
+      @held = none
+      @held = Sheet { axis, number, fetched: @index.fetch_strips(stack, fetch) }
+    }
+
+    sheet = @held else panic("a sheet was just fetched")
+    var voxels = stacks.blank_voxels(stack)
+    stacks.decode(stack, sheet.fetched.bricks(), @index.quantizer, edit voxels)
+    voxels
+  })
+}

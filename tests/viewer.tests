@@ -1,0 +1,82 @@
+import fossil { Axis, Point, Scan, Settings, Shape, Viewer }
+import ./model { SmallSide }
+
+const settings = Settings { thresholds: [900, 2000], fine_tolerance: 1, coarse_tolerance: 150 }
+
+fn sample() -> List<u8> {
+  rock = model.speckled_rock(Shape { x: 17, y: 10, z: 12 }, 700, 1)
+  fossil.compress(rock.shape, rock.voxels, settings)
+}
+
+type Position = Int where -1 <= it <= 20
+
+test "a viewer shows the same slices, in any order, and refuses the same ones" (
+  x: SmallSide,
+  y: SmallSide,
+  z: SmallSide,
+  steps: List<(Axis, Position)>,
+  seed: u64,
+) {
+  rock = model.speckled_rock(Shape { x, y, z }, 700, seed)
+  file = fossil.compress(rock.shape, rock.voxels, settings)
+  scan = Scan.open(file)
+  var viewer = Viewer(scan.index)
+  for (axis, start) in steps {
+    for position in start..start + 3 {
+      if 0 <= position < [x, y, z][Int(axis)] {
+        image = viewer.slice(axis, position, (at, size) => copy file[at..at + size])
+        expect image == scan.slice(axis, position)
+      } else {
+        expect viewer.slice(axis, position, (_, _) => none) fails fossil.OutsideScan { .. }
+      }
+    }
+  }
+}
+
+test "it fetches what a slice would, unless the last slice touched the same bricks" {
+  file = sample()
+  index = Scan.open(file).index
+  var viewer = Viewer(index)
+  for (axis, position, is_held) in [
+    (Axis.x, 3, false),
+    (Axis.x, 7, true),
+    (Axis.x, 0, true),
+    (Axis.x, 8, false),
+    (Axis.y, 8, false),
+    (Axis.y, 9, true),
+    (Axis.z, 9, false),
+    (Axis.x, 8, false),
+  ] {
+    var expected = List<(Int, Int)>(), fetched = List<(Int, Int)>()
+    _ = index.slice(axis, position, (at, size) => {
+      expected.push((at, size))
+      copy file[at..at + size]
+    })
+
+    _ = viewer.slice(axis, position, (at, size) => {
+      fetched.push((at, size))
+      copy file[at..at + size]
+    })
+
+    expect not expected.is_empty() and fetched == if is_held { [] } else { expected }
+  }
+}
+
+data Offline {}
+
+test "bricks that were damaged or didn't arrive are never kept" {
+  file = sample()
+  var damaged = copy file
+  damaged[34] ^= 1
+  scan = Scan.open(file)
+  var viewer = Viewer(scan.index)
+  expect viewer.slice(:z, 8, (at, size) => copy file[at..at + size]) succeeds
+  for position in 0..2 {
+    expect viewer.slice(:z, position, (at, size) => copy damaged[at..at + size]) fails :bad_brick(
+      Point { x: 0, y: 0, z: 0 }
+    )
+  }
+
+  expect viewer.slice(:z, 2, (_, _) => fail Offline {}) fails Offline {}
+  expect viewer.slice(:z, 3, (at, size) => copy file[at..at + size]) == scan.slice(:z, 3)
+}
