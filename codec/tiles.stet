@@ -139,7 +139,13 @@ inline fn Quadrants.one_tile<stride>(self, window: [u8], first_bit: Int, place: 
     }
   }
 
-  to_tile<stride>(planes.unpack<8>(bit => merged[bit]))
+  to_tile<stride>(
+    if @is_narrow {
+      planes.unpack<2>(bit => merged[bit])
+    } else {
+      planes.unpack<8>(bit => merged[bit])
+    }
+  )
 }
 
 // The same for all four tiles across z, from `count` planes.
@@ -285,15 +291,15 @@ pub simd fn decode_slice<stride>(
   var lines: Lines = [[0; line_size]; brick_side], spare = [u8(0); window_size], at: Size = 0
   count = bricks.entries.size / entry_size
   for first in 0..count by batch_size {
-    for column in 0..min(batch_size, count - first) {
-      crop.prefetch(first + column, output)
-      entry = bricks.entries.chunk(first + column, entry_size)
+    for column in first..min(first + batch_size, count) {
+      crop.prefetch(column, output)
+      entry = bricks.entries.chunk(column, entry_size)
       tile = next_brick<2>(entry, bricks.bodies, edit at, edit spare, (word, window) => {
         quadrants = Quadrants.read<stride>(word, window, half)
         quadrants.densities<2>(quantizer, bit => quadrants.one_tile<stride>(window, bit, place))
       })
 
-      put_tile(tile, column, edit lines)
+      put_tile(tile, column % batch_size, edit lines)
     }
 
     crop.deliver(lines, first, edit output)
@@ -317,12 +323,12 @@ pub simd fn decode_half(
   var spare = [u8(0); window_size], at: Size = 0
   count = bricks.entries.size / entry_size
   for first in 0..count by batch_size {
-    for column in 0..min(batch_size, count - first) {
-      crop.prefetch(first + column, a)
-      crop.prefetch(first + column, b)
-      crop.prefetch(first + column, c)
-      crop.prefetch(first + column, d)
-      entry = bricks.entries.chunk(first + column, entry_size)
+    for column in first..min(first + batch_size, count) {
+      crop.prefetch(column, a)
+      crop.prefetch(column, b)
+      crop.prefetch(column, c)
+      crop.prefetch(column, d)
+      entry = bricks.entries.chunk(column, entry_size)
       rows = next_brick<8>(entry, bricks.bodies, edit at, edit spare, (word, window) => {
         quadrants = Quadrants.read<16>(word, window, half)
         quadrants.densities<8>(quantizer, bit => {
@@ -335,7 +341,7 @@ pub simd fn decode_half(
       })
 
       for z in 0..4 {
-        put_tile([rows[2 * z], rows[2 * z + 1]], column, edit lines[z])
+        put_tile([rows[2 * z], rows[2 * z + 1]], column % batch_size, edit lines[z])
       }
     }
 
