@@ -78,6 +78,13 @@ pub inline fn stored_size(brick_count: Size) -> Size { (2 * brick_count + 3) * l
 // scan, the last slice repeats.
 pub data Layer { z: Size, slices: [[u16]; brick_side] }
 
+pub inline fn Layer.of(z: Size, slice: fn(Int) -> [u16]) -> Layer {
+  Layer {
+    z,
+    slices: [slice(0), slice(1), slice(2), slice(3), slice(4), slice(5), slice(6), slice(7)],
+  }
+}
+
 // The extremes of each column of voxels in a row of blocks, and in its reach in y. The second has
 // an empty margin on both sides.
 type Columns { blocks: ExtremesList, reaches: ExtremesList, margin: Size }

@@ -1,4 +1,3 @@
-import arrays
 import ./bands { Band, Layer }
 import ./grid { Quantizer, block_side, block_volume }
 import ./materials { Settings }
@@ -58,7 +57,7 @@ fn encoded(brick: Brick, fine: u8) -> (Entry, List<u8>) {
 
   plan.add(group, quantizer)
   plan.entries.truncate(entry_size)
-  layer = Layer { z: 0, slices: arrays.map([0, 1, 2, 3, 4, 5, 6, 7], z => stored[z][..]) }
+  layer = Layer.of(0, z => stored[z][..])
   var body = List.filled(plan.size, u8(0))
   _ = packing.pack(band, layer, plan, quantizer, edit body)
   ([plan.entries[0], plan.entries[1], plan.entries[2]], body)

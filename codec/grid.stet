@@ -97,6 +97,7 @@ pub type Quantizer {
   // For each high byte, the place in `highs` of the first material that has such a density.
   first_highs: List<u16>,
 }
+  claim @fine.is_valid() and @coarse.is_valid()
 
 pub fn Quantizer.new(settings: materials.Settings) -> Quantizer {
   highs = settings.thresholds.filter_map(threshold => threshold.checked_sub(1)) + [65535]
@@ -107,10 +108,6 @@ pub fn Quantizer.new(settings: materials.Settings) -> Quantizer {
     fine: Spacing(settings.fine_tolerance),
     coarse: Spacing(settings.coarse_tolerance),
   }
-}
-
-pub inline fn Quantizer.material_of(self, density: u16) -> Size {
-  @thresholds.partition_point(threshold => threshold <= density)
 }
 
 // A spacing for each lane.
@@ -140,7 +137,8 @@ inline fn Spans.at(self, lane: Int) -> Span {
   Span { low: @lows[lane], high: 65535, first_code: @first_codes[lane] }
 }
 
-// Moves on to the spans that start at a threshold, except in lanes that start at or above it.
+// Moves on to the spans that start at a threshold, except in lanes that start at or above it. For
+// those, which are all of them if the threshold is 0, `next_code` may wrap and is unused.
 inline fn Spans.cross(edit self, threshold: u16, spacings: Spacings) {
   for k in 0..lanes {
     next_code = @at(k).code(threshold -% 1, spacings.at(k)) +% 1
@@ -191,7 +189,7 @@ pub inline fn Quantizer.fit(self, extremes: Extremes, fine: Row, thresholds: [u1
   last_codes = @codes(lows, fine, thresholds, [highs])[0]
   var grids = Grids { bases: lows, widths: [0; lanes], fine }
   for k in 0..lanes {
-    grids.bases[k] = if last_codes[k] == 0 { lows[k] +% (highs[k] -% lows[k]) / 2 } else { lows[k] }
+    grids.bases[k] = if last_codes[k] == 0 { lows[k] + (highs[k] - lows[k]) / 2 } else { lows[k] }
     grids.widths[k] = u16(last_codes[k].bit_width())
   }
 

@@ -45,7 +45,7 @@ pub fn Settings.check(self) fails BadSettings {
 
 // Returns the number of the material that a density belongs to.
 pub inline fn material_of(density: u16, thresholds: [u16]) -> Size {
-  thresholds.count(threshold => threshold <= density)
+  thresholds.partition_point(threshold => threshold <= density)
 }
 
 // Adds each voxel to the count of its material.

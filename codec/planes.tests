@@ -1,5 +1,3 @@
-import arrays
-
 type Width = Int where 0 <= it <= 16
 
 test "codes are packed as the format says, and come back the same" (
@@ -17,8 +15,12 @@ test "codes are packed as the format says, and come back the same" (
   }
 
   var packed = List.filled(128, u8(0))
-  pack<8>(arrays.map(codes, code => u8(code % 256)), edit packed)
-  pack<8>(arrays.map(codes, code => u8(code / 256)), edit packed[64..])
+  for byte in 0..2 {
+    var bytes: CodeBytes = [0; block_volume]
+    for k, code in codes { bytes[k] = u8((code >> (8 * byte)) % 256) }
+    pack<8>(bytes, edit packed[64 * byte..])
+  }
+
   expect packed == expected + List.filled(128 - 8 * width, u8(0))
 
   low = unpack<8>(bit => packed.load_le64(8 * bit))

@@ -6,6 +6,7 @@ import ./bands { Band, Group, Layer, group_size }
 import ./brick { checksum_size, entry_size, fine_flag, grids_size, split_tag, width_bits }
 import ./extremes { Extremes }
 import ./grid { Grids, Quantizer }
+import ./materials { material_of }
 import ./planes { plane_size }
 import ./rows { Row, lanes }
 
@@ -105,8 +106,8 @@ inline fn plan_group(group: Group, quantizer: Quantizer) -> GroupPlan {
 
   // No other thresholds can matter to the group, and often there are none.
   (low, high) = reach.overall()
-  first_material = quantizer.material_of(low)
-  thresholds = quantizer.thresholds[first_material..quantizer.material_of(high)]
+  first_material = material_of(low, quantizer.thresholds)
+  thresholds = quantizer.thresholds[first_material..material_of(high, quantizer.thresholds)]
 
   var tags: [Row; 4] = [[0; lanes]; 4], bases: [Row; 4] = [[0; lanes]; 4]
   var any_fine: Row = [0; lanes], plane_counts: Row = [0; lanes]

@@ -101,7 +101,7 @@ inline fn to_lanes(values: [u16; 4]) -> Row {
 
 // Each byte has to be below 128.
 inline fn has_byte_above(bytes: u64, limit: u64) -> Bool {
-  (bytes +% (127 - limit) * each_byte) & (128 * each_byte) != 0
+  (bytes + (127 - limit) * each_byte) & (128 * each_byte) != 0
 }
 
 // Arranges the codes of a block in which each slice is one of a tile's quadrants.
@@ -135,7 +135,7 @@ inline fn Quadrants.one_tile<stride>(self, window: [u8], first_bit: Int, place: 
     packed = window[@starts[n] + first_bit * plane_size..][..8 * plane_size]
     for bit in 0..8 {
       slice = (packed.load_le64(bit * plane_size) >> (stride * place)) & in_slice
-      merged[bit] |= slice <<% (stride * n)
+      merged[bit] |= slice << (stride * n)
     }
   }
 
@@ -199,7 +199,7 @@ inline fn Quadrants.densities<n>(
     upper = unpack(8)
     for k in 0..lanes {
       mask = low_bits[Int(min(@grids.widths[k].saturating_sub(8), 8))]
-      for row in 0..n { codes[row][k] |= (upper[row][k] & mask) <<% 8 }
+      for row in 0..n { codes[row][k] |= (upper[row][k] & mask) << 8 }
     }
   }
 

@@ -1,6 +1,5 @@
 // Compresses a scan a slice at a time, on all cores.
 
-import arrays
 import parallel
 import ./bands { Band, Layer }
 import ./brick { brick_side }
@@ -103,11 +102,7 @@ pub fn Writer.add_slice(edit self, slice: [u16], edit output: List<u8>) {
 fn Writer.add_layer(edit self, edit output: List<u8>) {
   (z, depth, part_size, last_z) = (@next_z, @depth(), @part_size(), @shape.z - 1)
   layers = List.filled_by(@bands.size, band => {
-    slices = arrays.map(
-      [0, 1, 2, 3, 4, 5, 6, 7],
-      n => @stored[min(z + n, last_z) % depth].chunk(band, part_size),
-    )
-    Layer { z, slices }
+    Layer.of(z, n => @stored[min(z + n, last_z) % depth].chunk(band, part_size))
   })
 
   var planned = List.filled_by(@bands.size, _ => Plan {})

@@ -1,3 +1,4 @@
+import crc
 import fossil { Axis, Point, Scan, Settings, Shape }
 import random
 import ../bench/specimen { Specimen }
@@ -99,4 +100,34 @@ test "so are blocks of any width, under any settings" (
   }
 
   expect_same_as_plain(volume, settings)
+}
+
+type Width = Int where 0 <= it <= 16
+
+test "so is a forged brick, whose codes may go past the highest density" (
+  grids: [(Width, Bool, u16); 8],
+  levels: Set<u16>,
+  seed: u64,
+) {
+  var rng = random.new(seed), body = List<u8>()
+  for (width, is_fine, base) in grids {
+    body.push(u8(width + 32 * Int(is_fine)))
+    body.put_le16(base)
+  }
+
+  body += List.filled_by(8 * grids.sum(grid => grid.0), _ => u8(rng.below(256)))
+  body.put_le32(crc.crc32c(0, body))
+
+  // It takes the place of the one brick in a uniform scan.
+  shape = Shape { x: 8, y: 8, z: 8 }
+  settings = Settings { ..specimen.settings, thresholds: levels.keys().sorted() }
+  uniform = fossil.compress(shape, [0; 512], settings)
+  header = uniform[..30 + 2 * levels.size]
+  var trailer = copy uniform[header.size..uniform.size - 4]
+  trailer[0] = 128
+  trailer.store_le16(1, u16(body.size))
+  trailer.put_le32(crc.crc32c(0, header + trailer))
+
+  file = header + body + trailer
+  expect Scan.open(file).voxels() == plain.decode(file, shape, settings).voxels
 }
