@@ -16,6 +16,7 @@
 - Thresholds that are out of order or repeated are refused, and not sorted, since their order numbers the materials. Having none is allowed.
 - Each side of a scan is from 1 to 2^32 - 1 voxels, and a scan has at most 2^56.
 - A slice or a region that reaches outside the scan is refused, and not cropped.
+- A Viewer doesn't notice a change to the file in the bricks that it's holding. After a failed fetch or a damaged brick, it holds none.
 - A file can't have anything after its end.
 - The same voxels and settings give the same file, on any number of cores.
 - Each compression of already decoded voxels can add its tolerance again. Their sides still never change.

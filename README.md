@@ -38,12 +38,15 @@ fn main() {
 | Open | `Scan.open(bytes)` | `Index.read(file_size, fetch)` |
 | Get the shape, settings and counts | `scan.index.counts` and so on | `index.counts` and so on |
 | Decode a slice | `scan.slice(axis, position)` | `index.slice(axis, position, fetch)` |
+| Step through slices | The same | `var viewer = Viewer(index)`, then `viewer.slice(axis, position, fetch)` |
 | Decode a box | `scan.region(corner, shape)` | `index.region(corner, shape, fetch)` |
 | Decode everything | `scan.voxels()` | A region at a time |
 
 `fetch` is your function that returns a range of the file's bytes, such as `(at, size) => file.read_exact(at, size)`. The package opens no files itself. `count_materials(voxels, settings)` counts any voxels by material.
 
-An Encoder holds 8 + 2 × margin slices, and the index. An index takes about 3.5 bytes for each brick, which is a 290th of the raw scan.
+A Viewer keeps the bricks of its last slice. Eight neighboring slices touch the same bricks, so it fetches them once for all eight. It borrows its index, so give each pane of a display its own.
+
+Compressing holds 8 + margin slices, about one more slice's worth of notes at a margin of 2, and the index. An Encoder that's given parts of slices holds one more. An index takes about 3.25 bytes for each brick, which is a 315th of the raw scan.
 
 Keep the original if you may want other thresholds later, since only the declared ones are protected.
 
@@ -53,17 +56,24 @@ demo/main.stet streams a made-up scan of a skull into a file, and saves a pictur
     stet build demo/main.stet -o tmp/demo && tmp/demo
 
 ## Speed
-test/large_scan.stet checks and times the demo's scan at any size. These are for 2,048 voxels a side, on four cores, with the file in the system's cache. The run's peak memory was 352 MB.
+bench/load.stet times a made-up noisy scan of 2,000 by 2,000 by 1,500 voxels, 17% of which are near a boundary.
+
+    stet build bench/load.stet -o tmp/load && tmp/load
+
+These are for four cores with AVX-512, with the file in the system's cache. They vary by about a fifth from run to run. The peak memory was 322 MB, most of it the voxels that the caller holds.
 
 | Step | Result |
 |-|-|
-| Size | 17.2 GB became 631 MB |
-| Compressing | 6.6 s |
-| Opening | 110 ms |
-| A slice across x, y or z | 69 ms, 12 ms or 13 ms |
-| Decoding everything | 4.3 s |
+| Size | 12 GB became 1.8 GB |
+| Compressing | 1.4 s, and 0.9 s to write the file |
+| Opening | 20 ms |
+| A slice across x, y or z | 36 ms, 3.8 ms or 4.5 ms |
+| The same with a Viewer, on average, when four in five are in runs of neighbors | 13 ms, 1.9 ms or 2.1 ms |
+| A box of about 300 voxels a side | 16 ms |
+| Decoding everything, 32 slices at a time | 1.7 s |
+| A scan of 512 voxels a side, in memory | 56 ms to compress, 0.25 ms for a slice, and 36 ms to decode |
 
-A slice across x is the slowest, because it needs a fetch for each brick. The size depends on how noisy the scan is, next to the tolerances, and no real scan has been tried. A margin or a number of thresholds in the hundreds makes compressing about ten times slower.
+A slice across x is the slowest, because it needs a fetch for each brick, and those take about nine tenths of its time. The size depends on how noisy the scan is, next to the tolerances, and no real scan has been tried. A margin or a number of thresholds in the hundreds makes compressing about seven times slower. It's also much slower for each voxel if the scan is only a few voxels wide in x.
 
 ## What's proved, and what's tested
 **Proved**
@@ -71,9 +81,10 @@ A slice across x is the slowest, because it needs a fetch for each brick. The si
 - Settings are accepted exactly when the thresholds rise, the fine tolerance is at most the coarse one, and the margin is at least 1.
 
 **Only tested**
-- The three promises at the top, for a whole scan. Finding each voxel's material, choosing its tolerance, numbering the codes of a block and packing them aren't proved. The tests check each voxel of generated scans against a plain version of the rules, and put a boundary in each of a brick's 26 neighbors.
-- Slices and regions match the whole scan, a slice fetches only its own bricks, and streaming gives the same file as `compress`.
+- The three promises at the top, for a whole scan. Finding each voxel's material, choosing its tolerance, giving each lane of a vector its range and tolerance, numbering the codes of a block and packing them aren't proved. The tests check each voxel of generated scans against a plain version of the rules, and put a boundary in each of a brick's 26 neighbors.
+- The file and the decoded densities are exactly those of a plain version that works a voxel at a time (tests/plain.tests).
+- Slices, a Viewer's slices and regions match the whole scan, a slice fetches only its own bricks, and streaming gives the same file as `compress`.
 - Damaged and forged files don't cause a panic.
 
 **Checked at run time**
-- The header and index have a checksum, and so does each brick that isn't uniform. A damaged brick fails only the reads that touch it. The checksums catch accidents, and not tampering.
+- The header and index have a checksum, and so does each brick that isn't uniform. A damaged brick fails only the reads that touch it. A Viewer checks a brick when it fetches it. The checksums catch accidents, and not tampering.

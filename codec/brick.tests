@@ -148,3 +148,8 @@ test "a forged body that's too short for its grids is refused" {
   body.put_le32(checksum(body, 0))
   expect decoded(entry_of(128, body.size), body) is none
 }
+
+test "so is one that's too short for a checksum" {
+  body = List.filled(each(0..checksum_size), u8(0))
+  expect decoded(entry_of(128, body.size), body) is none
+}
