@@ -21,14 +21,14 @@ pub data Grids { bases: Row, widths: Row, fine: Row }
 
 // The size of a grid's cells.
 type Spacing { tolerance: u16, step: u16, reciprocal: u16 }
+  claim is_spacing(@tolerance, @step, @reciprocal)
 
-// This isn't a claim on the type, since vector code takes spacings apart and puts them together.
-spec fn Spacing.is_valid(self) -> Bool {
-  @step == 2 * @tolerance + 1 and @reciprocal == 65535 / @step
+spec fn is_spacing(tolerance: Int, step: Int, reciprocal: Int) -> Bool {
+  tolerance >= 0 and step == 2 * tolerance + 1 and reciprocal == 65535 / step
 }
 
 fn Spacing.new(tolerance: u16) -> Spacing {
-  claim result.tolerance == min(tolerance, 32767) and result.is_valid()
+  claim result.tolerance == min(tolerance, 32767)
 
   // The step has to fit a 16-bit lane. Rounding by less than was allowed does no harm.
   used = min(tolerance, 32767)
@@ -38,13 +38,10 @@ fn Spacing.new(tolerance: u16) -> Spacing {
 
 // Divides by the step. Vectors can't divide, so this multiplies, which falls short by at most 1.
 inline fn Spacing.divide(self, n: u16) -> u16 {
-  claim if @is_valid() { result == n / @step }
+  claim result == n / @step
 
   estimate = u16.wrap((u32(n) * u32(@reciprocal)) >> 16)
-  proof {
-    if @is_valid() { estimate_is_close(n, @step, @reciprocal, estimate) }
-  }
-
+  proof estimate_is_close(n, @step, @reciprocal, estimate)
   estimate +% if n -% estimate *% @step >= @step { 1 } else { 0 }
 }
 
@@ -66,20 +63,21 @@ inline fn Span.code(self, density: u16, spacing: Spacing) -> u16 {
   @first_code +% spacing.divide(density -% @low)
 }
 
-inline fn Span.density(self, code: u16, spacing: Spacing) -> u16 {
+// Returns the density that's `offset` above the start of a code's cell, or else the span's last.
+inline fn Span.density(self, code: u16, spacing: Spacing, offset: u16) -> u16 {
   // Written this way, one product is the same for every span, and the other for every code.
   cell_start = @low -% @first_code *% spacing.step +% code *% spacing.step
-  min(cell_start.saturating_add(spacing.tolerance), @high)
+  min(cell_start.saturating_add(offset), @high)
 }
 
 // A density in a span has one of the span's codes, and that stands for a density which is still in
 // the span and within the tolerance. No code is larger than its density, so a span's first code is
 // never above its low end.
 pub proof fn rounding_is_safe(span: Span, spacing: Spacing, density: u16) {
-  require spacing.is_valid(), span.first_code <= span.low <= density <= span.high
+  require span.first_code <= span.low <= density <= span.high
 
   spec code = span.code(density, spacing)
-  spec rounded = span.density(code, spacing)
+  spec rounded = span.density(code, spacing, spacing.tolerance)
   claim span.first_code <= code <= span.code(span.high, spacing) and code <= density
   claim span.low <= rounded <= span.high
   claim density - spacing.tolerance <= rounded <= density + spacing.tolerance
@@ -97,9 +95,11 @@ pub type Quantizer {
   // For each high byte, the place in `highs` of the first material that has such a density.
   first_highs: List<u16>,
 }
-  claim @fine.is_valid() and @coarse.is_valid()
 
 pub fn Quantizer.new(settings: materials.Settings) -> Quantizer {
+  claim result.tolerance(1) == min(settings.fine_tolerance, 32767)
+  claim result.tolerance(0) == min(settings.coarse_tolerance, 32767)
+
   highs = settings.thresholds.filter_map(threshold => threshold.checked_sub(1)) + [65535]
   Quantizer {
     thresholds: settings.thresholds,
@@ -110,8 +110,14 @@ pub fn Quantizer.new(settings: materials.Settings) -> Quantizer {
   }
 }
 
+// How far a grid may move a density, given its lane of `fine`.
+pub spec fn Quantizer.tolerance(self, is_fine: u16) -> u16 {
+  if is_fine != 0 { @fine.tolerance } else { @coarse.tolerance }
+}
+
 // A spacing for each lane.
 type Spacings { tolerances: Row, steps: Row, reciprocals: Row }
+  claim every k in 0..lanes { is_spacing(@tolerances[k], @steps[k], @reciprocals[k]) }
 
 inline fn Spacings.at(self, lane: Int) -> Spacing {
   Spacing { tolerance: @tolerances[lane], step: @steps[lane], reciprocal: @reciprocals[lane] }
@@ -119,15 +125,17 @@ inline fn Spacings.at(self, lane: Int) -> Spacing {
 
 // Returns the coarse spacing in the lanes where `is_fine` is 0, and the fine one in the others.
 inline fn Quantizer.spacings(self, is_fine: Row) -> Spacings {
+  claim every k in 0..lanes { result.tolerances[k] == @tolerance(is_fine[k]) }
+
   (fine, coarse) = (@fine, @coarse)
-  var spacings = Spacings { tolerances: [0; lanes], steps: [0; lanes], reciprocals: [0; lanes] }
+  var tolerances: Row = [0; lanes], steps: Row = [0; lanes], reciprocals: Row = [0; lanes]
   for k in 0..lanes {
-    spacings.tolerances[k] = if is_fine[k] != 0 { fine.tolerance } else { coarse.tolerance }
-    spacings.steps[k] = if is_fine[k] != 0 { fine.step } else { coarse.step }
-    spacings.reciprocals[k] = if is_fine[k] != 0 { fine.reciprocal } else { coarse.reciprocal }
+    tolerances[k] = if is_fine[k] != 0 { fine.tolerance } else { coarse.tolerance }
+    steps[k] = if is_fine[k] != 0 { fine.step } else { coarse.step }
+    reciprocals[k] = if is_fine[k] != 0 { fine.reciprocal } else { coarse.reciprocal }
   }
 
-  spacings
+  Spacings { tolerances, steps, reciprocals }
 }
 
 // The span that each lane's grid has reached, on its way up through the thresholds.
@@ -185,6 +193,8 @@ pub inline fn Quantizer.codes<n>(
 
 // Returns the narrowest grids that hold the given densities. `thresholds` is as for `codes`.
 pub inline fn Quantizer.fit(self, extremes: Extremes, fine: Row, thresholds: [u16]) -> Grids {
+  claim every width in result.widths { width <= max_width }
+
   (lows, highs) = (extremes.lows, extremes.highs)
   last_codes = @codes(lows, fine, thresholds, [highs])[0]
   var grids = Grids { bases: lows, widths: [0; lanes], fine }
@@ -199,11 +209,12 @@ pub inline fn Quantizer.fit(self, extremes: Extremes, fine: Row, thresholds: [u1
 // Returns the densities of some rows of codes, where each lane has its own grid. `lowest` is the
 // lowest of their bases.
 pub inline fn Quantizer.densities<n>(self, grids: Grids, lowest: u16, codes: [Row; n]) -> [Row; n] {
-  var spacings = @spacings(grids.fine)
+  spacings = @spacings(grids.fine)
 
   // A grid with no width stands for its base, and not for the middle of a cell.
+  var offsets: Row = [0; lanes]
   for k in 0..lanes {
-    spacings.tolerances[k] = if grids.widths[k] == 0 { 0 } else { spacings.tolerances[k] }
+    offsets[k] = if grids.widths[k] == 0 { 0 } else { spacings.tolerances[k] }
   }
 
   var highest = codes[0]
@@ -218,7 +229,7 @@ pub inline fn Quantizer.densities<n>(self, grids: Grids, lowest: u16, codes: [Ro
     for row in 0..n {
       for k in 0..lanes {
         span = Span { ..reached.at(k), high }
-        density = span.density(codes[row][k], spacings.at(k))
+        density = span.density(codes[row][k], spacings.at(k), offsets[k])
         densities[row][k] = if codes[row][k] >= span.first_code {
           density
         } else {
