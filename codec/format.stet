@@ -13,6 +13,7 @@
 // arrives, and the header gives its size so that a reader can find it.
 
 import crc
+import ./cells
 import ./materials { Settings }
 import ./space { Point, Shape, Side }
 
@@ -71,6 +72,7 @@ pub fn header_size(start: [u8]) -> Size fails Damaged {
 
 pub fn read_header(bytes: [u8]) -> (Shape, Settings) fails Damaged {
   require bytes.size >= fixed_header_size, bytes.size % 2 == 0
+  claim if succeeds { cells.is_rising(result.1.thresholds) }
 
   shape = Shape { x: read_side(bytes, 8), y: read_side(bytes, 12), z: read_side(bytes, 16) }
   settings = Settings {

@@ -4,7 +4,10 @@
 // cell at each threshold. A density's code is the number of its cell. A code stands for the middle
 // of its cell, which is nudged down if a threshold has cut the cell short.
 
+part proofs/spans
+
 import masks
+import ./cells { Cells, code_in_span, has_each_between, is_rising, other_thresholds_are_ignored }
 import ./extremes { Extremes }
 import ./materials
 import ./rows { Row, lanes }
@@ -45,15 +48,6 @@ inline fn Spacing.divide(self, n: u16) -> u16 {
   estimate +% if n -% estimate *% @step >= @step { 1 } else { 0 }
 }
 
-proof fn estimate_is_close(n: Int, step: Int, reciprocal: Int, estimate: Int) {
-  require 0 <= n < 65536, 0 < step < 65536
-  require reciprocal == 65535 / step, estimate == n * reciprocal / 65536
-  claim 0 <= n - estimate * step < 2 * step
-  claim n / step == estimate + if n - estimate * step >= step { 1 } else { 0 }
-
-  prove n * (65536 - step) <= n * reciprocal * step <= n * 65535
-}
-
 // The part of a grid that's in one material. Both ends are included.
 type Span { low: u16, high: u16, first_code: u16 }
 
@@ -68,6 +62,14 @@ inline fn Span.density(self, code: u16, spacing: Spacing, offset: u16) -> u16 {
   // Written this way, one product is the same for every span, and the other for every code.
   cell_start = @low -% @first_code *% spacing.step +% code *% spacing.step
   min(cell_start.saturating_add(offset), @high)
+}
+
+// Returns the span that starts at a threshold, unless this one starts at or above it. Then, as
+// always if the threshold is 0, `next_code` may wrap and is unused.
+inline fn Span.crossed(self, threshold: u16, spacing: Spacing) -> Span {
+  next_code = @code(threshold -% 1, spacing) +% 1
+  first_code = if @low < threshold { next_code } else { 0 }
+  Span { low: max(@low, threshold), high: 65535, first_code }
 }
 
 // A density in a span has one of the span's codes, and that stands for a density which is still in
@@ -95,8 +97,11 @@ pub type Quantizer {
   // For each high byte, the place in `highs` of the first material that has such a density.
   first_highs: List<u16>,
 }
+  claim is_rising(@thresholds)
 
 pub fn Quantizer.new(settings: materials.Settings) -> Quantizer {
+  proved require is_rising(settings.thresholds)
+  claim result.thresholds == settings.thresholds
   claim result.tolerance(1) == min(settings.fine_tolerance, 32767)
   claim result.tolerance(0) == min(settings.coarse_tolerance, 32767)
 
@@ -113,6 +118,11 @@ pub fn Quantizer.new(settings: materials.Settings) -> Quantizer {
 // How far a grid may move a density, given its lane of `fine`.
 pub spec fn Quantizer.tolerance(self, is_fine: u16) -> u16 {
   if is_fine != 0 { @fine.tolerance } else { @coarse.tolerance }
+}
+
+// The cells of a grid, given all of the scan's thresholds.
+pub spec fn Quantizer.cells(self, base: u16, is_fine: u16) -> Cells {
+  Cells { base, tolerance: @tolerance(is_fine), thresholds: @thresholds }
 }
 
 // A spacing for each lane.
@@ -145,13 +155,57 @@ inline fn Spans.at(self, lane: Int) -> Span {
   Span { low: @lows[lane], high: 65535, first_code: @first_codes[lane] }
 }
 
-// Moves on to the spans that start at a threshold, except in lanes that start at or above it. For
-// those, which are all of them if the threshold is 0, `next_code` may wrap and is unused.
 inline fn Spans.cross(edit self, threshold: u16, spacings: Spacings) {
+  claim every k in 0..lanes {
+    @at(k) == (old self).at(k).crossed(threshold, spacings.at(k))
+  }
+
   for k in 0..lanes {
-    next_code = @at(k).code(threshold -% 1, spacings.at(k)) +% 1
-    @first_codes[k] = if @lows[k] < threshold { next_code } else { 0 }
-    @lows[k] = max(@lows[k], threshold)
+    next = @at(k).crossed(threshold, spacings.at(k))
+    (@lows[k], @first_codes[k]) = (next.low, next.first_code)
+  }
+}
+
+// Returns the spans that were just reached, in the lanes whose densities are at or above their
+// threshold, and these in the others.
+inline fn Spans.catch_up(self, reached: Spans, densities: Row, threshold: u16) -> Spans {
+  claim every k in 0..lanes {
+    result.at(k) == if densities[k] >= threshold { reached.at(k) } else { @at(k) }
+  }
+
+  var spans = self
+  for k in 0..lanes {
+    is_above = densities[k] >= threshold
+    spans.lows[k] = if is_above { reached.lows[k] } else { @lows[k] }
+    spans.first_codes[k] = if is_above { reached.first_codes[k] } else { @first_codes[k] }
+  }
+
+  spans
+}
+
+inline fn Spans.codes(self, densities: Row, spacings: Spacings) -> Row {
+  claim every k in 0..lanes { result[k] == @at(k).code(densities[k], spacings.at(k)) }
+
+  var codes = densities
+  for k in 0..lanes { codes[k] = @at(k).code(densities[k], spacings.at(k)) }
+  codes
+}
+
+// Whether each lane has the code that all of the scan's thresholds give its density, if the lane's
+// base isn't above that density and `given` has the thresholds between them.
+pub spec fn Quantizer.are_codes(
+  self,
+  codes: Row,
+  densities: Row,
+  bases: Row,
+  fine: Row,
+  given: [u16],
+) -> Bool {
+  opaque
+  every k in 0..lanes {
+    if bases[k] <= densities[k] and has_each_between(given, @thresholds, bases[k], densities[k]) {
+      codes[k] == @cells(bases[k], fine[k]).code(densities[k])
+    }
   }
 }
 
@@ -164,28 +218,30 @@ pub inline fn Quantizer.codes<n>(
   thresholds: [u16],
   densities: [Row; n],
 ) -> [Row; n] {
+  proved require is_rising(thresholds)
+  claim every row in 0..n {
+    @are_codes(result[row], densities[row], bases, fine, thresholds)
+  }
+
   spacings = @spacings(fine)
+  spec all_cells = LaneCells { bases, tolerances: spacings.tolerances, thresholds }
   var reached = Spans { lows: bases, first_codes: [0; lanes] }, spans = [reached; n]
-  for threshold in thresholds {
+  for count, threshold in thresholds {
+    invariant reached.are_after(count, all_cells)
+    invariant every row in 0..n { spans[row].are_last_below(densities[row], count, all_cells) }
+
+    proof lanes_reach_next_spans(reached, spacings, all_cells, count)
     reached.cross(threshold, spacings)
     for row in 0..n {
-      for k in 0..lanes {
-        is_above = densities[row][k] >= threshold
-        spans[row].lows[k] = if is_above { reached.lows[k] } else { spans[row].lows[k] }
-        spans[row].first_codes[k] = if is_above {
-          reached.first_codes[k]
-        } else {
-          spans[row].first_codes[k]
-        }
-      }
+      proof lanes_catch_up(spans[row], reached, densities[row], all_cells, count)
+      spans[row] = spans[row].catch_up(reached, densities[row], threshold)
     }
   }
 
   var codes = densities
   for row in 0..n {
-    for k in 0..lanes {
-      codes[row][k] = spans[row].at(k).code(densities[row][k], spacings.at(k))
-    }
+    proof lanes_give_codes(self, spans[row], spacings, densities[row], fine, all_cells)
+    codes[row] = spans[row].codes(densities[row], spacings)
   }
 
   codes
@@ -193,6 +249,7 @@ pub inline fn Quantizer.codes<n>(
 
 // Returns the narrowest grids that hold the given densities. `thresholds` is as for `codes`.
 pub inline fn Quantizer.fit(self, extremes: Extremes, fine: Row, thresholds: [u16]) -> Grids {
+  proved require is_rising(thresholds)
   claim every width in result.widths { width <= max_width }
 
   (lows, highs) = (extremes.lows, extremes.highs)

@@ -1,5 +1,7 @@
 // What the researcher asks for, and the materials that their thresholds define.
 
+import ./cells
+
 pub data Settings {
   // In rising order. Material 0 is all that's below the first, and each threshold is the lowest
   // density of the next material.
@@ -31,6 +33,7 @@ BadSettings is Shown {
 pub fn Settings.check(self) fails BadSettings {
   spec is_rising = every i in 1..@thresholds.size { @thresholds[i - 1] < @thresholds[i] }
   claim succeeds == (is_rising and @fine_tolerance <= @coarse_tolerance and @margin >= 1)
+  claim if succeeds { cells.is_rising(@thresholds) }
 
   // Sorting them here would renumber the caller's materials.
   for i in 1..@thresholds.size {
