@@ -38,6 +38,23 @@ pub spec fn Cells.code(self, density: Int) -> Int {
   @code(density - 1) + Int(@start(density) == density)
 }
 
+// A grid's width is the number of bits in a code. If that's 0, every voxel decodes to its base.
+pub spec data Grid { cells: Cells, width: Int }
+
+// Whether a density can be stored on it.
+pub spec fn Grid.holds(self, density: Int) -> Bool {
+  if @width <= 0 {
+    is_faithful(@cells.base, density, @cells.tolerance, @cells.thresholds)
+  } else {
+    @cells.base <= density and @cells.code(density) < 1 << min(@width, 16)
+  }
+}
+
+pub spec fn Grid.holds_all(self, low: Int, high: Int) -> Bool {
+  opaque
+  every density in low..high + 1 { @holds(density) }
+}
+
 pub proof fn codes_rise(cells: Cells, low: Int, high: Int) {
   require low <= high
   claim cells.code(low) <= cells.code(high)
@@ -78,4 +95,30 @@ pub proof fn other_thresholds_are_ignored(cells: Cells, given: [u16], density: I
   decreases density - cells.base
 
   if density > cells.base { other_thresholds_are_ignored(cells, given, density - 1) }
+}
+
+// Densities that share the first cell are in one material, and at most two tolerances apart.
+proof fn first_cell_is_small(cells: Cells, density: Int) {
+  require cells.tolerance >= 0, cells.base <= density, cells.code(density) == 0
+  claim cells.start(density) == cells.base and density - cells.base <= 2 * cells.tolerance
+  claim are_on_same_side(cells.base, density, cells.thresholds)
+  decreases density - cells.base
+
+  if density > cells.base { first_cell_is_small(cells, density - 1) }
+}
+
+// A grid holds all the densities up to `high` if it's wide enough for the code of that. If the code
+// is 0, so does the grid with no width whose base is in the middle.
+pub proof fn fitted_grid_holds_all(cells: Cells, high: Int, grid: Grid) {
+  spec base = if grid.width == 0 { cells.base + (high - cells.base) / 2 } else { cells.base }
+
+  require cells.tolerance >= 0, cells.base <= high, grid.cells == Cells { ..cells, base }
+  require 0 <= grid.width <= 16, cells.code(high) < 1 << grid.width
+
+  claim grid.holds_all(cells.base, high)
+
+  if grid.width == 0 { first_cell_is_small(cells, high) }
+  prove every density in cells.base..high + 1 { cells.code(density) <= cells.code(high) } by {
+    codes_rise(cells, density, high)
+  }
 }

@@ -7,7 +7,10 @@
 part proofs/spans
 
 import masks
-import ./cells { Cells, code_in_span, has_each_between, is_rising, other_thresholds_are_ignored }
+import ./cells {
+  Cells, Grid, code_in_span, fitted_grid_holds_all, has_each_between, is_rising,
+  other_thresholds_are_ignored,
+}
 import ./extremes { Extremes }
 import ./materials
 import ./rows { Row, lanes }
@@ -123,6 +126,13 @@ pub spec fn Quantizer.tolerance(self, is_fine: u16) -> u16 {
 // The cells of a grid, given all of the scan's thresholds.
 pub spec fn Quantizer.cells(self, base: u16, is_fine: u16) -> Cells {
   Cells { base, tolerance: @tolerance(is_fine), thresholds: @thresholds }
+}
+
+// The grid of one lane.
+pub spec fn Quantizer.grid(self, grids: Grids, lane: Int) -> Grid {
+  require 0 <= lane < lanes
+
+  Grid { cells: @cells(grids.bases[lane], grids.fine[lane]), width: grids.widths[lane] }
 }
 
 // A spacing for each lane.
@@ -250,7 +260,13 @@ pub inline fn Quantizer.codes<n>(
 // Returns the narrowest grids that hold the given densities. `thresholds` is as for `codes`.
 pub inline fn Quantizer.fit(self, extremes: Extremes, fine: Row, thresholds: [u16]) -> Grids {
   proved require is_rising(thresholds)
-  claim every width in result.widths { width <= max_width }
+  claim result.fine == fine and every width in result.widths { width <= max_width }
+  claim every k in 0..lanes {
+    (low, high) = (extremes.lows[k], extremes.highs[k])
+    if low <= high and has_each_between(thresholds, @thresholds, low, high) {
+      @grid(result, k).holds_all(low, high) and (result.widths[k] == 0 or result.bases[k] == low)
+    }
+  }
 
   (lows, highs) = (extremes.lows, extremes.highs)
   last_codes = @codes(lows, fine, thresholds, [highs])[0]
@@ -258,6 +274,14 @@ pub inline fn Quantizer.fit(self, extremes: Extremes, fine: Row, thresholds: [u1
   for k in 0..lanes {
     grids.bases[k] = if last_codes[k] == 0 { lows[k] + (highs[k] - lows[k]) / 2 } else { lows[k] }
     grids.widths[k] = u16(last_codes[k].bit_width())
+  }
+
+  prove every k in 0..lanes {
+    if lows[k] <= highs[k] and has_each_between(thresholds, @thresholds, lows[k], highs[k]) {
+      @grid(grids, k).holds_all(lows[k], highs[k])
+    }
+  } by {
+    fitted_grid_holds_all(@cells(lows[k], fine[k]), highs[k], @grid(grids, k))
   }
 
   grids

@@ -2,7 +2,7 @@ fn quantizer_for(take thresholds: List<u16>, tolerance: u16) -> Quantizer {
   Quantizer(materials.Settings { thresholds, fine_tolerance: tolerance, coarse_tolerance: 65535 })
 }
 
-data Grid { base: u16, width: Int, is_fine: Bool }
+data Lane { base: u16, width: Int, is_fine: Bool }
 
 const all_fine: Row = [1; lanes]
 
@@ -10,12 +10,12 @@ fn Quantizer.fit_all(self, low: u16, high: u16) -> Grids {
   @fit(Extremes { lows: [low; lanes], highs: [high; lanes] }, all_fine, @thresholds)
 }
 
-fn Grids.first(self) -> Grid {
-  Grid { base: @bases[0], width: @widths[0], is_fine: @fine[0] != 0 }
+fn Grids.first(self) -> Lane {
+  Lane { base: @bases[0], width: @widths[0], is_fine: @fine[0] != 0 }
 }
 
 // Returns the grid that fits the samples, with their codes and what those stand for.
-fn round(quantizer: Quantizer, samples: [u16]) -> (Grid, List<u16>, List<u16>) {
+fn round(quantizer: Quantizer, samples: [u16]) -> (Lane, List<u16>, List<u16>) {
   var block = [[samples[0]; lanes]; 2]
   for k, sample in samples { block[k / lanes][k % lanes] = sample }
   grids = quantizer.fit_all(samples.min() else never, samples.max() else never)
@@ -43,15 +43,15 @@ fn expect_rules_hold(thresholds: [u16], tolerance: u16, samples: [u16]) {
 test "a cell that a threshold cuts short is nudged, worked by hand" {
   // The cells are 90 to 96, 97 to 99, 100 to 106 and 107 to 113.
   (grid, codes, rounded) = round(quantizer_for([100], 3), [90, 96, 97, 99, 100, 107])
-  expect grid == Grid { base: 90, width: 2, is_fine: true }
+  expect grid == Lane { base: 90, width: 2, is_fine: true }
   expect codes == [0, 0, 1, 1, 2, 3]
   expect rounded == [93, 93, 99, 99, 103, 110]
 }
 
 test "densities that fit in one cell become their middle, and take no bits" {
   quantizer = quantizer_for([100], 3)
-  expect quantizer.fit_all(10, 16).first() == Grid { base: 13, width: 0, is_fine: true }
-  expect quantizer.fit_all(0, 0).first() == Grid { base: 0, width: 0, is_fine: true }
+  expect quantizer.fit_all(10, 16).first() == Lane { base: 13, width: 0, is_fine: true }
+  expect quantizer.fit_all(0, 0).first() == Lane { base: 0, width: 0, is_fine: true }
   expect quantizer.fit_all(10, 17).first().width == 1
   expect quantizer.fit_all(99, 100).first().width == 1
 }
