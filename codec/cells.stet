@@ -38,8 +38,31 @@ pub spec fn Cells.code(self, density: Int) -> Int {
   @code(density - 1) + Int(@start(density) == density)
 }
 
+// Goes up from a density by some steps, but stops at the last density of its material.
+pub spec fn step_up(density: Int, steps: Int, thresholds: [u16]) -> Int {
+  decreases steps
+  claim density <= result <= density + max(steps, 0)
+  claim are_on_same_side(result, density, thresholds)
+  claim result >= density + steps or result >= 65535 or thresholds.has(result + 1)
+  claim result <= max(density, 65535)
+
+  if steps <= 0 or density >= 65535 or thresholds.has(density + 1) { return density }
+  step_up(density + 1, steps - 1, thresholds)
+}
+
 // A grid's width is the number of bits in a code. If that's 0, every voxel decodes to its base.
 pub spec data Grid { cells: Cells, width: Int }
+
+// What's stored for a density.
+pub spec fn Grid.code(self, density: Int) -> Int {
+  if @width <= 0 { 0 } else { @cells.code(density) }
+}
+
+// What a density decodes to: the middle of its cell, nudged down if a threshold cuts that short.
+pub spec fn Grid.rounded(self, density: Int) -> Int {
+  if @width <= 0 { return @cells.base }
+  step_up(@cells.start(density), @cells.tolerance, @cells.thresholds)
+}
 
 // Whether a density can be stored on it.
 pub spec fn Grid.holds(self, density: Int) -> Bool {
@@ -53,6 +76,31 @@ pub spec fn Grid.holds(self, density: Int) -> Bool {
 pub spec fn Grid.holds_all(self, low: Int, high: Int) -> Bool {
   opaque
   every density in low..high + 1 { @holds(density) }
+}
+
+// Whether `decoded` is the rounding of every density that's stored as this code.
+pub spec fn Grid.decodes(self, code: Int, decoded: Int) -> Bool {
+  opaque
+  every density in 0..65536 {
+    if @holds(density) and @code(density) == code { decoded == @rounded(density) }
+  }
+}
+
+// Rounding keeps a density on its side of every threshold, and within the tolerance.
+pub proof fn rounding_is_faithful(grid: Grid, density: u16) {
+  require grid.cells.tolerance >= 0, grid.holds(density)
+  claim is_faithful(grid.rounded(density), density, grid.cells.tolerance, grid.cells.thresholds)
+
+  if grid.width > 0 { cell_is_small(grid.cells, density) }
+}
+
+proof fn cell_is_small(cells: Cells, density: Int) {
+  require cells.tolerance >= 0, cells.base <= density
+  claim 0 <= density - cells.start(density) <= 2 * cells.tolerance
+  claim are_on_same_side(cells.start(density), density, cells.thresholds)
+  decreases density - cells.base
+
+  if density > cells.base { cell_is_small(cells, density - 1) }
 }
 
 pub proof fn codes_rise(cells: Cells, low: Int, high: Int) {

@@ -4,12 +4,12 @@
 // cell at each threshold. A density's code is the number of its cell. A code stands for the middle
 // of its cell, which is nudged down if a threshold has cut the cell short.
 
-part proofs/spans
+part proofs/decoding, proofs/spans
 
 import masks
 import ./cells {
-  Cells, Grid, code_in_span, fitted_grid_holds_all, has_each_between, is_rising,
-  other_thresholds_are_ignored,
+  Cells, Grid, code_in_span, is_faithful, rounding_is_faithful, codes_rise, step_up,
+  fitted_grid_holds_all, has_each_between, is_rising, other_thresholds_are_ignored,
 }
 import ./extremes { Extremes }
 import ./materials
@@ -101,6 +101,19 @@ pub type Quantizer {
   first_highs: List<u16>,
 }
   claim is_rising(@thresholds)
+  claim are_highs(@highs, @thresholds)
+  claim @first_highs.size == 256 and every byte, first in @first_highs {
+    first < @highs.size and (first == 0 or @highs[first - 1] < 256 * byte)
+  }
+
+spec fn are_highs(highs: [u16], thresholds: [u16]) -> Bool {
+  highs.size > 0
+    and highs.size <= 65536
+    and highs[highs.size - 1] == 65535
+    and is_rising(highs)
+    and (every high in highs { high == 65535 or thresholds.has(high + 1) })
+    and every threshold in thresholds { threshold == 0 or highs.has(threshold - 1) }
+}
 
 pub fn Quantizer.new(settings: materials.Settings) -> Quantizer {
   proved require is_rising(settings.thresholds)
@@ -108,7 +121,7 @@ pub fn Quantizer.new(settings: materials.Settings) -> Quantizer {
   claim result.tolerance(1) == min(settings.fine_tolerance, 32767)
   claim result.tolerance(0) == min(settings.coarse_tolerance, 32767)
 
-  highs = settings.thresholds.filter_map(threshold => threshold.checked_sub(1)) + [65535]
+  highs = highs_of(settings.thresholds)
   Quantizer {
     thresholds: settings.thresholds,
     first_highs: List.filled_by(256, byte => u16(highs.partition_point(high => high < 256 * byte))),
@@ -116,6 +129,17 @@ pub fn Quantizer.new(settings: materials.Settings) -> Quantizer {
     fine: Spacing(settings.fine_tolerance),
     coarse: Spacing(settings.coarse_tolerance),
   }
+}
+
+fn highs_of(thresholds: [u16]) -> List<u16> {
+  proved require is_rising(thresholds)
+  claim are_highs(result, thresholds)
+
+  prove every i in 0..thresholds.size { thresholds[i] >= i }
+  rest = if thresholds.first() == 0 { thresholds[1..] } else { thresholds }
+  highs = rest.map(threshold => threshold - 1) + [65535]
+  prove every i in 0..rest.size { highs[i] == rest[i] - 1 and highs[i] >= i }
+  highs
 }
 
 // How far a grid may move a density, given its lane of `fine`.
@@ -234,13 +258,13 @@ pub inline fn Quantizer.codes<n>(
   }
 
   spacings = @spacings(fine)
-  spec all_cells = LaneCells { bases, tolerances: spacings.tolerances, thresholds }
+  spec all_cells = LaneCells { bases, spacings, thresholds }
   var reached = Spans { lows: bases, first_codes: [0; lanes] }, spans = [reached; n]
   for count, threshold in thresholds {
     invariant reached.are_after(count, all_cells)
     invariant every row in 0..n { spans[row].are_last_below(densities[row], count, all_cells) }
 
-    proof lanes_reach_next_spans(reached, spacings, all_cells, count)
+    proof lanes_reach_next_spans(reached, all_cells, count)
     reached.cross(threshold, spacings)
     for row in 0..n {
       proof lanes_catch_up(spans[row], reached, densities[row], all_cells, count)
@@ -250,7 +274,7 @@ pub inline fn Quantizer.codes<n>(
 
   var codes = densities
   for row in 0..n {
-    proof lanes_give_codes(self, spans[row], spacings, densities[row], fine, all_cells)
+    proof lanes_give_codes(self, spans[row], densities[row], fine, all_cells)
     codes[row] = spans[row].codes(densities[row], spacings)
   }
 
@@ -287,9 +311,41 @@ pub inline fn Quantizer.fit(self, extremes: Extremes, fine: Row, thresholds: [u1
   grids
 }
 
+// Returns the densities of the codes that reach these spans, which end at `high`. The other lanes
+// keep their earlier densities.
+inline fn Spans.densities(
+  self,
+  high: u16,
+  codes: Row,
+  spacings: Spacings,
+  offsets: Row,
+  earlier: Row,
+) -> Row {
+  claim every k in 0..lanes {
+    density = Span { ..@at(k), high }.density(codes[k], spacings.at(k), offsets[k])
+    result[k] == if codes[k] >= @first_codes[k] { density } else { earlier[k] }
+  }
+
+  var densities = earlier
+  for k in 0..lanes {
+    density = Span { ..@at(k), high }.density(codes[k], spacings.at(k), offsets[k])
+    densities[k] = if codes[k] >= @first_codes[k] { density } else { earlier[k] }
+  }
+
+  densities
+}
+
+// Whether each lane has the density that its code stands for.
+pub spec fn Quantizer.are_densities(self, densities: Row, codes: Row, grids: Grids) -> Bool {
+  every k in 0..lanes { @grid(grids, k).decodes(codes[k], densities[k]) }
+}
+
 // Returns the densities of some rows of codes, where each lane has its own grid. `lowest` is the
 // lowest of their bases.
 pub inline fn Quantizer.densities<n>(self, grids: Grids, lowest: u16, codes: [Row; n]) -> [Row; n] {
+  proved require every base in grids.bases { lowest <= base }
+  claim every row in 0..n { @are_densities(result[row], codes[row], grids) }
+
   spacings = @spacings(grids.fine)
 
   // A grid with no width stands for its base, and not for the middle of a cell.
@@ -298,31 +354,80 @@ pub inline fn Quantizer.densities<n>(self, grids: Grids, lowest: u16, codes: [Ro
     offsets[k] = if grids.widths[k] == 0 { 0 } else { spacings.tolerances[k] }
   }
 
-  var highest = codes[0]
-  for row in 1..n {
-    for k in 0..lanes { highest[k] = max(highest[k], codes[row][k]) }
-  }
-
   // Each pass overwrites the densities whose codes reach its material. A lane whose grid starts
   // above that material keeps a first code of 0, so the next pass overwrites all of it.
   var densities = codes, reached = Spans { lows: grids.bases, first_codes: [0; lanes] }
-  for high in @highs[@first_highs[lowest >> 8]..] {
+  (highest, highs) = (highest_of(codes), @highs[@first_highs[lowest >> 8]..])
+  spec all_cells = LaneCells { bases: grids.bases, spacings, thresholds: @thresholds }
+  spec decoding = Decoding { cells: all_cells, offsets, codes }
+  for count, high in highs {
+    spec from = if count == 0 { Int(lowest) } else { highs[count - 1] + 1 }
+
+    invariant count < highs.size and reached.are_from(from, all_cells)
+    invariant decoding.is_done_below(from, densities)
+
+    proof span_is_decoded(decoding, reached, from, high, densities)
     for row in 0..n {
-      for k in 0..lanes {
-        span = Span { ..reached.at(k), high }
-        density = span.density(codes[row][k], spacings.at(k), offsets[k])
-        densities[row][k] = if codes[row][k] >= span.first_code {
-          density
-        } else {
-          densities[row][k]
-        }
-      }
+      densities[row] = reached.densities(high, codes[row], spacings, offsets, densities[row])
     }
 
+    prove decoding.is_done_below(high + 1, densities)
     if high == 65535 { break }
+    proof lanes_cross(reached, from, high + 1, all_cells)
     reached.cross(high + 1, spacings)
-    if masks.bitmask_x32(k => highest[k] >= reached.first_codes[k]) == 0 { break }
+    if masks.bitmask_x32(k => highest[k] >= reached.first_codes[k]) == 0 {
+      prove every k in 0..lanes { highest[k] < reached.first_codes[k] }
+      proof no_code_is_left(decoding, reached, high + 1, densities)
+      break
+    }
   }
 
+  proof all_is_decoded(decoding, self, grids, densities)
   densities
+}
+
+inline fn highest_of<n>(rows: [Row; n]) -> Row {
+  claim every row in 0..n {
+    every k in 0..lanes { rows[row][k] <= result[k] }
+  }
+
+  var highest = rows[0]
+  for row in 1..n {
+    invariant every done in 0..row {
+      every k in 0..lanes { rows[done][k] <= highest[k] }
+    }
+
+    for k in 0..lanes { highest[k] = max(highest[k], rows[row][k]) }
+  }
+
+  highest
+}
+
+// Fitting a grid, coding a density on it and decoding that keeps the density on its side of every
+// threshold, and within its lane's tolerance. A grid with no width stores no code, and reads a 0.
+pub proof fn round_trip_is_faithful(
+  quantizer: Quantizer,
+  extremes: Extremes,
+  fine: Row,
+  given: [u16],
+  row: Row,
+  stored: Row,
+  k: Int,
+) {
+  require 0 <= k < lanes, extremes.lows[k] <= row[k] <= extremes.highs[k]
+  require has_each_between(given, quantizer.thresholds, extremes.lows[k], extremes.highs[k])
+
+  spec grids = quantizer.fit(extremes, fine, given)
+  spec code = quantizer.codes<1>(grids.bases, fine, given, [row])[0][k]
+
+  require stored[k] == code % (1 << grids.widths[k])
+
+  spec decoded = quantizer.densities<1>(grids, 0, [stored])[0][k]
+  claim is_faithful(decoded, row[k], quantizer.tolerance(fine[k]), quantizer.thresholds)
+
+  grid = quantizer.grid(grids, k)
+  prove grid.holds(row[k])
+  prove stored[k] == grid.code(row[k])
+  prove grid.decodes(stored[k], decoded)
+  rounding_is_faithful(grid, row[k])
 }

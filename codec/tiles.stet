@@ -41,7 +41,7 @@ inline fn block_of<stride>(half: Int, quadrant: Int) -> Int {
 const window_size = grids_size + 255 * plane_size + max_width * plane_size
 
 // The four blocks in one half of a brick.
-data Quadrants {
+type Quadrants {
   grids: Grids,
   lowest_base: u16,
 
@@ -52,6 +52,7 @@ data Quadrants {
   is_narrow: Bool,
   is_wide: Bool,
 }
+  claim every base in @grids.bases { @lowest_base <= base }
 
 const each_byte: u64 = 0x0101_0101_0101_0101
 

@@ -44,12 +44,12 @@ proof fn crossing_reaches_next_span(span: Span, spacing: Spacing, cells: Cells, 
 }
 
 // The cells of each lane's grid.
-spec data LaneCells { bases: Row, tolerances: Row, thresholds: [u16] }
+spec data LaneCells { bases: Row, spacings: Spacings, thresholds: [u16] }
 
 spec fn LaneCells.at(self, lane: Int) -> Cells {
   require 0 <= lane < lanes
 
-  Cells { base: @bases[lane], tolerance: @tolerances[lane], thresholds: @thresholds }
+  Cells { base: @bases[lane], tolerance: @spacings.tolerances[lane], thresholds: @thresholds }
 }
 
 spec fn Spans.are_after(self, count: Int, cells: LaneCells) -> Bool {
@@ -57,9 +57,12 @@ spec fn Spans.are_after(self, count: Int, cells: LaneCells) -> Bool {
   every k in 0..lanes { @at(k).is_after(count, cells.at(k)) }
 }
 
-proof fn lanes_reach_next_spans(spans: Spans, spacings: Spacings, cells: LaneCells, count: Int) {
-  require is_rising(cells.thresholds), cells.tolerances == spacings.tolerances
+proof fn lanes_reach_next_spans(spans: Spans, cells: LaneCells, count: Int) {
+  spec spacings = cells.spacings
+
+  require is_rising(cells.thresholds)
   require spans.are_after(count, cells), count < cells.thresholds.size
+
   claim every k in 0..lanes {
     spans.at(k).crossed(cells.thresholds[count], spacings.at(k)).is_after(count + 1, cells.at(k))
   } by {
@@ -96,13 +99,14 @@ proof fn lanes_catch_up(
 proof fn lanes_give_codes(
   quantizer: Quantizer,
   spans: Spans,
-  spacings: Spacings,
   densities: Row,
   fine: Row,
   cells: LaneCells,
 ) {
   require spans.are_last_below(densities, cells.thresholds.size, cells)
-  require cells.tolerances == spacings.tolerances
+
+  spec spacings = cells.spacings
+
   require every k in 0..lanes { spacings.tolerances[k] == quantizer.tolerance(fine[k]) }
 
   spec codes = spans.codes(densities, spacings)
