@@ -18,6 +18,11 @@ import ./space { Shape, Side }
 pub const group_size = 16
 pub data Group { blocks: [Extremes; 4], reaches: [Extremes; 4] }
 
+// Whether its nth brick has any voxels.
+pub spec fn Group.has_brick(self, n: Int) -> Bool {
+  0 <= n < group_size and @blocks[0].lows[2 * n] <= @blocks[0].highs[2 * n]
+}
+
 pub type Band {
   pub readonly shape: Shape,
   pub readonly from_y: Size,

@@ -9,7 +9,8 @@
 //   A body    the eight grids if it's split, each block's planes, and a 4-byte checksum
 
 import crc
-import ./grid { max_width }
+import ./cells { Grid }
+import ./grid { Quantizer, max_width }
 import ./planes { plane_size }
 import ./space { Point, Shape }
 
@@ -40,6 +41,14 @@ pub const checksum_size = 4
 pub const width_bits: u8 = 31
 pub const fine_flag: u8 = 32
 pub const split_tag: u8 = 128
+
+// Whether it can be a grid's first byte.
+pub spec fn is_grid_tag(tag: Int) -> Bool { 0 <= tag <= max_width or 32 <= tag <= 32 + max_width }
+
+// The grid that a tag and a base describe.
+pub spec fn grid_of(tag: u16, base: u16, quantizer: Quantizer) -> Grid {
+  Grid { cells: quantizer.cells(base, tag / 32), width: tag % 32 }
+}
 
 // Returns the size of a body, from a valid entry's first byte, which is its tag, and the number
 // that follows that.

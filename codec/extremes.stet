@@ -9,7 +9,19 @@ pub inline fn Extremes.empty() -> Extremes { Extremes { lows: [65535; lanes], hi
 
 pub inline fn Extremes.of(row: Row) -> Extremes { Extremes { lows: row, highs: row } }
 
+pub spec fn Extremes.covers(self, other: Extremes) -> Bool {
+  every k in 0..lanes { @lows[k] <= other.lows[k] and other.highs[k] <= @highs[k] }
+}
+
+pub spec fn Extremes.are_within(self, low: Int, high: Int) -> Bool {
+  every k in 0..lanes { low <= @lows[k] and @highs[k] <= high }
+}
+
 pub inline fn Extremes.include(edit self, other: Extremes) {
+  claim every k in 0..lanes {
+    @lows[k] == min(old @lows[k], other.lows[k]) and @highs[k] == max(old @highs[k], other.highs[k])
+  }
+
   for k in 0..lanes { @lows[k] = min(@lows[k], other.lows[k]) }
   for k in 0..lanes { @highs[k] = max(@highs[k], other.highs[k]) }
 }
@@ -44,6 +56,8 @@ inline fn pick<start>(first: Row, second: Row) -> Row {
 
 // Returns the extremes of all the lanes together.
 pub inline fn Extremes.overall(self) -> (u16, u16) {
+  claim @are_within(result.0, result.1)
+
   var low = u16(65535), high = u16(0)
   for k in 0..lanes { low = min(low, @lows[k]) }
   for k in 0..lanes { high = max(high, @highs[k]) }

@@ -288,7 +288,9 @@ pub inline fn Quantizer.fit(self, extremes: Extremes, fine: Row, thresholds: [u1
   claim every k in 0..lanes {
     (low, high) = (extremes.lows[k], extremes.highs[k])
     if low <= high and has_each_between(thresholds, @thresholds, low, high) {
-      @grid(result, k).holds_all(low, high) and (result.widths[k] == 0 or result.bases[k] == low)
+      @grid(result, k).holds_all(low, high)
+        and result.widths[k] == u16(@cells(low, fine[k]).code(high)).bit_width()
+        and result.bases[k] == if result.widths[k] == 0 { low + (high - low) / 2 } else { low }
     }
   }
 

@@ -46,8 +46,16 @@ pub fn Settings.check(self) fails BadSettings {
   if @margin == 0 { fail BadSettings.no_margin }
 }
 
+// Whether a density is at or above just the first `material` thresholds.
+pub spec fn is_material(material: Int, density: Int, thresholds: [u16]) -> Bool {
+  0 <= material <= thresholds.size
+    and every i, threshold in thresholds { (threshold <= density) == (i < material) }
+}
+
 // Returns the number of the material that a density belongs to.
 pub inline fn material_of(density: u16, thresholds: [u16]) -> Size {
+  claim if cells.is_rising(thresholds) { is_material(result, density, thresholds) }
+
   thresholds.partition_point(threshold => threshold <= density)
 }
 
