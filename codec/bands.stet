@@ -90,6 +90,20 @@ pub inline fn Layer.of(z: Size, slice: fn(Int) -> [u16]) -> Layer {
   }
 }
 
+// Where a brick's voxels are in a layer, and how much of the brick is in the scan.
+pub spec data Site { slices: [[u16]], top: Int, bottom: Int, x: Int, y: Int, z: Int }
+
+// Whether the kth voxel of a block is in the scan.
+pub spec fn Site.has(self, block: Int, k: Int) -> Bool {
+  block % 2 * 4 + k % 4 < @x and block / 2 % 2 * 4 + k / 4 % 4 < @y and block / 4 * 4 + k / 16 < @z
+}
+
+pub spec fn Site.voxel(self, block: Int, k: Int) -> u16 {
+  slice = @slices.get(block / 4 * 4 + k / 16) else return 0
+  start = if block / 2 % 2 == 0 { @top } else { @bottom }
+  slice.get(start + block % 2 * 16 + k % 16) else 0
+}
+
 // The extremes of each column of voxels in a row of blocks, and in its reach in y. The second has
 // an empty margin on both sides.
 type Columns { blocks: ExtremesList, reaches: ExtremesList, margin: Size }

@@ -12,6 +12,7 @@ import crc
 import ./cells { Grid }
 import ./grid { Quantizer, max_width }
 import ./planes { plane_size }
+import ./rows { eight }
 import ./space { Point, Shape }
 
 pub const brick_side = 8
@@ -48,6 +49,71 @@ pub spec fn is_grid_tag(tag: Int) -> Bool { 0 <= tag <= max_width or 32 <= tag <
 // The grid that a tag and a base describe.
 pub spec fn grid_of(tag: u16, base: u16, quantizer: Quantizer) -> Grid {
   Grid { cells: quantizer.cells(base, tag / 32), width: tag % 32 }
+}
+
+// The grids of a brick's eight blocks.
+pub spec data Layout { is_split: Bool, tags: [u16; 8], bases: [u16; 8] }
+
+// What a brick's entry says, along with the start of its body if it's split.
+pub spec fn Layout.of(tag: u16, value: u16, contents: [u8]) -> Layout {
+  if tag != split_tag {
+    return Layout { is_split: false, tags: [tag; 8], bases: [value; 8] }
+  }
+
+  Layout {
+    is_split: true,
+    tags: eight(block => contents.get(grid_size * block) else 0),
+    bases: eight(block => contents.le16(grid_size * block + 1) else 0),
+  }
+}
+
+pub spec fn Layout.width(self, block: Int) -> Int {
+  if 0 <= block < 8 { @tags[block] % 32 } else { 0 }
+}
+
+// Where a block's planes start in the body. They end where the next block's start.
+pub spec fn Layout.start(self, block: Int) -> Int {
+  decreases block
+  claim result >= if @is_split { grids_size } else { 0 }
+
+  if block <= 0 {
+    return if @is_split { grids_size } else { 0 }
+  }
+
+  @start(block - 1) + plane_size * @width(block - 1)
+}
+
+pub proof fn starts_rise(layout: Layout, a: Int, b: Int) {
+  require a <= b
+  claim layout.start(a) <= layout.start(b)
+}
+
+// A brick as it's stored. `contents` is its body without the checksum.
+pub spec data Stored { layout: Layout, contents: [u8] }
+
+// Whether its grids are valid, and account for its size.
+pub spec fn Stored.is_valid(self) -> Bool {
+  @contents.size == @layout.start(8) and every tag in @layout.tags { is_grid_tag(tag) }
+}
+
+pub spec fn Stored.grid(self, block: Int, quantizer: Quantizer) -> Grid {
+  require 0 <= block < 8
+
+  grid_of(@layout.tags[block], @layout.bases[block], quantizer)
+}
+
+// Whether the kth voxel of a block has this code.
+pub spec fn Stored.has_code(self, block: Int, k: Int, code: Int) -> Bool {
+  (start, end) = (@layout.start(block), @layout.start(block + 1))
+  start <= end <= @contents.size and planes.has_code(@contents[start..end], k, code)
+}
+
+// Whether a density fits its block's grid, and that voxel has its code.
+pub spec fn Stored.has(self, block: Int, k: Int, density: Int, quantizer: Quantizer) -> Bool {
+  require 0 <= block < 8
+
+  grid = @grid(block, quantizer)
+  grid.holds(density) and @has_code(block, k, grid.code(density))
 }
 
 // Returns the size of a body, from a valid entry's first byte, which is its tag, and the number

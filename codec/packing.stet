@@ -4,10 +4,14 @@
 // A brick is packed a quarter at a time. That's two blocks side by side, in four rows of lanes,
 // which are its slices.
 
+part proofs/packing
+
 import masks
-import ./bands { Band, Layer, group_size }
+import ./bands { Band, Layer, Site, group_size }
+import ./cells { Grid, has_each_between, is_rising }
 import ./brick {
-  blocks_in_brick, brick_side, entry_size, fine_flag, grid_size, grids_size, split_tag, width_bits,
+  Layout, Stored, starts_rise, blocks_in_brick, brick_side, entry_size, fine_flag, grid_size,
+  grids_size, split_tag, width_bits,
 }
 import ./grid { Quantizer, block_side, block_volume, max_width }
 import ./planes { CodeBytes, plane_size }
@@ -90,8 +94,17 @@ data Inside { x: InsideSide, y: InsideSide, z: InsideSide }
 
 inline fn Inside.volume(self) -> Int { @x * @y * @z }
 
+spec fn Inside.has(self, block: Int, k: Int) -> Bool {
+  Site { slices: [], top: 0, bottom: 0, x: @x, y: @y, z: @z }.has(block, k)
+}
+
 // Returns a bit for each lane of one slice of a quarter, which is set if its voxel is in the scan.
 inline fn Inside.lanes(self, quarter: Int, slice: Int) -> u32 {
+  require 0 <= quarter < 4, 0 <= slice < 4
+  claim every k in 0..lanes {
+    has_bit(result, k) == @has(2 * quarter + k / 16, 16 * slice + k % 16)
+  }
+
   if quarter / 2 * block_side + slice >= @z { return 0 }
   lines = (u32(1) << (4 * (@y - quarter % 2 * block_side).clamp(0, block_side))) - 1
   columns = (u32(1) << @x) - 1
@@ -101,6 +114,17 @@ inline fn Inside.lanes(self, quarter: Int, slice: Int) -> u32 {
 
 // A brick's voxels: where each half in y is in a stored slice, and which thresholds they cross.
 data Source { places: [Size; 2], inside: Inside, thresholds: [u16] }
+
+spec fn Source.site(self, layer: Layer) -> Site {
+  Site {
+    slices: layer.slices,
+    top: @places[0],
+    bottom: @places[1],
+    x: @inside.x,
+    y: @inside.y,
+    z: @inside.z,
+  }
+}
 
 // Writes all but the checksum of the group's nth brick. Its voxels have been added to the first of
 // `counts`, and those that belong to higher materials are moved there.
@@ -114,52 +138,37 @@ inline fn pack_brick(
   edit window: [u8],
 ) {
   require window.size == window_size, 0 <= n < group_size
+  proved require is_rising(source.thresholds)
+  spec layout = group.layout(n)
+  spec job = Job { site: source.site(layer), layout, thresholds: source.thresholds, quantizer }
+  claim if group.is_consistent(n) { job.has_blocks(window, 8) }
 
-  var at: Size = 0
-  if group.entry_tags[2 * n] == split_tag {
-    for block in 0..blocks_in_brick {
-      window[grid_size * block] = u8.wrap(group.tags[block / 2][2 * n + block % 2])
-      window.store_le16(grid_size * block + 1, group.bases[block / 2][2 * n + block % 2])
-    }
-
-    at = grids_size
-  }
-
-  is_cut_off = source.inside.volume() < brick_side * brick_side * brick_side
+  var at = put_grids(group, n, edit window)
   widest = group.widest[2 * n]
   for quarter in 0..4 {
-    var voxels = four(z => row_at(layer.slices[quarter / 2 * 4 + z], source.places[quarter % 2]))
-    var inside = [u32.max_value(); 4]
-    if is_cut_off {
-      inside = four(z => source.inside.lanes(quarter, z))
-      voxels = padded(voxels, inside, layer.slices[0][source.places[0]])
-    }
+    invariant at == layout.start(2 * quarter)
+    invariant if group.is_consistent(n) { job.has_blocks(window, 2 * quarter) }
 
-    for material, threshold in source.thresholds {
-      var above = 0
-      for z in 0..4 {
-        above += (masks.bitmask_x32(k => voxels[z][k] >= threshold) & inside[z]).count_ones()
-      }
-
-      counts[material] -= above
-      counts[material + 1] += above
-    }
-
+    (voxels, inside) = source.read_quarter(layer, quarter)
+    move_counts(voxels, inside, source.thresholds, edit counts)
     (tags, bases) = (group.tags[quarter][2 * n..][..2], group.bases[quarter][2 * n..][..2])
-    var lane_bases: Row = [0; lanes], fine: Row = [0; lanes]
-    for k in 0..lanes { lane_bases[k] = bases[k / 16] }
-    for k in 0..lanes { fine[k] = tags[k / 16] & fine_flag }
-    codes = quantizer.codes(lane_bases, fine, source.thresholds, voxels)
-
+    codes = quarter_codes(voxels, tags, bases, source.thresholds, quantizer)
     low_bytes = to_blocks<0>(codes)
     for half_x in 0..2 {
+      spec block = 2 * quarter + half_x
+
+      invariant at == layout.start(block)
+      invariant if group.is_consistent(n) { job.has_blocks(window, block) }
+
+      spec before = window[..]
       edit target = window[at..at + max_width * plane_size]
-      if widest <= 2 {
-        planes.pack<2>(low_bytes[half_x], edit target)
-      } else {
-        planes.pack<8>(low_bytes[half_x], edit target)
-        if widest > 8 {
-          planes.pack<8>(to_blocks<8>(codes)[half_x], edit target[8 * plane_size..])
+      put_block(codes, low_bytes[half_x], half_x, widest, edit target)
+      proof {
+        if group.is_consistent(n) {
+          prove tags[half_x] == layout.tags[block] and bases[half_x] == layout.bases[block]
+          prove brick.is_grid_tag(tags[half_x]) and tags[half_x] % 32 <= widest
+          block_is_packed(job, quarter, half_x, voxels, codes, window[at..at + 128], widest)
+          one_more_block(job, block, before, window)
         }
       }
 
@@ -168,8 +177,104 @@ inline fn pack_brick(
   }
 }
 
+// Writes a brick's grids if it's split, and returns where its planes start.
+inline fn put_grids(group: GroupPlan, n: Int, edit window: [u8]) -> Size {
+  require window.size == window_size, 0 <= n < group_size
+  claim result == group.layout(n).start(0)
+  claim if group.is_consistent(n) { has_grids(window, group.layout(n)) }
+
+  if group.entry_tags[2 * n] != split_tag { return 0 }
+  for block in 0..blocks_in_brick {
+    window[grid_size * block] = u8.wrap(group.tags[block / 2][2 * n + block % 2])
+    window.store_le16(grid_size * block + 1, group.bases[block / 2][2 * n + block % 2])
+  }
+
+  grids_size
+}
+
+// Returns a quarter's slices, and for each a bit for every lane that's in the scan.
+inline fn Source.read_quarter(self, layer: Layer, quarter: Int) -> ([Row; 4], [u32; 4]) {
+  require 0 <= quarter < 4
+  claim is_quarter(result.0, @site(layer), quarter)
+  claim every z in 0..4 {
+    every k in 0..lanes {
+      has_bit(result.1[z], k) == @inside.has(2 * quarter + k / 16, 16 * z + k % 16)
+    }
+  }
+
+  voxels = four(z => row_at(layer.slices[quarter / 2 * 4 + z], @places[quarter % 2]))
+  if @inside.x == brick_side and @inside.y == brick_side and @inside.z == brick_side {
+    return (voxels, [u32.max_value(); 4])
+  }
+
+  inside = four(z => @inside.lanes(quarter, z))
+  (padded(voxels, inside, layer.slices[0][@places[0]]), inside)
+}
+
+// Moves each voxel that's at or above a threshold into the count of the next material.
+inline fn move_counts(voxels: [Row; 4], inside: [u32; 4], thresholds: [u16], edit counts: [Int]) {
+  for material, threshold in thresholds {
+    var above = 0
+    for z in 0..4 {
+      above += (masks.bitmask_x32(k => voxels[z][k] >= threshold) & inside[z]).count_ones()
+    }
+
+    counts[material] -= above
+    counts[material + 1] += above
+  }
+}
+
+// Returns the codes of a quarter's voxels, given the grids of its two blocks.
+inline fn quarter_codes(
+  voxels: [Row; 4],
+  tags: [u16],
+  bases: [u16],
+  thresholds: [u16],
+  quantizer: Quantizer,
+) -> [Row; 4] {
+  require tags.size == 2, bases.size == 2
+  proved require is_rising(thresholds)
+  claim every half in 0..2 {
+    are_block_codes(result, voxels, half, tags[half], bases[half], thresholds, quantizer)
+  }
+
+  var lane_bases: Row = [0; lanes], fine: Row = [0; lanes]
+  for k in 0..lanes { lane_bases[k] = bases[k / 16] }
+  for k in 0..lanes { fine[k] = tags[k / 16] & fine_flag }
+  quantizer.codes(lane_bases, fine, thresholds, voxels)
+}
+
+// Writes at least `widest` planes for one of a quarter's blocks, whose lowest eight are in
+// `low_bytes`.
+inline fn put_block(
+  codes: [Row; 4],
+  low_bytes: CodeBytes,
+  half_x: Int,
+  widest: u16,
+  edit target: [u8],
+) {
+  require target.size == max_width * plane_size, 0 <= half_x < 2
+  proved require every k, byte in low_bytes { byte == u8.wrap(codes[k / 16][16 * half_x + k % 16]) }
+  claim has_planes(target, codes, half_x, widest)
+
+  if widest <= 2 {
+    planes.pack<2>(low_bytes, edit target)
+  } else {
+    planes.pack<8>(low_bytes, edit target)
+    if widest > 8 {
+      planes.pack<8>(to_blocks<8>(codes)[half_x], edit target[8 * plane_size..])
+    }
+  }
+}
+
 // What's outside the scan repeats the block's first voxel, or else the brick's.
 inline fn padded(voxels: [Row; 4], inside: [u32; 4], brick_first: u16) -> [Row; 4] {
+  claim every z in 0..4 {
+    every k in 0..lanes {
+      if has_bit(inside[z], k) { result[z][k] == voxels[z][k] }
+    }
+  }
+
   left = if inside[0] & 1 != 0 { voxels[0][0] } else { brick_first }
   right = if inside[0] & (1 << 16) != 0 { voxels[0][16] } else { brick_first }
   var fillers: Row = [0; lanes], whole = voxels
@@ -189,6 +294,12 @@ inline fn padded(voxels: [Row; 4], inside: [u32; 4], brick_first: u16) -> [Row; 
 // Returns eight bits of each code, from `shift` up, for each of the two blocks that are in four
 // rows.
 inline fn to_blocks<shift>(codes: [Row; 4]) -> [CodeBytes; 2] {
+  claim every n in 0..2 {
+    every k in 0..block_volume {
+      result[n][k] == u8.wrap(codes[k / 16][16 * n + k % 16] >> shift)
+    }
+  }
+
   // Each of these has two slices of both blocks.
   var pairs: [CodeBytes; 2] = [[0; block_volume]; 2]
   var blocks: [CodeBytes; 2] = [[0; block_volume]; 2]

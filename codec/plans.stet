@@ -7,13 +7,13 @@ import masks
 import ./bands { Band, Group, Layer, group_size }
 import ./cells { has_each_between, is_rising }
 import ./brick {
-  is_grid_tag, checksum_size, entry_size, fine_flag, grids_size, split_tag, width_bits,
+  Layout, is_grid_tag, checksum_size, entry_size, fine_flag, grids_size, split_tag, width_bits,
 }
 import ./extremes { Extremes }
 import ./grid { Grids, Quantizer }
 import ./materials { is_material, material_of }
 import ./planes { plane_size }
-import ./rows { Row, four, lanes }
+import ./rows { Row, eight, four, lanes }
 
 // `size` is the total size of the bodies.
 pub data Plan { groups: List<GroupPlan> = [], entries: List<u8> = [], size: Size = 0 }
@@ -62,6 +62,16 @@ pub spec fn GroupPlan.is_consistent(self, n: Int) -> Bool {
           and (tag == split_tag or (@tags[quarter][k] == tag and @bases[quarter][k] == value))
       }
     }
+}
+
+pub spec fn GroupPlan.layout(self, n: Int) -> Layout {
+  require 0 <= n < group_size
+
+  Layout {
+    is_split: @entry_tags[2 * n] == split_tag,
+    tags: eight(block => @tags[block / 2 % 4][2 * n + block % 2]),
+    bases: eight(block => @bases[block / 2 % 4][2 * n + block % 2]),
+  }
 }
 
 // The total width of a lane's four blocks.
