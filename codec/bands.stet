@@ -93,6 +93,20 @@ pub inline fn Layer.of(z: Size, slice: fn(Int) -> [u16]) -> Layer {
 // Where a brick's voxels are in a layer, and how much of the brick is in the scan.
 pub spec data Site { slices: [[u16]], top: Int, bottom: Int, x: Int, y: Int, z: Int }
 
+// A band's bricks in a layer are numbered from left to right, and then down.
+pub spec fn Band.site(self, layer: Layer, number: Int) -> Site {
+  in_row = @bricks_in_row()
+  (column, row) = (number % max(in_row, 1), number / max(in_row, 1))
+  Site {
+    slices: layer.slices,
+    top: (2 * row * in_row + column) * lanes,
+    bottom: ((2 * row + 1) * in_row + column) * lanes,
+    x: min(@shape.x - column * brick_side, brick_side),
+    y: min(@shape.y - @from_y - row * brick_side, brick_side),
+    z: min(@shape.z - layer.z, brick_side),
+  }
+}
+
 // Whether the kth voxel of a block is in the scan.
 pub spec fn Site.has(self, block: Int, k: Int) -> Bool {
   block % 2 * 4 + k % 4 < @x and block / 2 % 2 * 4 + k / 4 % 4 < @y and block / 4 * 4 + k / 16 < @z
@@ -102,6 +116,34 @@ pub spec fn Site.voxel(self, block: Int, k: Int) -> u16 {
   slice = @slices.get(block / 4 * 4 + k / 16) else return 0
   start = if block / 2 % 2 == 0 { @top } else { @bottom }
   slice.get(start + block % 2 * 16 + k % 16) else 0
+}
+
+// How many of its voxels are in the scan, and in a material.
+pub spec fn Site.count(self, material: Int, thresholds: [u16]) -> Int {
+  from = if material <= 0 { 0 } else { Int(thresholds.get(material - 1) else 0) }
+  @count_from(from) - if thresholds.get(material) is some(next) { @count_from(next) } else { 0 }
+}
+
+// How many of its voxels are in the scan, and at or above a density.
+pub spec fn Site.count_from(self, density: Int) -> Int { @count_in_rows(16, density) }
+
+// The same for its first rows. Row 4q + z is slice z of quarter q.
+pub spec fn Site.count_in_rows(self, rows: Int, density: Int) -> Int {
+  decreases rows
+
+  if rows <= 0 {
+    0
+  } else {
+    @count_in_rows(rows - 1, density) + @count_in_row(rows - 1, density)
+  }
+}
+
+pub spec fn Site.count_in_row(self, row: Int, density: Int) -> Int {
+  opaque
+  range_list(0, lanes).count(lane => {
+    (block, k) = (row / 4 * 2 + lane / 16, row % 4 * 16 + lane % 16)
+    @has(block, k) and @voxel(block, k) >= density
+  })
 }
 
 // The extremes of each column of voxels in a row of blocks, and in its reach in y. The second has

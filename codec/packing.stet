@@ -4,7 +4,7 @@
 // A brick is packed a quarter at a time. That's two blocks side by side, in four rows of lanes,
 // which are its slices.
 
-part proofs/packing
+part proofs/counting, proofs/packing
 
 import masks
 import ./bands { Band, Layer, Site, group_size }
@@ -23,6 +23,19 @@ import ./space { Point }
 // them. So a body is handled as the start of a window that's large enough for any such write.
 const window_size = grids_size + blocks_in_brick * 32 * plane_size
 
+// Whether these are the counts of each material's voxels in the first bricks of a band.
+pub spec fn are_counts(
+  counts: [Int],
+  bricks: Int,
+  band: Band,
+  layer: Layer,
+  thresholds: [u16],
+) -> Bool {
+  counts.size == thresholds.size + 1 and every material, count in counts {
+    count == range_list(0, bricks).sum(n => band.site(layer, n).count(material, thresholds))
+  }
+}
+
 // Returns how many voxels each material has.
 pub simd fn pack(
   band: Band,
@@ -31,11 +44,24 @@ pub simd fn pack(
   quantizer: Quantizer,
   edit output: [u8],
 ) -> List<Int> {
+  spec count = band.brick_count()
+  spec is_planned = every n in 0..count { plan.allows(n, band.site(layer, n), quantizer) }
+  claim result.size == quantizer.thresholds.size + 1
+  claim if is_planned { are_counts(result, count, band, layer, quantizer.thresholds) }
+
   (shape, in_row) = (band.shape, band.bricks_in_row())
   var counts = List.filled(quantizer.thresholds.size + 1, 0), spare = [u8(0); window_size]
   var at: Size = 0
   for row in 0..band.brick_count() / in_row {
+    invariant if is_planned {
+      are_counts(counts, row * in_row, band, layer, quantizer.thresholds)
+    }
+
     for column in 0..in_row {
+      invariant if is_planned {
+        are_counts(counts, row * in_row + column, band, layer, quantizer.thresholds)
+      }
+
       number = row * in_row + column
       (group, n) = (plan.groups[number / group_size], number % group_size)
       inside = Inside {
@@ -44,9 +70,19 @@ pub simd fn pack(
         z: min(shape.z - layer.z, brick_side),
       }
 
+      spec site = band.site(layer, number)
+      spec counted = counts
+      prove number / in_row == row and number % in_row == column and number < count
+      prove site.x == inside.x and site.y == inside.y and site.z == inside.z
       lowest = group.first_material + group.lowest[2 * n]
       counts[lowest] += inside.volume()
       size = Int(group.sizes[2 * n])
+      proof {
+        if is_planned {
+          others_pass_all_or_none(plan, number, site, inside, quantizer)
+        }
+      }
+
       if size == 0 { continue }
 
       places = [
@@ -61,6 +97,7 @@ pub simd fn pack(
 
       highest = group.first_material + group.highest[2 * n]
       source = Source { places, inside, thresholds: quantizer.thresholds[lowest..highest] }
+      prove source.site(layer) == site
       has_room = output.size - at >= window_size
       edit window = if has_room { output[at..at + window_size] } else { spare[..] }
       pack_brick(layer, source, group, n, quantizer, edit counts[lowest..], edit window)
@@ -142,15 +179,29 @@ inline fn pack_brick(
   spec layout = group.layout(n)
   spec job = Job { site: source.site(layer), layout, thresholds: source.thresholds, quantizer }
   claim if group.is_consistent(n) { job.has_blocks(window, 8) }
+  claim every material, count in counts {
+    count == (old counts)[material] + job.moved(material, 16)
+  }
 
   var at = put_grids(group, n, edit window)
   widest = group.widest[2 * n]
   for quarter in 0..4 {
     invariant at == layout.start(2 * quarter)
+    invariant every material, count in counts {
+      count == (old counts)[material] + job.moved(material, 4 * quarter)
+    }
+
     invariant if group.is_consistent(n) { job.has_blocks(window, 2 * quarter) }
 
     (voxels, inside) = source.read_quarter(layer, quarter)
     move_counts(voxels, inside, source.thresholds, edit counts)
+    prove every threshold in source.thresholds {
+      job.site.count_in_rows(4 * quarter + 4, threshold)
+        == job.site.count_in_rows(4 * quarter, threshold) + count_above(voxels, inside, threshold)
+    } by {
+      quarter_is_counted(job.site, quarter, voxels, inside, threshold)
+    }
+
     (tags, bases) = (group.tags[quarter][2 * n..][..2], group.bases[quarter][2 * n..][..2])
     codes = quarter_codes(voxels, tags, bases, source.thresholds, quantizer)
     low_bytes = to_blocks<0>(codes)
@@ -196,11 +247,7 @@ inline fn put_grids(group: GroupPlan, n: Int, edit window: [u8]) -> Size {
 inline fn Source.read_quarter(self, layer: Layer, quarter: Int) -> ([Row; 4], [u32; 4]) {
   require 0 <= quarter < 4
   claim is_quarter(result.0, @site(layer), quarter)
-  claim every z in 0..4 {
-    every k in 0..lanes {
-      has_bit(result.1[z], k) == @inside.has(2 * quarter + k / 16, 16 * z + k % 16)
-    }
-  }
+  claim are_inside(result.1, @site(layer), quarter)
 
   voxels = four(z => row_at(layer.slices[quarter / 2 * 4 + z], @places[quarter % 2]))
   if @inside.x == brick_side and @inside.y == brick_side and @inside.z == brick_side {
@@ -213,15 +260,44 @@ inline fn Source.read_quarter(self, layer: Layer, quarter: Int) -> ([Row; 4], [u
 
 // Moves each voxel that's at or above a threshold into the count of the next material.
 inline fn move_counts(voxels: [Row; 4], inside: [u32; 4], thresholds: [u16], edit counts: [Int]) {
+  spec was = old counts
+  claim every material, count in counts {
+    count
+      == was[material]
+        + passing(material - 1, thresholds, voxels, inside)
+        - passing(material, thresholds, voxels, inside)
+  }
+
   for material, threshold in thresholds {
-    var above = 0
-    for z in 0..4 {
-      above += (masks.bitmask_x32(k => voxels[z][k] >= threshold) & inside[z]).count_ones()
+    invariant every m, count in counts {
+      count
+        == was[m]
+          + (if m <= material { passing(m - 1, thresholds, voxels, inside) } else { 0 })
+          - (if m < material { passing(m, thresholds, voxels, inside) } else { 0 })
     }
 
+    above = count_above(voxels, inside, threshold)
     counts[material] -= above
     counts[material + 1] += above
   }
+}
+
+inline fn count_above(voxels: [Row; 4], inside: [u32; 4], threshold: u16) -> Int {
+  in_row = four(z => count_in_row(voxels[z], inside[z], threshold))
+  in_row[0] + in_row[1] + in_row[2] + in_row[3]
+}
+
+inline fn count_in_row(voxels: Row, inside: u32, threshold: u16) -> Int {
+  claim result == range_list(0, lanes).count(k => has_bit(inside, k) and voxels[k] >= threshold)
+  claim 0 <= result <= 64
+
+  above = masks.bitmask_x32(k => voxels[k] >= threshold) & inside
+  prove every k in 0..lanes {
+    has_bit(above, k) == (has_bit(inside, k) and voxels[k] >= threshold)
+  }
+
+  proof ones_are_counted(above, lanes)
+  above.count_ones()
 }
 
 // Returns the codes of a quarter's voxels, given the grids of its two blocks.

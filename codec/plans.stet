@@ -4,7 +4,7 @@
 part proofs/plans
 
 import masks
-import ./bands { Band, Group, Layer, group_size }
+import ./bands { Band, Group, Layer, Site, group_size }
 import ./cells { has_each_between, is_rising }
 import ./brick {
   Layout, is_grid_tag, checksum_size, entry_size, fine_flag, grids_size, split_tag, width_bits,
@@ -96,13 +96,33 @@ pub spec fn GroupPlan.allows(
 
   grid = brick.grid_of(@tags[quarter][lane], @bases[quarter][lane], quantizer)
   lowest = @first_material + @lowest[lane / 2 * 2]
-  highest = @first_material + @highest[lane / 2 * 2]
+  highest = if @sizes[lane / 2 * 2] == 0 {
+    lowest
+  } else {
+    @first_material + @highest[lane / 2 * 2]
+  }
+
   grid.holds(density)
     and lowest <= highest <= quantizer.thresholds.size
     and every i, threshold in quantizer.thresholds {
       (i >= lowest or (threshold <= density and (grid.width == 0 or threshold <= grid.cells.base)))
         and (i < highest or threshold > density)
     }
+}
+
+// Whether the plan for one of a band's bricks allows each of its voxels.
+pub spec fn Plan.allows(self, number: Int, site: Site, quantizer: Quantizer) -> Bool {
+  opaque
+  if number < 0 { return false }
+  group = @groups.get(number / group_size) else return false
+  n = number % group_size
+  group.is_consistent(n) and every block in 0..8 {
+    every k in 0..64 {
+      if site.has(block, k) {
+        group.allows(block / 2, 2 * n + block % 2, site.voxel(block, k), quantizer)
+      }
+    }
+  }
 }
 
 // Whether a lane has seen densities on both sides of a threshold.
@@ -327,9 +347,9 @@ inline fn smaller_layout(
 
   claim every quarter in 0..4 {
     every k in 0..lanes {
-      (result.tags[quarter][k] == tags[quarter][k]
-          and result.bases[quarter][k] == bases[quarter][k])
-        or (result.tags[quarter][k] == whole_tags[k] and result.bases[quarter][k] == whole_bases[k])
+      is_split = result.entry_tags[k] == split_tag
+      result.tags[quarter][k] == (if is_split { tags[quarter][k] } else { whole_tags[k] })
+        and result.bases[quarter][k] == (if is_split { bases[quarter][k] } else { whole_bases[k] })
     }
   }
 

@@ -76,6 +76,9 @@ proof fn either_choice_suits(
     }
   }
 
+  require plan.entry_tags[2 * n] == split_tag
+    or (plan.tags[0][2 * n] == whole_tags[2 * n] and plan.bases[0][2 * n] == whole_bases[2 * n])
+
   claim plan.suits(group, n, quantizer)
 
   prove every quarter, blocks in group.blocks {
@@ -91,6 +94,11 @@ proof fn either_choice_suits(
     prove bricks.lows[2 * n] <= density <= bricks.highs[2 * n]
     highest = plan.first_material + plan.highest[2 * n]
     prove highest == thresholds.size or thresholds[highest] > bricks.highs[2 * n]
+    if plan.sizes[2 * n] == 0 {
+      whole = brick.grid_of(whole_tags[2 * n], whole_bases[2 * n], quantizer)
+      prove whole.width == 0 and whole.holds(density) and whole.holds(bricks.lows[2 * n])
+    }
+
     prove bricks.lows[2 * n] <= plan.bases[quarter][k]
     prove brick.grid_of(plan.tags[quarter][k], plan.bases[quarter][k], quantizer).holds(density)
   }
