@@ -91,6 +91,11 @@ pub proof fn starts_rise(layout: Layout, a: Int, b: Int) {
 // A brick as it's stored. `contents` is its body without the checksum.
 pub spec data Stored { layout: Layout, contents: [u8] }
 
+pub spec fn Stored.of(tag: u16, value: u16, body: [u8]) -> Stored {
+  contents = body[..max(body.size - checksum_size, 0)]
+  Stored { layout: Layout.of(tag, value, contents), contents }
+}
+
 // Whether its grids are valid, and account for its size.
 pub spec fn Stored.is_valid(self) -> Bool {
   @contents.size == @layout.start(8) and every tag in @layout.tags { is_grid_tag(tag) }
@@ -127,6 +132,37 @@ pub inline fn body_size(tag: u16, value: u16) -> u16 {
 // The same, from the entry's bytes.
 pub inline fn size_in(entry: [u8]) -> Size { body_size(entry[0], entry.load_le16(1)) }
 
+// These read the nth of some entries.
+pub spec fn tag_at(entries: [u8], n: Int) -> u16 { entries.get(entry_size * n) else 0 }
+pub spec fn value_at(entries: [u8], n: Int) -> u16 { entries.le16(entry_size * n + 1) else 0 }
+
+pub spec fn size_at(entries: [u8], n: Int) -> Int {
+  body_size(tag_at(entries, n), value_at(entries, n))
+}
+
+// The total size of the bodies of the first n, which is where the next one starts.
+pub spec fn offset_at(entries: [u8], n: Int) -> Int {
+  decreases n
+  claim result >= 0
+
+  if n <= 0 { 0 } else { offset_at(entries, n - 1) + size_at(entries, n - 1) }
+}
+
+pub proof fn offsets_rise(entries: [u8], a: Int, b: Int) {
+  require a <= b
+  claim offset_at(entries, a) <= offset_at(entries, b)
+}
+
+// The nth of some bodies. It's empty if they end too soon.
+pub spec fn body_at(entries: [u8], bodies: [u8], n: Int) -> [u8] {
+  (start, end) = (offset_at(entries, n), offset_at(entries, n + 1))
+  if start <= end <= bodies.size { bodies[start..end] } else { [] }
+}
+
+pub spec fn Stored.at(entries: [u8], bodies: [u8], n: Int) -> Stored {
+  Stored.of(tag_at(entries, n), value_at(entries, n), body_at(entries, bodies, n))
+}
+
 pub inline fn is_valid(tag: u16) -> Bool {
   (tag == split_tag) | (tag & ~u16(fine_flag) <= max_width)
 }
@@ -138,6 +174,9 @@ inline fn checksum(contents: [u8], number: Size) -> u32 { crc.crc32c(u32.wrap(nu
 
 // Fills in the checksum at the end of a body.
 pub inline fn seal(edit body: [u8], number: Size) {
+  claim body.size >= checksum_size
+    and body[..body.size - checksum_size] == (old body)[..body.size - checksum_size]
+
   end = body.size - checksum_size
   body.store_le32(end, checksum(body[..end], number))
 }

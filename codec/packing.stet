@@ -10,8 +10,8 @@ import masks
 import ./bands { Band, Layer, Site, group_size }
 import ./cells { Grid, has_each_between, is_rising }
 import ./brick {
-  Layout, Stored, starts_rise, blocks_in_brick, brick_side, entry_size, fine_flag, grid_size,
-  grids_size, split_tag, width_bits,
+  Layout, Stored, offset_at, offsets_rise, starts_rise, blocks_in_brick, brick_side, entry_size,
+  fine_flag, grid_size, grids_size, split_tag, width_bits,
 }
 import ./grid { Quantizer, block_side, block_volume, max_width }
 import ./planes { CodeBytes, plane_size }
@@ -36,6 +36,31 @@ pub spec fn are_counts(
   }
 }
 
+// Whether a stored brick is valid, and has the code of each of a site's voxels.
+pub spec fn is_stored(stored: Stored, site: Site, quantizer: Quantizer) -> Bool {
+  opaque
+  stored.is_valid() and every block in 0..8 {
+    every k in 0..block_volume {
+      if site.has(block, k) { stored.has(block, k, site.voxel(block, k), quantizer) }
+    }
+  }
+}
+
+// Whether the first bricks of a band are stored in `bodies`, as they were planned.
+pub spec fn are_stored(
+  bodies: [u8],
+  bricks: Int,
+  band: Band,
+  layer: Layer,
+  plan: Plan,
+  quantizer: Quantizer,
+) -> Bool {
+  offset_at(plan.entries, bricks) <= bodies.size and every n in 0..bricks {
+    stored = Stored.at(plan.entries, bodies, n)
+    stored.layout == plan.layout(n) and is_stored(stored, band.site(layer, n), quantizer)
+  }
+}
+
 // Returns how many voxels each material has.
 pub simd fn pack(
   band: Band,
@@ -45,81 +70,154 @@ pub simd fn pack(
   edit output: [u8],
 ) -> List<Int> {
   spec count = band.brick_count()
-  spec is_planned = every n in 0..count { plan.allows(n, band.site(layer, n), quantizer) }
-  claim result.size == quantizer.thresholds.size + 1
+  spec is_planned = plan.entries.size == count * entry_size
+    and every n in 0..count { plan.allows(n, band.site(layer, n), quantizer) }
   claim if is_planned { are_counts(result, count, band, layer, quantizer.thresholds) }
+  claim if is_planned { are_stored(output, count, band, layer, plan, quantizer) }
 
-  (shape, in_row) = (band.shape, band.bricks_in_row())
+  in_row = band.bricks_in_row()
   var counts = List.filled(quantizer.thresholds.size + 1, 0), spare = [u8(0); window_size]
   var at: Size = 0
+  spec work = Work { band, layer, plan, quantizer }
   for row in 0..band.brick_count() / in_row {
-    invariant if is_planned {
-      are_counts(counts, row * in_row, band, layer, quantizer.thresholds)
-    }
+    invariant if is_planned { work.is_done(row * in_row, at, output, counts) }
 
     for column in 0..in_row {
-      invariant if is_planned {
-        are_counts(counts, row * in_row + column, band, layer, quantizer.thresholds)
-      }
+      invariant if is_planned { work.is_done(row * in_row + column, at, output, counts) }
 
-      number = row * in_row + column
-      (group, n) = (plan.groups[number / group_size], number % group_size)
-      inside = Inside {
-        x: min(shape.x - column * brick_side, brick_side),
-        y: min(shape.y - band.from_y - row * brick_side, brick_side),
-        z: min(shape.z - layer.z, brick_side),
-      }
-
-      spec site = band.site(layer, number)
+      spec number = row * in_row + column
+      spec before = output
       spec counted = counts
-      prove number / in_row == row and number % in_row == column and number < count
-      prove site.x == inside.x and site.y == inside.y and site.z == inside.z
-      lowest = group.first_material + group.lowest[2 * n]
-      counts[lowest] += inside.volume()
-      size = Int(group.sizes[2 * n])
+      prove number < count
+      size = add_brick(
+        band,
+        layer,
+        plan,
+        quantizer,
+        row,
+        column,
+        edit counts,
+        edit spare,
+        edit output[at..],
+      )
       proof {
         if is_planned {
-          others_pass_all_or_none(plan, number, site, inside, quantizer)
+          one_more_brick(work, number, before, output, counted, counts)
         }
       }
 
-      if size == 0 { continue }
-
-      places = [
-        bands.stored_place(column, 2 * row, in_row),
-        bands.stored_place(column, 2 * row + 1, in_row),
-      ]
-      for slice in layer.slices {
-        for place in places { slice.prefetch(place + 4 * lanes) }
-      }
-
-      for line in 0..4 { output.prefetch(at + 2048 + 64 * line) }
-
-      highest = group.first_material + group.highest[2 * n]
-      source = Source { places, inside, thresholds: quantizer.thresholds[lowest..highest] }
-      prove source.site(layer) == site
-      has_room = output.size - at >= window_size
-      edit window = if has_room { output[at..at + window_size] } else { spare[..] }
-      pack_brick(layer, source, group, n, quantizer, edit counts[lowest..], edit window)
-      if not has_room { output[at..at + size].copy_from(spare[..size]) }
       at += size
     }
   }
 
   // Reading a body just after it was written would stall, so the checksums come last.
-  seal_all(
-    plan.entries,
-    brick.number_at(Point { x: 0, y: band.from_y, z: layer.z }, shape),
-    edit output,
-  )
+  prove band.brick_count() / in_row * in_row == count
+  first_number = brick.number_at(Point { x: 0, y: band.from_y, z: layer.z }, band.shape)
+  seal_all(plan.entries, first_number, edit output)
   counts
 }
 
+// Counts one brick's voxels, and writes all but the checksum of its body. Returns the size of that.
+inline fn add_brick(
+  band: Band,
+  layer: Layer,
+  plan: Plan,
+  quantizer: Quantizer,
+  row: Size,
+  column: Size,
+  edit counts: [Int],
+  edit spare: [u8; window_size],
+  edit output: [u8],
+) -> Size {
+  proved require column < band.bricks_in_row() and counts.size == quantizer.thresholds.size + 1
+  spec own = row * band.bricks_in_row() + column
+  spec site = band.site(layer, own)
+  spec is_planned = plan.allows(own, site, quantizer)
+  claim if is_planned {
+    every material, count in counts {
+      count == (old counts)[material] + site.count(material, quantizer.thresholds)
+    }
+  }
+
+  claim if is_planned {
+    result == brick.size_at(plan.entries, own)
+      and result <= output.size
+      and is_as_planned(output[..result], plan, own, site, quantizer)
+  }
+
+  (shape, in_row) = (band.shape, band.bricks_in_row())
+  number = row * in_row + column
+  (group, n) = (plan.groups[number / group_size], number % group_size)
+  inside = Inside {
+    x: min(shape.x - column * brick_side, brick_side),
+    y: min(shape.y - band.from_y - row * brick_side, brick_side),
+    z: min(shape.z - layer.z, brick_side),
+  }
+
+  prove number / in_row == row and number % in_row == column
+  prove site.x == inside.x and site.y == inside.y and site.z == inside.z
+  proof {
+    if is_planned {
+      others_pass_all_or_none(plan, number, site, inside, quantizer)
+    }
+  }
+
+  lowest = group.first_material + group.lowest[2 * n]
+  counts[lowest] += inside.volume()
+  size = Int(group.sizes[2 * n])
+  if size == 0 {
+    proof {
+      if is_planned { uniform_brick_is_stored(plan, number, site, quantizer) }
+    }
+
+    return 0
+  }
+
+  places = [
+    bands.stored_place(column, 2 * row, in_row),
+    bands.stored_place(column, 2 * row + 1, in_row),
+  ]
+  for slice in layer.slices {
+    for place in places { slice.prefetch(place + 4 * lanes) }
+  }
+
+  for line in 0..4 { output.prefetch(2048 + 64 * line) }
+
+  highest = group.first_material + group.highest[2 * n]
+  source = Source { places, inside, thresholds: quantizer.thresholds[lowest..highest] }
+  prove source.site(layer) == site
+  has_room = output.size >= window_size
+  edit window = if has_room { output[..window_size] } else { spare[..] }
+  pack_brick(layer, source, group, n, quantizer, edit counts[lowest..], edit window)
+  proof {
+    if is_planned {
+      packed_brick_is_stored(plan, number, site, source.thresholds, window, quantizer)
+    }
+  }
+
+  if not has_room { output[..size].copy_from(spare[..size]) }
+  size
+}
+
 inline fn seal_all(entries: [u8], first_number: Size, edit bodies: [u8]) {
+  claim every n in 0..entries.size / entry_size {
+    Stored.at(entries, bodies, n) == Stored.at(entries, old bodies, n)
+  }
+
   var at: Size = 0
   for n in 0..entries.size / entry_size {
+    invariant at == offset_at(entries, n)
+      and at <= bodies.size
+      and bodies[at..] == (old bodies)[at..]
+    invariant every done in 0..n {
+      Stored.at(entries, bodies, done) == Stored.at(entries, old bodies, done)
+    }
+
     size = brick.size_in(entries.chunk(n, entry_size))
+    prove size == brick.size_at(entries, n)
+    spec before = bodies
     if size > 0 { brick.seal(edit bodies[at..at + size], first_number + n) }
+    proof earlier_bodies_stay(entries, before, bodies, n)
     at += size
   }
 }

@@ -116,13 +116,21 @@ pub spec fn Plan.allows(self, number: Int, site: Site, quantizer: Quantizer) -> 
   if number < 0 { return false }
   group = @groups.get(number / group_size) else return false
   n = number % group_size
-  group.is_consistent(n) and every block in 0..8 {
-    every k in 0..64 {
-      if site.has(block, k) {
-        group.allows(block / 2, 2 * n + block % 2, site.voxel(block, k), quantizer)
+  group.is_consistent(n)
+    and brick.tag_at(@entries, number) == group.entry_tags[2 * n]
+    and brick.value_at(@entries, number) == group.entry_values[2 * n]
+    and every block in 0..8 {
+      every k in 0..64 {
+        if site.has(block, k) {
+          group.allows(block / 2, 2 * n + block % 2, site.voxel(block, k), quantizer)
+        }
       }
     }
-  }
+}
+
+pub spec fn Plan.layout(self, number: Int) -> Layout? {
+  if number < 0 { return none }
+  (try @groups.get(number / group_size)).layout(number % group_size)
 }
 
 // Whether a lane has seen densities on both sides of a threshold.

@@ -183,3 +183,143 @@ proof fn one_more_block(job: Job, block: Int, before: [u8], after: [u8]) {
     starts_rise(job.layout, earlier + 1, block)
   }
 }
+
+// Whether a body, with its entry in the plan, has the planned grids and the codes of a site.
+spec fn is_as_planned(
+  body: [u8],
+  plan: Plan,
+  number: Int,
+  site: Site,
+  quantizer: Quantizer,
+) -> Bool {
+  stored = Stored.of(brick.tag_at(plan.entries, number), brick.value_at(plan.entries, number), body)
+  stored.layout == plan.layout(number) and is_stored(stored, site, quantizer)
+}
+
+proof fn layout_is_valid(group: GroupPlan, n: Int) {
+  require 0 <= n < group_size, group.is_consistent(n)
+
+  spec (layout, size) = (group.layout(n), group.sizes[2 * n])
+  claim every tag in layout.tags { brick.is_grid_tag(tag) }
+  claim layout.start(8) == max(size - brick.checksum_size, 0) and size <= window_size
+  claim layout.is_split
+    or layout == Layout.of(group.entry_tags[2 * n], group.entry_values[2 * n], [])
+  claim size > 0 or (not layout.is_split and every tag in layout.tags { tag % 32 == 0 })
+
+  unfold layout.start(8) 9
+}
+
+proof fn uniform_brick_is_stored(plan: Plan, number: Int, site: Site, quantizer: Quantizer) {
+  require 0 <= number, number / group_size < plan.groups.size, plan.allows(number, site, quantizer)
+
+  spec (group, n) = (plan.groups[number / group_size], number % group_size)
+
+  require group.sizes[2 * n] == 0
+
+  claim is_as_planned([], plan, number, site, quantizer)
+    and brick.size_at(plan.entries, number) == 0
+
+  layout_is_valid(group, n)
+  stored = Stored { layout: group.layout(n), contents: [] }
+  prove every block in 0..8 {
+    every k in 0..block_volume {
+      if site.has(block, k) { stored.has(block, k, site.voxel(block, k), quantizer) }
+    }
+  } by {
+    prove group.allows(block / 2, 2 * n + block % 2, site.voxel(block, k), quantizer)
+    starts_rise(stored.layout, block + 1, 8)
+    prove planes.has_code([], k, 0)
+  }
+}
+
+proof fn packed_brick_is_stored(
+  plan: Plan,
+  number: Int,
+  site: Site,
+  thresholds: [u16],
+  window: [u8],
+  quantizer: Quantizer,
+) {
+  require 0 <= number, number / group_size < plan.groups.size, plan.allows(number, site, quantizer)
+
+  spec (group, n) = (plan.groups[number / group_size], number % group_size)
+  spec (lowest, highest) =
+    (group.first_material + group.lowest[2 * n], group.first_material + group.highest[2 * n])
+  spec (job, size) =
+    (Job { site, layout: group.layout(n), thresholds, quantizer }, group.sizes[2 * n])
+
+  require lowest <= highest <= quantizer.thresholds.size,
+    thresholds == quantizer.thresholds[lowest..highest]
+  require size > 0, window.size == window_size, job.has_blocks(window, 8)
+
+  claim size == brick.size_at(plan.entries, number)
+    and size <= window_size
+    and is_as_planned(window[..size], plan, number, site, quantizer)
+
+  layout_is_valid(group, n)
+  stored = Stored { layout: job.layout, contents: window[..job.layout.start(8)] }
+  prove has_grids(stored.contents, job.layout)
+  prove Layout.of(group.entry_tags[2 * n], group.entry_values[2 * n], stored.contents) == job.layout
+  prove every block in 0..8 {
+    every k in 0..block_volume {
+      if site.has(block, k) { stored.has(block, k, site.voxel(block, k), quantizer) }
+    }
+  } by {
+    prove group.allows(block / 2, 2 * n + block % 2, site.voxel(block, k), quantizer)
+    prove (2 * n + block % 2) / 2 * 2 == 2 * n
+    prove job.fits(block, k)
+    starts_rise(job.layout, block + 1, 8)
+    (start, end) = (job.layout.start(block), job.layout.start(block + 1))
+    prove stored.contents[start..end] == window[start..end]
+      and job.is_block(window[start..end], block)
+  }
+}
+
+// Writing the nth body leaves the earlier ones alone.
+proof fn earlier_bodies_stay(entries: [u8], before: [u8], after: [u8], n: Int) {
+  spec at = offset_at(entries, n)
+
+  require before.size == after.size, at <= after.size, after[..at] == before[..at]
+
+  claim every earlier in 0..n {
+    brick.body_at(entries, after, earlier) == brick.body_at(entries, before, earlier)
+  } by {
+    offsets_rise(entries, earlier + 1, n)
+  }
+}
+
+// What stays the same while a band is packed.
+spec data Work { band: Band, layer: Layer, plan: Plan, quantizer: Quantizer }
+
+spec fn Work.is_done(self, bricks: Int, at: Int, bodies: [u8], counts: [Int]) -> Bool {
+  opaque
+  at == offset_at(@plan.entries, bricks)
+    and are_stored(bodies, bricks, @band, @layer, @plan, @quantizer)
+    and are_counts(counts, bricks, @band, @layer, @quantizer.thresholds)
+}
+
+proof fn one_more_brick(
+  work: Work,
+  n: Int,
+  before: [u8],
+  after: [u8],
+  counted: [Int],
+  counts: [Int],
+) {
+  spec (entries, site) = (work.plan.entries, work.band.site(work.layer, n))
+  spec (at, end) = (offset_at(entries, n), offset_at(entries, n + 1))
+
+  require n >= 0, work.is_done(n, at, before, counted)
+  require before.size == after.size, at <= end <= after.size, after[..at] == before[..at]
+  require is_as_planned(after[at..end], work.plan, n, site, work.quantizer)
+  require counts.size == counted.size,
+    every material, count in counts {
+      count == counted[material] + site.count(material, work.quantizer.thresholds)
+    }
+
+  claim work.is_done(n + 1, end, after, counts)
+
+  earlier_bodies_stay(entries, before, after, n)
+  prove are_stored(after, n + 1, work.band, work.layer, work.plan, work.quantizer)
+  prove are_counts(counts, n + 1, work.band, work.layer, work.quantizer.thresholds)
+}
