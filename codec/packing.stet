@@ -374,28 +374,17 @@ inline fn move_counts(voxels: [Row; 4], inside: [u32; 4], thresholds: [u16], edi
           - (if m < material { passing(m, thresholds, voxels, inside) } else { 0 })
     }
 
-    above = count_above(voxels, inside, threshold)
+    var above = 0
+    for z in 0..4 {
+      mask = masks.bitmask_x32(k => voxels[z][k] >= threshold) & inside[z]
+      proof mask_is_counted(mask, voxels[z], inside[z], threshold)
+      above += mask.count_ones()
+    }
+
+    prove above == count_above(voxels, inside, threshold)
     counts[material] -= above
     counts[material + 1] += above
   }
-}
-
-inline fn count_above(voxels: [Row; 4], inside: [u32; 4], threshold: u16) -> Int {
-  in_row = four(z => count_in_row(voxels[z], inside[z], threshold))
-  in_row[0] + in_row[1] + in_row[2] + in_row[3]
-}
-
-inline fn count_in_row(voxels: Row, inside: u32, threshold: u16) -> Int {
-  claim result == range_list(0, lanes).count(k => has_bit(inside, k) and voxels[k] >= threshold)
-  claim 0 <= result <= 64
-
-  above = masks.bitmask_x32(k => voxels[k] >= threshold) & inside
-  prove every k in 0..lanes {
-    has_bit(above, k) == (has_bit(inside, k) and voxels[k] >= threshold)
-  }
-
-  proof ones_are_counted(above, lanes)
-  above.count_ones()
 }
 
 // Returns the codes of a quarter's voxels, given the grids of its two blocks.

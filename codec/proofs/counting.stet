@@ -12,6 +12,18 @@ spec fn are_inside(inside: [u32; 4], site: Site, quarter: Int) -> Bool {
   }
 }
 
+spec fn count_in_row(voxels: Row, inside: u32, threshold: u16) -> Int {
+  opaque
+  range_list(0, lanes).count(k => has_bit(inside, k) and voxels[k] >= threshold)
+}
+
+spec fn count_above(voxels: [Row; 4], inside: [u32; 4], threshold: u16) -> Int {
+  count_in_row(voxels[0], inside[0], threshold)
+    + count_in_row(voxels[1], inside[1], threshold)
+    + count_in_row(voxels[2], inside[2], threshold)
+    + count_in_row(voxels[3], inside[3], threshold)
+}
+
 // How many of a quarter's voxels go on from a material to the next.
 spec fn passing(material: Int, thresholds: [u16], voxels: [Row; 4], inside: [u32; 4]) -> Int {
   if thresholds.get(material) is some(threshold) {
@@ -47,6 +59,17 @@ proof fn ones_are_counted(mask: u32, count: Int) {
       == (u64(mask) & ((u64(1) << (count - 1)) - 1)).count_ones()
         + Int(has_bit(mask, count - 1)) by bits
   }
+}
+
+proof fn mask_is_counted(mask: u32, voxels: Row, inside: u32, threshold: u16) {
+  require every k in 0..lanes {
+    has_bit(mask, k) == (has_bit(inside, k) and voxels[k] >= threshold)
+  }
+
+  claim mask.count_ones() == count_in_row(voxels, inside, threshold)
+
+  ones_are_counted(mask, lanes)
+  unfold count_in_row(voxels, inside, threshold)
 }
 
 proof fn quarter_is_counted(
