@@ -121,6 +121,49 @@ pub spec fn Stored.has(self, block: Int, k: Int, density: Int, quantizer: Quanti
   grid.holds(density) and @has_code(block, k, grid.code(density))
 }
 
+// Whether `decoded` is the rounding of any density that a voxel has. A voxel is given by its place
+// in the brick.
+pub spec fn Stored.gives(self, x: Int, y: Int, z: Int, decoded: Int, quantizer: Quantizer) -> Bool {
+  opaque
+  if x < 0 or y < 0 or z < 0 { return false }
+  (block, k) = (block_at(x, y, z), place_in_block(x, y, z))
+  every density in 0..65536 {
+    if @has(block, k, density, quantizer) { decoded == @grid(block, quantizer).rounded(density) }
+  }
+}
+
+// To decode a voxel, it's enough to find its code and decode that.
+pub proof fn code_gives_density(
+  stored: Stored,
+  x: Int,
+  y: Int,
+  z: Int,
+  code: Int,
+  decoded: Int,
+  quantizer: Quantizer,
+) {
+  require x >= 0, y >= 0, z >= 0
+
+  spec (block, k) = (block_at(x, y, z), place_in_block(x, y, z))
+  spec grid = stored.grid(block, quantizer)
+
+  require stored.has_code(block, k, code), grid.decodes(code, decoded)
+
+  claim stored.gives(x, y, z, decoded, quantizer)
+
+  packed = stored.contents[stored.layout.start(block)..stored.layout.start(block + 1)]
+  prove every density in 0..65536 {
+    if stored.has(block, k, density, quantizer) { grid.code(density) == code }
+  } by {
+    planes.code_is_unique(packed, k, code, grid.code(density))
+  }
+}
+
+// These find a voxel in its brick, from its place in the brick or in the scan.
+pub spec fn block_at(x: Int, y: Int, z: Int) -> Int { x % 8 / 4 + y % 8 / 4 * 2 + z % 8 / 4 * 4 }
+
+pub spec fn place_in_block(x: Int, y: Int, z: Int) -> Int { x % 4 + y % 4 * 4 + z % 4 * 16 }
+
 // Returns the size of a body, from a valid entry's first byte, which is its tag, and the number
 // that follows that.
 pub inline fn body_size(tag: u16, value: u16) -> u16 {

@@ -23,7 +23,14 @@ pub const max_width = 16
 
 // A grid for each lane of a row. Its width is the number of bits in a code. If that's 0, every
 // voxel has the density of its base. A lane of `fine` is 0 if its grid is coarse.
-pub data Grids { bases: Row, widths: Row, fine: Row }
+pub type Grids { pub readonly bases: Row, pub readonly widths: Row, pub readonly fine: Row }
+  claim every width in @widths { width <= max_width }
+
+pub inline fn Grids.new(bases: Row, widths: Row, fine: Row) -> Grids {
+  proved require every width in widths { width <= max_width }
+
+  Grids { bases, widths, fine }
+}
 
 // The size of a grid's cells.
 type Spacing { tolerance: u16, step: u16, reciprocal: u16 }

@@ -6,7 +6,12 @@
 // A slice's direction is given as a `stride`, which is how far apart the voxels of a block are on
 // the axis that it cuts across: 1 for x, 4 for y and 16 for z.
 
-import ./brick { brick_side, entry_size, fine_flag, grid_size, grids_size, split_tag, width_bits }
+part proofs/unpacking
+
+import ./brick {
+  Layout, Stored, brick_side, entry_size, fine_flag, grid_size, grids_size, split_tag, starts_rise,
+  width_bits,
+}
 import ./grid { Grids, Quantizer, block_side, block_volume, max_width }
 import ./planes { CodeBytes, plane_size }
 import ./rows { Row, four, lanes, put_row, row_at }
@@ -26,6 +31,22 @@ type Tile = [Row; 2]
 inline fn line_of(row: Int, lane: Int) -> Int { lane / 8 % 2 + 2 * row + lane / 16 * 4 }
 
 inline fn quadrant_of(lane: Int) -> Int { lane / 4 % 2 + lane / 16 * 2 }
+
+// Whether `decoded` is what a brick gives for a column and a line of its slice at `position`.
+pub spec fn is_in_slice<stride>(
+  decoded: u16,
+  column: Int,
+  line: Int,
+  position: Int,
+  stored: Stored,
+  quantizer: Quantizer,
+) -> Bool {
+  match stride {
+    1 => stored.gives(position, column, line, decoded, quantizer)
+    4 => stored.gives(column, position, line, decoded, quantizer)
+    else => stored.gives(column, line, position, decoded, quantizer)
+  }
+}
 
 // Returns the number of the block that's a quadrant of the tiles in one half of a brick.
 inline fn block_of<stride>(half: Int, quadrant: Int) -> Int {
@@ -53,60 +74,115 @@ type Quadrants {
   is_wide: Bool,
 }
   claim every base in @grids.bases { @lowest_base <= base }
+  claim every width in @grids.widths { (width <= 2 or not @is_narrow) and (width <= 8 or @is_wide) }
+  claim every start in @starts { 0 <= start <= grids_size + 255 * plane_size }
 
 const each_byte: u64 = 0x0101_0101_0101_0101
 
 // `entry` has the three bytes of the brick's entry, as a little-endian number.
 inline fn Quadrants.read<stride>(entry: u32, window: [u8], half: Int) -> Quadrants {
   require window.size == window_size, 0 <= half < 2
+  spec layout = Layout.of(u16(entry & 0xff), u16.wrap(entry >> 8), window)
+  proved require every tag in layout.tags { brick.is_grid_tag(tag) }
+  claim result.are_of<stride>(layout, half)
 
-  // Byte n of `tags` is the first byte of block n's grid.
   var tags = u64(entry & 0xff) * each_byte, grids = [entry; 4], first_plane = 0
   if entry & 0xff == split_tag {
-    tags = 0
-    for n in 0..8 { tags |= u64(window[grid_size * n]) << (8 * n) }
+    tags = split_tags(window)
     grids = four(n => window.load_le32(grid_size * block_of<stride>(half, n)))
     first_plane = grids_size
   }
 
-  // This product adds up, in each byte, the widths of the blocks before that one.
-  widths = tags & (u64(width_bits) * each_byte)
-  planes_before = (widths *% (each_byte - 1)) >> (8 * block_of<stride>(half, 0))
-  starts = four(n => {
-    first_plane + plane_size * Int((planes_before >> (8 * block_of<stride>(0, n))) & 0xff)
-  })
+  // Byte n of `tags` is the first byte of block n's grid.
+  prove every n in 0..8 { byte_of(tags, n) == layout.tags[n] }
+  (own_tags, bases) = (four(n => u8.wrap(grids[n])), four(n => u16.wrap(grids[n] >> 8)))
+  prove every n in 0..4 { own_tags[n] == layout.tags[block_of<stride>(half, n)] } by {
+    cases n, half
+  }
 
-  bases = four(n => u16.wrap(grids[n] >> 8))
-  lane_tags = to_lanes(four(n => u16.wrap(grids[n])))
-  var lane_grids = Grids { bases: to_lanes(bases), widths: lane_tags, fine: lane_tags }
-  for k in 0..lanes {
-    lane_grids.widths[k] &= width_bits
-    lane_grids.fine[k] &= fine_flag
+  prove every n in 0..4 { bases[n] == layout.bases[block_of<stride>(half, n)] } by { cases n, half }
+
+  widths = tags & (u64(width_bits) * each_byte)
+  proof widths_add_up(tags, layout)
+  prove every n in 0..4 {
+    own_tags[n] % 32 == byte_of(widths, block_of<stride>(half, n))
   }
 
   Quadrants {
-    grids: lane_grids,
+    grids: lane_grids(own_tags, bases),
     lowest_base: min(min(bases[0], bases[1]), min(bases[2], bases[3])),
-    starts,
+    starts: plane_starts<stride>(first_plane, widths, half),
     is_narrow: not has_byte_above(widths, 2),
     is_wide: has_byte_above(widths, 8),
   }
 }
 
+inline fn split_tags(window: [u8]) -> u64 {
+  require window.size == window_size
+  claim every n in 0..8 { byte_of(result, n) == window[grid_size * n] } by { cases n }
+
+  var tags = u64(0)
+  for n in 0..8 { tags |= u64(window[grid_size * n]) << (8 * n) }
+  tags
+}
+
+// Returns where each quadrant's planes start, given a byte with the width of each block.
+inline fn plane_starts<stride>(first_plane: Size, widths: u64, half: Int) -> [Int; 4] {
+  require 0 <= half < 2
+  claim every n in 0..4 {
+    result[n]
+      == first_plane + plane_size * byte_of(widths *% (each_byte - 1), block_of<stride>(half, n))
+  }
+
+  // This product adds up, in each byte, the widths of the blocks before that one.
+  planes_before = (widths *% (each_byte - 1)) >> (8 * block_of<stride>(half, 0))
+  four(n => first_plane + plane_size * Int((planes_before >> (8 * block_of<stride>(0, n))) & 0xff))
+}
+
+// Gives each lane the grid of its quadrant.
+inline fn lane_grids(tags: [u8; 4], bases: [u16; 4]) -> Grids {
+  proved require every tag in tags { brick.is_grid_tag(tag) }
+  claim every k in 0..lanes {
+    (tag, base) = (tags[quadrant_of(k)], bases[quadrant_of(k)])
+    result.bases[k] == base
+      and result.widths[k] == tag % 32
+      and (result.fine[k] != 0) == (tag >= 32)
+  }
+
+  lane_tags = to_lanes(four(n => u16(tags[n])))
+  var widths: Row = [0; lanes], fine: Row = [0; lanes]
+  for k in 0..lanes {
+    widths[k] = lane_tags[k] & width_bits
+    fine[k] = lane_tags[k] & fine_flag
+  }
+
+  Grids(to_lanes(bases), widths, fine)
+}
+
 // Gives each lane the value of its quadrant.
 inline fn to_lanes(values: [u16; 4]) -> Row {
+  claim every k in 0..lanes { result[k] == values[quadrant_of(k)] }
+
   var row: Row = [0; lanes]
   for k in 0..lanes { row[k] = values[quadrant_of(k)] }
   row
 }
 
-// Each byte has to be below 128.
 inline fn has_byte_above(bytes: u64, limit: u64) -> Bool {
+  proved require bytes & (128 * each_byte) == 0 and limit < 128
+  claim result or every n in 0..8 { byte_of(bytes, n) <= limit }
+
   (bytes + (127 - limit) * each_byte) & (128 * each_byte) != 0
 }
 
 // Arranges the codes of a block in which each slice is one of a tile's quadrants.
 inline fn to_tile<stride>(bytes: CodeBytes) -> Tile {
+  claim every row in 0..2 {
+    every k in 0..lanes {
+      result[row][k] == bytes[place_of<stride>(quadrant_of(k), row, k)]
+    }
+  }
+
   column_stride = if stride == 1 { 4 } else { 1 }
   line_stride = if stride == 16 { 4 } else { 16 }
   var tile: Tile = [[0; lanes]; 2]
@@ -123,40 +199,99 @@ inline fn to_tile<stride>(bytes: CodeBytes) -> Tile {
 // Returns eight bits of each code of a tile, from the planes that start with `first_bit`.
 inline fn Quadrants.one_tile<stride>(self, window: [u8], first_bit: Int, place: Int) -> Tile {
   require window.size == window_size, 0 <= place < block_side
+  proved require first_bit == 0 or first_bit == 8
+  claim every row in 0..2 {
+    @has_bits<stride>(result[row], window, first_bit, place, row)
+  }
 
   // The quadrants' planes are merged first, so that only one block has to be unpacked.
+  var merged = [u64(0); 8]
+  for n in 0..4 {
+    invariant every bit in 0..8 {
+      @is_merged<stride>(merged[bit], n, window, first_bit + bit, place)
+    }
+
+    packed = window[@starts[n] + first_bit * plane_size..][..8 * plane_size]
+    prove every bit in 0..8 {
+      packed.load_le64(bit * plane_size) == @plane(window, n, first_bit + bit)
+    }
+
+    for bit in 0..8 {
+      merged[bit] |= moved_slice<stride>(packed.load_le64(bit * plane_size), place, n)
+    }
+  }
+
+  bytes = if @is_narrow {
+    planes.unpack<2>(bit => merged[bit])
+  } else {
+    planes.unpack<8>(bit => merged[bit])
+  }
+
+  prove every k in 0..block_volume {
+    every bit in 0..8 {
+      (@is_narrow and bit >= 2) or has_bit(bytes[k], bit) == has_bit(merged[bit], k)
+    }
+  }
+
+  tile = to_tile<stride>(bytes)
+  prove every row in 0..2 { @has_bits<stride>(tile[row], window, first_bit, place, row) } by {
+    merged_planes_have_bits<stride>(self, merged, bytes, tile[row], window, first_bit, place, row)
+  }
+
+  tile
+}
+
+// Returns the bits of one slice of a plane, moved to another slice.
+inline fn moved_slice<stride>(plane: u64, from: Int, to: Int) -> u64 {
+  require 0 <= from < block_side, 0 <= to < block_side
+  claim every k in 0..block_volume {
+    has_bit(result, k) == (k / stride % 4 == to and has_bit(plane, k + stride * (from - to)))
+  }
+
   in_slice: u64 = match stride {
     1 => 0x1111_1111_1111_1111
     4 => 0x000f_000f_000f_000f
     else => 0xffff
   }
 
-  var merged = [u64(0); 8]
-  for n in 0..4 {
-    packed = window[@starts[n] + first_bit * plane_size..][..8 * plane_size]
-    for bit in 0..8 {
-      slice = (packed.load_le64(bit * plane_size) >> (stride * place)) & in_slice
-      merged[bit] |= slice << (stride * n)
-    }
-  }
-
-  to_tile<stride>(
-    if @is_narrow {
-      planes.unpack<2>(bit => merged[bit])
-    } else {
-      planes.unpack<8>(bit => merged[bit])
-    }
-  )
+  ((plane >> (stride * from)) & in_slice) << (stride * to)
 }
 
 // The same for all four tiles across z, from `count` planes.
 inline fn Quadrants.four_tiles<count>(self, window: [u8], first_bit: Int) -> [Row; 8] {
   require window.size == window_size
+  proved require (first_bit == 0 or first_bit == 8) and (count == 8 or @is_narrow)
+  claim every row in 0..8 {
+    @has_bits<16>(result[row], window, first_bit, row / 2, row % 2)
+  }
 
   var blocks: [CodeBytes; 4] = [[0; block_volume]; 4]
   for n in 0..4 {
+    invariant every done in 0..n {
+      every k, byte in blocks[done] {
+        every bit in 0..count {
+          has_bit(byte, bit) == has_bit(@plane(window, done, first_bit + bit), k)
+        }
+      }
+    }
+
     packed = window[@starts[n] + first_bit * plane_size..][..8 * plane_size]
+    prove every bit in 0..8 {
+      packed.load_le64(bit * plane_size) == @plane(window, n, first_bit + bit)
+    }
+
     blocks[n] = planes.unpack<count>(bit => packed.load_le64(bit * plane_size))
+  }
+
+  to_tiles(blocks)
+}
+
+// Arranges the codes of four blocks as the four tiles across z.
+inline fn to_tiles(blocks: [CodeBytes; 4]) -> [Row; 8] {
+  claim every row in 0..8 {
+    every k in 0..lanes {
+      result[row][k] == blocks[quadrant_of(k)][place_of<16>(row / 2, row % 2, k)]
+    }
   }
 
   // Each of these has two slices of two blocks.
@@ -181,30 +316,120 @@ inline fn Quadrants.four_tiles<count>(self, window: [u8], first_bit: Int) -> [Ro
   rows
 }
 
+inline fn Quadrants.all_tiles(self, window: [u8], first_bit: Int) -> [Row; 8] {
+  require window.size == window_size
+  proved require first_bit == 0 or first_bit == 8
+  claim every row in 0..8 {
+    @has_bits<16>(result[row], window, first_bit, row / 2, row % 2)
+  }
+
+  if @is_narrow { @four_tiles<2>(window, first_bit) } else { @four_tiles<8>(window, first_bit) }
+}
+
 const low_bits: [u16; 16] = [0, 1, 3, 7, 15, 31, 63, 127, 255, 0, 0, 0, 0, 0, 0, 0]
 
-// Returns the densities of some rows, whose codes `unpack` gives eight bits at a time. The bits
-// past a code's width came from other blocks' planes, and are dropped.
-inline fn Quadrants.densities<n>(
-  self,
-  quantizer: Quantizer,
-  unpack: fn(Int) -> [Row; n],
-) -> [Row; n] {
-  var codes = unpack(0)
+// Returns the codes of some rows, which `unpack` gives eight bits at a time. The bits past a code's
+// width came from other blocks' planes, and are dropped.
+inline fn Quadrants.codes<n>(self, unpack: fn(Int) -> [Row; n]) -> [Row; n] {
+  var codes = @low_codes<n>(unpack(0))
+  if @is_wide { codes = @whole_codes<n>(codes, unpack(8)) }
+  codes
+}
+
+inline fn Quadrants.low_codes<n>(self, bytes: [Row; n]) -> [Row; n] {
+  claim every row in 0..n {
+    every k in 0..lanes { result[row][k] == low_part(bytes[row][k], @grids.widths[k]) }
+  }
+
+  var codes = bytes
   for k in 0..lanes {
     mask = low_bits[Int(min(@grids.widths[k], 8))]
     for row in 0..n { codes[row][k] &= mask }
   }
 
-  if @is_wide {
-    upper = unpack(8)
-    for k in 0..lanes {
-      mask = low_bits[Int(min(@grids.widths[k].saturating_sub(8), 8))]
-      for row in 0..n { codes[row][k] |= (upper[row][k] & mask) << 8 }
+  codes
+}
+
+inline fn Quadrants.whole_codes<n>(self, low: [Row; n], upper: [Row; n]) -> [Row; n] {
+  claim every row in 0..n {
+    every k in 0..lanes {
+      result[row][k] == low[row][k] | high_part(upper[row][k], @grids.widths[k])
     }
   }
 
-  quantizer.densities(@grids, @lowest_base, codes)
+  var codes = low
+  for k in 0..lanes {
+    mask = low_bits[Int(min(@grids.widths[k].saturating_sub(8), 8))]
+    for row in 0..n { codes[row][k] |= (upper[row][k] & mask) << 8 }
+  }
+
+  codes
+}
+
+// Decodes the tile that's at a position in a brick, given its entry and its window.
+inline fn decode_tile<stride>(
+  entry: u32,
+  window: [u8],
+  position: InBrick,
+  quantizer: Quantizer,
+) -> Tile {
+  require window.size == window_size
+  proved require is_valid_window(entry, window)
+  claim every row in 0..2 {
+    is_tile_row<stride>(result[row], row, position, stored_in(entry, window), quantizer)
+  }
+
+  proof window_has_layout(entry, window)
+  (half, place) = (position / block_side, position % block_side)
+  quadrants = Quadrants.read<stride>(entry, window, half)
+  codes = quadrants.codes<2>(bit => quadrants.one_tile<stride>(window, bit, place))
+  spec low = quadrants.one_tile<stride>(window, 0, place)
+  spec upper = quadrants.one_tile<stride>(window, 8, place)
+  tile = quantizer.densities(quadrants.grids, quadrants.lowest_base, codes)
+  prove every row in 0..2 {
+    is_tile_row<stride>(tile[row], row, position, stored_in(entry, window), quantizer)
+  } by {
+    unpacked = Unpacked {
+      low: low[row],
+      upper: upper[row],
+      codes: codes[row],
+      densities: tile[row],
+    }
+
+    row_is_decoded<stride>(unpacked, quadrants, entry, window, position, row, quantizer)
+  }
+
+  tile
+}
+
+// The same for the four tiles across z that are in one half of a brick.
+inline fn decode_tiles(entry: u32, window: [u8], half: Int, quantizer: Quantizer) -> [Row; 8] {
+  require window.size == window_size, 0 <= half < 2
+  proved require is_valid_window(entry, window)
+  claim every row in 0..8 {
+    is_tile_row<16>(result[row], row % 2, 4 * half + row / 2, stored_in(entry, window), quantizer)
+  }
+
+  proof window_has_layout(entry, window)
+  quadrants = Quadrants.read<16>(entry, window, half)
+  codes = quadrants.codes<8>(bit => quadrants.all_tiles(window, bit))
+  spec low = quadrants.all_tiles(window, 0)
+  spec upper = quadrants.all_tiles(window, 8)
+  rows = quantizer.densities(quadrants.grids, quadrants.lowest_base, codes)
+  prove every row in 0..8 {
+    is_tile_row<16>(rows[row], row % 2, 4 * half + row / 2, stored_in(entry, window), quantizer)
+  } by {
+    unpacked = Unpacked {
+      low: low[row],
+      upper: upper[row],
+      codes: codes[row],
+      densities: rows[row],
+    }
+
+    row_is_decoded<16>(unpacked, quadrants, entry, window, 4 * half + row / 2, row % 2, quantizer)
+  }
+
+  rows
 }
 
 // Returns `n` rows for the brick with the given entry, and moves past its body. Unless the brick is
@@ -288,7 +513,6 @@ pub simd fn decode_slice<stride>(
   quantizer: Quantizer,
   edit output: [u16],
 ) {
-  (half, place) = (position / block_side, position % block_side)
   var lines: Lines = [[0; line_size]; brick_side], spare = [u8(0); window_size], at: Size = 0
   count = bricks.entries.size / entry_size
   for first in 0..count by batch_size {
@@ -296,8 +520,7 @@ pub simd fn decode_slice<stride>(
       crop.prefetch(column, output)
       entry = bricks.entries.chunk(column, entry_size)
       tile = next_brick<2>(entry, bricks.bodies, edit at, edit spare, (word, window) => {
-        quadrants = Quadrants.read<stride>(word, window, half)
-        quadrants.densities<2>(quantizer, bit => quadrants.one_tile<stride>(window, bit, place))
+        decode_tile<stride>(word, window, position, quantizer)
       })
 
       put_tile(tile, column % batch_size, edit lines)
@@ -331,14 +554,7 @@ pub simd fn decode_half(
       crop.prefetch(column, d)
       entry = bricks.entries.chunk(column, entry_size)
       rows = next_brick<8>(entry, bricks.bodies, edit at, edit spare, (word, window) => {
-        quadrants = Quadrants.read<16>(word, window, half)
-        quadrants.densities<8>(quantizer, bit => {
-          if quadrants.is_narrow {
-            quadrants.four_tiles<2>(window, bit)
-          } else {
-            quadrants.four_tiles<8>(window, bit)
-          }
-        })
+        decode_tiles(word, window, half, quantizer)
       })
 
       for z in 0..4 {
