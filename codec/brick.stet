@@ -206,6 +206,14 @@ pub spec fn Stored.at(entries: [u8], bodies: [u8], n: Int) -> Stored {
   Stored.of(tag_at(entries, n), value_at(entries, n), body_at(entries, bodies, n))
 }
 
+// Whether `bodies` starts with a valid body for each entry.
+pub spec fn are_valid(entries: [u8], bodies: [u8]) -> Bool {
+  opaque
+  count = entries.size / entry_size
+  offset_at(entries, count) <= bodies.size
+    and every n in 0..count { Stored.at(entries, bodies, n).is_valid() }
+}
+
 pub inline fn is_valid(tag: u16) -> Bool {
   (tag == split_tag) | (tag & ~u16(fine_flag) <= max_width)
 }

@@ -3,17 +3,19 @@
 // A box is taken as a stack of slices. The bricks that one slice touches are a sheet, and each row
 // of a sheet is a strip.
 
+part proofs/stacks
+
 import parallel
 import ./brick { brick_side }
 import ./grid { Quantizer, block_side }
 import ./space { Axis, Side }
-import ./tiles { Bricks, Crop, InBrick }
+import ./tiles { Bricks, Crop, Cut, InBrick }
 
 // Positions on one axis, from `from` up to `to`, which is left out.
 pub data Extent { from: Size, to: Size } where from < to
 
 // Returns none unless all the positions are in the scan.
-pub fn Extent.inside(side: Int, from: Int, size: Side) -> Extent? {
+pub fn Extent.inside(side: Side, from: Int, size: Side) -> Extent? {
   if 0 <= from <= side - size { Extent { from, to: from + size } } else { none }
 }
 
@@ -42,13 +44,94 @@ pub fn Stack.of(x: Extent, y: Extent, z: Extent) -> Stack {
 
 pub inline fn Stack.area(self) -> Size { @columns.size() * @rows.size() }
 
+// Whether it could be part of a scan.
+pub spec fn Stack.is_valid(self) -> Bool {
+  @columns.to < 1 << 32
+    and @rows.to < 1 << 32
+    and @slices.to < 1 << 32
+    and @volume() <= 1 << 56
+    and (@axis == :z or @slices.size() == 1)
+}
+
+pub spec fn Stack.volume(self) -> Int { @columns.size() * @rows.size() * @slices.size() }
+
+// Whether there are `count` valid strips, each with a brick for every column of them.
+pub spec fn Stack.has_strips(self, strips: [Bricks], count: Int) -> Bool {
+  strips.size == count and every strip in strips {
+    strip.entries.size == @columns.brick_count() * brick.entry_size
+      and brick.are_valid(strip.entries, strip.bodies)
+  }
+}
+
+// One of a stack's slices, which is at `position` in the bricks of its sheet.
+pub spec data Section { stack: Stack, sheet: [Bricks], position: Int, quantizer: Quantizer }
+
+// Its part that's in one strip.
+pub spec fn Section.cut(self, bricks: Bricks) -> Cut {
+  Cut { bricks, stride: stride_of(@stack.axis), position: @position, quantizer: @quantizer }
+}
+
+// Whether `decoded` is what the sheet gives for the voxel that's at `at` in the slice.
+pub spec fn Section.gives(self, at: Int, decoded: u16) -> Bool {
+  opaque
+  width = @stack.columns.size()
+  (column, line) =
+    (@stack.columns.from % brick_side + at % width, @stack.rows.from % brick_side + at / width)
+  @sheet.get(line / brick_side) is some(bricks)
+    and @cut(bricks).gives(column, line % brick_side, decoded)
+}
+
+// The same for some voxels in a row, starting at `start`.
+pub spec fn Section.gives_all(self, start: Int, voxels: [u16]) -> Bool {
+  every i, decoded in voxels { @gives(start + i, decoded) }
+}
+
+// The same for a whole stack, given the strips of each of its sheets in turn.
+pub spec fn Stack.gives(
+  self,
+  at: Int,
+  decoded: u16,
+  strips: [Bricks],
+  quantizer: Quantizer,
+) -> Bool {
+  opaque
+  (area, in_sheet) = (@columns.size() * @rows.size(), @rows.brick_count())
+  if area <= 0 { return false }
+  slice = @slices.from + at / area
+  first = (slice / brick_side - @slices.first_brick()) * in_sheet
+  0 <= first <= first + in_sheet <= strips.size
+    and Section {
+      stack: self,
+      sheet: strips[first..first + in_sheet],
+      position: slice % brick_side,
+      quantizer,
+    }.gives(at % area, decoded)
+}
+
+pub spec fn stride_of(axis: Axis) -> Int {
+  match axis {
+    :x => 1
+    :y => 4
+    :z => 16
+  }
+}
+
 fn Stack.crop(self, strip: Size) -> Crop {
+  proved require @is_valid()
+  claim never panics
+  claim result == @crop_of(strip)
+
   top = if strip == 0 { @rows.from % brick_side } else { 0 }
   Crop { left: @columns.from % brick_side, top, width: @columns.size() }
 }
 
 // Returns where a strip's voxels start in a slice.
 fn Stack.start_of(self, strip: Size) -> Size {
+  proved require @is_valid()
+  claim never panics
+  claim result == @start(strip)
+
+  proof area_is_small(self)
   (strip * brick_side - @rows.from % brick_side).clamp(0, @rows.size()) * @columns.size()
 }
 
@@ -57,6 +140,11 @@ const page_size = 1 << 20
 
 // Returns a list of zeros that's the size of a stack.
 pub fn blank_voxels(stack: Stack) -> List<u16> {
+  proved require stack.is_valid()
+  claim never panics
+  claim result.size == stack.volume()
+
+  proof area_is_small(stack)
   var voxels = List.filled(stack.area() * stack.slices.size(), u16(0))
 
   // The system clears each page of a large list when it's first written. If that were left to the
@@ -70,34 +158,92 @@ pub fn blank_voxels(stack: Stack) -> List<u16> {
 
 // `strips` has those of each sheet in turn.
 pub fn decode(stack: Stack, strips: [Bricks], quantizer: Quantizer, edit output: [u16]) {
-  // A part is four slices that share their blocks, or else just one.
-  area = stack.area()
-  var bounds: List<Int> = [0], slice = stack.slices.from
-  while slice < stack.slices.to {
-    is_half = slice % block_side == 0 and slice + block_side <= stack.slices.to
-    slice += if is_half { block_side } else { 1 }
-    bounds.push((slice - stack.slices.from) * area)
+  proved require stack.is_valid() and output.size == stack.volume()
+  proved require stack.has_strips(strips, stack.slices.brick_count() * stack.rows.brick_count())
+  claim never panics
+  claim every at, decoded in output { stack.gives(at, decoded, strips, quantizer) }
+
+  proof area_is_small(stack)
+  starts = part_starts(stack.slices)
+  prove every start in starts {
+    0 <= (start - stack.slices.from) * (stack.columns.size() * stack.rows.size()) <= stack.volume()
   }
+
+  bounds = starts.map(slice => (slice - stack.slices.from) * stack.area())
+  proof bounds_rise(stack, starts, bounds)
 
   // allow(slow-guard): the check takes one step for each part.
   parallel.parts(edit output, bounds, (n, edit part) => {
-    first = stack.slices.from + bounds[n] / area
-    sheet = strips.chunk(first / brick_side - stack.slices.first_brick(), stack.rows.brick_count())
-    if part.size == area {
-      decode_slice(stack, sheet, first % brick_side, quantizer, edit part)
-    } else {
-      decode_half(
-        stack,
-        sheet,
-        first % brick_side / block_side,
-        quantizer,
-        edit part[..area],
-        edit part[area..2 * area],
-        edit part[2 * area..3 * area],
-        edit part[3 * area..],
-      )
-    }
+    invariant every at in 0..bounds[n] { stack.gives(at, output[at], strips, quantizer) }
+
+    decode_part(stack, strips, starts[n], starts[n + 1], quantizer, edit part)
   })
+}
+
+// Returns the first slice of each part, and then the end of the last. A part is four slices that
+// share their blocks, or else just one.
+fn part_starts(slices: Extent) -> List<Size> {
+  claim never panics
+  claim result.size >= 1 and result[0] == slices.from and result[result.size - 1] == slices.to
+  claim every start in result { slices.from <= start <= slices.to }
+  claim every n in 1..result.size { is_part(result[n - 1], result[n]) }
+
+  var starts: List<Size> = [slices.from], slice = slices.from
+  while slice < slices.to {
+    is_half = slice % block_side == 0 and slice + block_side <= slices.to
+    slice += if is_half { block_side } else { 1 }
+    starts.push(slice)
+  }
+
+  starts
+}
+
+fn decode_part(
+  stack: Stack,
+  strips: [Bricks],
+  first: Size,
+  end: Size,
+  quantizer: Quantizer,
+  edit part: [u16],
+) {
+  spec size = stack.columns.size() * stack.rows.size()
+  proved require stack.is_valid()
+    and stack.slices.from <= first
+    and end <= stack.slices.to
+    and is_part(first, end)
+  proved require stack.has_strips(strips, stack.slices.brick_count() * stack.rows.brick_count())
+  proved require part.size == (end - first) * size
+  claim never panics
+  claim every i, decoded in part {
+    stack.gives((first - stack.slices.from) * size + i, decoded, strips, quantizer)
+  }
+
+  proof area_is_small(stack)
+  proof sheet_is_inside(stack, first)
+  area = stack.area()
+  sheet = strips.chunk(first / brick_side - stack.slices.first_brick(), stack.rows.brick_count())
+  if end == first + 1 {
+    decode_slice(stack, sheet, first % brick_side, quantizer, edit part)
+    proof slice_is_given(stack, strips, sheet, first, part, quantizer)
+    return
+  }
+
+  decode_half(
+    stack,
+    sheet,
+    first % brick_side / block_side,
+    quantizer,
+    edit part[..area],
+    edit part[area..2 * area],
+    edit part[2 * area..3 * area],
+    edit part[3 * area..],
+  )
+  proof {
+    slice_is_given(stack, strips, sheet, first, part[..area], quantizer)
+    slice_is_given(stack, strips, sheet, first + 1, part[area..2 * area], quantizer)
+    slice_is_given(stack, strips, sheet, first + 2, part[2 * area..3 * area], quantizer)
+    slice_is_given(stack, strips, sheet, first + 3, part[3 * area..], quantizer)
+  }
 }
 
 fn decode_slice(
@@ -107,16 +253,45 @@ fn decode_slice(
   quantizer: Quantizer,
   edit output: [u16],
 ) {
+  proved require stack.is_sheet(sheet) and output.size == stack.columns.size() * stack.rows.size()
+  spec section = Section { stack, sheet, position, quantizer }
+  claim never panics
+  claim section.gives_all(0, output)
+
   bounds = List.filled_by(sheet.size + 1, n => Int(stack.start_of(n)))
+  proof strips_fill_slice(stack)
 
   // allow(slow-guard): the check takes one step for each strip.
   parallel.parts(edit output, bounds, (n, edit lines) => {
-    match stack.axis {
-      :x => tiles.decode_slice<1>(sheet[n], position, stack.crop(n), quantizer, edit lines)
-      :y => tiles.decode_slice<4>(sheet[n], position, stack.crop(n), quantizer, edit lines)
-      :z => tiles.decode_slice<16>(sheet[n], position, stack.crop(n), quantizer, edit lines)
-    }
+    invariant every at in 0..bounds[n] { section.gives(at, output[at]) }
+
+    decode_strip(stack, sheet, n, position, quantizer, edit lines)
   })
+}
+
+inline fn decode_strip(
+  stack: Stack,
+  sheet: [Bricks],
+  n: Size,
+  position: InBrick,
+  quantizer: Quantizer,
+  edit lines: [u16],
+) {
+  proved require stack.is_sheet(sheet)
+    and n < sheet.size
+    and lines.size == stack.start(n + 1) - stack.start(n)
+  spec section = Section { stack, sheet, position, quantizer }
+  claim never panics
+  claim section.gives_all(stack.start(n), lines)
+
+  proof strip_fits(stack, sheet, n)
+  match stack.axis {
+    :x => tiles.decode_slice<1>(sheet[n], position, stack.crop(n), quantizer, edit lines)
+    :y => tiles.decode_slice<4>(sheet[n], position, stack.crop(n), quantizer, edit lines)
+    :z => tiles.decode_slice<16>(sheet[n], position, stack.crop(n), quantizer, edit lines)
+  }
+
+  proof strip_is_given(section, n, lines)
 }
 
 // Decodes the four slices that are in one half of a sheet's bricks.
@@ -130,15 +305,26 @@ fn decode_half(
   edit c: [u16],
   edit d: [u16],
 ) {
+  proved require stack.is_sheet(sheet) and stack.axis == :z and 0 <= half < 2
+  proved require a.size == stack.columns.size() * stack.rows.size()
+    and b.size == a.size
+    and c.size == a.size
+    and d.size == a.size
+  spec section = Section { stack, sheet, position: 4 * half, quantizer }
+  claim never panics
+  claim section.gives_four(0, a, b, c, d)
+
   // A parallel loop can share out several lists only in equal chunks, so a first strip that's cut
   // short is done by itself.
   first = Int(stack.rows.from % brick_side > 0)
   start = stack.start_of(first)
+  proof strips_fill_slice(stack)
   if first > 0 {
-    tiles.decode_half(
-      sheet[0],
+    decode_half_strip(
+      stack,
+      sheet,
+      0,
       half,
-      stack.crop(0),
       quantizer,
       edit a[..start],
       edit b[..start],
@@ -147,21 +333,92 @@ fn decode_half(
     )
   }
 
-  edit rest_a = a[start..]
-  edit rest_b = b[start..]
-  edit rest_c = c[start..]
-  edit rest_d = d[start..]
+  prove section.gives_four(0, a[..start], b[..start], c[..start], d[..start])
+  decode_whole_strips(
+    stack,
+    sheet,
+    first,
+    half,
+    quantizer,
+    edit a[start..],
+    edit b[start..],
+    edit c[start..],
+    edit d[start..],
+  )
+}
+
+// The same from the strip `first` on, where only the last may be cut short.
+inline fn decode_whole_strips(
+  stack: Stack,
+  sheet: [Bricks],
+  first: Size,
+  half: Int,
+  quantizer: Quantizer,
+  edit a: [u16],
+  edit b: [u16],
+  edit c: [u16],
+  edit d: [u16],
+) {
+  spec start = stack.start(first)
+  proved require stack.is_sheet(sheet)
+    and stack.axis == :z
+    and 0 <= half < 2
+    and first == Int(stack.rows.from % brick_side > 0)
+  proved require a.size == stack.columns.size() * stack.rows.size() - start
+    and b.size == a.size
+    and c.size == a.size
+    and d.size == a.size
+  spec section = Section { stack, sheet, position: 4 * half, quantizer }
+  claim never panics
+  claim section.gives_four(start, a, b, c, d)
+
   size = brick_side * stack.columns.size()
+  proof strips_fill_slice(stack)
+  prove (sheet.size - first) * size >= a.size
   parallel.each_index(sheet.size - first, n => {
-    tiles.decode_half(
-      sheet[first + n],
+    invariant every i in 0..min(n * size, a.size) {
+      section.gives_each(start + i, a[i], b[i], c[i], d[i])
+    }
+
+    proof chunk_is_strip(stack, first, n)
+    decode_half_strip(
+      stack,
+      sheet,
+      first + n,
       half,
-      stack.crop(first + n),
       quantizer,
-      edit rest_a.chunk_up_to(n, size),
-      edit rest_b.chunk_up_to(n, size),
-      edit rest_c.chunk_up_to(n, size),
-      edit rest_d.chunk_up_to(n, size),
+      edit a.chunk_up_to(n, size),
+      edit b.chunk_up_to(n, size),
+      edit c.chunk_up_to(n, size),
+      edit d.chunk_up_to(n, size),
     )
   })
+}
+
+inline fn decode_half_strip(
+  stack: Stack,
+  sheet: [Bricks],
+  n: Size,
+  half: Int,
+  quantizer: Quantizer,
+  edit a: [u16],
+  edit b: [u16],
+  edit c: [u16],
+  edit d: [u16],
+) {
+  proved require stack.is_sheet(sheet) and stack.axis == :z and 0 <= half < 2 and n < sheet.size
+  proved require a.size == stack.start(n + 1) - stack.start(n)
+    and b.size == a.size
+    and c.size == a.size
+    and d.size == a.size
+  spec section = Section { stack, sheet, position: 4 * half, quantizer }
+  claim never panics
+  claim section.gives_four(stack.start(n), a, b, c, d)
+
+  proof strip_fits(stack, sheet, n)
+  tiles.decode_half(sheet[n], half, stack.crop(n), quantizer, edit a, edit b, edit c, edit d)
+  prove every z, lines in [a, b, c, d] { section.above(z).gives_all(stack.start(n), lines) } by {
+    prove section.above(z).cut(sheet[n]) == section.cut(sheet[n]).above(z)
+    strip_is_given(section.above(z), n, lines)
+  }
 }

@@ -6,11 +6,11 @@
 // A slice's direction is given as a `stride`, which is how far apart the voxels of a block are on
 // the axis that it cuts across: 1 for x, 4 for y and 16 for z.
 
-part proofs/unpacking
+part proofs/lines, proofs/unpacking
 
 import ./brick {
-  Layout, Stored, brick_side, entry_size, fine_flag, grid_size, grids_size, split_tag, starts_rise,
-  width_bits,
+  Layout, Stored, offset_at, offsets_rise, brick_side, entry_size, fine_flag, grid_size, grids_size,
+  split_tag, starts_rise, width_bits,
 }
 import ./grid { Grids, Quantizer, block_side, block_volume, max_width }
 import ./planes { CodeBytes, plane_size }
@@ -23,6 +23,38 @@ pub data Bricks { entries: [u8], bodies: [u8] }
 // Which voxels of the tiles are wanted. The size of the output gives the number of lines.
 pub data Crop { left: InBrick, top: InBrick, width: Side }
 
+// Whether it's for a row of that many bricks, and an output of that size is whole lines of them.
+pub spec fn Crop.fits(self, bricks: Bricks, size: Int) -> Bool {
+  bricks.entries.size == (@left + @width).ceil_div(brick_side) * entry_size
+    and size % @width == 0
+    and size <= (brick_side - @top) * @width
+}
+
+// A slice through a row of bricks.
+pub spec data Cut { bricks: Bricks, stride: Int, position: Int, quantizer: Quantizer }
+
+// Whether `decoded` is what the bricks give for one of its voxels.
+pub spec fn Cut.gives(self, column: Int, line: Int, decoded: u16) -> Bool {
+  stored = Stored.at(@bricks.entries, @bricks.bodies, column / brick_side)
+  is_in_slice(decoded, @stride, column % brick_side, line, @position, stored, @quantizer)
+}
+
+// Whether some lines are right, up to a column of the row of bricks.
+pub spec fn Cut.is_shown(self, lines: [u16], crop: Crop, end: Int) -> Bool {
+  opaque
+  every at, decoded in lines {
+    (column, line) = (crop.left + at % crop.width, crop.top + at / crop.width)
+    if column < end { @gives(column, line, decoded) }
+  }
+}
+
+pub spec fn Cut.above(self, z: Int) -> Cut { Cut { ..self, position: @position + z } }
+
+// The same for it and the slices above it.
+pub spec fn Cut.are_shown(self, slices: [[u16]], crop: Crop, end: Int) -> Bool {
+  every z, lines in slices { @above(z).is_shown(lines, crop, end) }
+}
+
 pub type InBrick = Int where 0 <= it < brick_side
 
 type Tile = [Row; 2]
@@ -33,8 +65,9 @@ inline fn line_of(row: Int, lane: Int) -> Int { lane / 8 % 2 + 2 * row + lane / 
 inline fn quadrant_of(lane: Int) -> Int { lane / 4 % 2 + lane / 16 * 2 }
 
 // Whether `decoded` is what a brick gives for a column and a line of its slice at `position`.
-pub spec fn is_in_slice<stride>(
+pub spec fn is_in_slice(
   decoded: u16,
+  stride: Int,
   column: Int,
   line: Int,
   position: Int,
@@ -455,6 +488,69 @@ inline fn next_brick<n>(
   decode(u32(entry[0]) | (u32(value) << 8), window)
 }
 
+// Decodes a tile of the next brick, whose body is at `at`.
+inline fn next_tile<stride>(
+  bricks: Bricks,
+  n: Size,
+  position: InBrick,
+  quantizer: Quantizer,
+  edit at: Size,
+  edit spare: [u8; window_size],
+) -> Tile {
+  proved require is_next(bricks, n, at)
+  spec stored = Stored.at(bricks.entries, bricks.bodies, n)
+  claim never panics
+  claim at == offset_at(bricks.entries, n + 1)
+  claim every row in 0..2 {
+    is_tile_row<stride>(result[row], row, position, stored, quantizer)
+  }
+
+  proof body_is_next(bricks, n)
+  proof uniform_brick_gives_base<stride>(bricks, n, quantizer)
+  next_brick<2>(
+    bricks.entries.chunk(n, entry_size),
+    bricks.bodies,
+    edit at,
+    edit spare,
+    (word, window) => {
+      prove stored_in(word, window) == stored
+      decode_tile<stride>(word, window, position, quantizer)
+    },
+  )
+}
+
+// The same for the four tiles across z that are in one half of it.
+inline fn next_tiles(
+  bricks: Bricks,
+  n: Size,
+  half: Int,
+  quantizer: Quantizer,
+  edit at: Size,
+  edit spare: [u8; window_size],
+) -> [Row; 8] {
+  require 0 <= half < 2
+  proved require is_next(bricks, n, at)
+  spec stored = Stored.at(bricks.entries, bricks.bodies, n)
+  claim never panics
+  claim at == offset_at(bricks.entries, n + 1)
+  claim every row in 0..8 {
+    is_tile_row<16>(result[row], row % 2, 4 * half + row / 2, stored, quantizer)
+  }
+
+  proof body_is_next(bricks, n)
+  proof uniform_brick_gives_base<16>(bricks, n, quantizer)
+  next_brick<8>(
+    bricks.entries.chunk(n, entry_size),
+    bricks.bodies,
+    edit at,
+    edit spare,
+    (word, window) => {
+      prove stored_in(word, window) == stored
+      decode_tiles(word, window, half, quantizer)
+    },
+  )
+}
+
 // Tiles are collected this many at a time, and their lines are then copied to the output.
 const batch_size = 32
 const line_size = batch_size * brick_side
@@ -463,6 +559,16 @@ type Lines = [[u16; line_size]; brick_side]
 
 inline fn put_tile(tile: Tile, column: Int, edit lines: Lines) {
   require 0 <= column < batch_size
+  claim every line in 0..brick_side {
+    every x in 0..line_size {
+      lines[line][x]
+        == if x / 8 == column {
+          tile[line / 2 % 2][line / 4 * 16 + line % 2 * 8 + x % 8]
+        } else {
+          (old lines)[line][x]
+        }
+    }
+  }
 
   for row in 0..2 {
     for part in 0..4 {
@@ -473,13 +579,62 @@ inline fn put_tile(tile: Tile, column: Int, edit lines: Lines) {
   }
 }
 
+// Adds a brick's tile to its batch.
+inline fn collect<stride>(tile: Tile, n: Size, edit lines: Lines, cut: ProofOnly<Cut>) {
+  spec first = n - n % batch_size
+  proved require cut.stride == stride and cut.is_collected(lines, first, n)
+  proved require every row in 0..2 {
+    is_tile_row<stride>(
+      tile[row],
+      row,
+      cut.position,
+      Stored.at(cut.bricks.entries, cut.bricks.bodies, n),
+      cut.quantizer,
+    )
+  }
+
+  claim cut.is_collected(lines, first, n + 1)
+
+  put_tile(tile, n % batch_size, edit lines)
+  prove every line in 0..brick_side {
+    every x in 0..8 {
+      cut.gives(8 * n + x, line, tile[line / 2 % 2][line / 4 * 16 + line % 2 * 8 + x])
+    }
+  } by {
+    (row, k) = (line / 2 % 2, line / 4 * 16 + line % 2 * 8 + x)
+    prove k % 8 == x and k / 8 % 2 + 2 * row + k / 16 * 4 == line
+    prove is_in_slice(
+      tile[row][k],
+      stride,
+      x,
+      line,
+      cut.position,
+      Stored.at(cut.bricks.entries, cut.bricks.bodies, n),
+      cut.quantizer,
+    )
+  }
+}
+
 // Copies what's wanted of the batch that starts with the tile `first`.
 inline fn Crop.deliver(self, lines: Lines, first: Size, edit output: [u16]) {
+  proved require first * brick_side < @left + @width
+    and output.size % @width == 0
+    and output.size <= (brick_side - @top) * @width
+  claim never panics
+  claim @is_delivered(output, old output, lines, first, output.size)
+
   start = first * brick_side
   (from, to) = (max(start, @left), min(start + line_size, @left + @width))
   var at = from - @left, line = Int(@top)
   while at < output.size {
+    invariant at == from - @left + (line - @top) * @width
+      and @top <= line <= @top + output.size / @width
+    invariant @is_delivered(output, old output, lines, first, (line - @top) * @width)
+
+    proof line_is_inside(output.size, @width, line - @top)
+    spec before = output
     copy_line(lines[line][from - start..to - start], edit output[at..at + to - from])
+    proof one_more_line(self, output, before, old output, lines, first, line)
     (at, line) = (at + @width, line + 1)
   }
 }
@@ -487,6 +642,8 @@ inline fn Crop.deliver(self, lines: Lines, first: Size, edit output: [u16]) {
 // This is `copy_from` without the call, which would empty the vector registers.
 inline fn copy_line(source: [u16], edit target: [u16]) {
   require target.size == source.size
+  claim never panics
+  claim target == source
 
   if source.size < lanes {
     for k in 0..source.size { target[k] = source[k] }
@@ -513,20 +670,28 @@ pub simd fn decode_slice<stride>(
   quantizer: Quantizer,
   edit output: [u16],
 ) {
+  proved require brick.are_valid(bricks.entries, bricks.bodies) and crop.fits(bricks, output.size)
+  spec cut = Cut { bricks, stride, position, quantizer }
+  claim never panics
+  claim cut.is_shown(output, crop, crop.left + crop.width)
+
   var lines: Lines = [[0; line_size]; brick_side], spare = [u8(0); window_size], at: Size = 0
   count = bricks.entries.size / entry_size
   for first in 0..count by batch_size {
-    for column in first..min(first + batch_size, count) {
-      crop.prefetch(column, output)
-      entry = bricks.entries.chunk(column, entry_size)
-      tile = next_brick<2>(entry, bricks.bodies, edit at, edit spare, (word, window) => {
-        decode_tile<stride>(word, window, position, quantizer)
-      })
+    invariant at == offset_at(bricks.entries, min(first, count))
+      and cut.is_shown(output, crop, first * brick_side)
 
-      put_tile(tile, column % batch_size, edit lines)
+    for column in first..min(first + batch_size, count) {
+      invariant at == offset_at(bricks.entries, column) and cut.is_collected(lines, first, column)
+
+      crop.prefetch(column, output)
+      tile = next_tile<stride>(bricks, column, position, quantizer, edit at, edit spare)
+      collect<stride>(tile, column, edit lines, proof_only(cut))
     }
 
+    spec before = output
     crop.deliver(lines, first, edit output)
+    proof batch_is_shown(cut, crop, output, before, lines, first, min(first + batch_size, count))
   }
 }
 
@@ -542,29 +707,48 @@ pub simd fn decode_half(
   edit d: [u16],
 ) {
   require 0 <= half < 2
+  proved require brick.are_valid(bricks.entries, bricks.bodies) and crop.fits(bricks, a.size)
+  proved require b.size == a.size and c.size == a.size and d.size == a.size
+  spec cut = Cut { bricks, stride: 16, position: 4 * half, quantizer }
+  claim never panics
+  claim cut.are_shown([a, b, c, d], crop, crop.left + crop.width)
 
   var lines: [Lines; 4] = [[[0; line_size]; brick_side]; 4]
   var spare = [u8(0); window_size], at: Size = 0
   count = bricks.entries.size / entry_size
   for first in 0..count by batch_size {
-    for column in first..min(first + batch_size, count) {
+    invariant at == offset_at(bricks.entries, min(first, count))
+    invariant cut.are_shown([a, b, c, d], crop, first * brick_side)
+
+    end = min(first + batch_size, count)
+    for column in first..end {
+      invariant at == offset_at(bricks.entries, column)
+      invariant every z in 0..4 { cut.above(z).is_collected(lines[z], first, column) }
+
       crop.prefetch(column, a)
       crop.prefetch(column, b)
       crop.prefetch(column, c)
       crop.prefetch(column, d)
-      entry = bricks.entries.chunk(column, entry_size)
-      rows = next_brick<8>(entry, bricks.bodies, edit at, edit spare, (word, window) => {
-        decode_tiles(word, window, half, quantizer)
-      })
-
+      rows = next_tiles(bricks, column, half, quantizer, edit at, edit spare)
       for z in 0..4 {
-        put_tile([rows[2 * z], rows[2 * z + 1]], column % batch_size, edit lines[z])
+        invariant every i in 0..4 {
+          cut.above(i).is_collected(lines[i], first, column + Int(i < z))
+        }
+
+        collect<16>([rows[2 * z], rows[2 * z + 1]], column, edit lines[z], proof_only(cut.above(z)))
       }
     }
 
+    spec before = [a[..], b[..], c[..], d[..]]
     crop.deliver(lines[0], first, edit a)
     crop.deliver(lines[1], first, edit b)
     crop.deliver(lines[2], first, edit c)
     crop.deliver(lines[3], first, edit d)
+    proof {
+      batch_is_shown(cut.above(0), crop, a, before[0], lines[0], first, end)
+      batch_is_shown(cut.above(1), crop, b, before[1], lines[1], first, end)
+      batch_is_shown(cut.above(2), crop, c, before[2], lines[2], first, end)
+      batch_is_shown(cut.above(3), crop, d, before[3], lines[3], first, end)
+    }
   }
 }

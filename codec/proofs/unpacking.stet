@@ -160,8 +160,9 @@ spec fn is_tile_row<stride>(
 ) -> Bool {
   opaque
   every k in 0..lanes {
-    is_in_slice<stride>(
+    is_in_slice(
       decoded[k],
+      stride,
       k % 8,
       k / 8 % 2 + 2 * row + k / 16 * 4,
       position,
@@ -229,8 +230,9 @@ proof fn row_is_decoded<stride>(
   claim is_tile_row<stride>(unpacked.densities, row, position, stored, quantizer)
 
   prove every k in 0..lanes {
-    is_in_slice<stride>(
+    is_in_slice(
       unpacked.densities[k],
+      stride,
       k % 8,
       k / 8 % 2 + 2 * row + k / 16 * 4,
       position,

@@ -1,0 +1,139 @@
+// Why each brick's window holds its body, and each tile lands in its own place in the output.
+
+part of tiles
+
+// Whether the body of the nth of some valid bricks is at `at`.
+spec fn is_next(bricks: Bricks, n: Int, at: Int) -> Bool {
+  brick.are_valid(bricks.entries, bricks.bodies)
+    and 0 <= n < bricks.entries.size / entry_size
+    and at == offset_at(bricks.entries, n)
+}
+
+proof fn body_is_next(bricks: Bricks, n: Int) {
+  spec (entries, at) = (bricks.entries, offset_at(bricks.entries, n))
+
+  require is_next(bricks, n, at)
+
+  spec (size, stored) = (brick.size_at(entries, n), Stored.at(entries, bricks.bodies, n))
+  claim at + size <= bricks.bodies.size
+    and size <= window_size
+    and offset_at(entries, n + 1) == at + size
+  claim stored.is_valid()
+    and stored == Stored.of(
+      brick.tag_at(entries, n),
+      brick.value_at(entries, n),
+      bricks.bodies[at..at + size],
+    )
+
+  offsets_rise(entries, n + 1, entries.size / entry_size)
+  prove stored.is_valid()
+  unfold stored.layout.start(8) 9
+}
+
+proof fn uniform_brick_gives_base<stride>(bricks: Bricks, n: Int, quantizer: Quantizer) {
+  spec (tag, value) = (brick.tag_at(bricks.entries, n), brick.value_at(bricks.entries, n))
+  spec stored = Stored.at(bricks.entries, bricks.bodies, n)
+  claim every position in 0..brick_side {
+    every row in 0..2 {
+      if tag == 0 or tag == 32 {
+        is_tile_row<stride>([value; lanes], row, position, stored, quantizer)
+      }
+    }
+  }
+
+  prove every x in 0..8 {
+    every y in 0..8 {
+      every z in 0..8 {
+        if tag == 0 or tag == 32 { stored.gives(x, y, z, value, quantizer) }
+      }
+    }
+  }
+}
+
+// Whether a batch's lines have the tiles of the bricks from `first` up to `end`.
+spec fn Cut.is_collected(self, lines: Lines, first: Int, end: Int) -> Bool {
+  opaque
+  first <= end <= first + batch_size and every line in 0..brick_side {
+    every x in 0..8 * (end - first) { @gives(8 * first + x, line, lines[line][x]) }
+  }
+}
+
+// Whether the batch's part of the output is copied up to `end`, and the rest is as it was.
+spec fn Crop.is_delivered(
+  self,
+  output: [u16],
+  was: [u16],
+  lines: Lines,
+  first: Int,
+  end: Int,
+) -> Bool {
+  opaque
+  output.size == was.size and every at, decoded in output {
+    (x, line) = (@left + at % @width - 8 * first, @top + at / @width)
+    if at < end and 0 <= x < line_size {
+      line < brick_side and decoded == lines[line][x]
+    } else {
+      decoded == was[at]
+    }
+  }
+}
+
+proof fn line_is_inside(size: Int, width: Int, line: Int) {
+  require width > 0, size % width == 0, 0 <= line, line * width < size
+  claim (line + 1) * width <= size and line < size / width
+}
+
+proof fn place_in_line(at: Int, width: Int, line: Int) {
+  require width > 0, line * width <= at < (line + 1) * width, line >= 0
+  claim at / width == line and at % width == at - line * width
+}
+
+proof fn one_more_line(
+  crop: Crop,
+  output: [u16],
+  before: [u16],
+  was: [u16],
+  lines: Lines,
+  first: Int,
+  line: Int,
+) {
+  spec (start, done) = (8 * first, (line - crop.top) * crop.width)
+  spec (from, to) = (max(start, crop.left), min(start + line_size, crop.left + crop.width))
+  spec (at, end) = (done + from - crop.left, done + to - crop.left)
+
+  require crop.top <= line < brick_side,
+    0 <= start,
+    from <= to,
+    done + crop.width <= output.size,
+    before.size == output.size
+  require crop.is_delivered(before, was, lines, first, done)
+  require output[..at] == before[..at],
+    output[end..] == before[end..],
+    output[at..end] == lines[line][from - start..to - start]
+
+  claim crop.is_delivered(output, was, lines, first, done + crop.width)
+
+  prove every i in done..done + crop.width {
+    i / crop.width == line - crop.top and i % crop.width == i - done
+  } by {
+    place_in_line(i, crop.width, line - crop.top)
+  }
+}
+
+proof fn batch_is_shown(
+  cut: Cut,
+  crop: Crop,
+  output: [u16],
+  before: [u16],
+  lines: Lines,
+  first: Int,
+  end: Int,
+) {
+  require cut.is_shown(before, crop, first * brick_side), cut.is_collected(lines, first, end)
+  require end == first + batch_size or 8 * end >= crop.left + crop.width
+  require crop.is_delivered(output, before, lines, first, output.size)
+  claim cut.is_shown(output, crop, (first + batch_size) * brick_side)
+  claim if 8 * (first + batch_size) >= crop.left + crop.width {
+    cut.is_shown(output, crop, crop.left + crop.width)
+  }
+}
