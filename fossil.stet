@@ -40,23 +40,33 @@ pub fn compress(shape: Shape, voxels: [u16], settings: Settings) -> List<u8>
 
 // A compressed scan that's in memory. It borrows its bytes.
 pub type Scan { pub readonly index: Index, bytes: [u8] }
+  claim @index.end() <= @bytes.size
 
 pub fn Scan.open(bytes: [u8]) -> Scan fails Damaged {
+  claim never panics
+
   Scan { index: Index.read(bytes.size, (at, size) => part_of(bytes, at, size)), bytes }
 }
 
 // Decodes the slice whose voxels all have the given position on the axis.
 pub fn Scan.slice(self, axis: Axis, position: Int) -> Image fails Damaged | OutsideScan {
+  claim never panics
+
   index.slice_by(@index.shape, axis, position, (corner, shape) => @region(corner, shape))
 }
 
 // Decodes a box of voxels, given its lowest corner.
 pub fn Scan.region(self, corner: Point, shape: Shape) -> List<u16> fails Damaged | OutsideScan {
+  claim never panics
+  claim (fails OutsideScan) == not index.is_inside(corner, shape, @index.shape)
+
   index.region_in_memory(@index, corner, shape, @bytes)
 }
 
 // Decodes the whole scan.
 pub fn Scan.voxels(self) -> List<u16> fails Damaged {
+  claim never panics
+
   @region(Point { x: 0, y: 0, z: 0 }, @index.shape) catch OutsideScan(_) {
     panic("a scan is inside itself")
   }

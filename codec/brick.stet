@@ -206,6 +206,10 @@ pub spec fn Stored.at(entries: [u8], bodies: [u8], n: Int) -> Stored {
   Stored.of(tag_at(entries, n), value_at(entries, n), body_at(entries, bodies, n))
 }
 
+pub spec fn are_valid_entries(entries: [u8]) -> Bool {
+  every n in 0..entries.size / entry_size { is_valid(tag_at(entries, n)) }
+}
+
 // Whether `bodies` starts with a valid body for each entry.
 pub spec fn are_valid(entries: [u8], bodies: [u8]) -> Bool {
   opaque
@@ -235,8 +239,15 @@ pub inline fn seal(edit body: [u8], number: Size) {
 // Whether a body has the right size and checksum, and its grids are valid and account for that
 // size.
 pub inline fn is_intact(entry: [u8], body: [u8], number: Size) -> Bool {
+  proved require entry.size == entry_size
+  spec stored = Stored.of(tag_at(entry, 0), value_at(entry, 0), body)
+  claim never panics
+  claim if result and is_valid(tag_at(entry, 0)) { stored.is_valid() }
+
+  proof { unfold stored.layout.start(8) 9 }
   if body.size != size_in(entry) { return false }
   tag = entry[0]
+  prove if is_valid(tag) { tag == split_tag or is_grid_tag(tag) }
   if is_uniform(tag) { return true }
   end = body.size - checksum_size
   if end < 0 { return false }
@@ -244,6 +255,12 @@ pub inline fn is_intact(entry: [u8], body: [u8], number: Size) -> Bool {
     if end < grids_size { return false }
     var widest = u8(0), plane_count = 0
     for n in 0..blocks_in_brick {
+      invariant 0 <= plane_count <= 255 * n
+      invariant widest > max_width
+        or (stored.layout.start(n) == grids_size + plane_count * plane_size
+          and every done in 0..n { is_grid_tag(stored.layout.tags[done]) })
+
+      prove stored.layout.tags[n] == body[n * grid_size]
       width = body[n * grid_size] & ~fine_flag
       widest = max(widest, width)
       plane_count += width
@@ -252,5 +269,6 @@ pub inline fn is_intact(entry: [u8], body: [u8], number: Size) -> Bool {
     if widest > max_width or end != grids_size + plane_count * plane_size { return false }
   }
 
+  prove if is_valid(tag) { stored.is_valid() } by { cases tag == split_tag }
   checksum(body[..end], number) == body.load_le32(end)
 }

@@ -61,6 +61,9 @@ pub fn header(shape: Shape, settings: Settings) -> List<u8> {
 // Returns the size of the whole header, given a file's first `fixed_header_size` bytes, or all of a
 // shorter file.
 pub fn header_size(start: [u8]) -> Size fails Damaged {
+  claim never panics
+  claim if succeeds { result >= fixed_header_size and result % 2 == 0 }
+
   if not start.starts_with(magic) { fail Damaged.not_a_scan }
   if start.le16(6) is some(found) and found != version { fail Damaged.unknown_version(found) }
   threshold_count = start.le32(26) else fail Damaged.truncated
@@ -72,6 +75,7 @@ pub fn header_size(start: [u8]) -> Size fails Damaged {
 
 pub fn read_header(bytes: [u8]) -> (Shape, Settings) fails Damaged {
   require bytes.size >= fixed_header_size, bytes.size % 2 == 0
+  claim never panics
   claim if succeeds { cells.is_rising(result.1.thresholds) }
 
   shape = Shape { x: read_side(bytes, 8), y: read_side(bytes, 12), z: read_side(bytes, 16) }
@@ -107,6 +111,11 @@ pub fn read_trailer(
   take bytes: List<u8>,
   index_size: Size,
 ) -> (List<u8>, List<Int>) fails Damaged {
+  proved require bytes.size >= index_size + checksum_size
+    and (bytes.size - index_size - checksum_size) % count_size == 0
+  claim never panics
+  claim if succeeds { result.0 == bytes[..index_size] }
+
   end = bytes.size - checksum_size
   if checksum(header_bytes, bytes[..end]) != bytes.load_le32(end) { fail Damaged.bad_trailer }
   counts = bytes[index_size..end].load_le64s(count => Int.of(count) else fail Damaged.bad_trailer)

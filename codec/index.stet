@@ -1,9 +1,11 @@
 // What a reader keeps in memory: a scan's description, and where to find each brick.
 
-part regions, slices, strips
+part proofs/strips, regions, slices, strips
 
 import parallel
-import ./brick { brick_side, entry_size }
+import ./brick {
+  Stored, brick_side, entry_size, offset_at, offsets_rise, size_at, tag_at, value_at,
+}
 import ./format { Damaged }
 import ./grid { Quantizer }
 import ./materials { Settings }
@@ -23,11 +25,28 @@ pub type Index {
   entries: List<u8>,
   offsets: Offsets,
 }
+  claim @shape.volume() <= 1 << 56 and @entries.size == @shape.bricks() * entry_size
+  claim brick.are_valid_entries(@entries)
+  claim @offsets.are_for(
+    @entries,
+    @offsets.start(),
+    @offsets.start() + offset_at(@entries, @entries.size / entry_size),
+  )
+
+// Where a brick's body is in the file.
+pub spec fn Index.position(self, number: Int) -> Int {
+  @offsets.start() + offset_at(@entries, number)
+}
+
+// Where the last body ends.
+pub spec fn Index.end(self) -> Int { @position(@shape.bricks()) }
 
 // Reads the index of a compressed scan of `file_size` bytes, without reading any brick.
 // `fetch(at, size)` returns those bytes of it, or none if it ends first.
 pub fn Index.read<E>(file_size: Size, fetch: fn(Size, Size) -> List<u8>? fails E) -> Index
     fails Damaged | E {
+  claim if succeeds { result.end() <= file_size }
+
   start = fetch_exactly(0, min(format.fixed_header_size, file_size), fetch)
   header_size = format.header_size(start)
   if header_size > file_size { fail Damaged.truncated }
@@ -35,6 +54,7 @@ pub fn Index.read<E>(file_size: Size, fetch: fn(Size, Size) -> List<u8>? fails E
   (shape, settings) = format.read_header(header)
   voxel_count = shape.voxel_count() else fail Damaged.bad_header
 
+  proof space.bricks_are_few(shape)
   index_size = Size.of(brick.count_in(shape) * entry_size) else fail Damaged.truncated
   trailer_start = file_size - format.trailer_size(index_size, settings.thresholds.size + 1)
   if trailer_start < header.size { fail Damaged.truncated }
@@ -48,6 +68,8 @@ pub fn Index.read<E>(file_size: Size, fetch: fn(Size, Size) -> List<u8>? fails E
 
 fn fetch_exactly<E>(at: Size, size: Size, fetch: fn(Size, Size) -> List<u8>? fails E) -> List<u8>
     fails Damaged | E {
+  claim if succeeds { result.size == size }
+
   bytes = fetch(at, size) else fail Damaged.truncated
   if bytes.size != size { fail Damaged.truncated }
   bytes

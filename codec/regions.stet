@@ -18,47 +18,128 @@ pub fn Index.region<E>(
   shape: Shape,
   fetch: fn(Size, Size) -> List<u8>? fails E,
 ) -> List<u16> fails Damaged | OutsideScan | E {
-  in_batches(@stack(corner, shape), (batch, edit output) => {
-    stacks.decode(batch, @fetch_strips(batch, fetch).bricks(), @quantizer, edit output)
-  })
+  claim if succeeds { result.size == shape.volume() }
+
+  stack = @stack(corner, shape)
+  var voxels = stacks.blank_voxels(stack)
+  for batch in batches(stack, proof_only(@shape)) {
+    fetched = @fetch_strips(batch.stack, fetch)
+    stacks.decode(batch.stack, fetched.bricks(), @quantizer, edit voxels[batch.start..batch.end])
+  }
+
+  voxels
 }
 
 // The same, for a file that's all in memory, whose bodies needn't be copied.
 pub fn region_in_memory(index: Index, corner: Point, shape: Shape, file: [u8]) -> List<u16>
     fails Damaged | OutsideScan {
-  in_batches(index.stack(corner, shape), (batch, edit output) => {
-    strips = index.strips(batch)
-    gathered = parallel.map(strips, strip => strip.gather(file))
-    bricks = List.filled_by(strips.size, n => {
-      bodies = if strips[n].ranges is [range] { file[range.at..] } else { gathered[n][..] }
-      Bricks { entries: strips[n].entries, bodies }
-    })
+  proved require index.end() <= file.size
+  claim never panics
+  claim (fails OutsideScan) == not is_inside(corner, shape, index.shape)
+  claim if succeeds { result.size == shape.volume() }
 
-    index.check(strips, bricks)
-    stacks.decode(batch, bricks, index.quantizer, edit output)
-  })
+  stack = index.stack(corner, shape)
+  var voxels = stacks.blank_voxels(stack)
+  for batch in batches(stack, proof_only(index.shape)) {
+    index.decode_in_memory(batch.stack, file, edit voxels[batch.start..batch.end])
+  }
+
+  voxels
+}
+
+fn Index.decode_in_memory(self, stack: Stack, file: [u8], edit output: [u16]) fails Damaged {
+  proved require @end() <= file.size and stack.is_inside(@shape) and output.size == stack.volume()
+  claim never panics
+
+  strips = @strips(stack)
+  proof strips_are_sound(self, strips, stack)
+  prove every strip in strips { strip.is_sound(file.size) }
+  gathered = parallel.map(strips, strip => strip.gather(file))
+  bricks = List.filled_by(strips.size, n => strips[n].bricks_in(file, gathered[n]))
+  @check(strips, bricks)
+  stacks.decode(stack, bricks, @quantizer, edit output)
+}
+
+pub spec fn is_inside(corner: Point, shape: Shape, scan: Shape) -> Bool {
+  0 <= corner.x <= scan.x - shape.x
+    and 0 <= corner.y <= scan.y - shape.y
+    and 0 <= corner.z <= scan.z - shape.z
+}
+
+spec fn stack_of(corner: Point, shape: Shape) -> Stack {
+  require 0 <= corner.x < 1 << 32, 0 <= corner.y < 1 << 32, 0 <= corner.z < 1 << 32
+
+  Stack.of(
+    Extent { from: corner.x, to: corner.x + shape.x },
+    Extent { from: corner.y, to: corner.y + shape.y },
+    Extent { from: corner.z, to: corner.z + shape.z },
+  )
 }
 
 fn Index.stack(self, corner: Point, shape: Shape) -> Stack fails OutsideScan {
+  claim never panics
+  claim succeeds == is_inside(corner, shape, @shape)
+  claim if succeeds {
+    result.is_inside(@shape)
+      and result.volume() == shape.volume()
+      and result == stack_of(corner, shape)
+  }
+
   outside = OutsideScan { shape: @shape }
   x = Extent.inside(@shape.x, corner.x, shape.x) else fail outside
   y = Extent.inside(@shape.y, corner.y, shape.y) else fail outside
   z = Extent.inside(@shape.z, corner.z, shape.z) else fail outside
+  prove shape.x * shape.y <= @shape.x * @shape.y
+  prove shape.volume() <= @shape.volume()
   Stack.of(x, y, z)
 }
 
 // A large box is fetched about this many bricks at a time, so that its bodies take little memory.
 const bricks_per_batch = 1 << 15
 
-// Returns a stack's voxels, which `decode` fills in a few sheets at a time.
-inline fn in_batches<E>(stack: Stack, decode: fn(Stack, edit [u16]) fails E) -> List<u16> fails E {
-  var voxels = stacks.blank_voxels(stack), done = 0
-  in_sheet = stack.columns.brick_count() * stack.rows.brick_count()
-  for slices in stack.slices.split(bricks_per_batch.ceil_div(in_sheet)) {
-    size = stack.area() * slices.size()
-    decode(Stack { ..stack, slices }, edit voxels[done..done + size])
-    done += size
-  }
+// A few of a stack's sheets, and where their voxels are among the stack's.
+data Batch { stack: Stack, start: Size, end: Size }
 
-  voxels
+spec fn Batch.is_in(self, whole: Stack, scan: Shape) -> Bool {
+  area = whole.columns.size() * whole.rows.size()
+  @stack == Stack { ..whole, slices: @stack.slices }
+    and @stack.is_inside(scan)
+    and @start == (@stack.slices.from - whole.slices.from) * area
+    and @end == (@stack.slices.to - whole.slices.from) * area
+    and @end - @start == @stack.volume()
+    and @start <= @end <= whole.volume()
+}
+
+fn batches(stack: Stack, scan: ProofOnly<Shape>) -> List<Batch> {
+  proved require stack.is_inside(scan)
+  claim never panics
+  claim every batch in result { batch.is_in(stack, scan) }
+  claim result.size >= 1 and result[0].start == 0 and result[result.size - 1].end == stack.volume()
+  claim every n in 1..result.size { result[n - 1].end == result[n].start }
+
+  prove 1 <= stack.columns.brick_count() * stack.rows.brick_count() <= 1 << 60
+  in_sheet = stack.columns.brick_count() * stack.rows.brick_count()
+  stack.slices.split(bricks_per_batch.ceil_div(in_sheet))
+    .map(slices => Batch.of(stack, slices, scan))
+}
+
+inline fn Batch.of(whole: Stack, slices: Extent, scan: ProofOnly<Shape>) -> Batch {
+  proved require whole.is_inside(scan)
+    and whole.slices.from <= slices.from
+    and slices.to <= whole.slices.to
+  claim never panics
+  claim result.is_in(whole, scan) and result.stack.slices == slices
+
+  spec size = whole.columns.size() * whole.rows.size()
+  prove size <= whole.volume()
+  prove 0
+    <= (slices.from - whole.slices.from) * size
+    <= (slices.to - whole.slices.from) * size
+    <= whole.volume()
+  (first, area) = (whole.slices.from, whole.area())
+  Batch {
+    stack: Stack { ..whole, slices },
+    start: (slices.from - first) * area,
+    end: (slices.to - first) * area,
+  }
 }

@@ -36,6 +36,16 @@ pub inline fn slice_by<E>(
 // Decodes slices as `Index.slice` does, but keeps the bricks of the last one. Eight neighboring
 // slices touch the same bricks, so stepping through them fetches and checks those only once.
 pub type Viewer { index: read Index, held: Sheet? = none }
+  claim if @held is some(sheet) { sheet.fetched.is_for(slice_stack(@index.shape, sheet.axis)) }
+
+// The stack of a scan's first slice across an axis. Any other has as many bricks.
+spec fn slice_stack(scan: Shape, axis: Axis) -> Stack {
+  stack_of(Point { x: 0, y: 0, z: 0 }, match axis {
+    :x => Shape { ..scan, x: 1 }
+    :y => Shape { ..scan, y: 1 }
+    :z => Shape { ..scan, z: 1 }
+  })
+}
 
 // The bricks that are touched by the slices across an axis whose `position / 8` is `number`.
 type Sheet { axis: Axis, number: Size, fetched: Fetched }
@@ -51,6 +61,7 @@ pub fn Viewer.slice<E>(
 ) -> Image fails Damaged | OutsideScan | E {
   slice_by(@index.shape, axis, position, (corner, shape) => {
     stack = @index.stack(corner, shape)
+    prove stack.has_bricks_like(slice_stack(@index.shape, axis)) by { cases axis }
     number = position / brick_side
     if not (@held is some(last) and last.axis == axis and last.number == number) {
       // The old sheet goes first, so that its memory can be used again.

@@ -7,7 +7,25 @@ pub type Side = Int where 1 <= it < 1 << 32
 pub data Shape { x: Side, y: Side, z: Side }
 
 // Returns none if there are too many to count.
-pub fn Shape.voxel_count(self) -> Size? { Size.of(try (try @x.checked_mul(@y)).checked_mul(@z)) }
+pub fn Shape.voxel_count(self) -> Size? {
+  claim if @volume() <= 1 << 56 { result == @volume() } else { result is none }
+
+  Size.of(try (try @x.checked_mul(@y)).checked_mul(@z))
+}
+
+pub spec fn Shape.volume(self) -> Int { @x * @y * @z }
+
+// The number of bricks along each axis, and in all.
+pub spec fn Shape.in_row(self) -> Int { (@x + 7) / 8 }
+pub spec fn Shape.in_column(self) -> Int { (@y + 7) / 8 }
+pub spec fn Shape.layers(self) -> Int { (@z + 7) / 8 }
+pub spec fn Shape.bricks(self) -> Int { @in_row() * @in_column() * @layers() }
+
+pub proof fn bricks_are_few(shape: Shape) {
+  claim shape.in_row() * shape.in_column() <= shape.bricks() <= shape.volume()
+
+  prove shape.in_row() * shape.in_column() <= shape.x * shape.y
+}
 
 pub type Axis = x | y | z
 

@@ -8,7 +8,7 @@ part proofs/stacks
 import parallel
 import ./brick { brick_side }
 import ./grid { Quantizer, block_side }
-import ./space { Axis, Side }
+import ./space { Axis, Shape, Side }
 import ./tiles { Bricks, Crop, Cut, InBrick }
 
 // Positions on one axis, from `from` up to `to`, which is left out.
@@ -27,6 +27,14 @@ pub inline fn Extent.brick_count(self) -> Size { (@to - 1) / brick_side + 1 - @f
 
 // Cuts it at the edges of bricks, into pieces that touch at most the given number of them.
 pub fn Extent.split(self, bricks: Size) -> List<Extent> {
+  proved require 1 <= bricks <= 1 << 32 and @to < 1 << 32
+  claim never panics
+  claim result.size >= 1 and result[0].from == @from and result[result.size - 1].to == @to
+  claim every piece in result { @from <= piece.from and piece.to <= @to }
+  claim every n in 1..result.size { result[n - 1].to == result[n].from }
+
+  prove every n in 0..@brick_count().ceil_div(bricks) { 0 <= n * bricks < @brick_count() }
+  prove @brick_count().ceil_div(bricks) * bricks >= @brick_count()
   List.filled_by(@brick_count().ceil_div(bricks), n => {
     start = (@first_brick() + n * bricks) * brick_side
     Extent { from: max(@from, start), to: min(@to, start + bricks * brick_side) }
@@ -51,6 +59,22 @@ pub spec fn Stack.is_valid(self) -> Bool {
     and @slices.to < 1 << 32
     and @volume() <= 1 << 56
     and (@axis == :z or @slices.size() == 1)
+}
+
+pub spec fn Stack.is_inside(self, scan: Shape) -> Bool {
+  (columns, rows, slices) = match @axis {
+    :x => (scan.y, scan.z, scan.x)
+    :y => (scan.x, scan.z, scan.y)
+    :z => (scan.x, scan.y, scan.z)
+  }
+
+  @is_valid() and @columns.to <= columns and @rows.to <= rows and @slices.to <= slices
+}
+
+pub spec fn Stack.has_bricks_like(self, other: Stack) -> Bool {
+  @columns.brick_count() == other.columns.brick_count()
+    and @rows.brick_count() == other.rows.brick_count()
+    and @slices.brick_count() == other.slices.brick_count()
 }
 
 pub spec fn Stack.volume(self) -> Int { @columns.size() * @rows.size() * @slices.size() }

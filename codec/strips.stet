@@ -18,6 +18,26 @@ type Strip {
 
 // Returns the strips of each of a stack's sheets in turn.
 fn Index.strips(self, stack: Stack) -> List<Strip> {
+  proved require stack.is_inside(@shape)
+  claim never panics
+  claim @are_strips(result, stack)
+
+  proof space.bricks_are_few(@shape)
+  prove stack.slices.brick_count() * stack.rows.brick_count() <= @shape.bricks() by {
+    strips_are_few(@shape, stack)
+  }
+
+  parallel.filled_by(stack.slices.brick_count() * stack.rows.brick_count(), n => @strip(stack, n))
+}
+
+inline fn Index.strip(self, stack: Stack, n: Size) -> Strip {
+  proved require stack.is_inside(@shape)
+    and n < stack.slices.brick_count() * stack.rows.brick_count()
+  claim never panics
+  claim @is_nth_strip(result, stack, n)
+
+  proof space.bricks_are_few(@shape)
+  proof strip_is_inside(@shape, stack, n)
   in_row = @shape.x.ceil_div(brick_side)
   in_layer = in_row * @shape.y.ceil_div(brick_side)
   (column_step, row_step, sheet_step) = match stack.axis {
@@ -27,66 +47,150 @@ fn Index.strips(self, stack: Stack) -> List<Strip> {
   }
 
   (count, in_sheet) = (stack.columns.brick_count(), stack.rows.brick_count())
-  parallel.filled_by(stack.slices.brick_count() * in_sheet, n => {
-    first = stack.columns.first_brick() * column_step
-      + (stack.rows.first_brick() + n % in_sheet) * row_step
-      + (stack.slices.first_brick() + n / in_sheet) * sheet_step
-    if column_step == 1 {
-      @solid_strip(first, count)
-    } else {
-      @spread_strip(first, column_step, count)
-    }
-  })
+  (column, row) = (stack.columns.first_brick(), stack.rows.first_brick() + n % in_sheet)
+  sheet = stack.slices.first_brick() + n / in_sheet
+  prove column * column_step + row * row_step + sheet * sheet_step == first_number(@shape, stack, n)
+  prove column * column_step >= 0 and row * row_step >= 0 and sheet * sheet_step >= 0
+  prove column_step == number_step(@shape, stack) and (count - 1) * column_step >= 0
+  first = column * column_step + row * row_step + sheet * sheet_step
+  if column_step == 1 {
+    @solid_strip(first, count)
+  } else {
+    @spread_strip(first, column_step, count)
+  }
 }
 
 simd fn Index.solid_strip(self, first: Size, count: Size) -> Strip {
+  proved require first + count <= @shape.bricks()
+  claim never panics
+  claim @is_strip(result, first, 1, count)
+
+  proof solid_bodies_touch(self, first, count)
   at = @offsets.of_body(first, @entries)
   size = @offsets.of_body(first + count, @entries) - at
   entries = @entries[first * entry_size..(first + count) * entry_size]
-  Strip { first, number_step: 1, entries, ranges: if size > 0 { [Range { at, size }] } else { [] } }
+  ranges: List<Range> = if size > 0 { [Range { at, size }] } else { [] }
+  prove addresses(ranges) == range_list(at, at + size)
+  prove @are_entries(entries, first, 1, count)
+  Strip { first, number_step: 1, entries, ranges }
 }
 
 simd fn Index.spread_strip(self, first: Size, number_step: Size, count: Size) -> Strip {
+  proved require count >= 1
+    and 1 <= number_step
+    and first + (count - 1) * number_step < @shape.bricks()
+  claim never panics
+  claim @is_strip(result, first, number_step, count)
+
+  proof space.bricks_are_few(@shape)
+  prove count <= @shape.bricks()
   var entries = List.filled(count * entry_size, u8(0)), ranges = List<Range>()
   ranges.reserve(count)
   for n in 0..count {
+    invariant entries.size == count * entry_size and @are_entries(entries, first, number_step, n)
+    invariant addresses(ranges) == @addresses(first, number_step, n) and are_before(ranges, @end())
+
+    prove 0 <= n * number_step <= (count - 1) * number_step
     number = first + n * number_step
     @offsets.prefetch(number + 12 * number_step, @entries)
     entry = @entries.chunk(number, entry_size)
     entries.chunk(n, entry_size).copy_from(entry)
     size = brick.size_in(entry)
-    if size == 0 { continue }
-
-    at = @offsets.of_body(number, @entries)
-    if edit ranges.last() is some(last) and last.at + last.size == at {
-      last.size += size
-    } else {
-      ranges.push(Range { at, size })
+    prove size == size_at(@entries, number)
+    proof offsets_rise(@entries, number + 1, @shape.bricks())
+    if size > 0 {
+      add_range(
+        edit ranges,
+        Range { at: @offsets.of_body(number, @entries), size },
+        proof_only(@end()),
+      )
     }
   }
 
   Strip { first, number_step, entries, ranges }
 }
 
+inline fn add_range(edit ranges: List<Range>, range: Range, end: ProofOnly<Int>) {
+  proved require are_before(ranges, end) and range.at + range.size <= end and end <= 1 << 56
+  claim never panics
+  claim addresses(ranges) == addresses(old ranges) + range_list(range.at, range.at + range.size)
+  claim are_before(ranges, end)
+
+  if edit ranges.last() is some(last) and last.at + last.size == range.at {
+    last.size += range.size
+    prove ranges[..ranges.size - 1] == (old ranges)[..ranges.size - 1]
+  } else {
+    ranges.push(range)
+    prove ranges[..ranges.size - 1] == old ranges
+  }
+}
+
+// The total size of its bodies.
+spec fn Strip.size(self) -> Int { offset_at(@entries, @entries.size / entry_size) }
+
+// Whether its entries are valid, its bricks have numbers, and its ranges are as large as their
+// bodies.
+spec fn Strip.is_sound(self, end: Int) -> Bool {
+  count = @entries.size / entry_size
+  @entries.size % entry_size == 0
+    and brick.are_valid_entries(@entries)
+    and @first + (count - 1) * @number_step < 1 << 56
+    and addresses(@ranges).size == @size()
+    and @size() <= end
+    and are_before(@ranges, end)
+    and end <= 1 << 56
+}
+
 fn Strip.room_for_bodies(self) -> List<u8> {
-  var bodies = List<u8>()
-  bodies.reserve_exact(@ranges.sum(range => range.size))
+  proved require addresses(@ranges).size <= 1 << 56
+  claim never panics
+  claim result.is_empty()
+
+  var bodies = List<u8>(), size = 0
+  for n, range in @ranges {
+    invariant size == addresses(@ranges[..n]).size
+
+    proof one_more_range(@ranges, n)
+    size += range.size
+  }
+
+  bodies.reserve_exact(size)
   bodies
 }
 
 // Copies its bodies together, unless they're in just one range.
 fn Strip.gather(self, file: [u8]) -> List<u8> {
+  proved require @is_sound(file.size)
+  claim never panics
+  claim @ranges.size == 1 or is_copied(result, addresses(@ranges), file)
+
   if @ranges.size < 2 { return [] }
   var bodies = @room_for_bodies()
   for n, range in @ranges {
+    invariant is_copied(bodies, addresses(@ranges[..n]), file)
+
     if @ranges.get(n + 8) is some(later) {
       for at in later.at..later.at + later.size + 63 by 64 { file.prefetch(at) }
     }
 
+    proof one_more_range(@ranges, n)
     bodies.extend(file[range.at..range.at + range.size])
   }
 
   bodies
+}
+
+// Its bodies are read where they are if they're in one range, and otherwise from their copy.
+inline fn Strip.bricks_in(self, file: [u8], gathered: [u8]) -> Bricks {
+  proved require @is_sound(file.size)
+    and (@ranges.size == 1 or is_copied(gathered, addresses(@ranges), file))
+  claim never panics
+  claim result.entries == @entries and @size() <= result.bodies.size
+  claim is_copied(result.bodies[..@size()], addresses(@ranges), file)
+
+  [range] = @ranges else return Bricks { entries: @entries, bodies: gathered }
+  proof one_more_range(@ranges, 0)
+  Bricks { entries: @entries, bodies: file[range.at..] }
 }
 
 // Some strips, whose bodies are intact. Each strip's bodies are together, in one of the pieces.
@@ -94,7 +198,37 @@ type Fetched { strips: List<Strip>, pieces: List<List<u8>> = [], places: List<Pl
 
 data Place { piece: Size, at: Size }
 
+// Whether a strip's bodies fit in its place.
+spec fn Fetched.has_room(self, n: Int) -> Bool {
+  0 <= n < @strips.size
+    and @places.get(n) is some(place)
+    and @pieces.get(place.piece) is some(piece)
+    and place.at + @strips[n].size() <= piece.size
+}
+
+spec fn Fetched.bricks_of(self, n: Int) -> Bricks {
+  require @has_room(n)
+
+  Bricks { entries: @strips[n].entries, bodies: @pieces[@places[n].piece][@places[n].at..] }
+}
+
+// Whether it has some intact strips, each of which is as long as a stack's.
+spec fn Fetched.is_for(self, stack: Stack) -> Bool {
+  @strips.size == stack.slices.brick_count() * stack.rows.brick_count()
+    and every n, strip in @strips {
+      @has_room(n)
+        and strip.entries.size == stack.columns.brick_count() * entry_size
+        and brick.are_valid(strip.entries, @bricks_of(n).bodies)
+    }
+}
+
 fn Fetched.bricks(self) -> List<Bricks> {
+  proved require every n in 0..@strips.size { @has_room(n) }
+  claim never panics
+  claim result.size == @strips.size and every n, bricks in result {
+    bricks.entries == @strips[n].entries and bricks.bodies == @bricks_of(n).bodies
+  }
+
   List.filled_by(@strips.size, n => {
     Bricks { entries: @strips[n].entries, bodies: @pieces[@places[n].piece][@places[n].at..] }
   })
@@ -103,10 +237,21 @@ fn Fetched.bricks(self) -> List<Bricks> {
 // `fetch` may wait, so it can't be called on other cores, or while they decode.
 fn Index.fetch_strips<E>(self, stack: Stack, fetch: fn(Size, Size) -> List<u8>? fails E) -> Fetched
     fails Damaged | E {
+  proved require stack.is_inside(@shape)
+  claim if succeeds { result.is_for(stack) }
+
   // Strips that are next to each other in the file form a run, which is fetched as one piece.
   strips = @strips(stack)
+  proof strips_are_sound(self, strips, stack)
   var pieces = List<List<u8>>(), places = List<Place>(), run = Range { at: 0, size: 0 }
-  for strip in strips {
+  for n, strip in strips {
+    invariant places.size == n and run.at + run.size <= @end()
+    invariant every done, place in places {
+      room = if place.piece < pieces.size { pieces[place.piece].size } else { run.size }
+      place.piece <= pieces.size and place.at + strips[done].size() <= room
+    }
+
+    prove strip.is_sound(@end())
     joins_run = strip.ranges.size < 2 and strip.ranges.all(range => range.at == run.at + run.size)
     if run.size > 0 and not joins_run {
       pieces.push(fetch_exactly(run.at, run.size, fetch))
@@ -115,11 +260,10 @@ fn Index.fetch_strips<E>(self, stack: Stack, fetch: fn(Size, Size) -> List<u8>? 
 
     places.push(Place { piece: pieces.size, at: run.size })
     if strip.ranges is [range] {
+      proof one_more_range(strip.ranges, 0)
       run = Range { at: range.at - run.size, size: run.size + range.size }
     } else if strip.ranges.size > 1 {
-      var piece = strip.room_for_bodies()
-      for range in strip.ranges { piece.extend(fetch_exactly(range.at, range.size, fetch)) }
-      pieces.push(piece)
+      pieces.push(strip.fetch_bodies(fetch))
     }
   }
 
@@ -129,22 +273,63 @@ fn Index.fetch_strips<E>(self, stack: Stack, fetch: fn(Size, Size) -> List<u8>? 
   fetched
 }
 
+inline fn Strip.fetch_bodies<E>(self, fetch: fn(Size, Size) -> List<u8>? fails E) -> List<u8>
+    fails Damaged | E {
+  proved require addresses(@ranges).size <= 1 << 56
+  claim if succeeds { result.size == addresses(@ranges).size }
+
+  var bodies = @room_for_bodies()
+  for n, range in @ranges {
+    invariant bodies.size == addresses(@ranges[..n]).size
+
+    proof one_more_range(@ranges, n)
+    bodies.extend(fetch_exactly(range.at, range.size, fetch))
+  }
+
+  bodies
+}
+
 // Fails with the first brick that's damaged.
 fn Index.check(self, strips: [Strip], bricks: [Bricks]) fails Damaged {
-  parallel.each_index(strips.size, n => {
-    if strips[n].find_damage(bricks[n].bodies) is some(number) {
-      fail Damaged.bad_brick(brick.corner_of(number, @shape))
-    }
-  })
+  proved require bricks.size == strips.size and every n, strip in strips {
+    strip.is_sound(@end()) and strip.size() <= bricks[n].bodies.size
+  }
+
+  claim never panics
+  claim if succeeds {
+    every n, strip in strips { brick.are_valid(strip.entries, bricks[n].bodies) }
+  }
+
+  found = parallel.filled_by(strips.size, n => strips[n].find_damage(bricks[n].bodies))
+  for damaged in found {
+    if damaged is some(number) { fail Damaged.bad_brick(brick.corner_of(number, @shape)) }
+  }
 }
 
 // Returns the number of its first damaged brick.
 simd fn Strip.find_damage(self, bodies: [u8]) -> Size? {
+  spec count = @entries.size / entry_size
+  proved require @entries.size % entry_size == 0
+    and brick.are_valid_entries(@entries)
+    and @size() <= bodies.size
+  proved require @first + (count - 1) * @number_step < 1 << 56
+  claim never panics
+  claim if result is none { brick.are_valid(@entries, bodies) }
+
   var rest = bodies
   for n in 0..@entries.size / entry_size {
+    invariant offset_at(@entries, n) <= bodies.size and rest == bodies[offset_at(@entries, n)..]
+    invariant every done in 0..n { Stored.at(@entries, bodies, done).is_valid() }
+
     entry = @entries.chunk(n, entry_size)
     size = brick.size_in(entry)
+    prove tag_at(entry, 0) == tag_at(@entries, n)
+      and value_at(entry, 0) == value_at(@entries, n)
+      and size == size_at(@entries, n)
+    proof offsets_rise(@entries, n + 1, count)
+    prove rest[..size] == brick.body_at(@entries, bodies, n)
     for line in 0..5 { rest.prefetch(2048 + 64 * line) }
+    prove 0 <= n * @number_step <= (count - 1) * @number_step
     number = @first + n * @number_step
     if not brick.is_intact(entry, rest[..size], number) { return number }
     rest = rest[size..]

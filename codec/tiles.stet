@@ -35,6 +35,7 @@ pub spec data Cut { bricks: Bricks, stride: Int, position: Int, quantizer: Quant
 
 // Whether `decoded` is what the bricks give for one of its voxels.
 pub spec fn Cut.gives(self, column: Int, line: Int, decoded: u16) -> Bool {
+  opaque
   stored = Stored.at(@bricks.entries, @bricks.bodies, column / brick_side)
   is_in_slice(decoded, @stride, column % brick_side, line, @position, stored, @quantizer)
 }
@@ -615,6 +616,24 @@ inline fn collect<stride>(tile: Tile, n: Size, edit lines: Lines, cut: ProofOnly
   }
 }
 
+// The same for its four tiles across z.
+inline fn collect_four(rows: [Row; 8], n: Size, edit lines: [Lines; 4], cut: ProofOnly<Cut>) {
+  spec first = n - n % batch_size
+  spec stored = Stored.at(cut.bricks.entries, cut.bricks.bodies, n)
+  proved require cut.stride == 16
+    and every z in 0..4 { cut.above(z).is_collected(lines[z], first, n) }
+  proved require every row in 0..8 {
+    is_tile_row<16>(rows[row], row % 2, cut.position + row / 2, stored, cut.quantizer)
+  }
+
+  claim every z in 0..4 { cut.above(z).is_collected(lines[z], first, n + 1) }
+
+  collect<16>([rows[0], rows[1]], n, edit lines[0], proof_only(cut.above(0)))
+  collect<16>([rows[2], rows[3]], n, edit lines[1], proof_only(cut.above(1)))
+  collect<16>([rows[4], rows[5]], n, edit lines[2], proof_only(cut.above(2)))
+  collect<16>([rows[6], rows[7]], n, edit lines[3], proof_only(cut.above(3)))
+}
+
 // Copies what's wanted of the batch that starts with the tile `first`.
 inline fn Crop.deliver(self, lines: Lines, first: Size, edit output: [u16]) {
   proved require first * brick_side < @left + @width
@@ -730,13 +749,8 @@ pub simd fn decode_half(
       crop.prefetch(column, c)
       crop.prefetch(column, d)
       rows = next_tiles(bricks, column, half, quantizer, edit at, edit spare)
-      for z in 0..4 {
-        invariant every i in 0..4 {
-          cut.above(i).is_collected(lines[i], first, column + Int(i < z))
-        }
-
-        collect<16>([rows[2 * z], rows[2 * z + 1]], column, edit lines[z], proof_only(cut.above(z)))
-      }
+      prove column - column % batch_size == first
+      collect_four(rows, column, edit lines, proof_only(cut))
     }
 
     spec before = [a[..], b[..], c[..], d[..]]
