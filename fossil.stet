@@ -3,6 +3,7 @@
 
 pub module
 
+import ./codec/brick { StoredScan }
 import ./codec/encoder
 import ./codec/format
 import ./codec/index
@@ -40,7 +41,9 @@ pub fn compress(shape: Shape, voxels: [u16], settings: Settings) -> List<u8>
 
 // A compressed scan that's in memory. It borrows its bytes.
 pub type Scan { pub readonly index: Index, bytes: [u8] }
-  claim @index.end() <= @bytes.size
+  claim index.is_within(@index, @bytes.size)
+
+spec fn Scan.stored(self) -> StoredScan { index.scan_in(@index, @bytes) }
 
 pub fn Scan.open(bytes: [u8]) -> Scan fails Damaged {
   claim never panics
@@ -50,7 +53,9 @@ pub fn Scan.open(bytes: [u8]) -> Scan fails Damaged {
 
 // Decodes the slice whose voxels all have the given position on the axis.
 pub fn Scan.slice(self, axis: Axis, position: Int) -> Image fails Damaged | OutsideScan {
+  spec box = index.slice_box(@index.shape, axis, position)
   claim never panics
+  claim if succeeds { @stored().gives_box(box.0, box.1, result.voxels) }
 
   index.slice_by(@index.shape, axis, position, (corner, shape) => @region(corner, shape))
 }
@@ -59,6 +64,7 @@ pub fn Scan.slice(self, axis: Axis, position: Int) -> Image fails Damaged | Outs
 pub fn Scan.region(self, corner: Point, shape: Shape) -> List<u16> fails Damaged | OutsideScan {
   claim never panics
   claim (fails OutsideScan) == not index.is_inside(corner, shape, @index.shape)
+  claim if succeeds { @stored().gives_box(corner, shape, result) }
 
   index.region_in_memory(@index, corner, shape, @bytes)
 }
@@ -66,6 +72,9 @@ pub fn Scan.region(self, corner: Point, shape: Shape) -> List<u16> fails Damaged
 // Decodes the whole scan.
 pub fn Scan.voxels(self) -> List<u16> fails Damaged {
   claim never panics
+  claim if succeeds {
+    @stored().gives_box(Point { x: 0, y: 0, z: 0 }, @index.shape, result)
+  }
 
   @region(Point { x: 0, y: 0, z: 0 }, @index.shape) catch OutsideScan(_) {
     panic("a scan is inside itself")

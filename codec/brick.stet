@@ -218,6 +218,32 @@ pub spec fn are_valid(entries: [u8], bodies: [u8]) -> Bool {
     and every n in 0..count { Stored.at(entries, bodies, n).is_valid() }
 }
 
+// A whole scan as it's stored.
+pub spec data StoredScan { shape: Shape, entries: [u8], bodies: [u8], quantizer: Quantizer }
+
+// The brick that holds a voxel.
+pub spec fn StoredScan.brick(self, x: Int, y: Int, z: Int) -> Stored {
+  Stored.at(@entries, @bodies, (z / 8 * @shape.in_column() + y / 8) * @shape.in_row() + x / 8)
+}
+
+// Whether `decoded` is the rounding of any density that a voxel has.
+pub spec fn StoredScan.gives(self, x: Int, y: Int, z: Int, decoded: u16) -> Bool {
+  opaque
+  @brick(x, y, z).gives(x % 8, y % 8, z % 8, decoded, @quantizer)
+}
+
+// The same for each voxel of a box.
+pub spec fn StoredScan.gives_box(self, corner: Point, box: Shape, voxels: [u16]) -> Bool {
+  voxels.size == box.volume() and every z in 0..box.z {
+    every y in 0..box.y {
+      every x in 0..box.x {
+        voxels.get(box.place(x, y, z)) is some(decoded)
+          and @gives(corner.x + x, corner.y + y, corner.z + z, decoded)
+      }
+    }
+  }
+}
+
 pub inline fn is_valid(tag: u16) -> Bool {
   (tag == split_tag) | (tag & ~u16(fine_flag) <= max_width)
 }

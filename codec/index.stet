@@ -1,10 +1,10 @@
 // What a reader keeps in memory: a scan's description, and where to find each brick.
 
-part proofs/strips, regions, slices, strips
+part proofs/regions, proofs/strips, regions, slices, strips
 
 import parallel
 import ./brick {
-  Stored, brick_side, entry_size, offset_at, offsets_rise, size_at, tag_at, value_at,
+  Stored, StoredScan, brick_side, entry_size, offset_at, offsets_rise, size_at, tag_at, value_at,
 }
 import ./format { Damaged }
 import ./grid { Quantizer }
@@ -34,18 +34,25 @@ pub type Index {
   )
 
 // Where a brick's body is in the file.
-pub spec fn Index.position(self, number: Int) -> Int {
-  @offsets.start() + offset_at(@entries, number)
-}
+spec fn Index.position(self, number: Int) -> Int { @offsets.start() + offset_at(@entries, number) }
 
 // Where the last body ends.
-pub spec fn Index.end(self) -> Int { @position(@shape.bricks()) }
+spec fn Index.end(self) -> Int { @position(@shape.bricks()) }
+
+// Whether a file of this size has all of an index's bodies.
+pub spec fn is_within(index: Index, file_size: Int) -> Bool { index.end() <= file_size }
+
+// The scan that's in a file, given its index.
+pub spec fn scan_in(index: Index, file: [u8]) -> StoredScan {
+  bodies = file[min(index.position(0), file.size)..]
+  StoredScan { shape: index.shape, entries: index.entries, bodies, quantizer: index.quantizer }
+}
 
 // Reads the index of a compressed scan of `file_size` bytes, without reading any brick.
 // `fetch(at, size)` returns those bytes of it, or none if it ends first.
 pub fn Index.read<E>(file_size: Size, fetch: fn(Size, Size) -> List<u8>? fails E) -> Index
     fails Damaged | E {
-  claim if succeeds { result.end() <= file_size }
+  claim if succeeds { is_within(result, file_size) }
 
   start = fetch_exactly(0, min(format.fixed_header_size, file_size), fetch)
   header_size = format.header_size(start)

@@ -33,16 +33,26 @@ pub fn Index.region<E>(
 // The same, for a file that's all in memory, whose bodies needn't be copied.
 pub fn region_in_memory(index: Index, corner: Point, shape: Shape, file: [u8]) -> List<u16>
     fails Damaged | OutsideScan {
-  proved require index.end() <= file.size
+  proved require is_within(index, file.size)
   claim never panics
   claim (fails OutsideScan) == not is_inside(corner, shape, index.shape)
-  claim if succeeds { result.size == shape.volume() }
+  claim if succeeds { scan_in(index, file).gives_box(corner, shape, result) }
 
+  spec scan = scan_in(index, file)
   stack = index.stack(corner, shape)
   var voxels = stacks.blank_voxels(stack)
-  for batch in batches(stack, proof_only(index.shape)) {
+  all_batches = batches(stack, proof_only(index.shape))
+  for n, batch in all_batches {
+    spec done = if n == 0 { 0 } else { all_batches[n - 1].end }
+
+    invariant voxels.size == stack.volume()
+      and every at in 0..done { is_voxel(voxels[at], at, stack, scan) }
+
     index.decode_in_memory(batch.stack, file, edit voxels[batch.start..batch.end])
+    proof batch_is_in_place(batch, stack, voxels[batch.start..batch.end], scan)
   }
+
+  proof stack_is_box(stack, corner, shape, voxels, scan)
 
   voxels
 }
@@ -50,6 +60,9 @@ pub fn region_in_memory(index: Index, corner: Point, shape: Shape, file: [u8]) -
 fn Index.decode_in_memory(self, stack: Stack, file: [u8], edit output: [u16]) fails Damaged {
   proved require @end() <= file.size and stack.is_inside(@shape) and output.size == stack.volume()
   claim never panics
+  claim if succeeds {
+    every at, decoded in output { is_voxel(decoded, at, stack, scan_in(self, file)) }
+  }
 
   strips = @strips(stack)
   proof strips_are_sound(self, strips, stack)
@@ -58,6 +71,13 @@ fn Index.decode_in_memory(self, stack: Stack, file: [u8], edit output: [u16]) fa
   bricks = List.filled_by(strips.size, n => strips[n].bricks_in(file, gathered[n]))
   @check(strips, bricks)
   stacks.decode(stack, bricks, @quantizer, edit output)
+  prove every n, strip in strips { has_bricks(bricks[n], strip, scan_in(self, file)) } by {
+    copied_bodies_agree(self, strip, stack, n, bricks[n], file)
+  }
+
+  prove every at, decoded in output { is_voxel(decoded, at, stack, scan_in(self, file)) } by {
+    strips_give_voxel(self, strips, bricks, stack, at, decoded, file)
+  }
 }
 
 pub spec fn is_inside(corner: Point, shape: Shape, scan: Shape) -> Bool {

@@ -16,6 +16,15 @@ pub fn Index.slice<E>(
   slice_by(@shape, axis, position, (corner, shape) => @region(corner, shape, fetch))
 }
 
+// The lowest corner and the shape of a slice, as a region.
+pub spec fn slice_box(scan: Shape, axis: Axis, position: Int) -> (Point, Shape) {
+  match axis {
+    :x => (Point { x: position, y: 0, z: 0 }, Shape { ..scan, x: 1 })
+    :y => (Point { x: 0, y: position, z: 0 }, Shape { ..scan, y: 1 })
+    :z => (Point { x: 0, y: 0, z: position }, Shape { ..scan, z: 1 })
+  }
+}
+
 // Returns a slice of a scan of the given shape, which `decode` gives as a region.
 pub inline fn slice_by<E>(
   scan: Shape,
@@ -40,11 +49,8 @@ pub type Viewer { index: read Index, held: Sheet? = none }
 
 // The stack of a scan's first slice across an axis. Any other has as many bricks.
 spec fn slice_stack(scan: Shape, axis: Axis) -> Stack {
-  stack_of(Point { x: 0, y: 0, z: 0 }, match axis {
-    :x => Shape { ..scan, x: 1 }
-    :y => Shape { ..scan, y: 1 }
-    :z => Shape { ..scan, z: 1 }
-  })
+  (corner, shape) = slice_box(scan, axis, 0)
+  stack_of(corner, shape)
 }
 
 // The bricks that are touched by the slices across an axis whose `position / 8` is `number`.

@@ -15,6 +15,9 @@ pub fn Shape.voxel_count(self) -> Size? {
 
 pub spec fn Shape.volume(self) -> Int { @x * @y * @z }
 
+// Where a voxel is in a list of them.
+pub spec fn Shape.place(self, x: Int, y: Int, z: Int) -> Int { (z * @y + y) * @x + x }
+
 // The number of bricks along each axis, and in all.
 pub spec fn Shape.in_row(self) -> Int { (@x + 7) / 8 }
 pub spec fn Shape.in_column(self) -> Int { (@y + 7) / 8 }
