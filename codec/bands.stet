@@ -6,11 +6,13 @@
 // different materials. They come from the slices themselves, so it makes no difference where bricks
 // end.
 
+part proofs/slices
+
 import ./brick { brick_side }
-import ./extremes { Extremes, ExtremesList }
+import ./extremes { Bounds, Extremes, ExtremesList }
 import ./grid { block_side }
 import ./rows { Row, four, lanes, put_row, row_at }
-import ./space { Shape, Side }
+import ./space { Picture, Shape, Side }
 
 // Sixteen bricks of a layer. Bricks 0 to 15 have lanes 0 and 1, 2 and 3 and so on, one for each
 // half in x. So it takes four rows, its quarters, to hold their blocks. Quarter y + 2z is in half y
@@ -27,7 +29,7 @@ pub type Band {
   pub readonly shape: Shape,
   pub readonly from_y: Size,
   pub readonly to_y: Size,
-  margin: Size,
+  pub readonly margin: Size,
 
   // Each of these is a ring of levels in z. A level has the blocks that are in the lower half of
   // their bricks in y, and then those in the upper half. Level n of `blocks` starts at slice 4n.
@@ -37,8 +39,15 @@ pub type Band {
   // ever added to one. Level n starts at slice n * reach_depth - margin.
   reaches: ExtremesList = ExtremesList(0),
 }
+  claim @from_y < @to_y <= @shape.y and @from_y % brick_side == 0
 
 pub fn Band.new(shape: Shape, from_y: Size, to_y: Size, margin: u16) -> Band {
+  proved require from_y < to_y <= shape.y and from_y % brick_side == 0
+  claim result.shape == shape
+    and result.from_y == from_y
+    and result.to_y == to_y
+    and result.margin == margin
+
   var band = Band { shape, from_y, to_y, margin }
   band.blocks = ExtremesList(band.block_levels() * 2 * band.half_size())
   band.reaches = ExtremesList(band.reach_levels() * 2 * band.half_size())
@@ -150,10 +159,51 @@ pub spec fn Site.count_in_row(self, row: Int, density: Int) -> Int {
 // an empty margin on both sides.
 type Columns { blocks: ExtremesList, reaches: ExtremesList, margin: Size }
 
+// Whether a band's part of a stored slice has the voxels of its rows.
+pub spec fn is_stored(stored: [u16], picture: Picture, from_y: Int, to_y: Int) -> Bool {
+  opaque
+  every y in from_y..to_y {
+    every x in 0..picture.shape.x {
+      row = (y - from_y) / 4
+      stored.get(row * picture.shape.in_row() * lanes + place_in_row(x, (y - from_y) % 4))
+        == picture.at(x, y)
+    }
+  }
+}
+
+// Whether the extremes of the blocks, and of their reaches, include those of slice `z`.
+pub spec fn Band.has_blocks(self, picture: Picture, z: Int) -> Bool {
+  @has_rows(@blocks, @block_level(z), picture, 0, @block_rows())
+}
+
+pub spec fn Band.has_reaches(self, picture: Picture, z: Int) -> Bool {
+  @has_rows(@reaches, @reach_level(z), picture, @margin, @block_rows())
+}
+
+// Whether it's the same band as another, and has seen all that it has.
+pub spec fn Band.covers(self, other: Band) -> Bool {
+  @is_like(other) and @blocks.covers(other.blocks) and @reaches.covers(other.reaches)
+}
+
+pub spec fn Band.is_like(self, other: Band) -> Bool {
+  @shape == other.shape
+    and @from_y == other.from_y
+    and @to_y == other.to_y
+    and @margin == other.margin
+}
+
 // Takes in the band's rows of the next slice, which is slice `z`.
 pub simd fn Band.add_slice(edit self, slice: [u16], z: Size, edit stored: [u16]) {
+  spec picture = Picture { shape: old @shape, voxels: slice }
+  require slice.size == @shape.x * @shape.y
+  claim @covers(old self) and @has_blocks(picture, z) and @has_reaches(picture, z)
+  claim is_stored(stored, picture, @from_y, @to_y)
+
   block_level = z / block_side % @block_levels() * 2 * @half_size()
   reach_level = (z + @margin_z()) / @reach_depth() % @reach_levels() * 2 * @half_size()
+  spec was = self
+  prove block_level == was.block_level(z) * 2 * was.half()
+    and reach_level == was.reach_level(z) * 2 * was.half()
 
   (size, margin) = (@shape.x.round_up(block_side * lanes) + lanes, min(@margin, @shape.x))
   var columns = Columns {
@@ -162,22 +212,93 @@ pub simd fn Band.add_slice(edit self, slice: [u16], z: Size, edit stored: [u16])
     margin,
   }
 
-  count = @shape.x.ceil_div(block_side)
   for row in 0..(@to_y - @from_y).ceil_div(block_side) {
-    edit target = stored[stored_place(0, row, @bricks_in_row())..]
-    @read_block_row(slice, @from_y + row * block_side, edit columns, edit target)
+    invariant @covers(was) and columns.margin == margin
+    invariant was.has_rows(@blocks, was.block_level(z), picture, 0, row)
+    invariant was.has_rows(@reaches, was.reach_level(z), picture, was.margin, row)
+    invariant is_stored(stored, picture, was.from_y, min(was.from_y + 4 * row, was.to_y))
 
-    (place, next_place) = (@place_of(row), @place_of(row + 1))
-    for first in 0..count by lanes {
-      @blocks.prefetch(block_level + next_place + first)
-      @reaches.prefetch(reach_level + next_place + first)
-      @blocks.include(block_level + place + first, by_blocks(columns.blocks, first, count, 0))
-      @reaches.include(
-        reach_level + place + first,
-        by_blocks(columns.reaches, first, count, margin),
+    spec before = stored
+    spec earlier = self
+    (y, start) = (@from_y + row * block_side, stored_place(0, row, @bricks_in_row()))
+    @read_block_row(slice, y, edit columns, edit stored[start..])
+    proof one_more_stored_row(stored, before, picture, was.from_y, was.to_y, row)
+
+    @add_block_row(columns, block_level, reach_level, row)
+    proof {
+      one_more_row(
+        was,
+        @blocks,
+        earlier.blocks,
+        was.block_level(z),
+        columns.blocks,
+        picture,
+        0,
+        row,
+      )
+      one_more_row(
+        was,
+        @reaches,
+        earlier.reaches,
+        was.reach_level(z),
+        columns.reaches,
+        picture,
+        was.margin,
+        row,
       )
     }
   }
+}
+
+// Adds the extremes of a row of blocks to the levels that start at the given places.
+inline fn Band.add_block_row(
+  edit self,
+  columns: Columns,
+  block_level: Int,
+  reach_level: Int,
+  row: Size,
+) {
+  spec was = old self
+  spec blocks = (was.shape.x + 3) / 4
+  claim @covers(was)
+  claim has_columns(@blocks, block_level + was.row_start(row), columns.blocks, 0, blocks)
+  claim has_columns(
+    @reaches,
+    reach_level + was.row_start(row),
+    columns.reaches,
+    columns.margin,
+    blocks,
+  )
+
+  (count, margin) = (@shape.x.ceil_div(block_side), columns.margin)
+  (place, next_place) = (@place_of(row), @place_of(row + 1))
+  prove place == was.row_start(row)
+  for first in 0..count by lanes {
+    invariant @covers(was)
+    invariant has_columns(@blocks, block_level + place, columns.blocks, 0, min(first, count))
+    invariant has_columns(@reaches, reach_level + place, columns.reaches, margin, min(first, count))
+
+    @blocks.prefetch(block_level + next_place + first)
+    @reaches.prefetch(reach_level + next_place + first)
+    include_blocks(columns.blocks, first, count, 0, block_level + place, edit @blocks)
+    include_blocks(columns.reaches, first, count, margin, reach_level + place, edit @reaches)
+  }
+}
+
+// Includes a row of lanes' worth of blocks, from `first` on, in the row of blocks at `start`.
+inline fn include_blocks(
+  columns: ExtremesList,
+  first: Size,
+  count: Size,
+  margin: Size,
+  start: Int,
+  edit level: ExtremesList,
+) {
+  proved require first < count and has_columns(level, start, columns, margin, first)
+  claim level.covers(old level)
+    and has_columns(level, start, columns, margin, min(first + lanes, count))
+
+  level.include(start + first, by_blocks(columns, first, count, margin))
 }
 
 // Stores the four lines of a slice that start at `y`, and finds the extremes of their columns.
@@ -188,27 +309,69 @@ inline fn Band.read_block_row(
   edit columns: Columns,
   edit target: [u16],
 ) {
+  spec picture = Picture { shape: @shape, voxels: slice }
+  proved require slice.size == @shape.x * @shape.y and y < @shape.y
+  claim columns.margin == old columns.margin
+  claim are_columns(columns.blocks, 0, picture, y, 0, @shape.x)
+  claim are_columns(columns.reaches, columns.margin, picture, y, @margin, @shape.x)
+  claim is_stored_row(target, picture, y, @shape.x)
+
   // Past the bottom of the scan, the last line repeats, which changes no extremes.
   (width, height) = (@shape.x, @shape.y)
   starts = four(n => min(y + n, height - 1) * width)
-  (top, bottom) = (max(y - @margin, 0) * width, min(y + block_side + @margin, height) * width)
+  (top, bottom) = (max(y - @margin, 0), min(y + block_side + @margin, height))
+  (top_start, bottom_start) = (top * width, bottom * width)
   for x in 0..width by lanes {
+    invariant columns.margin == old columns.margin
+    invariant are_columns(columns.blocks, 0, picture, y, 0, min(x, width))
+    invariant are_columns(columns.reaches, columns.margin, picture, y, @margin, min(x, width))
+    invariant is_stored_row(target, picture, y, min(x, width))
+
     // The next row of blocks will read four more lines.
     for n in 0..block_side {
-      slice.prefetch(bottom + block_side * x + n * lanes)
+      slice.prefetch(bottom_start + block_side * x + n * lanes)
       target.prefetch(block_side * x + (n + 32) * lanes)
     }
 
     lines = four(n => padded_row_at(slice, starts[n] + x))
-    for n, row in to_blocks(lines) { put_row(row, block_side * x + n * lanes, edit target) }
+    prove every n in 0..4 { is_line(lines[n], picture, x, min(y + n, height - 1)) } by {
+      line_is_read(lines[n], picture, x, min(y + n, height - 1))
+    }
+
+    store_lines(lines, x, edit target, proof_only(picture), proof_only(y))
 
     var found = Extremes.of(lines[0])
     for n in 1..block_side { found.include(Extremes.of(lines[n])) }
+    prove has_lines(found, picture, x, y, min(y + 4, height)) by {
+      four_lines_are_included(found, lines, picture, x, y)
+    }
+
+    spec was = columns
+    spec own = found
     columns.blocks.put(x, found)
 
-    include_lines(slice, top + x, starts[0], width, edit found)
-    include_lines(slice, starts[3] + width + x, bottom, width, edit found)
+    include_lines(
+      slice,
+      top_start + x,
+      y - top,
+      width,
+      edit found,
+      proof_only(Spot { picture, x, y: top }),
+    )
+    include_lines(
+      slice,
+      starts[3] + width + x,
+      bottom - y - block_side,
+      width,
+      edit found,
+      proof_only(Spot { picture, x, y: min(y + 4, height) }),
+    )
+    prove has_lines(found, picture, x, top, bottom)
     columns.reaches.put(columns.margin + x, found)
+    proof {
+      more_columns(columns.blocks, was.blocks, 0, own, picture, x, y, 0)
+      more_columns(columns.reaches, was.reaches, columns.margin, found, picture, x, y, @margin)
+    }
   }
 
   // The last row of lanes ran on past the edge of the scan.
@@ -216,17 +379,72 @@ inline fn Band.read_block_row(
   columns.reaches.put(columns.margin + width, Extremes.empty())
 }
 
-// Includes the row of lanes at `start`, and those below it that are before `end`.
-inline fn include_lines(slice: [u16], start: Size, end: Size, width: Side, edit found: Extremes) {
+// Stores 32 voxels from each of four lines, which start at `x`.
+inline fn store_lines(
+  lines: [Row; 4],
+  x: Size,
+  edit target: [u16],
+  picture: ProofOnly<Picture>,
+  y: ProofOnly<Int>,
+) {
+  proved require x % lanes == 0 and x < picture.shape.x and is_stored_row(target, picture, y, x)
+  proved require every n in 0..4 {
+    is_line(lines[n], picture, x, min(y + n, picture.shape.y - 1))
+  }
+
+  claim is_stored_row(target, picture, y, min(x + lanes, picture.shape.x))
+
+  rows = to_blocks(lines)
+  for n, row in rows { put_row(row, block_side * x + n * lanes, edit target) }
+  prove 4 * x + 128 <= target.size and target[..4 * x] == (old target)[..4 * x]
+  prove every i in 0..128 { target[4 * x + i] == rows[i / 32][i % 32] }
+  prove every n in 0..4 {
+    every k in 0..lanes { target[place_in_row(x + k, n)] == lines[n][k] }
+  } by {
+    i = k / 8 * 32 + k % 8 / 4 * 16 + 4 * n + k % 4
+    prove place_in_row(x + k, n) == 4 * x + i
+      and i / 32 == k / 8
+      and i % 32 == k % 8 / 4 * 16 + 4 * n + k % 4
+  }
+}
+
+// Includes the row of lanes at `start`, and those below it, up to `count` of them.
+inline fn include_lines(
+  slice: [u16],
+  start: Size,
+  count: Int,
+  width: Side,
+  edit found: Extremes,
+  spot: ProofOnly<Spot>,
+) {
+  spec picture = spot.picture
+  proved require picture.voxels == slice
+    and picture.shape.x == width
+    and slice.size == width * picture.shape.y
+  proved require 0 <= spot.x
+    and 0 <= spot.y
+    and start == spot.y * width + spot.x
+    and spot.y + count <= picture.shape.y
+  claim found.covers(old found) and has_lines(found, picture, spot.x, spot.y, spot.y + count)
+
   var at = start
-  while at < end {
-    found.include(Extremes.of(padded_row_at(slice, at)))
+  for n in 0..count {
+    invariant at == (spot.y + n) * width + spot.x
+    invariant found.covers(old found) and has_lines(found, picture, spot.x, spot.y, spot.y + n)
+
+    line = padded_row_at(slice, at)
+    proof line_is_read(line, picture, spot.x, spot.y + n)
+    found.include(Extremes.of(line))
     at += width
   }
 }
 
 // Lanes that are past the end of the slice are 0.
 inline fn padded_row_at(slice: [u16], at: Size) -> Row {
+  claim every k in 0..lanes {
+    if at + k < slice.size { result[k] == slice[at + k] }
+  }
+
   if at + lanes <= slice.size { return row_at(slice, at) }
   var row: Row = [0; lanes]
   for k in 0..slice.size - at { row[k] = slice[at + k] }
@@ -235,6 +453,10 @@ inline fn padded_row_at(slice: [u16], at: Size) -> Row {
 
 // Turns 32 voxels from each of four lines into four rows, each with a slice of two blocks.
 inline fn to_blocks(lines: [Row; 4]) -> [Row; 4] {
+  claim every n in 0..4 {
+    every k in 0..lanes { result[k / 8][k % 8 / 4 * 16 + 4 * n + k % 4] == lines[n][k] }
+  }
+
   // Each of these has two lines of four blocks.
   var halves: [Row; 4] = [[0; lanes]; 4], blocks: [Row; 4] = [[0; lanes]; 4]
   for n in 0..4 {
@@ -255,15 +477,57 @@ inline fn to_blocks(lines: [Row; 4]) -> [Row; 4] {
 // Returns the extremes of the blocks from `first` on, out of `count`, given those of each column.
 // Each block has four columns, and a margin on both sides.
 inline fn by_blocks(line: ExtremesList, first: Size, count: Size, margin: Size) -> Extremes {
+  claim every k in 0..min(count - first, lanes) {
+    every i in 0..block_side + 2 * margin {
+      result.at(k).covers(line.bounds(block_side * (first + k) + i))
+    }
+  }
+
   start = first * block_side
   var parts = four(n => line.at(start + n * lanes + 2 * margin))
   for shift in 0..2 * margin by block_side {
-    for n in 0..4 { parts[n].include(line.at(start + n * lanes + shift)) }
+    invariant every n in 0..4 { has_shifts(parts[n], line, start + n * lanes, shift, margin) }
+
+    for n in 0..4 {
+      parts[n] = with_shift(parts[n], line, start + n * lanes, shift, proof_only(margin))
+    }
   }
 
-  var blocks = parts[0].by_pairs(parts[1]).by_pairs(parts[2].by_pairs(parts[3]))
+  var blocks = by_fours(parts)
+  proof shifts_cover_reach(blocks, parts, line, first, margin)
   blocks.keep_first(count - first)
   blocks
+}
+
+inline fn with_shift(
+  part: Extremes,
+  line: ExtremesList,
+  start: Int,
+  shift: Int,
+  margin: ProofOnly<Int>,
+) -> Extremes {
+  proved require shift % 4 == 0 and has_shifts(part, line, start, shift, margin)
+  claim has_shifts(result, line, start, shift + 4, margin)
+
+  var joined = part
+  joined.include(line.at(start + shift))
+  prove has_shift(joined, line, start, shift)
+  prove every other in 0..shift {
+    if has_shift(part, line, start, other) { has_shift(joined, line, start, other) }
+  }
+
+  joined
+}
+
+// Joins each four lanes into one.
+inline fn by_fours(parts: [Extremes; 4]) -> Extremes {
+  claim every n in 0..4 {
+    every k in 0..lanes { result.at(8 * n + k / 4).covers(parts[n].at(k)) }
+  } by {
+    cases n
+  }
+
+  parts[0].by_pairs(parts[1]).by_pairs(parts[2].by_pairs(parts[3]))
 }
 
 // Returns the extremes of the nth group in the layer that starts at slice `z`, and forgets what the

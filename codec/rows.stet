@@ -13,6 +13,11 @@ pub inline fn row_at(items: [u16], at: Int) -> Row {
 }
 
 pub inline fn put_row(row: Row, at: Int, edit items: [u16]) {
+  claim 0 <= at <= items.size - lanes
+  claim every i, item in items {
+    item == if at <= i < at + lanes { row[i - at] } else { (old items)[i] }
+  }
+
   edit part = items[at..at + lanes]
   for k in 0..lanes { part[k] = row[k] }
 }

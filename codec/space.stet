@@ -33,3 +33,11 @@ pub proof fn bricks_are_few(shape: Shape) {
 pub type Axis = x | y | z
 
 pub data Point { x: Int, y: Int, z: Int }
+
+// One slice across z of a scan, for claims.
+pub spec data Picture { shape: Shape, voxels: [u16] }
+
+pub spec fn Picture.at(self, x: Int, y: Int) -> u16 {
+  opaque
+  @voxels.get(y * @shape.x + x) else 0
+}
