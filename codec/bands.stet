@@ -6,13 +6,13 @@
 // different materials. They come from the slices themselves, so it makes no difference where bricks
 // end.
 
-part proofs/slices
+part proofs/layers, proofs/slices
 
 import ./brick { brick_side }
 import ./extremes { Bounds, Extremes, ExtremesList }
 import ./grid { block_side }
 import ./rows { Row, four, lanes, put_row, row_at }
-import ./space { Picture, Shape, Side }
+import ./space { Picture, Shape, Side, Volume }
 
 // Sixteen bricks of a layer. Bricks 0 to 15 have lanes 0 and 1, 2 and 3 and so on, one for each
 // half in x. So it takes four rows, its quarters, to hold their blocks. Quarter y + 2z is in half y
@@ -40,9 +40,11 @@ pub type Band {
   reaches: ExtremesList = ExtremesList(0),
 }
   claim @from_y < @to_y <= @shape.y and @from_y % brick_side == 0
+  claim @to_y == @shape.y or @to_y % brick_side == 0
 
 pub fn Band.new(shape: Shape, from_y: Size, to_y: Size, margin: u16) -> Band {
   proved require from_y < to_y <= shape.y and from_y % brick_side == 0
+  proved require to_y == shape.y or to_y % brick_side == 0
   claim result.shape == shape
     and result.from_y == from_y
     and result.to_y == to_y
@@ -530,34 +532,150 @@ inline fn by_fours(parts: [Extremes; 4]) -> Extremes {
   parts[0].by_pairs(parts[1]).by_pairs(parts[2].by_pairs(parts[3]))
 }
 
-// Returns the extremes of the nth group in the layer that starts at slice `z`, and forgets what the
-// next layer doesn't need. Every slice that's within the margin of the layer has to be in.
-pub inline fn Band.take_group(edit self, n: Size, z: Size) -> Group {
-  var group = Group { blocks: [Extremes.empty(); 4], reaches: [Extremes.empty(); 4] }
-  half_size = @half_size()
-  for quarter in 0..4 {
-    half = 2 * ((z / block_side + quarter / 2) % @block_levels()) + quarter % 2
-    at = half * half_size + n * lanes
-    group.blocks[quarter] = @blocks.at(at)
-    @blocks.put(at, Extremes.empty())
+// Whether it has all that the layers from slice `z` on need of the slices that have arrived.
+pub spec fn Band.remembers(self, volume: Volume, z: Int) -> Bool {
+  opaque
+  volume.shape == @shape and every slice in max(z - @margin, 0)..volume.slices.size {
+    @has_reaches(volume.picture(slice), slice)
+      and (slice < z or @has_blocks(volume.picture(slice), slice))
   }
+}
+
+// Whether just the slices that the layer at `z` needs have arrived, and it remembers them.
+pub spec fn Band.is_ready(self, volume: Volume, z: Int) -> Bool {
+  0 <= z < @shape.z
+    and z % brick_side == 0
+    and @remembers(volume, z)
+    and volume.slices.size == min(z + brick_side + @margin, @shape.z)
+}
+
+// The lowest corner of a block, in one of its bricks in the layer at `z`.
+pub spec fn Band.corner(self, number: Int, block: Int, z: Int) -> (Int, Int, Int) {
+  in_row = @shape.in_row()
+  (
+    number % in_row * 8 + block % 2 * 4,
+    @from_y + number / in_row * 8 + block / 2 % 2 * 4,
+    z + block / 4 * 4,
+  )
+}
+
+// Whether a group has the extremes of each block in one of its bricks, and of that block's reach.
+pub spec fn Band.is_in_group(self, number: Int, group: Group, volume: Volume, z: Int) -> Bool {
+  opaque
+  every block in 0..8 {
+    ((left, top, front), lane) = (@corner(number, block, z), number % group_size * 2 + block % 2)
+    if left < @shape.x and top < @shape.y and front < @shape.z {
+      has_block(group.blocks[block / 2].at(lane), volume, left, top, front, 0)
+        and has_block(group.reaches[block / 2].at(lane), volume, left, top, front, @margin)
+    }
+  }
+}
+
+// Whether some extremes have all that's within a margin of the block whose corner is given.
+pub spec fn has_block(
+  bounds: Bounds,
+  volume: Volume,
+  left: Int,
+  top: Int,
+  front: Int,
+  margin: Int,
+) -> Bool {
+  opaque
+  every z in max(front - margin, 0)..min(front + 4 + margin, volume.shape.z) {
+    has_around(bounds, volume.picture(z), left, top, margin)
+  }
+}
+
+// Returns the extremes of the nth group in the layer that starts at slice `z`. Every slice that's
+// within the margin of the layer has to be in.
+pub inline fn Band.group(self, n: Size, z: Size) -> Group {
+  claim @has_levels(result, n, z)
+
+  blocks = four(
+    quarter => @level_at(@blocks, (z / block_side + quarter / 2) % @block_levels(), quarter % 2, n)
+  )
 
   // `start` is how far a level starts after the reach of the layer's lower half does.
   (depth, levels) = (@reach_depth(), @reach_levels())
   has_upper_half = z + block_side < @shape.z
-  var level = z / depth % levels
+  var reaches = [Extremes.empty(); 4], level = z / depth % levels
+  prove depth == @depth() and levels == @levels()
   for count in 0..levels {
+    invariant level == (z / depth + count) % levels
+    invariant every done in 0..count { @has_level(reaches, n, z, done) }
+
     start = count * depth
+    found = [@level_at(@reaches, level, 0, n), @level_at(@reaches, level, 1, n)]
+    spec was = reaches
     for half_y in 0..2 {
-      at = (2 * level + half_y) * half_size + n * lanes
-      found = @reaches.at(at)
-      if start < block_side + 2 * @margin_z() { group.reaches[half_y].include(found) }
-      if start >= block_side and has_upper_half { group.reaches[half_y + 2].include(found) }
-      if start < brick_side { @reaches.put(at, Extremes.empty()) }
+      if start < block_side + 2 * @margin_z() { reaches[half_y].include(found[half_y]) }
+      if start >= block_side and has_upper_half { reaches[half_y + 2].include(found[half_y]) }
     }
 
+    prove @has_level(reaches, n, z, count)
+    prove every quarter in 0..4 { reaches[quarter].covers(was[quarter]) }
+    prove every done in 0..count { @has_level(reaches, n, z, done) } by {
+      level_stays(self, reaches, was, n, z, done)
+    }
+
+    proof next_place_in_ring(z / depth + count, levels)
     level = if level + 1 < levels { level + 1 } else { 0 }
   }
 
-  group
+  Group { blocks, reaches }
+}
+
+// Returns the lanes of the nth group in one half of a level.
+inline fn Band.level_at(self, ring: ExtremesList, level: Size, half_y: Int, n: Size) -> Extremes {
+  claim @is_level(result, ring, level, half_y, n)
+
+  prove @half_size() == @half()
+  ring.at((2 * level + half_y) * @half_size() + n * lanes)
+}
+
+// Forgets what the layers after the one at `z` don't need, to make room for more slices.
+pub fn Band.forget_layer(edit self, z: Size, volume: ProofOnly<Volume>) {
+  spec was = old self
+  claim @is_like(was)
+  claim if was.is_ready(volume, z) and z + brick_side < was.shape.z {
+    @remembers(volume, z + brick_side)
+  }
+
+  size = 2 * @half_size()
+  prove size == 2 * was.half() and @block_levels() == (11 + min(was.margin, was.shape.z)) / 4
+  prove @reach_depth() == was.depth() and @reach_levels() == was.levels()
+  forget_levels(z / block_side, 2, @block_levels(), size, edit @blocks)
+  forget_levels(
+    z / @reach_depth(),
+    brick_side / @reach_depth(),
+    @reach_levels(),
+    size,
+    edit @reaches,
+  )
+  proof {
+    if was.is_ready(volume, z) and z + brick_side < was.shape.z {
+      later_slices_stay(self, was, volume, z)
+    }
+  }
+}
+
+// Empties `count` levels of a ring, from `first` on.
+inline fn forget_levels(
+  first: Size,
+  count: Size,
+  levels: Size,
+  size: Size,
+  edit ring: ExtremesList,
+) {
+  proved require levels > 0
+  claim are_kept(ring, old ring, first, count, levels, size)
+
+  for n in 0..count {
+    invariant are_kept(ring, old ring, first, n, levels, size)
+
+    spec before = ring
+    start = (first + n) % levels * size
+    ring.empty_out(start, start + size)
+    proof other_levels_stay(ring, before, old ring, first, n, levels, size)
+  }
 }

@@ -1,9 +1,14 @@
-import ../tests/model { SmallMargin, SmallSide, Volume }
+import ../tests/model { SmallMargin, SmallSide }
 import ./materials { Settings }
 import ./plans
 
 // Returns which blocks are fine in each brick of a band, in each layer.
-fn fine_blocks(volume: Volume, from_y: Size, to_y: Size, settings: Settings) -> List<List<u8>> {
+fn fine_blocks(
+  volume: model.Volume,
+  from_y: Size,
+  to_y: Size,
+  settings: Settings,
+) -> List<List<u8>> {
   shape = volume.shape
   var band = Band(shape, from_y, to_y, settings.margin), layers = List<List<u8>>(), added = 0
   var stored = List.filled(stored_size(band.brick_count()), u16(0))
@@ -15,13 +20,14 @@ fn fine_blocks(volume: Volume, from_y: Size, to_y: Size, settings: Settings) -> 
 
     var fine = List.filled(band.brick_count().round_up(group_size), u8(0))
     for n in 0..fine.size / group_size {
-      for quarter, reaches in band.take_group(n, z).reaches {
+      for quarter, reaches in band.group(n, z).reaches {
         for lane, flag in plans.fine_flags(reaches, settings.thresholds) {
           fine[n * group_size + lane / 2] |= u8(flag != 0) << (2 * quarter + lane % 2)
         }
       }
     }
 
+    band.forget_layer(z, proof_only(Volume { shape, slices: [] }))
     layers.push(fine[..band.brick_count()])
   }
 
@@ -29,7 +35,7 @@ fn fine_blocks(volume: Volume, from_y: Size, to_y: Size, settings: Settings) -> 
 }
 
 // Checks each row of bricks as a band of its own, and each layer as one band.
-fn expect_matches_model(volume: Volume, margin: u16) {
+fn expect_matches_model(volume: model.Volume, margin: u16) {
   settings = Settings { thresholds: [900, 2000], fine_tolerance: 0, coarse_tolerance: 0, margin }
   shape = volume.shape
   (columns, rows) = (shape.x.ceil_div(8), shape.y.ceil_div(8))

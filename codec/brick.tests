@@ -44,7 +44,7 @@ fn encoded(brick: Brick, fine: u8) -> (Entry, List<u8>) {
   }
 
   // Lane 2 belongs to no block, and brings in the threshold even if none is fine.
-  var group = band.take_group(0, 0), plan = Plan {}
+  var group = band.group(0, 0), plan = Plan {}
   for quarter in 0..4 {
     for lane in 0..3 {
       is_fine = lane == 2 or (fine >> (2 * quarter + lane)) & 1 == 1

@@ -126,6 +126,13 @@ pub inline fn ExtremesList.include(edit self, place: Int, extremes: Extremes) {
   @put(place, joined)
 }
 
+pub inline fn ExtremesList.empty_out(edit self, from: Int, to: Int) {
+  claim every i in 0..1 << 64 { from <= i < to or @bounds(i) == (old self).bounds(i) }
+
+  @lows[from..to].fill(65535)
+  @highs[from..to].fill(0)
+}
+
 pub inline fn ExtremesList.prefetch(self, place: Int) {
   @lows.prefetch(place)
   @highs.prefetch(place)

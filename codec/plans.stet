@@ -140,13 +140,13 @@ pub spec fn is_crossed(extremes: Extremes, lane: Int, thresholds: [u16]) -> Bool
   any threshold in thresholds { extremes.lows[lane] < threshold <= extremes.highs[lane] }
 }
 
-pub simd fn plan(edit band: Band, layer: Layer, quantizer: Quantizer) -> Plan {
+pub simd fn plan(band: Band, layer: Layer, quantizer: Quantizer) -> Plan {
   group_count = band.brick_count().ceil_div(group_size)
   var plan = Plan {}
   plan.groups.reserve_exact(group_count)
   plan.entries.reserve_exact(group_count * group_size * entry_size)
   for n in 0..group_count {
-    var group = band.take_group(n, layer.z)
+    var group = band.group(n, layer.z)
     fill_missing_blocks(edit group, () => first_voxels(band, layer, n))
     plan.add(group, quantizer)
   }

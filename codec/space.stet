@@ -1,5 +1,7 @@
 // Sizes and positions in a scan. In every list of voxels, x varies fastest and z slowest.
 
+import ./cells
+
 // The most that the file's header can hold.
 pub type Side = Int where 1 <= it < 1 << 32
 
@@ -40,4 +42,32 @@ pub spec data Picture { shape: Shape, voxels: [u16] }
 pub spec fn Picture.at(self, x: Int, y: Int) -> u16 {
   opaque
   @voxels.get(y * @shape.x + x) else 0
+}
+
+// The slices of a scan that have arrived.
+pub spec data Volume { shape: Shape, slices: [[u16]] }
+
+pub spec fn Volume.picture(self, z: Int) -> Picture {
+  Picture { shape: @shape, voxels: @slices.get(z) else [] }
+}
+
+pub spec fn Volume.at(self, x: Int, y: Int, z: Int) -> u16 { @picture(z).at(x, y) }
+
+// Whether no other material is within the margin of a voxel.
+pub spec fn Volume.is_far_from_boundary(
+  self,
+  x: Int,
+  y: Int,
+  z: Int,
+  margin: Int,
+  thresholds: [u16],
+) -> Bool {
+  opaque
+  every k in max(z - margin, 0)..min(z + margin + 1, @shape.z) {
+    every j in max(y - margin, 0)..min(y + margin + 1, @shape.y) {
+      every i in max(x - margin, 0)..min(x + margin + 1, @shape.x) {
+        cells.are_on_same_side(@at(i, j, k), @at(x, y, z), thresholds)
+      }
+    }
+  }
 }

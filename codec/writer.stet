@@ -8,7 +8,7 @@ import ./grid { Quantizer }
 import ./materials { BadSettings, Settings }
 import ./packing
 import ./plans { Plan }
-import ./space { Shape }
+import ./space { Shape, Volume }
 
 pub data WrongCount { expected: Size, given: Int }
 pub type BadSize = too_large | wrong_count(WrongCount)
@@ -48,6 +48,9 @@ pub type Writer {
   // The latest slices, where slice z is in place `z % depth`. Each has a part for each band.
   pub readonly stored: List<List<u16>> = [],
   bands: List<Band> = [],
+
+  // Every slice so far, for proofs.
+  seen: ProofOnly<List<List<u16>>> = proof_only([]),
 }
 
 pub fn Writer.new(shape: Shape, settings: Settings) -> Writer fails BadSettings | BadSize {
@@ -93,6 +96,7 @@ pub fn Writer.add_slice(edit self, slice: [u16], edit output: List<u8>) {
   })
 
   @added += 1
+  @seen = proof_only(@seen + [slice])
   while @next_z < @added and @added >= min(@next_z + @depth(), @shape.z) {
     @add_layer(edit output)
     @next_z += brick_side
@@ -105,10 +109,12 @@ fn Writer.add_layer(edit self, edit output: List<u8>) {
     Layer.of(z, n => @stored[min(z + n, last_z) % depth].chunk(band, part_size))
   })
 
+  volume: ProofOnly<Volume> = proof_only(Volume { shape: @shape, slices: @seen })
   var planned = List.filled_by(@bands.size, _ => Plan {})
   edit all_bands = @bands[..]
   parallel.each_index(planned.size, n => {
-    planned[n] = plans.plan(edit all_bands[n], layers[n], @quantizer)
+    planned[n] = plans.plan(all_bands[n], layers[n], @quantizer)
+    all_bands[n].forget_layer(z, volume)
   })
 
   var bounds: List<Int> = [output.size], end = output.size

@@ -1,0 +1,414 @@
+// Why the rings still have every slice that a layer needs when its turn comes.
+
+part of bands
+
+spec fn Band.depth(self) -> Int {
+  if min(@margin, @shape.z) % 2 == 0 { 4 } else { 2 }
+}
+
+spec fn Band.levels(self) -> Int { (8 + 2 * min(@margin, @shape.z)) / @depth() }
+
+// Whether some lanes have seen all that the nth group has in one half of a level.
+spec fn Band.is_level(
+  self,
+  found: Extremes,
+  ring: ExtremesList,
+  level: Int,
+  half_y: Int,
+  n: Int,
+) -> Bool {
+  every k in 0..lanes {
+    found.at(k).covers(ring.bounds((2 * level + half_y) * @half() + n * lanes + k))
+  }
+}
+
+// Whether each quarter of a group has a level of the reaches, if it needs it.
+spec fn Band.has_level(self, reaches: [Extremes; 4], n: Int, z: Int, count: Int) -> Bool {
+  opaque
+  (start, level) = (count * @depth(), (z / @depth() + count) % @levels())
+  every quarter in 0..4 {
+    is_needed = if quarter < 2 {
+      start < 4 + 2 * min(@margin, @shape.z)
+    } else {
+      start >= 4 and z + 4 < @shape.z
+    }
+
+    if is_needed { @is_level(reaches[quarter], @reaches, level, quarter % 2, n) }
+  }
+}
+
+pub spec fn Band.has_levels(self, group: Group, n: Int, z: Int) -> Bool {
+  opaque
+  (every count in 0..@levels() { @has_level(group.reaches, n, z, count) })
+    and every quarter in 0..4 {
+      @is_level(group.blocks[quarter], @blocks, @block_level(z + quarter / 2 * 4), quarter % 2, n)
+    }
+}
+
+proof fn level_stays(
+  band: Band,
+  reaches: [Extremes; 4],
+  was: [Extremes; 4],
+  n: Int,
+  z: Int,
+  count: Int,
+) {
+  require band.has_level(was, n, z, count),
+    every quarter in 0..4 { reaches[quarter].covers(was[quarter]) }
+  claim band.has_level(reaches, n, z, count)
+}
+
+proof fn next_place_in_ring(n: Int, size: Int) {
+  require n >= 0, size > 0
+  claim (n + 1) % size == if n % size + 1 < size { n % size + 1 } else { 0 }
+}
+
+proof fn places_in_ring_differ(a: Int, b: Int, size: Int) {
+  require 0 <= a < b < a + size
+  claim a % size != b % size
+}
+
+proof fn around_stays(
+  bounds: Bounds,
+  was: Bounds,
+  picture: Picture,
+  left: Int,
+  top: Int,
+  margin: Int,
+) {
+  require bounds.covers(was), has_around(was, picture, left, top, margin)
+  claim has_around(bounds, picture, left, top, margin)
+}
+
+// A lane of a level has what was noted for its block.
+proof fn lane_has_slice(
+  band: Band,
+  found: Extremes,
+  ring: ExtremesList,
+  level: Int,
+  picture: Picture,
+  margin: Int,
+  number: Int,
+  block: Int,
+) {
+  spec corner = band.corner(number, block, 0)
+  spec (left, top) = (corner.0, corner.1)
+
+  require 0 <= number < band.bricks(),
+    0 <= block < 8,
+    left < band.shape.x,
+    top < band.shape.y,
+    picture.shape == band.shape
+  require band.has_rows(ring, level, picture, margin, band.block_rows()),
+    band.is_level(found, ring, level, block / 2 % 2, number / group_size)
+
+  spec lane = number % group_size * 2 + block % 2
+  claim has_around(found.at(lane), picture, left, top, margin)
+
+  in_row = band.shape.in_row()
+  (row, column) = (number / in_row * 2 + block / 2 % 2, number % in_row * 2 + block % 2)
+  prove 0 <= number / in_row < (band.to_y - band.from_y + 7) / 8
+  prove 0 <= row < band.block_rows() and 0 <= column < (band.shape.x + 3) / 4
+  prove row % 2 == block / 2 % 2 and row / 2 == number / in_row
+  place = level * 2 * band.half() + band.row_start(row) + column
+  prove place == (2 * level + block / 2 % 2) * band.half() + number / group_size * lanes + lane
+  prove has_around(ring.bounds(place), picture, 4 * column, band.from_y + 4 * row, margin)
+  around_stays(found.at(lane), ring.bounds(place), picture, left, top, margin)
+}
+
+// A group has every voxel within the margin of its blocks, whichever layer that's in.
+pub proof fn group_has_brick(band: Band, group: Group, number: Int, volume: Volume, z: Int) {
+  require 0 <= number < band.bricks(),
+    band.is_ready(volume, z),
+    band.has_levels(group, number / group_size, z)
+  claim band.is_in_group(number, group, volume, z)
+
+  prove every block in 0..8 {
+    ((left, top, front), lane) =
+      (band.corner(number, block, z), number % group_size * 2 + block % 2)
+    if left < band.shape.x and top < band.shape.y and front < band.shape.z {
+      has_block(group.blocks[block / 2].at(lane), volume, left, top, front, 0)
+        and has_block(group.reaches[block / 2].at(lane), volume, left, top, front, band.margin)
+    }
+  } by {
+    (left, top, front) = band.corner(number, block, z)
+    if left < band.shape.x and top < band.shape.y and front < band.shape.z {
+      group_has_block(band, group, number, block, volume, z)
+    }
+  }
+}
+
+proof fn group_has_block(
+  band: Band,
+  group: Group,
+  number: Int,
+  block: Int,
+  volume: Volume,
+  z: Int,
+) {
+  spec corner = band.corner(number, block, z)
+  spec (left, top, front) = (corner.0, corner.1, corner.2)
+  spec (n, lane, margin) = (number / group_size, number % group_size * 2 + block % 2, band.margin)
+
+  require 0 <= number < band.bricks(), band.is_ready(volume, z), band.has_levels(group, n, z)
+  require 0 <= block < 8, left < band.shape.x, top < band.shape.y, front < band.shape.z
+
+  spec (own, reach) = (group.blocks[block / 2], group.reaches[block / 2])
+  claim has_block(own.at(lane), volume, left, top, front, 0)
+  claim has_block(reach.at(lane), volume, left, top, front, margin)
+
+  prove volume.shape == band.shape
+  prove every slice in front..min(front + 4, band.shape.z) {
+    has_around(own.at(lane), volume.picture(slice), left, top, 0)
+  } by {
+    prove slice / 4 == (z + block / 2 / 2 * 4) / 4 and band.has_blocks(volume.picture(slice), slice)
+    lane_has_slice(
+      band,
+      own,
+      band.blocks,
+      band.block_level(slice),
+      volume.picture(slice),
+      0,
+      number,
+      block,
+    )
+  }
+
+  prove every slice in max(front - margin, 0)..min(front + 4 + margin, band.shape.z) {
+    has_around(reach.at(lane), volume.picture(slice), left, top, margin)
+  } by {
+    count = (slice + min(margin, band.shape.z) - z) / band.depth()
+    level_of_slice(band, slice, z)
+    prove band.has_level(group.reaches, n, z, count)
+      and band.has_reaches(volume.picture(slice), slice)
+    prove band.is_level(reach, band.reaches, band.reach_level(slice), block / 2 % 2, n) by {
+      cases band.depth() == 4
+    }
+
+    lane_has_slice(
+      band,
+      reach,
+      band.reaches,
+      band.reach_level(slice),
+      volume.picture(slice),
+      margin,
+      number,
+      block,
+    )
+  }
+}
+
+proof fn level_of_slice(band: Band, slice: Int, z: Int) {
+  require 0 <= z < band.shape.z,
+    z % 8 == 0,
+    max(z - band.margin, 0) <= slice < min(z + 8 + band.margin, band.shape.z)
+
+  spec count = (slice + min(band.margin, band.shape.z) - z) / band.depth()
+  claim 0 <= count < band.levels()
+      and band.reach_level(slice) == (z / band.depth() + count) % band.levels() by {
+    cases band.depth() == 4
+  }
+}
+
+// Whether a ring is as it was, apart from `count` levels from `first` on.
+spec fn are_kept(
+  ring: ExtremesList,
+  was: ExtremesList,
+  first: Int,
+  count: Int,
+  levels: Int,
+  size: Int,
+) -> Bool {
+  opaque
+  every level in first + count..first + levels { is_level_kept(ring, was, level, levels, size) }
+}
+
+spec fn is_level_kept(
+  ring: ExtremesList,
+  was: ExtremesList,
+  level: Int,
+  levels: Int,
+  size: Int,
+) -> Bool {
+  opaque
+  levels > 0 and is_kept(ring, was, level % levels * size, size)
+}
+
+spec fn is_kept(ring: ExtremesList, was: ExtremesList, start: Int, size: Int) -> Bool {
+  opaque
+  every place in max(start, 0)..min(start + size, 1 << 64) {
+    ring.bounds(place) == was.bounds(place)
+  }
+}
+
+proof fn other_levels_stay(
+  ring: ExtremesList,
+  before: ExtremesList,
+  was: ExtremesList,
+  first: Int,
+  n: Int,
+  levels: Int,
+  size: Int,
+) {
+  require levels > 0, first >= 0, n >= 0, size >= 0, are_kept(before, was, first, n, levels, size)
+
+  spec start = (first + n) % levels * size
+
+  require every i in 0..1 << 64 {
+    start <= i < start + size or ring.bounds(i) == before.bounds(i)
+  }
+
+  claim are_kept(ring, was, first, n + 1, levels, size)
+
+  prove every level in first + n + 1..first + levels {
+    is_level_kept(ring, was, level, levels, size)
+  } by {
+    places_in_ring_differ(first + n, level, levels)
+    own = level % levels * size
+    prove own + size <= start or start + size <= own
+    prove is_level_kept(before, was, level, levels, size)
+    prove is_kept(ring, was, own, size)
+  }
+}
+
+proof fn kept_level_has_rows(
+  band: Band,
+  ring: ExtremesList,
+  was: ExtremesList,
+  level: Int,
+  picture: Picture,
+  margin: Int,
+) {
+  require picture.shape == band.shape,
+    is_kept(ring, was, level * (2 * band.half()), 2 * band.half())
+  require band.has_rows(was, level, picture, margin, band.block_rows())
+  claim band.has_rows(ring, level, picture, margin, band.block_rows())
+
+  prove every row in 0..band.block_rows() {
+    every block in 0..(picture.shape.x + 3) / 4 {
+      place = level * 2 * band.half() + band.row_start(row) + block
+      0 <= place < 1 << 64
+        and has_around(ring.bounds(place), picture, 4 * block, band.from_y + 4 * row, margin)
+    }
+  } by {
+    place = level * 2 * band.half() + band.row_start(row) + block
+    prove 0 <= row / 2 * band.shape.in_row() <= band.bricks() - band.shape.in_row()
+    prove 0 <= band.row_start(row) + block < 2 * band.half() by { cases row % 2 == 0 }
+    prove 0 <= place < 1 << 64
+      and has_around(was.bounds(place), picture, 4 * block, band.from_y + 4 * row, margin)
+    prove ring.bounds(place) == was.bounds(place)
+  }
+}
+
+proof fn like_bands_agree(
+  band: Band,
+  other: Band,
+  ring: ExtremesList,
+  level: Int,
+  picture: Picture,
+  margin: Int,
+) {
+  require band.is_like(other), other.has_rows(ring, level, picture, margin, other.block_rows())
+  claim band.has_rows(ring, level, picture, margin, band.block_rows())
+
+  prove band.half() == other.half()
+}
+
+proof fn later_slices_stay(band: Band, was: Band, volume: Volume, z: Int) {
+  spec (size, block_levels) = (2 * was.half(), (11 + min(was.margin, was.shape.z)) / 4)
+
+  require band.is_like(was), was.is_ready(volume, z), z + 8 < was.shape.z
+  require are_kept(band.blocks, was.blocks, z / 4, 2, block_levels, size)
+  require are_kept(band.reaches, was.reaches, z / was.depth(), 8 / was.depth(), was.levels(), size)
+
+  claim band.remembers(volume, z + 8)
+
+  prove volume.shape == was.shape
+  prove every slice in z + 8..volume.slices.size {
+    band.has_blocks(volume.picture(slice), slice)
+  } by {
+    prove z / 4 + 2 <= slice / 4 < z / 4 + block_levels
+      and was.has_blocks(volume.picture(slice), slice)
+    prove is_level_kept(band.blocks, was.blocks, slice / 4, block_levels, size)
+    kept_level_has_rows(
+      was,
+      band.blocks,
+      was.blocks,
+      was.block_level(slice),
+      volume.picture(slice),
+      0,
+    )
+    like_bands_agree(band, was, band.blocks, was.block_level(slice), volume.picture(slice), 0)
+  }
+
+  prove every slice in max(z + 8 - was.margin, 0)..volume.slices.size {
+    band.has_reaches(volume.picture(slice), slice)
+  } by {
+    count = (slice + min(was.margin, was.shape.z) - z) / was.depth()
+    level_of_slice(was, slice, z)
+    prove count >= 8 / was.depth() and was.has_reaches(volume.picture(slice), slice) by {
+      cases was.depth() == 4
+    }
+
+    prove is_level_kept(band.reaches, was.reaches, z / was.depth() + count, was.levels(), size)
+    kept_level_has_rows(
+      was,
+      band.reaches,
+      was.reaches,
+      was.reach_level(slice),
+      volume.picture(slice),
+      was.margin,
+    )
+    like_bands_agree(
+      band,
+      was,
+      band.reaches,
+      was.reach_level(slice),
+      volume.picture(slice),
+      was.margin,
+    )
+  }
+}
+
+// Taking in a slice loses none of the earlier ones.
+pub proof fn one_more_slice(band: Band, was: Band, volume: Volume, slice: [u16], z: Int) {
+  spec picture = Picture { shape: volume.shape, voxels: slice }
+  spec (added, grown) = (volume.slices.size, Volume { ..volume, slices: volume.slices + [slice] })
+
+  require was.remembers(volume, z),
+    band.covers(was),
+    band.has_blocks(picture, added),
+    band.has_reaches(picture, added)
+
+  claim band.remembers(grown, z)
+
+  prove every n in max(z - was.margin, 0)..added {
+    band.has_reaches(grown.picture(n), n) and (n < z or band.has_blocks(grown.picture(n), n))
+  } by {
+    prove grown.picture(n) == volume.picture(n)
+    rows_stay(
+      was,
+      band.reaches,
+      was.reaches,
+      was.reach_level(n),
+      volume.picture(n),
+      was.margin,
+      was.block_rows(),
+    )
+    like_bands_agree(band, was, band.reaches, was.reach_level(n), volume.picture(n), was.margin)
+    if n >= z {
+      rows_stay(
+        was,
+        band.blocks,
+        was.blocks,
+        was.block_level(n),
+        volume.picture(n),
+        0,
+        was.block_rows(),
+      )
+      like_bands_agree(band, was, band.blocks, was.block_level(n), volume.picture(n), 0)
+    }
+  }
+
+  prove grown.picture(added) == picture
+}
