@@ -559,6 +559,19 @@ pub spec fn Band.corner(self, number: Int, block: Int, z: Int) -> (Int, Int, Int
   )
 }
 
+// The same for the block's kth voxel.
+pub spec fn Band.voxel(self, number: Int, block: Int, k: Int, z: Int) -> (Int, Int, Int) {
+  (left, top, front) = @corner(number, block, z)
+  (left + k % 4, top + k / 4 % 4, front + k / 16)
+}
+
+// Whether a layer has the band's voxels.
+pub spec fn Band.is_layer(self, layer: Layer, volume: Volume) -> Bool {
+  every n, slice in layer.slices {
+    layer.z + n >= @shape.z or is_stored(slice, volume.picture(layer.z + n), @from_y, @to_y)
+  }
+}
+
 // Whether a group has the extremes of each block in one of its bricks, and of that block's reach.
 pub spec fn Band.is_in_group(self, number: Int, group: Group, volume: Volume, z: Int) -> Bool {
   opaque

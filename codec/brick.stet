@@ -196,6 +196,18 @@ pub proof fn offsets_rise(entries: [u8], a: Int, b: Int) {
   claim offset_at(entries, a) <= offset_at(entries, b)
 }
 
+pub proof fn later_entries_are_ignored(entries: [u8], longer: [u8], count: Int) {
+  require entries.is_prefix_of(longer), count * entry_size <= entries.size
+  claim offset_at(longer, count) == offset_at(entries, count)
+  claim every n in 0..count {
+    tag_at(longer, n) == tag_at(entries, n) and value_at(longer, n) == value_at(entries, n)
+  }
+
+  decreases count
+
+  if count > 0 { later_entries_are_ignored(entries, longer, count - 1) }
+}
+
 // The nth of some bodies. It's empty if they end too soon.
 pub spec fn body_at(entries: [u8], bodies: [u8], n: Int) -> [u8] {
   (start, end) = (offset_at(entries, n), offset_at(entries, n + 1))

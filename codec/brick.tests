@@ -55,8 +55,7 @@ fn encoded(brick: Brick, fine: u8) -> (Entry, List<u8>) {
     for lane in 2..32 { group.blocks[quarter].lows[lane] = 0 }
   }
 
-  plan.add(group, quantizer)
-  plan.entries.truncate(entry_size)
+  plan.add(group, 1, quantizer)
   layer = Layer.of(0, z => stored[z][..])
   var body = List.filled(plan.size, u8(0))
   _ = packing.pack(band, layer, plan, quantizer, edit body)

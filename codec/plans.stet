@@ -1,7 +1,7 @@
 // Chooses how each brick in one band of a layer is stored, sixteen bricks at a time. That takes
 // only the blocks' extremes, so the size of every body is known before a voxel is packed.
 
-part proofs/plans
+part proofs/groups, proofs/plans
 
 import masks
 import ./bands { Band, Group, Layer, Site, group_size }
@@ -13,6 +13,7 @@ import ./extremes { Extremes }
 import ./grid { Grids, Quantizer }
 import ./materials { is_material, material_of }
 import ./planes { plane_size }
+import ./space { Volume }
 import ./rows { Row, eight, four, lanes }
 
 // `size` is the total size of the bodies.
@@ -140,53 +141,148 @@ pub spec fn is_crossed(extremes: Extremes, lane: Int, thresholds: [u16]) -> Bool
   any threshold in thresholds { extremes.lows[lane] < threshold <= extremes.highs[lane] }
 }
 
-pub simd fn plan(band: Band, layer: Layer, quantizer: Quantizer) -> Plan {
-  group_count = band.brick_count().ceil_div(group_size)
+// Whether each block of a brick is fine, if one of its voxels is near a boundary.
+pub spec fn is_fine_where_near(
+  layout: Layout,
+  number: Int,
+  band: Band,
+  layer: Layer,
+  volume: Volume,
+  quantizer: Quantizer,
+) -> Bool {
+  opaque
+  every block in 0..8 {
+    every k in 0..64 {
+      (x, y, z) = band.voxel(number, block, k, layer.z)
+      if band.site(layer, number).has(block, k) and layout.tags[block] < fine_flag {
+        volume.is_far_from_boundary(x, y, z, band.margin, quantizer.thresholds)
+      }
+    }
+  }
+}
+
+// Whether it's right for the first bricks of a band, and has just their entries.
+pub spec fn Plan.is_right(
+  self,
+  bricks: Int,
+  band: Band,
+  layer: Layer,
+  volume: Volume,
+  quantizer: Quantizer,
+) -> Bool {
+  @entries.size == bricks * entry_size
+    and @size == brick.offset_at(@entries, bricks)
+    and every n in 0..bricks {
+      @allows(n, band.site(layer, n), quantizer)
+        and @layout(n) is some(layout)
+        and is_fine_where_near(layout, n, band, layer, volume, quantizer)
+    }
+}
+
+pub simd fn plan(
+  band: Band,
+  layer: Layer,
+  quantizer: Quantizer,
+  volume: ProofOnly<Volume>,
+) -> Plan {
+  spec is_ready = band.is_ready(volume, layer.z) and band.is_layer(layer, volume)
+  claim if is_ready {
+    result.is_right(band.bricks(), band, layer, volume, quantizer)
+  }
+
+  count = band.brick_count()
+  group_count = count.ceil_div(group_size)
   var plan = Plan {}
   plan.groups.reserve_exact(group_count)
   plan.entries.reserve_exact(group_count * group_size * entry_size)
+  prove count == band.bricks()
   for n in 0..group_count {
+    invariant plan.groups.size == n
+    invariant if is_ready {
+      plan.is_right(min(n * group_size, count), band, layer, volume, quantizer)
+    }
+
     var group = band.group(n, layer.z)
+    spec found = group
+    spec was = plan
     fill_missing_blocks(edit group, () => first_voxels(band, layer, n))
-    plan.add(group, quantizer)
+    plan.add(group, min(count - n * group_size, group_size), quantizer)
+    proof {
+      if is_ready {
+        one_more_group(plan, was, Input { band, layer, volume, quantizer }, found, group)
+      }
+    }
   }
 
-  plan.entries.truncate(band.brick_count() * entry_size)
   plan
 }
 
-pub inline fn Plan.add(edit self, group: Group, quantizer: Quantizer) {
+// Plans the first `count` bricks of a group.
+pub inline fn Plan.add(edit self, group: Group, count: Int, quantizer: Quantizer) {
+  require 0 <= count <= group_size
+  claim @follows(old self, group, count, quantizer)
+
   planned = plan_group(group, quantizer)
   @groups.push(planned)
+  @entries.extend(planned.entries()[..count * entry_size])
+  @size += planned.size_of_first(count)
+}
 
-  var entries = [u8(0); group_size * entry_size]
-  for k in 0..group_size {
-    entries[entry_size * k] = u8.wrap(planned.entry_tags[2 * k])
-    entries.store_le16(entry_size * k + 1, planned.entry_values[2 * k])
+inline fn GroupPlan.entries(self) -> [u8; group_size * entry_size] {
+  claim every n in 0..group_size {
+    brick.tag_at(result, n) == @entry_tags[2 * n] % 256
+      and brick.value_at(result, n) == @entry_values[2 * n]
   }
 
-  @entries.extend(entries)
+  var entries = [u8(0); group_size * entry_size]
+  for n in 0..group_size {
+    entries[entry_size * n] = u8.wrap(@entry_tags[2 * n])
+    entries.store_le16(entry_size * n + 1, @entry_values[2 * n])
+  }
 
-  var twice = u32(0)
-  for k in 0..lanes { twice += planned.sizes[k] }
-  @size += twice / 2
+  entries
+}
+
+// Returns the total size of the first bricks' bodies.
+inline fn GroupPlan.size_of_first(self, count: Int) -> Size {
+  require 0 <= count <= group_size
+  claim result == @total(count)
+
+  var total = u32(0)
+  for k in 0..lanes {
+    invariant total == @total(min((k + 1) / 2, count)) and total <= 65535 * k
+
+    total += if k % 2 == 0 and u16(k) < u16(2 * count) { u32(@sizes[k]) } else { 0 }
+  }
+
+  total
 }
 
 // A block that's outside the scan repeats its brick's first voxel, so that it widens no grid.
 inline fn fill_missing_blocks(edit group: Group, get_firsts: fn() -> Row) {
+  claim is_filled(group, old group)
+
   // If a brick is missing any block, it's missing its last.
   last = group.blocks[3]
   if masks.bitmask_x32(k => last.lows[k] > last.highs[k]) == 0 { return }
 
   firsts = get_firsts()
-  for quarter in 0..4 {
-    blocks = group.blocks[quarter]
-    for k in 0..lanes {
-      is_missing = blocks.lows[k] > blocks.highs[k]
-      group.blocks[quarter].lows[k] = if is_missing { firsts[k] } else { blocks.lows[k] }
-      group.blocks[quarter].highs[k] = if is_missing { firsts[k] } else { blocks.highs[k] }
-    }
+  group.blocks = four(quarter => filled(group.blocks[quarter], firsts))
+}
+
+inline fn filled(blocks: Extremes, firsts: Row) -> Extremes {
+  claim every k in 0..lanes {
+    blocks.lows[k] > blocks.highs[k] or result.at(k) == blocks.at(k)
   }
+
+  var whole = blocks
+  for k in 0..lanes {
+    is_missing = blocks.lows[k] > blocks.highs[k]
+    whole.lows[k] = if is_missing { firsts[k] } else { blocks.lows[k] }
+    whole.highs[k] = if is_missing { firsts[k] } else { blocks.highs[k] }
+  }
+
+  whole
 }
 
 // Returns the first voxel of each brick in a group. Past the band's last brick, that one's repeats.

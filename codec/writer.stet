@@ -113,7 +113,7 @@ fn Writer.add_layer(edit self, edit output: List<u8>) {
   var planned = List.filled_by(@bands.size, _ => Plan {})
   edit all_bands = @bands[..]
   parallel.each_index(planned.size, n => {
-    planned[n] = plans.plan(all_bands[n], layers[n], @quantizer)
+    planned[n] = plans.plan(all_bands[n], layers[n], @quantizer, volume)
     all_bands[n].forget_layer(z, volume)
   })
 

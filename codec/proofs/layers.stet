@@ -412,3 +412,58 @@ pub proof fn one_more_slice(band: Band, was: Band, volume: Volume, slice: [u16],
 
   prove grown.picture(added) == picture
 }
+
+// A site has just the voxels of its brick that are in the scan.
+pub proof fn site_has_voxel(
+  band: Band,
+  layer: Layer,
+  volume: Volume,
+  number: Int,
+  block: Int,
+  k: Int,
+) {
+  spec (site, point) = (band.site(layer, number), band.voxel(number, block, k, layer.z))
+  spec (x, y, z) = (point.0, point.1, point.2)
+
+  require 0 <= number < band.bricks(),
+    0 <= block < 8,
+    0 <= k < 64,
+    band.is_layer(layer, volume),
+    volume.shape == band.shape
+
+  claim site.has(block, k) == (x < band.shape.x and y < band.shape.y and z < band.shape.z)
+  claim x >= 0 and y >= 0 and (not site.has(block, k) or site.voxel(block, k) == volume.at(x, y, z))
+
+  in_row = band.shape.in_row()
+  prove in_row == band.bricks_in_row() and 0 <= number / in_row < (band.to_y - band.from_y + 7) / 8
+  if site.has(block, k) {
+    (slice, row) = (layer.slices[block / 4 * 4 + k / 16], number / in_row * 2 + block / 2 % 2)
+    prove is_stored(slice, volume.picture(z), band.from_y, band.to_y)
+      and band.from_y <= y < band.to_y
+    prove (y - band.from_y) / 4 == row and (y - band.from_y) % 4 == k / 4 % 4
+    prove place_in_row(x, k / 4 % 4) == number % in_row * lanes + block % 2 * 16 + k % 16
+    prove slice.get(row * in_row * lanes + place_in_row(x, k / 4 % 4)) == volume.picture(z).at(x, y)
+    cases block / 2 % 2 == 0
+  }
+}
+
+// A block's extremes have each voxel within the margin of any of its own.
+pub proof fn block_has_voxel(
+  bounds: Bounds,
+  volume: Volume,
+  left: Int,
+  top: Int,
+  front: Int,
+  margin: Int,
+  x: Int,
+  y: Int,
+  z: Int,
+) {
+  require has_block(bounds, volume, left, top, front, margin)
+  require max(left - margin, 0) <= x < min(left + 4 + margin, volume.shape.x)
+  require max(top - margin, 0) <= y < min(top + 4 + margin, volume.shape.y)
+  require max(front - margin, 0) <= z < min(front + 4 + margin, volume.shape.z)
+  claim bounds.has(volume.at(x, y, z))
+
+  prove has_around(bounds, volume.picture(z), left, top, margin)
+}
