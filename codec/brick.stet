@@ -13,7 +13,7 @@ import ./cells { Grid }
 import ./grid { Quantizer, max_width }
 import ./planes { plane_size }
 import ./rows { eight }
-import ./space { Point, Shape }
+import ./space { Point, Shape, Volume }
 
 pub const brick_side = 8
 pub const blocks_in_brick = 8
@@ -132,6 +132,24 @@ pub spec fn Stored.gives(self, x: Int, y: Int, z: Int, decoded: Int, quantizer: 
   }
 }
 
+// Whether it has one of a scan's voxels, on a fine grid if that's near a boundary.
+pub spec fn Stored.keeps(
+  self,
+  x: Int,
+  y: Int,
+  z: Int,
+  volume: Volume,
+  margin: Int,
+  quantizer: Quantizer,
+) -> Bool {
+  opaque
+  if x < 0 or y < 0 or z < 0 { return false }
+  block = block_at(x, y, z)
+  @has(block, place_in_block(x, y, z), volume.at(x, y, z), quantizer)
+    and (@layout.tags[block] >= fine_flag
+      or volume.is_far_from_boundary(x, y, z, margin, quantizer.thresholds))
+}
+
 // To decode a voxel, it's enough to find its code and decode that.
 pub proof fn code_gives_density(
   stored: Stored,
@@ -244,7 +262,17 @@ pub spec fn StoredScan.gives(self, x: Int, y: Int, z: Int, decoded: u16) -> Bool
   @brick(x, y, z).gives(x % 8, y % 8, z % 8, decoded, @quantizer)
 }
 
-// The same for each voxel of a box.
+// Whether it keeps every voxel of a scan.
+pub spec fn StoredScan.keeps(self, volume: Volume, margin: Int) -> Bool {
+  opaque
+  every z in 0..@shape.z {
+    every y in 0..@shape.y {
+      every x in 0..@shape.x { @brick(x, y, z).keeps(x, y, z, volume, margin, @quantizer) }
+    }
+  }
+}
+
+// Whether it gives each voxel of a box.
 pub spec fn StoredScan.gives_box(self, corner: Point, box: Shape, voxels: [u16]) -> Bool {
   voxels.size == box.volume() and every z in 0..box.z {
     every y in 0..box.y {

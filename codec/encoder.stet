@@ -3,7 +3,7 @@
 import ./format
 import ./materials { BadSettings, Settings }
 import ./space { Shape }
-import ./writer { BadSize, Writer }
+import ./writer { BadSize, Writer, file_is_compressed, is_compressed, whole_slices_are_taken }
 
 pub unique type Encoder {
   writer: Writer,
@@ -14,15 +14,48 @@ pub unique type Encoder {
   // How many voxels have been pushed, and those of them that don't make up a whole slice yet.
   received: Size = 0,
   partial: List<u16> = [],
+
+  // The file's header, for proofs.
+  header: ProofOnly<List<u8>>,
+}
+  claim @writer.is_in_step()
+    and @writer.voxel_count == @writer.shape.volume()
+    and format.is_header(@header, @writer.shape, @writer.settings)
+  claim @output.is_empty() or @received == 0
+  claim @received == @writer.taken.size + @partial.size
+    and @received <= @writer.voxel_count
+    and @partial.size < @writer.shape.x * @writer.shape.y
+
+// Whether an Encoder is for this scan, has been given `pushed`, and has returned `returned`.
+pub spec fn has_streamed(
+  encoder: Encoder,
+  shape: Shape,
+  settings: Settings,
+  pushed: [u16],
+  returned: [u8],
+) -> Bool {
+  own = encoder.writer
+  own.shape == shape
+    and own.settings == settings
+    and pushed == own.taken + encoder.partial
+    and returned + encoder.output == encoder.header + own.written
 }
 
 pub fn Encoder.new(shape: Shape, settings: Settings) -> Encoder fails BadSettings | BadSize {
-  Encoder { writer: Writer(shape, settings), output: format.header(shape, settings) }
+  claim if succeeds { has_streamed(result, shape, settings, [], []) }
+
+  (writer, header) = (Writer(shape, settings), format.header(shape, settings))
+  Encoder { writer, header: proof_only(header), output: header }
 }
 
 // Takes the scan's next voxels, in pieces of any size, and returns the file's next bytes, if any
 // are ready. If that would be too many voxels, it fails and takes none of them.
 pub fn Encoder.push(edit self, voxels: [u16]) -> List<u8> fails BadSize {
+  spec was = old self
+  claim fails == (was.received + voxels.size > was.writer.voxel_count)
+  claim if fails { identical(self, was) }
+  claim if succeeds { has_pushed(self, was, voxels, result) }
+
   total = @received + voxels.size
   if total > @writer.voxel_count { fail @writer.wrong_count(total) }
 
@@ -34,19 +67,47 @@ pub fn Encoder.push(edit self, voxels: [u16]) -> List<u8> fails BadSize {
     @partial.extend(piece)
     rest = rest[piece.size..]
     if @partial.size == area {
-      @writer.add_slice(@partial, edit @output)
+      @writer.add_slices(@partial, edit @output)
       @partial.clear()
     }
   }
 
+  prove @writer.taken + @partial + rest == was.writer.taken + was.partial + voxels
+  prove @partial.size < area and (@partial.is_empty() or rest.is_empty())
   whole_size = rest.size.round_down(area)
-  for slice in rest[..whole_size].chunks(area) { @writer.add_slice(slice, edit @output) }
+  @writer.add_slices(rest[..whole_size], edit @output)
   @partial.extend(rest[whole_size..])
   replace(edit @output, [])
 }
 
+spec fn has_pushed(encoder: Encoder, was: Encoder, voxels: [u16], returned: [u8]) -> Bool {
+  (writer, earlier) = (encoder.writer, was.writer)
+  writer.is_like(earlier)
+    and encoder.header == was.header
+    and encoder.output.is_empty()
+    and earlier.written.is_prefix_of(writer.written)
+    and writer.taken + encoder.partial == earlier.taken + was.partial + voxels
+    and returned == was.output + writer.written[earlier.written.size..]
+}
+
 // Returns the file's last bytes. It fails if some of the scan's voxels haven't been pushed.
 pub fn Encoder.finish(take self) -> List<u8> fails BadSize {
+  claim fails == (@received != @writer.voxel_count)
+  claim if succeeds {
+    is_compressed(
+      @header + @writer.written + result,
+      @writer.shape,
+      @writer.taken + @partial,
+      @writer.settings,
+    )
+  }
+
   if @received != @writer.voxel_count { fail @writer.wrong_count(@received) }
-  (take @writer).into_trailer()
+  spec finished = @writer
+  spec header = @header
+  proof whole_slices_are_taken(finished)
+  prove @partial.is_empty()
+  trailer = (take @writer).into_trailer()
+  proof file_is_compressed(finished, header, trailer)
+  trailer
 }

@@ -13,7 +13,9 @@
 // arrives, and the header gives its size so that a reader can find it.
 
 import crc
+import ./brick { StoredScan }
 import ./cells
+import ./grid { Quantizer }
 import ./materials { Settings }
 import ./space { Point, Shape, Side }
 
@@ -46,7 +48,54 @@ Damaged is Shown {
   }
 }
 
+// Whether a file's header gives this shape and these settings.
+pub spec fn has_header(file: [u8], shape: Shape, settings: Settings) -> Bool {
+  file.le32(8) == shape.x
+    and file.le32(12) == shape.y
+    and file.le32(16) == shape.z
+    and file.le16(20) == settings.fine_tolerance
+    and file.le16(22) == settings.coarse_tolerance
+    and file.le16(24) == settings.margin
+    and file.le32(26) == settings.thresholds.size
+    and every i, threshold in settings.thresholds {
+      file.le16(fixed_header_size + 2 * i) == threshold
+    }
+}
+
+// Whether some bytes are just that header.
+pub spec fn is_header(bytes: [u8], shape: Shape, settings: Settings) -> Bool {
+  has_header(bytes, shape, settings)
+    and bytes.size == fixed_header_size + 2 * settings.thresholds.size
+}
+
+pub proof fn header_stays(header: [u8], file: [u8], shape: Shape, settings: Settings) {
+  require is_header(header, shape, settings), header.is_prefix_of(file)
+  claim has_header(file, shape, settings)
+
+  prove every at in 0..header.size - 1 { file.le16(at) == header.le16(at) }
+  prove every at in 0..header.size - 3 { file.le32(at) == header.le32(at) }
+}
+
+// The scan that's in a file with that header.
+pub spec fn scan_in(file: [u8], shape: Shape, quantizer: Quantizer) -> StoredScan {
+  (thresholds, index_size) = (quantizer.thresholds.size, shape.bricks() * brick.entry_size)
+  bodies_start = fixed_header_size + 2 * thresholds
+  index_start = file.size - index_size - count_size * (thresholds + 1) - checksum_size
+  if bodies_start > index_start or index_size < 0 {
+    return StoredScan { shape, entries: [], bodies: [], quantizer }
+  }
+
+  StoredScan {
+    shape,
+    entries: file[index_start..index_start + index_size],
+    bodies: file[bodies_start..],
+    quantizer,
+  }
+}
+
 pub fn header(shape: Shape, settings: Settings) -> List<u8> {
+  claim is_header(result, shape, settings)
+
   var bytes = copy magic.bytes
   bytes.put_le16(version)
   for side in [shape.x, shape.y, shape.z] { bytes.put_le32(u32(side)) }
@@ -54,7 +103,17 @@ pub fn header(shape: Shape, settings: Settings) -> List<u8> {
   bytes.put_le16(settings.coarse_tolerance)
   bytes.put_le16(settings.margin)
   bytes.put_le32(u32(settings.thresholds.size))
-  for threshold in settings.thresholds { bytes.put_le16(threshold) }
+  spec fixed = bytes
+  prove bytes.size == fixed_header_size
+  for n, threshold in settings.thresholds {
+    invariant bytes.size == fixed_header_size + 2 * n and bytes[..fixed_header_size] == fixed
+    invariant every i in 0..n {
+      bytes.le16(fixed_header_size + 2 * i) == settings.thresholds[i]
+    }
+
+    bytes.put_le16(threshold)
+  }
+
   bytes
 }
 
@@ -62,7 +121,9 @@ pub fn header(shape: Shape, settings: Settings) -> List<u8> {
 // shorter file.
 pub fn header_size(start: [u8]) -> Size fails Damaged {
   claim never panics
-  claim if succeeds { result >= fixed_header_size and result % 2 == 0 }
+  claim if succeeds {
+    start.le32(26) is some(count) and result == fixed_header_size + 2 * count
+  }
 
   if not start.starts_with(magic) { fail Damaged.not_a_scan }
   if start.le16(6) is some(found) and found != version { fail Damaged.unknown_version(found) }
@@ -77,6 +138,9 @@ pub fn read_header(bytes: [u8]) -> (Shape, Settings) fails Damaged {
   require bytes.size >= fixed_header_size, bytes.size % 2 == 0
   claim never panics
   claim if succeeds { cells.is_rising(result.1.thresholds) }
+  claim if succeeds and bytes.size == fixed_header_size + 2 * bytes.load_le32(26) {
+    is_header(bytes, result.0, result.1)
+  }
 
   shape = Shape { x: read_side(bytes, 8), y: read_side(bytes, 12), z: read_side(bytes, 16) }
   settings = Settings {
@@ -99,6 +163,9 @@ pub fn trailer_size(index_size: Size, material_count: Size) -> Int {
 }
 
 pub fn trailer(header_bytes: [u8], take index: List<u8>, counts: [Int]) -> List<u8> {
+  claim index.is_prefix_of(result)
+    and result.size == index.size + count_size * counts.size + checksum_size
+
   var bytes = index
   for count in counts { bytes.put_le64(u64(count)) }
   bytes.put_le32(checksum(header_bytes, bytes))

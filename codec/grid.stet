@@ -124,9 +124,7 @@ spec fn are_highs(highs: [u16], thresholds: [u16]) -> Bool {
 
 pub fn Quantizer.new(settings: materials.Settings) -> Quantizer {
   proved require is_rising(settings.thresholds)
-  claim result.thresholds == settings.thresholds
-  claim result.tolerance(1) == min(settings.fine_tolerance, 32767)
-  claim result.tolerance(0) == min(settings.coarse_tolerance, 32767)
+  claim result.is_for(settings)
 
   highs = highs_of(settings.thresholds)
   Quantizer {
@@ -147,6 +145,13 @@ fn highs_of(thresholds: [u16]) -> List<u16> {
   highs = rest.map(threshold => threshold - 1) + [65535]
   prove every i in 0..rest.size { highs[i] == rest[i] - 1 and highs[i] >= i }
   highs
+}
+
+// Whether it has a scan's thresholds, and tolerances that are no looser.
+pub spec fn Quantizer.is_for(self, settings: materials.Settings) -> Bool {
+  @thresholds == settings.thresholds
+    and @fine.tolerance == min(settings.fine_tolerance, 32767)
+    and @coarse.tolerance == min(settings.coarse_tolerance, 32767)
 }
 
 // How far a grid may move a density, given its lane of `fine`.

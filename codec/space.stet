@@ -47,6 +47,17 @@ pub spec fn Picture.at(self, x: Int, y: Int) -> u16 {
 // The slices of a scan that have arrived.
 pub spec data Volume { shape: Shape, slices: [[u16]] }
 
+// A whole scan, from a list of its voxels.
+pub spec fn Volume.of(shape: Shape, voxels: [u16]) -> Volume {
+  Volume { shape, slices: range_list(0, shape.z).map(z => part_of(voxels, z, shape.x * shape.y)) }
+}
+
+// The nth part of a list whose parts are all the same size.
+pub spec fn part_of(items: [u16], n: Int, size: Int) -> [u16] {
+  start = n * size
+  if 0 <= start <= start + size <= items.size { items[start..start + size] } else { [] }
+}
+
 pub spec fn Volume.picture(self, z: Int) -> Picture {
   Picture { shape: @shape, voxels: @slices.get(z) else [] }
 }

@@ -63,7 +63,7 @@ proof fn next_place_in_ring(n: Int, size: Int) {
   claim (n + 1) % size == if n % size + 1 < size { n % size + 1 } else { 0 }
 }
 
-proof fn places_in_ring_differ(a: Int, b: Int, size: Int) {
+pub proof fn places_in_ring_differ(a: Int, b: Int, size: Int) {
   require 0 <= a < b < a + size
   claim a % size != b % size
 }
