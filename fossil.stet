@@ -36,6 +36,8 @@ pub type OutsideScan = index.OutsideScan
 // Compresses a scan that's all in memory. In `voxels`, x varies fastest and z slowest.
 pub fn compress(shape: Shape, voxels: [u16], settings: Settings) -> List<u8>
     fails BadSettings | BadSize {
+  claim if succeeds { writer.is_compressed(result, shape, voxels, settings) }
+
   writer.compress(shape, voxels, settings)
 }
 
@@ -47,14 +49,18 @@ spec fn Scan.stored(self) -> StoredScan { index.scan_in(@index, @bytes) }
 
 pub fn Scan.open(bytes: [u8]) -> Scan fails Damaged {
   claim never panics
+  claim if succeeds {
+    result.bytes == bytes and index.is_index_of(result.index, bytes)
+  }
 
-  Scan { index: Index.read(bytes.size, (at, size) => part_of(bytes, at, size)), bytes }
+  Scan { index: index.read_in_memory(bytes), bytes }
 }
 
 // Decodes the slice whose voxels all have the given position on the axis.
 pub fn Scan.slice(self, axis: Axis, position: Int) -> Image fails Damaged | OutsideScan {
   spec box = index.slice_box(@index.shape, axis, position)
   claim never panics
+  claim (fails OutsideScan) == not index.is_inside(box.0, box.1, @index.shape)
   claim if succeeds { @stored().gives_box(box.0, box.1, result.voxels) }
 
   index.slice_by(@index.shape, axis, position, (corner, shape) => @region(corner, shape))
@@ -80,8 +86,6 @@ pub fn Scan.voxels(self) -> List<u16> fails Damaged {
     panic("a scan is inside itself")
   }
 }
-
-fn part_of(bytes: [u8], at: Size, size: Size) -> List<u8>? { copy try bytes.slice(at, at + size) }
 
 // Returns how many of the voxels are in each material.
 pub fn count_materials(voxels: [u16], settings: Settings) -> List<Int> fails BadSettings {

@@ -1,6 +1,160 @@
 // Claims that take several of the package's calls, or a caller's function, to state.
 
-import ./fossil { Axis, Damaged, Index, OutsideScan, Point, Shape, Viewer }
+part proofs/promises
+
+import ./codec/brick { StoredScan }
+import ./codec/cells
+import ./codec/encoder
+import ./codec/format
+import ./codec/index as indexes
+import ./codec/space { Volume }
+import ./codec/writer { is_compressed }
+import ./fossil {
+  Axis, Damaged, Encoder, Image, Index, OutsideScan, Point, Scan, Settings, Shape, Viewer,
+}
+
+// A scan as the researcher has it.
+spec data Original { shape: Shape, voxels: [u16], settings: Settings }
+
+spec fn Original.at(self, x: Int, y: Int, z: Int) -> Int {
+  @voxels.get((z * @shape.y + y) * @shape.x + x) else 0
+}
+
+spec fn Original.material(self, density: Int) -> Int {
+  @settings.thresholds.count(threshold => density >= threshold)
+}
+
+// Whether another material is at most the margin away along every axis.
+spec fn Original.is_near_boundary(self, x: Int, y: Int, z: Int) -> Bool {
+  margin = @settings.margin
+  any k in max(z - margin, 0)..min(z + margin + 1, @shape.z) {
+    any j in max(y - margin, 0)..min(y + margin + 1, @shape.y) {
+      any i in max(x - margin, 0)..min(x + margin + 1, @shape.x) {
+        @material(@at(i, j, k)) != @material(@at(x, y, z))
+      }
+    }
+  }
+}
+
+// Rules 1 to 3 of NOTES.md, for one voxel.
+spec fn Original.allows(self, x: Int, y: Int, z: Int, decoded: Int) -> Bool {
+  opaque
+  density = @at(x, y, z)
+  change = max(decoded - density, density - decoded)
+  (every threshold in @settings.thresholds { (decoded < threshold) == (density < threshold) })
+    and change <= @settings.coarse_tolerance
+    and (change <= @settings.fine_tolerance or not @is_near_boundary(x, y, z))
+}
+
+// The same for each voxel of a box.
+spec fn Original.allows_box(self, corner: Point, box: Shape, voxels: [u16]) -> Bool {
+  voxels.size == box.x * box.y * box.z and every z in 0..box.z {
+    every y in 0..box.y {
+      every x in 0..box.x {
+        voxels.get((z * box.y + y) * box.x + x) is some(decoded)
+          and @allows(corner.x + x, corner.y + y, corner.z + z, decoded)
+      }
+    }
+  }
+}
+
+const origin = Point { x: 0, y: 0, z: 0 }
+
+// Every voxel of a compressed scan comes back on its side of every threshold. It's within the
+// coarse tolerance, and within the fine one if it's near a boundary.
+// - That an undamaged file is never refused is only tested.
+pub fn round_trip(shape: Shape, voxels: [u16], settings: Settings) -> List<u16> {
+  claim if succeeds {
+    Original { shape, voxels, settings }.allows_box(origin, shape, result)
+  }
+
+  decode_all(
+    fossil.compress(shape, voxels, settings),
+    proof_only(Original { shape, voxels, settings }),
+  )
+}
+
+// The same holds for a scan that's given to an Encoder in pieces of any size.
+pub fn streamed_round_trip(shape: Shape, pieces: [List<u16>], settings: Settings) -> List<u16> {
+  spec original = Original { shape, voxels: pieces.flat_map(piece => piece), settings }
+  claim if succeeds { original.allows_box(origin, shape, result) }
+
+  var stream = Encoder(shape, settings), file = List<u8>()
+  for n, piece in pieces {
+    invariant encoder.has_streamed(
+      stream,
+      shape,
+      settings,
+      pieces[..n].flat_map(piece => piece),
+      file,
+    )
+
+    file += stream.push(piece)
+  }
+
+  file += stream.finish()
+  decode_all(file, proof_only(original))
+}
+
+// A slice in any direction has exactly the densities that the whole scan has there.
+pub fn slice_and_whole(
+  shape: Shape,
+  voxels: [u16],
+  settings: Settings,
+  axis: Axis,
+  position: Int,
+) -> (Image, List<u16>) {
+  spec box = indexes.slice_box(shape, axis, position)
+  claim if succeeds { is_part_of(result.0.voxels, box.0, box.1, result.1, shape) }
+
+  file = fossil.compress(shape, voxels, settings)
+  scan = open(file, proof_only(Original { shape, voxels, settings }))
+  (image, whole) = (scan.slice(axis, position), scan.voxels())
+  proof boxes_agree(
+    Original { shape, voxels, settings },
+    indexes.scan_in(scan.index, file),
+    box.0,
+    box.1,
+    image.voxels,
+    whole,
+  )
+  (image, whole)
+}
+
+// So does any region.
+pub fn region_and_whole(
+  shape: Shape,
+  voxels: [u16],
+  settings: Settings,
+  corner: Point,
+  box: Shape,
+) -> (List<u16>, List<u16>) {
+  claim if succeeds { is_part_of(result.0, corner, box, result.1, shape) }
+
+  file = fossil.compress(shape, voxels, settings)
+  scan = open(file, proof_only(Original { shape, voxels, settings }))
+  (region, whole) = (scan.region(corner, box), scan.voxels())
+  proof boxes_agree(
+    Original { shape, voxels, settings },
+    indexes.scan_in(scan.index, file),
+    corner,
+    box,
+    region,
+    whole,
+  )
+  (region, whole)
+}
+
+spec fn is_part_of(part: [u16], corner: Point, box: Shape, whole: [u16], shape: Shape) -> Bool {
+  part.size == box.x * box.y * box.z and every z in 0..box.z {
+    every y in 0..box.y {
+      every x in 0..box.x {
+        part.get(box.place(x, y, z)) is some(decoded)
+          and whole.get(shape.place(corner.x + x, corner.y + y, corner.z + z)) == decoded
+      }
+    }
+  }
+}
 
 // Stands for any `fetch`. Each call may return any bytes, of any size, or none.
 pub port AnyFile {

@@ -48,6 +48,29 @@ pub spec fn scan_in(index: Index, file: [u8]) -> StoredScan {
   StoredScan { shape: index.shape, entries: index.entries, bodies, quantizer: index.quantizer }
 }
 
+// Whether it has what a file's header and trailer say.
+pub spec fn is_index_of(index: Index, file: [u8]) -> Bool {
+  format.has_header(file, index.shape, index.settings)
+    and index.quantizer.is_for(index.settings)
+    and scan_in(index, file) == format.scan_in(file, index.shape, index.quantizer)
+}
+
+// Reads the index of a file that's all in memory.
+pub fn read_in_memory(file: [u8]) -> Index fails Damaged {
+  claim never panics
+  claim if succeeds { is_within(result, file.size) and is_index_of(result, file) }
+
+  proof { unfold Index.read }
+  index = Index.read(file.size, (at, size) => copy try file.slice(at, at + size))
+  spec header_size = format.fixed_header_size + 2 * index.settings.thresholds.size
+  spec trailer_start = file.size - index.entries.size - 8 * (index.settings.thresholds.size + 1) - 4
+  prove header_size <= trailer_start and index.position(0) == header_size
+  prove index.entries == file[trailer_start..trailer_start + index.entries.size]
+  prove format.is_header(file[..header_size], index.shape, index.settings)
+  proof format.header_stays(file[..header_size], file, index.shape, index.settings)
+  index
+}
+
 // Reads the index of a compressed scan of `file_size` bytes, without reading any brick.
 // `fetch(at, size)` returns those bytes of it, or none if it ends first.
 pub fn Index.read<E>(file_size: Size, fetch: fn(Size, Size) -> List<u8>? fails E) -> Index

@@ -1,0 +1,172 @@
+// Joins what the writer's claims say a file has to what the reader's say it gives.
+
+part of proved
+
+spec fn Original.is_in(self, file: [u8]) -> Bool { is_compressed(file, @shape, @voxels, @settings) }
+
+spec fn Original.is_kept_by(self, scan: StoredScan) -> Bool {
+  scan.shape == @shape
+    and scan.quantizer.is_for(@settings)
+    and @voxels.size == @shape.volume()
+    and @settings.fine_tolerance <= @settings.coarse_tolerance
+    and scan.keeps(Volume.of(@shape, @voxels), @settings.margin)
+}
+
+fn open(file: [u8], original: ProofOnly<Original>) -> Scan fails Damaged {
+  proved require original.is_in(file)
+  claim if succeeds {
+    result.index.shape == original.shape
+      and original.is_kept_by(indexes.scan_in(result.index, file))
+  }
+
+  scan = Scan.open(file)
+  proof header_is_read_back(file, original, scan.index.shape, scan.index.settings)
+  scan
+}
+
+fn decode_all(file: [u8], original: ProofOnly<Original>) -> List<u16> fails Damaged {
+  proved require original.is_in(file)
+  claim if succeeds { original.allows_box(origin, original.shape, result) }
+
+  scan = open(file, original)
+  decoded = scan.voxels()
+  proof box_is_allowed(original, indexes.scan_in(scan.index, file), decoded)
+  decoded
+}
+
+proof fn header_is_read_back(file: [u8], original: Original, shape: Shape, settings: Settings) {
+  require original.is_in(file), format.has_header(file, shape, settings)
+  claim shape == original.shape and settings == original.settings
+
+  prove format.has_header(file, original.shape, original.settings)
+  prove settings.thresholds == original.settings.thresholds
+}
+
+proof fn volume_has_voxel(original: Original, x: Int, y: Int, z: Int) {
+  spec (shape, area) = (original.shape, original.shape.x * original.shape.y)
+
+  require original.voxels.size == shape.volume(),
+    0 <= x < shape.x,
+    0 <= y < shape.y,
+    0 <= z < shape.z
+
+  claim Volume.of(shape, original.voxels).at(x, y, z) == original.at(x, y, z)
+
+  prove 0 <= z * area and z * area + area <= original.voxels.size
+  prove 0 <= y * shape.x + x < area
+  prove Volume.of(shape, original.voxels).picture(z).voxels
+    == original.voxels[z * area..z * area + area]
+}
+
+proof fn voxel_is_far(original: Original, x: Int, y: Int, z: Int) {
+  spec (shape, margin, volume) =
+    (original.shape, original.settings.margin, Volume.of(original.shape, original.voxels))
+
+  require original.voxels.size == shape.volume(),
+    0 <= x < shape.x,
+    0 <= y < shape.y,
+    0 <= z < shape.z
+  require volume.is_far_from_boundary(x, y, z, margin, original.settings.thresholds)
+
+  claim not original.is_near_boundary(x, y, z)
+
+  volume_has_voxel(original, x, y, z)
+  prove every k in max(z - margin, 0)..min(z + margin + 1, shape.z) {
+    every j in max(y - margin, 0)..min(y + margin + 1, shape.y) {
+      every i in max(x - margin, 0)..min(x + margin + 1, shape.x) {
+        original.material(original.at(i, j, k)) == original.material(original.at(x, y, z))
+      }
+    }
+  } by {
+    volume_has_voxel(original, i, j, k)
+    prove cells.are_on_same_side(
+      volume.at(i, j, k),
+      volume.at(x, y, z),
+      original.settings.thresholds,
+    )
+  }
+}
+
+// A voxel can only decode to the rounding of its own density, and the rules allow that.
+proof fn voxel_is_rounded(
+  original: Original,
+  scan: StoredScan,
+  x: Int,
+  y: Int,
+  z: Int,
+  decoded: u16,
+) {
+  require original.is_kept_by(scan),
+    0 <= x < scan.shape.x,
+    0 <= y < scan.shape.y,
+    0 <= z < scan.shape.z,
+    scan.gives(x, y, z, decoded)
+
+  spec (stored, block, k) =
+    (scan.brick(x, y, z), brick.block_at(x, y, z), brick.place_in_block(x, y, z))
+  spec grid = stored.grid(block, scan.quantizer)
+  claim decoded == grid.rounded(original.at(x, y, z)) and original.allows(x, y, z, decoded)
+
+  volume = Volume.of(original.shape, original.voxels)
+  volume_has_voxel(original, x, y, z)
+  prove stored.keeps(x, y, z, volume, original.settings.margin, scan.quantizer)
+  prove stored.has(block, k, volume.at(x, y, z), scan.quantizer)
+  prove brick.block_at(x % 8, y % 8, z % 8) == block
+    and brick.place_in_block(x % 8, y % 8, z % 8) == k
+  prove stored.gives(x % 8, y % 8, z % 8, decoded, scan.quantizer)
+  prove decoded == grid.rounded(volume.at(x, y, z))
+  cells.rounding_is_faithful(grid, volume.at(x, y, z))
+  if stored.layout.tags[block] < brick.fine_flag { voxel_is_far(original, x, y, z) }
+}
+
+proof fn box_is_allowed(original: Original, scan: StoredScan, voxels: [u16]) {
+  spec shape = original.shape
+
+  require original.is_kept_by(scan), scan.gives_box(origin, shape, voxels)
+
+  claim original.allows_box(origin, shape, voxels)
+
+  prove every z in 0..shape.z {
+    every y in 0..shape.y {
+      every x in 0..shape.x {
+        voxels.get(shape.place(x, y, z)) is some(decoded) and original.allows(x, y, z, decoded)
+      }
+    }
+  } by {
+    prove voxels.get(shape.place(x, y, z)) is some(decoded) and scan.gives(x, y, z, decoded)
+    voxel_is_rounded(original, scan, x, y, z, voxels[shape.place(x, y, z)])
+  }
+}
+
+proof fn boxes_agree(
+  original: Original,
+  scan: StoredScan,
+  corner: Point,
+  box: Shape,
+  part: [u16],
+  whole: [u16],
+) {
+  spec shape = original.shape
+
+  require original.is_kept_by(scan),
+    indexes.is_inside(corner, box, shape),
+    scan.gives_box(corner, box, part),
+    scan.gives_box(origin, shape, whole)
+
+  claim is_part_of(part, corner, box, whole, shape)
+
+  prove every z in 0..box.z {
+    every y in 0..box.y {
+      every x in 0..box.x {
+        part.get(box.place(x, y, z)) is some(decoded)
+          and whole.get(shape.place(corner.x + x, corner.y + y, corner.z + z)) == decoded
+      }
+    }
+  } by {
+    (i, j, k) = (corner.x + x, corner.y + y, corner.z + z)
+    prove part.get(box.place(x, y, z)) is some(decoded) and scan.gives(i, j, k, decoded)
+    prove whole.get(shape.place(i, j, k)) is some(decoded) and scan.gives(i, j, k, decoded)
+    voxel_is_rounded(original, scan, i, j, k, part[box.place(x, y, z)])
+    voxel_is_rounded(original, scan, i, j, k, whole[shape.place(i, j, k)])
+  }
+}
