@@ -8,8 +8,8 @@ part proofs/decoding, proofs/spans
 
 import masks
 import ./cells {
-  Cells, Grid, code_in_span, is_faithful, rounding_is_faithful, codes_rise, step_up,
-  fitted_grid_holds_all, has_each_between, is_rising, other_thresholds_are_ignored,
+  Cells, Grid, code_in_span, codes_rise, fitted_grid_holds_all, has_each_between, is_faithful,
+  is_rising, other_thresholds_are_ignored, rounding_is_faithful, step_up,
 }
 import ./extremes { Extremes }
 import ./materials

@@ -8,11 +8,11 @@ part proofs/counting, proofs/packing
 
 import masks
 import ./bands { Band, Layer, Site, group_size }
-import ./cells { Grid, has_each_between, is_rising }
 import ./brick {
-  Layout, Stored, offset_at, offsets_rise, starts_rise, blocks_in_brick, brick_side, entry_size,
-  fine_flag, grid_size, grids_size, split_tag, width_bits,
+  Layout, Stored, blocks_in_brick, brick_side, entry_size, fine_flag, grid_size, grids_size,
+  offset_at, offsets_rise, split_tag, starts_rise, width_bits,
 }
+import ./cells { Grid, has_each_between, is_rising }
 import ./grid { Quantizer, block_side, block_volume, max_width }
 import ./planes { CodeBytes, plane_size }
 import ./plans { GroupPlan, Plan }

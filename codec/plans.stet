@@ -5,16 +5,14 @@ part proofs/groups, proofs/plans
 
 import masks
 import ./bands { Band, Group, Layer, Site, group_size }
+import ./brick { Layout, checksum_size, entry_size, fine_flag, grids_size, is_grid_tag, split_tag }
 import ./cells { has_each_between, is_rising }
-import ./brick {
-  Layout, is_grid_tag, checksum_size, entry_size, fine_flag, grids_size, split_tag, width_bits,
-}
 import ./extremes { Extremes }
-import ./grid { Grids, Quantizer }
+import ./grid { Quantizer }
 import ./materials { is_material, material_of }
 import ./planes { plane_size }
-import ./space { Volume }
 import ./rows { Row, eight, four, lanes }
+import ./space { Volume }
 
 // `size` is the total size of the bodies.
 pub data Plan { groups: List<GroupPlan> = [], entries: List<u8> = [], size: Size = 0 }

@@ -9,7 +9,7 @@
 part proofs/lines, proofs/unpacking
 
 import ./brick {
-  Layout, Stored, offset_at, offsets_rise, brick_side, entry_size, fine_flag, grid_size, grids_size,
+  Layout, Stored, brick_side, entry_size, fine_flag, grid_size, grids_size, offset_at, offsets_rise,
   split_tag, starts_rise, width_bits,
 }
 import ./grid { Grids, Quantizer, block_side, block_volume, max_width }
