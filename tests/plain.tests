@@ -193,3 +193,23 @@ pub fn decode(file: [u8], shape: Shape, settings: Settings) -> Volume {
 
   Volume { shape, voxels }
 }
+
+// A brick's lowest corner, and the bytes of the file that are its body.
+pub data Body { corner: Point, start: Int, end: Int }
+
+// Returns the bodies of an undamaged file, in order. A uniform brick has none.
+pub fn bodies(file: [u8], shape: Shape, settings: Settings) -> List<Body> {
+  bricks = bricks_of(shape)
+  index = file[file.size - 4 - 8 * (settings.thresholds.size + 1) - 3 * bricks.size..]
+  var found = List<Body>(), start = 30 + 2 * settings.thresholds.size
+  for number, corner in bricks {
+    grid = grid_at(index, 3 * number)
+    is_split = index[3 * number] == 128
+    if not is_split and grid.width == 0 { continue }
+    end = start + if is_split { grid.base } else { 64 * grid.width + 4 }
+    found.push(Body { corner, start, end })
+    start = end
+  }
+
+  found
+}
