@@ -1,4 +1,6 @@
 fn quantizer_for(take thresholds: List<u16>, tolerance: u16) -> Quantizer {
+  require every i in 1..thresholds.size { thresholds[i - 1] < thresholds[i] }
+
   Quantizer(materials.Settings { thresholds, fine_tolerance: tolerance, coarse_tolerance: 65535 })
 }
 

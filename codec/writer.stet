@@ -167,8 +167,11 @@ fn new_bands(shape: Shape, height: Size, margin: u16) -> List<Band> {
   claim are_bands(result, shape, margin)
 
   prove height >= 8 and height % 8 == 0
+  prove every n in 0..shape.y.ceil_div(height) {
+    n * height < shape.y and n * height % 8 == 0 and (n + 1) * height % 8 == 0
+  }
+
   List.filled_by(shape.y.ceil_div(height), n => {
-    prove n * height < shape.y and n * height % 8 == 0 and (n + 1) * height % 8 == 0
     Band(shape, n * height, min((n + 1) * height, shape.y), margin)
   })
 }
