@@ -12,3 +12,17 @@ test "a failure says what's wrong, and where" {
   outside = OutsideScan { shape: Shape { x: 2, y: 3, z: 4 } }
   expect "{outside}" == "that's outside the scan, which is 2 by 3 by 4 voxels"
 }
+
+test "each way that settings or a file can be refused has its own words" {
+  expect "{BadSettings.thresholds_not_rising}"
+    == "each threshold has to be higher than the one before"
+  expect "{BadSettings.fine_above_coarse}"
+    == "the fine tolerance can't be larger than the coarse one"
+  expect "{BadSize.too_large}" == "a scan can't have more than 2^56 voxels"
+
+  expect "{Damaged.not_a_scan}" == "this isn't a compressed scan"
+  expect "{Damaged.unknown_version(2)}" == "the scan's format is version 2, which isn't supported"
+  expect "{Damaged.truncated}" == "the scan is incomplete"
+  expect "{Damaged.bad_header}" == "the scan's header is damaged"
+  expect "{Damaged.bad_trailer}" == "the scan is incomplete, or its header or index is damaged"
+}
