@@ -80,3 +80,13 @@ test "bricks that were damaged or didn't arrive are never kept" {
   expect viewer.slice(:z, 2, (_, _) => fail Offline {}) fails Offline {}
   expect viewer.slice(:z, 3, (at, size) => copy file[at..at + size]) == scan.slice(:z, 3)
 }
+
+test "after a failure, it doesn't hold the bricks from before either" {
+  file = sample()
+  scan = Scan.open(file)
+  var viewer = Viewer(scan.index)
+  expect viewer.slice(:z, 8, (at, size) => copy file[at..at + size]) succeeds
+  expect viewer.slice(:z, 9, (_, _) => fail Offline {}) succeeds
+  expect viewer.slice(:z, 0, (_, _) => fail Offline {}) fails Offline {}
+  expect viewer.slice(:z, 9, (_, _) => fail Offline {}) fails Offline {}
+}
