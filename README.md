@@ -76,15 +76,28 @@ These are for four cores with AVX-512, with the file in the system's cache. They
 A slice across x is the slowest, because it needs a fetch for each brick, and those take about nine tenths of its time. The size depends on how noisy the scan is, next to the tolerances, and no real scan has been tried. A margin or a number of thresholds in the hundreds makes compressing about seven times slower. It's also much slower for each voxel if the scan is only a few voxels wide in x.
 
 ## What's proved, and what's tested
-**Proved**
-- The arithmetic that rounds one voxel, given the range of its material, returns a density that's in that range and within the tolerance it was given. That holds for every density and tolerance.
+proved.stet states the main promises in terms of the public calls, and is the place to start reading. The proofs are about the tuned code that runs. Their longer steps are in proofs/ and codec/proofs/. A first `stet prove --thorough` takes about six minutes on four cores.
+
+**Proved**, for every scan and all settings
+- When a scan is compressed, opened with `Scan.open` and decoded, every voxel is on its side of every threshold, and within the coarse tolerance. It's within the fine tolerance if it's near a boundary, whichever brick that boundary is in. So the decoded scan has exactly as many voxels of each material as the original.
+- The same holds if the scan was given to an Encoder, in pieces of any size.
+- A Scan's slices, in all three directions, and its regions have exactly the densities that its whole scan has there. They're refused as outside the scan exactly when they reach outside it.
+- No file, however damaged or forged, makes `Scan.open`, `slice`, `region` or `voxels` panic. Nor can any bytes that a `fetch` returns make an Index or a Viewer panic, even if the file changes between reads.
+- An Encoder refuses a piece exactly when that would make too many voxels, and then is unchanged. It refuses to finish exactly when some are missing.
 - Settings are accepted exactly when the thresholds rise, the fine tolerance is at most the coarse one, and the margin is at least 1.
 
-**Only tested**
-- The three promises at the top, for a whole scan. Finding each voxel's material, choosing its tolerance, giving each lane of a vector its range and tolerance, numbering the codes of a block and packing them aren't proved. The tests check each voxel of generated scans against a plain version of the rules, and put a boundary in each of a brick's 26 neighbors.
-- The file and the decoded densities are exactly those of a plain version that works a voxel at a time (tests/plain.tests).
-- Slices, a Viewer's slices and regions match the whole scan, a slice fetches only its own bricks, and streaming gives the same file as `compress`.
-- Damaged and forged files don't cause a panic.
+**Where the proofs stop**
+- What's proved about densities holds whenever the calls return an answer. That compressing valid input returns, without a failure or a panic, and that the file is then never refused as damaged, is only tested.
+- It's proved for a Scan. An Index and a Viewer use the same decoder, but that they hand it the right bytes from `fetch` is only tested.
+- The counts that compressing finds are proved exact for each band, which is some rows of bricks in one layer. Adding those up into `index.counts` is only tested, and so is `count_materials`.
+- The proofs assume that memory doesn't run out, and that your `fetch` doesn't panic. A file can hold about 170 voxels for each of its bytes, so look at `index.shape` before decoding all of one that you don't trust.
+
+**Only tested**, besides those
+- A slice or a region fetches the bodies of the bricks that it touches, once each, and nothing else. A Viewer doesn't fetch the ones that it's holding. Several tasks can read one Index at once.
+- An Image's width and height, and that a failure of `fetch` is passed on.
+- The file and the decoded densities are exactly those of a plain version that works a voxel at a time (tests/plain.tests). That's also what shows that a file is no larger than it should be. Streaming gives the same file as `compress`.
 
 **Checked at run time**
-- The header and index have a checksum, and so does each brick that isn't uniform. A damaged brick fails only the reads that touch it. A Viewer checks a brick when it fetches it. The checksums catch accidents, and not tampering.
+- The header and index have a checksum, and so does each brick that isn't uniform. That's all that keeps a damaged file from giving wrong densities, and it catches accidents, not tampering. The tests flip each bit of a file, cut it short, and zero and move its bricks.
+- A damaged brick fails only the reads that touch it. A Viewer checks a brick when it fetches it.
+- Compressing keeps some checks of bounds and overflow, which panic if they fail.
