@@ -218,7 +218,6 @@ pub simd fn Band.add_slice(edit self, slice: [u16], z: Size, edit stored: [u16])
     invariant @covers(was) and columns.margin == margin
     invariant was.has_rows(@blocks, was.block_level(z), picture, 0, row)
     invariant was.has_rows(@reaches, was.reach_level(z), picture, was.margin, row)
-    invariant is_stored(stored, picture, was.from_y, min(was.from_y + 4 * row, was.to_y))
 
     spec before = stored
     spec earlier = self
@@ -277,8 +276,6 @@ inline fn Band.add_block_row(
   prove place == was.row_start(row)
   for first in 0..count by lanes {
     invariant @covers(was)
-    invariant has_columns(@blocks, block_level + place, columns.blocks, 0, min(first, count))
-    invariant has_columns(@reaches, reach_level + place, columns.reaches, margin, min(first, count))
 
     @blocks.prefetch(block_level + next_place + first)
     @reaches.prefetch(reach_level + next_place + first)
@@ -324,11 +321,6 @@ inline fn Band.read_block_row(
   (top, bottom) = (max(y - @margin, 0), min(y + block_side + @margin, height))
   (top_start, bottom_start) = (top * width, bottom * width)
   for x in 0..width by lanes {
-    invariant columns.margin == old columns.margin
-    invariant are_columns(columns.blocks, 0, picture, y, 0, min(x, width))
-    invariant are_columns(columns.reaches, columns.margin, picture, y, @margin, min(x, width))
-    invariant is_stored_row(target, picture, y, min(x, width))
-
     // The next row of blocks will read four more lines.
     for n in 0..block_side {
       slice.prefetch(bottom_start + block_side * x + n * lanes)
@@ -336,9 +328,6 @@ inline fn Band.read_block_row(
     }
 
     lines = four(n => padded_row_at(slice, starts[n] + x))
-    prove every n in 0..4 { is_line(lines[n], picture, x, min(y + n, height - 1)) } by {
-      line_is_read(lines[n], picture, x, min(y + n, height - 1))
-    }
 
     store_lines(lines, x, edit target, proof_only(picture), proof_only(y))
 
@@ -348,8 +337,6 @@ inline fn Band.read_block_row(
       four_lines_are_included(found, lines, picture, x, y)
     }
 
-    spec was = columns
-    spec own = found
     columns.blocks.put(x, found)
 
     include_lines(
@@ -370,10 +357,6 @@ inline fn Band.read_block_row(
     )
     prove has_lines(found, picture, x, top, bottom)
     columns.reaches.put(columns.margin + x, found)
-    proof {
-      more_columns(columns.blocks, was.blocks, 0, own, picture, x, y, 0)
-      more_columns(columns.reaches, was.reaches, columns.margin, found, picture, x, y, @margin)
-    }
   }
 
   // The last row of lanes ran on past the edge of the scan.
@@ -399,14 +382,8 @@ inline fn store_lines(
   rows = to_blocks(lines)
   for n, row in rows { put_row(row, block_side * x + n * lanes, edit target) }
   prove 4 * x + 128 <= target.size and target[..4 * x] == (old target)[..4 * x]
-  prove every i in 0..128 { target[4 * x + i] == rows[i / 32][i % 32] }
   prove every n in 0..4 {
     every k in 0..lanes { target[place_in_row(x + k, n)] == lines[n][k] }
-  } by {
-    i = k / 8 * 32 + k % 8 / 4 * 16 + 4 * n + k % 4
-    prove place_in_row(x + k, n) == 4 * x + i
-      and i / 32 == k / 8
-      and i % 32 == k % 8 / 4 * 16 + 4 * n + k % 4
   }
 }
 
@@ -432,10 +409,8 @@ inline fn include_lines(
   var at = start
   for n in 0..count {
     invariant at == (spot.y + n) * width + spot.x
-    invariant found.covers(old found) and has_lines(found, picture, spot.x, spot.y, spot.y + n)
 
     line = padded_row_at(slice, at)
-    proof line_is_read(line, picture, spot.x, spot.y + n)
     found.include(Extremes.of(line))
     at += width
   }
@@ -513,10 +488,6 @@ inline fn with_shift(
 
   var joined = part
   joined.include(line.at(start + shift))
-  prove has_shift(joined, line, start, shift)
-  prove every other in 0..shift {
-    if has_shift(part, line, start, other) { has_shift(joined, line, start, other) }
-  }
 
   joined
 }
@@ -525,8 +496,6 @@ inline fn with_shift(
 inline fn by_fours(parts: [Extremes; 4]) -> Extremes {
   claim every n in 0..4 {
     every k in 0..lanes { result.at(8 * n + k / 4).covers(parts[n].at(k)) }
-  } by {
-    cases n
   }
 
   parts[0].by_pairs(parts[1]).by_pairs(parts[2].by_pairs(parts[3]))
@@ -615,7 +584,6 @@ pub inline fn Band.group(self, n: Size, z: Size) -> Group {
   prove depth == @depth() and levels == @levels()
   for count in 0..levels {
     invariant level == (z / depth + count) % levels
-    invariant every done in 0..count { @has_level(reaches, n, z, done) }
 
     start = count * depth
     found = [@level_at(@reaches, level, 0, n), @level_at(@reaches, level, 1, n)]
@@ -626,12 +594,10 @@ pub inline fn Band.group(self, n: Size, z: Size) -> Group {
     }
 
     prove @has_level(reaches, n, z, count)
-    prove every quarter in 0..4 { reaches[quarter].covers(was[quarter]) }
     prove every done in 0..count { @has_level(reaches, n, z, done) } by {
       level_stays(self, reaches, was, n, z, done)
     }
 
-    proof next_place_in_ring(z / depth + count, levels)
     level = if level + 1 < levels { level + 1 } else { 0 }
   }
 
@@ -642,7 +608,6 @@ pub inline fn Band.group(self, n: Size, z: Size) -> Group {
 inline fn Band.level_at(self, ring: ExtremesList, level: Size, half_y: Int, n: Size) -> Extremes {
   claim @is_level(result, ring, level, half_y, n)
 
-  prove @half_size() == @half()
   ring.at((2 * level + half_y) * @half_size() + n * lanes)
 }
 
@@ -655,8 +620,6 @@ pub fn Band.forget_layer(edit self, z: Size, volume: ProofOnly<Volume>) {
   }
 
   size = 2 * @half_size()
-  prove size == 2 * was.half() and @block_levels() == (11 + min(was.margin, was.shape.z)) / 4
-  prove @reach_depth() == was.depth() and @reach_levels() == was.levels()
   forget_levels(z / block_side, 2, @block_levels(), size, edit @blocks)
   forget_levels(
     z / @reach_depth(),
@@ -686,9 +649,7 @@ inline fn forget_levels(
   for n in 0..count {
     invariant are_kept(ring, old ring, first, n, levels, size)
 
-    spec before = ring
     start = (first + n) % levels * size
     ring.empty_out(start, start + size)
-    proof other_levels_stay(ring, before, old ring, first, n, levels, size)
   }
 }

@@ -310,7 +310,6 @@ pub inline fn is_intact(entry: [u8], body: [u8], number: Size) -> Bool {
   claim never panics
   claim if result and is_valid(tag_at(entry, 0)) { stored.is_valid() }
 
-  proof { unfold stored.layout.start(8) 9 }
   if body.size != size_in(entry) { return false }
   tag = entry[0]
   prove if is_valid(tag) { tag == split_tag or is_grid_tag(tag) }
@@ -321,7 +320,6 @@ pub inline fn is_intact(entry: [u8], body: [u8], number: Size) -> Bool {
     if end < grids_size { return false }
     var widest = u8(0), plane_count = 0
     for n in 0..blocks_in_brick {
-      invariant 0 <= plane_count <= 255 * n
       invariant widest > max_width
         or (stored.layout.start(n) == grids_size + plane_count * plane_size
           and every done in 0..n { is_grid_tag(stored.layout.tags[done]) })
@@ -335,6 +333,6 @@ pub inline fn is_intact(entry: [u8], body: [u8], number: Size) -> Bool {
     if widest > max_width or end != grids_size + plane_count * plane_size { return false }
   }
 
-  prove if is_valid(tag) { stored.is_valid() } by { cases tag == split_tag }
+  prove if is_valid(tag) { stored.is_valid() }
   checksum(body[..end], number) == body.load_le32(end)
 }

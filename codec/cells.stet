@@ -91,9 +91,11 @@ pub proof fn rounding_is_faithful(grid: Grid, density: u16) {
   require grid.cells.tolerance >= 0, grid.holds(density)
   claim is_faithful(grid.rounded(density), density, grid.cells.tolerance, grid.cells.thresholds)
 
+  // A density is rounded to one in its own cell.
   if grid.width > 0 { cell_is_small(grid.cells, density) }
 }
 
+// A cell is at most two tolerances wide, and has no threshold inside it.
 proof fn cell_is_small(cells: Cells, density: Int) {
   require cells.tolerance >= 0, cells.base <= density
   claim 0 <= density - cells.start(density) <= 2 * cells.tolerance
@@ -166,6 +168,8 @@ pub proof fn fitted_grid_holds_all(cells: Cells, high: Int, grid: Grid) {
   claim grid.holds_all(cells.base, high)
 
   if grid.width == 0 { first_cell_is_small(cells, high) }
+
+  // Codes rise with densities, so a width that fits the highest one's code fits them all.
   prove every density in cells.base..high + 1 { cells.code(density) <= cells.code(high) } by {
     codes_rise(cells, density, high)
   }

@@ -72,8 +72,6 @@ pub fn Encoder.push(edit self, voxels: [u16]) -> List<u8> fails BadSize {
     }
   }
 
-  prove @writer.taken + @partial + rest == was.writer.taken + was.partial + voxels
-  prove @partial.size < area and (@partial.is_empty() or rest.is_empty())
   whole_size = rest.size.round_down(area)
   @writer.add_slices(rest[..whole_size], edit @output)
   @partial.extend(rest[whole_size..])
@@ -105,8 +103,9 @@ pub fn Encoder.finish(take self) -> List<u8> fails BadSize {
   if @received != @writer.voxel_count { fail @writer.wrong_count(@received) }
   spec finished = @writer
   spec header = @header
+
+  // The scan is some whole slices, so no part of one is left over.
   proof whole_slices_are_taken(finished)
-  prove @partial.is_empty()
   trailer = (take @writer).into_trailer()
   proof file_is_compressed(finished, header, trailer)
   trailer

@@ -71,9 +71,6 @@ pub spec fn is_header(bytes: [u8], shape: Shape, settings: Settings) -> Bool {
 pub proof fn header_stays(header: [u8], file: [u8], shape: Shape, settings: Settings) {
   require is_header(header, shape, settings), header.is_prefix_of(file)
   claim has_header(file, shape, settings)
-
-  prove every at in 0..header.size - 1 { file.le16(at) == header.le16(at) }
-  prove every at in 0..header.size - 3 { file.le32(at) == header.le32(at) }
 }
 
 // The scan that's in a file with that header.
@@ -104,7 +101,6 @@ pub fn header(shape: Shape, settings: Settings) -> List<u8> {
   bytes.put_le16(settings.margin)
   bytes.put_le32(u32(settings.thresholds.size))
   spec fixed = bytes
-  prove bytes.size == fixed_header_size
   for n, threshold in settings.thresholds {
     invariant bytes.size == fixed_header_size + 2 * n and bytes[..fixed_header_size] == fixed
     invariant every i in 0..n {

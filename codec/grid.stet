@@ -140,7 +140,6 @@ fn highs_of(thresholds: [u16]) -> List<u16> {
   proved require is_rising(thresholds)
   claim are_highs(result, thresholds)
 
-  prove every i in 0..thresholds.size { thresholds[i] >= i }
   rest = if thresholds.first() == 0 { thresholds[1..] } else { thresholds }
   highs = rest.map(threshold => threshold - 1) + [65535]
   prove every i in 0..rest.size { highs[i] == rest[i] - 1 and highs[i] >= i }
@@ -273,7 +272,6 @@ pub inline fn Quantizer.codes<n>(
   spec all_cells = LaneCells { bases, spacings, thresholds }
   var reached = Spans { lows: bases, first_codes: [0; lanes] }, spans = [reached; n]
   for count, threshold in thresholds {
-    invariant reached.are_after(count, all_cells)
     invariant every row in 0..n { spans[row].are_last_below(densities[row], count, all_cells) }
 
     proof lanes_reach_next_spans(reached, all_cells, count)
@@ -377,7 +375,7 @@ pub inline fn Quantizer.densities<n>(self, grids: Grids, lowest: u16, codes: [Ro
   for count, high in highs {
     spec from = if count == 0 { Int(lowest) } else { highs[count - 1] + 1 }
 
-    invariant count < highs.size and reached.are_from(from, all_cells)
+    // Every code that stands for a density below this material has been decoded.
     invariant decoding.is_done_below(from, densities)
 
     proof span_is_decoded(decoding, reached, from, high, densities)
@@ -407,10 +405,6 @@ inline fn highest_of<n>(rows: [Row; n]) -> Row {
 
   var highest = rows[0]
   for row in 1..n {
-    invariant every done in 0..row {
-      every k in 0..lanes { rows[done][k] <= highest[k] }
-    }
-
     for k in 0..lanes { highest[k] = max(highest[k], rows[row][k]) }
   }
 

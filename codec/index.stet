@@ -63,10 +63,6 @@ pub fn read_in_memory(file: [u8]) -> Index fails Damaged {
   proof { unfold Index.read }
   index = Index.read(file.size, (at, size) => copy try file.slice(at, at + size))
   spec header_size = format.fixed_header_size + 2 * index.settings.thresholds.size
-  spec trailer_start = file.size - index.entries.size - 8 * (index.settings.thresholds.size + 1) - 4
-  prove header_size <= trailer_start and index.position(0) == header_size
-  prove index.entries == file[trailer_start..trailer_start + index.entries.size]
-  prove format.is_header(file[..header_size], index.shape, index.settings)
   proof format.header_stays(file[..header_size], file, index.shape, index.settings)
   index
 }

@@ -68,9 +68,7 @@ simd fn measure(entries: [u8], number: Size) -> Size? {
 
   group = Group.read(entries, number)
   proof group_adds_up(group, entries, number, lanes)
-  prove every n in first..first + lanes { tag_at(entries, n) == group.tags[n - first] }
   if masks.bitmask_x32(k => not brick.is_valid(group.tags[k])) != 0 { return none }
-  prove every k in 0..lanes { brick.is_valid(group.tags[k]) }
   group.size_of_first(lanes)
 }
 
@@ -83,7 +81,6 @@ pub inline fn Offsets.of_body(self, number: Size, entries: [u8]) -> Size {
 
   group = Group.read(entries, number / lanes)
   proof group_adds_up(group, entries, number / lanes, number % lanes)
-  proof offsets_rise(entries, number, count)
   @of_groups[number / lanes] + group.size_of_first(number % lanes)
 }
 

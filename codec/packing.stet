@@ -185,7 +185,6 @@ inline fn add_brick(
 
   highest = group.first_material + group.highest[2 * n]
   source = Source { places, inside, thresholds: quantizer.thresholds[lowest..highest] }
-  prove source.site(layer) == site
   has_room = output.size >= window_size
   edit window = if has_room { output[..window_size] } else { spare[..] }
   pack_brick(layer, source, group, n, quantizer, edit counts[lowest..], edit window)
@@ -314,8 +313,6 @@ inline fn pack_brick(
       put_block(codes, low_bytes[half_x], half_x, widest, edit target)
       proof {
         if group.is_consistent(n) {
-          prove tags[half_x] == layout.tags[block] and bases[half_x] == layout.bases[block]
-          prove brick.is_grid_tag(tags[half_x]) and tags[half_x] % 32 <= widest
           block_is_packed(job, quarter, half_x, voxels, codes, window[at..at + 128], widest)
           one_more_block(job, block, before, window)
         }

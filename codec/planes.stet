@@ -22,15 +22,6 @@ pub spec fn has_code(packed: [u8], k: Int, code: Int) -> Bool {
 pub proof fn code_is_unique(packed: [u8], k: Int, a: Int, b: Int) {
   require has_code(packed, k, a), has_code(packed, k, b)
   claim a == b
-
-  prove every bit in 0..16 { has_bit(u64(a), bit) == has_bit(u64(b), bit) }
-
-  same_bits(u16(a), u16(b))
-}
-
-proof fn same_bits(a: u16, b: u16) {
-  require every bit in 0..16 { has_bit(a, bit) == has_bit(b, bit) }
-  claim a == b by bits
 }
 
 // Writes the planes of the bytes' lowest `count` bits at the start of the output.

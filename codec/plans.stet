@@ -193,9 +193,7 @@ pub simd fn plan(
   var plan = Plan {}
   plan.groups.reserve_exact(group_count)
   plan.entries.reserve_exact(group_count * group_size * entry_size)
-  prove count == band.bricks()
   for n in 0..group_count {
-    invariant plan.groups.size == n
     invariant if is_ready {
       plan.is_right(min(n * group_size, count), band, layer, volume, quantizer)
     }
@@ -401,14 +399,10 @@ inline fn fit(
     }
   }
 
-  prove has_each_between(thresholds, quantizer.thresholds, extremes.lows[0], extremes.highs[0])
   grids = quantizer.fit(extremes, fine, thresholds)
   var tags = grids.widths
   for k in 0..lanes { tags[k] |= fine[k] }
   prove every k in 0..lanes { tags[k] == grids.widths[k] + fine[k] }
-  prove every k in 0..lanes {
-    brick.grid_of(tags[k], grids.bases[k], quantizer) == quantizer.grid(grids, k)
-  }
 
   (tags, grids.bases)
 }
@@ -543,11 +537,7 @@ pub inline fn fine_flags(reaches: Extremes, thresholds: [u16]) -> Row {
   }
 
   var fine: Row = [0; lanes]
-  for count, threshold in thresholds {
-    invariant every k in 0..lanes {
-      fine[k] == if is_crossed(reaches, k, thresholds[..count]) { fine_flag } else { 0 }
-    }
-
+  for threshold in thresholds {
     for k in 0..lanes {
       is_between = (reaches.lows[k] < threshold) & (threshold <= reaches.highs[k])
       fine[k] = if is_between { fine_flag } else { fine[k] }
@@ -563,9 +553,7 @@ inline fn count_passed(densities: Row, thresholds: [u16]) -> Row {
   claim every k in 0..lanes { is_material(result[k], densities[k], thresholds) }
 
   var counts: Row = [0; lanes]
-  for count, threshold in thresholds {
-    invariant every k in 0..lanes { is_material(counts[k], densities[k], thresholds[..count]) }
-
+  for threshold in thresholds {
     for k in 0..lanes {
       counts[k] += if threshold <= densities[k] { 1 } else { 0 }
     }

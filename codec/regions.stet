@@ -109,7 +109,6 @@ fn Index.stack(self, corner: Point, shape: Shape) -> Stack fails OutsideScan {
   x = Extent.inside(@shape.x, corner.x, shape.x) else fail outside
   y = Extent.inside(@shape.y, corner.y, shape.y) else fail outside
   z = Extent.inside(@shape.z, corner.z, shape.z) else fail outside
-  prove shape.x * shape.y <= @shape.x * @shape.y
   prove shape.volume() <= @shape.volume()
   Stack.of(x, y, z)
 }
@@ -137,7 +136,6 @@ fn batches(stack: Stack, scan: ProofOnly<Shape>) -> List<Batch> {
   claim result.size >= 1 and result[0].start == 0 and result[result.size - 1].end == stack.volume()
   claim every n in 1..result.size { result[n - 1].end == result[n].start }
 
-  prove 1 <= stack.columns.brick_count() * stack.rows.brick_count() <= 1 << 60
   in_sheet = stack.columns.brick_count() * stack.rows.brick_count()
   stack.slices.split(bricks_per_batch.ceil_div(in_sheet))
     .map(slices => Batch.of(stack, slices, scan))
@@ -151,7 +149,6 @@ inline fn Batch.of(whole: Stack, slices: Extent, scan: ProofOnly<Shape>) -> Batc
   claim result.is_in(whole, scan) and result.stack.slices == slices
 
   spec size = whole.columns.size() * whole.rows.size()
-  prove size <= whole.volume()
   prove 0
     <= (slices.from - whole.slices.from) * size
     <= (slices.to - whole.slices.from) * size

@@ -67,7 +67,7 @@ pub fn Viewer.slice<E>(
 ) -> Image fails Damaged | OutsideScan | E {
   slice_by(@index.shape, axis, position, (corner, shape) => {
     stack = @index.stack(corner, shape)
-    prove stack.has_bricks_like(slice_stack(@index.shape, axis)) by { cases axis }
+    prove stack.has_bricks_like(slice_stack(@index.shape, axis))
     number = position / brick_side
     if not (@held is some(last) and last.axis == axis and last.number == number) {
       // The old sheet goes first, so that its memory can be used again.

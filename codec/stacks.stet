@@ -33,8 +33,6 @@ pub fn Extent.split(self, bricks: Size) -> List<Extent> {
   claim every piece in result { @from <= piece.from and piece.to <= @to }
   claim every n in 1..result.size { result[n - 1].to == result[n].from }
 
-  prove every n in 0..@brick_count().ceil_div(bricks) { 0 <= n * bricks < @brick_count() }
-  prove @brick_count().ceil_div(bricks) * bricks >= @brick_count()
   List.filled_by(@brick_count().ceil_div(bricks), n => {
     start = (@first_brick() + n * bricks) * brick_side
     Extent { from: max(@from, start), to: min(@to, start + bricks * brick_side) }
@@ -155,7 +153,6 @@ fn Stack.start_of(self, strip: Size) -> Size {
   claim never panics
   claim result == @start(strip)
 
-  proof area_is_small(self)
   (strip * brick_side - @rows.from % brick_side).clamp(0, @rows.size()) * @columns.size()
 }
 
@@ -168,7 +165,6 @@ pub fn blank_voxels(stack: Stack) -> List<u16> {
   claim never panics
   claim result.size == stack.volume()
 
-  proof area_is_small(stack)
   var voxels = List.filled(stack.area() * stack.slices.size(), u16(0))
 
   // The system clears each page of a large list when it's first written. If that were left to the
@@ -187,19 +183,15 @@ pub fn decode(stack: Stack, strips: [Bricks], quantizer: Quantizer, edit output:
   claim never panics
   claim every at, decoded in output { stack.gives(at, decoded, strips, quantizer) }
 
-  proof area_is_small(stack)
   starts = part_starts(stack.slices)
   prove every start in starts {
     0 <= (start - stack.slices.from) * (stack.columns.size() * stack.rows.size()) <= stack.volume()
   }
 
   bounds = starts.map(slice => (slice - stack.slices.from) * stack.area())
-  proof bounds_rise(stack, starts, bounds)
 
   // allow(slow-guard): the check takes one step for each part.
   parallel.parts(edit output, bounds, (n, edit part) => {
-    invariant every at in 0..bounds[n] { stack.gives(at, output[at], strips, quantizer) }
-
     decode_part(stack, strips, starts[n], starts[n + 1], quantizer, edit part)
   })
 }
@@ -242,13 +234,11 @@ fn decode_part(
     stack.gives((first - stack.slices.from) * size + i, decoded, strips, quantizer)
   }
 
-  proof area_is_small(stack)
   proof sheet_is_inside(stack, first)
   area = stack.area()
   sheet = strips.chunk(first / brick_side - stack.slices.first_brick(), stack.rows.brick_count())
   if end == first + 1 {
     decode_slice(stack, sheet, first % brick_side, quantizer, edit part)
-    proof slice_is_given(stack, strips, sheet, first, part, quantizer)
     return
   }
 
@@ -263,7 +253,6 @@ fn decode_part(
     edit part[3 * area..],
   )
   proof {
-    slice_is_given(stack, strips, sheet, first, part[..area], quantizer)
     slice_is_given(stack, strips, sheet, first + 1, part[area..2 * area], quantizer)
     slice_is_given(stack, strips, sheet, first + 2, part[2 * area..3 * area], quantizer)
     slice_is_given(stack, strips, sheet, first + 3, part[3 * area..], quantizer)
@@ -287,8 +276,6 @@ fn decode_slice(
 
   // allow(slow-guard): the check takes one step for each strip.
   parallel.parts(edit output, bounds, (n, edit lines) => {
-    invariant every at in 0..bounds[n] { section.gives(at, output[at]) }
-
     decode_strip(stack, sheet, n, position, quantizer, edit lines)
   })
 }
@@ -342,7 +329,6 @@ fn decode_half(
   // short is done by itself.
   first = Int(stack.rows.from % brick_side > 0)
   start = stack.start_of(first)
-  proof strips_fill_slice(stack)
   if first > 0 {
     decode_half_strip(
       stack,
@@ -357,7 +343,6 @@ fn decode_half(
     )
   }
 
-  prove section.gives_four(0, a[..start], b[..start], c[..start], d[..start])
   decode_whole_strips(
     stack,
     sheet,
@@ -397,7 +382,6 @@ inline fn decode_whole_strips(
   claim section.gives_four(start, a, b, c, d)
 
   size = brick_side * stack.columns.size()
-  proof strips_fill_slice(stack)
   prove (sheet.size - first) * size >= a.size
   parallel.each_index(sheet.size - first, n => {
     invariant every i in 0..min(n * size, a.size) {
@@ -442,7 +426,6 @@ inline fn decode_half_strip(
   proof strip_fits(stack, sheet, n)
   tiles.decode_half(sheet[n], half, stack.crop(n), quantizer, edit a, edit b, edit c, edit d)
   prove every z, lines in [a, b, c, d] { section.above(z).gives_all(stack.start(n), lines) } by {
-    prove section.above(z).cut(sheet[n]) == section.cut(sheet[n]).above(z)
     strip_is_given(section.above(z), n, lines)
   }
 }

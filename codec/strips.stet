@@ -22,7 +22,6 @@ fn Index.strips(self, stack: Stack) -> List<Strip> {
   claim never panics
   claim @are_strips(result, stack)
 
-  proof space.bricks_are_few(@shape)
   prove stack.slices.brick_count() * stack.rows.brick_count() <= @shape.bricks() by {
     strips_are_few(@shape, stack)
   }
@@ -70,8 +69,6 @@ simd fn Index.solid_strip(self, first: Size, count: Size) -> Strip {
   size = @offsets.of_body(first + count, @entries) - at
   entries = @entries[first * entry_size..(first + count) * entry_size]
   ranges: List<Range> = if size > 0 { [Range { at, size }] } else { [] }
-  prove addresses(ranges) == range_list(at, at + size)
-  prove @are_entries(entries, first, 1, count)
   Strip { first, number_step: 1, entries, ranges }
 }
 
@@ -82,13 +79,10 @@ simd fn Index.spread_strip(self, first: Size, number_step: Size, count: Size) ->
   claim never panics
   claim @is_strip(result, first, number_step, count)
 
-  proof space.bricks_are_few(@shape)
-  prove count <= @shape.bricks()
   var entries = List.filled(count * entry_size, u8(0)), ranges = List<Range>()
   ranges.reserve(count)
   for n in 0..count {
     invariant entries.size == count * entry_size and @are_entries(entries, first, number_step, n)
-    invariant addresses(ranges) == @addresses(first, number_step, n) and are_before(ranges, @end())
 
     prove 0 <= n * number_step <= (count - 1) * number_step
     number = first + n * number_step
@@ -118,10 +112,8 @@ inline fn add_range(edit ranges: List<Range>, range: Range, end: ProofOnly<Int>)
 
   if edit ranges.last() is some(last) and last.at + last.size == range.at {
     last.size += range.size
-    prove ranges[..ranges.size - 1] == (old ranges)[..ranges.size - 1]
   } else {
     ranges.push(range)
-    prove ranges[..ranges.size - 1] == old ranges
   }
 }
 
@@ -150,7 +142,6 @@ fn Strip.room_for_bodies(self) -> List<u8> {
   for n, range in @ranges {
     invariant size == addresses(@ranges[..n]).size
 
-    proof one_more_range(@ranges, n)
     size += range.size
   }
 
@@ -260,7 +251,6 @@ fn Index.fetch_strips<E>(self, stack: Stack, fetch: fn(Size, Size) -> List<u8>? 
 
     places.push(Place { piece: pieces.size, at: run.size })
     if strip.ranges is [range] {
-      proof one_more_range(strip.ranges, 0)
       run = Range { at: range.at - run.size, size: run.size + range.size }
     } else if strip.ranges.size > 1 {
       pieces.push(strip.fetch_bodies(fetch))
@@ -279,12 +269,7 @@ inline fn Strip.fetch_bodies<E>(self, fetch: fn(Size, Size) -> List<u8>? fails E
   claim if succeeds { result.size == addresses(@ranges).size }
 
   var bodies = @room_for_bodies()
-  for n, range in @ranges {
-    invariant bodies.size == addresses(@ranges[..n]).size
-
-    proof one_more_range(@ranges, n)
-    bodies.extend(fetch_exactly(range.at, range.size, fetch))
-  }
+  for range in @ranges { bodies.extend(fetch_exactly(range.at, range.size, fetch)) }
 
   bodies
 }
@@ -326,10 +311,7 @@ simd fn Strip.find_damage(self, bodies: [u8]) -> Size? {
     prove tag_at(entry, 0) == tag_at(@entries, n)
       and value_at(entry, 0) == value_at(@entries, n)
       and size == size_at(@entries, n)
-    proof offsets_rise(@entries, n + 1, count)
-    prove rest[..size] == brick.body_at(@entries, bodies, n)
     for line in 0..5 { rest.prefetch(2048 + 64 * line) }
-    prove 0 <= n * @number_step <= (count - 1) * @number_step
     number = @first + n * @number_step
     if not brick.is_intact(entry, rest[..size], number) { return number }
     rest = rest[size..]

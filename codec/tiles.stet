@@ -130,11 +130,9 @@ inline fn Quadrants.read<stride>(entry: u32, window: [u8], half: Int) -> Quadran
   // Byte n of `tags` is the first byte of block n's grid.
   prove every n in 0..8 { byte_of(tags, n) == layout.tags[n] }
   (own_tags, bases) = (four(n => u8.wrap(grids[n])), four(n => u16.wrap(grids[n] >> 8)))
-  prove every n in 0..4 { own_tags[n] == layout.tags[block_of<stride>(half, n)] } by {
-    cases n, half
-  }
+  prove every n in 0..4 { own_tags[n] == layout.tags[block_of<stride>(half, n)] }
 
-  prove every n in 0..4 { bases[n] == layout.bases[block_of<stride>(half, n)] } by { cases n, half }
+  prove every n in 0..4 { bases[n] == layout.bases[block_of<stride>(half, n)] }
 
   widths = tags & (u64(width_bits) * each_byte)
   proof widths_add_up(tags, layout)
@@ -259,12 +257,6 @@ inline fn Quadrants.one_tile<stride>(self, window: [u8], first_bit: Int, place: 
     planes.unpack<2>(bit => merged[bit])
   } else {
     planes.unpack<8>(bit => merged[bit])
-  }
-
-  prove every k in 0..block_volume {
-    every bit in 0..8 {
-      (@is_narrow and bit >= 2) or has_bit(bytes[k], bit) == has_bit(merged[bit], k)
-    }
   }
 
   tile = to_tile<stride>(bytes)
@@ -444,7 +436,6 @@ inline fn decode_tiles(entry: u32, window: [u8], half: Int, quantizer: Quantizer
     is_tile_row<16>(result[row], row % 2, 4 * half + row / 2, stored_in(entry, window), quantizer)
   }
 
-  proof window_has_layout(entry, window)
   quadrants = Quadrants.read<16>(entry, window, half)
   codes = quadrants.codes<8>(bit => quadrants.all_tiles(window, bit))
   spec low = quadrants.all_tiles(window, 0)
@@ -648,12 +639,8 @@ inline fn Crop.deliver(self, lines: Lines, first: Size, edit output: [u16]) {
   while at < output.size {
     invariant at == from - @left + (line - @top) * @width
       and @top <= line <= @top + output.size / @width
-    invariant @is_delivered(output, old output, lines, first, (line - @top) * @width)
 
-    proof line_is_inside(output.size, @width, line - @top)
-    spec before = output
     copy_line(lines[line][from - start..to - start], edit output[at..at + to - from])
-    proof one_more_line(self, output, before, old output, lines, first, line)
     (at, line) = (at + @width, line + 1)
   }
 }
@@ -708,9 +695,7 @@ pub simd fn decode_slice<stride>(
       collect<stride>(tile, column, edit lines, proof_only(cut))
     }
 
-    spec before = output
     crop.deliver(lines, first, edit output)
-    proof batch_is_shown(cut, crop, output, before, lines, first, min(first + batch_size, count))
   }
 }
 
@@ -737,12 +722,10 @@ pub simd fn decode_half(
   count = bricks.entries.size / entry_size
   for first in 0..count by batch_size {
     invariant at == offset_at(bricks.entries, min(first, count))
-    invariant cut.are_shown([a, b, c, d], crop, first * brick_side)
 
     end = min(first + batch_size, count)
     for column in first..end {
       invariant at == offset_at(bricks.entries, column)
-      invariant every z in 0..4 { cut.above(z).is_collected(lines[z], first, column) }
 
       crop.prefetch(column, a)
       crop.prefetch(column, b)

@@ -129,13 +129,9 @@ pub fn Writer.add_slices(edit self, voxels: [u16], edit output: List<u8>) {
       and @is_like(was)
       and n * area <= voxels.size
       and @taken == was.taken + voxels[..n * area]
-    invariant was.written.is_prefix_of(@written)
-      and output == old output + @written[was.written.size..]
 
-    prove 0 <= n * area and n * area + area <= voxels.size
     slice = voxels.chunk(n, area)
     spec before = self
-    proof has_room_for_slice(self)
     @add_slice(slice, edit output)
     proof stays_in_step(self, before, slice)
   }
@@ -166,11 +162,6 @@ fn new_bands(shape: Shape, height: Size, margin: u16) -> List<Band> {
   proved require height == height_of_bands(shape)
   claim are_bands(result, shape, margin)
 
-  prove height >= 8 and height % 8 == 0
-  prove every n in 0..shape.y.ceil_div(height) {
-    n * height < shape.y and n * height % 8 == 0 and (n + 1) * height % 8 == 0
-  }
-
   List.filled_by(shape.y.ceil_div(height), n => {
     Band(shape, n * height, min((n + 1) * height, shape.y), margin)
   })
@@ -185,7 +176,6 @@ fn Writer.take_in(edit self, slice: [u16]) {
     and @seen == was.seen + [slice]
     and @written == was.written
 
-  prove @next_z < @shape.z
   (z, depth, part_size) = (@added, @depth(), @part_size())
   if z < depth { @stored.push(List.filled(@bands.size * part_size, u16(0))) }
   add_to_bands(
@@ -225,15 +215,10 @@ inline fn add_to_bands(
   }
 
   parallel.each_index(all_bands.size, n => {
-    invariant every later in n..all_bands.size { all_bands[later] == was[later] }
     invariant every done in 0..n {
       all_bands[done].is_like(was[done])
         and all_bands[done].remembers(grown, next_z)
         and has_part(stored, done, part_size, picture, was[done])
-    }
-
-    prove every done in 0..n {
-      0 <= done * part_size <= done * part_size + part_size <= n * part_size
     }
 
     add_to_band(slice, z, edit all_bands[n], edit stored.chunk(n, part_size), volume, next_z)
@@ -297,8 +282,6 @@ fn Writer.add_layer(edit self, edit output: List<u8>) {
     z,
   }
 
-  prove work.is_planned()
-
   tallies = pack_bands(@bands, layers, planned, @quantizer, edit output, proof_only(work))
   for tally in tallies {
     for material, count in tally { @counts[material] += count }
@@ -307,7 +290,6 @@ fn Writer.add_layer(edit self, edit output: List<u8>) {
   add_entries(planned, edit @index)
   @written = proof_only(@written + output[start..])
   proof layer_is_written(work, was.index, was.written, output[start..], @bands.size)
-  prove @source().has_bricks(@index, @written, 0)
   forget_layer(z, edit @bands, volume)
   @next_z += brick_side
   proof next_layer_is_due(self, was)
@@ -387,7 +369,6 @@ inline fn pack_band(
   claim work.has_band(n, bodies)
   claim packing.are_counts(result, band.bricks(), band, layer, quantizer.thresholds)
 
-  prove band.brick_count() == band.bricks()
   counts = packing.pack(band, layer, plan, quantizer, edit bodies)
   proof packed_band_is_kept(work, n, bodies)
   counts
@@ -396,23 +377,14 @@ inline fn pack_band(
 inline fn add_entries(planned: [Plan], edit index: List<u8>) {
   claim index == old index + entries_of(planned, planned.size)
 
-  for n, plan in planned {
-    invariant index == old index + entries_of(planned, n)
-
-    index.extend(plan.entries)
-  }
+  for plan in planned { index.extend(plan.entries) }
 }
 
 inline fn forget_layer(z: Size, edit all_bands: [Band], volume: ProofOnly<Volume>) {
   spec was = old all_bands
   claim every n, band in all_bands { has_moved_on(band, was[n], volume, z) }
 
-  parallel.each_index(all_bands.size, n => {
-    invariant every later in n..all_bands.size { all_bands[later] == was[later] }
-    invariant every done in 0..n { has_moved_on(all_bands[done], was[done], volume, z) }
-
-    all_bands[n].forget_layer(z, volume)
-  })
+  parallel.each_index(all_bands.size, n => all_bands[n].forget_layer(z, volume))
 }
 
 pub fn Writer.into_trailer(take self) -> List<u8> {

@@ -37,9 +37,6 @@ fn decode_all(file: [u8], original: ProofOnly<Original>) -> List<u16> fails Dama
 proof fn header_is_read_back(file: [u8], original: Original, shape: Shape, settings: Settings) {
   require original.is_in(file), format.has_header(file, shape, settings)
   claim shape == original.shape and settings == original.settings
-
-  prove format.has_header(file, original.shape, original.settings)
-  prove settings.thresholds == original.settings.thresholds
 }
 
 proof fn volume_has_voxel(original: Original, x: Int, y: Int, z: Int) {
@@ -53,9 +50,6 @@ proof fn volume_has_voxel(original: Original, x: Int, y: Int, z: Int) {
   claim Volume.of(shape, original.voxels).at(x, y, z) == original.at(x, y, z)
 
   prove 0 <= z * area and z * area + area <= original.voxels.size
-  prove 0 <= y * shape.x + x < area
-  prove Volume.of(shape, original.voxels).picture(z).voxels
-    == original.voxels[z * area..z * area + area]
 }
 
 proof fn voxel_is_far(original: Original, x: Int, y: Int, z: Int) {
@@ -78,7 +72,6 @@ proof fn voxel_is_far(original: Original, x: Int, y: Int, z: Int) {
       }
     }
   } by {
-    volume_has_voxel(original, i, j, k)
     prove cells.are_on_same_side(
       volume.at(i, j, k),
       volume.at(x, y, z),
@@ -114,7 +107,6 @@ proof fn voxel_is_rounded(
   prove brick.block_at(x % 8, y % 8, z % 8) == block
     and brick.place_in_block(x % 8, y % 8, z % 8) == k
   prove stored.gives(x % 8, y % 8, z % 8, decoded, scan.quantizer)
-  prove decoded == grid.rounded(volume.at(x, y, z))
   cells.rounding_is_faithful(grid, volume.at(x, y, z))
   if stored.layout.tags[block] < brick.fine_flag { voxel_is_far(original, x, y, z) }
 }
@@ -133,7 +125,6 @@ proof fn box_is_allowed(original: Original, scan: StoredScan, voxels: [u16]) {
       }
     }
   } by {
-    prove voxels.get(shape.place(x, y, z)) is some(decoded) and scan.gives(x, y, z, decoded)
     voxel_is_rounded(original, scan, x, y, z, voxels[shape.place(x, y, z)])
   }
 }
@@ -164,8 +155,6 @@ proof fn boxes_agree(
     }
   } by {
     (i, j, k) = (corner.x + x, corner.y + y, corner.z + z)
-    prove part.get(box.place(x, y, z)) is some(decoded) and scan.gives(i, j, k, decoded)
-    prove whole.get(shape.place(i, j, k)) is some(decoded) and scan.gives(i, j, k, decoded)
     voxel_is_rounded(original, scan, i, j, k, part[box.place(x, y, z)])
     voxel_is_rounded(original, scan, i, j, k, whole[shape.place(i, j, k)])
   }

@@ -69,7 +69,6 @@ proof fn mask_is_counted(mask: u32, voxels: Row, inside: u32, threshold: u16) {
   claim mask.count_ones() == count_in_row(voxels, inside, threshold)
 
   ones_are_counted(mask, lanes)
-  unfold count_in_row(voxels, inside, threshold)
 }
 
 proof fn quarter_is_counted(
@@ -85,12 +84,7 @@ proof fn quarter_is_counted(
 
   prove every z in 0..4 {
     site.count_in_row(4 * quarter + z, threshold) == count_in_row(voxels[z], inside[z], threshold)
-  } by {
-    prove (4 * quarter + z) / 4 == quarter and (4 * quarter + z) % 4 == z
-    unfold site.count_in_row(4 * quarter + z, threshold)
   }
-
-  unfold site.count_in_rows(4 * quarter + 4, threshold) 4
 }
 
 proof fn row_has_its_lanes(inside: Inside, quarter: Int, z: Int) {
@@ -98,9 +92,7 @@ proof fn row_has_its_lanes(inside: Inside, quarter: Int, z: Int) {
 
   spec lines = (inside.y - quarter % 2 * 4).clamp(0, 4)
   claim inside.lanes(quarter, z).count_ones()
-      == if quarter / 2 * 4 + z < inside.z { inside.x * lines } else { 0 } by {
-    cases inside.x, lines
-  }
+    == if quarter / 2 * 4 + z < inside.z { inside.x * lines } else { 0 }
 }
 
 // If a density is below all of a brick's voxels, or above them, it needn't be compared with each.
@@ -163,7 +155,6 @@ proof fn others_pass_all_or_none(
       }
     } by {
       prove group.allows(block / 2, 2 * n + block % 2, site.voxel(block, k), quantizer)
-      prove (2 * n + block % 2) / 2 * 2 == 2 * n
     }
 
     all_or_none(site, inside, threshold, i < lowest)

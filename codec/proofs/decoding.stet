@@ -51,8 +51,6 @@ proof fn span_gives_density(span: Span, spacing: Spacing, offset: u16, cells: Ce
   claim span.density(u16(code), spacing, offset) == step_up(start, offset, cells.thresholds)
 
   code_in_span(cells, span.low, density)
-  prove start == span.low + (code - span.first_code) * spacing.step
-  prove span.low -% span.first_code *% spacing.step +% u16(code) *% spacing.step == start
 }
 
 // A pass decodes the codes of its own span, and leaves those of lower densities alone.
@@ -72,9 +70,7 @@ proof fn lane_is_decoded(
   spec decoded = if code >= span.first_code { span.density(code, spacing, offset) } else { earlier }
   claim is_decoded_below(span.high + 1, decoded, code, offset, cells)
 
-  prove every density in cells.base..span.low { cells.code(density) < span.first_code } by {
-    codes_rise(cells, density, span.low - 1)
-  }
+  prove every density in cells.base..span.low { cells.code(density) < span.first_code }
 
   prove every density in span.low..span.high + 1 {
     cells.code(density) != code

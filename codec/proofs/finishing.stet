@@ -24,13 +24,6 @@ pub proof fn whole_slices_are_taken(writer: Writer) {
   require writer.is_in_step()
 
   claim left <= 0 or left >= writer.shape.x * writer.shape.y
-
-  prove left == (writer.shape.z - writer.seen.size) * (writer.shape.x * writer.shape.y)
-}
-
-proof fn has_room_for_slice(writer: Writer) {
-  require writer.is_in_step(), writer.taken.size < writer.shape.volume()
-  claim writer.is_sound() and writer.seen.size < writer.shape.z
 }
 
 proof fn stays_in_step(writer: Writer, was: Writer, slice: [u16]) {
@@ -40,14 +33,6 @@ proof fn stays_in_step(writer: Writer, was: Writer, slice: [u16]) {
   require writer.seen == was.seen + [slice], writer.taken == was.taken + slice
 
   claim writer.is_in_step()
-
-  prove every z in 0..was.seen.size {
-    part_of(writer.taken, z, area) == part_of(was.taken, z, area)
-  } by {
-    prove 0 <= z * area and z * area + area <= was.taken.size
-  }
-
-  prove part_of(writer.taken, was.seen.size, area) == slice
 }
 
 proof fn voxel_is_in_its_brick(shape: Shape, x: Int, y: Int, z: Int) {
@@ -57,30 +42,6 @@ proof fn voxel_is_in_its_brick(shape: Shape, x: Int, y: Int, z: Int) {
   spec number = row * shape.in_row() + x / 8
   claim 0 <= number < shape.bricks()
     and corner_of(number, shape) == (x / 8 * 8, y / 8 * 8, z / 8 * 8)
-
-  prove row + 1 <= shape.layers() * shape.in_column()
-  prove number / shape.in_row() == row and number % shape.in_row() == x / 8
-  prove row / shape.in_column() == z / 8 and row % shape.in_column() == y / 8
-}
-
-// Two quantizers for the same settings have the same grids.
-proof fn either_quantizer_keeps(
-  stored: Stored,
-  x: Int,
-  y: Int,
-  z: Int,
-  source: Source,
-  other: Quantizer,
-  settings: Settings,
-) {
-  require source.quantizer.is_for(settings),
-    other.is_for(settings),
-    stored.keeps(x, y, z, source.volume, source.margin, source.quantizer)
-  claim stored.keeps(x, y, z, source.volume, source.margin, other)
-
-  prove x >= 0 and y >= 0 and z >= 0
-  prove stored.grid(brick.block_at(x, y, z), other)
-    == stored.grid(brick.block_at(x, y, z), source.quantizer)
 }
 
 proof fn scan_is_kept(writer: Writer, scan: StoredScan) {
@@ -108,7 +69,6 @@ proof fn scan_is_kept(writer: Writer, scan: StoredScan) {
     stored = Stored.at(writer.index, writer.written, number)
     prove source.is_kept(stored, number)
     prove stored.keeps(x, y, z, source.volume, source.margin, source.quantizer)
-    either_quantizer_keeps(stored, x, y, z, source, scan.quantizer, writer.settings)
   }
 }
 
@@ -123,8 +83,6 @@ proof fn all_is_written(writer: Writer) {
     and writer.quantizer.is_for(writer.settings)
 
   prove writer.is_sound() and writer.seen.size == shape.z
-  prove writer.has_written() and writer.next_z / 8 == shape.layers()
-  prove writer.seen == Volume.of(shape, writer.taken).slices
 }
 
 pub proof fn file_is_compressed(writer: Writer, header: [u8], trailer: [u8]) {
@@ -139,14 +97,12 @@ pub proof fn file_is_compressed(writer: Writer, header: [u8], trailer: [u8]) {
 
   all_is_written(writer)
   format.header_stays(header, file, shape, settings)
-  prove writer.counts.size == settings.thresholds.size + 1
   prove every quantizer: Quantizer {
     if quantizer.is_for(settings) {
       format.scan_in(file, shape, quantizer).keeps(writer.volume(), settings.margin)
     }
   } by {
     scan = format.scan_in(file, shape, quantizer)
-    prove scan.entries == writer.index and scan.bodies == writer.written + trailer
     scan_is_kept(writer, scan)
   }
 }

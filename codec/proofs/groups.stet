@@ -68,13 +68,10 @@ proof fn voxel_is_planned(
   claim planned.tags[quarter][lane] >= fine_flag
     or volume.is_far_from_boundary(point.0, point.1, point.2, band.margin, quantizer.thresholds)
 
-  prove volume.shape == band.shape
   bands.site_has_voxel(band, layer, volume, number, block, k)
   ((x, y, z), (left, top, front), margin) =
     (point, band.corner(number, block, layer.z), band.margin)
   (own, reach) = (found.blocks[quarter].at(lane), found.reaches[quarter].at(lane))
-  prove bands.has_block(own, volume, left, top, front, 0)
-    and bands.has_block(reach, volume, left, top, front, margin)
   bands.block_has_voxel(own, volume, left, top, front, 0, x, y, z)
   bands.block_has_voxel(reach, volume, left, top, front, margin, x, y, z)
   prove group.blocks[quarter].lows[lane]
@@ -86,10 +83,9 @@ proof fn voxel_is_planned(
         reach.has(volume.at(a, b, c))
       }
     }
-  } by {
-    bands.block_has_voxel(reach, volume, left, top, front, margin, a, b, c)
   }
 
+  // A coarse block's reach crosses no threshold, so all that's near the voxel is in one material.
   if planned.tags[quarter][lane] < fine_flag {
     prove not is_crossed(group.reaches[quarter], lane, quantizer.thresholds)
     prove every threshold in quantizer.thresholds {
@@ -111,9 +107,6 @@ proof fn brick_is_there(input: Input, found: Group, group: Group, number: Int) {
 
   bands.group_has_brick(band, found, number, volume, layer.z)
   (left, top, front) = band.corner(number, 0, layer.z)
-  prove volume.shape == band.shape
-    and 0 <= number / band.shape.in_row() < (band.to_y - band.from_y + 7) / 8
-  prove 0 <= left < band.shape.x and 0 <= top < band.shape.y
   bands.block_has_voxel(
     found.blocks[0].at(number % group_size * 2),
     volume,
@@ -155,12 +148,6 @@ proof fn brick_is_planned(
   (planned, n) = (plan.groups[was.groups.size], number % group_size)
   prove number / group_size == was.groups.size and n == number - first
   brick_is_there(input, found, group, number)
-  prove planned.suits(group, n, quantizer) and planned.is_consistent(n)
-  added = plan.entries[was.entries.size..]
-  prove brick.tag_at(plan.entries, number) == brick.tag_at(added, n)
-    and brick.value_at(plan.entries, number) == brick.value_at(added, n)
-  prove brick.tag_at(added, n) == planned.entry_tags[2 * n]
-    and brick.value_at(added, n) == planned.entry_values[2 * n]
   prove every block in 0..8 {
     every k in 0..64 {
       (x, y, z) = band.voxel(number, block, k, layer.z)
@@ -175,8 +162,6 @@ proof fn brick_is_planned(
       voxel_is_planned(planned, input, found, group, number, block, k)
     }
   }
-
-  prove is_fine_where_near(planned.layout(n), number, band, layer, volume, quantizer)
 }
 
 proof fn one_more_group(plan: Plan, was: Plan, input: Input, found: Group, group: Group) {
@@ -192,12 +177,6 @@ proof fn one_more_group(plan: Plan, was: Plan, input: Input, found: Group, group
   claim plan.is_right(first + count, band, layer, volume, quantizer)
 
   brick.later_entries_are_ignored(was.entries, plan.entries, first)
-  prove every n in 0..first {
-    plan.allows(n, band.site(layer, n), quantizer) and plan.layout(n) == was.layout(n)
-  } by {
-    prove plan.groups.get(n / group_size) == was.groups.get(n / group_size)
-      and was.allows(n, band.site(layer, n), quantizer)
-  }
 
   planned = plan.groups[was.groups.size]
   prove every n in first..first + count {

@@ -58,26 +58,9 @@ proof fn level_stays(
   claim band.has_level(reaches, n, z, count)
 }
 
-proof fn next_place_in_ring(n: Int, size: Int) {
-  require n >= 0, size > 0
-  claim (n + 1) % size == if n % size + 1 < size { n % size + 1 } else { 0 }
-}
-
 pub proof fn places_in_ring_differ(a: Int, b: Int, size: Int) {
   require 0 <= a < b < a + size
   claim a % size != b % size
-}
-
-proof fn around_stays(
-  bounds: Bounds,
-  was: Bounds,
-  picture: Picture,
-  left: Int,
-  top: Int,
-  margin: Int,
-) {
-  require bounds.covers(was), has_around(was, picture, left, top, margin)
-  claim has_around(bounds, picture, left, top, margin)
 }
 
 // A lane of a level has what was noted for its block.
@@ -107,13 +90,10 @@ proof fn lane_has_slice(
 
   in_row = band.shape.in_row()
   (row, column) = (number / in_row * 2 + block / 2 % 2, number % in_row * 2 + block % 2)
-  prove 0 <= number / in_row < (band.to_y - band.from_y + 7) / 8
   prove 0 <= row < band.block_rows() and 0 <= column < (band.shape.x + 3) / 4
   prove row % 2 == block / 2 % 2 and row / 2 == number / in_row
   place = level * 2 * band.half() + band.row_start(row) + column
   prove place == (2 * level + block / 2 % 2) * band.half() + number / group_size * lanes + lane
-  prove has_around(ring.bounds(place), picture, 4 * column, band.from_y + 4 * row, margin)
-  around_stays(found.at(lane), ring.bounds(place), picture, left, top, margin)
 }
 
 // A group has every voxel within the margin of its blocks, whichever layer that's in.
@@ -157,11 +137,9 @@ proof fn group_has_block(
   claim has_block(own.at(lane), volume, left, top, front, 0)
   claim has_block(reach.at(lane), volume, left, top, front, margin)
 
-  prove volume.shape == band.shape
   prove every slice in front..min(front + 4, band.shape.z) {
     has_around(own.at(lane), volume.picture(slice), left, top, 0)
   } by {
-    prove slice / 4 == (z + block / 2 / 2 * 4) / 4 and band.has_blocks(volume.picture(slice), slice)
     lane_has_slice(
       band,
       own,
@@ -181,9 +159,6 @@ proof fn group_has_block(
     level_of_slice(band, slice, z)
     prove band.has_level(group.reaches, n, z, count)
       and band.has_reaches(volume.picture(slice), slice)
-    prove band.is_level(reach, band.reaches, band.reach_level(slice), block / 2 % 2, n) by {
-      cases band.depth() == 4
-    }
 
     lane_has_slice(
       band,
@@ -205,9 +180,7 @@ proof fn level_of_slice(band: Band, slice: Int, z: Int) {
 
   spec count = (slice + min(band.margin, band.shape.z) - z) / band.depth()
   claim 0 <= count < band.levels()
-      and band.reach_level(slice) == (z / band.depth() + count) % band.levels() by {
-    cases band.depth() == 4
-  }
+    and band.reach_level(slice) == (z / band.depth() + count) % band.levels()
 }
 
 // Whether a ring is as it was, apart from `count` levels from `first` on.
@@ -241,36 +214,6 @@ spec fn is_kept(ring: ExtremesList, was: ExtremesList, start: Int, size: Int) ->
   }
 }
 
-proof fn other_levels_stay(
-  ring: ExtremesList,
-  before: ExtremesList,
-  was: ExtremesList,
-  first: Int,
-  n: Int,
-  levels: Int,
-  size: Int,
-) {
-  require levels > 0, first >= 0, n >= 0, size >= 0, are_kept(before, was, first, n, levels, size)
-
-  spec start = (first + n) % levels * size
-
-  require every i in 0..1 << 64 {
-    start <= i < start + size or ring.bounds(i) == before.bounds(i)
-  }
-
-  claim are_kept(ring, was, first, n + 1, levels, size)
-
-  prove every level in first + n + 1..first + levels {
-    is_level_kept(ring, was, level, levels, size)
-  } by {
-    places_in_ring_differ(first + n, level, levels)
-    own = level % levels * size
-    prove own + size <= start or start + size <= own
-    prove is_level_kept(before, was, level, levels, size)
-    prove is_kept(ring, was, own, size)
-  }
-}
-
 proof fn kept_level_has_rows(
   band: Band,
   ring: ExtremesList,
@@ -283,21 +226,6 @@ proof fn kept_level_has_rows(
     is_kept(ring, was, level * (2 * band.half()), 2 * band.half())
   require band.has_rows(was, level, picture, margin, band.block_rows())
   claim band.has_rows(ring, level, picture, margin, band.block_rows())
-
-  prove every row in 0..band.block_rows() {
-    every block in 0..(picture.shape.x + 3) / 4 {
-      place = level * 2 * band.half() + band.row_start(row) + block
-      0 <= place < 1 << 64
-        and has_around(ring.bounds(place), picture, 4 * block, band.from_y + 4 * row, margin)
-    }
-  } by {
-    place = level * 2 * band.half() + band.row_start(row) + block
-    prove 0 <= row / 2 * band.shape.in_row() <= band.bricks() - band.shape.in_row()
-    prove 0 <= band.row_start(row) + block < 2 * band.half() by { cases row % 2 == 0 }
-    prove 0 <= place < 1 << 64
-      and has_around(was.bounds(place), picture, 4 * block, band.from_y + 4 * row, margin)
-    prove ring.bounds(place) == was.bounds(place)
-  }
 }
 
 proof fn like_bands_agree(
@@ -310,8 +238,6 @@ proof fn like_bands_agree(
 ) {
   require band.is_like(other), other.has_rows(ring, level, picture, margin, other.block_rows())
   claim band.has_rows(ring, level, picture, margin, band.block_rows())
-
-  prove band.half() == other.half()
 }
 
 proof fn later_slices_stay(band: Band, was: Band, volume: Volume, z: Int) {
@@ -327,8 +253,6 @@ proof fn later_slices_stay(band: Band, was: Band, volume: Volume, z: Int) {
   prove every slice in z + 8..volume.slices.size {
     band.has_blocks(volume.picture(slice), slice)
   } by {
-    prove z / 4 + 2 <= slice / 4 < z / 4 + block_levels
-      and was.has_blocks(volume.picture(slice), slice)
     prove is_level_kept(band.blocks, was.blocks, slice / 4, block_levels, size)
     kept_level_has_rows(
       was,
@@ -345,11 +269,6 @@ proof fn later_slices_stay(band: Band, was: Band, volume: Volume, z: Int) {
     band.has_reaches(volume.picture(slice), slice)
   } by {
     count = (slice + min(was.margin, was.shape.z) - z) / was.depth()
-    level_of_slice(was, slice, z)
-    prove count >= 8 / was.depth() and was.has_reaches(volume.picture(slice), slice) by {
-      cases was.depth() == 4
-    }
-
     prove is_level_kept(band.reaches, was.reaches, z / was.depth() + count, was.levels(), size)
     kept_level_has_rows(
       was,
@@ -385,7 +304,6 @@ pub proof fn one_more_slice(band: Band, was: Band, volume: Volume, slice: [u16],
   prove every n in max(z - was.margin, 0)..added {
     band.has_reaches(grown.picture(n), n) and (n < z or band.has_blocks(grown.picture(n), n))
   } by {
-    prove grown.picture(n) == volume.picture(n)
     rows_stay(
       was,
       band.reaches,
@@ -409,8 +327,6 @@ pub proof fn one_more_slice(band: Band, was: Band, volume: Volume, slice: [u16],
       like_bands_agree(band, was, band.blocks, was.block_level(n), volume.picture(n), 0)
     }
   }
-
-  prove grown.picture(added) == picture
 }
 
 // A site has just the voxels of its brick that are in the scan.
@@ -433,18 +349,6 @@ pub proof fn site_has_voxel(
 
   claim site.has(block, k) == (x < band.shape.x and y < band.shape.y and z < band.shape.z)
   claim x >= 0 and y >= 0 and (not site.has(block, k) or site.voxel(block, k) == volume.at(x, y, z))
-
-  in_row = band.shape.in_row()
-  prove in_row == band.bricks_in_row() and 0 <= number / in_row < (band.to_y - band.from_y + 7) / 8
-  if site.has(block, k) {
-    (slice, row) = (layer.slices[block / 4 * 4 + k / 16], number / in_row * 2 + block / 2 % 2)
-    prove is_stored(slice, volume.picture(z), band.from_y, band.to_y)
-      and band.from_y <= y < band.to_y
-    prove (y - band.from_y) / 4 == row and (y - band.from_y) % 4 == k / 4 % 4
-    prove place_in_row(x, k / 4 % 4) == number % in_row * lanes + block % 2 * 16 + k % 16
-    prove slice.get(row * in_row * lanes + place_in_row(x, k / 4 % 4)) == volume.picture(z).at(x, y)
-    cases block / 2 % 2 == 0
-  }
 }
 
 // A block's extremes have each voxel within the margin of any of its own.
@@ -464,6 +368,4 @@ pub proof fn block_has_voxel(
   require max(top - margin, 0) <= y < min(top + 4 + margin, volume.shape.y)
   require max(front - margin, 0) <= z < min(front + 4 + margin, volume.shape.z)
   claim bounds.has(volume.at(x, y, z))
-
-  prove has_around(bounds, volume.picture(z), left, top, margin)
 }

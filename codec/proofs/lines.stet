@@ -24,10 +24,6 @@ proof fn body_is_next(bricks: Bricks, n: Int) {
       brick.value_at(entries, n),
       bricks.bodies[at..at + size],
     )
-
-  offsets_rise(entries, n + 1, entries.size / entry_size)
-  prove stored.is_valid()
-  unfold stored.layout.start(8) 9
 }
 
 proof fn uniform_brick_gives_base<stride>(bricks: Bricks, n: Int, quantizer: Quantizer) {
@@ -37,14 +33,6 @@ proof fn uniform_brick_gives_base<stride>(bricks: Bricks, n: Int, quantizer: Qua
     every row in 0..2 {
       if tag == 0 or tag == 32 {
         is_tile_row<stride>([value; lanes], row, position, stored, quantizer)
-      }
-    }
-  }
-
-  prove every x in 0..8 {
-    every y in 0..8 {
-      every z in 0..8 {
-        if tag == 0 or tag == 32 { stored.gives(x, y, z, value, quantizer) }
       }
     }
   }
@@ -75,48 +63,6 @@ spec fn Crop.is_delivered(
     } else {
       decoded == was[at]
     }
-  }
-}
-
-proof fn line_is_inside(size: Int, width: Int, line: Int) {
-  require width > 0, size % width == 0, 0 <= line, line * width < size
-  claim (line + 1) * width <= size and line < size / width
-}
-
-proof fn place_in_line(at: Int, width: Int, line: Int) {
-  require width > 0, line * width <= at < (line + 1) * width, line >= 0
-  claim at / width == line and at % width == at - line * width
-}
-
-proof fn one_more_line(
-  crop: Crop,
-  output: [u16],
-  before: [u16],
-  was: [u16],
-  lines: Lines,
-  first: Int,
-  line: Int,
-) {
-  spec (start, done) = (8 * first, (line - crop.top) * crop.width)
-  spec (from, to) = (max(start, crop.left), min(start + line_size, crop.left + crop.width))
-  spec (at, end) = (done + from - crop.left, done + to - crop.left)
-
-  require crop.top <= line < brick_side,
-    0 <= start,
-    from <= to,
-    done + crop.width <= output.size,
-    before.size == output.size
-  require crop.is_delivered(before, was, lines, first, done)
-  require output[..at] == before[..at],
-    output[end..] == before[end..],
-    output[at..end] == lines[line][from - start..to - start]
-
-  claim crop.is_delivered(output, was, lines, first, done + crop.width)
-
-  prove every i in done..done + crop.width {
-    i / crop.width == line - crop.top and i % crop.width == i - done
-  } by {
-    place_in_line(i, crop.width, line - crop.top)
   }
 }
 

@@ -126,12 +126,7 @@ proof fn planes_have_code(
     width == 0 or code == codes[k / 16][16 * half + k % 16]
   claim planes.has_code(packed[..width * plane_size], k, code)
 
-  prove code < 65536
-
   high_bits_are_clear(u16(code), width)
-  prove every bit in 0..width {
-    packed[..width * plane_size].load_le64(bit * plane_size) == packed.load_le64(bit * plane_size)
-  }
 }
 
 proof fn block_is_packed(
@@ -175,13 +170,6 @@ proof fn one_more_block(job: Job, block: Int, before: [u8], after: [u8]) {
   require job.has_blocks(before, block), job.is_block(after[start..end], block)
 
   claim job.has_blocks(after, block + 1)
-
-  prove every earlier in 0..block {
-    (from, to) = (job.layout.start(earlier), job.layout.start(earlier + 1))
-    from <= to <= start and after[from..to] == before[from..to]
-  } by {
-    starts_rise(job.layout, earlier + 1, block)
-  }
 }
 
 // Whether a body, with its entry in the plan, has the planned grids and the codes of a site.
@@ -205,8 +193,6 @@ proof fn layout_is_valid(group: GroupPlan, n: Int) {
   claim layout.is_split
     or layout == Layout.of(group.entry_tags[2 * n], group.entry_values[2 * n], [])
   claim size > 0 or (not layout.is_split and every tag in layout.tags { tag % 32 == 0 })
-
-  unfold layout.start(8) 9
 }
 
 proof fn uniform_brick_is_stored(plan: Plan, number: Int, site: Site, quantizer: Quantizer) {
@@ -228,7 +214,6 @@ proof fn uniform_brick_is_stored(plan: Plan, number: Int, site: Site, quantizer:
   } by {
     prove group.allows(block / 2, 2 * n + block % 2, site.voxel(block, k), quantizer)
     starts_rise(stored.layout, block + 1, 8)
-    prove planes.has_code([], k, 0)
   }
 }
 
@@ -258,15 +243,12 @@ proof fn packed_brick_is_stored(
 
   layout_is_valid(group, n)
   stored = Stored { layout: job.layout, contents: window[..job.layout.start(8)] }
-  prove has_grids(stored.contents, job.layout)
   prove Layout.of(group.entry_tags[2 * n], group.entry_values[2 * n], stored.contents) == job.layout
   prove every block in 0..8 {
     every k in 0..block_volume {
       if site.has(block, k) { stored.has(block, k, site.voxel(block, k), quantizer) }
     }
   } by {
-    prove group.allows(block / 2, 2 * n + block % 2, site.voxel(block, k), quantizer)
-    prove (2 * n + block % 2) / 2 * 2 == 2 * n
     prove job.fits(block, k)
     starts_rise(job.layout, block + 1, 8)
     (start, end) = (job.layout.start(block), job.layout.start(block + 1))
@@ -283,8 +265,6 @@ proof fn earlier_bodies_stay(entries: [u8], before: [u8], after: [u8], n: Int) {
 
   claim every earlier in 0..n {
     brick.body_at(entries, after, earlier) == brick.body_at(entries, before, earlier)
-  } by {
-    offsets_rise(entries, earlier + 1, n)
   }
 }
 
@@ -320,6 +300,5 @@ proof fn one_more_brick(
   claim work.is_done(n + 1, end, after, counts)
 
   earlier_bodies_stay(entries, before, after, n)
-  prove are_stored(after, n + 1, work.band, work.layer, work.plan, work.quantizer)
   prove are_counts(counts, n + 1, work.band, work.layer, work.quantizer.thresholds)
 }

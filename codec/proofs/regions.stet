@@ -58,7 +58,6 @@ proof fn body_keeps_its_addresses(
   decreases count
 
   sizes_agree(index, entries, first, step, count - 1)
-  sizes_agree(index, entries, first, step, count)
   if n < count - 1 {
     body_keeps_its_addresses(index, entries, first, step, count - 1, n)
   }
@@ -96,12 +95,7 @@ proof fn copied_bodies_agree(
       brick.body_at(scan.entries, scan.bodies, number),
     )
     prove own.size == size_at(strip.entries, n) and stored.size == own.size
-    prove every i in 0..own.size { own[i] == stored[i] } by {
-      prove addresses(strip.ranges)[offset_at(strip.entries, n) + i] == index.position(number) + i
-      prove own[i] == bricks.bodies[..strip.size()][offset_at(strip.entries, n) + i]
-    }
-
-    prove own == stored
+    prove every i in 0..own.size { own[i] == stored[i] }
   }
 }
 
@@ -138,7 +132,6 @@ proof fn strips_give_voxel(
   n = sheet * in_sheet + down
   prove 0 <= down < in_sheet and 0 <= across < stack.columns.brick_count() and 0 <= sheet
   prove n / in_sheet == sheet and n % in_sheet == down
-  prove 0 <= n < strips.size
   stored = Stored.at(bricks[n].entries, bricks[n].bodies, across)
   prove tiles.is_in_slice(
     decoded,
@@ -151,9 +144,8 @@ proof fn strips_give_voxel(
   )
   prove index.is_nth_strip(strips[n], stack, n) and has_bricks(bricks[n], strips[n], scan)
   number = number_in(index.shape, stack.axis, column / 8, row / 8, slice / 8)
-  prove strips[n].first + across * strips[n].number_step == number by { cases stack.axis }
-  prove stored == Stored.at(scan.entries, scan.bodies, number)
-  prove is_voxel_in(decoded, stack.axis, column, row, slice, scan) by { cases stack.axis }
+  prove strips[n].first + across * strips[n].number_step == number
+  prove is_voxel_in(decoded, stack.axis, column, row, slice, scan)
 }
 
 proof fn batch_is_in_place(batch: Batch, whole: Stack, voxels: [u16], scan: StoredScan) {
@@ -162,9 +154,7 @@ proof fn batch_is_in_place(batch: Batch, whole: Stack, voxels: [u16], scan: Stor
   claim every i, decoded in voxels { is_voxel(decoded, batch.start + i, whole, scan) } by {
     (area, skipped) =
       (whole.columns.size() * whole.rows.size(), batch.stack.slices.from - whole.slices.from)
-    prove area > 0 and batch.start == skipped * area
     prove (batch.start + i) / area == skipped + i / area and (batch.start + i) % area == i % area
-    prove is_voxel(decoded, i, batch.stack, scan)
   }
 }
 
@@ -180,7 +170,6 @@ proof fn place_is_found(stack: Stack, column: Int, row: Int, slice: Int) {
     and at % area / width == row
     and at % area % width == column
 
-  prove 0 <= row * width + column < area
   prove at / area == slice and at % area == row * width + column
 }
 
@@ -208,8 +197,6 @@ proof fn stack_is_box(stack: Stack, corner: Point, box: Shape, voxels: [u16], sc
 
     place_is_found(stack, column, row, slice)
     at = slice * (stack.columns.size() * stack.rows.size()) + row * stack.columns.size() + column
-    prove at == box.place(x, y, z) by { cases stack.axis }
-    prove is_voxel(voxels[at], at, stack, scan)
-    cases stack.axis
+    prove at == box.place(x, y, z)
   }
 }

@@ -126,19 +126,6 @@ spec fn Band.has_rows(
   }
 }
 
-proof fn line_is_read(row: Row, picture: Picture, x: Int, y: Int) {
-  spec (slice, at) = (picture.voxels, y * picture.shape.x + x)
-
-  require slice.size == picture.shape.x * picture.shape.y, 0 <= x, 0 <= y < picture.shape.y
-  require every k in 0..lanes {
-    if at + k < slice.size { row[k] == slice[at + k] }
-  }
-
-  claim is_line(row, picture, x, y)
-
-  prove 0 <= y * picture.shape.x and (y + 1) * picture.shape.x <= slice.size
-}
-
 proof fn four_lines_are_included(
   found: Extremes,
   lines: [Row; 4],
@@ -158,28 +145,7 @@ proof fn four_lines_are_included(
     every k in 0..lanes {
       if x + k < picture.shape.x { found.at(k).has(picture.at(x + k, line)) }
     }
-  } by {
-    prove is_line(lines[line - y], picture, x, line)
   }
-}
-
-proof fn more_columns(
-  list: ExtremesList,
-  was: ExtremesList,
-  start: Int,
-  found: Extremes,
-  picture: Picture,
-  x: Int,
-  y: Int,
-  margin: Int,
-) {
-  require 0 <= start, 0 <= x, start + x < 1 << 56, are_columns(was, start, picture, y, margin, x)
-  require has_lines(found, picture, x, max(y - margin, 0), min(y + 4 + margin, picture.shape.y))
-  require every i in 0..start + x + lanes {
-    list.bounds(i) == if i >= start + x { found.at(i - start - x) } else { was.bounds(i) }
-  }
-
-  claim are_columns(list, start, picture, y, margin, min(x + lanes, picture.shape.x))
 }
 
 // Four neighboring lanes, at every fourth shift and at the last, have seen all of a block's reach.
@@ -223,9 +189,7 @@ proof fn column_is_covered(
   claim block.covers(line.bounds(start + 4 * n + i))
 
   shift = if i >= 2 * margin { 2 * margin } else { i - i % 4 }
-  lane = 4 * n + i - shift
   prove has_shift(part, line, start, shift)
-  prove part.at(lane).covers(line.bounds(start + shift + lane))
 }
 
 proof fn one_more_stored_row(
@@ -248,21 +212,6 @@ proof fn one_more_stored_row(
     is_stored_row(stored[start..], picture, top, picture.shape.x)
 
   claim is_stored(stored, picture, from_y, min(top + 4, to_y))
-
-  prove every y in from_y..min(top + 4, to_y) {
-    every x in 0..picture.shape.x {
-      stored.get((y - from_y) / 4 * in_row * lanes + place_in_row(x, (y - from_y) % 4))
-        == picture.at(x, y)
-    }
-  } by {
-    place = place_in_row(x, (y - from_y) % 4)
-    prove 0 <= place < in_row * lanes
-    if y < top {
-      prove 0 <= (y - from_y) / 4 * in_row * lanes <= start - in_row * lanes
-    } else {
-      prove (y - from_y) / 4 == row and stored[start..].get(place) == picture.at(x, y)
-    }
-  }
 }
 
 // Seeing more never loses what was seen.
@@ -288,7 +237,6 @@ proof fn rows_stay(
     place = level * 2 * band.half() + band.row_start(row) + block
     prove 0 <= place < 1 << 64
       and has_around(was.bounds(place), picture, 4 * block, band.from_y + 4 * row, margin)
-    prove ring.bounds(place).covers(was.bounds(place))
   }
 }
 
@@ -315,11 +263,5 @@ proof fn one_more_row(
   prove every block in 0..count {
     0 <= start + block < 1 << 64
       and has_around(ring.bounds(start + block), picture, 4 * block, top, margin)
-  } by {
-    prove every x in max(4 * block - margin, 0)..min(4 * block + 4 + margin, picture.shape.x) {
-      ring.bounds(start + block).covers(columns.bounds(side + x))
-    } by {
-      prove ring.bounds(start + block).covers(columns.bounds(4 * block + (side + x - 4 * block)))
-    }
   }
 }

@@ -42,17 +42,10 @@ spec fn Section.gives_four(self, start: Int, a: [u16], b: [u16], c: [u16], d: [u
     and every i in 0..a.size { @gives_each(start + i, a[i], b[i], c[i], d[i]) }
 }
 
-proof fn area_is_small(stack: Stack) {
-  require stack.is_valid()
-  claim stack.columns.size() * stack.rows.size() <= stack.volume()
-}
-
 proof fn strips_fill_slice(stack: Stack) {
   spec (area, count) = (stack.columns.size() * stack.rows.size(), stack.rows.brick_count())
   claim stack.start(0) == 0 and stack.start(count) == area
-  claim every n in 0..count { 0 <= stack.start(n) <= stack.start(n + 1) <= area } by {
-    prove 0 <= stack.first_row(n) <= stack.first_row(n + 1) <= stack.rows.size()
-  }
+  claim every n in 0..count { 0 <= stack.start(n) <= stack.start(n + 1) <= area }
 }
 
 proof fn strip_fits(stack: Stack, sheet: [Bricks], n: Int) {
@@ -71,10 +64,6 @@ proof fn chunk_is_strip(stack: Stack, first: Int, n: Int) {
   spec (size, area) = (brick_side * stack.columns.size(), stack.columns.size() * stack.rows.size())
   claim stack.start(first + n) == stack.start(first) + n * size and stack.start(first + n) < area
   claim stack.start(first + n + 1) == min(stack.start(first + n) + size, area)
-
-  prove stack.first_row(first + n) == stack.first_row(first) + 8 * n
-    and stack.first_row(first + n) < stack.rows.size()
-  cases stack.first_row(first + n) + 8 <= stack.rows.size()
 }
 
 proof fn strip_is_given(section: Section, n: Int, lines: [u16]) {
@@ -92,28 +81,8 @@ proof fn strip_is_given(section: Section, n: Int, lines: [u16]) {
 
   prove every i, decoded in lines { section.gives(stack.start(n) + i, decoded) } by {
     (at, count) = (stack.start(n) + i, stack.first_row(n + 1) - stack.first_row(n))
-    prove i < count * width and at == stack.first_row(n) * width + i
     prove i / width < count
     prove at / width == stack.first_row(n) + i / width and at % width == i % width
-    line = stack.rows.from % brick_side + at / width
-    prove line / brick_side == n and line % brick_side == crop.top + i / width
-    prove cut.gives(crop.left + i % width, crop.top + i / width, decoded)
-  }
-}
-
-proof fn bounds_rise(stack: Stack, starts: [Size], bounds: [Int]) {
-  spec (from, area) = (stack.slices.from, stack.columns.size() * stack.rows.size())
-
-  require bounds.size == starts.size,
-    every n, start in starts {
-      from <= start <= stack.slices.to and bounds[n] == (start - from) * area
-    }
-
-  require every n in 1..starts.size { is_part(starts[n - 1], starts[n]) }
-
-  claim every n in 1..bounds.size {
-    0 <= bounds[n - 1] <= bounds[n] <= stack.volume()
-      and bounds[n] - bounds[n - 1] == (starts[n] - starts[n - 1]) * area
   }
 }
 

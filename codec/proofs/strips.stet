@@ -86,15 +86,11 @@ proof fn strips_are_few(scan: Shape, stack: Stack) {
   }
 
   prove stack.slices.brick_count() <= sheets and stack.rows.brick_count() <= rows
-  prove stack.slices.brick_count() * stack.rows.brick_count() <= sheets * rows
-  cases stack.axis
 }
 
 proof fn number_is_inside(scan: Shape, x: Int, y: Int, z: Int) {
   require 0 <= x < scan.in_row(), 0 <= y < scan.in_column(), 0 <= z < scan.layers()
   claim 0 <= (z * scan.in_column() + y) * scan.in_row() + x < scan.bricks()
-
-  prove z * scan.in_column() + y + 1 <= scan.layers() * scan.in_column()
 }
 
 proof fn strip_is_inside(scan: Shape, stack: Stack, n: Int) {
@@ -112,7 +108,6 @@ proof fn strip_is_inside(scan: Shape, stack: Stack, n: Int) {
   if stack.axis == :x { number_is_inside(scan, sheet, last, row) }
   if stack.axis == :y { number_is_inside(scan, last, sheet, row) }
   if stack.axis == :z { number_is_inside(scan, last, row, sheet) }
-  cases stack.axis
 }
 
 // The bodies of neighboring bricks are next to each other.
@@ -123,7 +118,6 @@ proof fn solid_bodies_touch(index: Index, first: Int, count: Int) {
     == range_list(index.position(first), index.position(first + count))
   decreases count
 
-  offsets_rise(index.entries, first + count, index.shape.bricks())
   if count > 0 { solid_bodies_touch(index, first, count - 1) }
 }
 
@@ -133,8 +127,6 @@ proof fn one_more_range(ranges: [Range], n: Int) {
     == addresses(ranges[..n]) + range_list(ranges[n].at, ranges[n].at + ranges[n].size)
   claim addresses(ranges[..n + 1]).size <= addresses(ranges).size
   decreases ranges.size - n
-
-  prove ranges[..n + 1][..n] == ranges[..n]
 
   if n + 1 < ranges.size { one_more_range(ranges, n + 1) }
 }
@@ -165,11 +157,8 @@ proof fn strips_are_sound(index: Index, strips: [Strip], stack: Stack) {
   } by {
     (first, step, count) = (strip.first, strip.number_step, stack.columns.brick_count())
     prove index.is_nth_strip(strip, stack, n)
-    space.bricks_are_few(index.shape)
     sizes_agree(index, strip.entries, first, step, count)
     offsets_rise(index.entries, first + (count - 1) * step + 1, index.shape.bricks())
-    prove every i in 0..count { brick.is_valid(tag_at(strip.entries, i)) } by {
-      prove 0 <= i * step <= (count - 1) * step
-    }
+    prove every i in 0..count { brick.is_valid(tag_at(strip.entries, i)) }
   }
 }

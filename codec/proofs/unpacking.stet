@@ -17,12 +17,9 @@ proof fn widths_add_up(tags: u64, layout: Layout) {
   }
 
   prove every n in 0..8 { byte_of(widths, n) == byte_of(tags, n) % 32 } by bits
-  prove byte_of(totals, 0) == 0 by bits
   prove every n in 0..7 {
     byte_of(totals, n + 1) == byte_of(totals, n) + byte_of(widths, n)
   } by bits
-
-  unfold layout.start(7) 8
 }
 
 // Which of its block's voxels a lane has, in the tile that's at `place` in the block.
@@ -129,11 +126,6 @@ proof fn merged_planes_have_bits<stride>(
     prove 0 <= at < 64
       and at / stride % 4 == quadrant_of(k)
       and at + stride * (place - quadrant_of(k)) == place_of<stride>(place, row, k)
-    prove quadrants.is_merged<stride>(merged[bit], 4, window, first_bit + bit, place)
-    prove has_bit(merged[bit], at) == has_bit(
-      quadrants.plane(window, quadrant_of(k), first_bit + bit),
-      place_of<stride>(place, row, k),
-    )
   }
 }
 
@@ -186,8 +178,6 @@ proof fn masks_keep_width(low: u16, upper: u16, width: u16) {
   claim every bit in 0..16 {
     has_bit(code, bit)
       == (bit < width and if bit < 8 { has_bit(low, bit) } else { has_bit(upper, bit - 8) })
-  } by {
-    cases width
   }
 
   claim width > 8 or high_part(upper, width) == 0
@@ -256,8 +246,6 @@ proof fn row_is_decoded<stride>(
       has_bit(code, bit)
         == (bit < stored.layout.width(block)
           and has_bit(quadrants.plane(window, quadrant_of(k), bit), at))
-    } by {
-      cases bit < 8
     }
 
     window_has_code(stored, window, block, at, code)
@@ -279,7 +267,6 @@ proof fn window_has_code(stored: Stored, window: [u8], block: Int, k: Int, code:
 
   claim stored.has_code(block, k, code)
 
-  starts_rise(stored.layout, block + 1, 8)
   prove every bit in 0..stored.layout.width(block) {
     stored.contents[start..end].load_le64(bit * plane_size) == window.le64(start + bit * plane_size)
   }

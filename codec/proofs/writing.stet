@@ -173,11 +173,9 @@ proof fn slice_is_taken_in(writer: Writer, was: Writer, slice: [u16]) {
     brick_stays_kept(was.source(), writer.source(), Stored.at(was.index, was.written, n), n)
   }
 
-  prove writer.source().has_bricks(writer.index, writer.written, 0)
   prove writer.volume().picture(z) == picture and writer.holds(z)
   prove every earlier in was.next_z..z { writer.holds(earlier) } by {
     bands.places_in_ring_differ(earlier, z, depth)
-    prove was.holds(earlier) and writer.volume().picture(earlier) == was.volume().picture(earlier)
   }
 }
 
@@ -275,13 +273,8 @@ proof fn brick_has_corner(work: Work, n: Int, number: Int) {
 
   (in_row, in_column, row) =
     (shape.in_row(), shape.in_column(), band.from_y / 8 + number / shape.in_row())
-  prove band.shape == shape
-    and band.from_y == n * height_of_bands(shape)
-    and band.is_ready(work.volume, work.z)
   prove 0 <= number / in_row < (band.to_y - band.from_y + 7) / 8
-  prove 0 <= row < in_column
   all = work.first_brick(n) + number
-  prove all == (work.z / 8 * in_column + row) * in_row + number % in_row
   prove all / in_row == work.z / 8 * in_column + row and all % in_row == number % in_row
   prove all / in_row / in_column == work.z / 8 and all / in_row % in_column == row
 }
@@ -318,9 +311,6 @@ proof fn packed_brick_is_kept(work: Work, n: Int, number: Int, stored: Stored) {
       and block / 4 * 4 + k / 16 == z % 8
     prove band.voxel(number, block, k, work.z) == (x, y, z)
     bands.site_has_voxel(band, layer, volume, number, block, k)
-    prove stored.has(block, k, volume.at(x, y, z), quantizer)
-    prove stored.layout.tags[block] >= brick.fine_flag
-      or volume.is_far_from_boundary(x, y, z, work.margin, quantizer.thresholds)
   }
 }
 
@@ -332,14 +322,11 @@ proof fn packed_band_is_kept(work: Work, n: Int, bodies: [u8]) {
 
   claim work.has_band(n, bodies)
 
-  prove plan.is_right(band.bricks(), band, layer, work.volume, work.quantizer)
   prove every number in 0..band.bricks() {
     work.source().is_kept(Stored.at(plan.entries, bodies, number), work.first_brick(n) + number)
   } by {
     packed_brick_is_kept(work, n, number, Stored.at(plan.entries, bodies, number))
   }
-
-  prove work.source().has_bricks(plan.entries, bodies, work.first_brick(n))
 }
 
 proof fn offsets_follow_on(entries: [u8], more: [u8], n: Int) {
@@ -353,11 +340,7 @@ proof fn offsets_follow_on(entries: [u8], more: [u8], n: Int) {
 
   decreases n
 
-  if n > 0 {
-    offsets_follow_on(entries, more, n - 1)
-  } else {
-    brick.later_entries_are_ignored(entries, all, count)
-  }
+  if n > 0 { offsets_follow_on(entries, more, n - 1) }
 }
 
 // Whatever follows some bricks, they stay the same.
@@ -372,9 +355,6 @@ proof fn brick_stays(entries: [u8], bodies: [u8], all_entries: [u8], all_bodies:
   claim Stored.at(all_entries, all_bodies, n) == Stored.at(entries, bodies, n)
 
   brick.later_entries_are_ignored(entries, all_entries, n)
-  brick.later_entries_are_ignored(entries, all_entries, n + 1)
-  brick.offsets_rise(entries, n + 1, count)
-  prove brick.body_at(all_entries, all_bodies, n) == brick.body_at(entries, bodies, n)
 }
 
 proof fn bricks_join(
@@ -392,7 +372,6 @@ proof fn bricks_join(
   claim source.has_bricks(all_entries, all_bodies, 0)
 
   prove entries.size % entry_size == 0 and bodies.size == offset_at(entries, count)
-  prove more_entries.size % entry_size == 0 and more_bodies.size == offset_at(more_entries, more)
   offsets_follow_on(entries, more_entries, more)
   prove every n in 0..count + more { source.is_kept(Stored.at(all_entries, all_bodies, n), n) } by {
     if n < count {
@@ -400,10 +379,6 @@ proof fn bricks_join(
     } else {
       offsets_follow_on(entries, more_entries, n - count)
       offsets_follow_on(entries, more_entries, n - count + 1)
-      brick.offsets_rise(more_entries, n - count + 1, more)
-      prove brick.body_at(all_entries, all_bodies, n)
-        == brick.body_at(more_entries, more_bodies, n - count)
-      prove source.is_kept(Stored.at(more_entries, more_bodies, n - count), count + (n - count))
     }
   }
 }
@@ -414,9 +389,6 @@ proof fn bands_follow_on(work: Work, n: Int) {
   claim work.planned[n].entries.size == work.bands[n].bricks() * entry_size
 
   (band, shape, height) = (work.bands[n], work.volume.shape, height_of_bands(work.volume.shape))
-  prove band.shape == shape
-    and band.from_y == n * height
-    and band.to_y == min(n * height + height, shape.y)
   prove min((n + 1) * height / 8, shape.in_column())
     == min(n * height / 8, shape.in_column()) + (band.to_y - band.from_y + 7) / 8
 }
@@ -438,11 +410,8 @@ proof fn layer_is_written(work: Work, index: [u8], written: [u8], bodies: [u8], 
     layer_is_written(work, index, written, bodies, count - 1)
     bands_follow_on(work, count - 1)
     (start, end) = (work.offset(count - 1), work.offset(count))
-    prove work.is_packed(count - 1, bodies)
     (earlier, own) = (index + entries_of(work.planned, count - 1), work.planned[count - 1].entries)
     bricks_join(work.source(), earlier, written + bodies[..start], own, bodies[start..end])
-    prove earlier + own == all
-      and written + bodies[..start] + bodies[start..end] == written + bodies[..end]
   }
 }
 
