@@ -5,7 +5,7 @@
 
 import masks
 import parallel
-import ./brick { entry_size, offset_at, offsets_rise, tag_at }
+import ./brick { entry_size, offset_at, tag_at }
 import ./rows { Row, lanes }
 
 const group_size = lanes * entry_size

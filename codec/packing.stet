@@ -10,7 +10,7 @@ import masks
 import ./bands { Band, Layer, Site, group_size }
 import ./brick {
   Layout, Stored, blocks_in_brick, brick_side, entry_size, fine_flag, grid_size, grids_size,
-  offset_at, offsets_rise, split_tag, starts_rise, width_bits,
+  offset_at, split_tag, starts_rise, width_bits,
 }
 import ./cells { Grid, has_each_between, is_rising }
 import ./grid { Quantizer, block_side, block_volume, max_width }

@@ -9,8 +9,8 @@
 part proofs/lines, proofs/unpacking
 
 import ./brick {
-  Layout, Stored, brick_side, entry_size, fine_flag, grid_size, grids_size, offset_at, offsets_rise,
-  split_tag, starts_rise, width_bits,
+  Layout, Stored, brick_side, entry_size, fine_flag, grid_size, grids_size, offset_at, split_tag,
+  width_bits,
 }
 import ./grid { Grids, Quantizer, block_side, block_volume, max_width }
 import ./planes { CodeBytes, plane_size }
