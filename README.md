@@ -76,7 +76,7 @@ These are for four cores with AVX-512, with the file in the system's cache. They
 A slice across x is the slowest, because it needs a fetch for each brick, and those take about nine tenths of its time. The size depends on how noisy the scan is, next to the tolerances, and no real scan has been tried. A margin or a number of thresholds in the hundreds makes compressing about seven times slower. It's also much slower for each voxel if the scan is only a few voxels wide in x.
 
 ## What's proved, and what's tested
-proved.stet states the main promises in terms of the public calls, and is the place to start reading. The proofs are about the tuned code that runs. Their longer steps are in proofs/ and codec/proofs/. A first `stet prove --thorough` takes about six minutes on four cores.
+proved.stet states the main promises in terms of the public calls, and is the place to start reading. The proofs are about the tuned code that runs. Their longer steps are in proofs/ and codec/proofs/. A first `stet prove --thorough` takes about five minutes on four cores.
 
 **Proved**, for every scan and all settings
 - When a scan is compressed, opened with `Scan.open` and decoded, every voxel is on its side of every threshold, and within the coarse tolerance. It's within the fine tolerance if it's near a boundary, whichever brick that boundary is in. So the decoded scan has exactly as many voxels of each material as the original.
