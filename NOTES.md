@@ -4,13 +4,14 @@
 - **Which side is a voxel on if it equals a threshold?** The upper one. A researcher whose tool tests `density > t` should declare `t + 1`, or both.
 - **What is "near a boundary"?** It's taken as a distance in space, and not in density. A voxel is near if a voxel of another material is at most `margin` steps away along every axis, so diagonals count. The edge of the scan isn't a boundary.
 - **What is a density?** An unsigned 16-bit number, as most CT scanners write. Callers widen 8-bit scans, and offset signed ones. Floats aren't supported.
+- **Should files in version 1 of the format still be read?** They are. But rule 5 doesn't fully hold for them, since a brick from another version 1 file isn't noticed. The alternative is to refuse them, so that researchers compress their originals again. Only version 2 is written.
 
 ## Rules that must always hold
 1. No voxel ever changes sides of a threshold that I declared, so each material's voxel count is exact.
 2. A voxel near a boundary is within my fine tolerance, even if that boundary is in another brick.
 3. Every other voxel is within my coarse tolerance.
 4. A slice in any direction shows the same densities as the whole scan, and reads only the bricks that it touches.
-5. A damaged file is refused. It doesn't crash my program or give me wrong densities.
+5. A damaged file is refused. It doesn't crash my program or give me wrong densities. That includes a file with parts of another scan in it, and one that's replaced while I'm reading it.
 
 ## Other rules
 - Thresholds that are out of order or repeated are refused, and not sorted, since their order numbers the materials. Having none is allowed.

@@ -99,5 +99,6 @@ proved.stet states the main promises in terms of the public calls, and is the pl
 
 **Checked at run time**
 - The header and index have a checksum, and so does each brick that isn't uniform. That's all that keeps a damaged file from giving wrong densities, and it catches accidents, not tampering. The tests flip each bit of a file, cut it short, and zero and move its bricks.
+- A brick's checksum is tied to its own file's index. So a brick from another scan, or another version of the same one, is refused as damaged, as when a file is replaced while it's being read or downloaded. Files in version 1 of the format are still read, but don't have this protection.
 - A damaged brick fails only the reads that touch it. A Viewer checks a brick when it fetches it.
 - Compressing keeps some checks of bounds and overflow, which panic if they fail.

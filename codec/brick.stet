@@ -6,7 +6,8 @@
 //
 //   A grid    1 byte: the width, plus 32 if it's fine. 2 bytes: the base
 //   An entry  the shared grid, or else the byte 128 and the body's size in 2 bytes
-//   A body    the eight grids if it's split, each block's planes, and a 4-byte checksum
+//   A body    the eight grids if it's split, each block's planes, and a 4-byte checksum, which
+//             stamps.stet describes
 
 import crc
 import ./cells { Grid }
@@ -232,6 +233,17 @@ pub spec fn body_at(entries: [u8], bodies: [u8], n: Int) -> [u8] {
   if start <= end <= bodies.size { bodies[start..end] } else { [] }
 }
 
+// Writing the nth body leaves the earlier ones alone.
+pub proof fn earlier_bodies_stay(entries: [u8], before: [u8], after: [u8], n: Int) {
+  spec at = offset_at(entries, n)
+
+  require before.size == after.size, at <= after.size, after[..at] == before[..at]
+
+  claim every earlier in 0..n {
+    body_at(entries, after, earlier) == body_at(entries, before, earlier)
+  }
+}
+
 pub spec fn Stored.at(entries: [u8], bodies: [u8], n: Int) -> Stored {
   Stored.of(tag_at(entries, n), value_at(entries, n), body_at(entries, bodies, n))
 }
@@ -291,20 +303,20 @@ pub inline fn is_valid(tag: u16) -> Bool {
 pub inline fn is_uniform(tag: u8) -> Bool { tag & ~fine_flag == 0 }
 
 // The checksum starts from the brick's number, so a body that's read from the wrong place fails it.
-inline fn checksum(contents: [u8], number: Size) -> u32 { crc.crc32c(u32.wrap(number), contents) }
+pub inline fn checksum(contents: [u8], number: Size) -> u32 {
+  crc.crc32c(u32.wrap(number), contents)
+}
 
-// Fills in the checksum at the end of a body.
-pub inline fn seal(edit body: [u8], number: Size) {
+pub inline fn put_checksum(stored: u32, edit body: [u8]) {
   claim body.size >= checksum_size
     and body[..body.size - checksum_size] == (old body)[..body.size - checksum_size]
 
-  end = body.size - checksum_size
-  body.store_le32(end, checksum(body[..end], number))
+  body.store_le32(body.size - checksum_size, stored)
 }
 
 // Whether a body has the right size and checksum, and its grids are valid and account for that
-// size.
-pub inline fn is_intact(entry: [u8], body: [u8], number: Size) -> Bool {
+// size. `stamp` is its layer's.
+pub inline fn is_intact(entry: [u8], body: [u8], number: Size, stamp: u32) -> Bool {
   proved require entry.size == entry_size
   spec stored = Stored.of(tag_at(entry, 0), value_at(entry, 0), body)
   claim never panics
@@ -334,5 +346,5 @@ pub inline fn is_intact(entry: [u8], body: [u8], number: Size) -> Bool {
   }
 
   prove if is_valid(tag) { stored.is_valid() }
-  checksum(body[..end], number) == body.load_le32(end)
+  (checksum(body[..end], number) ^ stamp) == body.load_le32(end)
 }

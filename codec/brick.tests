@@ -62,8 +62,8 @@ fn encoded(brick: Brick, fine: u8) -> (Entry, List<u8>) {
   ([plan.entries[0], plan.entries[1], plan.entries[2]], body)
 }
 
-fn decoded(entry: Entry, body: [u8], number: Size = 0) -> Brick? {
-  if not is_intact(entry, body, number) { return none }
+fn decoded(entry: Entry, body: [u8], number: Size = 0, stamp: u32 = 0) -> Brick? {
+  if not is_intact(entry, body, number, stamp) { return none }
   var brick = blank, tile = [u16(0); 64]
   for z in 0..brick_side {
     crop = Crop { left: 0, top: 0, width: brick_side }
@@ -112,6 +112,7 @@ test "a body that's changed, cut short or misplaced is refused" {
   (entry, body) = encoded(brick_of((_, k) => 500 + k), each(u8(0), 0b100))
   expect decoded(entry, body) is not none
   expect decoded(entry, body, number: 8) is none
+  expect decoded(entry, body, stamp: 8) is none
   for at in 0..body.size {
     var changed = copy body
     changed[at] ^= 1

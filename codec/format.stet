@@ -5,12 +5,15 @@
 //                the fine tolerance, the coarse tolerance and the margin, in 2 bytes each
 //                the number of thresholds in 4 bytes, and then each in 2
 //   The bodies   one for each brick that isn't uniform (brick.stet)
-//   The trailer  the index, which has an entry of 3 bytes for each brick
+//   The trailer  the stamp of each layer of bricks, in 4 bytes (stamps.stet)
+//                the index, which has an entry of 3 bytes for each brick
 //                each material's voxel count, in 8 bytes
 //                the CRC-32C of the header and the rest of the trailer, in 4 bytes
 //
 // Bricks are in the same order as voxels. The index comes last so that a scan can be written as it
 // arrives, and the header gives its size so that a reader can find it.
+//
+// Version 1 is still read. Its trailer has no stamps, and its bodies are as if each stamp were 0.
 
 import crc
 import ./brick { StoredScan }
@@ -20,7 +23,9 @@ import ./materials { Settings }
 import ./space { Point, Shape, Side }
 
 const magic = "FOSSIL"
-const version = 1
+const version = 2
+const unstamped_version = 1
+pub const stamp_size = 4
 const count_size = 8
 const checksum_size = 4
 
@@ -122,7 +127,10 @@ pub fn header_size(start: [u8]) -> Size fails Damaged {
   }
 
   if not start.starts_with(magic) { fail Damaged.not_a_scan }
-  if start.le16(6) is some(found) and found != version { fail Damaged.unknown_version(found) }
+  if start.le16(6) is some(found) and found != version and found != unstamped_version {
+    fail Damaged.unknown_version(found)
+  }
+
   threshold_count = start.le32(26) else fail Damaged.truncated
 
   // They all differ, so there can't be more.
@@ -154,23 +162,32 @@ inline fn read_side(bytes: [u8], at: Size) -> Side fails Damaged {
   Side.of(bytes.load_le32(at)) else fail Damaged.bad_header
 }
 
+// Whether a file's trailer starts with stamps.
+pub fn has_stamps(header_bytes: [u8]) -> Bool { header_bytes.le16(6) != unstamped_version }
+
+// The size of a trailer from its index on.
 pub fn trailer_size(index_size: Size, material_count: Size) -> Int {
   index_size + count_size * material_count + checksum_size
 }
 
-pub fn trailer(header_bytes: [u8], take index: List<u8>, counts: [Int]) -> List<u8> {
-  claim index.is_prefix_of(result)
-    and result.size == index.size + count_size * counts.size + checksum_size
+pub fn trailer(header_bytes: [u8], stamps: [u32], index: [u8], counts: [Int]) -> List<u8> {
+  spec start = stamp_size * stamps.size
+  claim result.size == start + index.size + count_size * counts.size + checksum_size
+    and result[start..start + index.size] == index
 
-  var bytes = index
+  var bytes = List<u8>()
+  bytes.reserve_exact(stamp_size * stamps.size + trailer_size(index.size, counts.size))
+  for stamp in stamps { bytes.put_le32(stamp) }
+  bytes.extend(index)
   for count in counts { bytes.put_le64(u64(count)) }
   bytes.put_le32(checksum(header_bytes, bytes))
   bytes
 }
 
-// Checks a trailer, and returns its index and its counts.
+// Checks a trailer, and returns its index and its counts. `bytes` has all that follows its stamps.
 pub fn read_trailer(
   header_bytes: [u8],
+  stamp_bytes: [u8],
   take bytes: List<u8>,
   index_size: Size,
 ) -> (List<u8>, List<Int>) fails Damaged {
@@ -180,7 +197,8 @@ pub fn read_trailer(
   claim if succeeds { result.0 == bytes[..index_size] }
 
   end = bytes.size - checksum_size
-  if checksum(header_bytes, bytes[..end]) != bytes.load_le32(end) { fail Damaged.bad_trailer }
+  found = checksum(header_bytes + stamp_bytes, bytes[..end])
+  if found != bytes.load_le32(end) { fail Damaged.bad_trailer }
   counts = bytes[index_size..end].load_le64s(count => Int.of(count) else fail Damaged.bad_trailer)
   bytes.truncate(index_size)
   (bytes, counts)

@@ -24,7 +24,9 @@ pub type Index {
   quantizer: Quantizer,
   entries: List<u8>,
   offsets: Offsets,
+  layer_stamps: List<u32>,
 }
+  claim @layer_stamps.size == @shape.layers()
   claim @shape.volume() <= 1 << 56 and @entries.size == @shape.bricks() * entry_size
   claim brick.are_valid_entries(@entries)
   claim @offsets.are_for(
@@ -82,14 +84,34 @@ pub fn Index.read<E>(file_size: Size, fetch: fn(Size, Size) -> List<u8>? fails E
 
   proof space.bricks_are_few(shape)
   index_size = Size.of(brick.count_in(shape) * entry_size) else fail Damaged.truncated
-  trailer_start = file_size - format.trailer_size(index_size, settings.thresholds.size + 1)
+  index_start = file_size - format.trailer_size(index_size, settings.thresholds.size + 1)
+  layers = shape.z.ceil_div(brick_side)
+  stamps_size = if format.has_stamps(header) { layers * format.stamp_size } else { 0 }
+  trailer_start = index_start - stamps_size
   if trailer_start < header.size { fail Damaged.truncated }
-  trailer = fetch_exactly(trailer_start, file_size - trailer_start, fetch)
-  (entries, counts) = format.read_trailer(header, trailer, index_size)
+
+  // These are fetched apart, so that the index can stay where it arrives.
+  stamp_bytes = if stamps_size > 0 { fetch_exactly(trailer_start, stamps_size, fetch) } else { [] }
+  rest = fetch_exactly(index_start, file_size - index_start, fetch)
+  (entries, counts) = format.read_trailer(header, stamp_bytes, rest, index_size)
   if counts.sum(count => i128(count)) != voxel_count { fail Damaged.bad_trailer }
 
   starts = Offsets.find(entries, header.size, trailer_start) else fail Damaged.bad_trailer
-  Index { shape, quantizer: Quantizer(settings), settings, counts, entries, offsets: starts }
+  layer_stamps = if stamps_size > 0 {
+    stamp_bytes.load_le32s(stamp => stamp)
+  } else {
+    List.filled(layers, u32(0))
+  }
+
+  Index {
+    shape,
+    quantizer: Quantizer(settings),
+    settings,
+    counts,
+    entries,
+    offsets: starts,
+    layer_stamps,
+  }
 }
 
 fn fetch_exactly<E>(at: Size, size: Size, fetch: fn(Size, Size) -> List<u8>? fails E) -> List<u8>

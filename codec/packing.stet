@@ -18,6 +18,7 @@ import ./planes { CodeBytes, plane_size }
 import ./plans { GroupPlan, Plan }
 import ./rows { Row, four, lanes, row_at }
 import ./space { Point }
+import ./stamps
 
 // Planes are written eight at a time, even past the end of a body, where the next one overwrites
 // them. So a body is handled as the start of a window that's large enough for any such write.
@@ -61,18 +62,23 @@ pub spec fn are_stored(
   }
 }
 
-// Returns how many voxels each material has.
+// How many voxels each material has, and the checksums of the bodies, which still need their stamp.
+pub data Packed { counts: List<Int>, checksums: List<u8> }
+
 pub simd fn pack(
   band: Band,
   layer: Layer,
   plan: Plan,
   quantizer: Quantizer,
   edit output: [u8],
-) -> List<Int> {
+) -> Packed {
   spec count = band.brick_count()
   spec is_planned = plan.entries.size == count * entry_size
     and every n in 0..count { plan.allows(n, band.site(layer, n), quantizer) }
-  claim if is_planned { are_counts(result, count, band, layer, quantizer.thresholds) }
+  claim if is_planned {
+    are_counts(result.counts, count, band, layer, quantizer.thresholds)
+  }
+
   claim if is_planned { are_stored(output, count, band, layer, plan, quantizer) }
 
   in_row = band.bricks_in_row()
@@ -113,8 +119,7 @@ pub simd fn pack(
   // Reading a body just after it was written would stall, so the checksums come last.
   prove band.brick_count() / in_row * in_row == count
   first_number = brick.number_at(Point { x: 0, y: band.from_y, z: layer.z }, band.shape)
-  seal_all(plan.entries, first_number, edit output)
-  counts
+  Packed { counts, checksums: stamps.seal(plan.entries, first_number, edit output) }
 }
 
 // Counts one brick's voxels, and writes all but the checksum of its body. Returns the size of that.
@@ -196,29 +201,6 @@ inline fn add_brick(
 
   if not has_room { output[..size].copy_from(spare[..size]) }
   size
-}
-
-inline fn seal_all(entries: [u8], first_number: Size, edit bodies: [u8]) {
-  claim every n in 0..entries.size / entry_size {
-    Stored.at(entries, bodies, n) == Stored.at(entries, old bodies, n)
-  }
-
-  var at: Size = 0
-  for n in 0..entries.size / entry_size {
-    invariant at == offset_at(entries, n)
-      and at <= bodies.size
-      and bodies[at..] == (old bodies)[at..]
-    invariant every done in 0..n {
-      Stored.at(entries, bodies, done) == Stored.at(entries, old bodies, done)
-    }
-
-    size = brick.size_in(entries.chunk(n, entry_size))
-    prove size == brick.size_at(entries, n)
-    spec before = bodies
-    if size > 0 { brick.seal(edit bodies[at..at + size], first_number + n) }
-    proof earlier_bodies_stay(entries, before, bodies, n)
-    at += size
-  }
 }
 
 type InsideSide = Int where 1 <= it <= brick_side

@@ -12,6 +12,9 @@ type Strip {
   number_step: Size,
   entries: List<u8>,
 
+  // The stamp of the layer that it's in.
+  stamp: u32,
+
   // Where its bodies are. Those that are next to each other in the file share a range.
   ranges: List<Range>,
 }
@@ -52,14 +55,15 @@ inline fn Index.strip(self, stack: Stack, n: Size) -> Strip {
   prove column * column_step >= 0 and row * row_step >= 0 and sheet * sheet_step >= 0
   prove column_step == number_step(@shape, stack) and (count - 1) * column_step >= 0
   first = column * column_step + row * row_step + sheet * sheet_step
+  stamp = @layer_stamps[if stack.axis == :z { sheet } else { row }]
   if column_step == 1 {
-    @solid_strip(first, count)
+    @solid_strip(first, count, stamp)
   } else {
-    @spread_strip(first, column_step, count)
+    @spread_strip(first, column_step, count, stamp)
   }
 }
 
-simd fn Index.solid_strip(self, first: Size, count: Size) -> Strip {
+simd fn Index.solid_strip(self, first: Size, count: Size, stamp: u32) -> Strip {
   proved require first + count <= @shape.bricks()
   claim never panics
   claim @is_strip(result, first, 1, count)
@@ -69,10 +73,10 @@ simd fn Index.solid_strip(self, first: Size, count: Size) -> Strip {
   size = @offsets.of_body(first + count, @entries) - at
   entries = @entries[first * entry_size..(first + count) * entry_size]
   ranges: List<Range> = if size > 0 { [Range { at, size }] } else { [] }
-  Strip { first, number_step: 1, entries, ranges }
+  Strip { first, number_step: 1, entries, stamp, ranges }
 }
 
-simd fn Index.spread_strip(self, first: Size, number_step: Size, count: Size) -> Strip {
+simd fn Index.spread_strip(self, first: Size, number_step: Size, count: Size, stamp: u32) -> Strip {
   proved require count >= 1
     and 1 <= number_step
     and first + (count - 1) * number_step < @shape.bricks()
@@ -101,7 +105,7 @@ simd fn Index.spread_strip(self, first: Size, number_step: Size, count: Size) ->
     }
   }
 
-  Strip { first, number_step, entries, ranges }
+  Strip { first, number_step, entries, stamp, ranges }
 }
 
 inline fn add_range(edit ranges: List<Range>, range: Range, end: ProofOnly<Int>) {
@@ -313,7 +317,7 @@ simd fn Strip.find_damage(self, bodies: [u8]) -> Size? {
       and size == size_at(@entries, n)
     for line in 0..5 { rest.prefetch(2048 + 64 * line) }
     number = @first + n * @number_step
-    if not brick.is_intact(entry, rest[..size], number) { return number }
+    if not brick.is_intact(entry, rest[..size], number, @stamp) { return number }
     rest = rest[size..]
   }
 

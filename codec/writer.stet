@@ -8,9 +8,10 @@ import ./brick { Stored, StoredScan, brick_side, entry_size, offset_at }
 import ./format
 import ./grid { Quantizer }
 import ./materials { BadSettings, Settings }
-import ./packing
+import ./packing { Packed }
 import ./plans { Plan }
 import ./space { Picture, Shape, Volume, part_of }
+import ./stamps
 
 pub data WrongCount { expected: Size, given: Int }
 pub type BadSize = too_large | wrong_count(WrongCount)
@@ -59,6 +60,7 @@ pub type Writer {
   quantizer: Quantizer,
 
   // What the trailer needs.
+  layer_stamps: List<u32> = [],
   index: List<u8> = [],
   counts: List<Int>,
 
@@ -282,11 +284,12 @@ fn Writer.add_layer(edit self, edit output: List<u8>) {
     z,
   }
 
-  tallies = pack_bands(@bands, layers, planned, @quantizer, edit output, proof_only(work))
-  for tally in tallies {
-    for material, count in tally { @counts[material] += count }
+  (packed, stamp) = pack_bands(@bands, layers, planned, @quantizer, edit output, proof_only(work))
+  for band in packed {
+    for material, count in band.counts { @counts[material] += count }
   }
 
+  @layer_stamps.push(stamp)
   add_entries(planned, edit @index)
   @written = proof_only(@written + output[start..])
   proof layer_is_written(work, was.index, was.written, output[start..], @bands.size)
@@ -312,7 +315,7 @@ inline fn layer_of(
   Layer.of(z, n => stored[min(z + n, end_z - 1) % depth].chunk(band, part_size))
 }
 
-// Appends the bodies of each band in turn, and returns each band's counts.
+// Appends the bodies of each band in turn, and returns each band's counts and the layer's stamp.
 inline fn pack_bands(
   all_bands: [Band],
   layers: [Layer],
@@ -320,7 +323,7 @@ inline fn pack_bands(
   quantizer: Quantizer,
   edit output: List<u8>,
   work: ProofOnly<Work>,
-) -> List<List<Int>> {
+) -> (List<Packed>, u32) {
   spec start = old output.size
   proved require work.is_planned()
     and work.bands == all_bands
@@ -344,12 +347,26 @@ inline fn pack_bands(
   proof parts_are_in_order(work)
 
   // allow(slow-guard): the check takes one step for each band.
-  parallel.map_parts(edit output, bounds, (n, edit bodies) => {
+  packed = parallel.map_parts(edit output, bounds, (n, edit bodies) => {
     invariant output.size == end and output[..start] == old output
     invariant every done in 0..n { work.has_band(done, output[bounds[done]..bounds[done + 1]]) }
 
     pack_band(all_bands[n], layers[n], planned[n], quantizer, edit bodies, work, n)
   })
+
+  stamp = stamps.of_layer(packed.map(band => band.checksums[..]))
+  spec sealed = output
+
+  // allow(slow-guard): the check takes one step for each band.
+  parallel.parts(edit output, bounds, (n, edit bodies) => {
+    invariant output.size == end and output[..start] == old output
+    invariant output[bounds[n]..] == sealed[bounds[n]..]
+    invariant every done in 0..n { work.has_band(done, output[bounds[done]..bounds[done + 1]]) }
+
+    stamp_band(stamp, planned[n], edit bodies, work, n)
+  })
+
+  (packed, stamp)
 }
 
 inline fn pack_band(
@@ -360,18 +377,25 @@ inline fn pack_band(
   edit bodies: [u8],
   work: ProofOnly<Work>,
   n: Size,
-) -> List<Int> {
+) -> Packed {
   proved require work.is_planned()
     and n < work.bands.size
     and bodies.size == plan.size
     and work.quantizer == quantizer
   proved require work.bands[n] == band and work.layers[n] == layer and work.planned[n] == plan
   claim work.has_band(n, bodies)
-  claim packing.are_counts(result, band.bricks(), band, layer, quantizer.thresholds)
+  claim packing.are_counts(result.counts, band.bricks(), band, layer, quantizer.thresholds)
 
-  counts = packing.pack(band, layer, plan, quantizer, edit bodies)
+  packed = packing.pack(band, layer, plan, quantizer, edit bodies)
   proof packed_band_is_kept(work, n, bodies)
-  counts
+  packed
+}
+
+inline fn stamp_band(stamp: u32, plan: Plan, edit bodies: [u8], work: ProofOnly<Work>, n: Size) {
+  proved require work.planned.get(n) == plan and work.has_band(n, bodies)
+  claim work.has_band(n, bodies)
+
+  stamps.apply(stamp, plan.entries, edit bodies)
 }
 
 inline fn add_entries(planned: [Plan], edit index: List<u8>) {
@@ -390,5 +414,5 @@ inline fn forget_layer(z: Size, edit all_bands: [Band], volume: ProofOnly<Volume
 pub fn Writer.into_trailer(take self) -> List<u8> {
   claim @has_trailer(result)
 
-  format.trailer(format.header(@shape, @settings), take @index, @counts)
+  format.trailer(format.header(@shape, @settings), @layer_stamps, @index, @counts)
 }

@@ -1,6 +1,7 @@
 import codec
-import fossil { Settings, Shape }
-import ./model
+import fossil { Axis, Damaged, Index, Scan, Settings, Shape }
+import ./model { SmallSide }
+import ./plain
 
 const settings = Settings { thresholds: [100], fine_tolerance: 1, coarse_tolerance: 9, margin: 2 }
 
@@ -8,23 +9,62 @@ const settings = Settings { thresholds: [100], fine_tolerance: 1, coarse_toleran
 test "the format, worked by hand" {
   voxels: List<u16> = [10, 12, 10, 12, 10, 12, 10, 12, 11, 11, 11, 11, 99, 100]
   parts = [
-    "464f5353494c 0100 0e000000 01000000 01000000 0100 0900 0200 01000000 6400",
+    "464f5353494c 0200 0e000000 01000000 01000000 0100 0900 0200 01000000 6400",
 
     // The second brick is split. Its first block is fine but uniform, and its second has a
     // boundary. The other six are outside the scan.
-    "200b00 216300 000b00 000b00 000b00 000b00 000b00 000b00 0200000000000000 59b0a11e",
+    "200b00 216300 000b00 000b00 000b00 000b00 000b00 000b00 0200000000000000 03d4080e",
+
+    // The stamp of the only layer.
+    "5a64a910",
 
     // The first brick is the single value 11, and the second has a body of 36 bytes.
-    "000b00 802400 0d00000000000000 0100000000000000 bd796453",
+    "000b00 802400 0d00000000000000 0100000000000000 2ab0caf9",
   ]
 
   compressed = fossil.compress(Shape { x: 14, y: 1, z: 1 }, voxels, settings)
   expect codec.hex(compressed) == parts.join("").replace(" ", "")
 }
 
-test "a uniform scan takes three bytes for each brick" {
+fn decode_all(file: [u8]) -> List<u16> fails Damaged { Scan.open(file).voxels() }
+
+test "the same scan in version 1 is still read" {
+  parts = [
+    "464f5353494c 0100 0e000000 01000000 01000000 0100 0900 0200 01000000 6400",
+    "200b00 216300 000b00 000b00 000b00 000b00 000b00 000b00 0200000000000000 59b0a11e",
+    "000b00 802400 0d00000000000000 0100000000000000 bd796453",
+  ]
+
+  file = codec.from_hex(parts.join("").replace(" ", "")) else panic("it's hex")
+  expect decode_all(file) == List.filled(12, u16(11)) + [99, 101]
+  for bit in 0..8 * file.size {
+    var damaged = copy file
+    damaged[bit / 8] ^= u8(1) << (bit % 8)
+    expect decode_all(damaged) fails _
+  }
+}
+
+test "so is any other" (x: SmallSide, y: SmallSide, z: SmallSide, seed: u64) {
+  rock = model.speckled_rock(Shape { x, y, z }, 700, seed)
+  (earlier, file) =
+    (plain.compress(rock, settings, 1), fossil.compress(rock.shape, rock.voxels, settings))
+  scan = Scan.open(file)
+  expect Scan.open(earlier).voxels() == scan.voxels()
+
+  index = Index.read(earlier.size, (at, size) => {
+    expect size > 0
+    copy earlier[at..at + size]
+  })
+
+  expect index.counts == scan.index.counts
+  for axis in Axis.all {
+    expect index.slice(axis, 0, (at, size) => copy earlier[at..at + size]) == scan.slice(axis, 0)
+  }
+}
+
+test "a uniform scan takes three bytes for each brick, and four for each layer" {
   air = model.volume_of(Shape { x: 16, y: 41, z: 9 }, p => 20 + p.x)
-  expect fossil.compress(air.shape, air.voxels, settings).size == 32 + 2 * 6 * 2 * 3 + 20
+  expect fossil.compress(air.shape, air.voxels, settings).size == 32 + 2 * 4 + 2 * 6 * 2 * 3 + 20
 }
 
 test "the voxels have to fill the shape exactly" {

@@ -4,7 +4,7 @@ import ./model
 
 const settings = Settings { thresholds: [1100, 1300], fine_tolerance: 2, coarse_tolerance: 50 }
 
-// It has two bricks, so its header has 34 bytes and its trailer has 34.
+// It has two bricks, so its header has 34 bytes and its trailer has 38.
 fn sample() -> List<u8> {
   ramp = model.volume_of(Shape { x: 10, y: 2, z: 3 }, p => 1000 + 40 * p.x)
   fossil.compress(ramp.shape, ramp.voxels, settings)
@@ -16,7 +16,7 @@ fn forged(at: Int, bytes: [u8]) -> List<u8> {
   start = if at < 0 { file.size + at } else { at }
   file[start..start + bytes.size].copy_from(bytes)
   end = file.size - 4
-  file.store_le32(end, crc.crc32c(0, file[..34] + file[end - 30..end]))
+  file.store_le32(end, crc.crc32c(0, file[..34] + file[end - 34..end]))
   file
 }
 
@@ -31,7 +31,7 @@ test "a scan says what it holds" {
 test "opening a scan reads no brick" {
   file = sample()
   _ = Index.read(file.size, (at, size) => {
-    expect at + size <= 34 or at >= file.size - 34
+    expect at + size <= 34 or at >= file.size - 38
     copy file[at..at + size]
   })
 }
@@ -39,7 +39,7 @@ test "opening a scan reads no brick" {
 test "other files are told apart from damaged ones" {
   expect Scan.open("") fails :not_a_scan
   expect Scan.open("II*\0 is how a TIFF file starts, and it goes on") fails :not_a_scan
-  expect Scan.open(forged(6, [2])) fails :unknown_version(2)
+  expect Scan.open(forged(6, [3])) fails :unknown_version(3)
 }
 
 test "a scan that's cut short or added to is refused" {
@@ -80,7 +80,7 @@ test "a file that's cut short is never asked for more than it has" {
 }
 
 test "no forged byte in the header or the trailer causes a panic" {
-  for at in -34..34 {
+  for at in -38..34 {
     for byte in [u8(0), 1, 7, 16, 32, 128, 255] {
       file = forged(at, [byte])
       scan = Scan.open(file) catch _ { continue }

@@ -95,9 +95,9 @@ fn is_fine(volume: Volume, block: Point, settings: Settings) -> Bool {
   false
 }
 
-pub fn compress(volume: Volume, settings: Settings) -> List<u8> {
+pub fn compress(volume: Volume, settings: Settings, version: u16 = 2) -> List<u8> {
   var header = copy "FOSSIL".bytes
-  header.put_le16(1)
+  header.put_le16(version)
   for side in [volume.shape.x, volume.shape.y, volume.shape.z] { header.put_le32(u32(side)) }
   for n in [settings.fine_tolerance, settings.coarse_tolerance, settings.margin] {
     header.put_le16(n)
@@ -106,11 +106,29 @@ pub fn compress(volume: Volume, settings: Settings) -> List<u8> {
   header.put_le32(u32(settings.thresholds.size))
   for threshold in settings.thresholds { header.put_le16(threshold) }
 
-  var bodies = List<u8>(), trailer = List<u8>()
-  for number, brick in bricks_of(volume.shape) {
-    bodies += compress_brick(volume, brick, number, settings, edit trailer)
+  var bodies = List<u8>(), trailer = List<u8>(), index = List<u8>(), number = 0
+  for layer in bricks_of(volume.shape).chunks_by(brick => brick.z) {
+    var unstamped = List<(List<u8>, u32)>(), checksums = List<u8>()
+    for brick in layer {
+      contents = compress_brick(volume, brick, settings, edit index)
+      if not contents.is_empty() {
+        checksum = crc.crc32c(u32(number), contents)
+        checksums.put_le32(checksum)
+        unstamped.push((contents, checksum))
+      }
+
+      number += 1
+    }
+
+    stamp = if version == 1 { 0 } else { crc.crc32c(0, checksums) }
+    if version > 1 { trailer.put_le32(stamp) }
+    for (contents, checksum) in unstamped {
+      bodies += contents
+      bodies.put_le32(checksum ^ stamp)
+    }
   }
 
+  trailer += index
   var counts = List.filled(settings.thresholds.size + 1, u64(0))
   for density in volume.voxels { counts[material(density, settings)] += 1 }
   for count in counts { trailer.put_le64(count) }
@@ -118,11 +136,10 @@ pub fn compress(volume: Volume, settings: Settings) -> List<u8> {
   header + bodies + trailer
 }
 
-// Adds the brick's entry to the index, and returns its body.
+// Adds the brick's entry to the index, and returns its body without the checksum.
 fn compress_brick(
   volume: Volume,
   brick: Point,
-  number: Int,
   settings: Settings,
   edit index: List<u8>,
 ) -> List<u8> {
@@ -152,10 +169,9 @@ fn compress_brick(
     }
   }
 
-  if whole.width > 0 { body.put_le32(crc.crc32c(u32(number), body)) }
   if is_split {
     index.push(128)
-    index.put_le16(u16(body.size))
+    index.put_le16(u16(body.size + 4))
   } else {
     put_grid(whole, edit index)
   }

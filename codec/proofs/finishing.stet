@@ -14,7 +14,9 @@ pub spec fn Writer.is_in_step(self) -> Bool {
 }
 
 pub spec fn Writer.has_trailer(self, trailer: [u8]) -> Bool {
-  @index.is_prefix_of(trailer) and trailer.size == @index.size + 8 * @counts.size + 4
+  start = format.stamp_size * @layer_stamps.size
+  trailer.size == start + @index.size + 8 * @counts.size + 4
+    and trailer[start..start + @index.size] == @index
 }
 
 // So what's left of the scan is whole slices too.

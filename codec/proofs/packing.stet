@@ -257,17 +257,6 @@ proof fn packed_brick_is_stored(
   }
 }
 
-// Writing the nth body leaves the earlier ones alone.
-proof fn earlier_bodies_stay(entries: [u8], before: [u8], after: [u8], n: Int) {
-  spec at = offset_at(entries, n)
-
-  require before.size == after.size, at <= after.size, after[..at] == before[..at]
-
-  claim every earlier in 0..n {
-    brick.body_at(entries, after, earlier) == brick.body_at(entries, before, earlier)
-  }
-}
-
 // What stays the same while a band is packed.
 spec data Work { band: Band, layer: Layer, plan: Plan, quantizer: Quantizer }
 
@@ -299,6 +288,6 @@ proof fn one_more_brick(
 
   claim work.is_done(n + 1, end, after, counts)
 
-  earlier_bodies_stay(entries, before, after, n)
+  brick.earlier_bodies_stay(entries, before, after, n)
   prove are_counts(counts, n + 1, work.band, work.layer, work.quantizer.thresholds)
 }
