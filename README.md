@@ -84,10 +84,10 @@ proved.stet states the main promises in terms of the public calls, and is the pl
 - A Scan's slices, in all three directions, and its regions have exactly the densities that its whole scan has there. They're refused as outside the scan exactly when they reach outside it.
 - No file, however damaged or forged, makes `Scan.open`, `slice`, `region` or `voxels` panic. Nor can any bytes that a `fetch` returns make an Index or a Viewer panic, even if the file changes between reads.
 - An Encoder refuses a piece exactly when that would make too many voxels, and then is unchanged. It refuses to finish exactly when some are missing.
-- Settings are accepted exactly when the thresholds rise, the fine tolerance is at most the coarse one, and the margin is at least 1.
+- Settings are accepted exactly when the thresholds rise, the fine tolerance is at most the coarse one, and the margin is at least 1. Besides bad settings, `compress` refuses only the wrong number of voxels, a new Encoder only a shape of more than 2^56, and `count_materials` nothing.
 
 **Where the proofs stop**
-- What's proved about densities holds whenever the calls return an answer. That compressing valid input returns, without a failure or a panic, and that the file is then never refused as damaged, is only tested.
+- What's proved about densities holds whenever the calls return an answer. That compressing valid input doesn't panic or hang, and that the file is then never refused as damaged, is only tested.
 - It's proved for a Scan. An Index and a Viewer use the same decoder, but that they hand it the right bytes from `fetch` is only tested.
 - The counts that compressing finds are proved exact for each band, which is some rows of bricks in one layer. Adding those up into `index.counts` is only tested, and so is `count_materials`.
 - The proofs assume that memory doesn't run out, and that your `fetch` doesn't panic. A file can hold about 170 voxels for each of its bytes, so look at `index.shape` before decoding all of one that you don't trust.

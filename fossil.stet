@@ -36,6 +36,7 @@ pub type OutsideScan = index.OutsideScan
 // Compresses a scan that's all in memory. In `voxels`, x varies fastest and z slowest.
 pub fn compress(shape: Shape, voxels: [u16], settings: Settings) -> List<u8>
     fails BadSettings | BadSize {
+  claim succeeds == (settings.are_valid() and voxels.size == shape.volume())
   claim if succeeds { writer.is_compressed(result, shape, voxels, settings) }
 
   writer.compress(shape, voxels, settings)
@@ -89,6 +90,8 @@ pub fn Scan.voxels(self) -> List<u16> fails Damaged {
 
 // Returns how many of the voxels are in each material.
 pub fn count_materials(voxels: [u16], settings: Settings) -> List<Int> fails BadSettings {
+  claim succeeds == settings.are_valid()
+
   settings.check()
   var counts = List.filled(settings.thresholds.size + 1, 0)
   materials.tally(voxels, settings.thresholds, edit counts)

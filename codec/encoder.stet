@@ -42,6 +42,7 @@ pub spec fn has_streamed(
 }
 
 pub fn Encoder.new(shape: Shape, settings: Settings) -> Encoder fails BadSettings | BadSize {
+  claim succeeds == (settings.are_valid() and shape.volume() <= 1 << 56)
   claim if succeeds { has_streamed(result, shape, settings, [], []) }
 
   (writer, header) = (Writer(shape, settings), format.header(shape, settings))

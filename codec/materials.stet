@@ -30,9 +30,14 @@ BadSettings is Shown {
   }
 }
 
+pub spec fn Settings.are_valid(self) -> Bool {
+  (every i in 1..@thresholds.size { @thresholds[i - 1] < @thresholds[i] })
+    and @fine_tolerance <= @coarse_tolerance
+    and @margin >= 1
+}
+
 pub fn Settings.check(self) fails BadSettings {
-  spec is_rising = every i in 1..@thresholds.size { @thresholds[i - 1] < @thresholds[i] }
-  claim succeeds == (is_rising and @fine_tolerance <= @coarse_tolerance and @margin >= 1)
+  claim succeeds == @are_valid()
   claim if succeeds { cells.is_rising(@thresholds) }
 
   // Sorting them here would renumber the caller's materials.

@@ -39,6 +39,7 @@ pub spec fn is_compressed(file: [u8], shape: Shape, voxels: [u16], settings: Set
 }
 
 pub fn compress(shape: Shape, voxels: [u16], settings: Settings) -> List<u8> {
+  claim succeeds == (settings.are_valid() and voxels.size == shape.volume())
   claim if succeeds { is_compressed(result, shape, voxels, settings) }
 
   var writer = Writer(shape, settings)
@@ -79,6 +80,7 @@ pub type Writer {
 }
 
 pub fn Writer.new(shape: Shape, settings: Settings) -> Writer fails BadSettings | BadSize {
+  claim succeeds == (settings.are_valid() and shape.volume() <= 1 << 56)
   claim if succeeds {
     result.is_in_step()
       and result.shape == shape
