@@ -1,6 +1,6 @@
 // Reads scans through a `fetch`, where the claims only say that nothing panics.
 
-import fossil { Axis, Point, Scan, Settings, Shape, Viewer }
+import fossil { Axis, Index, Point, Scan, Settings, Shape, Viewer }
 import random
 import tasks
 import ./model { Volume }
@@ -152,6 +152,46 @@ test "every kind of read names the first damaged brick that it touches, or else 
       expect scan.region(box.corner, box.shape) == box.cut_from(whole)
       expect scan.index.region(box.corner, box.shape, fetch) == box.cut_from(whole)
     }
+  }
+}
+
+data Offline { call: Int }
+
+// It fails in the call with the given number, counting from 1.
+fn unreliable(file: [u8], at: Size, size: Size, bad_call: Int, edit calls: Int) -> List<u8>? {
+  calls += 1
+  if calls == bad_call { fail Offline { call: calls } }
+  fetch_from(file, at, size)
+}
+
+type Read = slice | viewer | region
+
+fn open_and_read(file: [u8], read: Read, axis: Axis, bad_call: Int, edit calls: Int) -> List<u16> {
+  index = Index.read(file.size, (at, size) => unreliable(file, at, size, bad_call, edit calls))
+  var viewer = Viewer(index)
+  box = slice_box(index.shape, axis, 9)
+  match read {
+    :slice =>
+      index.slice(axis, 9, (at, size) => unreliable(file, at, size, bad_call, edit calls)).voxels
+    :viewer =>
+      viewer.slice(axis, 9, (at, size) => unreliable(file, at, size, bad_call, edit calls)).voxels
+    :region => index.region(
+      box.corner,
+      box.shape,
+      (at, size) => unreliable(file, at, size, bad_call, edit calls),
+    )
+  }
+}
+
+test "whichever fetch fails, the caller gets that failure, and nothing more is fetched" {
+  (read, axis) = (each(Read.all), each(Axis.all))
+  file = patchwork(Shape { x: 18, y: 18, z: 18 }, 3, 1)
+  var total = 0
+  expect open_and_read(file, read, axis, 0, edit total) == Scan.open(file).slice(axis, 9).voxels
+  for call in 1..=total {
+    var calls = 0
+    expect open_and_read(file, read, axis, call, edit calls) fails Offline { call }
+    expect calls == call
   }
 }
 

@@ -135,10 +135,34 @@ test "a region that takes several batches is put together in order" {
   expect region == voxels[12..]
 }
 
+test "so is one that's away from the scan's edges" {
+  // It touches four bricks in each of 8,200 layers, and only every hundredth layer has bodies.
+  shape = Shape { x: 17, y: 17, z: 65_600 }
+  var voxels = List.filled(17 * 17 * shape.z, u16(0))
+  for z in 0..shape.z by 800 { voxels[(z * 17 + 16) * 17 + 15] = u16(z / 800 + 1) }
+  voxels[voxels.size - 1] = 500
+
+  exact = Settings { thresholds: [], fine_tolerance: 0, coarse_tolerance: 0 }
+  file = fossil.compress(shape, voxels, exact)
+  (corner, box) = (Point { x: 15, y: 15, z: 0 }, Shape { ..shape, x: 2, y: 2 })
+  whole = Volume { shape, voxels }
+  region = Scan.open(file).index.region(corner, box, (at, size) => copy file[at..at + size])
+  expect region == model.points(corner, box).map(p => whole.at(p))
+}
+
 test "a region that reaches outside the scan is refused" {
   file = fossil.compress(Shape { x: 2, y: 2, z: 2 }, [1000; 8], usual)
   scan = Scan.open(file)
   n = each(-1, 1, Int.max_value(), Int.min_value())
   corner = each(Point { x: n, y: 0, z: 0 }, Point { x: 0, y: n, z: 0 }, Point { x: 0, y: 0, z: n })
   expect scan.region(corner, scan.index.shape) fails fossil.OutsideScan { .. }
+}
+
+test "the refusal gives the scan's shape, and not the region's" {
+  shape = Shape { x: 2, y: 2, z: 2 }
+  file = fossil.compress(shape, [1000; 8], usual)
+  scan = Scan.open(file)
+  expect scan.region(Point { x: 0, y: 0, z: 0 }, Shape { ..shape, y: 3 }) fails fossil.OutsideScan {
+    shape,
+  }
 }
