@@ -81,7 +81,9 @@ proved.stet states the main promises in terms of the public calls, and is the pl
 **Proved**, for every scan and all settings
 - When a scan is compressed, opened with `Scan.open` and decoded, every voxel is on its side of every threshold, and within the coarse tolerance. It's within the fine tolerance if it's near a boundary, whichever brick that boundary is in. So the decoded scan has exactly as many voxels of each material as the original.
 - The same holds if the scan was given to an Encoder, in pieces of any size.
-- A Scan's slices, in all three directions, and its regions have exactly the densities that its whole scan has there. They're refused as outside the scan exactly when they reach outside it.
+- A Scan's slices, in all three directions, and its regions have exactly the densities that its whole scan has there. They're refused as outside the scan exactly when they reach outside it, and so are an Index's.
+- An Image has its slice's width and height, and that many voxels, whether it's from a Scan, an Index or a Viewer.
+- `count_materials` gives each material's exact count.
 - No file, however damaged or forged, makes `Scan.open`, `slice`, `region` or `voxels` panic. Nor can any bytes that a `fetch` returns make an Index or a Viewer panic, even if the file changes between reads.
 - An Encoder refuses a piece exactly when that would make too many voxels, and then is unchanged. It refuses to finish exactly when some are missing.
 - Settings are accepted exactly when the thresholds rise, the fine tolerance is at most the coarse one, and the margin is at least 1. Besides bad settings, `compress` refuses only the wrong number of voxels, a new Encoder only a shape of more than 2^56, and `count_materials` nothing.
@@ -89,12 +91,12 @@ proved.stet states the main promises in terms of the public calls, and is the pl
 **Where the proofs stop**
 - What's proved about densities holds whenever the calls return an answer. That compressing valid input doesn't panic or hang, and that the file is then never refused as damaged, is only tested.
 - It's proved for a Scan. An Index and a Viewer use the same decoder, but that they hand it the right bytes from `fetch` is only tested.
-- The counts that compressing finds are proved exact for each band, which is some rows of bricks in one layer. Adding those up into `index.counts` is only tested, and so is `count_materials`.
+- The counts that compressing finds are proved exact for each band, which is some rows of bricks in one layer. Adding those up into `index.counts` is only tested.
 - The proofs assume that memory doesn't run out, and that your `fetch` doesn't panic. A file can hold about 170 voxels for each of its bytes, so look at `index.shape` before decoding all of one that you don't trust.
 
 **Only tested**, besides those
 - A slice or a region fetches the bodies of the bricks that it touches, once each, and nothing else. A Viewer doesn't fetch the ones that it's holding. Several tasks can read one Index at once.
-- An Image's width and height, and that a failure of `fetch` is passed on.
+- A failure of `fetch` is passed on, and a Viewer refuses the same slices as a Scan.
 - The file and the decoded densities are exactly those of a plain version that works a voxel at a time (tests/plain.tests). That's also what shows that a file is no larger than it should be. Streaming gives the same file as `compress`.
 
 **Checked at run time**

@@ -63,6 +63,7 @@ pub fn Scan.slice(self, axis: Axis, position: Int) -> Image fails Damaged | Outs
   claim never panics
   claim (fails OutsideScan) == not index.is_inside(box.0, box.1, @index.shape)
   claim if succeeds { @stored().gives_box(box.0, box.1, result.voxels) }
+  claim if succeeds { result.is_across(axis, @index.shape) }
 
   index.slice_by(@index.shape, axis, position, (corner, shape) => @region(corner, shape))
 }
@@ -91,6 +92,11 @@ pub fn Scan.voxels(self) -> List<u16> fails Damaged {
 // Returns how many of the voxels are in each material.
 pub fn count_materials(voxels: [u16], settings: Settings) -> List<Int> fails BadSettings {
   claim succeeds == settings.are_valid()
+  claim if succeeds {
+    result.size == settings.thresholds.size + 1 and every material, count in result {
+      count == materials.count_of(material, voxels, settings.thresholds)
+    }
+  }
 
   settings.check()
   var counts = List.filled(settings.thresholds.size + 1, 0)

@@ -170,12 +170,15 @@ pub fn read_index(file_size: Size) fails Damaged {
 
 pub fn read_region(index: Index, corner: Point, shape: Shape) fails Damaged | OutsideScan {
   claim never panics
+  claim (fails OutsideScan) == not indexes.is_inside(corner, shape, index.shape)
 
   _ = index.region(corner, shape, (at, size) => AnyFile.fetch(at, size))
 }
 
 pub fn read_slice(index: Index, axis: Axis, position: Int) fails Damaged | OutsideScan {
+  spec box = indexes.slice_box(index.shape, axis, position)
   claim never panics
+  claim (fails OutsideScan) == not indexes.is_inside(box.0, box.1, index.shape)
 
   _ = index.slice(axis, position, (at, size) => AnyFile.fetch(at, size))
 }

@@ -64,23 +64,63 @@ pub inline fn material_of(density: u16, thresholds: [u16]) -> Size {
   thresholds.partition_point(threshold => threshold <= density)
 }
 
+// How many voxels are at or above a material's own threshold, less those that reach the next.
+pub spec fn count_of(material: Int, voxels: [u16], thresholds: [u16]) -> Int {
+  count_from(material, voxels, thresholds) - count_from(material + 1, voxels, thresholds)
+}
+
+spec fn count_from(material: Int, voxels: [u16], thresholds: [u16]) -> Int {
+  if material <= 0 { return voxels.size }
+  threshold = thresholds.get(material - 1) else return 0
+  voxels.count(density => density >= threshold)
+}
+
 // Adds each voxel to the count of its material.
 pub simd fn tally(voxels: [u16], thresholds: [u16], edit counts: [Int]) {
   require counts.size == thresholds.size + 1
+  claim every material, count in counts {
+    count == (old counts)[material] + count_of(material, voxels, thresholds)
+  }
 
-  // A piece stays in the cache for all the thresholds, and its counts fit in 16-bit lanes.
-  for piece in voxels.chunks(8192) {
-    var remaining = piece.size
-    for material, threshold in thresholds {
-      var above = u16(0)
-      for density in piece {
-        above +%= if density >= threshold { 1 } else { 0 }
-      }
-
-      counts[material] += remaining - above
-      remaining = above
+  for start in 0..voxels.size by piece_size {
+    invariant every material, count in counts {
+      count
+        == (old counts)[material]
+          + count_of(material, voxels[..min(start, voxels.size)], thresholds)
     }
 
-    counts[thresholds.size] += remaining
+    end = min(start + piece_size, voxels.size)
+    prove voxels[..end] == voxels[..start] + voxels[start..end]
+    tally_piece(voxels[start..end], thresholds, edit counts)
   }
+}
+
+// A piece stays in the cache for all the thresholds, and its counts fit in 16-bit lanes.
+const piece_size = 8192
+
+inline fn tally_piece(piece: [u16], thresholds: [u16], edit counts: [Int]) {
+  proved require piece.size <= piece_size and counts.size == thresholds.size + 1
+  claim every material, count in counts {
+    count == (old counts)[material] + count_of(material, piece, thresholds)
+  }
+
+  var remaining = piece.size
+  for material, threshold in thresholds {
+    invariant remaining == count_from(material, piece, thresholds)
+    invariant every m, count in counts {
+      count == (old counts)[m] + if m < material { count_of(m, piece, thresholds) } else { 0 }
+    }
+
+    var above = u16(0)
+    for at, density in piece {
+      invariant above == piece[..at].count(each => each >= threshold)
+
+      above +%= if density >= threshold { 1 } else { 0 }
+    }
+
+    counts[material] += remaining - above
+    remaining = above
+  }
+
+  counts[thresholds.size] += remaining
 }

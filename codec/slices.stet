@@ -5,6 +5,13 @@ part of index
 // A slice's voxels, row by row. Of the two axes that are left, the earlier one runs along a row.
 pub data Image { width: space.Side, height: space.Side, voxels: List<u16> }
 
+// Whether it has the width, the height and the number of voxels of a scan's slices across an axis.
+pub spec fn Image.is_across(self, axis: Axis, scan: Shape) -> Bool {
+  @width == (if axis == :x { scan.y } else { scan.x })
+    and @height == (if axis == :z { scan.y } else { scan.z })
+    and @voxels.size == @width * @height
+}
+
 // Decodes the slice whose voxels all have the given position on the axis. `fetch` is as for
 // `Index.read`, and is asked only for the bricks that the slice touches.
 pub fn Index.slice<E>(
@@ -13,6 +20,8 @@ pub fn Index.slice<E>(
   position: Int,
   fetch: fn(Size, Size) -> List<u8>? fails E,
 ) -> Image fails Damaged | OutsideScan | E {
+  claim if succeeds { result.is_across(axis, @shape) }
+
   slice_by(@shape, axis, position, (corner, shape) => @region(corner, shape, fetch))
 }
 
@@ -65,9 +74,10 @@ pub fn Viewer.slice<E>(
   position: Int,
   fetch: fn(Size, Size) -> List<u8>? fails E,
 ) -> Image fails Damaged | OutsideScan | E {
+  claim if succeeds { result.is_across(axis, @index.shape) }
+
   slice_by(@index.shape, axis, position, (corner, shape) => {
     stack = @index.stack(corner, shape)
-    prove stack.has_bricks_like(slice_stack(@index.shape, axis))
     number = position / brick_side
     if not (@held is some(last) and last.axis == axis and last.number == number) {
       // The old sheet goes first, so that its memory can be used again.
