@@ -46,7 +46,7 @@ fn main() {
 
 A Viewer keeps the bricks of its last slice. Eight neighboring slices touch the same bricks, so it fetches them once for all eight. It borrows its index, so give each pane of a display its own.
 
-Compressing holds 8 + margin slices, about one more slice's worth of notes at a margin of 2, and the index. An Encoder that's given parts of slices holds one more. An index takes about 3.25 bytes for each brick, which is a 315th of the raw scan.
+Compressing holds 8 + margin slices, about one more slice's worth of notes at a margin of 2, and the index. An Encoder that's given parts of slices holds one more. Slices are held as whole bricks, so a scan that's one voxel wide in x takes about eight times that much. An index takes about 3.25 bytes for each brick, which is a 315th of the raw scan.
 
 Keep the original if you may want other thresholds later, since only the declared ones are protected.
 
@@ -73,7 +73,7 @@ These are for four cores with AVX-512, with the file in the system's cache. They
 | Decoding everything, 32 slices at a time | 1.7 s |
 | A scan of 512 voxels a side, in memory | 56 ms to compress, 0.25 ms for a slice, and 36 ms to decode |
 
-A slice across x is the slowest, because it needs a fetch for each brick, and those take about nine tenths of its time. The size depends on how noisy the scan is, next to the tolerances, and no real scan has been tried. A margin or a number of thresholds in the hundreds makes compressing about seven times slower. It's also much slower for each voxel if the scan is only a few voxels wide in x.
+A slice across x is the slowest, because it needs a fetch for each brick, and those take about nine tenths of its time. The size depends on how noisy the scan is, next to the tolerances, and no real scan has been tried. A margin or a number of thresholds in the hundreds makes compressing about seven times slower. That many thresholds can also make decoding five times slower, and tens of thousands make it hundreds of times slower. It's also much slower for each voxel if the scan is only a few voxels wide in x.
 
 ## What's proved, and what's tested
 proved.stet states the main promises in terms of the public calls, and is the place to start reading. The proofs are about the tuned code that runs. Their longer steps are in proofs/ and codec/proofs/. A first `stet prove --thorough` takes about five minutes on four cores.
@@ -92,7 +92,7 @@ proved.stet states the main promises in terms of the public calls, and is the pl
 - What's proved about densities holds whenever the calls return an answer. That compressing valid input doesn't panic or hang, and that the file is then never refused as damaged, is only tested.
 - It's proved for a Scan. An Index and a Viewer use the same decoder, but that they hand it the right bytes from `fetch` is only tested.
 - The counts that compressing finds are proved exact for each band, which is some rows of bricks in one layer. Adding those up into `index.counts` is only tested.
-- The proofs assume that memory doesn't run out, and that your `fetch` doesn't panic. A file can hold about 170 voxels for each of its bytes, so look at `index.shape` before decoding all of one that you don't trust.
+- The proofs assume that memory doesn't run out, and that your `fetch` doesn't panic. A file can hold about 170 voxels for each of its bytes, so look at `index.shape`, and the number of thresholds, before decoding all of one that you don't trust.
 
 **Only tested**, besides those
 - A slice or a region fetches the bodies of the bricks that it touches, once each, and nothing else. A Viewer doesn't fetch the ones that it's holding. Several tasks can read one Index at once.
