@@ -90,7 +90,6 @@ pub simd fn tally(voxels: [u16], thresholds: [u16], edit counts: [Int]) {
     }
 
     end = min(start + piece_size, voxels.size)
-    prove voxels[..end] == voxels[..start] + voxels[start..end]
     tally_piece(voxels[start..end], thresholds, edit counts)
   }
 }
@@ -106,6 +105,7 @@ inline fn tally_piece(piece: [u16], thresholds: [u16], edit counts: [Int]) {
 
   var remaining = piece.size
   for material, threshold in thresholds {
+    // The lower materials are counted, and `remaining` voxels are in this one or above.
     invariant remaining == count_from(material, piece, thresholds)
     invariant every m, count in counts {
       count == (old counts)[m] + if m < material { count_of(m, piece, thresholds) } else { 0 }

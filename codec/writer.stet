@@ -362,6 +362,8 @@ inline fn pack_bands(
   // allow(slow-guard): the check takes one step for each band.
   parallel.parts(edit output, bounds, (n, edit bodies) => {
     invariant output.size == end and output[..start] == old output
+
+    // The later bands are still as they were packed, and the stamped ones have kept their bricks.
     invariant output[bounds[n]..] == sealed[bounds[n]..]
     invariant every done in 0..n { work.has_band(done, output[bounds[done]..bounds[done + 1]]) }
 
