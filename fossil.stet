@@ -89,6 +89,12 @@ pub fn Scan.voxels(self) -> List<u16> fails Damaged {
   }
 }
 
+// Returns how many voxels of a box are in each material, given the box's lowest corner.
+pub fn Scan.count_materials(self, corner: Point, shape: Shape) -> List<Int>
+    fails Damaged | OutsideScan {
+  @index.count_materials(corner, shape, (at, size) => copy try @bytes.slice(at, at + size))
+}
+
 // Returns how many of the voxels are in each material.
 pub fn count_materials(voxels: [u16], settings: Settings) -> List<Int> fails BadSettings {
   claim succeeds == settings.are_valid()

@@ -25,6 +25,14 @@ pub inline fn Extent.size(self) -> Size { @to - @from }
 pub inline fn Extent.first_brick(self) -> Size { @from / brick_side }
 pub inline fn Extent.brick_count(self) -> Size { (@to - 1) / brick_side + 1 - @first_brick() }
 
+// Returns its part that's in the nth of those bricks.
+pub inline fn Extent.in_brick(self, n: Size) -> Extent {
+  proved require n < @brick_count()
+
+  start = (@first_brick() + n) * brick_side
+  Extent { from: max(@from, start), to: min(@to, start + brick_side) }
+}
+
 // Cuts it at the edges of bricks, into pieces that touch at most the given number of them.
 pub fn Extent.split(self, bricks: Size) -> List<Extent> {
   proved require 1 <= bricks <= 1 << 32 and @to < 1 << 32
@@ -46,6 +54,16 @@ pub fn Stack.of(x: Extent, y: Extent, z: Extent) -> Stack {
   if x.size() == 1 and y.size() > 1 { return Stack { axis: :x, columns: y, rows: z, slices: x } }
   if y.size() == 1 and z.size() > 1 { return Stack { axis: :y, columns: x, rows: z, slices: y } }
   Stack { axis: :z, columns: x, rows: y, slices: z }
+}
+
+// Returns the same box as slices across z. Its sheets are then layers of bricks, and its strips are
+// in the file's order.
+pub fn Stack.across_z(self) -> Stack {
+  match @axis {
+    :x => Stack { axis: :z, columns: @slices, rows: @columns, slices: @rows }
+    :y => Stack { axis: :z, columns: @columns, rows: @slices, slices: @rows }
+    :z => self
+  }
 }
 
 pub inline fn Stack.area(self) -> Size { @columns.size() * @rows.size() }

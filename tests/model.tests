@@ -26,6 +26,19 @@ pub fn Volume.points(self) -> List<Point> { points(Point { x: 0, y: 0, z: 0 }, @
 
 pub fn Volume.at(self, p: Point) -> u16 { @voxels[(p.z * @shape.y + p.y) * @shape.x + p.x] }
 
+pub fn Volume.part(self, corner: Point, shape: Shape) -> Volume {
+  Volume { shape, voxels: points(corner, shape).map(p => @at(p)) }
+}
+
+pub fn Volume.counts(self, settings: Settings) -> List<Int> {
+  var counts = List.filled(settings.thresholds.size + 1, 0)
+  for density in @voxels {
+    counts[settings.thresholds.count(threshold => density >= threshold)] += 1
+  }
+
+  counts
+}
+
 pub fn Volume.is_near_boundary(self, p: Point, settings: Settings) -> Bool {
   own = @at(p)
   margin = Int(settings.margin)

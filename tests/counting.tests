@@ -1,0 +1,114 @@
+// Counts the materials in a box.
+
+import fossil { OutsideScan, Point, Scan, Settings, Shape }
+import random
+import ./model { SmallSide }
+import ./plain
+import ./samples { Damage, Offline, Share, Side, any_box, fetch_from, patchwork, settings }
+
+test "a box has the original's counts, from the bodies that it touches, fetched once each" (
+  x: Side,
+  y: Side,
+  z: Side,
+  share: Share,
+  seed: u64,
+) {
+  original = samples.patchwork_volume(Shape { x, y, z }, share, seed)
+  file = fossil.compress(original.shape, original.voxels, settings)
+  scan = Scan.open(file)
+  bodies = plain.bodies(file, original.shape, settings)
+  var rng = random.new(seed)
+  for _ in 0..4 {
+    box = any_box(original.shape, edit rng)
+    var expected = List.filled(file.size, u8(0)), fetched = List.filled(file.size, u8(0))
+    for body in bodies.filter(body => box.touches(body)) { expected[body.start..body.end].fill(1) }
+
+    counts = scan.index.count_materials(box.corner, box.shape, (at, size) => {
+      for n in at..at + size { fetched[n] += 1 }
+      fetch_from(file, at, size)
+    })
+
+    expect counts == original.part(box.corner, box.shape).counts(settings) and fetched == expected
+    expect scan.count_materials(box.corner, box.shape) == counts
+  }
+}
+
+test "densities on and beside any thresholds are counted exactly, under any tolerances" (
+  x: SmallSide,
+  y: SmallSide,
+  z: SmallSide,
+  levels: Set<u16>,
+  tolerances: (u16, u16),
+  seed: u64,
+) {
+  chosen = Settings {
+    thresholds: levels.keys().sorted(),
+    fine_tolerance: min(tolerances.0, tolerances.1),
+    coarse_tolerance: max(tolerances.0, tolerances.1),
+  }
+
+  var rng = random.new(seed), palette: List<u16> = [0, 65535]
+  for threshold in chosen.thresholds { palette += [threshold.saturating_sub(1), threshold] }
+  original = model.volume_of(Shape { x, y, z }, _ => palette[rng.below(palette.size)])
+  file = fossil.compress(original.shape, original.voxels, chosen)
+  box = any_box(original.shape, edit rng)
+  expect Scan.open(file).count_materials(box.corner, box.shape)
+    == original.part(box.corner, box.shape).counts(chosen)
+}
+
+test "counting names the first damaged brick that the box touches, or else isn't affected" (
+  x: Side,
+  y: Side,
+  z: Side,
+  share: Share,
+  kinds: List<Damage>,
+  seed: u64,
+) {
+  shape = Shape { x, y, z }
+  file = patchwork(shape, share, seed)
+  bodies = plain.bodies(file, shape, settings)
+  damaged = samples.damage(file, bodies, kinds, seed)
+  bad = bodies.filter(body => damaged[body.start..body.end] != file[body.start..body.end])
+
+  (intact, scan) = (Scan.open(file), Scan.open(damaged))
+  var rng = random.new(seed)
+  for _ in 0..4 {
+    box = any_box(shape, edit rng)
+    if bad.first_where(body => box.touches(body)) is some(first) {
+      expect scan.count_materials(box.corner, box.shape) fails :bad_brick(first.corner)
+    } else {
+      expect scan.count_materials(box.corner, box.shape)
+        == intact.count_materials(box.corner, box.shape)
+    }
+  }
+}
+
+const cube = Shape { x: 18, y: 18, z: 18 }
+
+test "a box that reaches outside the scan isn't counted, and nothing is fetched" {
+  file = patchwork(cube, 3, 1)
+  index = Scan.open(file).index
+  far = each(-1, 1, Int.min_value(), Int.max_value())
+  (x, y, z) = each((far, 0, 0), (0, far, 0), (0, 0, far))
+  expect index.count_materials(Point { x, y, z }, cube, (_, _) => fail Offline {
+    call: 1,
+  }) fails OutsideScan { shape: cube }
+}
+
+test "whichever fetch fails while counting, the caller gets that failure" {
+  file = patchwork(cube, 3, 1)
+  var total = 0
+  expect count_unreliably(file, 0, edit total) succeeds
+  for call in 1..=total {
+    var calls = 0
+    expect count_unreliably(file, call, edit calls) fails Offline { call }
+    expect calls == call
+  }
+}
+
+fn count_unreliably(file: [u8], bad_call: Int, edit calls: Int) -> List<Int> {
+  (corner, shape) = (Point { x: 1, y: 2, z: 3 }, Shape { x: 9, y: 15, z: 15 })
+  Scan.open(file).index.count_materials(corner, shape, (at, size) => {
+    samples.unreliable(file, at, size, bad_call, edit calls)
+  })
+}

@@ -1,0 +1,94 @@
+// Scans, boxes, damage and failing fetches that several files of tests share.
+
+import fossil { Axis, Point, Settings, Shape }
+import random
+import ./model { Volume }
+import ./plain { Body }
+
+pub const settings = Settings { thresholds: [900, 2000], fine_tolerance: 1, coarse_tolerance: 150 }
+
+// This is large enough for four bricks.
+pub type Side = Int where 1 <= it <= 30
+
+// Out of four, how many bricks aren't uniform.
+pub type Share = Int where 0 <= it <= 4
+
+// Some bricks are uniform, so the bodies of a strip may or may not touch those of the next.
+pub fn patchwork_volume(shape: Shape, share: Share, seed: u64) -> Volume {
+  var rng = random.new(seed)
+  spreads = List.filled_by(64, _ => if rng.below(4) < share { 400 << rng.below(3) } else { 1 })
+  model.volume_of(shape, p => {
+    1000 + rng.below(spreads[p.x / 8 + 4 * (p.y / 8) + 16 * (p.z / 8)])
+  })
+}
+
+pub fn patchwork(shape: Shape, share: Share, seed: u64) -> List<u8> {
+  fossil.compress(shape, patchwork_volume(shape, share, seed).voxels, settings)
+}
+
+pub fn fetch_from(file: [u8], at: Size, size: Size) -> List<u8>? { copy file[at..at + size] }
+
+pub data Box { corner: Point, shape: Shape }
+
+// Along each axis, it's as likely to be thin or whole as in between.
+pub fn any_box(scan: Shape, edit rng: random.Rng) -> Box {
+  sides = [scan.x, scan.y, scan.z].map(side => [1, side, 1 + rng.below(side)][rng.below(3)])
+  shape = Shape { x: sides[0], y: sides[1], z: sides[2] }
+  corner = Point {
+    x: rng.below(scan.x - shape.x + 1),
+    y: rng.below(scan.y - shape.y + 1),
+    z: rng.below(scan.z - shape.z + 1),
+  }
+
+  Box { corner, shape }
+}
+
+pub fn slice_box(scan: Shape, axis: Axis, position: Int) -> Box {
+  origin = Point { x: 0, y: 0, z: 0 }
+  match axis {
+    :x => Box { corner: Point { ..origin, x: position }, shape: Shape { ..scan, x: 1 } }
+    :y => Box { corner: Point { ..origin, y: position }, shape: Shape { ..scan, y: 1 } }
+    :z => Box { corner: Point { ..origin, z: position }, shape: Shape { ..scan, z: 1 } }
+  }
+}
+
+pub fn Box.touches(self, body: Body) -> Bool {
+  @corner.x - 8 < body.corner.x < @corner.x + @shape.x
+    and @corner.y - 8 < body.corner.y < @corner.y + @shape.y
+    and @corner.z - 8 < body.corner.z < @corner.z + @shape.z
+}
+
+pub fn Box.cut_from(self, whole: Volume) -> List<u16> {
+  model.points(@corner, @shape).map(p => whole.at(p))
+}
+
+// `moved` is a body that's intact, but belongs to another brick.
+pub type Damage = flipped_bit | zeroed | moved
+
+pub fn damage(file: [u8], bodies: [Body], kinds: [Damage], seed: u64) -> List<u8> {
+  var damaged = copy file, rng = random.new(seed)
+  for kind in if bodies.is_empty() { [] } else { kinds.first_items(3) } {
+    body = bodies[rng.below(bodies.size)]
+    size = body.end - body.start
+    match kind {
+      :flipped_bit => damaged[body.start + rng.below(size)] ^= u8(1) << rng.below(8)
+      :zeroed => damaged[body.start..body.end].fill(0)
+      :moved => {
+        other =
+          bodies.first_where(other => other != body and other.end - other.start == size) else body
+        damaged[body.start..body.end].copy_from(file[other.start..other.end])
+      }
+    }
+  }
+
+  damaged
+}
+
+pub data Offline { call: Int }
+
+// It fails in the call with the given number, counting from 1.
+pub fn unreliable(file: [u8], at: Size, size: Size, bad_call: Int, edit calls: Int) -> List<u8>? {
+  calls += 1
+  if calls == bad_call { fail Offline { call: calls } }
+  fetch_from(file, at, size)
+}
