@@ -3,7 +3,6 @@
 
 pub module
 
-import ./codec/brick { StoredScan }
 import ./codec/encoder
 import ./codec/format
 import ./codec/index
@@ -46,13 +45,14 @@ pub fn compress(shape: Shape, voxels: [u16], settings: Settings) -> List<u8>
 pub type Scan { pub readonly index: Index, bytes: [u8] }
   claim index.is_within(@index, @bytes.size)
 
-spec fn Scan.stored(self) -> StoredScan { index.scan_in(@index, @bytes) }
+spec fn Scan.gives_box(self, corner: Point, box: Shape, voxels: [u16]) -> Bool {
+  index.gives_box(@index, @bytes, corner, box, voxels)
+}
 
 pub fn Scan.open(bytes: [u8]) -> Scan fails Damaged {
   claim never panics
-  claim if succeeds {
-    result.bytes == bytes and index.is_index_of(result.index, bytes)
-  }
+  claim if succeeds { result.bytes == bytes }
+  claim if succeeds and not format.is_cut_out(bytes) { index.is_index_of(result.index, bytes) }
 
   Scan { index: index.read_in_memory(bytes), bytes }
 }
@@ -62,7 +62,7 @@ pub fn Scan.slice(self, axis: Axis, position: Int) -> Image fails Damaged | Outs
   spec box = index.slice_box(@index.shape, axis, position)
   claim never panics
   claim (fails OutsideScan) == not index.is_inside(box.0, box.1, @index.shape)
-  claim if succeeds { @stored().gives_box(box.0, box.1, result.voxels) }
+  claim if succeeds { @gives_box(box.0, box.1, result.voxels) }
   claim if succeeds { result.is_across(axis, @index.shape) }
 
   index.slice_by(@index.shape, axis, position, (corner, shape) => @region(corner, shape))
@@ -72,7 +72,7 @@ pub fn Scan.slice(self, axis: Axis, position: Int) -> Image fails Damaged | Outs
 pub fn Scan.region(self, corner: Point, shape: Shape) -> List<u16> fails Damaged | OutsideScan {
   claim never panics
   claim (fails OutsideScan) == not index.is_inside(corner, shape, @index.shape)
-  claim if succeeds { @stored().gives_box(corner, shape, result) }
+  claim if succeeds { @gives_box(corner, shape, result) }
 
   index.region_in_memory(@index, corner, shape, @bytes)
 }
@@ -80,9 +80,7 @@ pub fn Scan.region(self, corner: Point, shape: Shape) -> List<u16> fails Damaged
 // Decodes the whole scan.
 pub fn Scan.voxels(self) -> List<u16> fails Damaged {
   claim never panics
-  claim if succeeds {
-    @stored().gives_box(Point { x: 0, y: 0, z: 0 }, @index.shape, result)
-  }
+  claim if succeeds { @gives_box(Point { x: 0, y: 0, z: 0 }, @index.shape, result) }
 
   @region(Point { x: 0, y: 0, z: 0 }, @index.shape) catch OutsideScan(_) {
     panic("a scan is inside itself")

@@ -22,7 +22,7 @@ fn Index.count_layers<E>(
   fetch: fn(Size, Size) -> List<u8>? fails E,
   visit: fn([Bricks]) fails E,
 ) -> List<Int> fails Damaged | E {
-  proved require box.is_inside(@shape)
+  proved require box.is_inside(@padded)
 
   var counts = List.filled(@quantizer.thresholds.size + 1, 0)
   for n in 0..box.slices.brick_count() {

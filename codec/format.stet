@@ -14,6 +14,12 @@
 // arrives, and the header gives its size so that a reader can find it.
 //
 // Version 1 is still read. Its trailer has no stamps, and its bodies are as if each stamp were 0.
+//
+// Version 3 is a cut-out. It has whole bricks of another scan, so they start before its first voxel
+// by its origin's remainders from 8. It's like version 2, but after the thresholds its header has
+//                the origin's x, y and z, in 4 bytes each
+//                the size of the rest of the file, in 8 bytes
+// Without that size, an unfinished one would open if its bodies happened to end like a trailer.
 
 import crc
 import ./brick { StoredScan }
@@ -25,6 +31,7 @@ import ./space { Point, Shape, Side }
 const magic = "FOSSIL"
 const version = 2
 const unstamped_version = 1
+const cut_out_version = 3
 pub const stamp_size = 4
 const count_size = 8
 const checksum_size = 4
@@ -32,13 +39,16 @@ const checksum_size = 4
 // The size of the header without its thresholds.
 pub const fixed_header_size = 30
 
+// The size of what a cut-out's header has after its thresholds.
+const cut_out_fields_size = 20
+
 pub type Damaged =
   | not_a_scan
   | unknown_version(u16)
   | truncated
   | bad_header
   | bad_trailer
-  | bad_brick(Point)  // This is the brick's lowest corner.
+  | bad_brick(Point)  // This is the brick's lowest voxel that's inside the scan.
 
 Damaged is Shown {
   fn text(self) -> Text {
@@ -53,9 +63,12 @@ Damaged is Shown {
   }
 }
 
-// Whether a file's header gives this shape and these settings.
+pub spec fn is_cut_out(file: [u8]) -> Bool { file.le16(6) == cut_out_version }
+
+// Whether a file's header is that of an uncut scan, with this shape and these settings.
 pub spec fn has_header(file: [u8], shape: Shape, settings: Settings) -> Bool {
-  file.le32(8) == shape.x
+  not is_cut_out(file)
+    and file.le32(8) == shape.x
     and file.le32(12) == shape.y
     and file.le32(16) == shape.z
     and file.le16(20) == settings.fine_tolerance
@@ -123,11 +136,12 @@ pub fn header(shape: Shape, settings: Settings) -> List<u8> {
 pub fn header_size(start: [u8]) -> Size fails Damaged {
   claim never panics
   claim if succeeds {
-    start.le32(26) is some(count) and result == fixed_header_size + 2 * count
+    start.le32(26) is some(count)
+      and result == fixed_header_size + 2 * count + size_after_thresholds(start)
   }
 
   if not start.starts_with(magic) { fail Damaged.not_a_scan }
-  if start.le16(6) is some(found) and found != version and found != unstamped_version {
+  if start.le16(6) is some(found) and not (unstamped_version <= found <= cut_out_version) {
     fail Damaged.unknown_version(found)
   }
 
@@ -135,9 +149,15 @@ pub fn header_size(start: [u8]) -> Size fails Damaged {
 
   // They all differ, so there can't be more.
   if threshold_count > 1 << 16 { fail Damaged.bad_header }
-  fixed_header_size + 2 * Int(threshold_count)
+  fixed_header_size + 2 * Int(threshold_count) + size_after_thresholds(start)
 }
 
+// Returns the size of what a header has after its thresholds, given its start.
+pub inline fn size_after_thresholds(start: [u8]) -> Size {
+  if start.le16(6) == cut_out_version { cut_out_fields_size } else { 0 }
+}
+
+// Reads a header up to the end of its thresholds.
 pub fn read_header(bytes: [u8]) -> (Shape, Settings) fails Damaged {
   require bytes.size >= fixed_header_size, bytes.size % 2 == 0
   claim never panics
@@ -160,6 +180,22 @@ pub fn read_header(bytes: [u8]) -> (Shape, Settings) fails Damaged {
 
 inline fn read_side(bytes: [u8], at: Size) -> Side fails Damaged {
   Side.of(bytes.load_le32(at)) else fail Damaged.bad_header
+}
+
+// Returns a scan's origin, given what its header has after the thresholds, and the size of the rest
+// of its file.
+pub fn read_origin(bytes: [u8], shape: Shape, rest_size: Size) -> Point fails Damaged {
+  proved require bytes.size == 0 or bytes.size == cut_out_fields_size
+  claim never panics
+  claim if succeeds { shape.fits_at(result) }
+  claim if bytes.is_empty() { succeeds and result == Point { x: 0, y: 0, z: 0 } }
+
+  if bytes.is_empty() { return Point { x: 0, y: 0, z: 0 } }
+  origin = Point { x: bytes.load_le32(0), y: bytes.load_le32(4), z: bytes.load_le32(8) }
+  if not shape.fits_at(origin) { fail Damaged.bad_header }
+  if u64(rest_size) < bytes.load_le64(12) { fail Damaged.truncated }
+  if u64(rest_size) > bytes.load_le64(12) { fail Damaged.bad_trailer }
+  origin
 }
 
 // Whether a file's trailer starts with stamps.

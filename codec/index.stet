@@ -21,13 +21,25 @@ pub type Index {
   // How many voxels each material has, both before and after compression.
   pub readonly counts: List<Int>,
 
+  // Where its lowest corner lies in the full scan. That's (0, 0, 0) unless it's a cut-out.
+  pub readonly origin: Point,
+
+  // How far its bricks start before that corner, and its shape with that added. The bricks are laid
+  // out as those of an uncut scan of the padded shape.
+  padding: Point,
+  padded: Shape,
+
   quantizer: Quantizer,
   entries: List<u8>,
   offsets: Offsets,
   layer_stamps: List<u32>,
 }
-  claim @layer_stamps.size == @shape.layers()
-  claim @shape.volume() <= 1 << 56 and @entries.size == @shape.bricks() * entry_size
+  claim @shape.fits_at(@origin)
+  claim @padding.x == @origin.x % 8 and @padded.x == @padding.x + @shape.x
+  claim @padding.y == @origin.y % 8 and @padded.y == @padding.y + @shape.y
+  claim @padding.z == @origin.z % 8 and @padded.z == @padding.z + @shape.z
+  claim @layer_stamps.size == @padded.layers()
+  claim @padded.volume() <= 1 << 56 and @entries.size == @padded.bricks() * entry_size
   claim brick.are_valid_entries(@entries)
   claim @offsets.are_for(
     @entries,
@@ -39,20 +51,34 @@ pub type Index {
 spec fn Index.position(self, number: Int) -> Int { @offsets.start() + offset_at(@entries, number) }
 
 // Where the last body ends.
-spec fn Index.end(self) -> Int { @position(@shape.bricks()) }
+spec fn Index.end(self) -> Int { @position(@padded.bricks()) }
 
 // Whether a file of this size has all of an index's bodies.
 pub spec fn is_within(index: Index, file_size: Int) -> Bool { index.end() <= file_size }
 
-// The scan that's in a file, given its index.
+// The scan that's in a file, with any padding, given its index.
 pub spec fn scan_in(index: Index, file: [u8]) -> StoredScan {
   bodies = file[min(index.position(0), file.size)..]
-  StoredScan { shape: index.shape, entries: index.entries, bodies, quantizer: index.quantizer }
+  StoredScan { shape: index.padded, entries: index.entries, bodies, quantizer: index.quantizer }
 }
 
-// Whether it has what a file's header and trailer say.
+// Whether a file's bricks give each voxel of a box.
+pub spec fn gives_box(index: Index, file: [u8], corner: Point, box: Shape, voxels: [u16]) -> Bool {
+  is_inside(corner, box, index.shape)
+    and scan_in(index, file).gives_box(index.with_padding(corner), box, voxels)
+}
+
+// Where one of its voxels is in the padded shape.
+spec fn Index.with_padding(self, voxel: Point) -> Point {
+  require 0 <= voxel.x < @shape.x, 0 <= voxel.y < @shape.y, 0 <= voxel.z < @shape.z
+
+  Point { x: @padding.x + voxel.x, y: @padding.y + voxel.y, z: @padding.z + voxel.z }
+}
+
+// Whether it has what an uncut scan's header and trailer say.
 pub spec fn is_index_of(index: Index, file: [u8]) -> Bool {
   format.has_header(file, index.shape, index.settings)
+    and index.origin == Point { x: 0, y: 0, z: 0 }
     and index.quantizer.is_for(index.settings)
     and scan_in(index, file) == format.scan_in(file, index.shape, index.quantizer)
 }
@@ -60,12 +86,18 @@ pub spec fn is_index_of(index: Index, file: [u8]) -> Bool {
 // Reads the index of a file that's all in memory.
 pub fn read_in_memory(file: [u8]) -> Index fails Damaged {
   claim never panics
-  claim if succeeds { is_within(result, file.size) and is_index_of(result, file) }
+  claim if succeeds { is_within(result, file.size) }
+  claim if succeeds and not format.is_cut_out(file) { is_index_of(result, file) }
 
   proof { unfold Index.read }
   index = Index.read(file.size, (at, size) => copy try file.slice(at, at + size))
   spec header_size = format.fixed_header_size + 2 * index.settings.thresholds.size
-  proof format.header_stays(file[..header_size], file, index.shape, index.settings)
+  proof {
+    if not format.is_cut_out(file) {
+      format.header_stays(file[..header_size], file, index.shape, index.settings)
+    }
+  }
+
   index
 }
 
@@ -79,13 +111,23 @@ pub fn Index.read<E>(file_size: Size, fetch: fn(Size, Size) -> List<u8>? fails E
   header_size = format.header_size(start)
   if header_size > file_size { fail Damaged.truncated }
   header = fetch_exactly(0, header_size, fetch)
-  (shape, settings) = format.read_header(header)
+
+  // If the file was just replaced, a cut-out's origin could be taken for thresholds, or the
+  // reverse.
+  if not header.starts_with(start) { fail Damaged.bad_header }
+  thresholds_end = header_size - format.size_after_thresholds(start)
+  (shape, settings) = format.read_header(header[..thresholds_end])
   voxel_count = shape.voxel_count() else fail Damaged.bad_header
 
-  proof space.bricks_are_few(shape)
-  index_size = Size.of(brick.count_in(shape) * entry_size) else fail Damaged.truncated
+  origin = format.read_origin(header[thresholds_end..], shape, file_size - header_size)
+  padding = Point { x: origin.x % brick_side, y: origin.y % brick_side, z: origin.z % brick_side }
+  padded = Shape { x: padding.x + shape.x, y: padding.y + shape.y, z: padding.z + shape.z }
+  if padded.voxel_count() is none { fail Damaged.bad_header }
+
+  proof space.bricks_are_few(padded)
+  index_size = Size.of(brick.count_in(padded) * entry_size) else fail Damaged.truncated
   index_start = file_size - format.trailer_size(index_size, settings.thresholds.size + 1)
-  layers = shape.z.ceil_div(brick_side)
+  layers = padded.z.ceil_div(brick_side)
   stamps_size = if format.has_stamps(header) { layers * format.stamp_size } else { 0 }
   trailer_start = index_start - stamps_size
   if trailer_start < header.size { fail Damaged.truncated }
@@ -108,6 +150,9 @@ pub fn Index.read<E>(file_size: Size, fetch: fn(Size, Size) -> List<u8>? fails E
     quantizer: Quantizer(settings),
     settings,
     counts,
+    origin,
+    padding,
+    padded,
     entries,
     offsets: starts,
     layer_stamps,

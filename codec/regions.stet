@@ -22,7 +22,7 @@ pub fn Index.region<E>(
 
   stack = @stack(corner, shape)
   var voxels = stacks.blank_voxels(stack)
-  for batch in batches(stack, proof_only(@shape)) {
+  for batch in batches(stack, proof_only(@padded)) {
     fetched = @fetch_strips(batch.stack, fetch)
     stacks.decode(batch.stack, fetched.bricks(), @quantizer, edit voxels[batch.start..batch.end])
   }
@@ -36,12 +36,12 @@ pub fn region_in_memory(index: Index, corner: Point, shape: Shape, file: [u8]) -
   proved require is_within(index, file.size)
   claim never panics
   claim (fails OutsideScan) == not is_inside(corner, shape, index.shape)
-  claim if succeeds { scan_in(index, file).gives_box(corner, shape, result) }
+  claim if succeeds { gives_box(index, file, corner, shape, result) }
 
   spec scan = scan_in(index, file)
   stack = index.stack(corner, shape)
   var voxels = stacks.blank_voxels(stack)
-  all_batches = batches(stack, proof_only(index.shape))
+  all_batches = batches(stack, proof_only(index.padded))
   for n, batch in all_batches {
     spec done = if n == 0 { 0 } else { all_batches[n - 1].end }
 
@@ -52,13 +52,13 @@ pub fn region_in_memory(index: Index, corner: Point, shape: Shape, file: [u8]) -
     proof batch_is_in_place(batch, stack, voxels[batch.start..batch.end], scan)
   }
 
-  proof stack_is_box(stack, corner, shape, voxels, scan)
+  proof stack_is_box(stack, index.with_padding(corner), shape, voxels, scan)
 
   voxels
 }
 
 fn Index.decode_in_memory(self, stack: Stack, file: [u8], edit output: [u16]) fails Damaged {
-  proved require @end() <= file.size and stack.is_inside(@shape) and output.size == stack.volume()
+  proved require @end() <= file.size and stack.is_inside(@padded) and output.size == stack.volume()
   claim never panics
   claim if succeeds {
     every at, decoded in output { is_voxel(decoded, at, stack, scan_in(self, file)) }
@@ -96,21 +96,22 @@ spec fn stack_of(corner: Point, shape: Shape) -> Stack {
   )
 }
 
+// Returns where a box is in the padded shape.
 fn Index.stack(self, corner: Point, shape: Shape) -> Stack fails OutsideScan {
   claim never panics
   claim succeeds == is_inside(corner, shape, @shape)
   claim if succeeds {
-    result.is_inside(@shape)
+    result.is_inside(@padded)
       and result.volume() == shape.volume()
-      and result == stack_of(corner, shape)
+      and result == stack_of(@with_padding(corner), shape)
   }
 
   outside = OutsideScan { shape: @shape }
   x = Extent.inside(@shape.x, corner.x, shape.x) else fail outside
   y = Extent.inside(@shape.y, corner.y, shape.y) else fail outside
   z = Extent.inside(@shape.z, corner.z, shape.z) else fail outside
-  prove shape.volume() <= @shape.volume()
-  Stack.of(x, y, z)
+  prove shape.volume() <= @padded.volume()
+  Stack.of(x.moved(@padding.x), y.moved(@padding.y), z.moved(@padding.z))
 }
 
 // A large box is fetched about this many bricks at a time, so that its bodies take little memory.

@@ -54,15 +54,15 @@ pub inline fn slice_by<E>(
 // Decodes slices as `Index.slice` does, but keeps the bricks of the last one. Eight neighboring
 // slices touch the same bricks, so stepping through them fetches and checks those only once.
 pub type Viewer { index: read Index, held: Sheet? = none }
-  claim if @held is some(sheet) { sheet.fetched.is_for(slice_stack(@index.shape, sheet.axis)) }
+  claim if @held is some(sheet) { sheet.fetched.is_for(@index.slice_stack(sheet.axis)) }
 
 // The stack of a scan's first slice across an axis. Any other has as many bricks.
-spec fn slice_stack(scan: Shape, axis: Axis) -> Stack {
-  (corner, shape) = slice_box(scan, axis, 0)
-  stack_of(corner, shape)
+spec fn Index.slice_stack(self, axis: Axis) -> Stack {
+  (corner, shape) = slice_box(@shape, axis, 0)
+  stack_of(@with_padding(corner), shape)
 }
 
-// The bricks that are touched by the slices across an axis whose `position / 8` is `number`.
+// The bricks that a slice across an axis touches. `number` is their place along that axis.
 type Sheet { axis: Axis, number: Size, fetched: Fetched }
 
 pub fn Viewer.new(index: Index) -> Viewer { Viewer { index } }
@@ -78,7 +78,7 @@ pub fn Viewer.slice<E>(
 
   slice_by(@index.shape, axis, position, (corner, shape) => {
     stack = @index.stack(corner, shape)
-    number = position / brick_side
+    number = (space.along(axis, @index.padding) + position) / brick_side
     if not (@held is some(last) and last.axis == axis and last.number == number) {
       // The old sheet goes first, so that its memory can be used again.
       @held = none

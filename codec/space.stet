@@ -36,6 +36,21 @@ pub type Axis = x | y | z
 
 pub data Point { x: Int, y: Int, z: Int }
 
+pub inline fn along(axis: Axis, point: Point) -> Int {
+  match axis {
+    :x => point.x
+    :y => point.y
+    :z => point.z
+  }
+}
+
+// Whether a box of this shape could lie at that origin in some scan.
+internal inline fn Shape.fits_at(self, origin: Point) -> Bool {
+  0 <= origin.x < (1 << 32) - @x
+    and 0 <= origin.y < (1 << 32) - @y
+    and 0 <= origin.z < (1 << 32) - @z
+}
+
 // One slice across z of a scan, for claims.
 pub spec data Picture { shape: Shape, voxels: [u16] }
 

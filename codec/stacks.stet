@@ -21,6 +21,10 @@ pub fn Extent.inside(side: Side, from: Int, size: Side) -> Extent? {
 
 pub inline fn Extent.size(self) -> Size { @to - @from }
 
+pub inline fn Extent.moved(self, steps: Size) -> Extent {
+  Extent { from: @from + steps, to: @to + steps }
+}
+
 // These give the bricks that it touches.
 pub inline fn Extent.first_brick(self) -> Size { @from / brick_side }
 pub inline fn Extent.brick_count(self) -> Size { (@to - 1) / brick_side + 1 - @first_brick() }

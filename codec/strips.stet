@@ -21,27 +21,27 @@ type Strip {
 
 // Returns the strips of each of a stack's sheets in turn.
 fn Index.strips(self, stack: Stack) -> List<Strip> {
-  proved require stack.is_inside(@shape)
+  proved require stack.is_inside(@padded)
   claim never panics
   claim @are_strips(result, stack)
 
-  prove stack.slices.brick_count() * stack.rows.brick_count() <= @shape.bricks() by {
-    strips_are_few(@shape, stack)
+  prove stack.slices.brick_count() * stack.rows.brick_count() <= @padded.bricks() by {
+    strips_are_few(@padded, stack)
   }
 
   parallel.filled_by(stack.slices.brick_count() * stack.rows.brick_count(), n => @strip(stack, n))
 }
 
 inline fn Index.strip(self, stack: Stack, n: Size) -> Strip {
-  proved require stack.is_inside(@shape)
+  proved require stack.is_inside(@padded)
     and n < stack.slices.brick_count() * stack.rows.brick_count()
   claim never panics
   claim @is_nth_strip(result, stack, n)
 
-  proof space.bricks_are_few(@shape)
-  proof strip_is_inside(@shape, stack, n)
-  in_row = @shape.x.ceil_div(brick_side)
-  in_layer = in_row * @shape.y.ceil_div(brick_side)
+  proof space.bricks_are_few(@padded)
+  proof strip_is_inside(@padded, stack, n)
+  in_row = @padded.x.ceil_div(brick_side)
+  in_layer = in_row * @padded.y.ceil_div(brick_side)
   (column_step, row_step, sheet_step) = match stack.axis {
     :x => (in_row, in_layer, 1)
     :y => (1, in_layer, in_row)
@@ -51,9 +51,10 @@ inline fn Index.strip(self, stack: Stack, n: Size) -> Strip {
   (count, in_sheet) = (stack.columns.brick_count(), stack.rows.brick_count())
   (column, row) = (stack.columns.first_brick(), stack.rows.first_brick() + n % in_sheet)
   sheet = stack.slices.first_brick() + n / in_sheet
-  prove column * column_step + row * row_step + sheet * sheet_step == first_number(@shape, stack, n)
+  prove column * column_step + row * row_step + sheet * sheet_step
+    == first_number(@padded, stack, n)
   prove column * column_step >= 0 and row * row_step >= 0 and sheet * sheet_step >= 0
-  prove column_step == number_step(@shape, stack) and (count - 1) * column_step >= 0
+  prove column_step == number_step(@padded, stack) and (count - 1) * column_step >= 0
   first = column * column_step + row * row_step + sheet * sheet_step
   stamp = @layer_stamps[if stack.axis == :z { sheet } else { row }]
   if column_step == 1 {
@@ -64,7 +65,7 @@ inline fn Index.strip(self, stack: Stack, n: Size) -> Strip {
 }
 
 simd fn Index.solid_strip(self, first: Size, count: Size, stamp: u32) -> Strip {
-  proved require first + count <= @shape.bricks()
+  proved require first + count <= @padded.bricks()
   claim never panics
   claim @is_strip(result, first, 1, count)
 
@@ -79,7 +80,7 @@ simd fn Index.solid_strip(self, first: Size, count: Size, stamp: u32) -> Strip {
 simd fn Index.spread_strip(self, first: Size, number_step: Size, count: Size, stamp: u32) -> Strip {
   proved require count >= 1
     and 1 <= number_step
-    and first + (count - 1) * number_step < @shape.bricks()
+    and first + (count - 1) * number_step < @padded.bricks()
   claim never panics
   claim @is_strip(result, first, number_step, count)
 
@@ -95,7 +96,7 @@ simd fn Index.spread_strip(self, first: Size, number_step: Size, count: Size, st
     entries.chunk(n, entry_size).copy_from(entry)
     size = brick.size_in(entry)
     prove size == size_at(@entries, number)
-    proof offsets_rise(@entries, number + 1, @shape.bricks())
+    proof offsets_rise(@entries, number + 1, @padded.bricks())
     if size > 0 {
       add_range(
         edit ranges,
@@ -232,7 +233,7 @@ fn Fetched.bricks(self) -> List<Bricks> {
 // `fetch` may wait, so it can't be called on other cores, or while they decode.
 fn Index.fetch_strips<E>(self, stack: Stack, fetch: fn(Size, Size) -> List<u8>? fails E) -> Fetched
     fails Damaged | E {
-  proved require stack.is_inside(@shape)
+  proved require stack.is_inside(@padded)
   claim if succeeds { result.is_for(stack) }
 
   // Strips that are next to each other in the file form a run, which is fetched as one piece.
@@ -291,7 +292,17 @@ fn Index.check(self, strips: [Strip], bricks: [Bricks]) fails Damaged {
 
   found = parallel.filled_by(strips.size, n => strips[n].find_damage(bricks[n].bodies))
   for damaged in found {
-    if damaged is some(number) { fail Damaged.bad_brick(brick.corner_of(number, @shape)) }
+    if damaged is some(number) { fail Damaged.bad_brick(@lowest_voxel(number)) }
+  }
+}
+
+// Returns a brick's lowest voxel that's inside the scan.
+fn Index.lowest_voxel(self, number: Size) -> Point {
+  corner = brick.corner_of(number, @padded)
+  Point {
+    x: max(corner.x - @padding.x, 0),
+    y: max(corner.y - @padding.y, 0),
+    z: max(corner.z - @padding.z, 0),
   }
 }
 

@@ -95,26 +95,56 @@ fn is_fine(volume: Volume, block: Point, settings: Settings) -> Bool {
   false
 }
 
+// `contents` is the brick's body without the checksum.
+data Brick { corner: Point, entry: List<u8>, contents: List<u8> }
+
+fn stored_brick(volume: Volume, corner: Point, settings: Settings) -> Brick {
+  var entry = List<u8>()
+  contents = compress_brick(volume, corner, settings, edit entry)
+  Brick { corner, entry, contents }
+}
+
 pub fn compress(volume: Volume, settings: Settings, version: u16 = 2) -> List<u8> {
+  bricks = bricks_of(volume.shape).map(corner => stored_brick(volume, corner, settings))
+  header = header_of(volume.shape, settings, version)
+  header + after_header(header, bricks, volume.counts(settings), version)
+}
+
+// Returns the cut-out of a box. It's made from the original voxels, and not from their file.
+pub fn cut(volume: Volume, settings: Settings, origin: Point, shape: Shape) -> List<u8> {
+  touched = Set.of(model.points(origin, shape).map(p => (p.x / 8, p.y / 8, p.z / 8)))
+  bricks = bricks_of(volume.shape)
+    .filter(corner => touched.has((corner.x / 8, corner.y / 8, corner.z / 8)))
+    .map(corner => stored_brick(volume, corner, settings))
+  counts = volume.part(origin, shape).counts(settings)
+  var header = header_of(shape, settings, 3)
+  for position in [origin.x, origin.y, origin.z] { header.put_le32(u32(position)) }
+  header.put_le64(u64(after_header([], bricks, counts, 3).size))
+  header + after_header(header, bricks, counts, 3)
+}
+
+fn header_of(shape: Shape, settings: Settings, version: u16) -> List<u8> {
   var header = copy "FOSSIL".bytes
   header.put_le16(version)
-  for side in [volume.shape.x, volume.shape.y, volume.shape.z] { header.put_le32(u32(side)) }
+  for side in [shape.x, shape.y, shape.z] { header.put_le32(u32(side)) }
   for n in [settings.fine_tolerance, settings.coarse_tolerance, settings.margin] {
     header.put_le16(n)
   }
 
   header.put_le32(u32(settings.thresholds.size))
   for threshold in settings.thresholds { header.put_le16(threshold) }
+  header
+}
 
-  var bodies = List<u8>(), trailer = List<u8>(), index = List<u8>(), number = 0
-  for layer in bricks_of(volume.shape).chunks_by(brick => brick.z) {
+fn after_header(header: [u8], bricks: [Brick], counts: [Int], version: u16) -> List<u8> {
+  var bodies = List<u8>(), trailer = List<u8>(), number = 0
+  for layer in bricks.chunks_by(brick => brick.corner.z) {
     var unstamped = List<(List<u8>, u32)>(), checksums = List<u8>()
     for brick in layer {
-      contents = compress_brick(volume, brick, settings, edit index)
-      if not contents.is_empty() {
-        checksum = crc.crc32c(u32(number), contents)
+      if not brick.contents.is_empty() {
+        checksum = crc.crc32c(u32(number), brick.contents)
         checksums.put_le32(checksum)
-        unstamped.push((contents, checksum))
+        unstamped.push((brick.contents, checksum))
       }
 
       number += 1
@@ -128,12 +158,10 @@ pub fn compress(volume: Volume, settings: Settings, version: u16 = 2) -> List<u8
     }
   }
 
-  trailer += index
-  var counts = List.filled(settings.thresholds.size + 1, u64(0))
-  for density in volume.voxels { counts[material(density, settings)] += 1 }
-  for count in counts { trailer.put_le64(count) }
+  for brick in bricks { trailer += brick.entry }
+  for count in counts { trailer.put_le64(u64(count)) }
   trailer.put_le32(crc.crc32c(0, header + trailer))
-  header + bodies + trailer
+  bodies + trailer
 }
 
 // Adds the brick's entry to the index, and returns its body without the checksum.
@@ -228,4 +256,17 @@ pub fn bodies(file: [u8], shape: Shape, settings: Settings) -> List<Body> {
   }
 
   found
+}
+
+// The same for a cut-out. A corner is in its own positions, so it may be negative.
+pub fn cut_bodies(file: [u8], origin: Point, shape: Shape, settings: Settings) -> List<Body> {
+  (x, y, z) = (origin.x % 8, origin.y % 8, origin.z % 8)
+  bodies(file, Shape { x: x + shape.x, y: y + shape.y, z: z + shape.z }, settings).map(body => {
+    corner = Point { x: body.corner.x - x, y: body.corner.y - y, z: body.corner.z - z }
+    Body { corner, start: body.start + 20, end: body.end + 20 }
+  })
+}
+
+pub fn Body.lowest_voxel(self) -> Point {
+  Point { x: max(@corner.x, 0), y: max(@corner.y, 0), z: max(@corner.z, 0) }
 }

@@ -88,7 +88,7 @@ proof fn copied_bodies_agree(
     number = first + n * step
     prove 0 <= n * step <= (count - 1) * step
     body_keeps_its_addresses(index, strip.entries, first, step, count, n)
-    offsets_rise(index.entries, number + 1, index.shape.bricks())
+    offsets_rise(index.entries, number + 1, index.padded.bricks())
     prove size_at(strip.entries, n) == size_at(index.entries, number)
     (own, stored) = (
       brick.body_at(bricks.entries, bricks.bodies, n),
@@ -143,7 +143,7 @@ proof fn strips_give_voxel(
     index.quantizer,
   )
   prove index.is_nth_strip(strips[n], stack, n) and has_bricks(bricks[n], strips[n], scan)
-  number = number_in(index.shape, stack.axis, column / 8, row / 8, slice / 8)
+  number = number_in(index.padded, stack.axis, column / 8, row / 8, slice / 8)
   prove strips[n].first + across * strips[n].number_step == number
   prove is_voxel_in(decoded, stack.axis, column, row, slice, scan)
 }

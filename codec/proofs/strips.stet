@@ -64,9 +64,9 @@ spec fn first_number(scan: Shape, stack: Stack, n: Int) -> Int {
 spec fn Index.is_nth_strip(self, strip: Strip, stack: Stack, n: Int) -> Bool {
   opaque
   (first, step, count) =
-    (first_number(@shape, stack, n), number_step(@shape, stack), stack.columns.brick_count())
+    (first_number(@padded, stack, n), number_step(@padded, stack), stack.columns.brick_count())
   0 <= first
-    and first + (count - 1) * step < @shape.bricks()
+    and first + (count - 1) * step < @padded.bricks()
     and @is_strip(strip, first, step, count)
 }
 
@@ -112,7 +112,7 @@ proof fn strip_is_inside(scan: Shape, stack: Stack, n: Int) {
 
 // The bodies of neighboring bricks are next to each other.
 proof fn solid_bodies_touch(index: Index, first: Int, count: Int) {
-  require 0 <= first, 0 <= count, first + count <= index.shape.bricks()
+  require 0 <= first, 0 <= count, first + count <= index.padded.bricks()
   claim index.position(first) <= index.position(first + count) <= index.end()
   claim index.addresses(first, 1, count)
     == range_list(index.position(first), index.position(first + count))
@@ -158,7 +158,7 @@ proof fn strips_are_sound(index: Index, strips: [Strip], stack: Stack) {
     (first, step, count) = (strip.first, strip.number_step, stack.columns.brick_count())
     prove index.is_nth_strip(strip, stack, n)
     sizes_agree(index, strip.entries, first, step, count)
-    offsets_rise(index.entries, first + (count - 1) * step + 1, index.shape.bricks())
+    offsets_rise(index.entries, first + (count - 1) * step + 1, index.padded.bricks())
     prove every i in 0..count { brick.is_valid(tag_at(strip.entries, i)) }
   }
 }

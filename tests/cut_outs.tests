@@ -1,0 +1,139 @@
+// Reads cut-outs that the plain version wrote.
+
+import crc
+import fossil { Axis, Index, OutsideScan, Point, Scan, Settings, Shape, Viewer }
+import random
+import ./model { SmallSide, Volume }
+import ./plain
+import ./samples { Box, Damage, Share, any_box, fetch_from, settings, slice_box }
+
+// Returns a box of a scan, its cut-out, and the voxels that the scan gives in it.
+fn any_cut_out(shape: Shape, share: Share, seed: u64) -> (Box, List<u8>, Volume) {
+  original = samples.patchwork_volume(shape, share, seed)
+  source = fossil.compress(shape, original.voxels, settings)
+  var rng = random.new(seed)
+  box = any_box(shape, edit rng)
+  voxels = Scan.open(source).region(box.corner, box.shape)
+  (box, plain.cut(original, settings, box.corner, box.shape), Volume { shape: box.shape, voxels })
+}
+
+test "every kind of read gives the source's densities, or names the first damaged brick" (
+  x: SmallSide,
+  y: SmallSide,
+  z: SmallSide,
+  share: Share,
+  kind: Damage?,
+  seed: u64,
+) {
+  (cut, file, whole) = any_cut_out(Shape { x, y, z }, share, seed)
+  bodies = plain.cut_bodies(file, cut.corner, cut.shape, settings)
+  damaged = if kind is some(chosen) { samples.damage(file, bodies, [chosen], seed) } else { file }
+  bad = bodies.filter(body => damaged[body.start..body.end] != file[body.start..body.end])
+
+  scan = Scan.open(damaged)
+  expect scan.index.origin == cut.corner and scan.index.shape == cut.shape
+  fetch = fetch_from(damaged, _, _)
+  var viewer = Viewer(scan.index), rng = random.new(~seed)
+  for (axis, side) in [(Axis.x, cut.shape.x), (Axis.y, cut.shape.y), (Axis.z, cut.shape.z)] {
+    for position in 0..side {
+      box = slice_box(cut.shape, axis, position)
+      if bad.first_where(body => box.touches(body)) is some(first) {
+        expect scan.slice(axis, position) fails :bad_brick(first.lowest_voxel())
+        expect scan.index.slice(axis, position, fetch) fails :bad_brick(first.lowest_voxel())
+        expect viewer.slice(axis, position, fetch) fails :bad_brick(first.lowest_voxel())
+      } else {
+        image = scan.slice(axis, position)
+        expect image.voxels == box.cut_from(whole)
+        expect scan.index.slice(axis, position, fetch) == image
+        expect viewer.slice(axis, position, fetch) == image
+      }
+    }
+
+    box = any_box(cut.shape, edit rng)
+    if bad.first_where(body => box.touches(body)) is some(first) {
+      expect scan.region(box.corner, box.shape) fails :bad_brick(first.lowest_voxel())
+      expect scan.index.region(box.corner, box.shape, fetch) fails :bad_brick(first.lowest_voxel())
+      expect scan.count_materials(box.corner, box.shape) fails :bad_brick(first.lowest_voxel())
+    } else {
+      part = whole.part(box.corner, box.shape)
+      expect scan.region(box.corner, box.shape) == part.voxels
+      expect scan.index.region(box.corner, box.shape, fetch) == part.voxels
+      expect scan.count_materials(box.corner, box.shape) == part.counts(settings)
+    }
+  }
+}
+
+const sides = Shape { x: 7, y: 2, z: 3 }
+
+// It has two bricks, which reach past it on every side. Its header has 54 bytes, of which the
+// origin starts at 34, and its trailer has 38.
+fn sample() -> List<u8> {
+  original = samples.patchwork_volume(Shape { x: 24, y: 8, z: 8 }, 4, 1)
+  plain.cut(original, settings, Point { x: 13, y: 1, z: 2 }, sides)
+}
+
+test "what's beyond the box is refused, even where the bricks have it" {
+  file = sample()
+  scan = Scan.open(file)
+  (axis, side) = each((Axis.x, 7), (Axis.y, 2), (Axis.z, 3))
+  position = each(-1, side)
+  box = slice_box(sides, axis, position)
+  var viewer = Viewer(scan.index)
+  expect scan.slice(axis, position) fails OutsideScan { shape: sides }
+  expect scan.index.slice(axis, position, (_, _) => none) fails OutsideScan { shape: sides }
+  expect viewer.slice(axis, position, (_, _) => none) fails OutsideScan { shape: sides }
+  expect scan.region(box.corner, box.shape) fails OutsideScan { shape: sides }
+  expect scan.count_materials(box.corner, box.shape) fails OutsideScan { shape: sides }
+}
+
+test "a viewer fetches again just where the source's bricks end" {
+  file = sample()
+  index = Scan.open(file).index
+  var viewer = Viewer(index), fetched_at = List<Int>()
+  for position in 0..7 {
+    _ = viewer.slice(:x, position, (at, size) => {
+      fetched_at.push(position)
+      fetch_from(file, at, size)
+    })
+  }
+
+  expect fetched_at == [0, 3]
+}
+
+test "an uncut scan's origin is (0, 0, 0)" {
+  file = plain.compress(samples.patchwork_volume(sides, 4, 1), settings, each(u16(1), u16(2)))
+  expect Scan.open(file).index.origin == Point { x: 0, y: 0, z: 0 }
+}
+
+// Sets some bytes of the sample's header or trailer, and makes the checksum match.
+fn forged(take file: List<u8>, at: Int, bytes: [u8]) -> List<u8> {
+  start = if at < 0 { file.size + at } else { at }
+  file[start..start + bytes.size].copy_from(bytes)
+  end = file.size - 4
+  file.store_le32(end, crc.crc32c(0, file[..54] + file[end - 34..end]))
+  file
+}
+
+test "an impossible origin or size is refused, even with the right checksum" {
+  file = sample()
+  expect Scan.open(forged(file, 34, [0xf5, 0xff, 0xff, 0xff])).index.origin.x == 0xffff_fff5
+  expect Scan.open(forged(file, 34, [0xfd, 0xff, 0xff, 0xff])) fails :bad_header
+  expect Scan.open(forged(file, 46, [0xff; 8])) fails :truncated
+  expect Scan.open(forged(file, 46, [0; 8])) fails :bad_trailer
+  expect Scan.open(file + [0]) fails :bad_trailer
+
+  // This shape has 2^56 voxels, and too many with its padding.
+  expect Scan.open(forged(file, 8, [0, 0, 0, 16, 0, 0, 0, 16, 1, 0, 0, 0])) fails :bad_header
+}
+
+test "a cut-out that's replaced by a scan while it's being opened is refused" {
+  // Their headers are the same size.
+  file = sample()
+  twelve = Settings { ..settings, thresholds: List.filled_by(12, n => u16(n)) }
+  other = fossil.compress(sides, List.filled(42, u16(1000)), twelve)
+  var calls = 0
+  expect Index.read(other.size, (at, size) => {
+    calls += 1
+    fetch_from(if calls == 1 { file } else { other }, at, size)
+  }) fails :bad_header
+}
