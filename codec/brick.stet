@@ -194,6 +194,13 @@ pub inline fn body_size(tag: u16, value: u16) -> u16 {
 // The same, from the entry's bytes.
 pub inline fn size_in(entry: [u8]) -> Size { body_size(entry[0], entry.load_le16(1)) }
 
+// Returns the total size of the bodies of some entries.
+pub fn bodies_size(entries: [u8]) -> Size {
+  var total = 0
+  for n in 0..entries.size / entry_size { total += size_in(entries.chunk(n, entry_size)) }
+  total
+}
+
 // These read the nth of some entries.
 pub spec fn tag_at(entries: [u8], n: Int) -> u16 { entries.get(entry_size * n) else 0 }
 pub spec fn value_at(entries: [u8], n: Int) -> u16 { entries.le16(entry_size * n + 1) else 0 }

@@ -26,7 +26,7 @@ fn Index.count_layers<E>(
 
   var counts = List.filled(@quantizer.thresholds.size + 1, 0)
   for n in 0..box.slices.brick_count() {
-    layer = Stack { ..box, slices: box.slices.in_brick(n) }
+    layer = box.sheet(n)
     fetched = @fetch_strips(layer, fetch)
     strips = fetched.bricks()
     add_counts(edit counts, count_layer(layer, strips, @quantizer))

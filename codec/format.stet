@@ -131,6 +131,14 @@ pub fn header(shape: Shape, settings: Settings) -> List<u8> {
   bytes
 }
 
+pub fn cut_out_header(shape: Shape, settings: Settings, origin: Point, rest_size: Int) -> List<u8> {
+  var bytes = header(shape, settings)
+  bytes.store_le16(6, cut_out_version)
+  for position in [origin.x, origin.y, origin.z] { bytes.put_le32(u32(position)) }
+  bytes.put_le64(u64(rest_size))
+  bytes
+}
+
 // Returns the size of the whole header, given a file's first `fixed_header_size` bytes, or all of a
 // shorter file.
 pub fn header_size(start: [u8]) -> Size fails Damaged {

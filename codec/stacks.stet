@@ -70,6 +70,13 @@ pub fn Stack.across_z(self) -> Stack {
   }
 }
 
+// Returns its part that's in its nth sheet.
+pub inline fn Stack.sheet(self, n: Size) -> Stack {
+  proved require n < @slices.brick_count()
+
+  Stack { ..self, slices: @slices.in_brick(n) }
+}
+
 pub inline fn Stack.area(self) -> Size { @columns.size() * @rows.size() }
 
 // Whether it could be part of a scan.

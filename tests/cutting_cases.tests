@@ -1,0 +1,141 @@
+// The owner's cases for cutting and counting. Scan A is a ramp, and B is a box of it.
+
+import fossil { Axis, Damaged, Index, OutsideScan, Point, Scan, Settings, Shape, Viewer }
+import ./model { Volume }
+import ./plain
+import ./samples { Offline, fetch_from }
+
+const settings = Settings {
+  thresholds: [5000, 12_000],
+  fine_tolerance: 10,
+  coarse_tolerance: 400,
+  margin: 2,
+}
+
+const zero = Point { x: 0, y: 0, z: 0 }
+const a_shape = Shape { x: 20, y: 20, z: 20 }
+const b_corner = Point { x: 3, y: 5, z: 6 }
+const b_shape = Shape { x: 10, y: 9, z: 11 }
+
+fn ramp() -> Volume { model.volume_of(a_shape, p => 1000 * p.x + 100 * p.y + p.z) }
+fn file_a() -> List<u8> { fossil.compress(a_shape, ramp().voxels, settings) }
+fn file_b() -> List<u8> { cut(file_a(), b_corner, b_shape) }
+fn cut(file: [u8], corner: Point, shape: Shape) -> List<u8> { Scan.open(file).cut(corner, shape) }
+
+test "a cut-out has the box's shape, origin, counts and voxels, and the source's settings" {
+  (source, file) = (file_a(), file_b())
+  (a, b) = (Scan.open(source), Scan.open(file))
+  expect source.size == 7911 and a.index.counts == [1800, 2800, 3400]
+  expect b.index.shape == b_shape and b.index.settings == settings and b.index.origin == b_corner
+  expect b.index.counts == [154, 693, 143]
+  expect a.count_materials(b_corner, b_shape) == [154, 693, 143]
+  expect b.voxels() == a.region(b_corner, b_shape)
+  expect b.voxels()[0] == 3501 and ramp().at(b_corner) == 3506
+}
+
+test "each of its slices is the matching region of the source, in every way of reading" {
+  (source, file) = (file_a(), file_b())
+  fetch = fetch_from(file, _, _)
+  index = Index.read(file.size, fetch)
+  var viewer = Viewer(index)
+  for (axis, side) in [(Axis.x, 10), (Axis.y, 9), (Axis.z, 11)] {
+    for position in 0..side {
+      box = samples.slice_box(b_shape, axis, position)
+      corner = Point { x: 3 + box.corner.x, y: 5 + box.corner.y, z: 6 + box.corner.z }
+      image = Scan.open(file).slice(axis, position)
+      expect image.voxels == Scan.open(source).region(corner, box.shape)
+      expect index.slice(axis, position, fetch) == image
+      expect viewer.slice(axis, position, fetch) == image
+    }
+  }
+}
+
+test "through a fetch, it takes the bodies of 12 bricks, and gives the same file" {
+  source = file_a()
+  var file = List<u8>(), fetched = 0
+  Scan.open(source).index.cut(
+    b_corner,
+    b_shape,
+    (at, size) => {
+      fetched += size
+      fetch_from(source, at, size)
+    },
+    piece => file.extend(piece),
+  )
+
+  expect fetched == 5456 and file == file_b() and file.size <= 5672
+}
+
+test "a cut-out can be cut again" {
+  (origin, shape) = (Point { x: 5, y: 6, z: 9 }, Shape { x: 7, y: 8, z: 3 })
+  file = cut(file_b(), Point { x: 2, y: 1, z: 3 }, shape)
+  scan = Scan.open(file)
+  expect scan.index.origin == origin and scan.index.counts == [0, 156, 12]
+  expect scan.voxels()[0] == 5619
+  expect file == cut(file_a(), origin, shape)
+}
+
+test "what's outside a cut-out is refused, with nothing fetched or handed over" {
+  file = file_b()
+  (b, corner) = (Scan.open(file), Point { x: 1, y: 0, z: 0 })
+  expect b.slice(:x, each(-1, 10)) fails OutsideScan { shape: b_shape }
+  expect b.cut(corner, b_shape) fails OutsideScan { shape: b_shape }
+  expect b.count_materials(corner, b_shape) fails OutsideScan { shape: b_shape }
+
+  called = Offline { call: 1 }
+  expect b.index.cut(corner, b_shape, (_, _) => fail called, _ => fail called) fails OutsideScan {
+    shape: b_shape,
+  }
+
+  expect b.index.count_materials(corner, b_shape, (_, _) => fail called) fails OutsideScan {
+    shape: b_shape,
+  }
+}
+
+test "one voxel can be cut out" {
+  file = cut(file_a(), Point { x: 19, y: 19, z: 19 }, Shape { x: 1, y: 1, z: 1 })
+  scan = Scan.open(file)
+  expect scan.voxels() == [21_220] and scan.index.counts == [0, 0, 1] and file.size <= 180
+}
+
+test "a damaged brick fails just the boxes that touch it" {
+  var source = file_a(), handed_over = List<u8>()
+  middle = Point { x: 8, y: 8, z: 8 }
+  bodies = plain.bodies(source, a_shape, settings)
+  body = bodies.first_where(each_body => each_body.corner == middle) else panic("it isn't uniform")
+  source[body.start + 40] ^= 1
+  a = Scan.open(source)
+  expect a.cut(b_corner, b_shape) fails :bad_brick(middle)
+  expect a.count_materials(b_corner, b_shape) fails :bad_brick(middle)
+  expect a.index.cut(
+    b_corner,
+    b_shape,
+    (at, size) => fetch_from(source, at, size),
+    piece => handed_over.extend(piece),
+  ) fails :bad_brick(middle)
+  expect Scan.open(handed_over) fails :truncated
+
+  file = a.cut(zero, Shape { x: 8, y: 8, z: 8 })
+  expect Scan.open(file).index.counts == [320, 192, 0]
+}
+
+fn decode_all(file: [u8]) -> List<u16> fails Damaged { Scan.open(file).voxels() }
+
+test "a cut-out with any bit flipped, or that ends early, is refused as damaged" {
+  file = file_b()
+  for size in 0..file.size { expect Scan.open(file[..size]) fails _ }
+  for bit in 0..8 * file.size {
+    var damaged = copy file
+    damaged[bit / 8] ^= u8(1) << (bit % 8)
+    expect decode_all(damaged) fails _
+  }
+}
+
+test "all of a version 1 file gives the same cut-out as all of a version 2 file" {
+  source = file_a()
+  file = cut(plain.compress(ramp(), settings, 1), zero, a_shape)
+  (a, scan) = (Scan.open(source), Scan.open(file))
+  expect scan.index.origin == zero and scan.index.counts == a.index.counts
+  expect scan.voxels() == a.voxels()
+  expect file == a.cut(zero, a_shape)
+}
