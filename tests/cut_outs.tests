@@ -126,6 +126,19 @@ test "an impossible origin or size is refused, even with the right checksum" {
   expect Scan.open(forged(file, 8, [0, 0, 0, 16, 0, 0, 0, 16, 1, 0, 0, 0])) fails :bad_header
 }
 
+test "no forged byte in the header or the trailer makes reading, counting or cutting panic" {
+  (original, zero) = (sample(), Point { x: 0, y: 0, z: 0 })
+  for at in -38..54 {
+    for byte in [u8(0), 1, 7, 16, 32, 128, 255] {
+      file = forged(original, at, [byte])
+      scan = Scan.open(file) catch _ { continue }
+      again = scan.cut(zero, scan.index.shape) catch _ { continue }
+      expect Scan.open(again).voxels() == scan.voxels()
+      expect Scan.open(again).index.counts == scan.count_materials(zero, scan.index.shape)
+    }
+  }
+}
+
 test "a cut-out that's replaced by a scan while it's being opened is refused" {
   // Their headers are the same size.
   file = sample()

@@ -88,4 +88,55 @@ test "a brick is read exactly when it has the bytes that were written with the i
   }
 }
 
+test "a cut-out that has parts of another file can be neither decoded nor cut" (
+  x: SmallSide,
+  y: SmallSide,
+  z: SmallSide,
+  revision: Revision,
+  seed: u64,
+) {
+  (box, corner) = (Shape { x, y, z }, Point { x: 3, y: 0, z: 0 })
+  (source, revised) = two_versions(Shape { x: x + 11, y, z }, revision, seed)
+  scan = Scan.open(source)
+  file = scan.cut(corner, box)
+  others = [
+    Scan.open(revised).cut(corner, box),
+    scan.cut(Point { ..corner, x: 4 }, box),
+    scan.cut(Point { ..corner, x: 11 }, box),
+    copy source,
+  ]
+
+  var rng = random.new(seed)
+  for other in others {
+    for mixed in mixtures(file, other, plain.cut_bodies(file, corner, box, settings), edit rng) {
+      if mixed == file or mixed == other { continue }
+      opened = Scan.open(mixed) catch _ { continue }
+      expect opened.voxels() fails :bad_brick(_)
+      expect opened.cut(Point { x: 0, y: 0, z: 0 }, opened.index.shape) fails :bad_brick(_)
+    }
+  }
+}
+
+// Returns a file with one body overwritten by what the other has there, for each of its bodies, and
+// then the start of each file with the rest of the other.
+fn mixtures(file: [u8], other: [u8], bodies: [plain.Body], edit rng: random.Rng) -> List<List<u8>> {
+  overwritten = bodies
+    .filter(body => body.end <= other.size)
+    .map(body => file[..body.start] + other[body.start..body.end] + file[body.end..])
+  at = rng.below(min(file.size, other.size))
+  overwritten + [file[..at] + other[at..], other[..at] + file[at..]]
+}
+
+test "cut-outs of version 1 files refuse each other's bricks" {
+  corner = Point { x: 0, y: 0, z: 0 }
+  files = [1, 2].map(z => {
+    volume = Volume { shape, voxels: Scan.open(with_bone_from(z)).voxels() }
+    Scan.open(plain.compress(volume, settings, 1)).cut(corner, shape)
+  })
+
+  expect files[0].size == files[1].size
+  end = plain.cut_bodies(files[0], corner, shape, settings)[0].end
+  expect Scan.open(files[0][..end] + files[1][end..]).voxels() fails :bad_brick(corner)
+}
+
 fn fetch_from(file: [u8], at: Size, size: Size) -> List<u8>? { copy file[at..at + size] }

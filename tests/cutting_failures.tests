@@ -1,0 +1,150 @@
+// Cuts from damaged scans, and through callers that fail or wait.
+
+import fossil { Point, Scan, Shape }
+import random
+import tasks
+import ./plain
+import ./samples { Damage, Offline, Share, Side, any_box, fetch_from, patchwork, settings }
+
+test "cutting names the first damaged brick that the box touches, or else isn't affected" (
+  x: Side,
+  y: Side,
+  z: Side,
+  share: Share,
+  is_cut_out: Bool,
+  kinds: List<Damage>,
+  seed: u64,
+) {
+  (origin, shape) = (Point { x: 2, y: 1, z: 2 }, Shape { x, y, z })
+  (source, bodies) = if is_cut_out {
+    full = patchwork(Shape { x: x + 2, y: y + 2, z: z + 2 }, share, seed)
+    file = Scan.open(full).cut(origin, shape)
+    (copy file, plain.cut_bodies(file, origin, shape, settings))
+  } else {
+    file = patchwork(shape, share, seed)
+    (copy file, plain.bodies(file, shape, settings))
+  }
+
+  damaged = samples.damage(source, bodies, kinds, seed)
+  bad = bodies.filter(body => damaged[body.start..body.end] != source[body.start..body.end])
+  scan = Scan.open(damaged)
+  var rng = random.new(seed)
+  for _ in 0..4 {
+    box = any_box(shape, edit rng)
+    if bad.first_where(body => box.touches(body)) is some(first) {
+      expect scan.cut(box.corner, box.shape) fails :bad_brick(first.lowest_voxel())
+
+      var handed_over = List<u8>()
+      expect scan.index.cut(
+        box.corner,
+        box.shape,
+        (at, size) => fetch_from(damaged, at, size),
+        piece => handed_over.extend(piece),
+      ) fails :bad_brick(first.lowest_voxel())
+      expect Scan.open(handed_over) fails :truncated
+    } else {
+      expect scan.cut(box.corner, box.shape) == Scan.open(source).cut(box.corner, box.shape)
+    }
+  }
+}
+
+const corner = Point { x: 1, y: 2, z: 3 }
+const sides = Shape { x: 9, y: 15, z: 15 }
+
+fn sample() -> List<u8> { patchwork(Shape { x: 18, y: 18, z: 18 }, 3, 1) }
+
+data DiskFull { call: Int }
+
+// It counts its calls of each kind from 1, and fails in the one with the given number.
+data Caller {
+  bad_fetch: Int = 0,
+  bad_write: Int = 0,
+  fetches: Int = 0,
+  writes: Int = 0,
+  written: List<u8> = [],
+}
+
+fn Caller.cut(edit self, source: [u8]) {
+  Scan.open(source).index.cut(
+    corner,
+    sides,
+    (at, size) => samples.unreliable(source, at, size, @bad_fetch, edit @fetches),
+    piece => {
+      @writes += 1
+      @written.extend(piece)
+      if @writes == @bad_write {
+        // There was room for all but one byte.
+        _ = @written.pop()
+        fail DiskFull { call: @writes }
+      }
+    },
+  )
+}
+
+test "whichever fetch or write fails, that's passed on, and what was written doesn't open" {
+  source = sample()
+  var reliable = Caller {}
+  reliable.cut(source)
+  expect reliable.written == Scan.open(source).cut(corner, sides)
+
+  for call in 1..=reliable.fetches {
+    var caller = Caller { bad_fetch: call }
+    expect caller.cut(source) fails Offline { call }
+    expect caller.fetches == call
+    expect Scan.open(caller.written) fails :truncated
+  }
+
+  for call in 1..=reliable.writes {
+    var caller = Caller { bad_write: call }
+    expect caller.cut(source) fails DiskFull { call }
+    expect caller.writes == call
+    expect Scan.open(caller.written) fails :truncated
+  }
+}
+
+test "a source that shrinks or is replaced after it was opened isn't cut" {
+  source = sample()
+  index = Scan.open(source).index
+  expect index.cut(corner, sides, (_, _) => none, _ => {}) fails :truncated
+  expect index.cut(
+    corner,
+    sides,
+    (at, size) => fetch_from(source, at, size - 1),
+    _ => {},
+  ) fails :truncated
+
+  other = patchwork(Shape { x: 24, y: 24, z: 24 }, 4, 2)
+  expect index.cut(
+    corner,
+    sides,
+    (at, size) => fetch_from(other, at, size),
+    _ => {},
+  ) fails :bad_brick(_)
+}
+
+test "three tasks can cut from one index at once, while each other's fetches and writes wait" {
+  source = sample()
+  scan = Scan.open(source)
+  corners = List.filled_by(3, n => Point { ..corner, x: 4 * n })
+  expected = corners.map(from => scan.cut(from, sides))
+  simulate(only: [], () => {
+    files = tasks.map(corners, from => {
+      var file = List<u8>()
+      scan.index.cut(
+        from,
+        sides,
+        (at, size) => {
+          _ = tasks.sleep(1ms)
+          fetch_from(source, at, size)
+        },
+        piece => {
+          _ = tasks.sleep(1ms)
+          file.extend(piece)
+        },
+      )
+      file
+    })
+
+    expect files == expected
+  })
+}
