@@ -1,5 +1,6 @@
 // Times what a researcher does with a large scan: streaming it into a file, browsing it, cropping
-// it and decoding it all. Then it does the same with a smaller one in memory.
+// it, decoding it all, counting it and cutting it. Then it compresses and reads a smaller one in
+// memory.
 //
 // The times go to standard error, and leave out making the voxels. Standard output has a checksum
 // of each step's answers, so that two builds can be compared.
@@ -110,9 +111,7 @@ fn read(file: io.File) {
 
   var cropping = Step { name: "cropping" }, rng = random.new(2)
   for _ in 0..36 {
-    (x, y, z) =
-      (crop(index.shape.x, edit rng), crop(index.shape.y, edit rng), crop(index.shape.z, edit rng))
-    (corner, shape) = (Point { x: x.0, y: y.0, z: z.0 }, Shape { x: x.1, y: y.1, z: z.1 })
+    (corner, shape) = any_box(index.shape, edit rng)
     voxels =
       cropping.time(() => index.region(corner, shape, (at, size) => file.read_exact(at, size)))
     cropping.add_voxels(voxels)
@@ -130,6 +129,38 @@ fn read(file: io.File) {
   }
 
   decoding.report()
+  count_and_cut(file, index)
+}
+
+fn count_and_cut(file: io.File, index: Index) {
+  var rng = random.new(3)
+  boxes = List.filled_by(36, _ => any_box(index.shape, edit rng))
+  everything: List<(Point, Shape)> = [(Point { x: 0, y: 0, z: 0 }, index.shape)]
+  for (name, chosen) in [("boxes", boxes), ("everything", everything)] {
+    var counting = Step { name: "counting {name}" }, cutting = Step { name: "cutting {name}" }
+    for (corner, shape) in chosen {
+      counts = counting.time(() => {
+        index.count_materials(corner, shape, (at, size) => file.read_exact(at, size))
+      })
+
+      counting.add_bytes("{counts}")
+
+      // Each piece is summed as it arrives, so that's part of the time.
+      var sum = u64(0)
+      cutting.time(
+        () => index.cut(
+          corner,
+          shape,
+          (at, size) => file.read_exact(at, size),
+          piece => { sum = crc.crc64(sum, piece) },
+        )
+      )
+      cutting.add_bytes(sum.le_bytes())
+    }
+
+    counting.report()
+    cutting.report()
+  }
 }
 
 fn in_memory(specimen: Specimen) {
@@ -175,6 +206,11 @@ fn tour(shape: Shape, axis: Axis) -> List<Int> {
   }
 
   positions
+}
+
+fn any_box(scan: Shape, edit rng: random.Rng) -> (Point, Shape) {
+  (x, y, z) = (crop(scan.x, edit rng), crop(scan.y, edit rng), crop(scan.z, edit rng))
+  (Point { x: x.0, y: y.0, z: z.0 }, Shape { x: x.1, y: y.1, z: z.1 })
 }
 
 // Returns the start and the size of a box of about 300 voxels, on one axis.

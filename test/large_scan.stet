@@ -25,6 +25,7 @@ fn main() {
     Console.print("opening: {Clock.monotonic() - start}")
     for axis in Axis.all { check_slices(file, index, axis) }
     check_every_voxel(file, index)
+    check_cut_out(file, index, "{folder}/cut.fossil")
   })
 }
 
@@ -115,4 +116,36 @@ fn check_slice(side: Int, z: Int, decoded: [u16]) {
       fail Broken { rule: "coarse in slice {z}" }
     }
   }
+}
+
+// Cuts out nearly all of the scan, in a box that lines up with no brick.
+fn check_cut_out(source: io.File, index: Index, path: Path) {
+  side = index.shape.x
+  (corner, shape) = (Point { x: 11, y: 5, z: 9 }, Shape { x: side - 13, y: side - 6, z: side - 12 })
+  start = Clock.monotonic()
+  io.save_with(path, durable: false, add => {
+    index.cut(corner, shape, (at, size) => source.read_exact(at, size), add)
+  })
+
+  Console.print("cutting: {Clock.monotonic() - start}")
+
+  file = io.open(path)
+  cut_out = Index.read(file.size(), (at, size) => file.read_exact(at, size))
+  if cut_out.origin != corner or cut_out.shape != shape {
+    fail Broken { rule: "the cut-out's box" }
+  }
+
+  var counts = List.filled(index.counts.size, 0)
+  for z in 0..shape.z by 32 {
+    (from, slab) = (Point { ..corner, z: corner.z + z }, Shape { ..shape, z: min(32, shape.z - z) })
+    voxels = cut_out.region(Point { x: 0, y: 0, z }, slab, (at, size) => file.read_exact(at, size))
+    if voxels != index.region(from, slab, (at, size) => source.read_exact(at, size)) {
+      fail Broken { rule: "the cut-out's densities from slice {z}" }
+    }
+
+    for n, count in fossil.count_materials(voxels, settings) { counts[n] += count }
+  }
+
+  in_box = index.count_materials(corner, shape, (at, size) => source.read_exact(at, size))
+  if cut_out.counts != counts or in_box != counts { fail Broken { rule: "the box's counts" } }
 }
