@@ -51,8 +51,9 @@ spec fn Scan.gives_box(self, corner: Point, box: Shape, voxels: [u16]) -> Bool {
 
 pub fn Scan.open(bytes: [u8]) -> Scan fails Damaged {
   claim never panics
-  claim if succeeds { result.bytes == bytes }
-  claim if succeeds and not format.is_cut_out(bytes) { index.is_index_of(result.index, bytes) }
+  claim if succeeds {
+    result.bytes == bytes and index.is_index_of(result.index, bytes)
+  }
 
   Scan { index: index.read_in_memory(bytes), bytes }
 }

@@ -29,38 +29,55 @@ fn Index.count_layers<E>(
     layer = box.sheet(n)
     fetched = @fetch_strips(layer, fetch)
     strips = fetched.bricks()
-    add_counts(edit counts, count_layer(layer, strips, @quantizer))
+    count_layer(layer, strips, @quantizer, edit counts)
     visit(strips)
   }
 
   counts
 }
 
-// A layer's strips are shared out in this many parts, each of which has its own counts.
-const counting_parts = 16
+// A layer's strips are shared out in at most this many parts. Counts for every strip could take far
+// more memory than the layer, if there are many thresholds.
+const most_parts = 16
 
-// Decoding a strip at a time takes little memory, and its voxels are counted while they're cached.
-fn count_layer(layer: Stack, strips: [Bricks], quantizer: Quantizer) -> List<Int> {
-  proved require layer.is_valid() and layer.slices.brick_count() == 1
-  proved require layer.has_strips(strips, layer.rows.brick_count())
+// Adds each of a layer's voxels to the count of its material.
+fn count_layer(layer: Stack, strips: [Bricks], quantizer: Quantizer, edit counts: [Int]) {
+  proved require is_layer(layer, strips) and counts.size == quantizer.thresholds.size + 1
 
-  zeros = List.filled(quantizer.thresholds.size + 1, 0)
-  parallel.fold(
-    strips.size,
-    counting_parts,
-    zeros,
-    (edit counts, n) => {
-      strip = Stack { ..layer, rows: layer.rows.in_brick(n) }
-      var voxels = stacks.blank_voxels(strip)
-      stacks.decode(strip, strips[n..n + 1], quantizer, edit voxels)
-      materials.tally(voxels, quantizer.thresholds, edit counts)
-    },
-    (edit counts, later) => add_counts(edit counts, later),
-  )
+  in_part = strips.size.ceil_div(most_parts)
+  parts = parallel.filled_by(strips.size.ceil_div(in_part), n => {
+    count_strips(layer, strips, n * in_part, min((n + 1) * in_part, strips.size), quantizer)
+  })
+
+  for part in parts {
+    for material, count in part { counts[material] += count }
+  }
 }
 
-fn add_counts(edit counts: [Int], more: [Int]) {
-  proved require counts.size == more.size
+// Whether a stack is in just one sheet, and these can be its strips.
+spec fn is_layer(layer: Stack, strips: [Bricks]) -> Bool {
+  layer.is_valid()
+    and layer.slices.brick_count() == 1
+    and layer.has_strips(strips, layer.rows.brick_count())
+}
 
-  for material, count in more { counts[material] += count }
+// Decoding a strip at a time takes little memory, and its voxels are counted while they're cached.
+fn count_strips(
+  layer: Stack,
+  strips: [Bricks],
+  from: Size,
+  to: Size,
+  quantizer: Quantizer,
+) -> List<Int> {
+  proved require is_layer(layer, strips) and from <= to <= strips.size
+
+  var counts = List.filled(quantizer.thresholds.size + 1, 0)
+  for n in from..to {
+    strip = layer.strip(n)
+    var voxels = stacks.blank_voxels(strip)
+    stacks.decode(strip, strips[n..n + 1], quantizer, edit voxels)
+    materials.tally(voxels, quantizer.thresholds, edit counts)
+  }
+
+  counts
 }

@@ -3,8 +3,6 @@
 
 part of index
 
-import ./stamps
-
 // Cuts out a box, given its lowest corner, and passes the new file's bytes to `write`, in order.
 // `fetch` is as for `Index.read`, and is asked only for the bricks that the box touches.
 pub fn Index.cut<E>(

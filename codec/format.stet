@@ -67,8 +67,12 @@ pub spec fn is_cut_out(file: [u8]) -> Bool { file.le16(6) == cut_out_version }
 
 // Whether a file's header is that of an uncut scan, with this shape and these settings.
 pub spec fn has_header(file: [u8], shape: Shape, settings: Settings) -> Bool {
-  not is_cut_out(file)
-    and file.le32(8) == shape.x
+  not is_cut_out(file) and describes(file, shape, settings)
+}
+
+// Whether a file's header gives this shape and these settings.
+pub spec fn describes(file: [u8], shape: Shape, settings: Settings) -> Bool {
+  file.le32(8) == shape.x
     and file.le32(12) == shape.y
     and file.le32(16) == shape.z
     and file.le16(20) == settings.fine_tolerance
@@ -80,7 +84,14 @@ pub spec fn has_header(file: [u8], shape: Shape, settings: Settings) -> Bool {
     }
 }
 
-// Whether some bytes are just that header.
+// Whether a file with these settings has this origin.
+pub spec fn has_origin(file: [u8], settings: Settings, origin: Point) -> Bool {
+  if not is_cut_out(file) { return origin == Point { x: 0, y: 0, z: 0 } }
+  at = fixed_header_size + 2 * settings.thresholds.size
+  file.le32(at) == origin.x and file.le32(at + 4) == origin.y and file.le32(at + 8) == origin.z
+}
+
+// Whether some bytes are just an uncut scan's header.
 pub spec fn is_header(bytes: [u8], shape: Shape, settings: Settings) -> Bool {
   has_header(bytes, shape, settings)
     and bytes.size == fixed_header_size + 2 * settings.thresholds.size
@@ -91,10 +102,17 @@ pub proof fn header_stays(header: [u8], file: [u8], shape: Shape, settings: Sett
   claim has_header(file, shape, settings)
 }
 
-// The scan that's in a file with that header.
+pub proof fn description_stays(start: [u8], file: [u8], shape: Shape, settings: Settings) {
+  require describes(start, shape, settings), start.is_prefix_of(file)
+  claim describes(file, shape, settings)
+}
+
+// The scan that's in a file, given its shape with any padding.
 pub spec fn scan_in(file: [u8], shape: Shape, quantizer: Quantizer) -> StoredScan {
   (thresholds, index_size) = (quantizer.thresholds.size, shape.bricks() * brick.entry_size)
-  bodies_start = fixed_header_size + 2 * thresholds
+  bodies_start = fixed_header_size
+    + 2 * thresholds
+    + if is_cut_out(file) { cut_out_fields_size } else { 0 }
   index_start = file.size - index_size - count_size * (thresholds + 1) - checksum_size
   if bodies_start > index_start or index_size < 0 {
     return StoredScan { shape, entries: [], bodies: [], quantizer }
@@ -171,7 +189,7 @@ pub fn read_header(bytes: [u8]) -> (Shape, Settings) fails Damaged {
   claim never panics
   claim if succeeds { cells.is_rising(result.1.thresholds) }
   claim if succeeds and bytes.size == fixed_header_size + 2 * bytes.load_le32(26) {
-    is_header(bytes, result.0, result.1)
+    describes(bytes, result.0, result.1)
   }
 
   shape = Shape { x: read_side(bytes, 8), y: read_side(bytes, 12), z: read_side(bytes, 16) }
@@ -196,7 +214,6 @@ pub fn read_origin(bytes: [u8], shape: Shape, rest_size: Size) -> Point fails Da
   proved require bytes.size == 0 or bytes.size == cut_out_fields_size
   claim never panics
   claim if succeeds { shape.fits_at(result) }
-  claim if bytes.is_empty() { succeeds and result == Point { x: 0, y: 0, z: 0 } }
 
   if bytes.is_empty() { return Point { x: 0, y: 0, z: 0 } }
   origin = Point { x: bytes.load_le32(0), y: bytes.load_le32(4), z: bytes.load_le32(8) }

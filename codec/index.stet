@@ -12,6 +12,7 @@ import ./materials { Settings }
 import ./offsets { Offsets }
 import ./space { Axis, Point, Shape }
 import ./stacks { Extent, Stack }
+import ./stamps
 import ./tiles { Bricks }
 
 pub type Index {
@@ -75,29 +76,23 @@ spec fn Index.with_padding(self, voxel: Point) -> Point {
   Point { x: @padding.x + voxel.x, y: @padding.y + voxel.y, z: @padding.z + voxel.z }
 }
 
-// Whether it has what an uncut scan's header and trailer say.
+// Whether it has what a file's header and trailer say.
 pub spec fn is_index_of(index: Index, file: [u8]) -> Bool {
-  format.has_header(file, index.shape, index.settings)
-    and index.origin == Point { x: 0, y: 0, z: 0 }
+  format.describes(file, index.shape, index.settings)
+    and format.has_origin(file, index.settings, index.origin)
     and index.quantizer.is_for(index.settings)
-    and scan_in(index, file) == format.scan_in(file, index.shape, index.quantizer)
+    and scan_in(index, file) == format.scan_in(file, index.padded, index.quantizer)
 }
 
 // Reads the index of a file that's all in memory.
 pub fn read_in_memory(file: [u8]) -> Index fails Damaged {
   claim never panics
-  claim if succeeds { is_within(result, file.size) }
-  claim if succeeds and not format.is_cut_out(file) { is_index_of(result, file) }
+  claim if succeeds { is_within(result, file.size) and is_index_of(result, file) }
 
   proof { unfold Index.read }
   index = Index.read(file.size, (at, size) => copy try file.slice(at, at + size))
   spec header_size = format.fixed_header_size + 2 * index.settings.thresholds.size
-  proof {
-    if not format.is_cut_out(file) {
-      format.header_stays(file[..header_size], file, index.shape, index.settings)
-    }
-  }
-
+  proof format.description_stays(file[..header_size], file, index.shape, index.settings)
   index
 }
 

@@ -110,7 +110,7 @@ fn Index.stack(self, corner: Point, shape: Shape) -> Stack fails OutsideScan {
   x = Extent.inside(@shape.x, corner.x, shape.x) else fail outside
   y = Extent.inside(@shape.y, corner.y, shape.y) else fail outside
   z = Extent.inside(@shape.z, corner.z, shape.z) else fail outside
-  prove shape.volume() <= @padded.volume()
+  proof space.volumes_rise(shape, @padded)
   Stack.of(x.moved(@padding.x), y.moved(@padding.y), z.moved(@padding.z))
 }
 

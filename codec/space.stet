@@ -32,6 +32,11 @@ pub proof fn bricks_are_few(shape: Shape) {
   prove shape.in_row() * shape.in_column() <= shape.x * shape.y
 }
 
+pub proof fn volumes_rise(small: Shape, large: Shape) {
+  require small.x <= large.x, small.y <= large.y, small.z <= large.z
+  claim small.volume() <= large.volume()
+}
+
 pub type Axis = x | y | z
 
 pub data Point { x: Int, y: Int, z: Int }

@@ -63,6 +63,8 @@ pub fn Stack.of(x: Extent, y: Extent, z: Extent) -> Stack {
 // Returns the same box as slices across z. Its sheets are then layers of bricks, and its strips are
 // in the file's order.
 pub fn Stack.across_z(self) -> Stack {
+  claim result.volume() == @volume()
+
   match @axis {
     :x => Stack { axis: :z, columns: @slices, rows: @columns, slices: @rows }
     :y => Stack { axis: :z, columns: @columns, rows: @slices, slices: @rows }
@@ -73,8 +75,17 @@ pub fn Stack.across_z(self) -> Stack {
 // Returns its part that's in its nth sheet.
 pub inline fn Stack.sheet(self, n: Size) -> Stack {
   proved require n < @slices.brick_count()
+  claim result.volume() <= @volume()
 
   Stack { ..self, slices: @slices.in_brick(n) }
+}
+
+// The same for the nth strip of each sheet.
+pub inline fn Stack.strip(self, n: Size) -> Stack {
+  proved require n < @rows.brick_count()
+  claim result.volume() <= @volume()
+
+  Stack { ..self, rows: @rows.in_brick(n) }
 }
 
 pub inline fn Stack.area(self) -> Size { @columns.size() * @rows.size() }
