@@ -91,18 +91,17 @@ pub fn Scan.voxels(self) -> List<u16> fails Damaged {
 // Returns a new file that has just a box of the scan, given the box's lowest corner. Its voxels
 // have exactly the densities that they have here.
 pub fn Scan.cut(self, corner: Point, shape: Shape) -> List<u8> fails Damaged | OutsideScan {
-  var file = List<u8>()
-  @index.cut(corner, shape, (at, size) => @fetch(at, size), piece => file.extend(piece))
-  file
+  claim (fails OutsideScan) == not index.is_inside(corner, shape, @index.shape)
+  claim if succeeds { index.is_cut_from(result, @index, @bytes, corner, shape) }
+
+  index.cut_in_memory(@index, corner, shape, @bytes)
 }
 
 // Returns how many voxels of a box are in each material, given the box's lowest corner.
 pub fn Scan.count_materials(self, corner: Point, shape: Shape) -> List<Int>
     fails Damaged | OutsideScan {
-  @index.count_materials(corner, shape, (at, size) => @fetch(at, size))
+  @index.count_materials(corner, shape, (at, size) => copy try @bytes.slice(at, at + size))
 }
-
-fn Scan.fetch(self, at: Size, size: Size) -> List<u8>? { copy try @bytes.slice(at, at + size) }
 
 // Returns how many of the voxels are in each material.
 pub fn count_materials(voxels: [u16], settings: Settings) -> List<Int> fails BadSettings {

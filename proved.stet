@@ -145,6 +145,51 @@ pub fn region_and_whole(
   (region, whole)
 }
 
+// A box of a scan, in that scan's own positions.
+pub data Box { corner: Point, shape: Shape }
+
+// A cut-out has exactly the densities that the whole scan has at its origin, however many times it
+// has been cut. So it keeps rules 1 to 3 too.
+pub fn cut_out_and_whole(
+  shape: Shape,
+  voxels: [u16],
+  settings: Settings,
+  cuts: [Box],
+) -> (Box, List<u16>, List<u16>) {
+  spec original = Original { shape, voxels, settings }
+  claim if succeeds {
+    (box, part, whole) = result
+    is_part_of(part, box.corner, box.shape, whole, shape)
+      and original.allows_box(box.corner, box.shape, part)
+  }
+
+  source = fossil.compress(shape, voxels, settings)
+  scan = open(source, proof_only(original))
+  spec full = indexes.scan_in(scan.index, source)
+  (box, part) = cut_and_decode(source, cuts, proof_only(full))
+  whole = scan.voxels()
+  proof boxes_agree(original, full, box.corner, box.shape, part, whole)
+  proof box_is_allowed(original, full, box.corner, box.shape, part)
+  (box, part, whole)
+}
+
+// A cut-out has the box's shape and its source's settings, and its origin is the box's place in the
+// full scan. This returns the indexes of the source and the cut-out.
+pub fn source_and_cut_out(file: [u8], corner: Point, shape: Shape) -> (Index, Index) {
+  claim if succeeds {
+    (source, cut_out) = result
+    cut_out.shape == shape
+      and cut_out.settings == source.settings
+      and cut_out.origin.x == source.origin.x + corner.x
+      and cut_out.origin.y == source.origin.y + corner.y
+      and cut_out.origin.z == source.origin.z + corner.z
+  }
+
+  scan = Scan.open(file)
+  bytes = scan.cut(corner, shape)
+  (scan.index, Scan.open(bytes).index)
+}
+
 spec fn is_part_of(part: [u16], corner: Point, box: Shape, whole: [u16], shape: Shape) -> Bool {
   part.size == box.x * box.y * box.z and every z in 0..box.z {
     every y in 0..box.y {

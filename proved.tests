@@ -23,6 +23,11 @@ test "a valid scan makes the round trip, whole or in pieces" (
 
   (image, _) = slice_and_whole(rock.shape, rock.voxels, settings, :z, 0)
   expect image.voxels == whole[..x * y]
+
+  top = Box { corner: Point { ..origin, z: z - 1 }, shape: Shape { x, y, z: 1 } }
+  one = Box { corner: Point { ..last, z: 0 }, shape: Shape { x: 1, y: 1, z: 1 } }
+  expect cut_out_and_whole(rock.shape, rock.voxels, settings, [top, one])
+    == (Box { ..one, corner: last }, voxel, whole)
 }
 
 type InMemory { bytes: List<u8> }
@@ -35,6 +40,7 @@ test "an undamaged file is read" {
   rock = model.speckled_rock(Shape { x: 17, y: 10, z: 12 }, 700, 1)
   file = fossil.compress(rock.shape, rock.voxels, usual)
   index = Scan.open(file).index
+  expect source_and_cut_out(file, origin, rock.shape) succeeds
   var viewer = Viewer(index)
   with AnyFile = InMemory { bytes: copy file } {
     expect read_index(file.size) succeeds

@@ -196,8 +196,17 @@ pub inline fn size_in(entry: [u8]) -> Size { body_size(entry[0], entry.load_le16
 
 // Returns the total size of the bodies of some entries.
 pub fn bodies_size(entries: [u8]) -> Size {
+  claim result == offset_at(entries, entries.size / entry_size)
+
   var total = 0
-  for n in 0..entries.size / entry_size { total += size_in(entries.chunk(n, entry_size)) }
+  for n in 0..entries.size / entry_size {
+    invariant total == offset_at(entries, n)
+
+    size = size_in(entries.chunk(n, entry_size))
+    prove size == size_at(entries, n)
+    total += size
+  }
+
   total
 }
 
@@ -253,6 +262,63 @@ pub proof fn earlier_bodies_stay(entries: [u8], before: [u8], after: [u8], n: In
 
 pub spec fn Stored.at(entries: [u8], bodies: [u8], n: Int) -> Stored {
   Stored.of(tag_at(entries, n), value_at(entries, n), body_at(entries, bodies, n))
+}
+
+// Whether there's just a body for each entry, with nothing left over.
+pub spec fn are_whole(entries: [u8], bodies: [u8]) -> Bool {
+  entries.size % entry_size == 0 and bodies.size == offset_at(entries, entries.size / entry_size)
+}
+
+proof fn offsets_follow_on(entries: [u8], more: [u8], n: Int) {
+  spec (count, all) = (entries.size / entry_size, entries + more)
+
+  require entries.size % entry_size == 0, n >= 0
+
+  claim tag_at(all, count + n) == tag_at(more, n) and value_at(all, count + n) == value_at(more, n)
+  claim offset_at(all, count + n) == offset_at(entries, count) + offset_at(more, n)
+
+  decreases n
+
+  if n > 0 { offsets_follow_on(entries, more, n - 1) }
+}
+
+// Whatever follows some bricks, they stay the same.
+pub proof fn brick_stays(entries: [u8], bodies: [u8], all_entries: [u8], all_bodies: [u8], n: Int) {
+  spec count = entries.size / entry_size
+
+  require entries.is_prefix_of(all_entries),
+    bodies.is_prefix_of(all_bodies),
+    bodies.size == offset_at(entries, count),
+    0 <= n < count
+
+  claim Stored.at(all_entries, all_bodies, n) == Stored.at(entries, bodies, n)
+
+  later_entries_are_ignored(entries, all_entries, n)
+}
+
+// Joining two runs of bricks changes none of them.
+pub proof fn bricks_follow_on(entries: [u8], bodies: [u8], more_entries: [u8], more_bodies: [u8]) {
+  spec (count, more) = (entries.size / entry_size, more_entries.size / entry_size)
+  spec (all_entries, all_bodies) = (entries + more_entries, bodies + more_bodies)
+
+  require are_whole(entries, bodies), are_whole(more_entries, more_bodies)
+
+  claim are_whole(all_entries, all_bodies) by { offsets_follow_on(entries, more_entries, more) }
+  claim every n in 0..count + more {
+    Stored.at(all_entries, all_bodies, n)
+      == if n < count {
+        Stored.at(entries, bodies, n)
+      } else {
+        Stored.at(more_entries, more_bodies, n - count)
+      }
+  } by {
+    if n < count {
+      brick_stays(entries, bodies, all_entries, all_bodies, n)
+    } else {
+      offsets_follow_on(entries, more_entries, n - count)
+      offsets_follow_on(entries, more_entries, n - count + 1)
+    }
+  }
 }
 
 pub spec fn are_valid_entries(entries: [u8]) -> Bool {

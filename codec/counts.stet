@@ -11,26 +11,12 @@ pub fn Index.count_materials<E>(
   shape: Shape,
   fetch: fn(Size, Size) -> List<u8>? fails E,
 ) -> List<Int> fails Damaged | OutsideScan | E {
-  @count_layers(@stack(corner, shape).across_z(), fetch, _ => {})
-}
-
-// Counts a box while holding just one of its layers of bricks. `visit` is given the strips of each
-// layer, once all of them have been checked.
-fn Index.count_layers<E>(
-  self,
-  box: Stack,
-  fetch: fn(Size, Size) -> List<u8>? fails E,
-  visit: fn([Bricks]) fails E,
-) -> List<Int> fails Damaged | E {
-  proved require box.is_inside(@padded)
-
-  var counts = List.filled(@quantizer.thresholds.size + 1, 0)
+  box = @stack(corner, shape).across_z()
+  var counts = List.filled(@settings.thresholds.size + 1, 0)
   for n in 0..box.slices.brick_count() {
     layer = box.sheet(n)
     fetched = @fetch_strips(layer, fetch)
-    strips = fetched.bricks()
-    count_layer(layer, strips, @quantizer, edit counts)
-    visit(strips)
+    count_layer(layer, fetched.bricks(), @quantizer, edit counts)
   }
 
   counts

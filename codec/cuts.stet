@@ -13,47 +13,155 @@ pub fn Index.cut<E>(
   write: fn([u8]) fails E,
 ) fails Damaged | OutsideScan | E {
   box = @stack(corner, shape).across_z()
-  origin = Point { x: @origin.x + corner.x, y: @origin.y + corner.y, z: @origin.z + corner.z }
-  (entries, bodies_size) = @touched_by(box)
-  stamps_size = box.slices.brick_count() * format.stamp_size
-  rest_size = bodies_size + stamps_size + format.trailer_size(entries.size, @counts.size)
-  header = format.cut_out_header(shape, @settings, origin, rest_size)
-  write(header)
-
-  var layer_stamps = List<u32>()
-  counts = @count_layers(box, fetch, strips => {
-    (bodies, stamp) = copy_layer(strips, layer_stamps.size)
-    layer_stamps.push(stamp)
-    if not bodies.is_empty() { write(bodies) }
-  })
-
-  write(format.trailer(header, layer_stamps, entries, counts))
-}
-
-// Returns the entries of the bricks that a box touches, and the total size of their bodies.
-fn Index.touched_by(self, box: Stack) -> (List<u8>, Size) {
-  proved require box.is_inside(@padded)
-
-  var entries = List<u8>()
+  var cutter = Cutter(self, corner, shape, box)
+  write(cutter.header)
   for n in 0..box.slices.brick_count() {
-    for strip in @strips(box.sheet(n)) { entries.extend(strip.entries) }
+    layer = box.sheet(n)
+    fetched = @fetch_strips(layer, fetch)
+    bodies = cutter.add_layer(layer, fetched.bricks(), @quantizer)
+    if not bodies.is_empty() { write(bodies) }
   }
 
-  size = brick.bodies_size(entries)
-  (entries, size)
+  write(cutter.trailer())
 }
 
-// Returns the bodies of some intact strips as the nth layer of a new file, and that layer's stamp.
-fn copy_layer(strips: [Bricks], n: Size) -> (List<u8>, u32) {
-  var entries = List<u8>(), bodies = List<u8>()
-  for strip in strips { entries.extend(strip.entries) }
-  bodies.reserve_exact(brick.bodies_size(entries))
-  for strip in strips {
-    bodies.extend(strip.bodies[..brick.bodies_size(strip.entries)])
+// The same, for a file that's all in memory.
+pub fn cut_in_memory(index: Index, corner: Point, shape: Shape, file: [u8]) -> List<u8>
+    fails Damaged | OutsideScan {
+  proved require is_within(index, file.size)
+  claim (fails OutsideScan) == not is_inside(corner, shape, index.shape)
+  claim if succeeds { is_cut_from(result, index, file, corner, shape) }
+
+  box = index.stack(corner, shape).across_z()
+  spec touched = Touched { scan: scan_in(index, file), box }
+  var cutter = Cutter(index, corner, shape, box), output = copy cutter.header
+  spec header = cutter.header
+  spec var written: [u8] = []
+  for n in 0..box.slices.brick_count() {
+    invariant cutter.header == header and cutter.counts.size == index.settings.thresholds.size + 1
+    invariant output == header + written and touched.has_layers(cutter.entries, written, n)
+
+    spec earlier = cutter.entries
+    bodies = cutter.add_in_memory(index, box, n, file)
+    proof layer_follows_on(touched, earlier, written, cutter.entries[earlier.size..], bodies, n)
+    prove cutter.entries == earlier + cutter.entries[earlier.size..]
+    spec written = written + bodies
+    output.extend(bodies)
   }
 
-  checksums = stamps.seal(entries, n * (entries.size / entry_size), edit bodies)
+  trailer = cutter.trailer()
+  proof file_is_cut(index, file, corner, shape, cutter, written, trailer)
+  output.extend(trailer)
+  output
+}
+
+// A cut-out's header, and what its trailer has to say about the layers so far.
+type Cutter {
+  header: List<u8>,
+  counts: List<Int>,
+  entries: List<u8> = [],
+  layer_stamps: List<u32> = [],
+}
+
+// `box` is the stack of that corner and shape.
+fn Cutter.new(source: Index, corner: Point, shape: Shape, box: Stack) -> Cutter {
+  proved require is_inside(corner, shape, source.shape) and box.is_inside(source.padded)
+  claim format.is_cut_out_header(result.header, shape, source.settings, source.in_full_scan(corner))
+  claim result.entries.is_empty() and result.counts.size == source.settings.thresholds.size + 1
+
+  counts = List.filled(source.settings.thresholds.size + 1, 0)
+  var rest_size = format.trailer_size(0, counts.size)
+  for n in 0..box.slices.brick_count() {
+    rest_size += format.stamp_size
+    for strip in source.strips(box.sheet(n)) {
+      rest_size += strip.entries.size + brick.bodies_size(strip.entries)
+    }
+  }
+
+  origin = source.in_full_scan(corner)
+  Cutter { header: format.cut_out_header(shape, source.settings, origin, rest_size), counts }
+}
+
+// Where one of its voxels is in the scan that was first compressed.
+inline fn Index.in_full_scan(self, voxel: Point) -> Point {
+  require 0 <= voxel.x < @shape.x, 0 <= voxel.y < @shape.y, 0 <= voxel.z < @shape.z
+
+  Point { x: @origin.x + voxel.x, y: @origin.y + voxel.y, z: @origin.z + voxel.z }
+}
+
+// Takes the box's next layer, whose strips have to be intact, and returns its bodies.
+fn Cutter.add_layer(edit self, layer: Stack, strips: [Bricks], quantizer: Quantizer) -> List<u8> {
+  proved require is_layer(layer, strips) and @counts.size == quantizer.thresholds.size + 1
+  claim @follows(old self)
+  claim is_joined(@entries[(old @entries).size..], result, strips, layer.columns.brick_count())
+
+  count_layer(layer, strips, quantizer, edit @counts)
+
+  (entries, joined) = join(strips, proof_only(layer.columns.brick_count()))
+  var bodies = joined
+  checksums = stamps.seal(entries, @entries.size / entry_size, edit bodies)
   stamp = stamps.of_layer([checksums[..]])
   stamps.apply(stamp, entries, edit bodies)
-  (bodies, stamp)
+  prove is_joined(entries, bodies, strips, layer.columns.brick_count())
+
+  @layer_stamps.push(stamp)
+  @entries.extend(entries)
+  prove @entries[(old @entries).size..] == entries
+  bodies
+}
+
+// Whether it's an earlier Cutter with more layers.
+spec fn Cutter.follows(self, earlier: Cutter) -> Bool {
+  @header == earlier.header
+    and @counts.size == earlier.counts.size
+    and earlier.entries.is_prefix_of(@entries)
+}
+
+// Adds a box's nth layer from a file that's all in memory.
+fn Cutter.add_in_memory(edit self, source: Index, box: Stack, n: Size, file: [u8]) -> List<u8>
+    fails Damaged {
+  proved require source.end() <= file.size and @counts.size == source.settings.thresholds.size + 1
+  proved require box.is_inside(source.padded) and box.axis == :z and n < box.slices.brick_count()
+  spec touched = Touched { scan: scan_in(source, file), box }
+  claim @follows(old self)
+  claim if succeeds { touched.is_layer(@entries[(old @entries).size..], result, n) }
+
+  layer = box.sheet(n)
+  strips = source.strips(layer)
+  proof strips_are_sound(source, strips, layer)
+  prove every strip in strips { strip.is_sound(file.size) }
+  gathered = strips.map(strip => strip.gather(file))
+  bricks = List.filled_by(strips.size, row => strips[row].bricks_in(file, gathered[row]))
+  source.check(strips, bricks)
+  prove every row, strip in strips { has_bricks(bricks[row], strip, touched.scan) } by {
+    copied_bodies_agree(source, strip, layer, row, bricks[row], file)
+  }
+
+  bodies = @add_layer(layer, bricks, source.quantizer)
+  proof layer_is_copied(source, touched, n, strips, bricks, @entries[(old @entries).size..], bodies)
+  bodies
+}
+
+inline fn Cutter.trailer(self) -> List<u8> {
+  format.trailer(@header, @layer_stamps, @entries, @counts)
+}
+
+// Returns the entries and the bodies of some strips, which have `width` bricks each.
+fn join(strips: [Bricks], width: ProofOnly<Int>) -> (List<u8>, List<u8>) {
+  proved require width >= 1 and every strip in strips { strip.entries.size == width * entry_size }
+  claim is_joined(result.0, result.1, strips, width)
+
+  sizes = strips.map(strip => brick.bodies_size(strip.entries))
+  var entries = List<u8>(), bodies = List<u8>()
+  bodies.reserve_exact(sizes.sum())
+  for n, strip in strips {
+    invariant is_joined(entries, bodies, strips[..n], width)
+
+    own = strip.bodies[..sizes[n]]
+    proof strip_follows_on(entries, bodies, strips, width, n, own)
+    entries.extend(strip.entries)
+    bodies.extend(own)
+  }
+
+  (entries, bodies)
 }

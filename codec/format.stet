@@ -97,6 +97,19 @@ pub spec fn is_header(bytes: [u8], shape: Shape, settings: Settings) -> Bool {
     and bytes.size == fixed_header_size + 2 * settings.thresholds.size
 }
 
+// The same for a cut-out.
+pub spec fn is_cut_out_header(
+  bytes: [u8],
+  shape: Shape,
+  settings: Settings,
+  origin: Point,
+) -> Bool {
+  is_cut_out(bytes)
+    and describes(bytes, shape, settings)
+    and has_origin(bytes, settings, origin)
+    and bytes.size == fixed_header_size + 2 * settings.thresholds.size + cut_out_fields_size
+}
+
 pub proof fn header_stays(header: [u8], file: [u8], shape: Shape, settings: Settings) {
   require is_header(header, shape, settings), header.is_prefix_of(file)
   claim has_header(file, shape, settings)
@@ -105,6 +118,17 @@ pub proof fn header_stays(header: [u8], file: [u8], shape: Shape, settings: Sett
 pub proof fn description_stays(start: [u8], file: [u8], shape: Shape, settings: Settings) {
   require describes(start, shape, settings), start.is_prefix_of(file)
   claim describes(file, shape, settings)
+}
+
+pub proof fn description_is_unique(
+  file: [u8],
+  shape: Shape,
+  settings: Settings,
+  other_shape: Shape,
+  other_settings: Settings,
+) {
+  require describes(file, shape, settings), describes(file, other_shape, other_settings)
+  claim shape == other_shape and settings == other_settings
 }
 
 // The scan that's in a file, given its shape with any padding.
@@ -124,6 +148,28 @@ pub spec fn scan_in(file: [u8], shape: Shape, quantizer: Quantizer) -> StoredSca
     bodies: file[bodies_start..],
     quantizer,
   }
+}
+
+// A cut-out's reader finds its bodies after its header, and its index after its stamps.
+pub proof fn parts_are_found(
+  header_bytes: [u8],
+  bodies: [u8],
+  trailer_bytes: [u8],
+  stamps_size: Int,
+  padded: Shape,
+  quantizer: Quantizer,
+) {
+  spec (thresholds, index_size) = (quantizer.thresholds.size, padded.bricks() * brick.entry_size)
+  spec file = header_bytes + bodies + trailer_bytes
+
+  require is_cut_out(file), stamps_size >= 0, index_size >= 0
+  require header_bytes.size == fixed_header_size + 2 * thresholds + cut_out_fields_size
+  require trailer_bytes.size
+    == stamps_size + index_size + count_size * (thresholds + 1) + checksum_size
+
+  spec scan = scan_in(file, padded, quantizer)
+  claim scan.entries == trailer_bytes[stamps_size..stamps_size + index_size]
+  claim scan.bodies == bodies + trailer_bytes
 }
 
 pub fn header(shape: Shape, settings: Settings) -> List<u8> {
@@ -150,10 +196,15 @@ pub fn header(shape: Shape, settings: Settings) -> List<u8> {
 }
 
 pub fn cut_out_header(shape: Shape, settings: Settings, origin: Point, rest_size: Int) -> List<u8> {
+  claim is_cut_out_header(result, shape, settings, origin)
+
   var bytes = header(shape, settings)
   bytes.store_le16(6, cut_out_version)
+  spec start = bytes
+  prove describes(start, shape, settings)
   for position in [origin.x, origin.y, origin.z] { bytes.put_le32(u32(position)) }
   bytes.put_le64(u64(rest_size))
+  proof description_stays(start, bytes, shape, settings)
   bytes
 }
 

@@ -1,6 +1,6 @@
 // What a reader keeps in memory: a scan's description, and where to find each brick.
 
-part counts, cuts, proofs/regions, proofs/strips, regions, slices, strips
+part counts, cuts, proofs/cuts, proofs/regions, proofs/strips, regions, slices, strips
 
 import parallel
 import ./brick {
@@ -35,7 +35,7 @@ pub type Index {
   offsets: Offsets,
   layer_stamps: List<u32>,
 }
-  claim @shape.fits_at(@origin)
+  claim @quantizer.is_for(@settings) and @shape.fits_at(@origin)
   claim @padding.x == @origin.x % 8 and @padded.x == @padding.x + @shape.x
   claim @padding.y == @origin.y % 8 and @padded.y == @padding.y + @shape.y
   claim @padding.z == @origin.z % 8 and @padded.z == @padding.z + @shape.z

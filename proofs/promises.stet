@@ -17,10 +17,12 @@ fn open(file: [u8], original: ProofOnly<Original>) -> Scan fails Damaged {
   claim if succeeds {
     result.index.shape == original.shape
       and original.is_kept_by(indexes.scan_in(result.index, file))
+      and indexes.opens_as_view_of(file, indexes.scan_in(result.index, file))
   }
 
   scan = Scan.open(file)
   proof header_is_read_back(file, original, scan.index.shape, scan.index.settings)
+  proof indexes.uncut_scan_is_view(scan.index, file)
   scan
 }
 
@@ -30,8 +32,34 @@ fn decode_all(file: [u8], original: ProofOnly<Original>) -> List<u16> fails Dama
 
   scan = open(file, original)
   decoded = scan.voxels()
-  proof box_is_allowed(original, indexes.scan_in(scan.index, file), decoded)
+  proof box_is_allowed(original, indexes.scan_in(scan.index, file), origin, original.shape, decoded)
   decoded
+}
+
+// Cuts each box out of the last, and returns the final one's place in the full scan, and its
+// voxels.
+fn cut_and_decode(source: [u8], cuts: [Box], full: ProofOnly<StoredScan>) -> (Box, List<u16>) {
+  proved require indexes.opens_as_view_of(source, full)
+  claim if succeeds {
+    (box, part) = result
+    indexes.is_inside(box.corner, box.shape, full.shape)
+      and full.gives_box(box.corner, box.shape, part)
+  }
+
+  var file = copy source
+  for cut in cuts {
+    invariant indexes.opens_as_view_of(file, full)
+
+    scan = Scan.open(file)
+    cut_out = scan.cut(cut.corner, cut.shape)
+    proof indexes.cut_out_is_view(cut_out, scan.index, file, cut.corner, cut.shape, full)
+    file = cut_out
+  }
+
+  scan = Scan.open(file)
+  decoded = scan.voxels()
+  proof indexes.view_gives_box(scan.index, file, full, decoded)
+  (Box { corner: scan.index.origin, shape: scan.index.shape }, decoded)
 }
 
 proof fn header_is_read_back(file: [u8], original: Original, shape: Shape, settings: Settings) {
@@ -111,21 +139,29 @@ proof fn voxel_is_rounded(
   if stored.layout.tags[block] < brick.fine_flag { voxel_is_far(original, x, y, z) }
 }
 
-proof fn box_is_allowed(original: Original, scan: StoredScan, voxels: [u16]) {
-  spec shape = original.shape
+proof fn box_is_allowed(
+  original: Original,
+  scan: StoredScan,
+  corner: Point,
+  box: Shape,
+  voxels: [u16],
+) {
+  require original.is_kept_by(scan),
+    indexes.is_inside(corner, box, original.shape),
+    scan.gives_box(corner, box, voxels)
 
-  require original.is_kept_by(scan), scan.gives_box(origin, shape, voxels)
+  claim original.allows_box(corner, box, voxels)
 
-  claim original.allows_box(origin, shape, voxels)
-
-  prove every z in 0..shape.z {
-    every y in 0..shape.y {
-      every x in 0..shape.x {
-        voxels.get(shape.place(x, y, z)) is some(decoded) and original.allows(x, y, z, decoded)
+  prove every z in 0..box.z {
+    every y in 0..box.y {
+      every x in 0..box.x {
+        voxels.get(box.place(x, y, z)) is some(decoded)
+          and original.allows(corner.x + x, corner.y + y, corner.z + z, decoded)
       }
     }
   } by {
-    voxel_is_rounded(original, scan, x, y, z, voxels[shape.place(x, y, z)])
+    (i, j, k) = (corner.x + x, corner.y + y, corner.z + z)
+    voxel_is_rounded(original, scan, i, j, k, voxels[box.place(x, y, z)])
   }
 }
 

@@ -30,6 +30,20 @@ test "the format of a cut-out" {
   expect codec.hex(file) == parts.join("").replace(" ", "")
 }
 
+// Cuts in memory and through a fetch, which have to give the same bytes.
+fn cut_both_ways(source: [u8], corner: Point, shape: Shape) -> List<u8> {
+  scan = Scan.open(source)
+  var file = List<u8>()
+  scan.index.cut(
+    corner,
+    shape,
+    (at, size) => fetch_from(source, at, size),
+    piece => file.extend(piece),
+  )
+  expect file == scan.cut(corner, shape)
+  file
+}
+
 test "a cut-out is the plain version's, from either version of its source" (
   x: SmallSide,
   y: SmallSide,
@@ -42,7 +56,7 @@ test "a cut-out is the plain version's, from either version of its source" (
   source = plain.compress(original, settings, if is_version_1 { 1 } else { 2 })
   var rng = random.new(seed)
   box = any_box(original.shape, edit rng)
-  expect Scan.open(source).cut(box.corner, box.shape)
+  expect cut_both_ways(source, box.corner, box.shape)
     == plain.cut(original, settings, box.corner, box.shape)
 }
 
@@ -97,7 +111,7 @@ test "cutting again and again changes no density, and gives the bytes of one str
     box = any_box(Scan.open(file).index.shape, edit rng)
     (corner, shape) = (box.corner, box.shape)
     origin = Point { x: origin.x + corner.x, y: origin.y + corner.y, z: origin.z + corner.z }
-    file = Scan.open(file).cut(corner, shape)
+    file = cut_both_ways(file, corner, shape)
     expect file == full.cut(origin, shape)
 
     cut_out = Scan.open(file)

@@ -67,7 +67,7 @@ proof fn scan_is_kept(writer: Writer, scan: StoredScan) {
   } by {
     number = (z / 8 * shape.in_column() + y / 8) * shape.in_row() + x / 8
     voxel_is_in_its_brick(shape, x, y, z)
-    brick_stays(writer.index, writer.written, scan.entries, scan.bodies, number)
+    brick.brick_stays(writer.index, writer.written, scan.entries, scan.bodies, number)
     stored = Stored.at(writer.index, writer.written, number)
     prove source.is_kept(stored, number)
     prove stored.keeps(x, y, z, source.volume, source.margin, source.quantizer)

@@ -329,34 +329,6 @@ proof fn packed_band_is_kept(work: Work, n: Int, bodies: [u8]) {
   }
 }
 
-proof fn offsets_follow_on(entries: [u8], more: [u8], n: Int) {
-  spec (count, all) = (entries.size / entry_size, entries + more)
-
-  require entries.size % entry_size == 0, n >= 0
-
-  claim brick.tag_at(all, count + n) == brick.tag_at(more, n)
-    and brick.value_at(all, count + n) == brick.value_at(more, n)
-  claim offset_at(all, count + n) == offset_at(entries, count) + offset_at(more, n)
-
-  decreases n
-
-  if n > 0 { offsets_follow_on(entries, more, n - 1) }
-}
-
-// Whatever follows some bricks, they stay the same.
-proof fn brick_stays(entries: [u8], bodies: [u8], all_entries: [u8], all_bodies: [u8], n: Int) {
-  spec count = entries.size / entry_size
-
-  require entries.is_prefix_of(all_entries),
-    bodies.is_prefix_of(all_bodies),
-    bodies.size == offset_at(entries, count),
-    0 <= n < count
-
-  claim Stored.at(all_entries, all_bodies, n) == Stored.at(entries, bodies, n)
-
-  brick.later_entries_are_ignored(entries, all_entries, n)
-}
-
 proof fn bricks_join(
   source: Source,
   entries: [u8],
@@ -372,15 +344,8 @@ proof fn bricks_join(
   claim source.has_bricks(all_entries, all_bodies, 0)
 
   prove entries.size % entry_size == 0 and bodies.size == offset_at(entries, count)
-  offsets_follow_on(entries, more_entries, more)
-  prove every n in 0..count + more { source.is_kept(Stored.at(all_entries, all_bodies, n), n) } by {
-    if n < count {
-      brick_stays(entries, bodies, all_entries, all_bodies, n)
-    } else {
-      offsets_follow_on(entries, more_entries, n - count)
-      offsets_follow_on(entries, more_entries, n - count + 1)
-    }
-  }
+  brick.bricks_follow_on(entries, bodies, more_entries, more_bodies)
+  prove every n in 0..count + more { source.is_kept(Stored.at(all_entries, all_bodies, n), n) }
 }
 
 proof fn bands_follow_on(work: Work, n: Int) {
