@@ -100,6 +100,8 @@ pub fn Scan.cut(self, corner: Point, shape: Shape) -> List<u8> fails Damaged | O
 // Returns how many voxels of a box are in each material, given the box's lowest corner.
 pub fn Scan.count_materials(self, corner: Point, shape: Shape) -> List<Int>
     fails Damaged | OutsideScan {
+  claim (fails OutsideScan) == not index.is_inside(corner, shape, @index.shape)
+
   @index.count_materials(corner, shape, (at, size) => copy try @bytes.slice(at, at + size))
 }
 

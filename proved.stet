@@ -233,3 +233,25 @@ pub fn view_slice(edit viewer: Viewer, axis: Axis, position: Int) fails Damaged 
 
   _ = viewer.slice(axis, position, (at, size) => AnyFile.fetch(at, size))
 }
+
+// Stands for any `write`.
+pub port AnyOutput {
+  write(bytes: [u8])
+}
+
+// Counting and cutting refuse just the boxes that reach outside, and fetch and write nothing first.
+pub fn count_box(index: Index, corner: Point, shape: Shape) fails Damaged | OutsideScan {
+  spec is_inside = indexes.is_inside(corner, shape, index.shape)
+  claim (fails OutsideScan) == not is_inside
+  claim if not is_inside { AnyFile.fetch never called }
+
+  _ = index.count_materials(corner, shape, (at, size) => AnyFile.fetch(at, size))
+}
+
+pub fn cut_box(index: Index, corner: Point, shape: Shape) fails Damaged | OutsideScan {
+  spec is_inside = indexes.is_inside(corner, shape, index.shape)
+  claim (fails OutsideScan) == not is_inside
+  claim if not is_inside { AnyFile.fetch never called and AnyOutput.write never called }
+
+  index.cut(corner, shape, (at, size) => AnyFile.fetch(at, size), bytes => AnyOutput.write(bytes))
+}

@@ -36,7 +36,13 @@ InMemory is AnyFile {
   fn fetch(self, at: Size, size: Size) -> List<u8>? { copy try @bytes.slice(at, at + size) }
 }
 
-test "an undamaged file is read" {
+type Discarded {}
+
+Discarded is AnyOutput {
+  fn write(self, _bytes: [u8]) {}
+}
+
+test "an undamaged file is read" with AnyOutput = Discarded {} {
   rock = model.speckled_rock(Shape { x: 17, y: 10, z: 12 }, 700, 1)
   file = fossil.compress(rock.shape, rock.voxels, usual)
   index = Scan.open(file).index
@@ -45,6 +51,8 @@ test "an undamaged file is read" {
   with AnyFile = InMemory { bytes: copy file } {
     expect read_index(file.size) succeeds
     expect read_region(index, origin, rock.shape) succeeds
+    expect count_box(index, origin, rock.shape) succeeds
+    expect cut_box(index, origin, rock.shape) succeeds
     for axis in Axis.all {
       expect read_slice(index, axis, 9) succeeds
       expect view_slice(edit viewer, axis, 9) succeeds

@@ -1,8 +1,10 @@
 // Cuts from damaged scans, and through callers that fail or wait.
 
+import crc
 import fossil { Point, Scan, Shape }
 import random
 import tasks
+import ./model
 import ./plain
 import ./samples { Damage, Offline, Share, Side, any_box, fetch_from, patchwork, settings }
 
@@ -46,6 +48,42 @@ test "cutting names the first damaged brick that the box touches, or else isn't 
       expect scan.cut(box.corner, box.shape) == Scan.open(source).cut(box.corner, box.shape)
     }
   }
+}
+
+test "a forged brick that passes its checksum is cut and counted just as it's read" (
+  x: Side,
+  y: Side,
+  z: Side,
+  edits: List<(u8, u8)>,
+  seed: u64,
+) {
+  // The spike in each brick makes it split, and version 1 has no stamps to forge.
+  shape = Shape { x, y, z }
+  var rng = random.new(seed)
+  original = model.volume_of(shape, p => {
+    if p.x % 8 + p.y % 8 + p.z % 8 == 0 { 9000 } else { 1000 + rng.below(400) }
+  })
+
+  var source = plain.compress(original, settings, 1)
+  bodies = plain.bodies(source, shape, settings)
+  for (at, byte) in if bodies.is_empty() { [] } else { edits.first_items(4) } {
+    body = bodies[rng.below(bodies.size)]
+    (p, end) = (body.corner, body.end - 4)
+    number = (p.z / 8 * y.ceil_div(8) + p.y / 8) * x.ceil_div(8) + p.x / 8
+    source[body.start + at % (end - body.start)] = byte
+    source.store_le32(end, crc.crc32c(u32(number), source[body.start..end]))
+  }
+
+  (scan, box) = (Scan.open(source), any_box(shape, edit rng))
+  voxels = scan.region(box.corner, box.shape) catch :bad_brick(named) {
+    expect scan.cut(box.corner, box.shape) fails :bad_brick(named)
+    expect scan.count_materials(box.corner, box.shape) fails :bad_brick(named)
+    return
+  }
+
+  file = scan.cut(box.corner, box.shape)
+  expect Scan.open(file).voxels() == voxels
+  expect scan.count_materials(box.corner, box.shape) == fossil.count_materials(voxels, settings)
 }
 
 const corner = Point { x: 1, y: 2, z: 3 }
