@@ -199,14 +199,7 @@ pub fn bodies_size(entries: [u8]) -> Size {
   claim result == offset_at(entries, entries.size / entry_size)
 
   var total = 0
-  for n in 0..entries.size / entry_size {
-    invariant total == offset_at(entries, n)
-
-    size = size_in(entries.chunk(n, entry_size))
-    prove size == size_at(entries, n)
-    total += size
-  }
-
+  for n in 0..entries.size / entry_size { total += size_in(entries.chunk(n, entry_size)) }
   total
 }
 
@@ -316,7 +309,6 @@ pub proof fn bricks_follow_on(entries: [u8], bodies: [u8], more_entries: [u8], m
       brick_stays(entries, bodies, all_entries, all_bodies, n)
     } else {
       offsets_follow_on(entries, more_entries, n - count)
-      offsets_follow_on(entries, more_entries, n - count + 1)
     }
   }
 }

@@ -38,13 +38,11 @@ pub fn cut_in_memory(index: Index, corner: Point, shape: Shape, file: [u8]) -> L
   spec header = cutter.header
   spec var written: [u8] = []
   for n in 0..box.slices.brick_count() {
-    invariant cutter.header == header and cutter.counts.size == index.settings.thresholds.size + 1
     invariant output == header + written and touched.has_layers(cutter.entries, written, n)
 
     spec earlier = cutter.entries
     bodies = cutter.add_in_memory(index, box, n, file)
     proof layer_follows_on(touched, earlier, written, cutter.entries[earlier.size..], bodies, n)
-    prove cutter.entries == earlier + cutter.entries[earlier.size..]
     spec written = written + bodies
     output.extend(bodies)
   }
@@ -102,11 +100,9 @@ fn Cutter.add_layer(edit self, layer: Stack, strips: [Bricks], quantizer: Quanti
   checksums = stamps.seal(entries, @entries.size / entry_size, edit bodies)
   stamp = stamps.of_layer([checksums[..]])
   stamps.apply(stamp, entries, edit bodies)
-  prove is_joined(entries, bodies, strips, layer.columns.brick_count())
 
   @layer_stamps.push(stamp)
   @entries.extend(entries)
-  prove @entries[(old @entries).size..] == entries
   bodies
 }
 
@@ -155,6 +151,7 @@ fn join(strips: [Bricks], width: ProofOnly<Int>) -> (List<u8>, List<u8>) {
   var entries = List<u8>(), bodies = List<u8>()
   bodies.reserve_exact(sizes.sum())
   for n, strip in strips {
+    // The earlier strips are copied, with nothing between their bodies.
     invariant is_joined(entries, bodies, strips[..n], width)
 
     own = strip.bodies[..sizes[n]]

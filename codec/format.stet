@@ -150,28 +150,6 @@ pub spec fn scan_in(file: [u8], shape: Shape, quantizer: Quantizer) -> StoredSca
   }
 }
 
-// A cut-out's reader finds its bodies after its header, and its index after its stamps.
-pub proof fn parts_are_found(
-  header_bytes: [u8],
-  bodies: [u8],
-  trailer_bytes: [u8],
-  stamps_size: Int,
-  padded: Shape,
-  quantizer: Quantizer,
-) {
-  spec (thresholds, index_size) = (quantizer.thresholds.size, padded.bricks() * brick.entry_size)
-  spec file = header_bytes + bodies + trailer_bytes
-
-  require is_cut_out(file), stamps_size >= 0, index_size >= 0
-  require header_bytes.size == fixed_header_size + 2 * thresholds + cut_out_fields_size
-  require trailer_bytes.size
-    == stamps_size + index_size + count_size * (thresholds + 1) + checksum_size
-
-  spec scan = scan_in(file, padded, quantizer)
-  claim scan.entries == trailer_bytes[stamps_size..stamps_size + index_size]
-  claim scan.bodies == bodies + trailer_bytes
-}
-
 pub fn header(shape: Shape, settings: Settings) -> List<u8> {
   claim is_header(result, shape, settings)
 
@@ -200,11 +178,8 @@ pub fn cut_out_header(shape: Shape, settings: Settings, origin: Point, rest_size
 
   var bytes = header(shape, settings)
   bytes.store_le16(6, cut_out_version)
-  spec start = bytes
-  prove describes(start, shape, settings)
   for position in [origin.x, origin.y, origin.z] { bytes.put_le32(u32(position)) }
   bytes.put_le64(u64(rest_size))
-  proof description_stays(start, bytes, shape, settings)
   bytes
 }
 

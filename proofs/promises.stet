@@ -48,6 +48,7 @@ fn cut_and_decode(source: [u8], cuts: [Box], full: ProofOnly<StoredScan>) -> (Bo
 
   var file = copy source
   for cut in cuts {
+    // However many cuts there have been, the file has the full scan's own bricks.
     invariant indexes.opens_as_view_of(file, full)
 
     scan = Scan.open(file)

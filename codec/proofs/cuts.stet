@@ -32,7 +32,6 @@ proof fn strip_follows_on(
 
   claim is_joined(entries + strip.entries, bodies + own, strips[..n + 1], width)
 
-  prove width >= 1 and brick.are_whole(entries, bodies) and entries.size == n * width * entry_size
   brick.bricks_follow_on(entries, bodies, strip.entries, own)
   prove every k in 0..(n + 1) * width {
     strips[..n + 1].get(k / width) is some(found)
@@ -40,7 +39,6 @@ proof fn strip_follows_on(
         == Stored.at(found.entries, found.bodies, k % width)
   } by {
     if k >= n * width {
-      prove k / width == n and k % width == k - n * width
       brick.brick_stays(strip.entries, own, strip.entries, strip.bodies, k % width)
     }
   }
@@ -72,7 +70,6 @@ proof fn number_gives_place(touched: Touched, column: Int, row: Int, layer: Int)
   spec number = (layer * height + row) * width + column
   claim touched.brick(number) == touched.at(column, row, layer)
 
-  prove number % width == column and number / width == layer * height + row
   prove (layer * height + row) % height == row and (layer * height + row) / height == layer
 }
 
@@ -117,9 +114,6 @@ proof fn strip_has_brick(
   prove row % height == row and row / height == 0
   prove layer.slices.first_brick() == z + n
   prove first_number(index.padded, layer, row) == number_in(index.padded, :z, x, y + row, z + n)
-  prove strip.number_step == 1 and column < strip.entries.size / entry_size
-  prove strip.first + column * strip.number_step
-    == number_in(index.padded, :z, x + column, y + row, z + n)
 }
 
 proof fn layer_is_copied(
@@ -148,13 +142,9 @@ proof fn layer_is_copied(
     Stored.at(entries, bodies, k) == touched.brick(n * touched.in_layer() + k)
   } by {
     (row, column) = (k / width, k % width)
-    prove 0 <= row < height and row % height == row and row / height == 0
-    prove index.is_nth_strip(strips[row], layer, row)
-      and has_bricks(bricks[row], strips[row], touched.scan)
     prove Stored.at(entries, bodies, k)
       == Stored.at(bricks[row].entries, bricks[row].bodies, column)
     strip_has_brick(index, touched, strips[row], bricks[row], column, row, n)
-    prove (n * height + row) * width + column == n * touched.in_layer() + k
     number_gives_place(touched, column, row, n)
   }
 }
@@ -255,7 +245,6 @@ proof fn copies_are_shared(
   claim index.shares_bricks(cut_out, touched.scan, corner)
 
   (box, padded, scan) = (touched.box, index.padded, scan_in(index, cut_out))
-  padding_fills_bricks(index, touched, corner)
   prove touched.are_copied(index.entries, bodies, 0, padded.bricks())
   prove every z in 0..index.shape.z {
     every y in 0..index.shape.y {
@@ -314,10 +303,6 @@ proof fn file_is_cut(
     format.description_is_unique(cut_out, shape, source.settings, index.shape, index.settings)
     prove index.origin == origin
     padding_fills_bricks(index, touched, source.with_padding(corner))
-    prove entries.size == index.padded.bricks() * entry_size
-    format.parts_are_found(cutter.header, bodies, trailer, start, index.padded, index.quantizer)
-    prove index.entries == entries
-    prove scan_in(index, cut_out).bodies == bodies + trailer
     copies_are_shared(index, cut_out, touched, source.with_padding(corner), bodies)
   }
 }
@@ -367,9 +352,6 @@ pub proof fn cut_out_is_view(
     if is_index_of(index, cut_out) { is_view_of(index, cut_out, full) }
   } by {
     origin = index.origin
-    prove index.shape == shape
-      and index.settings == source.settings
-      and origin == source.in_full_scan(corner)
     prove index.shares_bricks(cut_out, scan_in(source, file), source.with_padding(corner))
     prove every z in 0..shape.z {
       every y in 0..shape.y {
@@ -403,10 +385,8 @@ pub proof fn view_gives_box(index: Index, file: [u8], full: StoredScan, voxels: 
   } by {
     (decoded, stored) = (voxels[shape.place(x, y, z)], index.brick(file, x, y, z))
     (i, j, k) = ((origin.x + x) % 8, (origin.y + y) % 8, (origin.z + z) % 8)
-    prove (padding.x + x) % 8 == i and (padding.y + y) % 8 == j and (padding.z + z) % 8 == k
     prove scan_in(index, file).gives(padding.x + x, padding.y + y, padding.z + z, decoded)
     prove stored.gives(i, j, k, decoded, index.quantizer)
     prove stored.gives(i, j, k, decoded, full.quantizer)
-    prove stored == full.brick(origin.x + x, origin.y + y, origin.z + z)
   }
 }

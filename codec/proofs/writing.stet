@@ -343,7 +343,6 @@ proof fn bricks_join(
 
   claim source.has_bricks(all_entries, all_bodies, 0)
 
-  prove entries.size % entry_size == 0 and bodies.size == offset_at(entries, count)
   brick.bricks_follow_on(entries, bodies, more_entries, more_bodies)
   prove every n in 0..count + more { source.is_kept(Stored.at(all_entries, all_bodies, n), n) }
 }
