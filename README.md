@@ -4,8 +4,9 @@ Compresses 16-bit density scans, such as CT scans of fossils in rock, without mo
 - Every voxel stays on its side of every threshold, so each material's voxel count is exact.
 - A voxel near a boundary changes by at most the fine tolerance, and any other by at most the coarse one. A voxel is near if another material is at most `margin` steps away along every axis.
 - A slice in any direction is decoded from only the bricks that it touches.
+- Any box can be cut out as a scan of its own, with no added error.
 
-The scan is cut into bricks of 8×8×8 voxels. A uniform brick is stored as one value. In the others, each 4×4×4 block is rounded finely if it has a voxel near a boundary, and otherwise may be rounded coarsely. codec/format.stet describes the file.
+The scan is divided into bricks of 8×8×8 voxels. A uniform brick is stored as one value. In the others, each 4×4×4 block is rounded finely if it has a voxel near a boundary, and otherwise may be rounded coarsely. codec/format.stet describes the file.
 
 ## Using it
 Add the package with `stet add DIR institute/fossil`, where DIR is this folder.
@@ -36,19 +37,58 @@ fn main() {
 |-|-|-|
 | Compress | `compress(shape, voxels, settings)` | `Encoder(shape, settings)`, then `push(voxels)` and `finish()`, which return the bytes to write |
 | Open | `Scan.open(bytes)` | `Index.read(file_size, fetch)` |
-| Get the shape, settings and counts | `scan.index.counts` and so on | `index.counts` and so on |
+| Get the shape, settings, counts and origin | `scan.index.counts` and so on | `index.counts` and so on |
 | Decode a slice | `scan.slice(axis, position)` | `index.slice(axis, position, fetch)` |
 | Step through slices | The same | `var viewer = Viewer(index)`, then `viewer.slice(axis, position, fetch)` |
 | Decode a box | `scan.region(corner, shape)` | `index.region(corner, shape, fetch)` |
 | Decode everything | `scan.voxels()` | A region at a time |
+| Count each material in a box | `scan.count_materials(corner, shape)` | `index.count_materials(corner, shape, fetch)` |
+| Cut a box out | `scan.cut(corner, shape)` | `index.cut(corner, shape, fetch, write)` |
 
-`fetch` is your function that returns a range of the file's bytes, such as `(at, size) => file.read_exact(at, size)`. The package opens no files itself. `count_materials(voxels, settings)` counts any voxels by material.
+`fetch` is your function that returns a range of the file's bytes, such as `(at, size) => file.read_exact(at, size)`. `write` is your function that takes the new file's next bytes. The package opens no files itself. `count_materials(voxels, settings)` counts any voxels by material.
 
 A Viewer keeps the bricks of its last slice. Eight neighboring slices touch the same bricks, so it fetches them once for all eight. It borrows its index, so give each pane of a display its own.
 
 Compressing holds 8 + margin slices, about one more slice's worth of notes at a margin of 2, and the index. An Encoder that's given parts of slices holds one more. Slices are held as whole bricks, so a scan that's one voxel wide in x takes about eight times that much. An index takes about 3.25 bytes for each brick, which is a 315th of the raw scan.
 
 Keep the original if you may want other thresholds later, since only the declared ones are protected.
+
+## Cutting out a box
+```stet
+import institute/fossil { Index, Point, Scan, Settings, Shape }
+import io
+
+fn main() {
+  settings = Settings { thresholds: [12_000, 30_000], fine_tolerance: 16, coarse_tolerance: 600 }
+  voxels = List.filled_by(64 * 64 * 64, i => u16(i % 64 * 700))
+  skull = fossil.compress(Shape { x: 64, y: 64, z: 64 }, voxels, settings)
+  (corner, shape) = (Point { x: 35, y: 5, z: 6 }, Shape { x: 10, y: 9, z: 11 })
+
+  // This prints "198 voxels of bone, in a box from x = 35".
+  bytes = Scan.open(skull).cut(corner, shape)
+  tooth = Scan.open(bytes).index
+  Console.print("{tooth.counts[2]} voxels of bone, in a box from x = {tooth.origin.x}")
+
+  // The same cut, from one file to another. If your package.stet has limits, they need the line
+  // `may edit skull.fossil, tooth.fossil`.
+  io.save("skull.fossil", skull)
+  file = io.open("skull.fossil")
+  index = Index.read(file.size(), (at, size) => file.read_exact(at, size))
+  io.save_with("tooth.fossil", write => {
+    index.cut(corner, shape, (at, size) => file.read_exact(at, size), write)
+  })
+}
+```
+
+A cut-out opens without its source, and is read, counted and cut like any scan. It has the box's shape and counts, and the source's settings and densities. Its positions count from its own corner, so add `index.origin` to one to find it in the full scan. An uncut scan's origin is (0, 0, 0). Cutting a cut-out gives the same bytes as cutting that box from the full scan.
+
+**A cut-out's bytes hold voxels beyond its box,** up to 7 past each face, because the bricks that the box touches are copied whole. The package refuses to read those, but anyone with the file could recover them. To share nothing else, put the box's faces at multiples of 8 in the full scan, or at its edges.
+
+- Its size is that of the touched bricks' bodies, plus 3 bytes for each brick, 4 for each layer of them, 10 for each threshold, and 62.
+- Through a fetch, counting and cutting work on one of the box's layers of bricks at a time. Cutting also holds a copy of that layer's bodies, and the new index, of which there are two copies at the end.
+- A damaged brick fails the call only if the box touches it. It's named by its lowest voxel that's inside the scan being read.
+- What a failed cut has written doesn't open, since a cut-out's header gives its full size. But if your `write` stores all of the last piece and then fails anyway, the file is complete and sound.
+- Cut-outs are in version 3 of the format, which earlier builds of the package refuse as unknown. Compressing still writes version 2.
 
 ## The demo
 demo/main.stet streams a made-up scan of a skull into a file, and saves a picture of one slice in each direction, all in the folder fossil-demo.
@@ -73,6 +113,8 @@ These are for four cores with AVX-512, with the file in the system's cache. They
 | Decoding everything, 32 slices at a time | 1.7 s |
 | A scan of 512 voxels a side, in memory | 56 ms to compress, 0.25 ms for a slice, and 36 ms to decode |
 
+Counting a box takes about as long as decoding it, and cutting it up to half as long again. Both compare each voxel with every threshold, so with tens of thousands they take a second or two for each million voxels on a core. They also take about a microsecond for each layer of bricks, which shows in a box that's only a few voxels across.
+
 A slice across x is the slowest, because it needs a fetch for each brick, and those take about nine tenths of its time. The size depends on how noisy the scan is, next to the tolerances, and no real scan has been tried. A margin or a number of thresholds in the hundreds makes compressing about seven times slower. That many thresholds can also make decoding five times slower, and tens of thousands make it hundreds of times slower. It's also much slower for each voxel if the scan is only a few voxels wide in x.
 
 ## What's proved, and what's tested
@@ -81,26 +123,32 @@ proved.stet states the main promises in terms of the public calls, and is the pl
 **Proved**, for every scan and all settings
 - When a scan is compressed, opened with `Scan.open` and decoded, every voxel is on its side of every threshold, and within the coarse tolerance. It's within the fine tolerance if it's near a boundary, whichever brick that boundary is in. So the decoded scan has exactly as many voxels of each material as the original.
 - The same holds if the scan was given to an Encoder, in pieces of any size.
-- A Scan's slices, in all three directions, and its regions have exactly the densities that its whole scan has there. They're refused as outside the scan exactly when they reach outside it, and so are an Index's.
+- When a scan from `compress` is cut with `Scan.cut`, any number of times, the last cut-out decodes to exactly the densities that the whole scan has at its origin. So it keeps the same sides and tolerances against the original.
+- Once it's opened, a cut-out from `Scan.cut` has the box's shape and the source's settings, and its origin is the source's plus the box's corner.
+- Counting and cutting refuse a box as outside exactly when it reaches outside, and then have fetched and written nothing.
+- An uncut Scan's slices, in all three directions, and its regions have exactly the densities that its whole scan has there. Any Scan's are refused as outside the scan exactly when they reach outside it, and so are an Index's.
 - An Image has its slice's width and height, and that many voxels, whether it's from a Scan, an Index or a Viewer.
-- `count_materials` gives each material's exact count.
+- `count_materials(voxels, settings)` gives each material's exact count.
 - No file, however damaged or forged, makes `Scan.open`, `slice`, `region` or `voxels` panic. Nor can any bytes that a `fetch` returns make an Index or a Viewer panic, even if the file changes between reads.
 - An Encoder refuses a piece exactly when that would make too many voxels, and then is unchanged. It refuses to finish exactly when some are missing.
-- Settings are accepted exactly when the thresholds rise, the fine tolerance is at most the coarse one, and the margin is at least 1. Besides bad settings, `compress` refuses only the wrong number of voxels, a new Encoder only a shape of more than 2^56, and `count_materials` nothing.
+- Settings are accepted exactly when the thresholds rise, the fine tolerance is at most the coarse one, and the margin is at least 1. Besides bad settings, `compress` refuses only the wrong number of voxels, a new Encoder only a shape of more than 2^56, and `count_materials(voxels, settings)` nothing.
 
 **Where the proofs stop**
-- What's proved about densities holds whenever the calls return an answer. That compressing valid input doesn't panic or hang, and that the file is then never refused as damaged, is only tested.
-- It's proved for a Scan. An Index and a Viewer use the same decoder, but that they hand it the right bytes from `fetch` is only tested.
+- What's proved about densities holds whenever the calls return an answer. That compressing valid input doesn't panic or hang, and that the file is then never refused as damaged, is only tested. So is the same for cutting, and that counting a box doesn't panic.
+- It's proved for a Scan. An Index and a Viewer use the same code to decode and to cut, but that they hand it the right bytes from `fetch` is only tested.
 - The counts that compressing finds are proved exact for each band, which is some rows of bricks in one layer. Adding those up into `index.counts` is only tested.
+- That the counts of a box or a cut-out are the original's is only tested.
 - The proofs assume that memory doesn't run out, and that your `fetch` doesn't panic. A file can hold about 170 voxels for each of its bytes, so look at `index.shape`, and the number of thresholds, before decoding all of one that you don't trust.
 
 **Only tested**, besides those
-- A slice or a region fetches the bodies of the bricks that it touches, once each, and nothing else. A Viewer doesn't fetch the ones that it's holding. Several tasks can read one Index at once.
-- A failure of `fetch` is passed on, and a Viewer refuses the same slices as a Scan.
+- A slice, a region, a count or a cut fetches the bodies of the bricks that it touches, once each, and nothing else. A Viewer doesn't fetch the ones that it's holding. Several tasks can read or cut one Index at once.
+- A failure of `fetch` or `write` is passed on, what a failed cut wrote doesn't open, and a Viewer refuses the same slices as a Scan.
+- A cut-out's slices and regions match its source's. Its bytes are those of the plain version, whether it's cut in memory, through a fetch, from a version 1 file or from another cut-out.
 - The file and the decoded densities are exactly those of a plain version that works a voxel at a time (tests/plain.tests). That's also what shows that a file is no larger than it should be. Streaming gives the same file as `compress`.
 
 **Checked at run time**
 - The header and index have a checksum, and so does each brick that isn't uniform. That's all that keeps a damaged file from giving wrong densities, and it catches accidents, not tampering. The tests flip each bit of a file, cut it short, and zero and move its bricks.
-- A brick's checksum is tied to its own file's index. So a brick from another scan, or another version of the same one, is refused as damaged, as when a file is replaced while it's being read or downloaded. Files in version 1 of the format are still read, but don't have this protection.
+- A brick's checksum is tied to its own file's index. So a brick from another scan, or another version of the same one, is refused as damaged, as when a file is replaced while it's being read or downloaded. Files in version 1 of the format are still read, but don't have this protection. Their cut-outs do, though a foreign brick that was already in the version 1 file is copied unnoticed.
+- Cutting checks each brick before it gives that a new checksum.
 - A damaged brick fails only the reads that touch it. A Viewer checks a brick when it fetches it.
-- Compressing keeps some checks of bounds and overflow, which panic if they fail.
+- Compressing, counting and cutting keep some checks of bounds and overflow, which panic if they fail.
