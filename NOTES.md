@@ -1,10 +1,11 @@
 # Notes
 
 ## Open questions about the spec
-None.
+1. **Grey levels depart from the ticket's formula where it would break rule 1. Is that what you want?** With the window 5,000 to 56,000, the formula gives level 35 both to the threshold 12,000 and to the density 11,999, so the other tool would count that air as rock. Rule 1 is kept, so 11,999 gets 34. All of the ticket's cases are unchanged. "Other rules" has the details.
+2. **Should a window that leaves out a threshold be refused?** It isn't, and each material outside it keeps a level of its own. So with the thresholds 12,000 and 30,000, and the window 20,000 to 25,000, air is 0, rock is from 1 to 254, and bone is 255. The formula would put all of the air in with the rock, and the densest rock in with the bone.
 
 ## Rules that must always hold
-1. No voxel ever changes sides of a threshold that I declared, so each material's voxel count is exact.
+1. No voxel ever changes sides of a threshold that I declared, so each material's voxel count is exact. That holds for grey levels too, against the thresholds that come with them.
 2. A voxel near a boundary is within my fine tolerance, even if that boundary is in another brick.
 3. Every other voxel is within my coarse tolerance.
 4. A slice in any direction shows the same densities as the whole scan, and reads only the bricks that it touches.
@@ -12,6 +13,8 @@ None.
 6. Every voxel of a cut-out has exactly the density that its source gives there, however many times it has been cut. So it keeps its side of every threshold, and its tolerance against the original.
 7. A box's counts, and a cut-out's, are exactly the original's in that box.
 8. Cutting never turns damage into a file that looks sound. A cut-out that's damaged, or has parts of another file in it, never gives wrong densities, even if it was cut from a version 1 file.
+9. For one scan and one window, a denser voxel never has a lower grey level.
+10. A voxel's grey level doesn't depend on the box that it's read in, on the way of reading, or on whether it's read from a cut-out.
 
 ## Other rules
 - A density is an unsigned 16-bit number. Callers widen 8-bit scans, and offset signed ones.
@@ -26,3 +29,8 @@ None.
 - Cutting all of a scan gives a cut-out too, and not the bytes that compressing wrote.
 - Finishing an Encoder too early uses it up.
 - Each compression of already decoded voxels can add its tolerance again. Their sides still never change.
+- A grey level is (density - low) × 255 / (high - low), rounded to the nearest whole number with halves going up, and is 0 below the window and 255 above it. That goes for thresholds too. The next three lines are the only exceptions, and are there to keep rule 1.
+- A voxel that the formula would put on the wrong side of a threshold's level gets the nearest level of its own material.
+- Each material has at least one level, even if the scan has none of it, since a cut-out can't tell what its source had. So a threshold's level is raised to be above the one before, or above 0, and is lowered if that leaves too few for the later ones. A threshold of 0 has nothing below it, and keeps level 0.
+- Grey levels are refused for a scan with more than 255 thresholds above 0, since its materials don't fit in a byte. That's checked after the window and the box, and nothing is fetched.
+- A window whose low isn't below its high is refused before anything else is checked or fetched.
