@@ -5,6 +5,7 @@ pub module
 
 import ./codec/encoder
 import ./codec/format
+import ./codec/grey
 import ./codec/index
 import ./codec/materials
 import ./codec/space
@@ -17,6 +18,8 @@ pub type Shape = space.Shape
 pub type Point = space.Point
 pub type Axis = space.Axis
 pub type Image = index.Image
+pub type Window = grey.Window
+pub type GreyLevels = grey.GreyLevels
 
 // For scans that are too large for memory, an Encoder writes one and an Index reads one.
 pub type Encoder = encoder.Encoder
@@ -31,6 +34,8 @@ pub type BadSize = writer.BadSize
 pub type WrongCount = writer.WrongCount
 pub type Damaged = format.Damaged
 pub type OutsideScan = index.OutsideScan
+pub type BadWindow = grey.BadWindow
+pub type TooManyThresholds = grey.TooManyThresholds
 
 // Compresses a scan that's all in memory. In `voxels`, x varies fastest and z slowest.
 pub fn compress(shape: Shape, voxels: [u16], settings: Settings) -> List<u8>
@@ -86,6 +91,14 @@ pub fn Scan.voxels(self) -> List<u16> fails Damaged {
   @region(Point { x: 0, y: 0, z: 0 }, @index.shape) catch OutsideScan(_) {
     panic("a scan is inside itself")
   }
+}
+
+// Returns a box's voxels and the scan's thresholds as 8-bit grey levels, given the box's lowest
+// corner. Every voxel is on the same side of each threshold's level as it is of the threshold.
+pub fn Scan.grey_levels(self, corner: Point, shape: Shape, window: Window) -> GreyLevels
+    fails BadWindow | Damaged | OutsideScan | TooManyThresholds {
+  scale = index.grey_scale(@index, corner, shape, window)
+  scale.convert(@region(corner, shape))
 }
 
 // Returns a new file that has just a box of the scan, given the box's lowest corner. Its voxels

@@ -1,12 +1,13 @@
 // What a reader keeps in memory: a scan's description, and where to find each brick.
 
-part counts, cuts, proofs/cuts, proofs/regions, proofs/strips, regions, slices, strips
+part counts, cuts, levels, proofs/cuts, proofs/regions, proofs/strips, regions, slices, strips
 
 import parallel
 import ./brick {
   Stored, StoredScan, brick_side, entry_size, offset_at, offsets_rise, size_at, tag_at, value_at,
 }
 import ./format { Damaged }
+import ./grey { BadWindow, GreyLevels, Scale, TooManyThresholds, Window }
 import ./grid { Quantizer }
 import ./materials { Settings }
 import ./offsets { Offsets }

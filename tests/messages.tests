@@ -1,4 +1,7 @@
-import fossil { BadSettings, BadSize, Damaged, OutsideScan, Point, Shape, WrongCount }
+import fossil {
+  BadSettings, BadSize, BadWindow, Damaged, OutsideScan, Point, Shape, TooManyThresholds, Window,
+  WrongCount,
+}
 
 test "a failure says what's wrong, and where" {
   expect "{BadSettings.no_margin}" == "the margin has to be at least 1"
@@ -11,6 +14,12 @@ test "a failure says what's wrong, and where" {
 
   outside = OutsideScan { shape: Shape { x: 2, y: 3, z: 4 } }
   expect "{outside}" == "that's outside the scan, which is 2 by 3 by 4 voxels"
+
+  backward = BadWindow { window: Window { low: 600, high: 500 } }
+  expect "{backward}" == "the window is 600 to 500, but its low has to be below its high"
+
+  crowded = TooManyThresholds { count: 300 }
+  expect "{crowded}" == "the scan has 300 thresholds, but grey levels can keep at most 255 above 0"
 }
 
 test "each way that settings or a file can be refused has its own words" {
