@@ -1,6 +1,7 @@
 // The spec's words, written slowly and plainly. It calls none of the package's code.
 
 import random
+import ../codec/grey { GreyLevels, Window }
 import ../codec/materials { Settings }
 import ../codec/space { Point, Shape }
 
@@ -54,6 +55,36 @@ pub fn Volume.is_near_boundary(self, p: Point, settings: Settings) -> Bool {
   }
 
   false
+}
+
+// The ticket's formula. Floats are exact enough, since only a half is within a millionth of one.
+pub fn formula_level(density: u16, window: Window) -> Int {
+  exact = (F64(density) - F64(window.low)) * 255.0 / (F64(window.high) - F64(window.low))
+  (exact + 0.5).floor().to_int_clamped(0, 255)
+}
+
+// Starts from the formula, and moves a level one step at a time until no voxel changes sides.
+pub fn grey_levels(densities: [u16], thresholds: [u16], window: Window) -> GreyLevels {
+  var marks = thresholds.map(threshold => formula_level(threshold, window))
+  for n in 0..marks.size {
+    while thresholds[n] > 0 and marks[n] <= (marks.get(n - 1) else 0) { marks[n] += 1 }
+  }
+
+  for n in reverse 0..marks.size {
+    while marks[n] >= (marks.get(n + 1) else 256) { marks[n] -= 1 }
+  }
+
+  voxels = densities.map(density => {
+    var level = formula_level(density, window)
+    for n, threshold in thresholds {
+      while density < threshold and level >= marks[n] { level -= 1 }
+      while density >= threshold and level < marks[n] { level += 1 }
+    }
+
+    u8(level)
+  })
+
+  GreyLevels { voxels, thresholds: marks.map(mark => u8(mark)) }
 }
 
 // These are large enough for three bricks, the last of which may be partial.
