@@ -1,6 +1,6 @@
 // Times what a researcher does with a large scan: streaming it into a file, browsing it, cropping
-// it, decoding it all, counting it and cutting it. Then it compresses and reads a smaller one in
-// memory.
+// it, decoding it all, reading it as grey levels, counting it and cutting it. Then it compresses
+// and reads a smaller one in memory.
 //
 // The times go to standard error, and leave out making the voxels. Standard output has a checksum
 // of each step's answers, so that two builds can be compared.
@@ -8,7 +8,7 @@
 //     load [X Y Z]
 
 import crc
-import fossil { Axis, Encoder, Index, Point, Scan, Shape, Viewer }
+import fossil { Axis, Encoder, Index, Point, Scan, Shape, Viewer, Window }
 import io
 import parallel
 import random
@@ -129,7 +129,24 @@ fn read(file: io.File) {
   }
 
   decoding.report()
+  read_grey_levels(file, index)
   count_and_cut(file, index)
+}
+
+fn read_grey_levels(file: io.File, index: Index) {
+  var step = Step { name: "grey levels in slabs" }
+  window = Window { low: 5000, high: 56_000 }
+  for z in 0..index.shape.z by slab_depth {
+    corner = Point { x: 0, y: 0, z }
+    shape = Shape { ..index.shape, z: min(slab_depth, index.shape.z - z) }
+    grey = step.time(() => {
+      index.grey_levels(corner, shape, window, (at, size) => file.read_exact(at, size))
+    })
+
+    step.add_bytes(grey.voxels)
+  }
+
+  step.report()
 }
 
 fn count_and_cut(file: io.File, index: Index) {

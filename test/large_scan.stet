@@ -1,7 +1,7 @@
 // Streams a large scan through a file, checks what comes back, and prints how long each step took.
 // The scan is a cube of 512 voxels a side, unless the argument gives another size.
 
-import fossil { Axis, Encoder, Index, Point, Shape }
+import fossil { Axis, Encoder, Index, Point, Shape, Window }
 import io
 import parallel
 import ../demo/phantom { settings }
@@ -25,6 +25,7 @@ fn main() {
     Console.print("opening: {Clock.monotonic() - start}")
     for axis in Axis.all { check_slices(file, index, axis) }
     check_every_voxel(file, index)
+    check_grey_levels(file, index)
     check_cut_out(file, index, "{folder}/cut.fossil")
   })
 }
@@ -116,6 +117,32 @@ fn check_slice(side: Int, z: Int, decoded: [u16]) {
       fail Broken { rule: "coarse in slice {z}" }
     }
   }
+}
+
+// Reads all of the scan in one call. Its window leaves some densities out at each end.
+fn check_grey_levels(file: io.File, index: Index) {
+  (side, window) = (index.shape.x, Window { low: 5000, high: 40_700 })
+  start = Clock.monotonic()
+  grey = index.grey_levels(Point { x: 0, y: 0, z: 0 }, index.shape, window, (at, size) => {
+    file.read_exact(at, size)
+  })
+
+  Console.print("grey levels of everything: {Clock.monotonic() - start}")
+
+  parallel.each_index(side, z => {
+    levels = grey.voxels.chunk(z, side * side)
+    for at, before in phantom.slice(side, z) {
+      if grey.thresholds.count(threshold => levels[at] >= threshold) != material(before) {
+        fail Broken { rule: "the sides of the levels in slice {z}" }
+      }
+
+      // A level stands for 140 densities, and keeping its side moves it by at most one.
+      shown = window.low + 140 * u16(levels[at])
+      if change(before.clamp(window.low, window.high), shown) > settings.coarse_tolerance + 140 {
+        fail Broken { rule: "the levels in slice {z}" }
+      }
+    }
+  })
 }
 
 // Cuts out nearly all of the scan, in a box that lines up with no brick.
