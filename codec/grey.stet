@@ -1,6 +1,8 @@
 // Maps densities to 8-bit grey levels. Plain rounding would give a density just below a threshold
 // the threshold's own level, which counts as above it. So each material has levels of its own.
 
+part proofs/grey
+
 import ./cells
 import ./materials
 
@@ -25,12 +27,15 @@ TooManyThresholds is Shown {
 }
 
 internal fn Window.check(self) fails BadWindow {
+  claim succeeds == (@low < @high)
+
   if @low >= @high { fail BadWindow { window: self } }
 }
 
 // A density's level if there were no thresholds. Halves go up.
 fn Window.plain_level(self, density: u16) -> u8 {
   proved require @low < @high
+  claim result == formula(density, self)
 
   if density <= @low { return 0 }
   if density >= @high { return 255 }
@@ -47,10 +52,18 @@ pub type Scale {
   // The level of each threshold, which is the lowest of the material above it.
   threshold_levels: List<u8>,
 }
-  claim @window.low < @window.high
+  claim can_scale(@window, @thresholds) and @threshold_levels.size == @thresholds.size
+  claim every n, level in @threshold_levels { level == threshold_level(n, @window, @thresholds) }
+
+pub spec fn Scale.is_for(self, window: Window, thresholds: [u16]) -> Bool {
+  @window == window and @thresholds == thresholds
+}
 
 pub fn Scale.new(window: Window, thresholds: [u16]) -> Scale fails TooManyThresholds {
   proved require window.low < window.high and cells.is_rising(thresholds)
+  claim never panics
+  claim succeeds == fit_in_a_byte(thresholds)
+  claim if succeeds { result.is_for(window, thresholds) }
 
   // Level 0 is kept for what's below the first threshold, if anything can be.
   var lowest_free = if thresholds.first() == 0 { 0 } else { 1 }
@@ -58,6 +71,11 @@ pub fn Scale.new(window: Window, thresholds: [u16]) -> Scale fails TooManyThresh
 
   var threshold_levels = List<u8>()
   for n, threshold in thresholds {
+    invariant threshold_levels.size == n
+      and lowest_free == threshold_level(n - 1, window, thresholds) + 1
+    invariant 0 <= lowest_free <= 256 - thresholds.size + n
+    invariant every k, level in threshold_levels { level == threshold_level(k, window, thresholds) }
+
     // It's above the one before, and leaves a level for each one after.
     level = Int(window.plain_level(threshold)).clamp(lowest_free, 256 - thresholds.size + n)
     threshold_levels.push(u8(level))
@@ -69,6 +87,9 @@ pub fn Scale.new(window: Window, thresholds: [u16]) -> Scale fails TooManyThresh
 
 // Returns the level of a density's own material that's nearest to its plain one.
 fn Scale.level(self, density: u16) -> u8 {
+  claim never panics
+  claim result == level_of(density, @window, @thresholds)
+
   material = materials.material_of(density, @thresholds)
   lowest = if material == 0 { 0 } else { @threshold_levels[material - 1] }
   highest = if material == @thresholds.size { 255 } else { @threshold_levels[material] - 1 }
@@ -85,6 +106,9 @@ const density_count = 1 << 16
 const piece_size = 1 << 16
 
 pub fn Scale.convert(self, densities: [u16]) -> GreyLevels {
+  claim never panics
+  claim result.are_of(densities, @window, @thresholds)
+
   // A table of every density's level wouldn't pay for itself.
   if densities.size < density_count {
     voxels = densities.map(density => @level(density))
