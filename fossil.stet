@@ -97,6 +97,19 @@ pub fn Scan.voxels(self) -> List<u16> fails Damaged {
 // corner. Every voxel is on the same side of each threshold's level as it is of the threshold.
 pub fn Scan.grey_levels(self, corner: Point, shape: Shape, window: Window) -> GreyLevels
     fails BadWindow | Damaged | OutsideScan | TooManyThresholds {
+  spec is_window = window.low < window.high
+  spec is_box = index.is_inside(corner, shape, @index.shape)
+  spec thresholds = @index.settings.thresholds
+  claim never panics
+  claim (fails BadWindow) == not is_window
+  claim (fails OutsideScan) == (is_window and not is_box)
+  claim (fails TooManyThresholds) == (is_window and is_box and not grey.fit_in_a_byte(thresholds))
+  claim if succeeds {
+    grey.can_scale(window, thresholds) and any densities: List<u16> {
+      @gives_box(corner, shape, densities) and result.are_of(densities, window, thresholds)
+    }
+  }
+
   scale = index.grey_scale(@index, corner, shape, window)
   scale.convert(@region(corner, shape))
 }

@@ -6,11 +6,13 @@ import ./codec/brick { StoredScan }
 import ./codec/cells
 import ./codec/encoder
 import ./codec/format
+import ./codec/grey
 import ./codec/index as indexes
 import ./codec/space { Volume }
 import ./codec/writer { is_compressed }
 import ./fossil {
-  Axis, Damaged, Encoder, Image, Index, OutsideScan, Point, Scan, Settings, Shape, Viewer,
+  Axis, BadWindow, Damaged, Encoder, GreyLevels, Image, Index, OutsideScan, Point, Scan, Settings,
+  Shape, TooManyThresholds, Viewer, Window,
 }
 
 // A scan as the researcher has it.
@@ -190,6 +192,53 @@ pub fn source_and_cut_out(file: [u8], corner: Point, shape: Shape) -> (Index, In
   (scan.index, Scan.open(bytes).index)
 }
 
+// Reads a box as grey levels after any number of cuts, and returns where it is in the full scan.
+// - Each voxel is on the same side of every threshold's level as the original is of the threshold.
+// - Its level depends only on the window, the thresholds and the density that the whole scan has
+//   there, and so not on the box or the cuts.
+pub fn grey_levels_and_whole(
+  shape: Shape,
+  voxels: [u16],
+  settings: Settings,
+  cuts: [Box],
+  box: Box,
+  window: Window,
+) -> (Point, GreyLevels, List<u16>) {
+  spec original = Original { shape, voxels, settings }
+  claim if succeeds {
+    (corner, levels, whole) = result
+    original.has_sides_of(levels, corner, box.shape) and any part: List<u16> {
+      is_part_of(part, corner, box.shape, whole, shape)
+        and levels.are_of(part, window, settings.thresholds)
+    }
+  }
+
+  source = fossil.compress(shape, voxels, settings)
+  scan = open(source, proof_only(original))
+  spec full = indexes.scan_in(scan.index, source)
+  (corner, levels) = cut_and_read_levels(source, cuts, box, window, proof_only(full))
+  whole = scan.voxels()
+  proof levels_are_of_whole(original, full, corner, box.shape, window, levels, whole)
+  (corner, levels, whole)
+}
+
+// Rule 1 of NOTES.md, for a box's grey levels.
+spec fn Original.has_sides_of(self, levels: GreyLevels, corner: Point, box: Shape) -> Bool {
+  levels.voxels.size == box.volume()
+    and levels.thresholds.size == @settings.thresholds.size
+    and every z in 0..box.z {
+      every y in 0..box.y {
+        every x in 0..box.x {
+          density = @at(corner.x + x, corner.y + y, corner.z + z)
+          levels.voxels.get(box.place(x, y, z)) is some(level)
+            and every n, threshold in @settings.thresholds {
+              (level < levels.thresholds[n]) == (density < threshold)
+            }
+        }
+      }
+    }
+}
+
 spec fn is_part_of(part: [u16], corner: Point, box: Shape, whole: [u16], shape: Shape) -> Bool {
   part.size == box.x * box.y * box.z and every z in 0..box.z {
     every y in 0..box.y {
@@ -226,6 +275,21 @@ pub fn read_slice(index: Index, axis: Axis, position: Int) fails Damaged | Outsi
   claim (fails OutsideScan) == not indexes.is_inside(box.0, box.1, index.shape)
 
   _ = index.slice(axis, position, (at, size) => AnyFile.fetch(at, size))
+}
+
+// The window is checked first, then the box, and then the thresholds, all before any fetch.
+pub fn read_grey_levels(index: Index, corner: Point, shape: Shape, window: Window)
+    fails BadWindow | Damaged | OutsideScan | TooManyThresholds {
+  spec is_window = window.low < window.high
+  spec is_box = indexes.is_inside(corner, shape, index.shape)
+  spec fit = grey.fit_in_a_byte(index.settings.thresholds)
+  claim never panics
+  claim (fails BadWindow) == not is_window
+  claim (fails OutsideScan) == (is_window and not is_box)
+  claim (fails TooManyThresholds) == (is_window and is_box and not fit)
+  claim if not (is_window and is_box and fit) { AnyFile.fetch never called }
+
+  _ = index.grey_levels(corner, shape, window, (at, size) => AnyFile.fetch(at, size))
 }
 
 pub fn view_slice(edit viewer: Viewer, axis: Axis, position: Int) fails Damaged | OutsideScan {

@@ -3,6 +3,7 @@
 import ./tests/model { SmallMargin, SmallSide }
 
 const usual = Settings { thresholds: [900, 2000], fine_tolerance: 1, coarse_tolerance: 150 }
+const window = Window { low: 500, high: 2500 }
 
 test "a valid scan makes the round trip, whole or in pieces" (
   x: SmallSide,
@@ -28,6 +29,9 @@ test "a valid scan makes the round trip, whole or in pieces" (
   one = Box { corner: Point { ..last, z: 0 }, shape: Shape { x: 1, y: 1, z: 1 } }
   expect cut_out_and_whole(rock.shape, rock.voxels, settings, [top, one])
     == (Box { ..one, corner: last }, voxel, whole)
+
+  expect grey_levels_and_whole(rock.shape, rock.voxels, settings, [top], one, window)
+    == (last, model.grey_levels(voxel, settings.thresholds, window), whole)
 }
 
 type InMemory { bytes: List<u8> }
@@ -51,6 +55,7 @@ test "an undamaged file is read" with AnyOutput = Discarded {} {
   with AnyFile = InMemory { bytes: copy file } {
     expect read_index(file.size) succeeds
     expect read_region(index, origin, rock.shape) succeeds
+    expect read_grey_levels(index, origin, rock.shape, window) succeeds
     expect count_box(index, origin, rock.shape) succeeds
     expect cut_box(index, origin, rock.shape) succeeds
     for axis in Axis.all {

@@ -36,15 +36,10 @@ fn decode_all(file: [u8], original: ProofOnly<Original>) -> List<u16> fails Dama
   decoded
 }
 
-// Cuts each box out of the last, and returns the final one's place in the full scan, and its
-// voxels.
-fn cut_and_decode(source: [u8], cuts: [Box], full: ProofOnly<StoredScan>) -> (Box, List<u16>) {
+// Cuts each box out of the last.
+fn cut_in_turn(source: [u8], cuts: [Box], full: ProofOnly<StoredScan>) -> List<u8> {
   proved require indexes.opens_as_view_of(source, full)
-  claim if succeeds {
-    (box, part) = result
-    indexes.is_inside(box.corner, box.shape, full.shape)
-      and full.gives_box(box.corner, box.shape, part)
-  }
+  claim if succeeds { indexes.opens_as_view_of(result, full) }
 
   var file = copy source
   for cut in cuts {
@@ -57,10 +52,66 @@ fn cut_and_decode(source: [u8], cuts: [Box], full: ProofOnly<StoredScan>) -> (Bo
     file = cut_out
   }
 
+  file
+}
+
+// Returns the last cut-out's place in the full scan, and its voxels.
+fn cut_and_decode(source: [u8], cuts: [Box], full: ProofOnly<StoredScan>) -> (Box, List<u16>) {
+  proved require indexes.opens_as_view_of(source, full)
+  claim if succeeds {
+    (box, part) = result
+    indexes.is_inside(box.corner, box.shape, full.shape)
+      and full.gives_box(box.corner, box.shape, part)
+  }
+
+  file = cut_in_turn(source, cuts, full)
   scan = Scan.open(file)
   decoded = scan.voxels()
-  proof indexes.view_gives_box(scan.index, file, full, decoded)
+  proof indexes.view_gives_box(scan.index, file, full, origin, scan.index.shape, decoded)
   (Box { corner: scan.index.origin, shape: scan.index.shape }, decoded)
+}
+
+// Returns the place in the full scan of a box of the last cut-out, and its grey levels.
+fn cut_and_read_levels(
+  source: [u8],
+  cuts: [Box],
+  box: Box,
+  window: Window,
+  full: ProofOnly<StoredScan>,
+) -> (Point, GreyLevels) {
+  proved require indexes.opens_as_view_of(source, full)
+  claim if succeeds { are_levels_in(result.1, full, result.0, box.shape, window) }
+
+  file = cut_in_turn(source, cuts, full)
+  scan = Scan.open(file)
+  levels = scan.grey_levels(box.corner, box.shape, window)
+  start = scan.index.origin
+  corner = Point { x: start.x + box.corner.x, y: start.y + box.corner.y, z: start.z + box.corner.z }
+  prove every part: List<u16> {
+    if indexes.gives_box(scan.index, file, box.corner, box.shape, part) {
+      full.gives_box(corner, box.shape, part)
+    }
+  } by {
+    indexes.view_gives_box(scan.index, file, full, box.corner, box.shape, part)
+  }
+
+  (corner, levels)
+}
+
+// Whether these are the levels of the densities that a scan gives in a box.
+spec fn are_levels_in(
+  levels: GreyLevels,
+  scan: StoredScan,
+  corner: Point,
+  box: Shape,
+  window: Window,
+) -> Bool {
+  thresholds = scan.quantizer.thresholds
+  indexes.is_inside(corner, box, scan.shape)
+    and grey.can_scale(window, thresholds)
+    and any part: List<u16> {
+      scan.gives_box(corner, box, part) and levels.are_of(part, window, thresholds)
+    }
 }
 
 proof fn header_is_read_back(file: [u8], original: Original, shape: Shape, settings: Settings) {
@@ -194,5 +245,75 @@ proof fn boxes_agree(
     (i, j, k) = (corner.x + x, corner.y + y, corner.z + z)
     voxel_is_rounded(original, scan, i, j, k, part[box.place(x, y, z)])
     voxel_is_rounded(original, scan, i, j, k, whole[shape.place(i, j, k)])
+  }
+}
+
+proof fn levels_are_of_whole(
+  original: Original,
+  scan: StoredScan,
+  corner: Point,
+  box: Shape,
+  window: Window,
+  levels: GreyLevels,
+  whole: [u16],
+) {
+  spec thresholds = original.settings.thresholds
+
+  require original.is_kept_by(scan),
+    are_levels_in(levels, scan, corner, box, window),
+    scan.gives_box(origin, original.shape, whole)
+
+  claim original.has_sides_of(levels, corner, box)
+  claim any part: List<u16> {
+    is_part_of(part, corner, box, whole, original.shape) and levels.are_of(part, window, thresholds)
+  }
+
+  prove every part: List<u16> {
+    if scan.gives_box(corner, box, part) and levels.are_of(part, window, thresholds) {
+      is_part_of(part, corner, box, whole, original.shape)
+        and original.has_sides_of(levels, corner, box)
+    }
+  } by {
+    boxes_agree(original, scan, corner, box, part, whole)
+    box_is_allowed(original, scan, corner, box, part)
+    levels_keep_sides(original, corner, box, window, part, levels)
+  }
+}
+
+proof fn levels_keep_sides(
+  original: Original,
+  corner: Point,
+  box: Shape,
+  window: Window,
+  part: [u16],
+  levels: GreyLevels,
+) {
+  spec thresholds = original.settings.thresholds
+
+  require grey.can_scale(window, thresholds),
+    original.allows_box(corner, box, part),
+    levels.are_of(part, window, thresholds)
+
+  claim original.has_sides_of(levels, corner, box)
+
+  prove every z in 0..box.z {
+    every y in 0..box.y {
+      every x in 0..box.x {
+        density = original.at(corner.x + x, corner.y + y, corner.z + z)
+        levels.voxels.get(box.place(x, y, z)) is some(level) and every n, threshold in thresholds {
+          (level < levels.thresholds[n]) == (density < threshold)
+        }
+      }
+    }
+  } by {
+    (i, j, k, decoded) = (corner.x + x, corner.y + y, corner.z + z, part[box.place(x, y, z)])
+    prove original.allows(i, j, k, decoded)
+    prove every n, threshold in thresholds {
+      (levels.voxels[box.place(x, y, z)] < levels.thresholds[n])
+        == (original.at(i, j, k) < threshold)
+    } by {
+      unfold original.allows(i, j, k, decoded)
+      grey.level_keeps_side(decoded, n, window, thresholds)
+    }
   }
 }

@@ -367,25 +367,33 @@ pub proof fn cut_out_is_view(
 }
 
 // So what's decoded from a view is what the full scan gives there.
-pub proof fn view_gives_box(index: Index, file: [u8], full: StoredScan, voxels: [u16]) {
-  spec (origin, shape, padding) = (index.origin, index.shape, index.padding)
+pub proof fn view_gives_box(
+  index: Index,
+  file: [u8],
+  full: StoredScan,
+  corner: Point,
+  shape: Shape,
+  voxels: [u16],
+) {
+  spec (origin, padding) = (index.origin, index.padding)
 
-  require is_view_of(index, file, full),
-    gives_box(index, file, Point { x: 0, y: 0, z: 0 }, shape, voxels)
+  require is_view_of(index, file, full), gives_box(index, file, corner, shape, voxels)
 
-  claim full.gives_box(origin, shape, voxels)
+  spec start = Point { x: origin.x + corner.x, y: origin.y + corner.y, z: origin.z + corner.z }
+  claim full.gives_box(start, shape, voxels)
 
   prove every z in 0..shape.z {
     every y in 0..shape.y {
       every x in 0..shape.x {
         voxels.get(shape.place(x, y, z)) is some(decoded)
-          and full.gives(origin.x + x, origin.y + y, origin.z + z, decoded)
+          and full.gives(start.x + x, start.y + y, start.z + z, decoded)
       }
     }
   } by {
-    (decoded, stored) = (voxels[shape.place(x, y, z)], index.brick(file, x, y, z))
-    (i, j, k) = ((origin.x + x) % 8, (origin.y + y) % 8, (origin.z + z) % 8)
-    prove scan_in(index, file).gives(padding.x + x, padding.y + y, padding.z + z, decoded)
+    (a, b, c) = (corner.x + x, corner.y + y, corner.z + z)
+    (decoded, stored) = (voxels[shape.place(x, y, z)], index.brick(file, a, b, c))
+    (i, j, k) = ((origin.x + a) % 8, (origin.y + b) % 8, (origin.z + c) % 8)
+    prove scan_in(index, file).gives(padding.x + a, padding.y + b, padding.z + c, decoded)
     prove stored.gives(i, j, k, decoded, index.quantizer)
     prove stored.gives(i, j, k, decoded, full.quantizer)
   }
