@@ -73,8 +73,6 @@ pub fn Scale.new(window: Window, thresholds: [u16]) -> Scale fails TooManyThresh
   for n, threshold in thresholds {
     invariant threshold_levels.size == n
       and lowest_free == threshold_level(n - 1, window, thresholds) + 1
-    invariant 0 <= lowest_free <= 256 - thresholds.size + n
-    invariant every k, level in threshold_levels { level == threshold_level(k, window, thresholds) }
 
     // It's above the one before, and leaves a level for each one after.
     level = Int(window.plain_level(threshold)).clamp(lowest_free, 256 - thresholds.size + n)

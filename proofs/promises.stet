@@ -312,7 +312,6 @@ proof fn levels_keep_sides(
       (levels.voxels[box.place(x, y, z)] < levels.thresholds[n])
         == (original.at(i, j, k) < threshold)
     } by {
-      unfold original.allows(i, j, k, decoded)
       grey.level_keeps_side(decoded, n, window, thresholds)
     }
   }

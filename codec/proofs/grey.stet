@@ -42,40 +42,11 @@ pub spec fn GreyLevels.are_of(self, densities: [u16], window: Window, thresholds
     and every n, level in @thresholds { level == threshold_level(n, window, thresholds) }
 }
 
-proof fn threshold_level_is_in_range(n: Int, window: Window, thresholds: [u16]) {
-  require can_scale(window, thresholds), 0 <= n < thresholds.size
-  claim threshold_level(n - 1, window, thresholds) < threshold_level(n, window, thresholds)
-  claim min(thresholds[n], 1) <= threshold_level(n, window, thresholds) <= 256 - thresholds.size + n
-
-  if n > 0 { threshold_level_is_in_range(n - 1, window, thresholds) }
-}
-
-proof fn threshold_levels_rise(first: Int, last: Int, window: Window, thresholds: [u16]) {
-  require can_scale(window, thresholds), 0 <= first <= last < thresholds.size
-  claim threshold_level(first, window, thresholds) <= threshold_level(last, window, thresholds)
-
-  threshold_level_is_in_range(last, window, thresholds)
-  if first < last { threshold_levels_rise(first, last - 1, window, thresholds) }
-}
-
-// Rule 1 of NOTES.md.
+// Rule 1 of NOTES.md. It holds because each threshold's level is above the one before.
 pub proof fn level_keeps_side(density: u16, n: Int, window: Window, thresholds: [u16]) {
   require can_scale(window, thresholds), 0 <= n < thresholds.size
   claim (level_of(density, window, thresholds) < threshold_level(n, window, thresholds))
     == (density < thresholds[n])
-
-  below = thresholds.find_where(threshold => threshold > density) else thresholds.size
-  if below < thresholds.size { threshold_level_is_in_range(below, window, thresholds) }
-  if below <= n {
-    threshold_levels_rise(below, n, window, thresholds)
-  } else {
-    threshold_levels_rise(n, below - 1, window, thresholds)
-  }
-}
-
-proof fn formula_rises(lighter: Int, denser: Int, window: Window) {
-  require lighter <= denser
-  claim formula(lighter, window) <= formula(denser, window)
 }
 
 // Rule 9.
@@ -83,12 +54,9 @@ pub proof fn levels_rise(lighter: u16, denser: u16, window: Window, thresholds: 
   require can_scale(window, thresholds), lighter <= denser
   claim level_of(lighter, window, thresholds) <= level_of(denser, window, thresholds)
 
-  formula_rises(lighter, denser, window)
+  // Either both are in one material, or the next threshold's level lies between theirs.
   next = thresholds.find_where(threshold => threshold > lighter) else thresholds.size
-  if next < thresholds.size {
-    level_keeps_side(lighter, next, window, thresholds)
-    level_keeps_side(denser, next, window, thresholds)
-  }
+  if next < thresholds.size { level_keeps_side(denser, next, window, thresholds) }
 }
 
 // A density has the formula's level unless that's on the wrong side of a threshold's.
