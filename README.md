@@ -5,6 +5,7 @@ Compresses 16-bit density scans, such as CT scans of fossils in rock, without mo
 - A voxel near a boundary changes by at most the fine tolerance, and any other by at most the coarse one. A voxel is near if another material is at most `margin` steps away along every axis.
 - A slice in any direction is decoded from only the bricks that it touches.
 - Any box can be cut out as a scan of its own, with no added error.
+- Any box can be read as 8-bit grey levels, and its voxels still keep their sides.
 
 The scan is divided into bricks of 8×8×8 voxels. A uniform brick is stored as one value. In the others, each 4×4×4 block is rounded finely if it has a voxel near a boundary, and otherwise may be rounded coarsely. codec/format.stet describes the file.
 
@@ -42,6 +43,7 @@ fn main() {
 | Step through slices | The same | `var viewer = Viewer(index)`, then `viewer.slice(axis, position, fetch)` |
 | Decode a box | `scan.region(corner, shape)` | `index.region(corner, shape, fetch)` |
 | Decode everything | `scan.voxels()` | A region at a time |
+| Read a box as 8-bit grey levels | `scan.grey_levels(corner, shape, window)` | `index.grey_levels(corner, shape, window, fetch)` |
 | Count each material in a box | `scan.count_materials(corner, shape)` | `index.count_materials(corner, shape, fetch)` |
 | Cut a box out | `scan.cut(corner, shape)` | `index.cut(corner, shape, fetch, write)` |
 
@@ -90,6 +92,35 @@ A cut-out opens without its source, and is read, counted and cut like any scan. 
 - What a failed cut has written doesn't open, since a cut-out's header gives its full size. But if your `write` stores all of the last piece and then fails anyway, the file is complete and sound.
 - Cut-outs are in version 3 of the format, which earlier builds of the package refuse as unknown. Compressing still writes version 2.
 
+## Reading a box as grey levels
+```stet
+import institute/fossil { Point, Scan, Settings, Shape, Window }
+
+fn main() {
+  settings = Settings { thresholds: [12_000, 30_000], fine_tolerance: 0, coarse_tolerance: 0 }
+  voxels: List<u16> = [0, 5100, 11_999, 12_000, 13_000, 20_000, 56_000, 65_535]
+  shape = Shape { x: 4, y: 2, z: 1 }
+  bytes = fossil.compress(shape, voxels, settings)
+
+  // This prints "[0, 1, 34, 35, 40, 75, 255, 255], with the thresholds [35, 125]".
+  window = Window { low: 5000, high: 56_000 }
+  grey = Scan.open(bytes).grey_levels(Point { x: 0, y: 0, z: 0 }, shape, window)
+  (levels, thresholds) = (grey.voxels.map(n => Int(n)), grey.thresholds.map(n => Int(n)))
+  Console.print("{levels}, with the thresholds {thresholds}")
+}
+```
+
+`grey.voxels` has a byte for each voxel, in the order that `region` gives them. `grey.thresholds` are the ones to type into the other tool, where a voxel that equals one has to count as above it.
+
+A level is (density - low) × 255 / (high - low), rounded to the nearest whole number with halves going up. It's 0 below the window and 255 above it. **It departs from that where a voxel could otherwise change sides,** so the other tool finds exactly the original's materials:
+
+- A voxel that would land on the wrong side of a threshold gets the nearest level of its own material. Above, 11,999 would round to 35, which is the level of 12,000, so it gets 34.
+- Every material keeps at least one level, so thresholds that would share one are moved apart. That includes materials outside the window. With the window 20,000 to 25,000, the thresholds above become 1 and 255, so air is 0, rock is from 1 to 254, and bone is 255.
+
+A window whose low isn't below its high fails with `BadWindow`. The box is checked next. Then a scan with more than 255 thresholds above 0 fails with `TooManyThresholds`, since its materials don't fit in a byte. None of those fetches anything. Otherwise it fetches and fails just as `region` does.
+
+The call holds three bytes for each voxel until it returns. A voxel's level doesn't depend on the box, so read a stack that's too large for that in slabs.
+
 ## The demo
 demo/main.stet streams a made-up scan of a skull into a file, and saves a picture of one slice in each direction, all in the folder fossil-demo.
 
@@ -113,6 +144,8 @@ These are for four cores with AVX-512, with the file in the system's cache. They
 | Decoding everything, 32 slices at a time | 1.7 s |
 | A scan of 512 voxels a side, in memory | 56 ms to compress, 0.25 ms for a slice, and 36 ms to decode |
 
+Reading a large box as grey levels takes about half as long again as decoding it.
+
 Counting a box takes about as long as decoding it, and cutting it up to half as long again. Both compare each voxel with every threshold, so with tens of thousands they take a second or two for each million voxels on a core. They also take about a microsecond for each layer of bricks, which shows in a box that's only a few voxels across.
 
 A slice across x is the slowest, because it needs a fetch for each brick, and those take about nine tenths of its time. The size depends on how noisy the scan is, next to the tolerances, and no real scan has been tried. A margin or a number of thresholds in the hundreds makes compressing about seven times slower. That many thresholds can also make decoding five times slower, and tens of thousands make it hundreds of times slower. It's also much slower for each voxel if the scan is only a few voxels wide in x.
@@ -126,23 +159,27 @@ proved.stet states the main promises in terms of the public calls, and is the pl
 - When a scan from `compress` is cut with `Scan.cut`, any number of times, the last cut-out decodes to exactly the densities that the whole scan has at its origin. So it keeps the same sides and tolerances against the original.
 - Once it's opened, a cut-out from `Scan.cut` has the box's shape and the source's settings, and its origin is the source's plus the box's corner.
 - Counting and cutting refuse a box as outside exactly when it reaches outside, and then have fetched and written nothing.
+- When a box of a scan from `compress` is read with `Scan.grey_levels`, after any number of `Scan.cut`s, every voxel is on the same side of each threshold's level as the original is of that threshold. Its level depends only on the window, the thresholds and the density that the whole scan has there, and a higher density never has a lower level.
+- Those levels are the formula's, except where that's on the wrong side of a threshold's level. The thresholds' are the formula's whenever that leaves a level for every material.
+- Grey levels are refused exactly for a bad window, then a box that reaches outside, and then too many thresholds, with nothing fetched. Otherwise only damage or a failed fetch can stop them.
 - An uncut Scan's slices, in all three directions, and its regions have exactly the densities that its whole scan has there. Any Scan's are refused as outside the scan exactly when they reach outside it, and so are an Index's.
 - An Image has its slice's width and height, and that many voxels, whether it's from a Scan, an Index or a Viewer.
 - `count_materials(voxels, settings)` gives each material's exact count.
-- No file, however damaged or forged, makes `Scan.open`, `slice`, `region` or `voxels` panic. Nor can any bytes that a `fetch` returns make an Index or a Viewer panic, even if the file changes between reads.
+- No file, however damaged or forged, makes `Scan.open`, `slice`, `region`, `voxels` or `grey_levels` panic. Nor can any bytes that a `fetch` returns make an Index or a Viewer panic in those reads, even if the file changes between reads.
 - An Encoder refuses a piece exactly when that would make too many voxels, and then is unchanged. It refuses to finish exactly when some are missing.
 - Settings are accepted exactly when the thresholds rise, the fine tolerance is at most the coarse one, and the margin is at least 1. Besides bad settings, `compress` refuses only the wrong number of voxels, a new Encoder only a shape of more than 2^56, and `count_materials(voxels, settings)` nothing.
 
 **Where the proofs stop**
 - What's proved about densities holds whenever the calls return an answer. That compressing valid input doesn't panic or hang, and that the file is then never refused as damaged, is only tested. So is the same for cutting, and that counting a box doesn't panic.
-- It's proved for a Scan. An Index and a Viewer use the same code to decode and to cut, but that they hand it the right bytes from `fetch` is only tested.
+- It's proved for a Scan. An Index and a Viewer use the same code to decode, to find grey levels and to cut, but that they hand it the right bytes from `fetch` is only tested.
 - The counts that compressing finds are proved exact for each band, which is some rows of bricks in one layer. Adding those up into `index.counts` is only tested.
 - That the counts of a box or a cut-out are the original's is only tested.
 - The proofs assume that memory doesn't run out, and that your `fetch` doesn't panic. A file can hold about 170 voxels for each of its bytes, so look at `index.shape`, and the number of thresholds, before decoding all of one that you don't trust.
 
 **Only tested**, besides those
-- A slice, a region, a count or a cut fetches the bodies of the bricks that it touches, once each, and nothing else. A Viewer doesn't fetch the ones that it's holding. Several tasks can read or cut one Index at once.
+- A slice, a region, a box of grey levels, a count or a cut fetches the bodies of the bricks that it touches, once each, and nothing else. A Viewer doesn't fetch the ones that it's holding. Several tasks can read or cut one Index at once.
 - A failure of `fetch` or `write` is passed on, what a failed cut wrote doesn't open, and a Viewer refuses the same slices as a Scan.
+- Grey levels through a fetch are the same as in memory, and a damaged brick is named as it is by `region`.
 - A cut-out's slices and regions match its source's. Its bytes are those of the plain version, whether it's cut in memory, through a fetch, from a version 1 file or from another cut-out.
 - The file and the decoded densities are exactly those of a plain version that works a voxel at a time (tests/plain.tests). That's also what shows that a file is no larger than it should be. Streaming gives the same file as `compress`.
 
