@@ -153,39 +153,43 @@ A slice across x is the slowest, because it needs a fetch for each brick, and th
 ## What's proved, and what's tested
 proved.stet states the main promises in terms of the public calls, and is the place to start reading. The proofs are about the tuned code that runs. Their longer steps are in proofs/ and codec/proofs/. A first `stet prove --thorough` takes about five minutes on four cores.
 
-**Proved**, for every scan and all settings
-- When a scan is compressed, opened with `Scan.open` and decoded, every voxel is on its side of every threshold, and within the coarse tolerance. It's within the fine tolerance if it's near a boundary, whichever brick that boundary is in. So the decoded scan has exactly as many voxels of each material as the original.
-- The same holds if the scan was given to an Encoder, in pieces of any size.
-- When a scan from `compress` is cut with `Scan.cut`, any number of times, the last cut-out decodes to exactly the densities that the whole scan has at its origin. So it keeps the same sides and tolerances against the original.
-- Once it's opened, a cut-out from `Scan.cut` has the box's shape and the source's settings, and its origin is the source's plus the box's corner.
-- Counting and cutting refuse a box as outside exactly when it reaches outside, and then have fetched and written nothing.
-- When a box of a scan from `compress` is read with `Scan.grey_levels`, after any number of `Scan.cut`s, every voxel is on the same side of each threshold's level as the original is of that threshold. Its level depends only on the window, the thresholds and the density that the whole scan has there, and a higher density never has a lower level.
-- Those levels are the formula's, except where that's on the wrong side of a threshold's level. The thresholds' are the formula's whenever that leaves a level for every material.
-- Grey levels are refused exactly for a bad window, then a box that reaches outside, and then too many thresholds, with nothing fetched. Otherwise only damage or a failed fetch can stop them.
-- An uncut Scan's slices, in all three directions, and its regions have exactly the densities that its whole scan has there. Any Scan's are refused as outside the scan exactly when they reach outside it, and so are an Index's.
-- An Image has its slice's width and height, and that many voxels, whether it's from a Scan, an Index or a Viewer.
-- `count_materials(voxels, settings)` gives each material's exact count.
-- No file, however damaged or forged, makes `Scan.open`, `slice`, `region`, `voxels` or `grey_levels` panic. Nor can any bytes that a `fetch` returns make an Index or a Viewer panic in those reads, even if the file changes between reads.
+**Proved about densities,** for every scan and all settings, when it's compressed by `compress` and read or cut through a Scan
+- Every decoded voxel is on its original side of every threshold, so each material has exactly as many voxels as before.
+- A voxel near a boundary is within the fine tolerance, whichever brick that boundary is in. Every other voxel is within the coarse one.
+- Both of those also hold for a scan that was given to an Encoder, in pieces of any size.
+- An uncut scan's slices, in all three directions, and its regions have exactly the densities that the whole scan decodes to there.
+- So does a cut-out that's decoded whole, however many times it has been cut. It has the box's shape and the source's settings, and its origin is the source's plus the box's corner.
+- In grey levels, every voxel keeps its original side of every threshold, after any number of cuts.
+- A voxel's level depends only on the window, the thresholds and its decoded density, and a higher decoded density never has a lower level. Levels aren't taken from the original densities, so they include the compression's error.
+- A voxel has the formula's level unless that would put it on the wrong side of a threshold. The thresholds have the formula's levels unless that would leave a material without one.
+
+**Proved about the calls**
+- Settings are accepted exactly when the thresholds rise, the fine tolerance is at most the coarse one, and the margin is at least 1.
+- Given such settings, `compress` refuses only the wrong number of voxels, and a new Encoder only a shape of more than 2^56 voxels. `count_materials(voxels, settings)` refuses nothing, and its counts are exact.
 - An Encoder refuses a piece exactly when that would make too many voxels, and then is unchanged. It refuses to finish exactly when some are missing.
-- Settings are accepted exactly when the thresholds rise, the fine tolerance is at most the coarse one, and the margin is at least 1. Besides bad settings, `compress` refuses only the wrong number of voxels, a new Encoder only a shape of more than 2^56, and `count_materials(voxels, settings)` nothing.
+- A Scan or an Index refuses a slice, a region, a count or a cut as outside the scan exactly when it reaches outside. A count or a cut has then fetched and written nothing.
+- Grey levels are refused for a bad window, a box that reaches outside, or too many thresholds, in that order, and with nothing fetched. They can fail otherwise only with `Damaged`, or because `fetch` failed.
+- An Image has its slice's width and height, and that many voxels, whether it's from a Scan, an Index or a Viewer.
+- No file, however damaged or forged, makes `Scan.open`, `slice`, `region`, `voxels` or `grey_levels` panic. Nor can any bytes that a `fetch` returns make an Index or a Viewer panic in those reads, even if the file changes between reads.
 
 **Where the proofs stop**
-- What's proved about densities holds whenever the calls return an answer. That compressing valid input doesn't panic or hang, and that the file is then never refused as damaged, is only tested. So is the same for cutting, and that counting a box doesn't panic.
-- It's proved for a Scan. An Index and a Viewer use the same code to decode, to find grey levels and to cut, but that they hand it the right bytes from `fetch` is only tested.
-- The counts that compressing finds are proved exact for each band, which is some rows of bricks in one layer. Adding those up into `index.counts` is only tested.
-- That the counts of a box or a cut-out are the original's is only tested.
+- The proofs say that an answer is right, but not that you get one. It's only tested that a sound file is never refused as damaged, and that compressing, counting and cutting don't panic or hang.
+- It's only tested that an Index or a Viewer gives the same densities, grey levels and cut-outs as a Scan, though they share most of their code.
+- It's only tested that the counts which a scan reports are the original's. That goes for `index.counts`, of a full scan or a cut-out, and for counting a box.
+- It isn't proved that damage is noticed. See "Checked at run time", below.
 - The proofs assume that memory doesn't run out, and that your `fetch` doesn't panic. A file can hold about 170 voxels for each of its bytes, so look at `index.shape`, and the number of thresholds, before decoding all of one that you don't trust.
 
 **Only tested**, besides those
 - A slice, a region, a box of grey levels, a count or a cut fetches the bodies of the bricks that it touches, once each, and nothing else. A Viewer doesn't fetch the ones that it's holding. Several tasks can read or cut one Index at once.
 - A failure of `fetch` or `write` is passed on, what a failed cut wrote doesn't open, and a Viewer refuses the same slices as a Scan.
-- Grey levels through a fetch are the same as in memory, and a damaged brick is named as it is by `region`.
+- Reading grey levels names a damaged brick just as `region` does.
 - A cut-out's slices and regions match its source's. Its bytes are those of the plain version, whether it's cut in memory, through a fetch, from a version 1 file or from another cut-out.
 - The file and the decoded densities are exactly those of a plain version that works a voxel at a time (tests/plain.tests). That's also what shows that a file is no larger than it should be. Streaming gives the same file as `compress`.
 
 **Checked at run time**
 - The header and index have a checksum, and so does each brick that isn't uniform. That's all that keeps a damaged file from giving wrong densities, and it catches accidents, not tampering. The tests flip each bit of a file, cut it short, and zero and move its bricks.
-- A brick's checksum is tied to its own file's index. So a brick from another scan, or another version of the same one, is refused as damaged, as when a file is replaced while it's being read or downloaded. Files in version 1 of the format are still read, but don't have this protection. Their cut-outs do, though a foreign brick that was already in the version 1 file is copied unnoticed.
+- A brick from another scan, or another version of the same one, should be refused as damaged, as when a file is replaced while it's being read or downloaded. For that, its checksum is tied to its own file's index. **That check has a known bug:** it can miss a brick from a scan that differs in only a few voxels, and you then get that scan's densities with no warning. REVIEWS.md has an example.
+- Files in version 1 of the format are still read, but have no check for another scan's bricks. Their cut-outs do, though a foreign brick that was already in the version 1 file is copied unnoticed.
 - Cutting checks each brick before it gives that a new checksum.
 - A damaged brick fails only the reads that touch it. A Viewer checks a brick when it fetches it.
 - Compressing, counting and cutting keep some checks of bounds and overflow, which panic if they fail.
