@@ -48,4 +48,19 @@ every_call() { sed 's|^import fossil|import institute/fossil|' "$package/slow/ev
 answers=$(cd "$package" && stet run slow/every_call.stet)
 every_call | check "every call" "$answers" || status=1
 
+# Which claims a release needs depends on which calls the program makes, so each is also tried alone.
+for n in $(seq "$(echo "$answers" | wc -l)"); do
+  answer=$(echo "$answers" | sed -n "${n}p")
+  every_call | awk -v wanted="$n" '!/Console.print/ || ++n == wanted' |
+    check "just \"${answer%%:*}\"" "$answer" || status=1
+done
+
+# It also needs those that the program's own claims rely on.
+(echo "must only panic explicitly" && every_call) |
+  check "every call, with only explicit panics" "$answers" || status=1
+
+unproved='compressed|streamed|counted|counts|cut'
+every_call | grep -Ev "print.*($unproved):" | sed 's/^fn main() {/&\n  claim never panics\n/' |
+  check "the reads that never panic" "$(echo "$answers" | grep -Ev "($unproved):")" || status=1
+
 exit $status
