@@ -53,6 +53,8 @@ A Viewer keeps the bricks of its last slice. Eight neighboring slices touch the 
 
 Compressing holds 8 + margin slices, about one more slice's worth of notes at a margin of 2, and the index. An Encoder that's given parts of slices holds one more. Slices are held as whole bricks, so a scan that's one voxel wide in x takes about eight times that much. An index takes about 3.25 bytes for each brick, which is a 315th of the raw scan.
 
+A program that makes any of these calls can be released. Its first release takes about two minutes, since it proves some of the package's claims again. The package keeps some guards, so `must not panic` rejects calls to it. Write `must only panic explicitly` instead, or `claim never panics` on a function that only opens and decodes.
+
 Keep the original if you may want other thresholds later, since only the declared ones are protected.
 
 ## Cutting out a box
@@ -182,6 +184,7 @@ proved.stet states the main promises in terms of the public calls, and is the pl
 **Only tested**, besides those
 - A slice, a region, a box of grey levels, a count or a cut fetches the bodies of the bricks that it touches, once each, and nothing else. A Viewer doesn't fetch the ones that it's holding. Several tasks can read or cut one Index at once.
 - A failure of `fetch` or `write` is passed on, what a failed cut wrote doesn't open, and a Viewer refuses the same slices as a Scan.
+- The examples above can be released in a fresh project, and so can each call, alone or with all the others. slow/releases.sh tests that. `stet test --scripts` doesn't run it, so run it after changing the package or upgrading Stet.
 - Reading grey levels names a damaged brick just as `region` does.
 - A cut-out's slices and regions match its source's. Its bytes are those of the plain version, whether it's cut in memory, through a fetch, from a version 1 file or from another cut-out.
 - The file and the decoded densities are exactly those of a plain version that works a voxel at a time (tests/plain.tests). That's also what shows that a file is no larger than it should be. Streaming gives the same file as `compress`.

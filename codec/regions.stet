@@ -67,7 +67,9 @@ fn Index.decode_in_memory(self, stack: Stack, file: [u8], edit output: [u16]) fa
   strips = @strips(stack)
   proof strips_are_sound(self, strips, stack)
   prove every strip in strips { strip.is_sound(file.size) }
-  gathered = parallel.map(strips, strip => strip.gather(file))
+
+  // With `parallel.map` here, the release of a program that imports the package can't be proved.
+  gathered = parallel.filled_by(strips.size, n => strips[n].gather(file))
   bricks = List.filled_by(strips.size, n => strips[n].bricks_in(file, gathered[n]))
   @check(strips, bricks)
   stacks.decode(stack, bricks, @quantizer, edit output)
