@@ -92,7 +92,6 @@ A cut-out opens without its source, and is read, counted and cut like any scan. 
 - Through a fetch, counting and cutting work on one of the box's layers of bricks at a time. Cutting also holds a copy of that layer's bodies, and the new index, of which there are two copies at the end.
 - A damaged brick fails the call only if the box touches it. It's named by its lowest voxel that's inside the scan being read.
 - What a failed cut has written doesn't open, since a cut-out's header gives its full size. But if your `write` stores all of the last piece and then fails anyway, the file is complete and sound.
-- Cut-outs are in version 3 of the format, which earlier builds of the package refuse as unknown. Compressing still writes version 2.
 
 ## Reading a box as grey levels
 ```stet
@@ -122,6 +121,16 @@ A level is (density - low) × 255 / (high - low), rounded to the nearest whole n
 A window whose low isn't below its high fails with `BadWindow`. The box is checked next. Then a scan with more than 255 thresholds above 0 fails with `TooManyThresholds`, since its materials don't fit in a byte. None of those fetches anything. Otherwise it fetches and fails just as `region` does.
 
 The call holds three bytes for each voxel until it returns. A voxel's level doesn't depend on the box, so read a stack that's too large for that in slabs.
+
+## Earlier files
+A file's seventh byte is the version of its format. Compressing writes version 4, and cutting writes version 5. Earlier builds of the package refuse those as unknown.
+
+Files in versions 1 to 3 still open, with the same densities, but **they can give wrong densities and counts with no warning if they have a stray brick.**
+
+- Version 1 has no check for another scan's bricks.
+- Version 2, and version 3 for cut-outs, can miss a brick from a scan that differs in only a few voxels, or two of their own bricks that have changed places.
+
+To protect such a file, cut all of it, which changes no density. Whatever is cut from it is protected from then on, though a stray brick that it had already missed is copied unnoticed.
 
 ## The demo
 demo/main.stet streams a made-up scan of a skull into a file, and saves a picture of one slice in each direction, all in the folder fossil-demo.
@@ -186,13 +195,12 @@ proved.stet states the main promises in terms of the public calls, and is the pl
 - A failure of `fetch` or `write` is passed on, what a failed cut wrote doesn't open, and a Viewer refuses the same slices as a Scan.
 - The examples above can be released in a fresh project, and so can each call, alone or with all the others. slow/releases.sh tests that. `stet test --scripts` doesn't run it, so run it after changing the package or upgrading Stet.
 - Reading grey levels names a damaged brick just as `region` does.
-- A cut-out's slices and regions match its source's. Its bytes are those of the plain version, whether it's cut in memory, through a fetch, from a version 1 file or from another cut-out.
+- A cut-out's slices and regions match its source's. Its bytes are those of the plain version, whether it's cut in memory, through a fetch, from a file of any version or from another cut-out.
 - The file and the decoded densities are exactly those of a plain version that works a voxel at a time (tests/plain.tests). That's also what shows that a file is no larger than it should be. Streaming gives the same file as `compress`.
 
 **Checked at run time**
 - The header and index have a checksum, and so does each brick that isn't uniform. That's all that keeps a damaged file from giving wrong densities, and it catches accidents, not tampering. The tests flip each bit of a file, cut it short, and zero and move its bricks.
-- A brick from another scan, or another version of the same one, should be refused as damaged, as when a file is replaced while it's being read or downloaded. For that, its checksum is tied to its own file's index. **That check has a known bug:** it can miss a brick from a scan that differs in only a few voxels, and you then get that scan's densities with no warning. REVIEWS.md has an example.
-- Files in version 1 of the format are still read, but have no check for another scan's bricks. Their cut-outs do, though a foreign brick that was already in the version 1 file is copied unnoticed.
+- A brick from another scan, or from another place in its own file, is refused as damaged, as when a file is replaced while it's being read or downloaded. For that, its checksum is tied to its place, and to a hash of its whole layer that's in its own file's index. About one stray brick in four billion is missed, however alike the scans are. The tests offer each brick's place every brick of dozens of scans that differ in a voxel or two. Files in versions 1 to 3 don't have that protection. See "Earlier files", above.
 - Cutting checks each brick before it gives that a new checksum.
 - A damaged brick fails only the reads that touch it. A Viewer checks a brick when it fetches it.
 - Compressing, counting and cutting keep some checks of bounds and overflow, which panic if they fail.

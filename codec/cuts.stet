@@ -95,10 +95,15 @@ fn Cutter.add_layer(edit self, layer: Stack, strips: [Bricks], quantizer: Quanti
 
   count_layer(layer, strips, quantizer, edit @counts)
 
-  (entries, joined) = join(strips, proof_only(layer.columns.brick_count()))
+  (first, width) = (@entries.size / entry_size, layer.columns.brick_count())
+  digests = parallel.filled_by(strips.size, row => {
+    stamps.digests_of(strips[row].entries, first + row * width, strips[row].bodies)
+  })
+
+  stamp = stamps.of_layer(digests.map(strip => strip[..]))
+  (entries, joined) = join(strips, proof_only(width))
   var bodies = joined
-  checksums = stamps.seal(entries, @entries.size / entry_size, edit bodies)
-  stamp = stamps.of_layer([checksums[..]])
+  stamps.seal(entries, first, edit bodies)
   stamps.apply(stamp, entries, edit bodies)
 
   @layer_stamps.push(stamp)

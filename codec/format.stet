@@ -13,13 +13,15 @@
 // Bricks are in the same order as voxels. The index comes last so that a scan can be written as it
 // arrives, and the header gives its size so that a reader can find it.
 //
-// Version 1 is still read. Its trailer has no stamps, and its bodies are as if each stamp were 0.
-//
-// Version 3 is a cut-out. It has whole bricks of another scan, so they start before its first voxel
-// by its origin's remainders from 8. It's like version 2, but after the thresholds its header has
+// That's version 4. Version 5 is a cut-out. It has whole bricks of another scan, so they start
+// before its first voxel by its origin's remainders from 8. After the thresholds its header has
 //                the origin's x, y and z, in 4 bytes each
 //                the size of the rest of the file, in 8 bytes
 // Without that size, an unfinished one would open if its bodies happened to end like a trailer.
+//
+// The earlier versions are still read. Versions 2 and 3 are read just as 4 and 5 are, and their
+// numbers only show that their stamps are CRCs, which can miss a stray brick. Version 1's trailer
+// has no stamps, and its bodies are as if each stamp were 0.
 
 import crc
 import ./brick { StoredScan }
@@ -29,9 +31,10 @@ import ./materials { Settings }
 import ./space { Point, Shape, Side }
 
 const magic = "FOSSIL"
-const version = 2
+const version = 4
+const cut_out_version = 5
 const unstamped_version = 1
-const cut_out_version = 3
+const earlier_cut_out_version = 3
 pub const stamp_size = 4
 const count_size = 8
 const checksum_size = 4
@@ -63,7 +66,11 @@ Damaged is Shown {
   }
 }
 
-pub spec fn is_cut_out(file: [u8]) -> Bool { file.le16(6) == cut_out_version }
+pub spec fn is_cut_out(file: [u8]) -> Bool { is_cut_out_version(file.le16(6)) }
+
+inline fn is_cut_out_version(found: u16?) -> Bool {
+  found == cut_out_version or found == earlier_cut_out_version
+}
 
 // Whether a file's header is that of an uncut scan, with this shape and these settings.
 pub spec fn has_header(file: [u8], shape: Shape, settings: Settings) -> Bool {
@@ -206,7 +213,7 @@ pub fn header_size(start: [u8]) -> Size fails Damaged {
 
 // Returns the size of what a header has after its thresholds, given its start.
 pub inline fn size_after_thresholds(start: [u8]) -> Size {
-  if start.le16(6) == cut_out_version { cut_out_fields_size } else { 0 }
+  if is_cut_out_version(start.le16(6)) { cut_out_fields_size } else { 0 }
 }
 
 // Reads a header up to the end of its thresholds.

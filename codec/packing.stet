@@ -62,8 +62,8 @@ pub spec fn are_stored(
   }
 }
 
-// How many voxels each material has, and the checksums of the bodies, which still need their stamp.
-pub data Packed { counts: List<Int>, checksums: List<u8> }
+// How many voxels each material has, and the digests of the bodies, which still need their stamp.
+pub data Packed { counts: List<Int>, digests: List<u8> }
 
 pub simd fn pack(
   band: Band,
@@ -119,7 +119,8 @@ pub simd fn pack(
   // Reading a body just after it was written would stall, so the checksums come last.
   prove band.brick_count() / in_row * in_row == count
   first_number = brick.number_at(Point { x: 0, y: band.from_y, z: layer.z }, band.shape)
-  Packed { counts, checksums: stamps.seal(plan.entries, first_number, edit output) }
+  stamps.seal(plan.entries, first_number, edit output)
+  Packed { counts, digests: stamps.digests_of(plan.entries, first_number, output) }
 }
 
 // Counts one brick's voxels, and writes all but the checksum of its body. Returns the size of that.

@@ -1,33 +1,50 @@
 // Writes the checksums of bodies, and ties them to their own file.
 //
 // A checksum of just a body would also pass in any other file that had a body of that size there,
-// such as an earlier version of the scan. So each layer of bricks has a stamp, which is the CRC-32C
-// of its bodies' checksums, in order. The trailer has the stamp, and each body ends with its
-// checksum XORed with that. A body can then still be checked without reading any other.
+// such as an earlier version of the scan. So each layer of bricks has a stamp. The trailer has the
+// stamp, and each body ends with its checksum XORed with that. A body can then still be checked
+// without reading any other, and a reader never works a stamp out.
+//
+// A stamp is the low 32 bits of the XXH64 of the digests of its layer's bodies, in order. A digest
+// is the brick's entry, and then the XXH64 of the body without its checksum, seeded with the
+// brick's number. A CRC won't do for either hash. It's linear, so a small change in one brick can
+// cancel a like change in another, or the difference between two bricks' numbers.
 
-import crc
+import xxh
 import ./brick { Stored, checksum_size, entry_size, offset_at }
 
-// Ends each body with its checksum, which has no stamp yet, and returns all of those.
-pub simd fn seal(entries: [u8], first_number: Size, edit bodies: [u8]) -> List<u8> {
+const digest_size = entry_size + 8
+
+// Ends each body with its checksum, which has no stamp yet.
+pub simd fn seal(entries: [u8], first_number: Size, edit bodies: [u8]) {
   claim are_same_bricks(entries, bodies, old bodies)
 
-  var checksums = List<u8>()
-  checksums.reserve_exact(entries.size / entry_size * checksum_size)
   set_checksums(entries, edit bodies, (n, body) => {
-    checksum = brick.checksum(body[..body.size - checksum_size], first_number + n)
-    checksums.put_le32(checksum)
-    checksum
+    brick.checksum(body[..body.size - checksum_size], first_number + n)
   })
-
-  checksums
 }
 
-// Returns a layer's stamp, given what `seal` returned for each of its bands.
-pub fn of_layer(checksums: [[u8]]) -> u32 {
-  var stamp = u32(0)
-  for band in checksums { stamp = crc.crc32c(stamp, band) }
-  stamp
+// Returns the digests of some bodies, one after another.
+pub fn digests_of(entries: [u8], first_number: Size, bodies: [u8]) -> List<u8> {
+  var digests = List<u8>(), rest = bodies
+  digests.reserve_exact(entries.size / entry_size * digest_size)
+  for n in 0..entries.size / entry_size {
+    entry = entries.chunk(n, entry_size)
+    size = brick.size_in(entry)
+    if size == 0 { continue }
+    digests.extend(entry)
+    digests.put_le64(xxh.xxh64(rest[..size - checksum_size], u64(first_number + n)))
+    rest = rest[size..]
+  }
+
+  digests
+}
+
+// Returns a layer's stamp, given the digests of each of its bands or strips.
+pub fn of_layer(digests: [[u8]]) -> u32 {
+  var hash = xxh.Xxh64.new()
+  for part in digests { hash.add(part) }
+  u32.wrap(hash.digest())
 }
 
 // Adds their layer's stamp to some sealed bodies.

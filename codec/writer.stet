@@ -356,7 +356,7 @@ inline fn pack_bands(
     pack_band(all_bands[n], layers[n], planned[n], quantizer, edit bodies, work, n)
   })
 
-  stamp = stamps.of_layer(packed.map(band => band.checksums[..]))
+  stamp = stamps.of_layer(packed.map(band => band.digests[..]))
   spec sealed = output
 
   // allow(slow-guard): the check takes one step for each band.

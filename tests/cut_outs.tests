@@ -101,7 +101,7 @@ test "a viewer fetches again just where the source's bricks end" {
 }
 
 test "an uncut scan's origin is (0, 0, 0)" {
-  file = plain.compress(samples.patchwork_volume(sides, 4, 1), settings, each(u16(1), u16(2)))
+  file = plain.compress(samples.patchwork_volume(sides, 4, 1), settings, each(u16(1), 2, 4))
   expect Scan.open(file).index.origin == Point { x: 0, y: 0, z: 0 }
 }
 

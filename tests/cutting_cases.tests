@@ -131,7 +131,7 @@ test "a cut-out with any bit flipped, or that ends early, is refused as damaged"
   }
 }
 
-test "all of a version 1 file gives the same cut-out as all of a version 2 file" {
+test "all of a version 1 file gives the same cut-out as all of a new file" {
   source = file_a()
   file = cut(plain.compress(ramp(), settings, 1), zero, a_shape)
   (a, scan) = (Scan.open(source), Scan.open(file))

@@ -39,7 +39,7 @@ test "opening a scan reads no brick" {
 test "other files are told apart from damaged ones" {
   expect Scan.open("") fails :not_a_scan
   expect Scan.open("II*\0 is how a TIFF file starts, and it goes on") fails :not_a_scan
-  expect Scan.open(forged(6, [4])) fails :unknown_version(4)
+  expect Scan.open(forged(6, [6])) fails :unknown_version(6)
 }
 
 test "a scan that's cut short or added to is refused" {

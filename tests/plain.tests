@@ -2,6 +2,7 @@
 // has to give exactly the same bytes and densities.
 
 import crc
+import xxh
 import ../codec/materials { Settings }
 import ../codec/space { Point, Shape }
 import ./model { Volume }
@@ -104,23 +105,29 @@ fn stored_brick(volume: Volume, corner: Point, settings: Settings) -> Brick {
   Brick { corner, entry, contents }
 }
 
-pub fn compress(volume: Volume, settings: Settings, version: u16 = 2) -> List<u8> {
+pub fn compress(volume: Volume, settings: Settings, version: u16 = 4) -> List<u8> {
   bricks = bricks_of(volume.shape).map(corner => stored_brick(volume, corner, settings))
   header = header_of(volume.shape, settings, version)
   header + after_header(header, bricks, volume.counts(settings), version)
 }
 
 // Returns the cut-out of a box. It's made from the original voxels, and not from their file.
-pub fn cut(volume: Volume, settings: Settings, origin: Point, shape: Shape) -> List<u8> {
+pub fn cut(
+  volume: Volume,
+  settings: Settings,
+  origin: Point,
+  shape: Shape,
+  version: u16 = 5,
+) -> List<u8> {
   touched = Set.of(model.points(origin, shape).map(p => (p.x / 8, p.y / 8, p.z / 8)))
   bricks = bricks_of(volume.shape)
     .filter(corner => touched.has((corner.x / 8, corner.y / 8, corner.z / 8)))
     .map(corner => stored_brick(volume, corner, settings))
   counts = volume.part(origin, shape).counts(settings)
-  var header = header_of(shape, settings, 3)
+  var header = header_of(shape, settings, version)
   for position in [origin.x, origin.y, origin.z] { header.put_le32(u32(position)) }
-  header.put_le64(u64(after_header([], bricks, counts, 3).size))
-  header + after_header(header, bricks, counts, 3)
+  header.put_le64(u64(after_header([], bricks, counts, version).size))
+  header + after_header(header, bricks, counts, version)
 }
 
 fn header_of(shape: Shape, settings: Settings, version: u16) -> List<u8> {
@@ -139,18 +146,25 @@ fn header_of(shape: Shape, settings: Settings, version: u16) -> List<u8> {
 fn after_header(header: [u8], bricks: [Brick], counts: [Int], version: u16) -> List<u8> {
   var bodies = List<u8>(), trailer = List<u8>(), number = 0
   for layer in bricks.chunks_by(brick => brick.corner.z) {
-    var unstamped = List<(List<u8>, u32)>(), checksums = List<u8>()
+    var unstamped = List<(List<u8>, u32)>(), checksums = List<u8>(), digests = List<u8>()
     for brick in layer {
       if not brick.contents.is_empty() {
         checksum = crc.crc32c(u32(number), brick.contents)
         checksums.put_le32(checksum)
+        digests += brick.entry
+        digests.put_le64(xxh.xxh64(brick.contents, u64(number)))
         unstamped.push((brick.contents, checksum))
       }
 
       number += 1
     }
 
-    stamp = if version == 1 { 0 } else { crc.crc32c(0, checksums) }
+    stamp = match version {
+      1 => u32(0)
+      2 | 3 => crc.crc32c(0, checksums)
+      else => u32.wrap(xxh.xxh64(digests))
+    }
+
     if version > 1 { trailer.put_le32(stamp) }
     for (contents, checksum) in unstamped {
       bodies += contents

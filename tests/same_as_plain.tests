@@ -116,14 +116,14 @@ test "so is a forged brick, whose codes may go past the highest density" (
   }
 
   body += List.filled_by(8 * grids.sum(grid => grid.0), _ => u8(rng.below(256)))
-  body.put_le32(crc.crc32c(0, body))
 
-  // It takes the place of the one brick in a uniform scan, whose stamp is 0.
+  // It takes the place of the one brick in a uniform scan, whose trailer starts with its stamp.
   shape = Shape { x: 8, y: 8, z: 8 }
   settings = Settings { ..specimen.settings, thresholds: levels.keys().sorted() }
   uniform = fossil.compress(shape, [0; 512], settings)
   header = uniform[..30 + 2 * levels.size]
   var trailer = copy uniform[header.size..uniform.size - 4]
+  body.put_le32(crc.crc32c(0, body) ^ trailer.load_le32(0))
   trailer[4] = 128
   trailer.store_le16(5, u16(body.size))
   trailer.put_le32(crc.crc32c(0, header + trailer))

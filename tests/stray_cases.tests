@@ -98,7 +98,7 @@ test "two bricks of one file can't change places" {
 
 test "an earlier file and an earlier cut-out still open, with the same densities" {
   a = with_pit(pit_a)
-  files = [plain.compress(a, settings, 2), plain.cut(a, settings, zero, shape)]
+  files = [plain.compress(a, settings, 2), plain.cut(a, settings, zero, shape, 3)]
 
   // These are the checksums of what the package itself wrote then.
   expect files.map(file => crc.crc64(0, file).hex(16)) == ["493cc53ac485d580", "61d00a507ab98caa"]
