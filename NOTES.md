@@ -15,6 +15,7 @@ None.
 9. For one scan and one window, a denser voxel never has a lower grey level.
 10. A voxel's grey level doesn't depend on the box that it's read in, on the way of reading, or on whether it's read from a cut-out.
 11. README.md's examples can be released as shown, and so can any other program that makes the package's calls, with no edit to the package.
+12. A cut-out's bytes depend on no voxel that's further than the margin from the bricks that it touches.
 
 ## Other rules
 - A density is an unsigned 16-bit number. Callers widen 8-bit scans, and offset signed ones.

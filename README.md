@@ -86,9 +86,18 @@ fn main() {
 
 A cut-out opens without its source, and is read, counted and cut like any scan. It has the box's shape and counts, and the source's settings and densities. Its positions count from its own corner, so add `index.origin` to one to find it in the full scan. An uncut scan's origin is (0, 0, 0). Cutting a cut-out gives the same bytes as cutting that box from the full scan.
 
-**A cut-out's bytes hold voxels beyond its box,** up to 7 past each face, because the bricks that the box touches are copied whole. The package refuses to read those, but anyone with the file could recover them. To share nothing else, put the box's faces at multiples of 8 in the full scan, or at its edges.
+**A cut-out can reveal what lies outside its box, up to 7 + margin voxels past each face.** The package refuses to read any of that, but anyone with the file could recover it:
 
-- Its size is that of the touched bricks' bodies, plus 3 bytes for each brick, 4 for each layer of them, 10 for each threshold, and 62.
+- The densities up to 7 voxels past each face, because the bricks that the box touches are copied whole.
+- The outline of any other material within the margin of those bricks, at about 4 voxels to a pixel, because the blocks near it are stored finely. That also changes the file's size. Putting the box's faces at multiples of 8 doesn't hide it, so a cut-out of plain rock can show a bone just beyond its face.
+
+Its bytes depend on no voxel that's further than the margin from those bricks. They do give the box's place in the full scan.
+
+**To share nothing else, don't cut.** Take the box's voxels from the original scan, and compress them as a scan of their own. Voxels that were decoded won't do, since their rounding shows the same outline.
+
+More about cutting:
+
+- A cut-out's size is that of the touched bricks' bodies, plus 3 bytes for each brick, 4 for each layer of them, 10 for each threshold, and 62.
 - Through a fetch, counting and cutting work on one of the box's layers of bricks at a time. Cutting also holds a copy of that layer's bodies, and the new index, of which there are two copies at the end.
 - A damaged brick fails the call only if the box touches it. It's named by its lowest voxel that's inside the scan being read.
 - What a failed cut has written doesn't open, since a cut-out's header gives its full size. But if your `write` stores all of the last piece and then fails anyway, the file is complete and sound.
@@ -196,6 +205,7 @@ proved.stet states the main promises in terms of the public calls, and is the pl
 - The examples above can be released in a fresh project, and so can each call, alone or with all the others. slow/releases.sh tests that. `stet test --scripts` doesn't run it, so run it after changing the package or upgrading Stet.
 - Reading grey levels names a damaged brick just as `region` does.
 - A cut-out's slices and regions match its source's. Its bytes are those of the plain version, whether it's cut in memory, through a fetch, from a file of any version or from another cut-out.
+- A cut-out's bytes depend on no voxel that's further than the margin from the bricks that it touches.
 - The file and the decoded densities are exactly those of a plain version that works a voxel at a time (tests/plain.tests). That's also what shows that a file is no larger than it should be. Streaming gives the same file as `compress`.
 
 **Checked at run time**
