@@ -30,7 +30,6 @@ None.
 - The same voxels and settings give the same file, on any number of cores. So does cutting the same box of them, in memory or through a fetch, from a file of any version.
 - Cutting all of a scan gives a cut-out too, and not the bytes that compressing wrote.
 - Finishing an Encoder too early uses it up.
-- Each compression of already decoded voxels can add its tolerance again. Their sides still never change.
 - A grey level is (density - low) × 255 / (high - low), rounded to the nearest whole number with halves going up, and is 0 below the window and 255 above it. That goes for thresholds too. The next three lines are the only exceptions, and are there to keep rule 1.
 - A voxel that the formula would put on the wrong side of a threshold's level gets the nearest level of its own material.
 - Each material has at least one level, even if the scan has none of it, since a cut-out can't tell what its source had. So a threshold's level is raised to be above the one before, or above 0, and is lowered if that leaves too few for the later ones. A threshold of 0 has nothing below it, and keeps level 0.

@@ -57,6 +57,12 @@ A program that makes any of these calls can be released. Its first release takes
 
 Keep the original if you may want other thresholds later, since only the declared ones are protected.
 
+**Compressing decoded voxels again makes their densities drift upward.** The errors don't cancel, and each round can add the whole tolerance. In noisy rock with a coarse tolerance of 600, the mean goes from about 20,000 to 20,600, then 21,200, and ends just under the threshold for bone. No voxel changes sides, but the tolerances no longer hold against the original. Do one of these instead:
+
+- Go back to the original, and compress that.
+- Cut, if you only want a part of the scan. That adds no error.
+- Compress again with both tolerances at 0. That changes no density, though the file will usually be larger.
+
 ## Cutting out a box
 ```stet
 import institute/fossil { Index, Point, Scan, Settings, Shape }
