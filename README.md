@@ -216,7 +216,7 @@ proved.stet states the main promises in terms of the public calls, and is the pl
 
 **Checked at run time**
 - The header and index have a checksum, and so does each brick that isn't uniform. That's all that keeps a damaged file from giving wrong densities, and it catches accidents, not tampering. The tests flip each bit of a file, cut it short, and zero and move its bricks.
-- A brick from another scan, or from another place in its own file, is refused as damaged, as when a file is replaced while it's being read or downloaded. For that, its checksum is tied to its place, and to a hash of its whole layer that's in its own file's index. About one stray brick in four billion is missed, however alike the scans are. The tests offer each brick's place every brick of dozens of scans that differ in a voxel or two. Files in versions 1 to 3 don't have that protection. See "Earlier files", above.
+- A brick from another scan, or from another place in its own file, is refused as damaged, as when a file is replaced while it's being read or downloaded. For that, its checksum is tied to its place, and to a hash of its whole layer that's in its own file's index. About one stray brick in four billion is missed, however alike the scans are. The tests offer each brick's place every brick of many scans that differ in a few voxels. Files in versions 1 to 3 don't have that protection. See "Earlier files", above.
 - Cutting checks each brick before it gives that a new checksum.
 - A damaged brick fails only the reads that touch it. A Viewer checks a brick when it fetches it.
 - Compressing, counting and cutting keep some checks of bounds and overflow, which panic if they fail.

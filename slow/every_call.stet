@@ -17,7 +17,7 @@ const parts: List<Text> = [
   "5a64a910000b008024000d0000000000000001000000000000002ab0caf9",
 ]
 
-const file: List<u8> = codec.from_hex(parts.join("")) else []
+const file: List<u8> = codec.from_hex(parts.join("")) else panic("it's hex")
 
 fn main() {
   Console.print("compressed: {fossil.compress(shape, voxels, settings).size}")
