@@ -53,7 +53,7 @@ A Viewer keeps the bricks of its last slice. Eight neighboring slices touch the 
 
 Compressing holds 8 + margin slices, about one more slice's worth of notes at a margin of 2, and the index. An Encoder that's given parts of slices holds one more. Slices are held as whole bricks, so a scan that's one voxel wide in x takes about eight times that much. An index takes about 3.25 bytes for each brick, which is a 315th of the raw scan.
 
-A program that makes any of these calls can be released. Its first release takes about two minutes, since it proves some of the package's claims again. The package keeps some guards, so `must not panic` rejects calls to it. Write `must only panic explicitly` instead, or `claim never panics` on a function that only opens and decodes.
+A program that makes any of these calls can be released. Its first release takes two or three minutes, since it proves some of the package's claims again. The package keeps some guards, so `must not panic` rejects calls to it. Write `must only panic explicitly` instead, or `claim never panics` on a function that only opens and decodes.
 
 Keep the original if you may want other thresholds later, since only the declared ones are protected.
 
