@@ -14,7 +14,7 @@ None.
 8. Cutting never turns damage into a file that looks sound, apart from what rule 5 lets an earlier file miss. A new cut-out that's damaged, or has a stray brick in it, never gives wrong densities, even if it was cut from an earlier file.
 9. For one scan and one window, a denser voxel never has a lower grey level.
 10. A voxel's grey level doesn't depend on the box that it's read in, on the way of reading, or on whether it's read from a cut-out.
-11. README.md's examples can be released as shown, and so can any other program that makes the package's calls, with no edit to the package.
+11. README.md's examples can be released as shown, and so can any other program that makes the package's calls, with no edit to the package. The exception is a program that says `must not panic`, for which README.md gives a way round.
 12. A cut-out's bytes depend on no voxel that's further than the margin from the bricks that it touches.
 
 ## Other rules

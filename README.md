@@ -99,7 +99,7 @@ A cut-out opens without its source, and is read, counted and cut like any scan. 
 
 Its bytes depend on no voxel that's further than the margin from those bricks. They do give the box's place in the full scan.
 
-**To share nothing else, don't cut.** Take the box's voxels from the original scan, and compress them as a scan of their own. Voxels that were decoded won't do, since their rounding shows the same outline.
+**To share nothing else, don't cut.** Take the box's voxels from the original scan, and compress them as a scan of their own. Voxels that were decoded won't do, since their rounding can show the same outline.
 
 More about cutting:
 
