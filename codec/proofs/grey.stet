@@ -49,7 +49,7 @@ pub proof fn level_keeps_side(density: u16, n: Int, window: Window, thresholds: 
     == (density < thresholds[n])
 }
 
-// Rule 9.
+// Rule 8 of NOTES.md.
 pub proof fn levels_rise(lighter: u16, denser: u16, window: Window, thresholds: [u16]) {
   require can_scale(window, thresholds), lighter <= denser
   claim level_of(lighter, window, thresholds) <= level_of(denser, window, thresholds)
