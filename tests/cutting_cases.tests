@@ -139,3 +139,21 @@ test "all of a version 1 file gives the same cut-out as all of a new file" {
   expect scan.voxels() == a.voxels()
   expect file == a.cut(zero, a_shape)
 }
+
+test "a box of uniform bricks is cut with no fetch" {
+  source = samples.uniform_rock()
+  var file = List<u8>()
+  Scan.open(source).index
+    .cut(b_corner, b_shape, (_, _) => fail Offline { call: 1 }, piece => file.extend(piece))
+
+  scan = Scan.open(file)
+  expect file.size == 130 and scan.index.counts == [0, 990, 0]
+  expect scan.voxels() == List.filled(990, u16(20_000))
+}
+
+test "cutting all of a scan turns version 4 into 5, and cutting all of that changes nothing" {
+  source = samples.uniform_rock()
+  file = cut(source, zero, a_shape)
+  expect file.size == 175 and source[6] == 4 and file[6] == 5
+  expect cut(file, zero, a_shape) == file
+}

@@ -7,6 +7,18 @@ import ./plain { Body }
 
 pub const settings = Settings { thresholds: [900, 2000], fine_tolerance: 1, coarse_tolerance: 150 }
 
+// Air, rock and bone, as in README.md.
+pub const ct_settings = Settings {
+  thresholds: [12_000, 30_000],
+  fine_tolerance: 16,
+  coarse_tolerance: 600,
+}
+
+// It has 27 bricks, and none has a body.
+pub fn uniform_rock(chosen: Settings = ct_settings) -> List<u8> {
+  fossil.compress(Shape { x: 20, y: 20, z: 20 }, List.filled(8000, u16(20_000)), chosen)
+}
+
 // This is large enough for four bricks.
 pub type Side = Int where 1 <= it <= 30
 

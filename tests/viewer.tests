@@ -1,5 +1,6 @@
 import fossil { Axis, Point, Scan, Settings, Shape, Viewer }
 import ./model { SmallSide }
+import ./samples
 
 const settings = Settings { thresholds: [900, 2000], fine_tolerance: 1, coarse_tolerance: 150 }
 
@@ -89,4 +90,25 @@ test "after a failure, it doesn't hold the bricks from before either" {
   expect viewer.slice(:z, 9, (_, _) => fail Offline {}) succeeds
   expect viewer.slice(:z, 0, (_, _) => fail Offline {}) fails Offline {}
   expect viewer.slice(:z, 9, (_, _) => fail Offline {}) fails Offline {}
+}
+
+test "a slice that's refused as outside the scan leaves a viewer's bricks held" {
+  volume = model.volume_of(Shape { x: 16, y: 8, z: 8 }, p => if p.y < 2 { 40_000 } else { 20_000 })
+  file = fossil.compress(volume.shape, volume.voxels, samples.ct_settings)
+  scan = Scan.open(file)
+  var viewer = Viewer(scan.index), calls = 0
+  expect viewer.slice(
+    :z,
+    2,
+    (at, size) => samples.unreliable(file, at, size, 0, edit calls),
+  ) succeeds
+  expect calls == 1
+  expect viewer.slice(
+    :z,
+    8,
+    (at, size) => samples.unreliable(file, at, size, 0, edit calls),
+  ) fails fossil.OutsideScan { .. }
+  expect viewer.slice(:z, 3, (at, size) => samples.unreliable(file, at, size, 0, edit calls))
+    == scan.slice(:z, 3)
+  expect calls == 1
 }
