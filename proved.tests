@@ -1,8 +1,8 @@
 // The claims allow any call to fail, so these show that the calls succeed.
 
 import ./tests/model { SmallMargin, SmallSide }
+import ./tests/samples
 
-const usual = Settings { thresholds: [900, 2000], fine_tolerance: 1, coarse_tolerance: 150 }
 const window = Window { low: 500, high: 2500 }
 
 test "a valid scan makes the round trip, whole or in pieces" (
@@ -13,7 +13,7 @@ test "a valid scan makes the round trip, whole or in pieces" (
   seed: u64,
 ) {
   rock = model.speckled_rock(Shape { x, y, z }, 700, seed)
-  settings = Settings { ..usual, margin }
+  settings = Settings { ..samples.settings, margin }
   whole = round_trip(rock.shape, rock.voxels, settings)
   pieces = rock.voxels.chunks(1 + Int(seed % 1000)).map(piece => copy piece)
   expect streamed_round_trip(rock.shape, pieces, settings) == whole
@@ -48,7 +48,7 @@ Discarded is AnyOutput {
 
 test "an undamaged file is read" with AnyOutput = Discarded {} {
   rock = model.speckled_rock(Shape { x: 17, y: 10, z: 12 }, 700, 1)
-  file = fossil.compress(rock.shape, rock.voxels, usual)
+  file = fossil.compress(rock.shape, rock.voxels, samples.settings)
   index = Scan.open(file).index
   expect source_and_cut_out(file, origin, rock.shape) succeeds
   var viewer = Viewer(index)

@@ -1,8 +1,9 @@
 import codec
-import fossil { Axis, Damaged, Index, Scan, Settings, Shape }
+import fossil { Axis, Index, Scan, Settings, Shape }
+import ./faults
 import ./model { SmallSide }
 import ./plain
-import ./samples
+import ./samples { decode_all }
 
 const settings = Settings { thresholds: [100], fine_tolerance: 1, coarse_tolerance: 9, margin: 2 }
 
@@ -27,8 +28,6 @@ test "the format, worked by hand" {
   expect codec.hex(compressed) == parts.join("").replace(" ", "")
 }
 
-fn decode_all(file: [u8]) -> List<u16> fails Damaged { Scan.open(file).voxels() }
-
 test "the same scan in version 1 or 2 is still read" {
   parts = each(
     [
@@ -45,11 +44,7 @@ test "the same scan in version 1 or 2 is still read" {
 
   file = codec.from_hex(parts.join("").replace(" ", "")) else panic("it's hex")
   expect decode_all(file) == List.filled(12, u16(11)) + [99, 101]
-  for bit in 0..8 * file.size {
-    var damaged = copy file
-    damaged[bit / 8] ^= u8(1) << (bit % 8)
-    expect decode_all(damaged) fails _
-  }
+  faults.expect_every_flip_is_noticed(file)
 }
 
 test "so is any other" (x: SmallSide, y: SmallSide, z: SmallSide, is_version_1: Bool, seed: u64) {

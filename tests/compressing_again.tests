@@ -2,15 +2,9 @@
 
 import fossil { Scan, Settings, Shape }
 import random
+import ./samples { ct_settings }
 
 const shape = Shape { x: 64, y: 64, z: 16 }
-
-const settings = Settings {
-  thresholds: [12_000, 30_000],
-  fine_tolerance: 16,
-  coarse_tolerance: 600,
-  margin: 2,
-}
 
 fn round_trip(voxels: [u16], chosen: Settings) -> List<u16> {
   Scan.open(fossil.compress(shape, voxels, chosen)).voxels()
@@ -18,7 +12,7 @@ fn round_trip(voxels: [u16], chosen: Settings) -> List<u16> {
 
 fn decoded_rock() -> List<u16> {
   var rng = random.new(1)
-  round_trip(List.filled_by(64 * 64 * 16, _ => u16(18_000 + rng.below(4000))), settings)
+  round_trip(List.filled_by(64 * 64 * 16, _ => u16(18_000 + rng.below(4000))), ct_settings)
 }
 
 fn mean(voxels: [u16]) -> Int { voxels.sum(density => Int(density)) / voxels.size }
@@ -27,7 +21,7 @@ test "with the same tolerances, rock drifts up as README.md warns, but never bec
   var voxels = decoded_rock()
   first = mean(voxels)
   for round in 1..=30 {
-    voxels = round_trip(voxels, settings)
+    voxels = round_trip(voxels, ct_settings)
     expect voxels.all(density => 12_000 <= density < 30_000)
     if round <= 2 { expect mean(voxels) == first + 600 * round }
   }
@@ -36,7 +30,7 @@ test "with the same tolerances, rock drifts up as README.md warns, but never bec
 }
 
 test "with tolerances of 0, no density changes" {
-  exact = Settings { ..settings, fine_tolerance: 0, coarse_tolerance: 0 }
+  exact = Settings { ..ct_settings, fine_tolerance: 0, coarse_tolerance: 0 }
   var voxels = decoded_rock()
   for _ in 0..3 {
     again = round_trip(voxels, exact)

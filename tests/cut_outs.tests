@@ -1,11 +1,11 @@
 // Reads cut-outs that the plain version wrote.
 
-import crc
 import fossil { Axis, Index, OutsideScan, Point, Scan, Settings, Shape, Viewer }
 import random
+import ./faults { forged }
 import ./model { SmallSide, Volume }
 import ./plain
-import ./samples { Box, Damage, Share, any_box, fetch_from, settings, slice_box }
+import ./samples { Box, Damage, Share, any_box, fetch_from, settings, slice_box, zero }
 
 // Returns a box of a scan, its cut-out, and the voxels that the scan gives in it.
 fn any_cut_out(shape: Shape, share: Share, seed: u64) -> (Box, List<u8>, Volume) {
@@ -105,15 +105,6 @@ test "an uncut scan's origin is (0, 0, 0)" {
   expect Scan.open(file).index.origin == Point { x: 0, y: 0, z: 0 }
 }
 
-// Sets some bytes of the sample's header or trailer, and makes the checksum match.
-fn forged(take file: List<u8>, at: Int, bytes: [u8]) -> List<u8> {
-  start = if at < 0 { file.size + at } else { at }
-  file[start..start + bytes.size].copy_from(bytes)
-  end = file.size - 4
-  file.store_le32(end, crc.crc32c(0, file[..54] + file[end - 34..end]))
-  file
-}
-
 test "an impossible origin or size is refused, even with the right checksum" {
   file = sample()
   expect Scan.open(forged(file, 34, [0xf5, 0xff, 0xff, 0xff])).index.origin.x == 0xffff_fff5
@@ -127,7 +118,7 @@ test "an impossible origin or size is refused, even with the right checksum" {
 }
 
 test "no forged byte in the header or the trailer makes reading, counting or cutting panic" {
-  (original, zero) = (sample(), Point { x: 0, y: 0, z: 0 })
+  original = sample()
   for at in -38..54 {
     for byte in [u8(0), 1, 7, 16, 32, 128, 255] {
       file = forged(original, at, [byte])

@@ -1,9 +1,10 @@
 // The owner's cases for cutting and counting. Scan A is a ramp, and B is a box of it.
 
-import fossil { Axis, Damaged, Index, OutsideScan, Point, Scan, Settings, Shape, Viewer }
+import fossil { Axis, Index, OutsideScan, Point, Scan, Settings, Shape, Viewer }
+import ./faults
 import ./model { Volume }
 import ./plain
-import ./samples { Offline, fetch_from }
+import ./samples { Offline, fetch_from, zero }
 
 const settings = Settings {
   thresholds: [5000, 12_000],
@@ -12,7 +13,6 @@ const settings = Settings {
   margin: 2,
 }
 
-const zero = Point { x: 0, y: 0, z: 0 }
 const a_shape = Shape { x: 20, y: 20, z: 20 }
 const b_corner = Point { x: 3, y: 5, z: 6 }
 const b_shape = Shape { x: 10, y: 9, z: 11 }
@@ -119,16 +119,10 @@ test "a damaged brick fails just the boxes that touch it" {
   expect Scan.open(file).index.counts == [320, 192, 0]
 }
 
-fn decode_all(file: [u8]) -> List<u16> fails Damaged { Scan.open(file).voxels() }
-
 test "a cut-out with any bit flipped, or that ends early, is refused as damaged" {
   file = file_b()
   for size in 0..file.size { expect Scan.open(file[..size]) fails _ }
-  for bit in 0..8 * file.size {
-    var damaged = copy file
-    damaged[bit / 8] ^= u8(1) << (bit % 8)
-    expect decode_all(damaged) fails _
-  }
+  faults.expect_every_flip_is_noticed(file)
 }
 
 test "all of a version 1 file gives the same cut-out as all of a new file" {

@@ -3,9 +3,7 @@
 import fossil { BadWindow, GreyLevels, OutsideScan, Point, Scan, Settings, Shape, Window }
 import ./model
 import ./plain
-import ./samples { Offline, fetch_from }
-
-const zero = Point { x: 0, y: 0, z: 0 }
+import ./samples { Offline, fetch_from, zero }
 
 const c_shape = Shape { x: 4, y: 2, z: 1 }
 const c_window = Window { low: 5000, high: 56_000 }

@@ -5,9 +5,7 @@ import random
 import tasks
 import ./model { SmallSide }
 import ./plain
-import ./samples { Damage, Offline, Share, Side, any_box, fetch_from, patchwork, settings }
-
-const zero = Point { x: 0, y: 0, z: 0 }
+import ./samples { Damage, Offline, Share, Side, any_box, fetch_from, patchwork, settings, zero }
 
 // It's as likely to be a few densities wide as tens of thousands.
 fn any_window(edit rng: random.Rng) -> Window {

@@ -4,6 +4,7 @@ import fossil { Point, Scan, Settings, Shape, Viewer }
 import random
 import ./model { SmallSide, Volume }
 import ./plain
+import ./samples { fetch_from }
 
 const settings = Settings { thresholds: [2000], fine_tolerance: 1, coarse_tolerance: 150 }
 const shape = Shape { x: 8, y: 8, z: 8 }
@@ -138,5 +139,3 @@ test "cut-outs of version 1 files refuse each other's bricks" {
   end = plain.cut_bodies(files[0], corner, shape, settings)[0].end
   expect Scan.open(files[0][..end] + files[1][end..]).voxels() fails :bad_brick(corner)
 }
-
-fn fetch_from(file: [u8], at: Size, size: Size) -> List<u8>? { copy file[at..at + size] }

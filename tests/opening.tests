@@ -1,5 +1,5 @@
-import crc
 import fossil { Index, Scan, Settings, Shape }
+import ./faults { forged }
 import ./model
 import ./samples
 
@@ -9,16 +9,6 @@ const settings = Settings { thresholds: [1100, 1300], fine_tolerance: 2, coarse_
 fn sample() -> List<u8> {
   ramp = model.volume_of(Shape { x: 10, y: 2, z: 3 }, p => 1000 + 40 * p.x)
   fossil.compress(ramp.shape, ramp.voxels, settings)
-}
-
-// Sets some bytes of the sample's header or trailer, and makes the checksum match.
-fn forged(at: Int, bytes: [u8]) -> List<u8> {
-  var file = sample()
-  start = if at < 0 { file.size + at } else { at }
-  file[start..start + bytes.size].copy_from(bytes)
-  end = file.size - 4
-  file.store_le32(end, crc.crc32c(0, file[..34] + file[end - 34..end]))
-  file
 }
 
 test "a scan says what it holds" {
@@ -40,7 +30,7 @@ test "opening a scan reads no brick" {
 test "other files are told apart from damaged ones" {
   expect Scan.open("") fails :not_a_scan
   expect Scan.open("II*\0 is how a TIFF file starts, and it goes on") fails :not_a_scan
-  expect Scan.open(forged(6, [6])) fails :unknown_version(6)
+  expect Scan.open(forged(sample(), 6, [6])) fails :unknown_version(6)
 }
 
 test "a scan that's cut short or added to is refused" {
@@ -50,18 +40,19 @@ test "a scan that's cut short or added to is refused" {
 }
 
 test "impossible contents are refused, even with the right checksum" {
-  expect Scan.open(forged(0, "F")) succeeds
-  expect Scan.open(forged(8, [0])) fails :bad_header         // A side of 0
-  expect Scan.open(forged(8, [0xff; 12])) fails :bad_header  // Too many voxels to count
-  expect Scan.open(forged(8, [0xff; 4])) fails :truncated    // An index larger than the file
-  expect Scan.open(forged(24, [0])) fails :bad_header        // No margin
-  expect Scan.open(forged(26, [0xff; 4])) fails :bad_header  // Too many thresholds
-  expect Scan.open(forged(30, [0xff; 2])) fails :bad_header  // Thresholds out of order
-  expect Scan.open(forged(-34, [17])) fails :bad_trailer     // Codes that are too wide
-  expect Scan.open(forged(-34, [0])) fails :bad_trailer      // A body that no brick owns
-  expect Scan.open(forged(-34, [16])) fails :bad_trailer     // A body that runs into the trailer
-  expect Scan.open(forged(-28, [19])) fails :bad_trailer     // Counts that don't add up
-  expect Scan.open(forged(-28, [0xff; 8])) fails :bad_trailer
+  file = sample()
+  expect Scan.open(forged(file, 0, "F")) succeeds
+  expect Scan.open(forged(file, 8, [0])) fails :bad_header  // A side of 0
+  expect Scan.open(forged(file, 8, [0xff; 12])) fails :bad_header  // Too many voxels to count
+  expect Scan.open(forged(file, 8, [0xff; 4])) fails :truncated  // An index larger than the file
+  expect Scan.open(forged(file, 24, [0])) fails :bad_header  // No margin
+  expect Scan.open(forged(file, 26, [0xff; 4])) fails :bad_header  // Too many thresholds
+  expect Scan.open(forged(file, 30, [0xff; 2])) fails :bad_header  // Thresholds out of order
+  expect Scan.open(forged(file, -34, [17])) fails :bad_trailer  // Codes that are too wide
+  expect Scan.open(forged(file, -34, [0])) fails :bad_trailer  // A body that no brick owns
+  expect Scan.open(forged(file, -34, [16])) fails :bad_trailer  // A body that overlaps the trailer
+  expect Scan.open(forged(file, -28, [19])) fails :bad_trailer  // Counts that don't add up
+  expect Scan.open(forged(file, -28, [0xff; 8])) fails :bad_trailer
 }
 
 data Offline {}
@@ -83,7 +74,7 @@ test "a file that's cut short is never asked for more than it has" {
 test "no forged byte in the header or the trailer causes a panic" {
   for at in -38..34 {
     for byte in [u8(0), 1, 7, 16, 32, 128, 255] {
-      file = forged(at, [byte])
+      file = forged(sample(), at, [byte])
       scan = Scan.open(file) catch _ { continue }
       voxels = scan.voxels() catch _ { continue }
       expect voxels.size == scan.index.counts.sum()

@@ -1,8 +1,7 @@
 import fossil { Point, Scan, Settings, Shape }
 import random
 import ./model { SmallMargin, SmallSide, Volume }
-
-const usual = Settings { thresholds: [900, 2000], fine_tolerance: 1, coarse_tolerance: 150 }
+import ./samples
 
 // Checks each voxel against the first three rules in NOTES.md.
 fn expect_rules_hold(original: Volume, settings: Settings) {
@@ -33,7 +32,10 @@ test "rock with a few specks keeps the rules" (
   margin: SmallMargin,
   seed: u64,
 ) {
-  expect_rules_hold(model.speckled_rock(Shape { x, y, z }, 700, seed), Settings { ..usual, margin })
+  expect_rules_hold(model.speckled_rock(Shape { x, y, z }, 700, seed), Settings {
+    ..samples.settings,
+    margin,
+  })
 }
 
 test "any densities keep the rules, under any settings" (
@@ -65,7 +67,7 @@ test "a boundary in any of the 26 neighboring bricks makes the voxels beside it 
     if p == speck { 2000 } else { 1000 + (p.x + p.y + p.z) % 2 * 200 }
   })
 
-  expect_rules_hold(rock, Settings { ..usual, margin: 1 })
+  expect_rules_hold(rock, Settings { ..samples.settings, margin: 1 })
 }
 
 test "so does one in another band of rows" {
@@ -75,23 +77,26 @@ test "so does one in another band of rows" {
     if p.y == y and p.x == 8 { 0 } else { 1000 + (p.x + p.y) % 2 * 200 }
   })
 
-  expect_rules_hold(rock, Settings { ..usual, margin })
+  expect_rules_hold(rock, Settings { ..samples.settings, margin })
 }
 
 test "tolerances of 0 lose nothing" {
   var rng = random.new(1)
   noise = model.volume_of(Shape { x: 9, y: 9, z: 9 }, _ => rng.below(65536))
-  expect_rules_hold(noise, Settings { ..usual, fine_tolerance: 0, coarse_tolerance: 0 })
+  expect_rules_hold(noise, Settings { ..samples.settings, fine_tolerance: 0, coarse_tolerance: 0 })
 }
 
 test "every density can be a threshold" {
   volume = Volume { shape: Shape { x: 3, y: 1, z: 1 }, voxels: [0, 40_000, 65535] }
-  expect_rules_hold(volume, Settings { ..usual, thresholds: List.filled_by(65536, i => u16(i)) })
+  expect_rules_hold(volume, Settings {
+    ..samples.settings,
+    thresholds: List.filled_by(65536, i => u16(i)),
+  })
 }
 
 test "a region is the same as that part of the whole scan" (seed: u64) {
   rock = model.speckled_rock(Shape { x: 27, y: 18, z: 19 }, 700, seed)
-  file = fossil.compress(rock.shape, rock.voxels, usual)
+  file = fossil.compress(rock.shape, rock.voxels, samples.settings)
   scan = Scan.open(file)
   whole = Volume { shape: rock.shape, voxels: scan.voxels() }
 
@@ -110,7 +115,7 @@ test "a region is the same as that part of the whole scan" (seed: u64) {
 
 test "so is one that's fetched, however thin it is" (seed: u64) {
   rock = model.speckled_rock(Shape { x: 27, y: 18, z: 19 }, 700, seed)
-  file = fossil.compress(rock.shape, rock.voxels, usual)
+  file = fossil.compress(rock.shape, rock.voxels, samples.settings)
   scan = Scan.open(file)
   whole = Volume { shape: rock.shape, voxels: scan.voxels() }
 
@@ -151,7 +156,7 @@ test "so is one that's away from the scan's edges" {
 }
 
 test "a region that reaches outside the scan is refused" {
-  file = fossil.compress(Shape { x: 2, y: 2, z: 2 }, [1000; 8], usual)
+  file = fossil.compress(Shape { x: 2, y: 2, z: 2 }, [1000; 8], samples.settings)
   scan = Scan.open(file)
   n = each(-1, 1, Int.max_value(), Int.min_value())
   corner = each(Point { x: n, y: 0, z: 0 }, Point { x: 0, y: n, z: 0 }, Point { x: 0, y: 0, z: n })
@@ -160,7 +165,7 @@ test "a region that reaches outside the scan is refused" {
 
 test "the refusal gives the scan's shape, and not the region's" {
   shape = Shape { x: 2, y: 2, z: 2 }
-  file = fossil.compress(shape, [1000; 8], usual)
+  file = fossil.compress(shape, [1000; 8], samples.settings)
   scan = Scan.open(file)
   expect scan.region(Point { x: 0, y: 0, z: 0 }, Shape { ..shape, y: 3 }) fails fossil.OutsideScan {
     shape,

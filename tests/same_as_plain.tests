@@ -4,6 +4,7 @@ import random
 import ../bench/specimen { Specimen }
 import ./model { SmallMargin, SmallSide, Volume }
 import ./plain
+import ./samples
 
 // Checks the file, the whole scan, and some slices in each direction.
 fn expect_same_as_plain(volume: Volume, settings: Settings) {
@@ -71,7 +72,7 @@ test "so is rock with a few specks" (
   margin: SmallMargin,
   seed: u64,
 ) {
-  settings = Settings { thresholds: [900, 2000], fine_tolerance: 1, coarse_tolerance: 150, margin }
+  settings = Settings { ..samples.settings, margin }
   expect_same_as_plain(model.speckled_rock(Shape { x, y, z }, 700, seed), settings)
 }
 

@@ -1,10 +1,13 @@
 // Scans, boxes, damage and failing fetches that several files of tests share.
 
-import fossil { Axis, Point, Settings, Shape }
+import fossil { Axis, Damaged, Point, Scan, Settings, Shape }
 import random
 import ./model { Volume }
 import ./plain { Body }
 
+pub const zero = Point { x: 0, y: 0, z: 0 }
+
+// These suit `patchwork` and `model.speckled_rock`.
 pub const settings = Settings { thresholds: [900, 2000], fine_tolerance: 1, coarse_tolerance: 150 }
 
 // Air, rock and bone, as in README.md.
@@ -38,6 +41,13 @@ pub fn patchwork(shape: Shape, share: Share, seed: u64) -> List<u8> {
   fossil.compress(shape, patchwork_volume(shape, share, seed).voxels, settings)
 }
 
+pub fn decode_all(file: [u8]) -> List<u16> fails Damaged { Scan.open(file).voxels() }
+
+pub fn cut_all(file: [u8]) -> List<u8> {
+  scan = Scan.open(file)
+  scan.cut(zero, scan.index.shape)
+}
+
 pub fn fetch_from(file: [u8], at: Size, size: Size) -> List<u8>? { copy file[at..at + size] }
 
 pub data Box { corner: Point, shape: Shape }
@@ -56,11 +66,10 @@ pub fn any_box(scan: Shape, edit rng: random.Rng) -> Box {
 }
 
 pub fn slice_box(scan: Shape, axis: Axis, position: Int) -> Box {
-  origin = Point { x: 0, y: 0, z: 0 }
   match axis {
-    :x => Box { corner: Point { ..origin, x: position }, shape: Shape { ..scan, x: 1 } }
-    :y => Box { corner: Point { ..origin, y: position }, shape: Shape { ..scan, y: 1 } }
-    :z => Box { corner: Point { ..origin, z: position }, shape: Shape { ..scan, z: 1 } }
+    :x => Box { corner: Point { ..zero, x: position }, shape: Shape { ..scan, x: 1 } }
+    :y => Box { corner: Point { ..zero, y: position }, shape: Shape { ..scan, y: 1 } }
+    :z => Box { corner: Point { ..zero, z: position }, shape: Shape { ..scan, z: 1 } }
   }
 }
 

@@ -3,14 +3,7 @@
 import fossil { Point, Scan, Settings, Shape }
 import random
 import ./model { Volume }
-import ./samples { Side, any_box }
-
-const settings = Settings {
-  thresholds: [12_000, 30_000],
-  fine_tolerance: 16,
-  coarse_tolerance: 600,
-  margin: 2,
-}
+import ./samples { Side, any_box, ct_settings }
 
 fn cut(volume: Volume, chosen: Settings, corner: Point, shape: Shape) -> List<u8> {
   Scan.open(fossil.compress(volume.shape, volume.voxels, chosen)).cut(corner, shape)
@@ -30,7 +23,8 @@ test "a ring of bone shows in a cut-out only if it's within the margin of the br
   })
 
   (corner, box) = (Point { x: 0, y: 0, z: 0 }, Shape { ..rock.shape, z: 8 })
-  expect (cut(with_ring, settings, corner, box) == cut(rock, settings, corner, box)) == is_hidden
+  expect (cut(with_ring, ct_settings, corner, box) == cut(rock, ct_settings, corner, box))
+    == is_hidden
 }
 
 // Whether a position is within the margin of the bricks that a box touches, along one axis.
@@ -55,6 +49,6 @@ test "a cut-out's bytes depend on no voxel that's beyond the margin of its brick
     if is_kept { rock.at(p) } else { rng.below(65_536) }
   })
 
-  chosen = Settings { ..settings, margin }
+  chosen = Settings { ..ct_settings, margin }
   expect cut(changed, chosen, box.corner, box.shape) == cut(rock, chosen, box.corner, box.shape)
 }

@@ -1,8 +1,8 @@
-import fossil { Axis, Damaged, Image, Point, Scan, Settings, Shape }
+import fossil { Axis, Image, Point, Scan, Settings, Shape }
 import tasks
+import ./faults
 import ./model { SmallSide, Volume }
-
-const settings = Settings { thresholds: [900, 2000], fine_tolerance: 1, coarse_tolerance: 150 }
+import ./samples { decode_all, settings }
 
 fn along(axis: Axis, p: Point) -> Int {
   match axis {
@@ -92,16 +92,10 @@ test "a damaged brick is named, and spoils only the slices that touch it" {
   expect scan.slice(:x, 16) == expected
 }
 
-fn decode_all(file: [u8]) -> List<u16> fails Damaged { Scan.open(file).voxels() }
-
 test "any bit that's flipped is noticed" {
   file = three_bricks()
   expect decode_all(file) succeeds
-  for bit in 0..8 * file.size {
-    var damaged = copy file
-    damaged[bit / 8] ^= u8(1) << (bit % 8)
-    expect decode_all(damaged) fails _
-  }
+  faults.expect_every_flip_is_noticed(file)
 }
 
 test "a fetch may wait" {

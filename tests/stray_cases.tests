@@ -4,16 +4,8 @@ import crc
 import fossil { Index, Point, Scan, Settings, Shape, Viewer, Window }
 import ./model { Volume }
 import ./plain
-import ./samples { fetch_from }
+import ./samples { ct_settings, cut_all, fetch_from, zero }
 
-const settings = Settings {
-  thresholds: [12_000, 30_000],
-  fine_tolerance: 16,
-  coarse_tolerance: 600,
-  margin: 2,
-}
-
-const zero = Point { x: 0, y: 0, z: 0 }
 const shape = Shape { x: 16, y: 8, z: 8 }
 const one_voxel = Shape { x: 1, y: 1, z: 1 }
 const pit_a = Point { x: 0, y: 1, z: 2 }
@@ -23,11 +15,8 @@ fn with_pit(pit: Point) -> Volume {
   model.volume_of(shape, p => if p.y < 2 and p != pit { 40_000 } else { 20_000 })
 }
 
-fn compress(volume: Volume) -> List<u8> { fossil.compress(volume.shape, volume.voxels, settings) }
-
-fn cut_all(file: [u8]) -> List<u8> {
-  scan = Scan.open(file)
-  scan.cut(zero, scan.index.shape)
+fn compress(volume: Volume) -> List<u8> {
+  fossil.compress(volume.shape, volume.voxels, ct_settings)
 }
 
 // The cut-outs are of all of a scan.
@@ -37,7 +26,7 @@ fn file_of(volume: Volume, kind: Kind) -> List<u8> {
   match kind {
     :compressed => compress(volume)
     :cut_out => cut_all(compress(volume))
-    :cut_out_of_earlier_file => cut_all(plain.compress(volume, settings, 2))
+    :cut_out_of_earlier_file => cut_all(plain.compress(volume, ct_settings, 2))
   }
 }
 
@@ -98,7 +87,7 @@ test "two bricks of one file can't change places" {
 
 test "an earlier file and an earlier cut-out still open, with the same densities" {
   a = with_pit(pit_a)
-  files = [plain.compress(a, settings, 2), plain.cut(a, settings, zero, shape, 3)]
+  files = [plain.compress(a, ct_settings, 2), plain.cut(a, ct_settings, zero, shape, 3)]
 
   // These are the checksums of what the package itself wrote then.
   expect files.map(file => crc.crc64(0, file).hex(16)) == ["493cc53ac485d580", "61d00a507ab98caa"]

@@ -8,9 +8,9 @@ import fossil { Index, Point, Scan, Settings, Shape }
 import random
 import ./model { Volume }
 import ./plain { Body }
+import ./samples { zero }
 
 const settings = Settings { thresholds: [2000], fine_tolerance: 4, coarse_tolerance: 150 }
-const zero = Point { x: 0, y: 0, z: 0 }
 const cube = Shape { x: 8, y: 8, z: 8 }
 
 type Bricks = Int where 1 <= it <= 2

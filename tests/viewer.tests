@@ -1,8 +1,6 @@
 import fossil { Axis, Point, Scan, Settings, Shape, Viewer }
 import ./model { SmallSide }
-import ./samples
-
-const settings = Settings { thresholds: [900, 2000], fine_tolerance: 1, coarse_tolerance: 150 }
+import ./samples { settings }
 
 fn sample() -> List<u8> {
   rock = model.speckled_rock(Shape { x: 17, y: 10, z: 12 }, 700, 1)
