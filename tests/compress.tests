@@ -4,6 +4,7 @@ import ./faults
 import ./model { SmallSide }
 import ./plain
 import ./samples { decode_all }
+import ./fakes { fetch_from }
 
 const settings = Settings { thresholds: [100], fine_tolerance: 1, coarse_tolerance: 9, margin: 2 }
 
@@ -56,12 +57,12 @@ test "so is any other" (x: SmallSide, y: SmallSide, z: SmallSide, is_version_1: 
 
   index = Index.read(earlier.size, (at, size) => {
     expect size > 0
-    copy earlier[at..at + size]
+    fetch_from(earlier, at, size)
   })
 
   expect index.counts == scan.index.counts
   for axis in Axis.all {
-    expect index.slice(axis, 0, (at, size) => copy earlier[at..at + size]) == scan.slice(axis, 0)
+    expect index.slice(axis, 0, (at, size) => fetch_from(earlier, at, size)) == scan.slice(axis, 0)
   }
 }
 

@@ -4,7 +4,8 @@ import fossil { OutsideScan, Point, Scan, Settings, Shape }
 import random
 import ./model { SmallSide }
 import ./plain
-import ./samples { Damage, Offline, Share, Side, any_box, fetch_from, patchwork, settings }
+import ./samples { Damage, Share, Side, any_box, patchwork, settings }
+import ./fakes { Offline, Storage }
 
 test "a box has the original's counts, from the bodies that it touches, fetched once each" (
   x: Side,
@@ -20,15 +21,11 @@ test "a box has the original's counts, from the bodies that it touches, fetched 
   var rng = random.new(seed)
   for _ in 0..4 {
     box = any_box(original.shape, edit rng)
-    var expected = List.filled(file.size, u8(0)), fetched = List.filled(file.size, u8(0))
-    for body in bodies.filter(body => box.touches(body)) { expected[body.start..body.end].fill(1) }
-
-    counts = scan.index.count_materials(box.corner, box.shape, (at, size) => {
-      for n in at..at + size { fetched[n] += 1 }
-      fetch_from(file, at, size)
-    })
-
-    expect counts == original.part(box.corner, box.shape).counts(settings) and fetched == expected
+    var storage = Storage { file }
+    counts =
+      scan.index.count_materials(box.corner, box.shape, (at, size) => storage.fetch(at, size))
+    expect counts == original.part(box.corner, box.shape).counts(settings)
+    storage.expect_fetched_once_each(box.touched(bodies))
     expect scan.count_materials(box.corner, box.shape) == counts
   }
 }
@@ -97,18 +94,13 @@ test "a box that reaches outside the scan isn't counted, and nothing is fetched"
 
 test "whichever fetch fails while counting, the caller gets that failure" {
   file = patchwork(cube, 3, 1)
-  var total = 0
-  expect count_unreliably(file, 0, edit total) succeeds
-  for call in 1..=total {
-    var calls = 0
-    expect count_unreliably(file, call, edit calls) fails Offline { call }
-    expect calls == call
-  }
+  var reliable = Storage { file }
+  expect count_a_box(edit reliable) succeeds
+  reliable.expect_each_failure_is_passed_on(count_a_box)
 }
 
-fn count_unreliably(file: [u8], bad_call: Int, edit calls: Int) -> List<Int> {
+fn count_a_box(edit storage: Storage) -> List<Int> {
   (corner, shape) = (Point { x: 1, y: 2, z: 3 }, Shape { x: 9, y: 15, z: 15 })
-  Scan.open(file).index.count_materials(corner, shape, (at, size) => {
-    samples.unreliable(file, at, size, bad_call, edit calls)
-  })
+  Scan.open(storage.file).index
+    .count_materials(corner, shape, (at, size) => storage.fetch(at, size))
 }

@@ -5,7 +5,8 @@ import random
 import ./faults { forged }
 import ./model { SmallSide, Volume }
 import ./plain
-import ./samples { Box, Damage, Share, any_box, fetch_from, settings, slice_box, zero }
+import ./samples { Box, Damage, Share, any_box, settings, slice_box, zero }
+import ./fakes { fetch_from }
 
 // Returns a box of a scan, its cut-out, and the voxels that the scan gives in it.
 fn any_cut_out(shape: Shape, share: Share, seed: u64) -> (Box, List<u8>, Volume) {

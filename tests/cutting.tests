@@ -5,7 +5,8 @@ import fossil { Point, Scan, Settings, Shape }
 import random
 import ./model { SmallSide }
 import ./plain
-import ./samples { Share, Side, any_box, fetch_from, patchwork_volume, settings }
+import ./samples { Share, Side, any_box, patchwork_volume, settings }
+import ./fakes { Output, Storage }
 
 // Files that were written before have to stay readable, so this must never change.
 const version_5 = from_hex([
@@ -53,16 +54,10 @@ test "cutting all of the version 3 cut-out gives the version 5 one" {
 
 // Cuts in memory and through a fetch, which have to give the same bytes.
 fn cut_both_ways(source: [u8], corner: Point, shape: Shape) -> List<u8> {
-  scan = Scan.open(source)
-  var file = List<u8>()
-  scan.index.cut(
-    corner,
-    shape,
-    (at, size) => fetch_from(source, at, size),
-    piece => file.extend(piece),
-  )
-  expect file == scan.cut(corner, shape)
-  file
+  var storage = Storage { file: source }, output = Output {}
+  storage.cut(corner, shape, edit output)
+  expect output.bytes == Scan.open(source).cut(corner, shape)
+  output.bytes
 }
 
 type Version = u16 where 1 <= it <= 5
@@ -100,26 +95,15 @@ test "cutting fetches the bodies that it touches, once each, and adds little to 
   scan = Scan.open(source)
   var rng = random.new(seed)
   box = any_box(shape, edit rng)
-  touched = plain.bodies(source, shape, settings).filter(body => box.touches(body))
-  var expected = List.filled(source.size, u8(0)), fetched = List.filled(source.size, u8(0))
-  for body in touched { expected[body.start..body.end].fill(1) }
-
-  var file = List<u8>()
-  scan.index.cut(
-    box.corner,
-    box.shape,
-    (at, size) => {
-      for n in at..at + size { fetched[n] += 1 }
-      fetch_from(source, at, size)
-    },
-    piece => file.extend(piece),
-  )
-
-  expect fetched == expected and file == scan.cut(box.corner, box.shape)
+  touched = box.touched(plain.bodies(source, shape, settings))
+  var storage = Storage { file: source }, output = Output {}
+  storage.cut(box.corner, box.shape, edit output)
+  storage.expect_fetched_once_each(touched)
+  expect output.bytes == scan.cut(box.corner, box.shape)
 
   bricks = Set.of(model.points(box.corner, box.shape).map(p => (p.x / 8, p.y / 8, p.z / 8)))
   bodies_size = touched.sum(body => body.end - body.start)
-  expect file.size <= bodies_size + 8 * bricks.size + 10 * settings.thresholds.size + 100
+  expect output.bytes.size <= bodies_size + 8 * bricks.size + 10 * settings.thresholds.size + 100
 }
 
 test "cutting again and again changes no density, and gives the bytes of one straight cut" (
@@ -155,14 +139,9 @@ test "each layer is handed over before the next is fetched, and no piece is empt
   shape = Shape { x: 16, y: 8, z: 80 }
   rock = model.volume_of(shape, p => 1000 + p.z / 8 % 2 * (p.x % 2) * 400)
   source = fossil.compress(shape, rock.voxels, settings)
-  for bad_call in 1..=5 {
-    var sizes = List<Int>(), calls = 0
-    expect Scan.open(source).index.cut(
-      Point { x: 0, y: 0, z: 0 },
-      shape,
-      (at, size) => samples.unreliable(source, at, size, bad_call, edit calls),
-      piece => sizes.push(piece.size),
-    ) fails _
-    expect sizes == [54] + List.filled(bad_call - 1, 136)
+  for bad_fetch in 1..=5 {
+    var storage = Storage { file: source, bad_fetch }, output = Output {}
+    expect storage.cut(samples.zero, shape, edit output) fails _
+    expect output.piece_sizes == [54] + List.filled(bad_fetch - 1, 136)
   }
 }

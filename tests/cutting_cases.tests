@@ -4,7 +4,8 @@ import fossil { Axis, Index, OutsideScan, Point, Scan, Settings, Shape, Viewer }
 import ./faults
 import ./model { Volume }
 import ./plain
-import ./samples { Offline, fetch_from, zero }
+import ./samples { zero }
+import ./fakes { Offline, Output, Storage, fetch_from }
 
 const settings = Settings {
   thresholds: [5000, 12_000],
@@ -52,18 +53,10 @@ test "each of its slices is the matching region of the source, in every way of r
 
 test "through a fetch, it takes the bodies of 12 bricks, and gives the same file" {
   source = file_a()
-  var file = List<u8>(), fetched = 0
-  Scan.open(source).index.cut(
-    b_corner,
-    b_shape,
-    (at, size) => {
-      fetched += size
-      fetch_from(source, at, size)
-    },
-    piece => file.extend(piece),
-  )
-
-  expect fetched == 5456 and file == file_b() and file.size <= 5672
+  var storage = Storage { file: source }, output = Output {}
+  storage.cut(b_corner, b_shape, edit output)
+  expect storage.fetched_size() == 5456
+  expect output.bytes == file_b() and output.bytes.size <= 5672
 }
 
 test "a cut-out can be cut again" {
@@ -99,7 +92,7 @@ test "one voxel can be cut out" {
 }
 
 test "a damaged brick fails just the boxes that touch it" {
-  var source = file_a(), handed_over = List<u8>()
+  var source = file_a()
   middle = Point { x: 8, y: 8, z: 8 }
   bodies = plain.bodies(source, a_shape, settings)
   body = bodies.first_where(each_body => each_body.corner == middle) else panic("it isn't uniform")
@@ -107,13 +100,9 @@ test "a damaged brick fails just the boxes that touch it" {
   a = Scan.open(source)
   expect a.cut(b_corner, b_shape) fails :bad_brick(middle)
   expect a.count_materials(b_corner, b_shape) fails :bad_brick(middle)
-  expect a.index.cut(
-    b_corner,
-    b_shape,
-    (at, size) => fetch_from(source, at, size),
-    piece => handed_over.extend(piece),
-  ) fails :bad_brick(middle)
-  expect Scan.open(handed_over) fails :truncated
+  var storage = Storage { file: source }, output = Output {}
+  expect storage.cut(b_corner, b_shape, edit output) fails :bad_brick(middle)
+  expect Scan.open(output.bytes) fails :truncated
 
   file = a.cut(zero, Shape { x: 8, y: 8, z: 8 })
   expect Scan.open(file).index.counts == [320, 192, 0]
@@ -136,13 +125,12 @@ test "all of a version 1 file gives the same cut-out as all of a new file" {
 
 test "a box of uniform bricks is cut with no fetch" {
   source = samples.uniform_rock()
-  var file = List<u8>()
-  Scan.open(source).index
-    .cut(b_corner, b_shape, (_, _) => fail Offline { call: 1 }, piece => file.extend(piece))
+  var storage = Storage { file: source }, output = Output {}
+  storage.cut(b_corner, b_shape, edit output)
+  expect storage.fetches.is_empty() and output.bytes.size == 130
 
-  scan = Scan.open(file)
-  expect file.size == 130 and scan.index.counts == [0, 990, 0]
-  expect scan.voxels() == List.filled(990, u16(20_000))
+  scan = Scan.open(output.bytes)
+  expect scan.index.counts == [0, 990, 0] and scan.voxels() == List.filled(990, u16(20_000))
 }
 
 test "cutting all of a scan turns version 4 into 5, and cutting all of that changes nothing" {

@@ -6,7 +6,8 @@ import random
 import tasks
 import ./model
 import ./plain
-import ./samples { Damage, Offline, Share, Side, any_box, fetch_from, patchwork, settings }
+import ./samples { Damage, Share, Side, any_box, patchwork, settings }
+import ./fakes { DiskFull, Offline, Output, Storage, fetch_from }
 
 test "cutting names the first damaged brick that the box touches, or else isn't affected" (
   x: Side,
@@ -36,14 +37,9 @@ test "cutting names the first damaged brick that the box touches, or else isn't 
     if bad.first_where(body => box.touches(body)) is some(first) {
       expect scan.cut(box.corner, box.shape) fails :bad_brick(first.lowest_voxel())
 
-      var handed_over = List<u8>()
-      expect scan.index.cut(
-        box.corner,
-        box.shape,
-        (at, size) => fetch_from(damaged, at, size),
-        piece => handed_over.extend(piece),
-      ) fails :bad_brick(first.lowest_voxel())
-      expect Scan.open(handed_over) fails :truncated
+      var storage = Storage { file: damaged }, output = Output {}
+      expect storage.cut(box.corner, box.shape, edit output) fails :bad_brick(first.lowest_voxel())
+      expect Scan.open(output.bytes) fails :truncated
     } else {
       expect scan.cut(box.corner, box.shape) == Scan.open(source).cut(box.corner, box.shape)
     }
@@ -91,52 +87,24 @@ const sides = Shape { x: 9, y: 15, z: 15 }
 
 fn sample() -> List<u8> { patchwork(Shape { x: 18, y: 18, z: 18 }, 3, 1) }
 
-data DiskFull { call: Int }
-
-// It counts its calls of each kind from 1, and fails in the one with the given number.
-data Caller {
-  bad_fetch: Int = 0,
-  bad_write: Int = 0,
-  fetches: Int = 0,
-  writes: Int = 0,
-  written: List<u8> = [],
-}
-
-fn Caller.cut(edit self, source: [u8]) {
-  Scan.open(source).index.cut(
-    corner,
-    sides,
-    (at, size) => samples.unreliable(source, at, size, @bad_fetch, edit @fetches),
-    piece => {
-      @writes += 1
-      @written.extend(piece)
-      if @writes == @bad_write {
-        // There was room for all but one byte.
-        _ = @written.pop()
-        fail DiskFull { call: @writes }
-      }
-    },
-  )
-}
-
 test "whichever fetch or write fails, that's passed on, and what was written doesn't open" {
   source = sample()
-  var reliable = Caller {}
-  reliable.cut(source)
-  expect reliable.written == Scan.open(source).cut(corner, sides)
+  var reliable = Storage { file: source }, complete = Output {}
+  reliable.cut(corner, sides, edit complete)
+  expect complete.bytes == Scan.open(source).cut(corner, sides)
 
-  for call in 1..=reliable.fetches {
-    var caller = Caller { bad_fetch: call }
-    expect caller.cut(source) fails Offline { call }
-    expect caller.fetches == call
-    expect Scan.open(caller.written) fails :truncated
+  for call in 1..=reliable.fetches.size {
+    var storage = Storage { file: source, bad_fetch: call }, output = Output {}
+    expect storage.cut(corner, sides, edit output) fails Offline { call }
+    expect storage.fetches.size == call
+    expect Scan.open(output.bytes) fails :truncated
   }
 
-  for call in 1..=reliable.writes {
-    var caller = Caller { bad_write: call }
-    expect caller.cut(source) fails DiskFull { call }
-    expect caller.writes == call
-    expect Scan.open(caller.written) fails :truncated
+  for call in 1..=complete.piece_sizes.size {
+    var storage = Storage { file: source }, output = Output { bad_write: call }
+    expect storage.cut(corner, sides, edit output) fails DiskFull { call }
+    expect output.piece_sizes.size == call
+    expect Scan.open(output.bytes) fails :truncated
   }
 }
 

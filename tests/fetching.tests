@@ -5,10 +5,8 @@ import random
 import tasks
 import ./model { Volume }
 import ./plain
-import ./samples {
-  Damage, Offline, Share, Side, any_box, damage, fetch_from, patchwork, settings, slice_box,
-  unreliable,
-}
+import ./samples { Damage, Share, Side, any_box, damage, patchwork, settings, slice_box }
+import ./fakes { Storage, fetch_from }
 
 test "a box is decoded from the bodies that it touches, fetched once each, and nothing else" (
   x: Side,
@@ -25,15 +23,10 @@ test "a box is decoded from the bodies that it touches, fetched once each, and n
   var rng = random.new(seed)
   for _ in 0..8 {
     box = any_box(shape, edit rng)
-    var expected = List.filled(file.size, u8(0)), fetched = List.filled(file.size, u8(0))
-    for body in bodies.filter(body => box.touches(body)) { expected[body.start..body.end].fill(1) }
-
-    voxels = scan.index.region(box.corner, box.shape, (at, size) => {
-      for n in at..at + size { fetched[n] += 1 }
-      fetch_from(file, at, size)
-    })
-
-    expect voxels == box.cut_from(whole) and fetched == expected
+    var storage = Storage { file }
+    voxels = scan.index.region(box.corner, box.shape, (at, size) => storage.fetch(at, size))
+    expect voxels == box.cut_from(whole)
+    storage.expect_fetched_once_each(box.touched(bodies))
   }
 }
 
@@ -84,33 +77,25 @@ test "every kind of read names the first damaged brick that it touches, or else 
 
 type Read = slice | viewer | region
 
-fn open_and_read(file: [u8], read: Read, axis: Axis, bad_call: Int, edit calls: Int) -> List<u16> {
-  index = Index.read(file.size, (at, size) => unreliable(file, at, size, bad_call, edit calls))
+fn open_and_read(edit storage: Storage, read: Read, axis: Axis) -> List<u16> {
+  index = Index.read(storage.file.size, (at, size) => storage.fetch(at, size))
   var viewer = Viewer(index)
   box = slice_box(index.shape, axis, 9)
   match read {
-    :slice =>
-      index.slice(axis, 9, (at, size) => unreliable(file, at, size, bad_call, edit calls)).voxels
-    :viewer =>
-      viewer.slice(axis, 9, (at, size) => unreliable(file, at, size, bad_call, edit calls)).voxels
-    :region => index.region(
-      box.corner,
-      box.shape,
-      (at, size) => unreliable(file, at, size, bad_call, edit calls),
-    )
+    :slice => index.slice(axis, 9, (at, size) => storage.fetch(at, size)).voxels
+    :viewer => viewer.slice(axis, 9, (at, size) => storage.fetch(at, size)).voxels
+    :region => index.region(box.corner, box.shape, (at, size) => storage.fetch(at, size))
   }
 }
 
 test "whichever fetch fails, the caller gets that failure, and nothing more is fetched" {
   (read, axis) = (each(Read.all), each(Axis.all))
   file = patchwork(Shape { x: 18, y: 18, z: 18 }, 3, 1)
-  var total = 0
-  expect open_and_read(file, read, axis, 0, edit total) == Scan.open(file).slice(axis, 9).voxels
-  for call in 1..=total {
-    var calls = 0
-    expect open_and_read(file, read, axis, call, edit calls) fails Offline { call }
-    expect calls == call
-  }
+  var reliable = Storage { file }
+  expect open_and_read(edit reliable, read, axis) == Scan.open(file).slice(axis, 9).voxels
+  reliable.expect_each_failure_is_passed_on(
+    (edit storage) => open_and_read(edit storage, read, axis)
+  )
 }
 
 test "three panes can view one index at once, while each other's fetches wait" {

@@ -3,7 +3,8 @@
 import fossil { BadWindow, GreyLevels, OutsideScan, Point, Scan, Settings, Shape, Window }
 import ./model
 import ./plain
-import ./samples { Offline, fetch_from, zero }
+import ./samples { zero }
+import ./fakes { Offline, Storage, fetch_from }
 
 const c_shape = Shape { x: 4, y: 2, z: 1 }
 const c_window = Window { low: 5000, high: 56_000 }
@@ -47,13 +48,11 @@ test "a box has the same levels in memory and through a fetch" {
   expect grey.voxels.size == 990 and grey.voxels.sum(level => Int(level)) == 105_993
   expect grey.voxels[0] == 66 and grey.voxels[989] == 201 and grey.thresholds == [128]
 
-  var fetched = 0
-  through_fetch = Scan.open(file).index.grey_levels(box_corner, box_shape, d_window, (at, size) => {
-    fetched += size
-    fetch_from(file, at, size)
-  })
-
-  expect through_fetch == grey and fetched == 1768
+  var storage = Storage { file }
+  index = Scan.open(file).index
+  expect grey
+    == index.grey_levels(box_corner, box_shape, d_window, (at, size) => storage.fetch(at, size))
+  expect storage.fetched_size() == 1768
 }
 
 test "a cut-out has its box's levels" {

@@ -5,7 +5,8 @@ import random
 import tasks
 import ./model { SmallSide }
 import ./plain
-import ./samples { Damage, Offline, Share, Side, any_box, fetch_from, patchwork, settings, zero }
+import ./samples { Damage, Share, Side, any_box, patchwork, settings, zero }
+import ./fakes { Offline, Storage, fetch_from }
 
 // It's as likely to be a few densities wide as tens of thousands.
 fn any_window(edit rng: random.Rng) -> Window {
@@ -87,7 +88,7 @@ test "it fetches just what decoding does, and names the same damaged brick" (
   damaged = samples.damage(file, bodies, kinds, seed)
   bad = bodies.filter(body => damaged[body.start..body.end] != file[body.start..body.end])
 
-  var rng = random.new(seed), for_densities = List<(Int, Int)>(), for_levels = List<(Int, Int)>()
+  var rng = random.new(seed)
   (scan, box) = (Scan.open(damaged), any_box(shape, edit rng))
   if bad.first_where(body => box.touches(body)) is some(first) {
     expect scan.grey_levels(box.corner, box.shape, usual) fails :bad_brick(first.corner)
@@ -100,41 +101,29 @@ test "it fetches just what decoding does, and names the same damaged brick" (
     return
   }
 
-  densities = scan.index.region(box.corner, box.shape, (at, size) => {
-    for_densities.push((at, size))
-    fetch_from(damaged, at, size)
-  })
-
-  grey = scan.index.grey_levels(box.corner, box.shape, usual, (at, size) => {
-    for_levels.push((at, size))
-    fetch_from(damaged, at, size)
-  })
-
+  var for_densities = Storage { file: damaged }, for_levels = Storage { file: damaged }
+  densities = scan.index.region(box.corner, box.shape, (at, size) => for_densities.fetch(at, size))
+  grey =
+    scan.index.grey_levels(box.corner, box.shape, usual, (at, size) => for_levels.fetch(at, size))
   expect grey == model.grey_levels(densities, settings.thresholds, usual)
-  expect for_levels == for_densities
+  expect for_levels.fetches == for_densities.fetches
 }
 
 const cube = Shape { x: 18, y: 18, z: 18 }
 
 test "whichever fetch fails while reading levels, the caller gets that failure" {
   file = patchwork(cube, 3, 1)
-  var total = 0
-  expect read_unreliably(file, 0, edit total) succeeds
-  expect total > 1
-  for call in 1..=total {
-    var calls = 0
-    expect read_unreliably(file, call, edit calls) fails Offline { call }
-    expect calls == call
-  }
-
+  var reliable = Storage { file }
+  expect read_a_box(edit reliable) succeeds
+  expect reliable.fetches.size > 1
+  reliable.expect_each_failure_is_passed_on(read_a_box)
   expect Scan.open(file).index.grey_levels(zero, cube, usual, (_, _) => none) fails :truncated
 }
 
-fn read_unreliably(file: [u8], bad_call: Int, edit calls: Int) {
+fn read_a_box(edit storage: Storage) -> fossil.GreyLevels {
   (corner, shape) = (Point { x: 1, y: 2, z: 3 }, Shape { x: 9, y: 15, z: 15 })
-  _ = Scan.open(file).index.grey_levels(corner, shape, usual, (at, size) => {
-    samples.unreliable(file, at, size, bad_call, edit calls)
-  })
+  index = Scan.open(storage.file).index
+  index.grey_levels(corner, shape, usual, (at, size) => storage.fetch(at, size))
 }
 
 test "too many thresholds are refused after the window and the box, and nothing is fetched" {

@@ -4,7 +4,8 @@ import fossil { Point, Scan, Settings, Shape, Viewer }
 import random
 import ./model { SmallSide, Volume }
 import ./plain
-import ./samples { fetch_from }
+import ./samples
+import ./fakes { fetch_from }
 
 const settings = Settings { thresholds: [2000], fine_tolerance: 1, coarse_tolerance: 150 }
 const shape = Shape { x: 8, y: 8, z: 8 }
@@ -31,7 +32,7 @@ test "a download that was resumed after the scan was replaced is refused" {
 test "so is a file that was overwritten after its index was read" {
   (earlier, later) = (with_bone_from(1), with_bone_from(2))
   index = Scan.open(earlier).index
-  expect index.slice(:z, 1, (at, size) => copy later[at..at + size]) fails :bad_brick(_)
+  expect index.slice(:z, 1, (at, size) => fetch_from(later, at, size)) fails :bad_brick(_)
 }
 
 // How one version of a scan may differ from the last.

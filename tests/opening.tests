@@ -2,6 +2,7 @@ import fossil { Index, Scan, Settings, Shape }
 import ./faults { forged }
 import ./model
 import ./samples
+import ./fakes { Offline, fetch_from }
 
 const settings = Settings { thresholds: [1100, 1300], fine_tolerance: 2, coarse_tolerance: 50 }
 
@@ -23,7 +24,7 @@ test "opening a scan reads no brick" {
   file = sample()
   _ = Index.read(file.size, (at, size) => {
     expect at + size <= 34 or at >= file.size - 38
-    copy file[at..at + size]
+    fetch_from(file, at, size)
   })
 }
 
@@ -55,11 +56,9 @@ test "impossible contents are refused, even with the right checksum" {
   expect Scan.open(forged(file, -28, [0xff; 8])) fails :bad_trailer
 }
 
-data Offline {}
-
 test "a fetch that fails or falls short is reported" {
   file = sample()
-  expect Index.read(file.size, (_, _) => fail Offline {}) fails Offline {}
+  expect Index.read(file.size, (_, _) => fail Offline { call: 1 }) fails Offline { call: 1 }
   expect Index.read(file.size, (_, _) => none) fails :truncated
   expect Index.read(file.size, (at, size) => copy file[at..at + size - 1]) fails :truncated
 }

@@ -2,6 +2,7 @@ import fossil { Point, Scan, Settings, Shape }
 import random
 import ./model { SmallMargin, SmallSide, Volume }
 import ./samples
+import ./fakes { fetch_from }
 
 // Checks each voxel against the first three rules in NOTES.md.
 fn expect_rules_hold(original: Volume, settings: Settings) {
@@ -124,7 +125,7 @@ test "so is one that's fetched, however thin it is" (seed: u64) {
     corner = Point { x: rng.below(14), y: rng.below(5), z: rng.below(6) }
     sides = List.filled_by(3, _ => [1, 2, 13][rng.below(3)])
     shape = Shape { x: sides[0], y: sides[1], z: sides[2] }
-    region = scan.index.region(corner, shape, (at, size) => copy file[at..at + size])
+    region = scan.index.region(corner, shape, (at, size) => fetch_from(file, at, size))
     expect region == model.points(corner, shape).map(p => whole.at(p))
   }
 }
@@ -136,7 +137,7 @@ test "a region that takes several batches is put together in order" {
   exact = Settings { thresholds: [], fine_tolerance: 0, coarse_tolerance: 0 }
   file = fossil.compress(shape, voxels, exact)
   (corner, rest) = (Point { x: 0, y: 0, z: 3 }, Shape { ..shape, z: shape.z - 3 })
-  region = Scan.open(file).index.region(corner, rest, (at, size) => copy file[at..at + size])
+  region = Scan.open(file).index.region(corner, rest, (at, size) => fetch_from(file, at, size))
   expect region == voxels[12..]
 }
 
@@ -151,7 +152,7 @@ test "so is one that's away from the scan's edges" {
   file = fossil.compress(shape, voxels, exact)
   (corner, box) = (Point { x: 15, y: 15, z: 0 }, Shape { ..shape, x: 2, y: 2 })
   whole = Volume { shape, voxels }
-  region = Scan.open(file).index.region(corner, box, (at, size) => copy file[at..at + size])
+  region = Scan.open(file).index.region(corner, box, (at, size) => fetch_from(file, at, size))
   expect region == model.points(corner, box).map(p => whole.at(p))
 }
 

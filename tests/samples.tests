@@ -48,8 +48,6 @@ pub fn cut_all(file: [u8]) -> List<u8> {
   scan.cut(zero, scan.index.shape)
 }
 
-pub fn fetch_from(file: [u8], at: Size, size: Size) -> List<u8>? { copy file[at..at + size] }
-
 pub data Box { corner: Point, shape: Shape }
 
 // Along each axis, it's as likely to be thin or whole as in between.
@@ -79,6 +77,8 @@ pub fn Box.touches(self, body: Body) -> Bool {
     and @corner.z - 8 < body.corner.z < @corner.z + @shape.z
 }
 
+pub fn Box.touched(self, bodies: [Body]) -> List<Body> { bodies.filter(body => @touches(body)) }
+
 pub fn Box.cut_from(self, whole: Volume) -> List<u16> {
   model.points(@corner, @shape).map(p => whole.at(p))
 }
@@ -103,13 +103,4 @@ pub fn damage(file: [u8], bodies: [Body], kinds: [Damage], seed: u64) -> List<u8
   }
 
   damaged
-}
-
-pub data Offline { call: Int }
-
-// It fails in the call with the given number, counting from 1.
-pub fn unreliable(file: [u8], at: Size, size: Size, bad_call: Int, edit calls: Int) -> List<u8>? {
-  calls += 1
-  if calls == bad_call { fail Offline { call: calls } }
-  fetch_from(file, at, size)
 }

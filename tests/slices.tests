@@ -3,6 +3,7 @@ import tasks
 import ./faults
 import ./model { SmallSide, Volume }
 import ./samples { decode_all, settings }
+import ./fakes { fetch_from }
 
 fn along(axis: Axis, p: Point) -> Int {
   match axis {
@@ -65,7 +66,7 @@ test "a slice fetches the bodies of the bricks that it touches, once each, and n
 
       _ = index.slice(axis, position, (at, size) => {
         fetched += List.filled_by(size, i => at + i)
-        copy file[at..at + size]
+        fetch_from(file, at, size)
       })
 
       expect fetched == expected
@@ -103,7 +104,7 @@ test "a fetch may wait" {
   scan = Scan.open(file)
   image = scan.index.slice(:z, 0, (at, size) => {
     _ = tasks.sleep(1ms)
-    copy file[at..at + size]
+    fetch_from(file, at, size)
   })
 
   expect image == scan.slice(:z, 0)

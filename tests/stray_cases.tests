@@ -4,7 +4,8 @@ import crc
 import fossil { Index, Point, Scan, Settings, Shape, Viewer, Window }
 import ./model { Volume }
 import ./plain
-import ./samples { ct_settings, cut_all, fetch_from, zero }
+import ./samples { ct_settings, cut_all, zero }
+import ./fakes { fetch_from }
 
 const shape = Shape { x: 16, y: 8, z: 8 }
 const one_voxel = Shape { x: 1, y: 1, z: 1 }

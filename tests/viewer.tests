@@ -1,6 +1,7 @@
 import fossil { Axis, Point, Scan, Settings, Shape, Viewer }
 import ./model { SmallSide }
 import ./samples { settings }
+import ./fakes { Offline, Storage, fetch_from }
 
 fn sample() -> List<u8> {
   rock = model.speckled_rock(Shape { x: 17, y: 10, z: 12 }, 700, 1)
@@ -23,7 +24,7 @@ test "a viewer shows the same slices, in any order, and refuses the same ones" (
   for (axis, start) in steps {
     for position in start..start + 3 {
       if 0 <= position < [x, y, z][Int(axis)] {
-        image = viewer.slice(axis, position, (at, size) => copy file[at..at + size])
+        image = viewer.slice(axis, position, (at, size) => fetch_from(file, at, size))
         expect image == scan.slice(axis, position)
       } else {
         expect viewer.slice(axis, position, (_, _) => none) fails fossil.OutsideScan { .. }
@@ -46,22 +47,13 @@ test "it fetches what a slice would, unless the last slice touched the same bric
     (Axis.z, 9, false),
     (Axis.x, 8, false),
   ] {
-    var expected = List<(Int, Int)>(), fetched = List<(Int, Int)>()
-    _ = index.slice(axis, position, (at, size) => {
-      expected.push((at, size))
-      copy file[at..at + size]
-    })
-
-    _ = viewer.slice(axis, position, (at, size) => {
-      fetched.push((at, size))
-      copy file[at..at + size]
-    })
-
-    expect not expected.is_empty() and fetched == if is_held { [] } else { expected }
+    var for_slice = Storage { file }, for_viewer = Storage { file }
+    _ = index.slice(axis, position, (at, size) => for_slice.fetch(at, size))
+    _ = viewer.slice(axis, position, (at, size) => for_viewer.fetch(at, size))
+    expect not for_slice.fetches.is_empty()
+    expect for_viewer.fetches == if is_held { [] } else { for_slice.fetches }
   }
 }
-
-data Offline {}
 
 test "bricks that were damaged or didn't arrive are never kept" {
   file = sample()
@@ -69,44 +61,35 @@ test "bricks that were damaged or didn't arrive are never kept" {
   damaged[34] ^= 1
   scan = Scan.open(file)
   var viewer = Viewer(scan.index)
-  expect viewer.slice(:z, 8, (at, size) => copy file[at..at + size]) succeeds
+  expect viewer.slice(:z, 8, (at, size) => fetch_from(file, at, size)) succeeds
   for position in 0..2 {
-    expect viewer.slice(:z, position, (at, size) => copy damaged[at..at + size]) fails :bad_brick(
+    expect viewer.slice(:z, position, (at, size) => fetch_from(damaged, at, size)) fails :bad_brick(
       Point { x: 0, y: 0, z: 0 }
     )
   }
 
-  expect viewer.slice(:z, 2, (_, _) => fail Offline {}) fails Offline {}
-  expect viewer.slice(:z, 3, (at, size) => copy file[at..at + size]) == scan.slice(:z, 3)
+  expect viewer.slice(:z, 2, (_, _) => fail Offline { call: 1 }) fails Offline { call: 1 }
+  expect viewer.slice(:z, 3, (at, size) => fetch_from(file, at, size)) == scan.slice(:z, 3)
 }
 
 test "after a failure, it doesn't hold the bricks from before either" {
   file = sample()
   scan = Scan.open(file)
   var viewer = Viewer(scan.index)
-  expect viewer.slice(:z, 8, (at, size) => copy file[at..at + size]) succeeds
-  expect viewer.slice(:z, 9, (_, _) => fail Offline {}) succeeds
-  expect viewer.slice(:z, 0, (_, _) => fail Offline {}) fails Offline {}
-  expect viewer.slice(:z, 9, (_, _) => fail Offline {}) fails Offline {}
+  expect viewer.slice(:z, 8, (at, size) => fetch_from(file, at, size)) succeeds
+  expect viewer.slice(:z, 9, (_, _) => fail Offline { call: 1 }) succeeds
+  expect viewer.slice(:z, 0, (_, _) => fail Offline { call: 1 }) fails Offline { call: 1 }
+  expect viewer.slice(:z, 9, (_, _) => fail Offline { call: 1 }) fails Offline { call: 1 }
 }
 
 test "a slice that's refused as outside the scan leaves a viewer's bricks held" {
   volume = model.volume_of(Shape { x: 16, y: 8, z: 8 }, p => if p.y < 2 { 40_000 } else { 20_000 })
   file = fossil.compress(volume.shape, volume.voxels, samples.ct_settings)
   scan = Scan.open(file)
-  var viewer = Viewer(scan.index), calls = 0
-  expect viewer.slice(
-    :z,
-    2,
-    (at, size) => samples.unreliable(file, at, size, 0, edit calls),
-  ) succeeds
-  expect calls == 1
-  expect viewer.slice(
-    :z,
-    8,
-    (at, size) => samples.unreliable(file, at, size, 0, edit calls),
-  ) fails fossil.OutsideScan { .. }
-  expect viewer.slice(:z, 3, (at, size) => samples.unreliable(file, at, size, 0, edit calls))
-    == scan.slice(:z, 3)
-  expect calls == 1
+  var viewer = Viewer(scan.index), storage = Storage { file }
+  expect viewer.slice(:z, 2, (at, size) => storage.fetch(at, size)) succeeds
+  expect storage.fetches.size == 1
+  expect viewer.slice(:z, 8, (at, size) => storage.fetch(at, size)) fails fossil.OutsideScan { .. }
+  expect viewer.slice(:z, 3, (at, size) => storage.fetch(at, size)) == scan.slice(:z, 3)
+  expect storage.fetches.size == 1
 }
