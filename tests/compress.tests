@@ -1,10 +1,10 @@
 import codec
 import fossil { Axis, Index, Scan, Settings, Shape }
+import ./fakes { fetch_from }
 import ./faults
 import ./model { SmallSide }
 import ./plain
 import ./samples { decode_all }
-import ./fakes { fetch_from }
 
 const settings = Settings { thresholds: [100], fine_tolerance: 1, coarse_tolerance: 9, margin: 2 }
 

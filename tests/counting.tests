@@ -2,10 +2,11 @@
 
 import fossil { OutsideScan, Point, Scan, Settings, Shape }
 import random
+import ./fakes { Offline, Storage }
+import ./faults { Damage }
 import ./model { SmallSide }
 import ./plain
-import ./samples { Damage, Share, Side, any_box, patchwork, settings }
-import ./fakes { Offline, Storage }
+import ./samples { Share, Side, any_box, patchwork, settings }
 
 test "a box has the original's counts, from the bodies that it touches, fetched once each" (
   x: Side,
@@ -62,17 +63,13 @@ test "counting names the first damaged brick that the box touches, or else isn't
   seed: u64,
 ) {
   shape = Shape { x, y, z }
-  file = patchwork(shape, share, seed)
-  bodies = plain.bodies(file, shape, settings)
-  damaged = samples.damage(file, bodies, kinds, seed)
-  bad = bodies.filter(body => damaged[body.start..body.end] != file[body.start..body.end])
-
-  (intact, scan) = (Scan.open(file), Scan.open(damaged))
+  damaged = faults.damaged_patchwork(shape, share, kinds, seed)
+  (intact, scan) = (Scan.open(damaged.intact), Scan.open(damaged.bytes))
   var rng = random.new(seed)
   for _ in 0..4 {
     box = any_box(shape, edit rng)
-    if bad.first_where(body => box.touches(body)) is some(first) {
-      expect scan.count_materials(box.corner, box.shape) fails :bad_brick(first.corner)
+    if damaged.first_bad_brick(box) is some(named) {
+      expect scan.count_materials(box.corner, box.shape) fails :bad_brick(named)
     } else {
       expect scan.count_materials(box.corner, box.shape)
         == intact.count_materials(box.corner, box.shape)

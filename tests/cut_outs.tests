@@ -1,68 +1,10 @@
 // Reads cut-outs that the plain version wrote.
 
 import fossil { Axis, Index, OutsideScan, Point, Scan, Settings, Shape, Viewer }
-import random
-import ./faults { forged }
-import ./model { SmallSide, Volume }
-import ./plain
-import ./samples { Box, Damage, Share, any_box, settings, slice_box, zero }
 import ./fakes { fetch_from }
-
-// Returns a box of a scan, its cut-out, and the voxels that the scan gives in it.
-fn any_cut_out(shape: Shape, share: Share, seed: u64) -> (Box, List<u8>, Volume) {
-  original = samples.patchwork_volume(shape, share, seed)
-  source = fossil.compress(shape, original.voxels, settings)
-  var rng = random.new(seed)
-  box = any_box(shape, edit rng)
-  voxels = Scan.open(source).region(box.corner, box.shape)
-  (box, plain.cut(original, settings, box.corner, box.shape), Volume { shape: box.shape, voxels })
-}
-
-test "every kind of read gives the source's densities, or names the first damaged brick" (
-  x: SmallSide,
-  y: SmallSide,
-  z: SmallSide,
-  share: Share,
-  kind: Damage?,
-  seed: u64,
-) {
-  (cut, file, whole) = any_cut_out(Shape { x, y, z }, share, seed)
-  bodies = plain.cut_bodies(file, cut.corner, cut.shape, settings)
-  damaged = if kind is some(chosen) { samples.damage(file, bodies, [chosen], seed) } else { file }
-  bad = bodies.filter(body => damaged[body.start..body.end] != file[body.start..body.end])
-
-  scan = Scan.open(damaged)
-  expect scan.index.origin == cut.corner and scan.index.shape == cut.shape
-  fetch = fetch_from(damaged, _, _)
-  var viewer = Viewer(scan.index), rng = random.new(~seed)
-  for (axis, side) in [(Axis.x, cut.shape.x), (Axis.y, cut.shape.y), (Axis.z, cut.shape.z)] {
-    for position in 0..side {
-      box = slice_box(cut.shape, axis, position)
-      if bad.first_where(body => box.touches(body)) is some(first) {
-        expect scan.slice(axis, position) fails :bad_brick(first.lowest_voxel())
-        expect scan.index.slice(axis, position, fetch) fails :bad_brick(first.lowest_voxel())
-        expect viewer.slice(axis, position, fetch) fails :bad_brick(first.lowest_voxel())
-      } else {
-        image = scan.slice(axis, position)
-        expect image.voxels == box.cut_from(whole)
-        expect scan.index.slice(axis, position, fetch) == image
-        expect viewer.slice(axis, position, fetch) == image
-      }
-    }
-
-    box = any_box(cut.shape, edit rng)
-    if bad.first_where(body => box.touches(body)) is some(first) {
-      expect scan.region(box.corner, box.shape) fails :bad_brick(first.lowest_voxel())
-      expect scan.index.region(box.corner, box.shape, fetch) fails :bad_brick(first.lowest_voxel())
-      expect scan.count_materials(box.corner, box.shape) fails :bad_brick(first.lowest_voxel())
-    } else {
-      part = whole.part(box.corner, box.shape)
-      expect scan.region(box.corner, box.shape) == part.voxels
-      expect scan.index.region(box.corner, box.shape, fetch) == part.voxels
-      expect scan.count_materials(box.corner, box.shape) == part.counts(settings)
-    }
-  }
-}
+import ./faults { forged }
+import ./plain
+import ./samples { settings, slice_box, zero }
 
 const sides = Shape { x: 7, y: 2, z: 3 }
 

@@ -3,10 +3,10 @@
 import codec
 import fossil { Point, Scan, Settings, Shape }
 import random
+import ./fakes { Output, Storage }
 import ./model { SmallSide }
 import ./plain
 import ./samples { Share, Side, any_box, patchwork_volume, settings }
-import ./fakes { Output, Storage }
 
 // Files that were written before have to stay readable, so this must never change.
 const version_5 = from_hex([

@@ -1,11 +1,11 @@
 // The owner's cases for cutting and counting. Scan A is a ramp, and B is a box of it.
 
 import fossil { Axis, Index, OutsideScan, Point, Scan, Settings, Shape, Viewer }
+import ./fakes { Offline, Output, Storage, fetch_from }
 import ./faults
 import ./model { Volume }
 import ./plain
 import ./samples { zero }
-import ./fakes { Offline, Output, Storage, fetch_from }
 
 const settings = Settings {
   thresholds: [5000, 12_000],

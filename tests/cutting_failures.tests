@@ -4,10 +4,11 @@ import crc
 import fossil { Point, Scan, Shape }
 import random
 import tasks
+import ./fakes { DiskFull, Offline, Output, Storage, fetch_from }
+import ./faults { Damage }
 import ./model
 import ./plain
-import ./samples { Damage, Share, Side, any_box, patchwork, settings }
-import ./fakes { DiskFull, Offline, Output, Storage, fetch_from }
+import ./samples { Share, Side, any_box, patchwork, settings }
 
 test "cutting names the first damaged brick that the box touches, or else isn't affected" (
   x: Side,
@@ -19,29 +20,26 @@ test "cutting names the first damaged brick that the box touches, or else isn't 
   seed: u64,
 ) {
   (origin, shape) = (Point { x: 2, y: 1, z: 2 }, Shape { x, y, z })
-  (source, bodies) = if is_cut_out {
+  damaged = if is_cut_out {
     full = patchwork(Shape { x: x + 2, y: y + 2, z: z + 2 }, share, seed)
     file = Scan.open(full).cut(origin, shape)
-    (copy file, plain.cut_bodies(file, origin, shape, settings))
+    faults.damage(file, plain.cut_bodies(file, origin, shape, settings), kinds, seed)
   } else {
-    file = patchwork(shape, share, seed)
-    (copy file, plain.bodies(file, shape, settings))
+    faults.damaged_patchwork(shape, share, kinds, seed)
   }
 
-  damaged = samples.damage(source, bodies, kinds, seed)
-  bad = bodies.filter(body => damaged[body.start..body.end] != source[body.start..body.end])
-  scan = Scan.open(damaged)
+  (intact, scan) = (Scan.open(damaged.intact), Scan.open(damaged.bytes))
   var rng = random.new(seed)
   for _ in 0..4 {
     box = any_box(shape, edit rng)
-    if bad.first_where(body => box.touches(body)) is some(first) {
-      expect scan.cut(box.corner, box.shape) fails :bad_brick(first.lowest_voxel())
+    if damaged.first_bad_brick(box) is some(named) {
+      expect scan.cut(box.corner, box.shape) fails :bad_brick(named)
 
-      var storage = Storage { file: damaged }, output = Output {}
-      expect storage.cut(box.corner, box.shape, edit output) fails :bad_brick(first.lowest_voxel())
+      var storage = Storage { file: damaged.bytes }, output = Output {}
+      expect storage.cut(box.corner, box.shape, edit output) fails :bad_brick(named)
       expect Scan.open(output.bytes) fails :truncated
     } else {
-      expect scan.cut(box.corner, box.shape) == Scan.open(source).cut(box.corner, box.shape)
+      expect scan.cut(box.corner, box.shape) == intact.cut(box.corner, box.shape)
     }
   }
 }

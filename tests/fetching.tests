@@ -3,10 +3,10 @@
 import fossil { Axis, Index, Scan, Shape, Viewer }
 import random
 import tasks
+import ./fakes { Storage, fetch_from }
 import ./model { Volume }
 import ./plain
-import ./samples { Damage, Share, Side, any_box, damage, patchwork, settings, slice_box }
-import ./fakes { Storage, fetch_from }
+import ./samples { Share, Side, any_box, patchwork, settings, slice_box }
 
 test "a box is decoded from the bodies that it touches, fetched once each, and nothing else" (
   x: Side,
@@ -27,51 +27,6 @@ test "a box is decoded from the bodies that it touches, fetched once each, and n
     voxels = scan.index.region(box.corner, box.shape, (at, size) => storage.fetch(at, size))
     expect voxels == box.cut_from(whole)
     storage.expect_fetched_once_each(box.touched(bodies))
-  }
-}
-
-test "every kind of read names the first damaged brick that it touches, or else isn't affected" (
-  x: Side,
-  y: Side,
-  z: Side,
-  share: Share,
-  kinds: List<Damage>,
-  seed: u64,
-) {
-  shape = Shape { x, y, z }
-  file = patchwork(shape, share, seed)
-  whole = Volume { shape, voxels: Scan.open(file).voxels() }
-  bodies = plain.bodies(file, shape, settings)
-  damaged = damage(file, bodies, kinds, seed)
-  bad = bodies.filter(body => damaged[body.start..body.end] != file[body.start..body.end])
-
-  scan = Scan.open(damaged)
-  fetch = fetch_from(damaged, _, _)
-  var viewer = Viewer(scan.index), rng = random.new(seed)
-  for (axis, side) in [(Axis.x, x), (Axis.y, y), (Axis.z, z)] {
-    // The Viewer is asked for each sheet at least twice, if the scan is large enough.
-    for position in 0..side by 3 {
-      box = slice_box(shape, axis, position)
-      if bad.first_where(body => box.touches(body)) is some(first) {
-        expect scan.slice(axis, position) fails :bad_brick(first.corner)
-        expect scan.index.slice(axis, position, fetch) fails :bad_brick(first.corner)
-        expect viewer.slice(axis, position, fetch) fails :bad_brick(first.corner)
-      } else {
-        image = scan.slice(axis, position)
-        expect image.voxels == box.cut_from(whole)
-        expect scan.index.slice(axis, position, fetch) == image
-        expect viewer.slice(axis, position, fetch) == image
-      }
-    }
-
-    box = any_box(shape, edit rng)
-    if bad.first_where(body => box.touches(body)) is some(first) {
-      expect scan.region(box.corner, box.shape) fails :bad_brick(first.corner)
-      expect scan.index.region(box.corner, box.shape, fetch) fails :bad_brick(first.corner)
-    } else {
-      expect scan.region(box.corner, box.shape) == box.cut_from(whole)
-      expect scan.index.region(box.corner, box.shape, fetch) == box.cut_from(whole)
-    }
   }
 }
 

@@ -1,10 +1,10 @@
 // The owner's cases for grey levels. Scan C has eight voxels, and D has two materials side by side.
 
 import fossil { BadWindow, GreyLevels, OutsideScan, Point, Scan, Settings, Shape, Window }
+import ./fakes { Offline, Storage, fetch_from }
 import ./model
 import ./plain
 import ./samples { zero }
-import ./fakes { Offline, Storage, fetch_from }
 
 const c_shape = Shape { x: 4, y: 2, z: 1 }
 const c_window = Window { low: 5000, high: 56_000 }

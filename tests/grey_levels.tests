@@ -3,10 +3,10 @@
 import fossil { OutsideScan, Point, Scan, Settings, Shape, TooManyThresholds, Window }
 import random
 import tasks
-import ./model { SmallSide }
-import ./plain
-import ./samples { Damage, Share, Side, any_box, patchwork, settings, zero }
 import ./fakes { Offline, Storage, fetch_from }
+import ./faults { Damage }
+import ./model { SmallSide }
+import ./samples { Share, Side, any_box, patchwork, settings, zero }
 
 // It's as likely to be a few densities wide as tens of thousands.
 fn any_window(edit rng: random.Rng) -> Window {
@@ -83,25 +83,17 @@ test "it fetches just what decoding does, and names the same damaged brick" (
   seed: u64,
 ) {
   shape = Shape { x, y, z }
-  file = patchwork(shape, share, seed)
-  bodies = plain.bodies(file, shape, settings)
-  damaged = samples.damage(file, bodies, kinds, seed)
-  bad = bodies.filter(body => damaged[body.start..body.end] != file[body.start..body.end])
-
+  damaged = faults.damaged_patchwork(shape, share, kinds, seed)
   var rng = random.new(seed)
-  (scan, box) = (Scan.open(damaged), any_box(shape, edit rng))
-  if bad.first_where(body => box.touches(body)) is some(first) {
-    expect scan.grey_levels(box.corner, box.shape, usual) fails :bad_brick(first.corner)
-    expect scan.index.grey_levels(
-      box.corner,
-      box.shape,
-      usual,
-      (at, size) => fetch_from(damaged, at, size),
-    ) fails :bad_brick(first.corner)
+  (scan, box) = (Scan.open(damaged.bytes), any_box(shape, edit rng))
+  if damaged.first_bad_brick(box) is some(named) {
+    fetch = fetch_from(damaged.bytes, _, _)
+    expect scan.grey_levels(box.corner, box.shape, usual) fails :bad_brick(named)
+    expect scan.index.grey_levels(box.corner, box.shape, usual, fetch) fails :bad_brick(named)
     return
   }
 
-  var for_densities = Storage { file: damaged }, for_levels = Storage { file: damaged }
+  var for_densities = Storage { file: damaged.bytes }, for_levels = Storage { file: damaged.bytes }
   densities = scan.index.region(box.corner, box.shape, (at, size) => for_densities.fetch(at, size))
   grey =
     scan.index.grey_levels(box.corner, box.shape, usual, (at, size) => for_levels.fetch(at, size))

@@ -2,10 +2,9 @@
 
 import fossil { Point, Scan, Settings, Shape, Viewer }
 import random
+import ./fakes { fetch_from }
 import ./model { SmallSide, Volume }
 import ./plain
-import ./samples
-import ./fakes { fetch_from }
 
 const settings = Settings { thresholds: [2000], fine_tolerance: 1, coarse_tolerance: 150 }
 const shape = Shape { x: 8, y: 8, z: 8 }

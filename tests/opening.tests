@@ -1,8 +1,8 @@
 import fossil { Index, Scan, Settings, Shape }
+import ./fakes { Offline, fetch_from }
 import ./faults { forged }
 import ./model
 import ./samples
-import ./fakes { Offline, fetch_from }
 
 const settings = Settings { thresholds: [1100, 1300], fine_tolerance: 2, coarse_tolerance: 50 }
 

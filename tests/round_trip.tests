@@ -1,8 +1,8 @@
 import fossil { Point, Scan, Settings, Shape }
 import random
+import ./fakes { fetch_from }
 import ./model { SmallMargin, SmallSide, Volume }
 import ./samples
-import ./fakes { fetch_from }
 
 // Checks each voxel against the first three rules in NOTES.md.
 fn expect_rules_hold(original: Volume, settings: Settings) {

@@ -71,36 +71,14 @@ pub fn slice_box(scan: Shape, axis: Axis, position: Int) -> Box {
   }
 }
 
-pub fn Box.touches(self, body: Body) -> Bool {
-  @corner.x - 8 < body.corner.x < @corner.x + @shape.x
-    and @corner.y - 8 < body.corner.y < @corner.y + @shape.y
-    and @corner.z - 8 < body.corner.z < @corner.z + @shape.z
+pub fn Box.touched(self, bodies: [Body]) -> List<Body> {
+  bodies.filter(body => {
+    @corner.x - 8 < body.corner.x < @corner.x + @shape.x
+      and @corner.y - 8 < body.corner.y < @corner.y + @shape.y
+      and @corner.z - 8 < body.corner.z < @corner.z + @shape.z
+  })
 }
-
-pub fn Box.touched(self, bodies: [Body]) -> List<Body> { bodies.filter(body => @touches(body)) }
 
 pub fn Box.cut_from(self, whole: Volume) -> List<u16> {
   model.points(@corner, @shape).map(p => whole.at(p))
-}
-
-// `moved` is a body that's intact, but belongs to another brick.
-pub type Damage = flipped_bit | zeroed | moved
-
-pub fn damage(file: [u8], bodies: [Body], kinds: [Damage], seed: u64) -> List<u8> {
-  var damaged = copy file, rng = random.new(seed)
-  for kind in if bodies.is_empty() { [] } else { kinds.first_items(3) } {
-    body = bodies[rng.below(bodies.size)]
-    size = body.end - body.start
-    match kind {
-      :flipped_bit => damaged[body.start + rng.below(size)] ^= u8(1) << rng.below(8)
-      :zeroed => damaged[body.start..body.end].fill(0)
-      :moved => {
-        other =
-          bodies.first_where(other => other != body and other.end - other.start == size) else body
-        damaged[body.start..body.end].copy_from(file[other.start..other.end])
-      }
-    }
-  }
-
-  damaged
 }

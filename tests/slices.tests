@@ -1,9 +1,9 @@
 import fossil { Axis, Image, Point, Scan, Settings, Shape }
 import tasks
+import ./fakes { fetch_from }
 import ./faults
 import ./model { SmallSide, Volume }
 import ./samples { decode_all, settings }
-import ./fakes { fetch_from }
 
 fn along(axis: Axis, p: Point) -> Int {
   match axis {

@@ -1,11 +1,11 @@
 // Two scans that differ in one pit, and one whose two bricks differ in one pit.
 
 import crc
-import fossil { Index, Point, Scan, Settings, Shape, Viewer, Window }
+import fossil { Index, Point, Scan, Shape, Viewer, Window }
+import ./fakes { fetch_from }
 import ./model { Volume }
 import ./plain
 import ./samples { ct_settings, cut_all, zero }
-import ./fakes { fetch_from }
 
 const shape = Shape { x: 16, y: 8, z: 8 }
 const one_voxel = Shape { x: 1, y: 1, z: 1 }

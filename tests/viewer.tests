@@ -1,7 +1,7 @@
-import fossil { Axis, Point, Scan, Settings, Shape, Viewer }
+import fossil { Axis, Point, Scan, Shape, Viewer }
+import ./fakes { Offline, Storage, fetch_from }
 import ./model { SmallSide }
 import ./samples { settings }
-import ./fakes { Offline, Storage, fetch_from }
 
 fn sample() -> List<u8> {
   rock = model.speckled_rock(Shape { x: 17, y: 10, z: 12 }, 700, 1)
