@@ -22,6 +22,15 @@ pub fn uniform_rock(chosen: Settings = ct_settings) -> List<u8> {
   fossil.compress(Shape { x: 20, y: 20, z: 20 }, List.filled(8000, u16(20_000)), chosen)
 }
 
+// Two bricks of rock under a plate of bone. The voxel at `pit` is rock too.
+pub fn bone_with_pit(pit: Point) -> Volume {
+  model.volume_of(Shape { x: 16, y: 8, z: 8 }, p => if p.y < 2 and p != pit {
+    40_000
+  } else {
+    20_000
+  })
+}
+
 // This is large enough for four bricks.
 pub type Side = Int where 1 <= it <= 30
 
