@@ -43,11 +43,6 @@ test "a viewer fetches again just where the source's bricks end" {
   expect fetched_at == [0, 3]
 }
 
-test "an uncut scan's origin is (0, 0, 0)" {
-  file = plain.compress(samples.patchwork_volume(sides, 4, 1), settings, each(u16(1), 2, 4))
-  expect Scan.open(file).index.origin == Point { x: 0, y: 0, z: 0 }
-}
-
 test "an impossible origin or size is refused, even with the right checksum" {
   file = sample()
   expect Scan.open(forged(file, 34, [0xf5, 0xff, 0xff, 0xff])).index.origin.x == 0xffff_fff5

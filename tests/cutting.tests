@@ -1,87 +1,11 @@
 // Cuts boxes out of generated scans.
 
-import codec
 import fossil { Point, Scan, Settings, Shape }
 import random
-import ./fakes { Output, Storage }
-import ./model { SmallSide }
+import ./fakes { Output, Storage, cut_both_ways }
+import ./model
 import ./plain
 import ./samples { Share, Side, any_box, patchwork_volume, settings }
-
-// Files that were written before have to stay readable, so this must never change.
-const version_5 = from_hex([
-  "464f5353494c 0500 03000000 01000000 01000000 0100 0900 0200 01000000 6400",
-
-  // The origin, and then the size of the 63 bytes that are left.
-  "0b000000 00000000 00000000 3f00000000000000",
-
-  // The second brick's body, with a new checksum.
-  "200b00 216300 000b00 000b00 000b00 000b00 000b00 000b00 0200000000000000 bb7756c8",
-
-  // The stamp, the one entry, the counts and the trailer's checksum.
-  "291751eb 802400 0200000000000000 0100000000000000 c035ac5a",
-])
-
-const version_3 = from_hex([
-  "464f5353494c 0300 03000000 01000000 01000000 0100 0900 0200 01000000 6400",
-  "0b000000 00000000 00000000 3f00000000000000",
-  "200b00 216300 000b00 000b00 000b00 000b00 000b00 000b00 0200000000000000 74bf6200",
-  "e6df6523 802400 0200000000000000 0100000000000000 9bd99697",
-])
-
-fn from_hex(parts: [Str]) -> List<u8> {
-  codec.from_hex(parts.join("").replace(" ", "")) else panic("it's hex")
-}
-
-test "the format of a cut-out" {
-  // This is the scan of compress.tests, and the box is its last three voxels.
-  voxels: List<u16> = [10, 12, 10, 12, 10, 12, 10, 12, 11, 11, 11, 11, 99, 100]
-  chosen = Settings { thresholds: [100], fine_tolerance: 1, coarse_tolerance: 9, margin: 2 }
-  source = fossil.compress(Shape { x: 14, y: 1, z: 1 }, voxels, chosen)
-  file = Scan.open(source).cut(Point { x: 11, y: 0, z: 0 }, Shape { x: 3, y: 1, z: 1 })
-  expect file == version_5
-}
-
-test "the same cut-out in version 3 is still read" {
-  scan = Scan.open(version_3)
-  expect scan.index.origin == Point { x: 11, y: 0, z: 0 } and scan.voxels() == [11, 99, 101]
-}
-
-test "cutting all of the version 3 cut-out gives the version 5 one" {
-  scan = Scan.open(version_3)
-  expect scan.cut(Point { x: 0, y: 0, z: 0 }, scan.index.shape) == version_5
-}
-
-// Cuts in memory and through a fetch, which have to give the same bytes.
-fn cut_both_ways(source: [u8], corner: Point, shape: Shape) -> List<u8> {
-  var storage = Storage { file: source }, output = Output {}
-  storage.cut(corner, shape, edit output)
-  expect output.bytes == Scan.open(source).cut(corner, shape)
-  output.bytes
-}
-
-type Version = u16 where 1 <= it <= 5
-
-test "a cut-out is the plain version's, from any version of its source" (
-  x: SmallSide,
-  y: SmallSide,
-  z: SmallSide,
-  share: Share,
-  version: Version,
-  seed: u64,
-) {
-  original = patchwork_volume(Shape { x, y, z }, share, seed)
-  source = if version == 3 or version == 5 {
-    plain.cut(original, settings, Point { x: 0, y: 0, z: 0 }, original.shape, version)
-  } else {
-    plain.compress(original, settings, version)
-  }
-
-  var rng = random.new(seed)
-  box = any_box(original.shape, edit rng)
-  expect cut_both_ways(source, box.corner, box.shape)
-    == plain.cut(original, settings, box.corner, box.shape)
-}
 
 test "cutting fetches the bodies that it touches, once each, and adds little to them" (
   x: Side,

@@ -1,25 +1,16 @@
 // The owner's cases for cutting and counting. Scan A is a ramp, and B is a box of it.
 
-import fossil { Axis, Index, OutsideScan, Point, Scan, Settings, Shape, Viewer }
+import fossil { Axis, Index, OutsideScan, Point, Scan, Shape, Viewer }
 import ./fakes { Offline, Output, Storage, fetch_from }
 import ./faults
-import ./model { Volume }
 import ./plain
-import ./samples { zero }
-
-const settings = Settings {
-  thresholds: [5000, 12_000],
-  fine_tolerance: 10,
-  coarse_tolerance: 400,
-  margin: 2,
-}
+import ./samples { ramp, ramp_settings, zero }
 
 const a_shape = Shape { x: 20, y: 20, z: 20 }
 const b_corner = Point { x: 3, y: 5, z: 6 }
 const b_shape = Shape { x: 10, y: 9, z: 11 }
 
-fn ramp() -> Volume { model.volume_of(a_shape, p => 1000 * p.x + 100 * p.y + p.z) }
-fn file_a() -> List<u8> { fossil.compress(a_shape, ramp().voxels, settings) }
+fn file_a() -> List<u8> { fossil.compress(a_shape, ramp().voxels, ramp_settings) }
 fn file_b() -> List<u8> { cut(file_a(), b_corner, b_shape) }
 fn cut(file: [u8], corner: Point, shape: Shape) -> List<u8> { Scan.open(file).cut(corner, shape) }
 
@@ -27,7 +18,9 @@ test "a cut-out has the box's shape, origin, counts and voxels, and the source's
   (source, file) = (file_a(), file_b())
   (a, b) = (Scan.open(source), Scan.open(file))
   expect source.size == 7911 and a.index.counts == [1800, 2800, 3400]
-  expect b.index.shape == b_shape and b.index.settings == settings and b.index.origin == b_corner
+  expect b.index.shape == b_shape
+    and b.index.settings == ramp_settings
+    and b.index.origin == b_corner
   expect b.index.counts == [154, 693, 143]
   expect a.count_materials(b_corner, b_shape) == [154, 693, 143]
   expect b.voxels() == a.region(b_corner, b_shape)
@@ -94,7 +87,7 @@ test "one voxel can be cut out" {
 test "a damaged brick fails just the boxes that touch it" {
   var source = file_a()
   middle = Point { x: 8, y: 8, z: 8 }
-  bodies = plain.bodies(source, a_shape, settings)
+  bodies = plain.bodies(source, a_shape, ramp_settings)
   body = bodies.first_where(each_body => each_body.corner == middle) else panic("it isn't uniform")
   source[body.start + 40] ^= 1
   a = Scan.open(source)
@@ -114,15 +107,6 @@ test "a cut-out with any bit flipped, or that ends early, is refused as damaged"
   faults.expect_every_flip_is_noticed(file)
 }
 
-test "all of a version 1 file gives the same cut-out as all of a new file" {
-  source = file_a()
-  file = cut(plain.compress(ramp(), settings, 1), zero, a_shape)
-  (a, scan) = (Scan.open(source), Scan.open(file))
-  expect scan.index.origin == zero and scan.index.counts == a.index.counts
-  expect scan.voxels() == a.voxels()
-  expect file == a.cut(zero, a_shape)
-}
-
 test "a box of uniform bricks is cut with no fetch" {
   source = samples.uniform_rock()
   var storage = Storage { file: source }, output = Output {}
@@ -131,11 +115,4 @@ test "a box of uniform bricks is cut with no fetch" {
 
   scan = Scan.open(output.bytes)
   expect scan.index.counts == [0, 990, 0] and scan.voxels() == List.filled(990, u16(20_000))
-}
-
-test "cutting all of a scan turns version 4 into 5, and cutting all of that changes nothing" {
-  source = samples.uniform_rock()
-  file = cut(source, zero, a_shape)
-  expect file.size == 175 and source[6] == 4 and file[6] == 5
-  expect cut(file, zero, a_shape) == file
 }

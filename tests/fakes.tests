@@ -62,3 +62,11 @@ pub fn Storage.cut(edit self, corner: Point, shape: Shape, edit output: Output) 
   index = Scan.open(@file).index
   index.cut(corner, shape, (at, size) => @fetch(at, size), piece => output.write(piece))
 }
+
+// Cuts in memory and through a fetch, which have to give the same bytes.
+pub fn cut_both_ways(source: [u8], corner: Point, shape: Shape) -> List<u8> {
+  var storage = Storage { file: source }, output = Output {}
+  storage.cut(corner, shape, edit output)
+  expect output.bytes == Scan.open(source).cut(corner, shape)
+  output.bytes
+}

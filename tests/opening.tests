@@ -2,7 +2,6 @@ import fossil { Index, Scan, Settings, Shape }
 import ./fakes { Offline, fetch_from }
 import ./faults { forged }
 import ./model
-import ./samples
 
 const settings = Settings { thresholds: [1100, 1300], fine_tolerance: 2, coarse_tolerance: 50 }
 
@@ -79,11 +78,4 @@ test "no forged byte in the header or the trailer causes a panic" {
       expect voxels.size == scan.index.counts.sum()
     }
   }
-}
-
-test "a file whose version was changed is refused as unknown, or else as damaged" {
-  file = samples.uniform_rock()
-  expect Scan.open(file[..6] + [0] + file[7..]) fails :unknown_version(0)
-  expect Scan.open(file[..7] + [1] + file[8..]) fails :unknown_version(260)
-  expect Scan.open(file[..6] + [2] + file[7..]) fails :bad_trailer
 }

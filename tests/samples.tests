@@ -22,6 +22,16 @@ pub fn uniform_rock(chosen: Settings = ct_settings) -> List<u8> {
   fossil.compress(Shape { x: 20, y: 20, z: 20 }, List.filled(8000, u16(20_000)), chosen)
 }
 
+pub const ramp_settings = Settings {
+  thresholds: [5000, 12_000],
+  fine_tolerance: 10,
+  coarse_tolerance: 400,
+}
+
+pub fn ramp() -> Volume {
+  model.volume_of(Shape { x: 20, y: 20, z: 20 }, p => 1000 * p.x + 100 * p.y + p.z)
+}
+
 // Two bricks of rock under a plate of bone. The voxel at `pit` is rock too.
 pub fn bone_with_pit(pit: Point) -> Volume {
   model.volume_of(Shape { x: 16, y: 8, z: 8 }, p => if p.y < 2 and p != pit {

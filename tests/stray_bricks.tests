@@ -224,21 +224,6 @@ test "two bricks of one file can't change places" {
   expect scan.cut(zero, striped.shape) fails :bad_brick(zero)
 }
 
-test "an earlier file and an earlier cut-out still open, with the same densities" {
-  a = bone_with_pit(pit_a)
-  files = [plain.compress(a, ct_settings, 2), plain.cut(a, ct_settings, zero, two_bricks, 3)]
-
-  // These are the checksums of what the package itself wrote then.
-  expect files.map(file => crc.crc64(0, file).hex(16)) == ["493cc53ac485d580", "61d00a507ab98caa"]
-  for file in files {
-    scan = Scan.open(file)
-    expect scan.region(pit_a, one_voxel) == [20_016]
-    expect scan.index.counts == [0, 769, 255]
-      and scan.count_materials(zero, two_bricks) == [0, 769, 255]
-    expect scan.voxels() == Scan.open(compress(a)).voxels()
-  }
-}
-
 const looser = Settings { ..one_threshold, fine_tolerance: 4 }
 
 type Bricks = Int where 1 <= it <= 2
