@@ -1,3 +1,5 @@
+// What compressing refuses, and the size of what it writes.
+
 import fossil { Scan, Settings, Shape }
 import ./model
 import ./samples

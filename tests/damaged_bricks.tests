@@ -1,6 +1,6 @@
 // Reads scans and cut-outs that have damaged bricks.
 
-import fossil { Axis, Scan, Shape, Viewer }
+import fossil { Axis, Point, Scan, Shape, Viewer }
 import random
 import ./fakes { fetch_from }
 import ./faults { Damage, DamagedFile }
@@ -84,4 +84,20 @@ test "every read of a cut-out gives its source's densities, or names the first d
   index = Scan.open(damaged.bytes).index
   expect index.origin == cut.corner and index.shape == cut.shape
   expect_every_read_is_right(damaged, whole, ~seed)
+}
+
+test "a damaged brick is named, and spoils only the slices that touch it" {
+  var file = samples.three_bricks()
+  expected = Scan.open(file).slice(:x, 16)
+  file[34] ^= 1
+  scan = Scan.open(file)
+  expect scan.slice(:x, 15) fails :bad_brick(Point { x: 8, y: 0, z: 0 })
+  expect scan.slice(:y, 3) fails :bad_brick(Point { x: 8, y: 0, z: 0 })
+  expect scan.slice(:x, 16) == expected
+}
+
+test "any bit that's flipped is noticed" {
+  file = samples.three_bricks()
+  expect decode_all(file) succeeds
+  faults.expect_every_flip_is_noticed(file)
 }

@@ -69,3 +69,19 @@ test "three panes can view one index at once, while each other's fetches wait" {
     expect shown == expected
   })
 }
+
+test "a fetch may wait" {
+  file = samples.three_bricks()
+  scan = Scan.open(file)
+  image = scan.index.slice(:z, 0, (at, size) => {
+    _ = tasks.sleep(1ms)
+    fetch_from(file, at, size)
+  })
+
+  expect image == scan.slice(:z, 0)
+}
+
+test "a file that shrinks after it was opened is refused" {
+  file = samples.three_bricks()
+  expect Scan.open(file).index.slice(:z, 0, (_, _) => none) fails :truncated
+}

@@ -1,3 +1,5 @@
+// The words that each failure is shown in.
+
 import fossil {
   BadSettings, BadSize, BadWindow, Damaged, OutsideScan, Point, Shape, TooManyThresholds, Window,
   WrongCount,

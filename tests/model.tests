@@ -57,7 +57,7 @@ pub fn Volume.is_near_boundary(self, p: Point, settings: Settings) -> Bool {
   false
 }
 
-// The ticket's formula. Floats are exact enough, since only a half is within a millionth of one.
+// README.md's formula. Floats are exact enough, since only a half is within a millionth of one.
 pub fn formula_level(density: u16, window: Window) -> Int {
   exact = (F64(density) - F64(window.low)) * 255.0 / (F64(window.high) - F64(window.low))
   (exact + 0.5).floor().to_int_clamped(0, 255)

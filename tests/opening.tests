@@ -1,3 +1,5 @@
+// Opens sound, damaged and forged files, which reads just the header and the trailer.
+
 import fossil { Index, Scan, Settings, Shape }
 import ./fakes { Offline, fetch_from }
 import ./faults { forged }

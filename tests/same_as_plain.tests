@@ -1,3 +1,5 @@
+// Compares the package's files and densities with those of the plain version.
+
 import crc
 import fossil { Axis, Point, Scan, Settings, Shape }
 import random

@@ -41,6 +41,15 @@ pub fn bone_with_pit(pit: Point) -> Volume {
   })
 }
 
+// It has a uniform brick, one with a shared grid, and a split one.
+pub fn three_bricks() -> List<u8> {
+  volume = model.volume_of(Shape { x: 24, y: 8, z: 8 }, p => {
+    if p.x < 8 { 1000 } else if p.x < 23 { 1000 + p.x % 2 * 400 } else { 2000 }
+  })
+
+  fossil.compress(volume.shape, volume.voxels, settings)
+}
+
 // This is large enough for four bricks.
 pub type Side = Int where 1 <= it <= 30
 

@@ -1,9 +1,9 @@
+// Decodes slices in each direction.
+
 import fossil { Axis, Image, Point, Scan, Settings, Shape }
-import tasks
 import ./fakes { fetch_from }
-import ./faults
 import ./model { SmallSide, Volume }
-import ./samples { decode_all, settings }
+import ./samples { settings }
 
 fn along(axis: Axis, p: Point) -> Int {
   match axis {
@@ -72,45 +72,4 @@ test "a slice fetches the bodies of the bricks that it touches, once each, and n
       expect fetched == expected
     }
   }
-}
-
-// It has a uniform brick, one with a shared grid, and a split one.
-fn three_bricks() -> List<u8> {
-  volume = model.volume_of(Shape { x: 24, y: 8, z: 8 }, p => {
-    if p.x < 8 { 1000 } else if p.x < 23 { 1000 + p.x % 2 * 400 } else { 2000 }
-  })
-
-  fossil.compress(volume.shape, volume.voxels, settings)
-}
-
-test "a damaged brick is named, and spoils only the slices that touch it" {
-  var file = three_bricks()
-  expected = Scan.open(file).slice(:x, 16)
-  file[34] ^= 1
-  scan = Scan.open(file)
-  expect scan.slice(:x, 15) fails :bad_brick(Point { x: 8, y: 0, z: 0 })
-  expect scan.slice(:y, 3) fails :bad_brick(Point { x: 8, y: 0, z: 0 })
-  expect scan.slice(:x, 16) == expected
-}
-
-test "any bit that's flipped is noticed" {
-  file = three_bricks()
-  expect decode_all(file) succeeds
-  faults.expect_every_flip_is_noticed(file)
-}
-
-test "a fetch may wait" {
-  file = three_bricks()
-  scan = Scan.open(file)
-  image = scan.index.slice(:z, 0, (at, size) => {
-    _ = tasks.sleep(1ms)
-    fetch_from(file, at, size)
-  })
-
-  expect image == scan.slice(:z, 0)
-}
-
-test "a file that shrinks after it was opened is refused" {
-  file = three_bricks()
-  expect Scan.open(file).index.slice(:z, 0, (_, _) => none) fails :truncated
 }

@@ -1,3 +1,5 @@
+// Steps through slices with a Viewer.
+
 import fossil { Axis, Point, Scan, Shape, Viewer }
 import ./fakes { Offline, Storage, fetch_from }
 import ./model { SmallSide }

@@ -1,4 +1,4 @@
-// The owner's cases for cutting and counting. Scan A is a ramp, and B is a box of it.
+// Worked examples of cutting and counting. Scan A is a ramp, and B is a box of it.
 
 import fossil { Axis, Index, OutsideScan, Point, Scan, Shape, Viewer }
 import ./fakes { Offline, Output, Storage, fetch_from }

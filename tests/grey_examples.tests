@@ -1,4 +1,4 @@
-// The owner's cases for grey levels. Scan C has eight voxels, and D has two materials side by side.
+// Worked examples of grey levels. Scan C has eight voxels, and D has two materials side by side.
 
 import fossil { BadWindow, GreyLevels, OutsideScan, Point, Scan, Settings, Shape, Window }
 import ./fakes { Offline, Storage, fetch_from }
