@@ -149,7 +149,7 @@ test "a forged body that's too short for its grids is refused" {
   expect decoded(entry_of(128, body.size), body) is none
 }
 
-test "so is one that's too short for a checksum" {
+test "a forged body that's too short for a checksum is refused" {
   body = List.filled(each(0..checksum_size), u8(0))
   expect decoded(entry_of(128, body.size), body) is none
 }

@@ -66,7 +66,7 @@ test "any densities keep their side and their tolerance" (
   expect_rules_hold(levels.keys().sorted(), tolerance, block)
 }
 
-test "so do those among crowded thresholds at each end of the range" {
+test "densities among crowded thresholds at each end of the range keep their side and tolerance" {
   start = each(0, 65536 - 12)
   tolerance = each(u16(0), 1, 2, 32767, 32768, 65535)
   samples = List.filled_by(12, i => u16(start + i))

@@ -12,7 +12,7 @@ test "settings that make sense are accepted" {
   expect Settings { ..usual, fine_tolerance: 9, margin: 1 }.check() succeeds
 }
 
-test "other settings are refused" {
+test "thresholds that don't rise, tolerances out of order and a margin of 0 are refused" {
   expect Settings { ..usual, thresholds: [200, 100] }.check() fails :thresholds_not_rising
   expect Settings { ..usual, thresholds: [1, 7, 7] }.check() fails :thresholds_not_rising
   expect Settings { ..usual, fine_tolerance: 10 }.check() fails :fine_above_coarse

@@ -17,7 +17,7 @@ fn decoded_rock() -> List<u16> {
 
 fn mean(voxels: [u16]) -> Int { voxels.sum(density => Int(density)) / voxels.size }
 
-test "with the same tolerances, rock drifts up as README.md warns, but never becomes bone" {
+test "rock that's compressed again drifts up as README.md warns, but never becomes bone" {
   var voxels = decoded_rock()
   first = mean(voxels)
   for round in 1..=30 {
@@ -29,7 +29,7 @@ test "with the same tolerances, rock drifts up as README.md warns, but never bec
   expect mean(voxels) > 29_000
 }
 
-test "with tolerances of 0, no density changes" {
+test "compressing again with tolerances of 0 changes no density" {
   exact = Settings { ..ct_settings, fine_tolerance: 0, coarse_tolerance: 0 }
   var voxels = decoded_rock()
   for _ in 0..3 {

@@ -27,7 +27,7 @@ test "a cut-out has the box's shape, origin, counts and voxels, and the source's
   expect b.voxels()[0] == 3501 and ramp().at(b_corner) == 3506
 }
 
-test "each of its slices is the matching region of the source, in every way of reading" {
+test "each slice of a cut-out is the matching region of the source, in every way of reading" {
   (source, file) = (file_a(), file_b())
   fetch = fetch_from(file, _, _)
   index = Index.read(file.size, fetch)
@@ -44,7 +44,7 @@ test "each of its slices is the matching region of the source, in every way of r
   }
 }
 
-test "through a fetch, it takes the bodies of 12 bricks, and gives the same file" {
+test "cutting through a fetch takes the bodies of 12 bricks, and gives the same file" {
   source = file_a()
   var storage = Storage { file: source }, output = Output {}
   storage.cut(b_corner, b_shape, edit output)
@@ -84,7 +84,7 @@ test "one voxel can be cut out" {
   expect scan.voxels() == [21_220] and scan.index.counts == [0, 0, 1] and file.size <= 180
 }
 
-test "a damaged brick fails just the boxes that touch it" {
+test "a damaged brick fails just the cuts and counts that touch it" {
   var source = file_a()
   middle = Point { x: 8, y: 8, z: 8 }
   bodies = plain.bodies(source, a_shape, ramp_settings)

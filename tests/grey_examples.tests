@@ -84,7 +84,7 @@ test "a bad window is refused before a box that reaches outside, and nothing is 
   }
 }
 
-test "a damaged brick fails just the boxes that touch it" {
+test "a damaged brick fails just the reads of grey levels that touch it" {
   var file = file_d()
   middle = Point { x: 8, y: 8, z: 8 }
   bodies = plain.bodies(file, d_shape, d_settings)

@@ -74,7 +74,7 @@ test "over every density, levels never fall, and leave the formula only just bel
 
 const usual = Window { low: 950, high: 2400 }
 
-test "it fetches just what decoding does, and names the same damaged brick" (
+test "reading levels fetches just what decoding does, and names the same damaged brick" (
   x: Side,
   y: Side,
   z: Side,

@@ -75,7 +75,7 @@ test "a region that reaches outside the scan is refused" {
   expect scan.region(corner, scan.index.shape) fails fossil.OutsideScan { .. }
 }
 
-test "the refusal gives the scan's shape, and not the region's" {
+test "a region outside the scan is refused with the scan's shape, and not its own" {
   shape = Shape { x: 2, y: 2, z: 2 }
   file = fossil.compress(shape, [1000; 8], samples.settings)
   scan = Scan.open(file)

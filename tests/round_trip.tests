@@ -72,7 +72,7 @@ test "a boundary in any of the 26 neighboring bricks makes the voxels beside it 
   expect_rules_hold(rock, Settings { ..samples.settings, margin: 1 })
 }
 
-test "so does one in another band of rows" {
+test "a boundary in another band of rows makes the voxels beside it fine" {
   // In a scan this narrow, the second band starts at row 128.
   (margin, y) = each((u16(2), 126), (u16(2), 129), (u16(9), 119), (u16(9), 136))
   rock = model.volume_of(Shape { x: 9, y: 147, z: 2 }, p => {

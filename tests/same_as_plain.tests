@@ -41,7 +41,7 @@ test "a noisy specimen is the same as in the plain version" {
   expect_same_as_plain(specimen_of(Shape { x: 45, y: 43, z: 37 }), specimen.settings)
 }
 
-test "so is one that's long in any direction" {
+test "a specimen that's long in any direction is the same as in the plain version" {
   shape = each(
     Shape { x: 1101, y: 9, z: 5 },
     Shape { x: 5, y: 1101, z: 9 },
@@ -50,7 +50,7 @@ test "so is one that's long in any direction" {
   expect_same_as_plain(specimen_of(shape), specimen.settings)
 }
 
-test "so is one with several bands, at any margin" {
+test "a specimen with several bands is the same as in the plain version, at any margin" {
   margin = each(u16(1), 2, 3, 7)
   expect_same_as_plain(specimen_of(Shape { x: 131, y: 263, z: 3 }), Settings {
     ..specimen.settings,
@@ -58,7 +58,7 @@ test "so is one with several bands, at any margin" {
   })
 }
 
-test "so is one with a margin that's wider than the scan, or with hundreds of thresholds" {
+test "a margin wider than the scan, or hundreds of thresholds, give the plain version's answers" {
   many = List.filled_by(300, n => u16(n * 137))
   settings = each(
     Settings { ..specimen.settings, margin: 65535 },
@@ -67,7 +67,7 @@ test "so is one with a margin that's wider than the scan, or with hundreds of th
   expect_same_as_plain(specimen_of(Shape { x: 19, y: 13, z: 21 }), settings)
 }
 
-test "so is rock with a few specks" (
+test "rock with a few specks is the same as in the plain version" (
   x: SmallSide,
   y: SmallSide,
   z: SmallSide,
@@ -78,7 +78,7 @@ test "so is rock with a few specks" (
   expect_same_as_plain(model.speckled_rock(Shape { x, y, z }, 700, seed), settings)
 }
 
-test "so are blocks of any width, under any settings" (
+test "blocks of any width are the same as in the plain version, under any settings" (
   x: SmallSide,
   y: SmallSide,
   z: SmallSide,
@@ -107,7 +107,7 @@ test "so are blocks of any width, under any settings" (
 
 type Width = Int where 0 <= it <= 16
 
-test "so is a forged brick, whose codes may go past the highest density" (
+test "a forged brick decodes as in the plain version, even with codes past the highest density" (
   grids: [(Width, Bool, u16); 8],
   levels: Set<u16>,
   seed: u64,

@@ -13,7 +13,7 @@ fn along(axis: Axis, p: Point) -> Int {
   }
 }
 
-test "the three directions, worked by hand" {
+test "slices in the three directions are as worked by hand" {
   exact = Settings { thresholds: [], fine_tolerance: 0, coarse_tolerance: 0 }
   file = fossil.compress(Shape { x: 2, y: 3, z: 4 }, List.filled_by(24, i => u16(i)), exact)
   scan = Scan.open(file)

@@ -12,7 +12,7 @@ fn sample() -> List<u8> {
 
 type Position = Int where -1 <= it <= 20
 
-test "a viewer shows the same slices, in any order, and refuses the same ones" (
+test "a viewer shows the same slices as a Scan, in any order, and refuses the same ones" (
   x: SmallSide,
   y: SmallSide,
   z: SmallSide,
@@ -35,7 +35,7 @@ test "a viewer shows the same slices, in any order, and refuses the same ones" (
   }
 }
 
-test "it fetches what a slice would, unless the last slice touched the same bricks" {
+test "a viewer fetches what a slice would, unless the last slice touched the same bricks" {
   file = sample()
   index = Scan.open(file).index
   var viewer = Viewer(index)
@@ -74,7 +74,7 @@ test "bricks that were damaged or didn't arrive are never kept" {
   expect viewer.slice(:z, 3, (at, size) => fetch_from(file, at, size)) == scan.slice(:z, 3)
 }
 
-test "after a failure, it doesn't hold the bricks from before either" {
+test "after a failed fetch, a viewer doesn't hold the bricks from before" {
   file = sample()
   scan = Scan.open(file)
   var viewer = Viewer(scan.index)
