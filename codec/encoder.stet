@@ -20,7 +20,7 @@ pub unique type Encoder {
 }
   claim @writer.is_in_step()
     and @writer.voxel_count == @writer.shape.volume()
-    and format.is_header(@header, @writer.shape, @writer.settings)
+    and format.is_uncut_header(@header, @writer.shape, @writer.settings)
   claim @output.is_empty() or @received == 0
   claim @received == @writer.taken.size + @partial.size
     and @received <= @writer.voxel_count
@@ -45,7 +45,7 @@ pub fn Encoder.new(shape: Shape, settings: Settings) -> Encoder fails BadSetting
   claim succeeds == (settings.are_valid() and shape.volume() <= 1 << 56)
   claim if succeeds { has_streamed(result, shape, settings, [], []) }
 
-  (writer, header) = (Writer(shape, settings), format.header(shape, settings))
+  (writer, header) = (Writer(shape, settings), format.uncut_header(shape, settings))
   Encoder { writer, header: proof_only(header), output: header }
 }
 

@@ -18,10 +18,6 @@
 //                the origin's x, y and z, in 4 bytes each
 //                the size of the rest of the file, in 8 bytes
 // Without that size, an unfinished one would open if its bodies happened to end like a trailer.
-//
-// The earlier versions are still read. Versions 2 and 3 are read just as 4 and 5 are, and their
-// numbers only show that their stamps are CRCs, which can miss a stray brick. Version 1's trailer
-// has no stamps, and its bodies are as if each stamp were 0.
 
 import crc
 import ./brick { StoredScan }
@@ -30,11 +26,20 @@ import ./grid { Quantizer }
 import ./materials { Settings }
 import ./space { Point, Shape, Side }
 
+// All of these are read, but only the last two are written.
+table Version         | number: u16 | is_cut_out: Bool | has_stamps: Bool {
+  // Its bodies are as if each stamp were 0.
+  unstamped_scan      | 1           | false            | false
+
+  // These are read just as the last two are, but their stamps can miss a stray brick.
+  crc_stamped_scan    | 2           | false            | true
+  crc_stamped_cut_out | 3           | true             | true
+
+  scan                | 4           | false            | true
+  cut_out             | 5           | true             | true
+}
+
 const magic = "FOSSIL"
-const version = 4
-const cut_out_version = 5
-const unstamped_version = 1
-const earlier_cut_out_version = 3
 pub const stamp_size = 4
 const count_size = 8
 const checksum_size = 4
@@ -66,14 +71,10 @@ Damaged is Shown {
   }
 }
 
-pub spec fn is_cut_out(file: [u8]) -> Bool { is_cut_out_version(file.le16(6)) }
-
-inline fn is_cut_out_version(found: u16?) -> Bool {
-  found == cut_out_version or found == earlier_cut_out_version
-}
+pub spec fn is_cut_out(file: [u8]) -> Bool { file.le16(6) == 3 or file.le16(6) == 5 }
 
 // Whether a file's header is that of an uncut scan, with this shape and these settings.
-pub spec fn has_header(file: [u8], shape: Shape, settings: Settings) -> Bool {
+pub spec fn has_uncut_header(file: [u8], shape: Shape, settings: Settings) -> Bool {
   not is_cut_out(file) and describes(file, shape, settings)
 }
 
@@ -99,8 +100,8 @@ pub spec fn has_origin(file: [u8], settings: Settings, origin: Point) -> Bool {
 }
 
 // Whether some bytes are just an uncut scan's header.
-pub spec fn is_header(bytes: [u8], shape: Shape, settings: Settings) -> Bool {
-  has_header(bytes, shape, settings)
+pub spec fn is_uncut_header(bytes: [u8], shape: Shape, settings: Settings) -> Bool {
+  has_uncut_header(bytes, shape, settings)
     and bytes.size == fixed_header_size + 2 * settings.thresholds.size
 }
 
@@ -117,9 +118,9 @@ pub spec fn is_cut_out_header(
     and bytes.size == fixed_header_size + 2 * settings.thresholds.size + cut_out_fields_size
 }
 
-pub proof fn header_stays(header: [u8], file: [u8], shape: Shape, settings: Settings) {
-  require is_header(header, shape, settings), header.is_prefix_of(file)
-  claim has_header(file, shape, settings)
+pub proof fn uncut_header_stays(header: [u8], file: [u8], shape: Shape, settings: Settings) {
+  require is_uncut_header(header, shape, settings), header.is_prefix_of(file)
+  claim has_uncut_header(file, shape, settings)
 }
 
 pub proof fn description_stays(start: [u8], file: [u8], shape: Shape, settings: Settings) {
@@ -157,11 +158,28 @@ pub spec fn scan_in(file: [u8], shape: Shape, quantizer: Quantizer) -> StoredSca
   }
 }
 
-pub fn header(shape: Shape, settings: Settings) -> List<u8> {
-  claim is_header(result, shape, settings)
+pub fn uncut_header(shape: Shape, settings: Settings) -> List<u8> {
+  claim is_uncut_header(result, shape, settings)
+
+  common_header(:scan, shape, settings)
+}
+
+pub fn cut_out_header(shape: Shape, settings: Settings, origin: Point, rest_size: Int) -> List<u8> {
+  claim is_cut_out_header(result, shape, settings, origin)
+
+  var bytes = common_header(:cut_out, shape, settings)
+  for position in [origin.x, origin.y, origin.z] { bytes.put_le32(u32(position)) }
+  bytes.put_le64(u64(rest_size))
+  bytes
+}
+
+// Returns the part of a header that every version has, which ends with the thresholds.
+fn common_header(version: Version, shape: Shape, settings: Settings) -> List<u8> {
+  claim result.le16(6) == version.number and describes(result, shape, settings)
+  claim result.size == fixed_header_size + 2 * settings.thresholds.size
 
   var bytes = copy magic.bytes
-  bytes.put_le16(version)
+  bytes.put_le16(version.number)
   for side in [shape.x, shape.y, shape.z] { bytes.put_le32(u32(side)) }
   bytes.put_le16(settings.fine_tolerance)
   bytes.put_le16(settings.coarse_tolerance)
@@ -180,40 +198,35 @@ pub fn header(shape: Shape, settings: Settings) -> List<u8> {
   bytes
 }
 
-pub fn cut_out_header(shape: Shape, settings: Settings, origin: Point, rest_size: Int) -> List<u8> {
-  claim is_cut_out_header(result, shape, settings, origin)
+// What the start of a header says about the rest of it.
+pub type HeaderLayout { version: Version, threshold_count: u32 }
 
-  var bytes = header(shape, settings)
-  bytes.store_le16(6, cut_out_version)
-  for position in [origin.x, origin.y, origin.z] { bytes.put_le32(u32(position)) }
-  bytes.put_le64(u64(rest_size))
-  bytes
+pub inline fn HeaderLayout.thresholds_end(self) -> Size {
+  fixed_header_size + 2 * Int(@threshold_count)
 }
 
-// Returns the size of the whole header, given a file's first `fixed_header_size` bytes, or all of a
-// shorter file.
-pub fn header_size(start: [u8]) -> Size fails Damaged {
+pub inline fn HeaderLayout.size(self) -> Size {
+  @thresholds_end() + if @version.is_cut_out { cut_out_fields_size } else { 0 }
+}
+
+pub spec fn HeaderLayout.is_of(self, file: [u8]) -> Bool {
+  file.le16(6) == @version.number and file.le32(26) == @threshold_count
+}
+
+// `start` is a file's first `fixed_header_size` bytes, or all of a shorter file.
+pub fn HeaderLayout.read(start: [u8]) -> HeaderLayout fails Damaged {
   claim never panics
-  claim if succeeds {
-    start.le32(26) is some(count)
-      and result == fixed_header_size + 2 * count + size_after_thresholds(start)
-  }
+  claim if succeeds { result.is_of(start) }
 
   if not start.starts_with(magic) { fail Damaged.not_a_scan }
-  if start.le16(6) is some(found) and not (unstamped_version <= found <= cut_out_version) {
-    fail Damaged.unknown_version(found)
-  }
-
+  number = start.le16(6) else fail Damaged.truncated
+  version = Version.all.first_where(known => known.number == number)
+    else fail Damaged.unknown_version(number)
   threshold_count = start.le32(26) else fail Damaged.truncated
 
   // They all differ, so there can't be more.
   if threshold_count > 1 << 16 { fail Damaged.bad_header }
-  fixed_header_size + 2 * Int(threshold_count) + size_after_thresholds(start)
-}
-
-// Returns the size of what a header has after its thresholds, given its start.
-pub inline fn size_after_thresholds(start: [u8]) -> Size {
-  if is_cut_out_version(start.le16(6)) { cut_out_fields_size } else { 0 }
+  HeaderLayout { version, threshold_count }
 }
 
 // Reads a header up to the end of its thresholds.
@@ -256,8 +269,8 @@ pub fn read_origin(bytes: [u8], shape: Shape, rest_size: Size) -> Point fails Da
   origin
 }
 
-// Whether a file's trailer starts with stamps.
-pub fn has_stamps(header_bytes: [u8]) -> Bool { header_bytes.le16(6) != unstamped_version }
+// Whether the file's trailer starts with stamps.
+pub fn HeaderLayout.has_stamps(self) -> Bool { @version.has_stamps }
 
 // The size of a trailer from its index on.
 pub fn trailer_size(index_size: Size, material_count: Size) -> Int {

@@ -104,14 +104,15 @@ pub fn Index.read<E>(file_size: Size, fetch: fn(Size, Size) -> List<u8>? fails E
   claim if succeeds { is_within(result, file_size) }
 
   start = fetch_exactly(0, min(format.fixed_header_size, file_size), fetch)
-  header_size = format.header_size(start)
+  layout = format.HeaderLayout.read(start)
+  header_size = layout.size()
   if header_size > file_size { fail Damaged.truncated }
   header = fetch_exactly(0, header_size, fetch)
 
   // If the file was just replaced, a cut-out's origin could be taken for thresholds, or the
   // reverse.
   if not header.starts_with(start) { fail Damaged.bad_header }
-  thresholds_end = header_size - format.size_after_thresholds(start)
+  thresholds_end = layout.thresholds_end()
   (shape, settings) = format.read_header(header[..thresholds_end])
   voxel_count = shape.voxel_count() else fail Damaged.bad_header
 
@@ -124,7 +125,7 @@ pub fn Index.read<E>(file_size: Size, fetch: fn(Size, Size) -> List<u8>? fails E
   index_size = Size.of(brick.count_in(padded) * entry_size) else fail Damaged.truncated
   index_start = file_size - format.trailer_size(index_size, settings.thresholds.size + 1)
   layers = padded.z.ceil_div(brick_side)
-  stamps_size = if format.has_stamps(header) { layers * format.stamp_size } else { 0 }
+  stamps_size = if layout.has_stamps() { layers * format.stamp_size } else { 0 }
   trailer_start = index_start - stamps_size
   if trailer_start < header.size { fail Damaged.truncated }
 

@@ -30,7 +30,7 @@ pub spec fn is_compressed(file: [u8], shape: Shape, voxels: [u16], settings: Set
   opaque
   voxels.size == shape.volume()
     and settings.fine_tolerance <= settings.coarse_tolerance
-    and format.has_header(file, shape, settings)
+    and format.has_uncut_header(file, shape, settings)
     and every quantizer: Quantizer {
       if quantizer.is_for(settings) {
         format.scan_in(file, shape, quantizer).keeps(Volume.of(shape, voxels), settings.margin)
@@ -44,7 +44,7 @@ pub fn compress(shape: Shape, voxels: [u16], settings: Settings) -> List<u8> {
 
   var writer = Writer(shape, settings)
   if voxels.size != writer.voxel_count { fail writer.wrong_count(voxels.size) }
-  var output = format.header(shape, settings)
+  var output = format.uncut_header(shape, settings)
   spec header = output
   writer.add_slices(voxels, edit output)
   spec finished = writer
@@ -418,5 +418,5 @@ inline fn forget_layer(z: Size, edit all_bands: [Band], volume: ProofOnly<Volume
 pub fn Writer.into_trailer(take self) -> List<u8> {
   claim @has_trailer(result)
 
-  format.trailer(format.header(@shape, @settings), @layer_stamps, @index, @counts)
+  format.trailer(format.uncut_header(@shape, @settings), @layer_stamps, @index, @counts)
 }

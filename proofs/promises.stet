@@ -115,7 +115,7 @@ spec fn are_levels_in(
 }
 
 proof fn header_is_read_back(file: [u8], original: Original, shape: Shape, settings: Settings) {
-  require original.is_in(file), format.has_header(file, shape, settings)
+  require original.is_in(file), format.has_uncut_header(file, shape, settings)
   claim shape == original.shape and settings == original.settings
 }
 

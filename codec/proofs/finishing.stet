@@ -92,13 +92,13 @@ pub proof fn file_is_compressed(writer: Writer, header: [u8], trailer: [u8]) {
 
   require writer.is_in_step(),
     writer.taken.size == shape.volume(),
-    format.is_header(header, shape, settings),
+    format.is_uncut_header(header, shape, settings),
     writer.has_trailer(trailer)
 
   claim is_compressed(file, shape, writer.taken, settings)
 
   all_is_written(writer)
-  format.header_stays(header, file, shape, settings)
+  format.uncut_header_stays(header, file, shape, settings)
   prove every quantizer: Quantizer {
     if quantizer.is_for(settings) {
       format.scan_in(file, shape, quantizer).keeps(writer.volume(), settings.margin)
