@@ -68,14 +68,15 @@ fn Cutter.new(source: Index, corner: Point, shape: Shape, box: Stack) -> Cutter 
   claim result.entries.is_empty() and result.counts.size == source.settings.thresholds.size + 1
 
   counts = List.filled(source.settings.thresholds.size + 1, 0)
-  var rest_size = format.trailer_size(0, counts.size)
+  var entries_size: Size = 0, bodies_size = 0
   for n in 0..box.slices.brick_count() {
-    rest_size += format.stamp_size
     for strip in source.strips(box.sheet(n)) {
-      rest_size += strip.entries.size + brick.bodies_size(strip.entries)
+      entries_size += strip.entries.size
+      bodies_size += brick.bodies_size(strip.entries)
     }
   }
 
+  rest_size = bodies_size + format.trailer_size(box.slices.brick_count(), entries_size, counts.size)
   origin = source.in_full_scan(corner)
   Cutter { header: format.cut_out_header(shape, source.settings, origin, rest_size), counts }
 }

@@ -20,7 +20,7 @@
 // Without that size, an unfinished one would open if its bodies happened to end like a trailer.
 
 import crc
-import ./brick { StoredScan }
+import ./brick { StoredScan, brick_side }
 import ./cells
 import ./grid { Quantizer }
 import ./materials { Settings }
@@ -201,7 +201,7 @@ fn common_header(version: Version, shape: Shape, settings: Settings) -> List<u8>
 // What the start of a header says about the rest of it.
 pub type HeaderLayout { version: Version, threshold_count: u32 }
 
-pub inline fn HeaderLayout.thresholds_end(self) -> Size {
+inline fn HeaderLayout.thresholds_end(self) -> Size {
   fixed_header_size + 2 * Int(@threshold_count)
 }
 
@@ -229,8 +229,47 @@ pub fn HeaderLayout.read(start: [u8]) -> HeaderLayout fails Damaged {
   HeaderLayout { version, threshold_count }
 }
 
+// What a header says. An Index has the last five fields too, and explains them.
+pub type Header {
+  version: Version,
+  voxel_count: Size,
+  pub readonly bytes: List<u8>,
+  pub readonly shape: Shape,
+  pub readonly settings: Settings,
+  pub readonly origin: Point,
+  pub readonly padding: Point,
+  pub readonly padded: Shape,
+}
+  claim cells.is_rising(@settings.thresholds) and @shape.fits_at(@origin)
+  claim @padding.x == @origin.x % 8 and @padded.x == @padding.x + @shape.x
+  claim @padding.y == @origin.y % 8 and @padded.y == @padding.y + @shape.y
+  claim @padding.z == @origin.z % 8 and @padded.z == @padding.z + @shape.z
+  claim @padded.volume() <= 1 << 56
+
+pub fn Header.read(layout: HeaderLayout, take bytes: List<u8>, file_size: Size) -> Header
+    fails Damaged {
+  proved require layout.is_of(bytes) and bytes.size == layout.size() and bytes.size <= file_size
+  claim never panics
+  claim if succeeds {
+    result.bytes == bytes
+      and describes(bytes, result.shape, result.settings)
+      and has_origin(bytes, result.settings, result.origin)
+  }
+
+  (common, rest) = (bytes[..layout.thresholds_end()], bytes[layout.thresholds_end()..])
+  (shape, settings) = read_common_header(common)
+  proof description_stays(common, bytes, shape, settings)
+  voxel_count = shape.voxel_count() else fail Damaged.bad_header
+
+  origin = read_origin(rest, shape, file_size - bytes.size)
+  padding = Point { x: origin.x % brick_side, y: origin.y % brick_side, z: origin.z % brick_side }
+  padded = Shape { x: padding.x + shape.x, y: padding.y + shape.y, z: padding.z + shape.z }
+  if padded.voxel_count() is none { fail Damaged.bad_header }
+  Header { version: layout.version, voxel_count, bytes, shape, settings, origin, padding, padded }
+}
+
 // Reads a header up to the end of its thresholds.
-pub fn read_header(bytes: [u8]) -> (Shape, Settings) fails Damaged {
+fn read_common_header(bytes: [u8]) -> (Shape, Settings) fails Damaged {
   require bytes.size >= fixed_header_size, bytes.size % 2 == 0
   claim never panics
   claim if succeeds { cells.is_rising(result.1.thresholds) }
@@ -256,7 +295,7 @@ inline fn read_side(bytes: [u8], at: Size) -> Side fails Damaged {
 
 // Returns a scan's origin, given what its header has after the thresholds, and the size of the rest
 // of its file.
-pub fn read_origin(bytes: [u8], shape: Shape, rest_size: Size) -> Point fails Damaged {
+fn read_origin(bytes: [u8], shape: Shape, rest_size: Size) -> Point fails Damaged {
   proved require bytes.size == 0 or bytes.size == cut_out_fields_size
   claim never panics
   claim if succeeds { shape.fits_at(result) }
@@ -269,12 +308,8 @@ pub fn read_origin(bytes: [u8], shape: Shape, rest_size: Size) -> Point fails Da
   origin
 }
 
-// Whether the file's trailer starts with stamps.
-pub fn HeaderLayout.has_stamps(self) -> Bool { @version.has_stamps }
-
-// The size of a trailer from its index on.
-pub fn trailer_size(index_size: Size, material_count: Size) -> Int {
-  index_size + count_size * material_count + checksum_size
+pub fn trailer_size(stamp_count: Size, entries_size: Size, material_count: Size) -> Int {
+  stamp_size * stamp_count + entries_size + count_size * material_count + checksum_size
 }
 
 pub fn trailer(header_bytes: [u8], stamps: [u32], index: [u8], counts: [Int]) -> List<u8> {
@@ -283,7 +318,7 @@ pub fn trailer(header_bytes: [u8], stamps: [u32], index: [u8], counts: [Int]) ->
     and result[start..start + index.size] == index
 
   var bytes = List<u8>()
-  bytes.reserve_exact(stamp_size * stamps.size + trailer_size(index.size, counts.size))
+  bytes.reserve_exact(trailer_size(stamps.size, index.size, counts.size))
   for stamp in stamps { bytes.put_le32(stamp) }
   bytes.extend(index)
   for count in counts { bytes.put_le64(u64(count)) }
@@ -291,24 +326,67 @@ pub fn trailer(header_bytes: [u8], stamps: [u32], index: [u8], counts: [Int]) ->
   bytes
 }
 
-// Checks a trailer, and returns its index and its counts. `bytes` has all that follows its stamps.
-pub fn read_trailer(
-  header_bytes: [u8],
-  stamp_bytes: [u8],
-  take bytes: List<u8>,
-  index_size: Size,
-) -> (List<u8>, List<Int>) fails Damaged {
-  proved require bytes.size >= index_size + checksum_size
-    and (bytes.size - index_size - checksum_size) % count_size == 0
-  claim never panics
-  claim if succeeds { result.0 == bytes[..index_size] }
+// Where a file's trailer is. Its stamps, if it has any, are from `start` up to `entries_start`.
+pub data TrailerLayout { start: Size, entries_start: Size, entries_size: Size }
 
-  end = bytes.size - checksum_size
-  found = checksum(header_bytes + stamp_bytes, bytes[..end])
-  if found != bytes.load_le32(end) { fail Damaged.bad_trailer }
-  counts = bytes[index_size..end].load_le64s(count => Int.of(count) else fail Damaged.bad_trailer)
-  bytes.truncate(index_size)
-  (bytes, counts)
+spec fn TrailerLayout.is_for(self, header: Header, file_size: Int) -> Bool {
+  stamp_count = if header.version.has_stamps { header.padded.layers() } else { 0 }
+  counts_size = count_size * (header.settings.thresholds.size + 1)
+  header.bytes.size <= @start
+    and @entries_start == @start + stamp_size * stamp_count
+    and @entries_size == header.padded.bricks() * brick.entry_size
+    and file_size == @entries_start + @entries_size + counts_size + checksum_size
+}
+
+pub fn TrailerLayout.find(header: Header, file_size: Size) -> TrailerLayout fails Damaged {
+  claim never panics
+  claim if succeeds { result.is_for(header, file_size) }
+
+  proof space.bricks_are_few(header.padded)
+  entries_size =
+    Size.of(brick.count_in(header.padded) * brick.entry_size) else fail Damaged.truncated
+  stamp_count = if header.version.has_stamps { header.layer_count() } else { 0 }
+  start = file_size - trailer_size(stamp_count, entries_size, header.settings.thresholds.size + 1)
+  if start < header.bytes.size { fail Damaged.truncated }
+  TrailerLayout { start, entries_start: start + stamp_size * stamp_count, entries_size }
+}
+
+inline fn Header.layer_count(self) -> Size { @padded.z.ceil_div(brick_side) }
+
+// What a trailer says. If it has no stamps, each layer's is 0.
+pub data Trailer { layer_stamps: List<u32>, entries: List<u8>, counts: List<Int> }
+
+// `rest` has all that follows the stamps. Its memory becomes the entries', so they aren't copied.
+pub fn Trailer.read(
+  header: Header,
+  layout: TrailerLayout,
+  stamp_bytes: [u8],
+  take rest: List<u8>,
+) -> Trailer fails Damaged {
+  proved require layout.is_for(header, layout.entries_start + rest.size)
+    and stamp_bytes.size == layout.entries_start - layout.start
+  claim never panics
+  claim if succeeds {
+    result.entries == rest[..layout.entries_size]
+      and result.layer_stamps.size == header.padded.layers()
+  }
+
+  end = rest.size - checksum_size
+  found = checksum(header.bytes + stamp_bytes, rest[..end])
+  if found != rest.load_le32(end) { fail Damaged.bad_trailer }
+
+  count_bytes = rest[layout.entries_size..end]
+  counts = count_bytes.load_le64s(count => Int.of(count) else fail Damaged.bad_trailer)
+  if counts.sum(count => i128(count)) != header.voxel_count { fail Damaged.bad_trailer }
+
+  layer_stamps = if header.version.has_stamps {
+    stamp_bytes.load_le32s(stamp => stamp)
+  } else {
+    List.filled(header.layer_count(), u32(0))
+  }
+
+  rest.truncate(layout.entries_size)
+  Trailer { layer_stamps, entries: rest, counts }
 }
 
 fn checksum(header_bytes: [u8], trailer_bytes: [u8]) -> u32 {

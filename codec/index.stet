@@ -6,7 +6,7 @@ import parallel
 import ./brick {
   Stored, StoredScan, brick_side, entry_size, offset_at, offsets_rise, size_at, tag_at, value_at,
 }
-import ./format { Damaged }
+import ./format { Damaged, Header, HeaderLayout, Trailer, TrailerLayout }
 import ./grey { BadWindow, GreyLevels, Scale, TooManyThresholds, Window }
 import ./grid { Quantizer }
 import ./materials { Settings }
@@ -103,57 +103,49 @@ pub fn Index.read<E>(file_size: Size, fetch: fn(Size, Size) -> List<u8>? fails E
     fails Damaged | E {
   claim if succeeds { is_within(result, file_size) }
 
+  header = fetch_header(file_size, fetch)
+  layout = TrailerLayout.find(header, file_size)
+  trailer = fetch_trailer(header, layout, file_size, fetch)
+  starts =
+    Offsets.find(trailer.entries, header.bytes.size, layout.start) else fail Damaged.bad_trailer
+  Index {
+    shape: header.shape,
+    origin: header.origin,
+    padding: header.padding,
+    padded: header.padded,
+    quantizer: Quantizer(header.settings),
+    settings: header.settings,
+    counts: trailer.counts,
+    entries: trailer.entries,
+    layer_stamps: trailer.layer_stamps,
+    offsets: starts,
+  }
+}
+
+inline fn fetch_header<E>(file_size: Size, fetch: fn(Size, Size) -> List<u8>? fails E) -> Header
+    fails Damaged | E {
   start = fetch_exactly(0, min(format.fixed_header_size, file_size), fetch)
-  layout = format.HeaderLayout.read(start)
-  header_size = layout.size()
-  if header_size > file_size { fail Damaged.truncated }
-  header = fetch_exactly(0, header_size, fetch)
+  layout = HeaderLayout.read(start)
+  if layout.size() > file_size { fail Damaged.truncated }
+  bytes = fetch_exactly(0, layout.size(), fetch)
 
   // If the file was just replaced, a cut-out's origin could be taken for thresholds, or the
   // reverse.
-  if not header.starts_with(start) { fail Damaged.bad_header }
-  thresholds_end = layout.thresholds_end()
-  (shape, settings) = format.read_header(header[..thresholds_end])
-  voxel_count = shape.voxel_count() else fail Damaged.bad_header
+  if not bytes.starts_with(start) { fail Damaged.bad_header }
+  Header.read(layout, bytes, file_size)
+}
 
-  origin = format.read_origin(header[thresholds_end..], shape, file_size - header_size)
-  padding = Point { x: origin.x % brick_side, y: origin.y % brick_side, z: origin.z % brick_side }
-  padded = Shape { x: padding.x + shape.x, y: padding.y + shape.y, z: padding.z + shape.z }
-  if padded.voxel_count() is none { fail Damaged.bad_header }
-
-  proof space.bricks_are_few(padded)
-  index_size = Size.of(brick.count_in(padded) * entry_size) else fail Damaged.truncated
-  index_start = file_size - format.trailer_size(index_size, settings.thresholds.size + 1)
-  layers = padded.z.ceil_div(brick_side)
-  stamps_size = if layout.has_stamps() { layers * format.stamp_size } else { 0 }
-  trailer_start = index_start - stamps_size
-  if trailer_start < header.size { fail Damaged.truncated }
-
-  // These are fetched apart, so that the index can stay where it arrives.
-  stamp_bytes = if stamps_size > 0 { fetch_exactly(trailer_start, stamps_size, fetch) } else { [] }
-  rest = fetch_exactly(index_start, file_size - index_start, fetch)
-  (entries, counts) = format.read_trailer(header, stamp_bytes, rest, index_size)
-  if counts.sum(count => i128(count)) != voxel_count { fail Damaged.bad_trailer }
-
-  starts = Offsets.find(entries, header.size, trailer_start) else fail Damaged.bad_trailer
-  layer_stamps = if stamps_size > 0 {
-    stamp_bytes.load_le32s(stamp => stamp)
-  } else {
-    List.filled(layers, u32(0))
-  }
-
-  Index {
-    shape,
-    quantizer: Quantizer(settings),
-    settings,
-    counts,
-    origin,
-    padding,
-    padded,
-    entries,
-    offsets: starts,
-    layer_stamps,
-  }
+inline fn fetch_trailer<E>(
+  header: Header,
+  layout: TrailerLayout,
+  file_size: Size,
+  fetch: fn(Size, Size) -> List<u8>? fails E,
+) -> Trailer fails Damaged | E {
+  // The stamps are fetched apart, so that the entries can stay where they arrive.
+  stamps_size = layout.entries_start - layout.start
+  stamp_bytes = if stamps_size > 0 { fetch_exactly(layout.start, stamps_size, fetch) } else { [] }
+  rest = fetch_exactly(layout.entries_start, file_size - layout.entries_start, fetch)
+  Trailer.read(header, layout, stamp_bytes, rest)
 }
 
 fn fetch_exactly<E>(at: Size, size: Size, fetch: fn(Size, Size) -> List<u8>? fails E) -> List<u8>
