@@ -129,18 +129,11 @@ fn Cutter.add_in_memory(edit self, source: Index, box: Stack, n: Size, file: [u8
   claim if succeeds { touched.is_layer(@entries[(old @entries).size..], result, n) }
 
   layer = box.sheet(n)
-  strips = source.strips(layer)
-  proof strips_are_sound(source, strips, layer)
-  prove every strip in strips { strip.is_sound(file.size) }
-  gathered = strips.map(strip => strip.gather(file))
-  bricks = List.filled_by(strips.size, row => strips[row].bricks_in(file, gathered[row]))
-  source.check(strips, bricks)
-  prove every row, strip in strips { has_bricks(bricks[row], strip, touched.scan) } by {
-    copied_bodies_agree(source, strip, layer, row, bricks[row], file)
-  }
-
+  gathered = source.gather_strips(layer, file)
+  bricks = source.checked_bricks(gathered, file, proof_only(layer))
   bodies = @add_layer(layer, bricks, source.quantizer)
-  proof layer_is_copied(source, touched, n, strips, bricks, @entries[(old @entries).size..], bodies)
+  spec added = @entries[(old @entries).size..]
+  proof layer_is_copied(source, touched, n, gathered.strips, bricks, added, bodies)
   bodies
 }
 

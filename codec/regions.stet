@@ -64,21 +64,11 @@ fn Index.decode_in_memory(self, stack: Stack, file: [u8], edit output: [u16]) fa
     every at, decoded in output { is_voxel(decoded, at, stack, scan_in(self, file)) }
   }
 
-  strips = @strips(stack)
-  proof strips_are_sound(self, strips, stack)
-  prove every strip in strips { strip.is_sound(file.size) }
-
-  // With `parallel.map` here, the release of a program that imports the package can't be proved.
-  gathered = parallel.filled_by(strips.size, n => strips[n].gather(file))
-  bricks = List.filled_by(strips.size, n => strips[n].bricks_in(file, gathered[n]))
-  @check(strips, bricks)
+  gathered = @gather_strips(stack, file)
+  bricks = @checked_bricks(gathered, file, proof_only(stack))
   stacks.decode(stack, bricks, @quantizer, edit output)
-  prove every n, strip in strips { has_bricks(bricks[n], strip, scan_in(self, file)) } by {
-    copied_bodies_agree(self, strip, stack, n, bricks[n], file)
-  }
-
   prove every at, decoded in output { is_voxel(decoded, at, stack, scan_in(self, file)) } by {
-    strips_give_voxel(self, strips, bricks, stack, at, decoded, file)
+    strips_give_voxel(self, gathered.strips, bricks, stack, at, decoded, file)
   }
 }
 

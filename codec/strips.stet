@@ -189,6 +189,55 @@ inline fn Strip.bricks_in(self, file: [u8], gathered: [u8]) -> Bricks {
   Bricks { entries: @entries, bodies: file[range.at..] }
 }
 
+// A stack's strips in a file that's all in memory, and what `Strip.gather` copied for each.
+type Gathered { strips: List<Strip>, copies: List<List<u8>> }
+
+spec fn Gathered.is_for(self, index: Index, stack: Stack, file: [u8]) -> Bool {
+  index.are_strips(@strips, stack) and @copies.size == @strips.size and every n, strip in @strips {
+    strip.is_sound(file.size)
+      and (strip.ranges.size == 1 or is_copied(@copies[n], addresses(strip.ranges), file))
+  }
+}
+
+fn Index.gather_strips(self, stack: Stack, file: [u8]) -> Gathered {
+  proved require @end() <= file.size and stack.is_inside(@padded)
+  claim never panics
+  claim result.is_for(self, stack, file)
+
+  strips = @strips(stack)
+  proof strips_are_sound(self, strips, stack)
+  prove every strip in strips { strip.is_sound(file.size) }
+
+  // With `parallel.map` here, the release of a program that imports the package can't be proved.
+  copies = parallel.filled_by(strips.size, n => strips[n].gather(file))
+  Gathered { strips, copies }
+}
+
+// Returns the bricks of each strip, or fails with the first that's damaged.
+fn Index.checked_bricks(
+  self,
+  gathered: Gathered,
+  file: [u8],
+  stack: ProofOnly<Stack>,
+) -> List<Bricks> fails Damaged {
+  proved require @end() <= file.size and gathered.is_for(self, stack, file)
+  claim never panics
+  claim if succeeds {
+    stack.has_strips(result, gathered.strips.size)
+      and every n, strip in gathered.strips { has_bricks(result[n], strip, scan_in(self, file)) }
+  }
+
+  strips = gathered.strips[..]
+  proof strips_are_sound(self, strips, stack)
+  bricks = List.filled_by(strips.size, n => strips[n].bricks_in(file, gathered.copies[n]))
+  @check(strips, bricks)
+  prove every n, strip in strips { has_bricks(bricks[n], strip, scan_in(self, file)) } by {
+    copied_bodies_agree(self, strip, stack, n, bricks[n], file)
+  }
+
+  bricks
+}
+
 // Some strips, whose bodies are intact. Each strip's bodies are together, in one of the pieces.
 type Fetched { strips: List<Strip>, pieces: List<List<u8>> = [], places: List<Place> = [] }
 
