@@ -9,23 +9,30 @@
 // is the brick's entry, and then the XXH64 of the body without its checksum, seeded with the
 // brick's number. A CRC won't do for either hash. It's linear, so a small change in one brick can
 // cancel a like change in another, or the difference between two bricks' numbers.
+//
+// Stamping a layer takes three steps, and each needs what the one before it returns:
+//   1. `seal` each of its bands or strips, which can be done on separate cores.
+//   2. Give all their digests to `of_layer`, in the file's order.
+//   3. `apply` that stamp to each body, just once. Sealing a body again would remove its stamp.
 
 import xxh
 import ./brick { Stored, checksum_size, entry_size, offset_at }
 
 const digest_size = entry_size + 8
 
-// Ends each body with its checksum, which has no stamp yet.
-pub simd fn seal(entries: [u8], first_number: Size, edit bodies: [u8]) {
+// Ends each body with its checksum, which has no stamp yet, and returns their digests.
+pub simd fn seal(entries: [u8], first_number: Size, edit bodies: [u8]) -> List<u8> {
   claim are_same_bricks(entries, bodies, old bodies)
 
   set_checksums(entries, edit bodies, (n, body) => {
     brick.checksum(body[..body.size - checksum_size], first_number + n)
   })
+
+  digests_of(entries, first_number, bodies)
 }
 
 // Returns the digests of some bodies, one after another.
-pub fn digests_of(entries: [u8], first_number: Size, bodies: [u8]) -> List<u8> {
+fn digests_of(entries: [u8], first_number: Size, bodies: [u8]) -> List<u8> {
   var digests = List<u8>(), rest = bodies
   digests.reserve_exact(entries.size / entry_size * digest_size)
   for n in 0..entries.size / entry_size {
