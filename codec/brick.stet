@@ -1,5 +1,5 @@
 // A brick is a cube of eight blocks, where block x + 2y + 4z is in half x, y and z. It's stored as
-// an entry in the index and a body.
+// an entry in the file's trailer, and a body.
 //
 // Either the whole brick shares one grid, or it's split and each block has its own, whichever is
 // smaller. A uniform brick is one whose shared grid has no width, and it has no body at all.

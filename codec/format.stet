@@ -6,12 +6,12 @@
 //                the number of thresholds in 4 bytes, and then each in 2
 //   The bodies   one for each brick that isn't uniform (brick.stet)
 //   The trailer  the stamp of each layer of bricks, in 4 bytes (stamps.stet)
-//                the index, which has an entry of 3 bytes for each brick
+//                each brick's entry, in 3 bytes (brick.stet)
 //                each material's voxel count, in 8 bytes
 //                the CRC-32C of the header and the rest of the trailer, in 4 bytes
 //
-// Bricks are in the same order as voxels. The index comes last so that a scan can be written as it
-// arrives, and the header gives its size so that a reader can find it.
+// Bricks are in the same order as voxels. The entries come last so that a scan can be written as it
+// arrives, and the header gives their size so that a reader can find them.
 //
 // That's version 4. Version 5 is a cut-out. It has whole bricks of another scan, so they start
 // before its first voxel by its origin's remainders from 8. After the thresholds its header has
@@ -141,18 +141,18 @@ pub proof fn description_is_unique(
 
 // The scan that's in a file, given its shape with any padding.
 pub spec fn scan_in(file: [u8], shape: Shape, quantizer: Quantizer) -> StoredScan {
-  (thresholds, index_size) = (quantizer.thresholds.size, shape.bricks() * brick.entry_size)
+  (thresholds, entries_size) = (quantizer.thresholds.size, shape.bricks() * brick.entry_size)
   bodies_start = fixed_header_size
     + 2 * thresholds
     + if is_cut_out(file) { cut_out_fields_size } else { 0 }
-  index_start = file.size - index_size - count_size * (thresholds + 1) - checksum_size
-  if bodies_start > index_start or index_size < 0 {
+  entries_start = file.size - entries_size - count_size * (thresholds + 1) - checksum_size
+  if bodies_start > entries_start or entries_size < 0 {
     return StoredScan { shape, entries: [], bodies: [], quantizer }
   }
 
   StoredScan {
     shape,
-    entries: file[index_start..index_start + index_size],
+    entries: file[entries_start..entries_start + entries_size],
     bodies: file[bodies_start..],
     quantizer,
   }
@@ -312,15 +312,15 @@ pub fn trailer_size(stamp_count: Size, entries_size: Size, material_count: Size)
   stamp_size * stamp_count + entries_size + count_size * material_count + checksum_size
 }
 
-pub fn trailer(header_bytes: [u8], stamps: [u32], index: [u8], counts: [Int]) -> List<u8> {
+pub fn trailer(header_bytes: [u8], stamps: [u32], entries: [u8], counts: [Int]) -> List<u8> {
   spec start = stamp_size * stamps.size
-  claim result.size == start + index.size + count_size * counts.size + checksum_size
-    and result[start..start + index.size] == index
+  claim result.size == start + entries.size + count_size * counts.size + checksum_size
+    and result[start..start + entries.size] == entries
 
   var bytes = List<u8>()
-  bytes.reserve_exact(trailer_size(stamps.size, index.size, counts.size))
+  bytes.reserve_exact(trailer_size(stamps.size, entries.size, counts.size))
   for stamp in stamps { bytes.put_le32(stamp) }
-  bytes.extend(index)
+  bytes.extend(entries)
   for count in counts { bytes.put_le64(u64(count)) }
   bytes.put_le32(checksum(header_bytes, bytes))
   bytes

@@ -9,7 +9,7 @@ import parallel
 import ./brick { brick_side }
 import ./grid { Quantizer, block_side }
 import ./space { Axis, Shape, Side }
-import ./tiles { Bricks, Crop, Cut, InBrick }
+import ./tiles { Bricks, Crop, StripSlice, InBrick }
 
 // Positions on one axis, from `from` up to `to`, which is left out.
 pub data Extent { from: Size, to: Size } where from < to
@@ -37,7 +37,7 @@ pub inline fn Extent.in_brick(self, n: Size) -> Extent {
   Extent { from: max(@from, start), to: min(@to, start + brick_side) }
 }
 
-// Cuts it at the edges of bricks, into pieces that touch at most the given number of them.
+// Splits it at the edges of bricks, into pieces that touch at most the given number of them.
 pub fn Extent.split(self, bricks: Size) -> List<Extent> {
   proved require 1 <= bricks <= 1 << 32 and @to < 1 << 32
   claim never panics
@@ -129,8 +129,8 @@ pub spec fn Stack.has_strips(self, strips: [Bricks], count: Int) -> Bool {
 pub spec data Section { stack: Stack, sheet: [Bricks], position: Int, quantizer: Quantizer }
 
 // Its part that's in one strip.
-pub spec fn Section.cut(self, bricks: Bricks) -> Cut {
-  Cut { bricks, stride: stride_of(@stack.axis), position: @position, quantizer: @quantizer }
+pub spec fn Section.in_strip(self, bricks: Bricks) -> StripSlice {
+  StripSlice { bricks, stride: stride_of(@stack.axis), position: @position, quantizer: @quantizer }
 }
 
 // Whether `decoded` is what the sheet gives for the voxel that's at `at` in the slice.
@@ -140,7 +140,7 @@ pub spec fn Section.gives(self, at: Int, decoded: u16) -> Bool {
   (column, line) =
     (@stack.columns.from % brick_side + at % width, @stack.rows.from % brick_side + at / width)
   @sheet.get(line / brick_side) is some(bricks)
-    and @cut(bricks).gives(column, line % brick_side, decoded)
+    and @in_strip(bricks).gives(column, line % brick_side, decoded)
 }
 
 // The same for some voxels in a row, starting at `start`.

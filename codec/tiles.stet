@@ -4,7 +4,7 @@
 // rows of lanes, and a lane is in the same quadrant in both.
 //
 // A slice's direction is given as a `stride`, which is how far apart the voxels of a block are on
-// the axis that it cuts across: 1 for x, 4 for y and 16 for z.
+// the axis that it's across: 1 for x, 4 for y and 16 for z.
 
 part proofs/lines, proofs/unpacking
 
@@ -30,18 +30,18 @@ pub spec fn Crop.fits(self, bricks: Bricks, size: Int) -> Bool {
     and size <= (brick_side - @top) * @width
 }
 
-// A slice through a row of bricks.
-pub spec data Cut { bricks: Bricks, stride: Int, position: Int, quantizer: Quantizer }
+// A slice through a strip, which is a row of bricks.
+pub spec data StripSlice { bricks: Bricks, stride: Int, position: Int, quantizer: Quantizer }
 
 // Whether `decoded` is what the bricks give for one of its voxels.
-pub spec fn Cut.gives(self, column: Int, line: Int, decoded: u16) -> Bool {
+pub spec fn StripSlice.gives(self, column: Int, line: Int, decoded: u16) -> Bool {
   opaque
   stored = Stored.at(@bricks.entries, @bricks.bodies, column / brick_side)
   is_in_slice(decoded, @stride, column % brick_side, line, @position, stored, @quantizer)
 }
 
 // Whether some lines are right, up to a column of the row of bricks.
-pub spec fn Cut.is_shown(self, lines: [u16], crop: Crop, end: Int) -> Bool {
+pub spec fn StripSlice.is_shown(self, lines: [u16], crop: Crop, end: Int) -> Bool {
   opaque
   every at, decoded in lines {
     (column, line) = (crop.left + at % crop.width, crop.top + at / crop.width)
@@ -49,10 +49,12 @@ pub spec fn Cut.is_shown(self, lines: [u16], crop: Crop, end: Int) -> Bool {
   }
 }
 
-pub spec fn Cut.above(self, z: Int) -> Cut { Cut { ..self, position: @position + z } }
+pub spec fn StripSlice.above(self, z: Int) -> StripSlice {
+  StripSlice { ..self, position: @position + z }
+}
 
 // The same for it and the slices above it.
-pub spec fn Cut.are_shown(self, slices: [[u16]], crop: Crop, end: Int) -> Bool {
+pub spec fn StripSlice.are_shown(self, slices: [[u16]], crop: Crop, end: Int) -> Bool {
   every z, lines in slices { @above(z).is_shown(lines, crop, end) }
 }
 
@@ -572,25 +574,25 @@ inline fn put_tile(tile: Tile, column: Int, edit lines: Lines) {
 }
 
 // Adds a brick's tile to its batch.
-inline fn collect<stride>(tile: Tile, n: Size, edit lines: Lines, cut: ProofOnly<Cut>) {
+inline fn collect<stride>(tile: Tile, n: Size, edit lines: Lines, slice: ProofOnly<StripSlice>) {
   spec first = n - n % batch_size
-  proved require cut.stride == stride and cut.is_collected(lines, first, n)
+  proved require slice.stride == stride and slice.is_collected(lines, first, n)
   proved require every row in 0..2 {
     is_tile_row<stride>(
       tile[row],
       row,
-      cut.position,
-      Stored.at(cut.bricks.entries, cut.bricks.bodies, n),
-      cut.quantizer,
+      slice.position,
+      Stored.at(slice.bricks.entries, slice.bricks.bodies, n),
+      slice.quantizer,
     )
   }
 
-  claim cut.is_collected(lines, first, n + 1)
+  claim slice.is_collected(lines, first, n + 1)
 
   put_tile(tile, n % batch_size, edit lines)
   prove every line in 0..brick_side {
     every x in 0..8 {
-      cut.gives(8 * n + x, line, tile[line / 2 % 2][line / 4 * 16 + line % 2 * 8 + x])
+      slice.gives(8 * n + x, line, tile[line / 2 % 2][line / 4 * 16 + line % 2 * 8 + x])
     }
   } by {
     (row, k) = (line / 2 % 2, line / 4 * 16 + line % 2 * 8 + x)
@@ -600,29 +602,34 @@ inline fn collect<stride>(tile: Tile, n: Size, edit lines: Lines, cut: ProofOnly
       stride,
       x,
       line,
-      cut.position,
-      Stored.at(cut.bricks.entries, cut.bricks.bodies, n),
-      cut.quantizer,
+      slice.position,
+      Stored.at(slice.bricks.entries, slice.bricks.bodies, n),
+      slice.quantizer,
     )
   }
 }
 
 // The same for its four tiles across z.
-inline fn collect_four(rows: [Row; 8], n: Size, edit lines: [Lines; 4], cut: ProofOnly<Cut>) {
+inline fn collect_four(
+  rows: [Row; 8],
+  n: Size,
+  edit lines: [Lines; 4],
+  slice: ProofOnly<StripSlice>,
+) {
   spec first = n - n % batch_size
-  spec stored = Stored.at(cut.bricks.entries, cut.bricks.bodies, n)
-  proved require cut.stride == 16
-    and every z in 0..4 { cut.above(z).is_collected(lines[z], first, n) }
+  spec stored = Stored.at(slice.bricks.entries, slice.bricks.bodies, n)
+  proved require slice.stride == 16
+    and every z in 0..4 { slice.above(z).is_collected(lines[z], first, n) }
   proved require every row in 0..8 {
-    is_tile_row<16>(rows[row], row % 2, cut.position + row / 2, stored, cut.quantizer)
+    is_tile_row<16>(rows[row], row % 2, slice.position + row / 2, stored, slice.quantizer)
   }
 
-  claim every z in 0..4 { cut.above(z).is_collected(lines[z], first, n + 1) }
+  claim every z in 0..4 { slice.above(z).is_collected(lines[z], first, n + 1) }
 
-  collect<16>([rows[0], rows[1]], n, edit lines[0], proof_only(cut.above(0)))
-  collect<16>([rows[2], rows[3]], n, edit lines[1], proof_only(cut.above(1)))
-  collect<16>([rows[4], rows[5]], n, edit lines[2], proof_only(cut.above(2)))
-  collect<16>([rows[6], rows[7]], n, edit lines[3], proof_only(cut.above(3)))
+  collect<16>([rows[0], rows[1]], n, edit lines[0], proof_only(slice.above(0)))
+  collect<16>([rows[2], rows[3]], n, edit lines[1], proof_only(slice.above(1)))
+  collect<16>([rows[4], rows[5]], n, edit lines[2], proof_only(slice.above(2)))
+  collect<16>([rows[6], rows[7]], n, edit lines[3], proof_only(slice.above(3)))
 }
 
 // Copies what's wanted of the batch that starts with the tile `first`.
@@ -677,22 +684,22 @@ pub simd fn decode_slice<stride>(
   edit output: [u16],
 ) {
   proved require brick.are_valid(bricks.entries, bricks.bodies) and crop.fits(bricks, output.size)
-  spec cut = Cut { bricks, stride, position, quantizer }
+  spec slice = StripSlice { bricks, stride, position, quantizer }
   claim never panics
-  claim cut.is_shown(output, crop, crop.left + crop.width)
+  claim slice.is_shown(output, crop, crop.left + crop.width)
 
   var lines: Lines = [[0; line_size]; brick_side], spare = [u8(0); window_size], at: Size = 0
   count = bricks.entries.size / entry_size
   for first in 0..count by batch_size {
     invariant at == offset_at(bricks.entries, min(first, count))
-      and cut.is_shown(output, crop, first * brick_side)
+      and slice.is_shown(output, crop, first * brick_side)
 
     for column in first..min(first + batch_size, count) {
-      invariant at == offset_at(bricks.entries, column) and cut.is_collected(lines, first, column)
+      invariant at == offset_at(bricks.entries, column) and slice.is_collected(lines, first, column)
 
       crop.prefetch(column, output)
       tile = next_tile<stride>(bricks, column, position, quantizer, edit at, edit spare)
-      collect<stride>(tile, column, edit lines, proof_only(cut))
+      collect<stride>(tile, column, edit lines, proof_only(slice))
     }
 
     crop.deliver(lines, first, edit output)
@@ -713,9 +720,9 @@ pub simd fn decode_half(
   require 0 <= half < 2
   proved require brick.are_valid(bricks.entries, bricks.bodies) and crop.fits(bricks, a.size)
   proved require b.size == a.size and c.size == a.size and d.size == a.size
-  spec cut = Cut { bricks, stride: 16, position: 4 * half, quantizer }
+  spec slice = StripSlice { bricks, stride: 16, position: 4 * half, quantizer }
   claim never panics
-  claim cut.are_shown([a, b, c, d], crop, crop.left + crop.width)
+  claim slice.are_shown([a, b, c, d], crop, crop.left + crop.width)
 
   var lines: [Lines; 4] = [[[0; line_size]; brick_side]; 4]
   var spare = [u8(0); window_size], at: Size = 0
@@ -733,7 +740,7 @@ pub simd fn decode_half(
       crop.prefetch(column, d)
       rows = next_tiles(bricks, column, half, quantizer, edit at, edit spare)
       prove column - column % batch_size == first
-      collect_four(rows, column, edit lines, proof_only(cut))
+      collect_four(rows, column, edit lines, proof_only(slice))
     }
 
     spec before = [a[..], b[..], c[..], d[..]]
@@ -742,10 +749,10 @@ pub simd fn decode_half(
     crop.deliver(lines[2], first, edit c)
     crop.deliver(lines[3], first, edit d)
     proof {
-      batch_is_shown(cut.above(0), crop, a, before[0], lines[0], first, end)
-      batch_is_shown(cut.above(1), crop, b, before[1], lines[1], first, end)
-      batch_is_shown(cut.above(2), crop, c, before[2], lines[2], first, end)
-      batch_is_shown(cut.above(3), crop, d, before[3], lines[3], first, end)
+      batch_is_shown(slice.above(0), crop, a, before[0], lines[0], first, end)
+      batch_is_shown(slice.above(1), crop, b, before[1], lines[1], first, end)
+      batch_is_shown(slice.above(2), crop, c, before[2], lines[2], first, end)
+      batch_is_shown(slice.above(3), crop, d, before[3], lines[3], first, end)
     }
   }
 }

@@ -62,7 +62,7 @@ pub type Writer {
 
   // What the trailer needs.
   layer_stamps: List<u32> = [],
-  index: List<u8> = [],
+  entries: List<u8> = [],
   counts: List<Int>,
 
   // How many slices have been added, and the first slice of the next layer.
@@ -292,9 +292,9 @@ fn Writer.add_layer(edit self, edit output: List<u8>) {
   }
 
   @layer_stamps.push(stamp)
-  add_entries(planned, edit @index)
+  add_entries(planned, edit @entries)
   @written = proof_only(@written + output[start..])
-  proof layer_is_written(work, was.index, was.written, output[start..], @bands.size)
+  proof layer_is_written(work, was.entries, was.written, output[start..], @bands.size)
   forget_layer(z, edit @bands, volume)
   @next_z += brick_side
   proof next_layer_is_due(self, was)
@@ -402,10 +402,10 @@ inline fn stamp_band(stamp: u32, plan: Plan, edit bodies: [u8], work: ProofOnly<
   stamps.apply(stamp, plan.entries, edit bodies)
 }
 
-inline fn add_entries(planned: [Plan], edit index: List<u8>) {
-  claim index == old index + entries_of(planned, planned.size)
+inline fn add_entries(planned: [Plan], edit entries: List<u8>) {
+  claim entries == old entries + entries_of(planned, planned.size)
 
-  for plan in planned { index.extend(plan.entries) }
+  for plan in planned { entries.extend(plan.entries) }
 }
 
 inline fn forget_layer(z: Size, edit all_bands: [Band], volume: ProofOnly<Volume>) {
@@ -418,5 +418,5 @@ inline fn forget_layer(z: Size, edit all_bands: [Band], volume: ProofOnly<Volume
 pub fn Writer.into_trailer(take self) -> List<u8> {
   claim @has_trailer(result)
 
-  format.trailer(format.uncut_header(@shape, @settings), @layer_stamps, @index, @counts)
+  format.trailer(format.uncut_header(@shape, @settings), @layer_stamps, @entries, @counts)
 }

@@ -23,7 +23,7 @@ fn expect_every_read_is_right(damaged: DamagedFile, whole: Volume, seed: u64, st
         expect viewer.slice(axis, position, fetch) fails :bad_brick(named)
       } else {
         image = scan.slice(axis, position)
-        expect image.voxels == box.cut_from(whole)
+        expect image.voxels == box.voxels_in(whole)
         expect scan.index.slice(axis, position, fetch) == image
         expect viewer.slice(axis, position, fetch) == image
       }

@@ -25,7 +25,7 @@ test "a box is decoded from the bodies that it touches, fetched once each, and n
     box = any_box(shape, edit rng)
     var storage = Storage { file }
     voxels = scan.index.region(box.corner, box.shape, (at, size) => storage.fetch(at, size))
-    expect voxels == box.cut_from(whole)
+    expect voxels == box.voxels_in(whole)
     storage.expect_fetched_once_each(box.touched(bodies))
   }
 }

@@ -44,7 +44,7 @@ test "a box has the model's levels and the original's sides, however it's read" 
     window,
     (at, size) => fetch_from(file, at, size),
   ) == grey
-  for at, density in box.cut_from(original) {
+  for at, density in box.voxels_in(original) {
     expect grey.thresholds.count(level => grey.voxels[at] >= level)
       == thresholds.count(threshold => density >= threshold)
   }

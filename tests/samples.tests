@@ -107,6 +107,6 @@ pub fn Box.touched(self, bodies: [Body]) -> List<Body> {
   })
 }
 
-pub fn Box.cut_from(self, whole: Volume) -> List<u16> {
+pub fn Box.voxels_in(self, whole: Volume) -> List<u16> {
   model.points(@corner, @shape).map(p => whole.at(p))
 }

@@ -15,8 +15,8 @@ pub spec fn Writer.is_in_step(self) -> Bool {
 
 pub spec fn Writer.has_trailer(self, trailer: [u8]) -> Bool {
   start = format.stamp_size * @layer_stamps.size
-  trailer.size == start + @index.size + 8 * @counts.size + 4
-    and trailer[start..start + @index.size] == @index
+  trailer.size == start + @entries.size + 8 * @counts.size + 4
+    and trailer[start..start + @entries.size] == @entries
 }
 
 // So what's left of the scan is whole slices too.
@@ -49,11 +49,11 @@ proof fn voxel_is_in_its_brick(shape: Shape, x: Int, y: Int, z: Int) {
 proof fn scan_is_kept(writer: Writer, scan: StoredScan) {
   spec (shape, source) = (writer.shape, writer.source())
 
-  require source.has_bricks(writer.index, writer.written, 0),
-    writer.index.size == shape.bricks() * entry_size
+  require source.has_bricks(writer.entries, writer.written, 0),
+    writer.entries.size == shape.bricks() * entry_size
   require writer.quantizer.is_for(writer.settings), scan.quantizer.is_for(writer.settings)
   require scan.shape == shape,
-    scan.entries == writer.index,
+    scan.entries == writer.entries,
     writer.written.is_prefix_of(scan.bodies)
 
   claim scan.keeps(source.volume, source.margin)
@@ -67,8 +67,8 @@ proof fn scan_is_kept(writer: Writer, scan: StoredScan) {
   } by {
     number = (z / 8 * shape.in_column() + y / 8) * shape.in_row() + x / 8
     voxel_is_in_its_brick(shape, x, y, z)
-    brick.brick_stays(writer.index, writer.written, scan.entries, scan.bodies, number)
-    stored = Stored.at(writer.index, writer.written, number)
+    brick.brick_stays(writer.entries, writer.written, scan.entries, scan.bodies, number)
+    stored = Stored.at(writer.entries, writer.written, number)
     prove source.is_kept(stored, number)
     prove stored.keeps(x, y, z, source.volume, source.margin, source.quantizer)
   }
@@ -79,8 +79,8 @@ proof fn all_is_written(writer: Writer) {
 
   require writer.is_in_step(), writer.taken.size == shape.volume()
 
-  claim writer.source().has_bricks(writer.index, writer.written, 0)
-    and writer.index.size == shape.bricks() * entry_size
+  claim writer.source().has_bricks(writer.entries, writer.written, 0)
+    and writer.entries.size == shape.bricks() * entry_size
   claim writer.volume() == Volume.of(shape, writer.taken)
     and writer.quantizer.is_for(writer.settings)
 

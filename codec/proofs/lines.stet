@@ -39,7 +39,7 @@ proof fn uniform_brick_gives_base<stride>(bricks: Bricks, n: Int, quantizer: Qua
 }
 
 // Whether a batch's lines have the tiles of the bricks from `first` up to `end`.
-spec fn Cut.is_collected(self, lines: Lines, first: Int, end: Int) -> Bool {
+spec fn StripSlice.is_collected(self, lines: Lines, first: Int, end: Int) -> Bool {
   opaque
   first <= end <= first + batch_size and every line in 0..brick_side {
     every x in 0..8 * (end - first) { @gives(8 * first + x, line, lines[line][x]) }
@@ -67,7 +67,7 @@ spec fn Crop.is_delivered(
 }
 
 proof fn batch_is_shown(
-  cut: Cut,
+  slice: StripSlice,
   crop: Crop,
   output: [u16],
   before: [u16],
@@ -75,11 +75,11 @@ proof fn batch_is_shown(
   first: Int,
   end: Int,
 ) {
-  require cut.is_shown(before, crop, first * brick_side), cut.is_collected(lines, first, end)
+  require slice.is_shown(before, crop, first * brick_side), slice.is_collected(lines, first, end)
   require end == first + batch_size or 8 * end >= crop.left + crop.width
   require crop.is_delivered(output, before, lines, first, output.size)
-  claim cut.is_shown(output, crop, (first + batch_size) * brick_side)
+  claim slice.is_shown(output, crop, (first + batch_size) * brick_side)
   claim if 8 * (first + batch_size) >= crop.left + crop.width {
-    cut.is_shown(output, crop, crop.left + crop.width)
+    slice.is_shown(output, crop, crop.left + crop.width)
   }
 }

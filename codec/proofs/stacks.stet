@@ -73,9 +73,9 @@ proof fn strip_is_given(section: Section, n: Int, lines: [u16]) {
     0 <= n < section.sheet.size,
     lines.size == stack.start(n + 1) - stack.start(n)
 
-  spec (cut, crop) = (section.cut(section.sheet[n]), stack.crop_of(n))
+  spec (slice, crop) = (section.in_strip(section.sheet[n]), stack.crop_of(n))
 
-  require cut.is_shown(lines, crop, crop.left + crop.width)
+  require slice.is_shown(lines, crop, crop.left + crop.width)
 
   claim section.gives_all(stack.start(n), lines)
 

@@ -94,8 +94,8 @@ spec fn Writer.has_written(self) -> Bool {
     and @added <= @shape.z
     and (@next_z < @shape.z or @added == @shape.z)
     and @quantizer.is_for(@settings)
-    and @index.size == @next_z / 8 * @shape.in_column() * @shape.in_row() * entry_size
-    and @source().has_bricks(@index, @written, 0)
+    and @entries.size == @next_z / 8 * @shape.in_column() * @shape.in_row() * entry_size
+    and @source().has_bricks(@entries, @written, 0)
     and @stored.size == min(@added, 8 + @settings.margin)
 }
 
@@ -154,7 +154,7 @@ proof fn slice_is_taken_in(writer: Writer, was: Writer, slice: [u16]) {
   require writer.added == z + 1,
     writer.seen == was.seen + [slice],
     writer.next_z == was.next_z,
-    writer.index == was.index,
+    writer.entries == was.entries,
     writer.written == was.written
   require writer.stored.size == min(z + 1, depth),
     every i, stored in was.stored { i == z % depth or writer.stored[i] == stored }
@@ -167,10 +167,10 @@ proof fn slice_is_taken_in(writer: Writer, was: Writer, slice: [u16]) {
 
   claim writer.is_up_to_date()
 
-  prove every n in 0..was.index.size / entry_size {
-    writer.source().is_kept(Stored.at(was.index, was.written, n), n)
+  prove every n in 0..was.entries.size / entry_size {
+    writer.source().is_kept(Stored.at(was.entries, was.written, n), n)
   } by {
-    brick_stays_kept(was.source(), writer.source(), Stored.at(was.index, was.written, n), n)
+    brick_stays_kept(was.source(), writer.source(), Stored.at(was.entries, was.written, n), n)
   }
 
   prove writer.volume().picture(z) == picture and writer.holds(z)
@@ -357,24 +357,25 @@ proof fn bands_follow_on(work: Work, n: Int) {
     == min(n * height / 8, shape.in_column()) + (band.to_y - band.from_y + 7) / 8
 }
 
-proof fn layer_is_written(work: Work, index: [u8], written: [u8], bodies: [u8], count: Int) {
+proof fn layer_is_written(work: Work, entries: [u8], written: [u8], bodies: [u8], count: Int) {
   require work.is_planned(),
     0 <= count <= work.bands.size,
     every n in 0..work.bands.size { work.is_packed(n, bodies) }
-  require index.size == work.first_brick(0) * entry_size,
-    work.source().has_bricks(index, written, 0)
+  require entries.size == work.first_brick(0) * entry_size,
+    work.source().has_bricks(entries, written, 0)
 
-  spec all = index + entries_of(work.planned, count)
+  spec all = entries + entries_of(work.planned, count)
   claim work.offset(count) <= bodies.size and all.size == work.first_brick(count) * entry_size
   claim work.source().has_bricks(all, written + bodies[..work.offset(count)], 0)
 
   decreases count
 
   if count > 0 {
-    layer_is_written(work, index, written, bodies, count - 1)
+    layer_is_written(work, entries, written, bodies, count - 1)
     bands_follow_on(work, count - 1)
     (start, end) = (work.offset(count - 1), work.offset(count))
-    (earlier, own) = (index + entries_of(work.planned, count - 1), work.planned[count - 1].entries)
+    (earlier, own) =
+      (entries + entries_of(work.planned, count - 1), work.planned[count - 1].entries)
     bricks_join(work.source(), earlier, written + bodies[..start], own, bodies[start..end])
   }
 }
@@ -389,8 +390,8 @@ proof fn next_layer_is_due(writer: Writer, was: Writer) {
     writer.added == was.added,
     writer.seen == was.seen,
     writer.stored == was.stored
-  require writer.index.size == (z / 8 + 1) * shape.in_column() * shape.in_row() * entry_size,
-    writer.source().has_bricks(writer.index, writer.written, 0)
+  require writer.entries.size == (z / 8 + 1) * shape.in_column() * shape.in_row() * entry_size,
+    writer.source().has_bricks(writer.entries, writer.written, 0)
   require writer.bands.size == was.bands.size,
     every n, band in writer.bands { has_moved_on(band, was.bands[n], was.volume(), z) }
 
