@@ -31,11 +31,11 @@ pub type Band {
   pub readonly to_y: Size,
   pub readonly margin: Size,
 
-  // Each of these is a ring of levels in z. A level has the blocks that are in the lower half of
+  // Each of these is a ring of slots in z. A slot has the blocks that are in the lower half of
   // their bricks in y, and then those in the upper half. Level n of `blocks` starts at slice 4n.
   blocks: ExtremesList = ExtremesList(0),
 
-  // A level of this is a run of slices that no reach begins or ends in, so that a slice is only
+  // A slot of this is a run of slices that no reach begins or ends in, so that a slice is only
   // ever added to one. Level n starts at slice n * reach_depth - margin.
   reaches: ExtremesList = ExtremesList(0),
 }
@@ -51,8 +51,8 @@ pub fn Band.new(shape: Shape, from_y: Size, to_y: Size, margin: u16) -> Band {
     and result.margin == margin
 
   var band = Band { shape, from_y, to_y, margin }
-  band.blocks = ExtremesList(band.block_levels() * 2 * band.half_size())
-  band.reaches = ExtremesList(band.reach_levels() * 2 * band.half_size())
+  band.blocks = ExtremesList(band.block_slots() * 2 * band.half_size())
+  band.reaches = ExtremesList(band.reach_slots() * 2 * band.half_size())
   band
 }
 
@@ -62,21 +62,21 @@ pub inline fn Band.brick_count(self) -> Size {
   @bricks_in_row() * (@to_y - @from_y).ceil_div(brick_side)
 }
 
-// Each half of a level has room for a whole row of lanes after its last block.
+// Each half of a slot has room for a whole row of lanes after its last block.
 inline fn Band.half_size(self) -> Size { (2 * @brick_count()).round_up(lanes) + lanes }
 
 // A margin that's wider than the scan reaches no further than one that's as wide.
 inline fn Band.margin_z(self) -> Size { min(@margin, @shape.z) }
 
-inline fn Band.block_levels(self) -> Size { (brick_side + @margin_z()).ceil_div(block_side) }
+inline fn Band.block_slots(self) -> Size { (brick_side + @margin_z()).ceil_div(block_side) }
 
 inline fn Band.reach_depth(self) -> Size {
   if @margin_z() % 2 == 0 { 4 } else { 2 }
 }
 
-inline fn Band.reach_levels(self) -> Size { (brick_side + 2 * @margin_z()) / @reach_depth() }
+inline fn Band.reach_slots(self) -> Size { (brick_side + 2 * @margin_z()) / @reach_depth() }
 
-// Returns where a row of blocks starts in a level.
+// Returns where a row of blocks starts in a slot.
 inline fn Band.place_of(self, block_row: Size) -> Size {
   block_row % 2 * @half_size() + block_row / 2 * 2 * @bricks_in_row()
 }
@@ -175,11 +175,11 @@ pub spec fn is_stored(stored: [u16], picture: Picture, from_y: Int, to_y: Int) -
 
 // Whether the extremes of the blocks, and of their reaches, include those of slice `z`.
 pub spec fn Band.has_blocks(self, picture: Picture, z: Int) -> Bool {
-  @has_rows(@blocks, @block_level(z), picture, 0, @block_rows())
+  @has_rows(@blocks, @block_slot(z), picture, 0, @block_rows())
 }
 
 pub spec fn Band.has_reaches(self, picture: Picture, z: Int) -> Bool {
-  @has_rows(@reaches, @reach_level(z), picture, @margin, @block_rows())
+  @has_rows(@reaches, @reach_slot(z), picture, @margin, @block_rows())
 }
 
 // Whether it's the same band as another, and has seen all that it has.
@@ -201,11 +201,11 @@ pub simd fn Band.add_slice(edit self, slice: [u16], z: Size, edit stored: [u16])
   claim @covers(old self) and @has_blocks(picture, z) and @has_reaches(picture, z)
   claim is_stored(stored, picture, @from_y, @to_y)
 
-  block_level = z / block_side % @block_levels() * 2 * @half_size()
-  reach_level = (z + @margin_z()) / @reach_depth() % @reach_levels() * 2 * @half_size()
+  block_slot = z / block_side % @block_slots() * 2 * @half_size()
+  reach_slot = (z + @margin_z()) / @reach_depth() % @reach_slots() * 2 * @half_size()
   spec was = self
-  prove block_level == was.block_level(z) * 2 * was.half()
-    and reach_level == was.reach_level(z) * 2 * was.half()
+  prove block_slot == was.block_slot(z) * 2 * was.half()
+    and reach_slot == was.reach_slot(z) * 2 * was.half()
 
   (size, margin) = (@shape.x.round_up(block_side * lanes) + lanes, min(@margin, @shape.x))
   var columns = Columns {
@@ -216,8 +216,8 @@ pub simd fn Band.add_slice(edit self, slice: [u16], z: Size, edit stored: [u16])
 
   for row in 0..(@to_y - @from_y).ceil_div(block_side) {
     invariant @covers(was) and columns.margin == margin
-    invariant was.has_rows(@blocks, was.block_level(z), picture, 0, row)
-    invariant was.has_rows(@reaches, was.reach_level(z), picture, was.margin, row)
+    invariant was.has_rows(@blocks, was.block_slot(z), picture, 0, row)
+    invariant was.has_rows(@reaches, was.reach_slot(z), picture, was.margin, row)
 
     spec before = stored
     spec earlier = self
@@ -225,23 +225,14 @@ pub simd fn Band.add_slice(edit self, slice: [u16], z: Size, edit stored: [u16])
     @read_block_row(slice, y, edit columns, edit stored[start..])
     proof one_more_stored_row(stored, before, picture, was.from_y, was.to_y, row)
 
-    @add_block_row(columns, block_level, reach_level, row)
+    @add_block_row(columns, block_slot, reach_slot, row)
     proof {
-      one_more_row(
-        was,
-        @blocks,
-        earlier.blocks,
-        was.block_level(z),
-        columns.blocks,
-        picture,
-        0,
-        row,
-      )
+      one_more_row(was, @blocks, earlier.blocks, was.block_slot(z), columns.blocks, picture, 0, row)
       one_more_row(
         was,
         @reaches,
         earlier.reaches,
-        was.reach_level(z),
+        was.reach_slot(z),
         columns.reaches,
         picture,
         was.margin,
@@ -251,21 +242,21 @@ pub simd fn Band.add_slice(edit self, slice: [u16], z: Size, edit stored: [u16])
   }
 }
 
-// Adds the extremes of a row of blocks to the levels that start at the given places.
+// Adds the extremes of a row of blocks to the slots that start at the given places.
 inline fn Band.add_block_row(
   edit self,
   columns: Columns,
-  block_level: Int,
-  reach_level: Int,
+  block_slot: Int,
+  reach_slot: Int,
   row: Size,
 ) {
   spec was = old self
   spec blocks = (was.shape.x + 3) / 4
   claim @covers(was)
-  claim has_columns(@blocks, block_level + was.row_start(row), columns.blocks, 0, blocks)
+  claim has_columns(@blocks, block_slot + was.row_start(row), columns.blocks, 0, blocks)
   claim has_columns(
     @reaches,
-    reach_level + was.row_start(row),
+    reach_slot + was.row_start(row),
     columns.reaches,
     columns.margin,
     blocks,
@@ -277,10 +268,10 @@ inline fn Band.add_block_row(
   for first in 0..count by lanes {
     invariant @covers(was)
 
-    @blocks.prefetch(block_level + next_place + first)
-    @reaches.prefetch(reach_level + next_place + first)
-    include_blocks(columns.blocks, first, count, 0, block_level + place, edit @blocks)
-    include_blocks(columns.reaches, first, count, margin, reach_level + place, edit @reaches)
+    @blocks.prefetch(block_slot + next_place + first)
+    @reaches.prefetch(reach_slot + next_place + first)
+    include_blocks(columns.blocks, first, count, 0, block_slot + place, edit @blocks)
+    include_blocks(columns.reaches, first, count, margin, reach_slot + place, edit @reaches)
   }
 }
 
@@ -291,13 +282,13 @@ inline fn include_blocks(
   count: Size,
   margin: Size,
   start: Int,
-  edit level: ExtremesList,
+  edit slot: ExtremesList,
 ) {
-  proved require first < count and has_columns(level, start, columns, margin, first)
-  claim level.covers(old level)
-    and has_columns(level, start, columns, margin, min(first + lanes, count))
+  proved require first < count and has_columns(slot, start, columns, margin, first)
+  claim slot.covers(old slot)
+    and has_columns(slot, start, columns, margin, min(first + lanes, count))
 
-  level.include(start + first, by_blocks(columns, first, count, margin))
+  slot.include(start + first, by_blocks(columns, first, count, margin))
 }
 
 // Stores the four lines of a slice that start at `y`, and finds the extremes of their columns.
@@ -571,44 +562,44 @@ pub spec fn has_block(
 // Returns the extremes of the nth group in the layer that starts at slice `z`. Every slice that's
 // within the margin of the layer has to be in.
 pub inline fn Band.group(self, n: Size, z: Size) -> Group {
-  claim @has_levels(result, n, z)
+  claim @has_slots(result, n, z)
 
   blocks = four(
-    quarter => @level_at(@blocks, (z / block_side + quarter / 2) % @block_levels(), quarter % 2, n)
+    quarter => @slot_at(@blocks, (z / block_side + quarter / 2) % @block_slots(), quarter % 2, n)
   )
 
-  // `start` is how far a level starts after the reach of the layer's lower half does.
-  (depth, levels) = (@reach_depth(), @reach_levels())
+  // `start` is how far a slot starts after the reach of the layer's lower half does.
+  (depth, slots) = (@reach_depth(), @reach_slots())
   has_upper_half = z + block_side < @shape.z
-  var reaches = [Extremes.empty(); 4], level = z / depth % levels
-  prove depth == @depth() and levels == @levels()
-  for count in 0..levels {
-    invariant level == (z / depth + count) % levels
+  var reaches = [Extremes.empty(); 4], slot = z / depth % slots
+  prove depth == @depth() and slots == @slots()
+  for count in 0..slots {
+    invariant slot == (z / depth + count) % slots
 
     start = count * depth
-    found = [@level_at(@reaches, level, 0, n), @level_at(@reaches, level, 1, n)]
+    found = [@slot_at(@reaches, slot, 0, n), @slot_at(@reaches, slot, 1, n)]
     spec was = reaches
     for half_y in 0..2 {
       if start < block_side + 2 * @margin_z() { reaches[half_y].include(found[half_y]) }
       if start >= block_side and has_upper_half { reaches[half_y + 2].include(found[half_y]) }
     }
 
-    prove @has_level(reaches, n, z, count)
-    prove every done in 0..count { @has_level(reaches, n, z, done) } by {
-      level_stays(self, reaches, was, n, z, done)
+    prove @has_slot(reaches, n, z, count)
+    prove every done in 0..count { @has_slot(reaches, n, z, done) } by {
+      slot_stays(self, reaches, was, n, z, done)
     }
 
-    level = if level + 1 < levels { level + 1 } else { 0 }
+    slot = if slot + 1 < slots { slot + 1 } else { 0 }
   }
 
   Group { blocks, reaches }
 }
 
-// Returns the lanes of the nth group in one half of a level.
-inline fn Band.level_at(self, ring: ExtremesList, level: Size, half_y: Int, n: Size) -> Extremes {
-  claim @is_level(result, ring, level, half_y, n)
+// Returns the lanes of the nth group in one half of a slot.
+inline fn Band.slot_at(self, ring: ExtremesList, slot: Size, half_y: Int, n: Size) -> Extremes {
+  claim @is_slot(result, ring, slot, half_y, n)
 
-  ring.at((2 * level + half_y) * @half_size() + n * lanes)
+  ring.at((2 * slot + half_y) * @half_size() + n * lanes)
 }
 
 // Forgets what the layers after the one at `z` don't need, to make room for more slices.
@@ -620,14 +611,8 @@ pub fn Band.forget_layer(edit self, z: Size, volume: ProofOnly<Volume>) {
   }
 
   size = 2 * @half_size()
-  forget_levels(z / block_side, 2, @block_levels(), size, edit @blocks)
-  forget_levels(
-    z / @reach_depth(),
-    brick_side / @reach_depth(),
-    @reach_levels(),
-    size,
-    edit @reaches,
-  )
+  forget_slots(z / block_side, 2, @block_slots(), size, edit @blocks)
+  forget_slots(z / @reach_depth(), brick_side / @reach_depth(), @reach_slots(), size, edit @reaches)
   proof {
     if was.is_ready(volume, z) and z + brick_side < was.shape.z {
       later_slices_stay(self, was, volume, z)
@@ -635,21 +620,15 @@ pub fn Band.forget_layer(edit self, z: Size, volume: ProofOnly<Volume>) {
   }
 }
 
-// Empties `count` levels of a ring, from `first` on.
-inline fn forget_levels(
-  first: Size,
-  count: Size,
-  levels: Size,
-  size: Size,
-  edit ring: ExtremesList,
-) {
-  proved require levels > 0
-  claim are_kept(ring, old ring, first, count, levels, size)
+// Empties `count` slots of a ring, from `first` on.
+inline fn forget_slots(first: Size, count: Size, slots: Size, size: Size, edit ring: ExtremesList) {
+  proved require slots > 0
+  claim are_kept(ring, old ring, first, count, slots, size)
 
   for n in 0..count {
-    invariant are_kept(ring, old ring, first, n, levels, size)
+    invariant are_kept(ring, old ring, first, n, slots, size)
 
-    start = (first + n) % levels * size
+    start = (first + n) % slots * size
     ring.empty_out(start, start + size)
   }
 }

@@ -60,10 +60,10 @@ test "densities that fit in one cell become their middle, and take no bits" {
 
 test "any densities keep their side and their tolerance" (
   block: [u16; block_volume],
-  levels: Set<u16>,
+  threshold_set: Set<u16>,
   tolerance: u16,
 ) {
-  expect_rules_hold(levels.keys().sorted(), tolerance, block)
+  expect_rules_hold(threshold_set.keys().sorted(), tolerance, block)
 }
 
 test "densities among crowded thresholds at each end of the range keep their side and tolerance" {

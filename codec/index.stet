@@ -1,6 +1,6 @@
 // What a reader keeps in memory: a scan's description, and where to find each brick.
 
-part counts, cuts, levels, proofs/cuts, proofs/regions, proofs/strips, regions, slices, strips
+part counts, cuts, grey_regions, proofs/cuts, proofs/regions, proofs/strips, regions, slices, strips
 
 import parallel
 import ./brick {

@@ -19,8 +19,11 @@ test "thresholds that don't rise, tolerances out of order and a margin of 0 are 
   expect Settings { ..usual, margin: 0 }.check() fails :no_margin
 }
 
-test "a tally agrees with counting one voxel at a time" (voxels: List<u16>, levels: Set<u16>) {
-  thresholds = levels.keys().sorted()
+test "a tally agrees with counting one voxel at a time" (
+  voxels: List<u16>,
+  threshold_set: Set<u16>,
+) {
+  thresholds = threshold_set.keys().sorted()
   var counts = List.filled(thresholds.size + 1, 0), expected = List.filled(thresholds.size + 1, 0)
   tally(voxels, thresholds, edit counts)
   for density in voxels { expected[material_of(density, thresholds)] += 1 }

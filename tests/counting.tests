@@ -35,12 +35,12 @@ test "densities on and beside any thresholds are counted exactly, under any tole
   x: SmallSide,
   y: SmallSide,
   z: SmallSide,
-  levels: Set<u16>,
+  threshold_set: Set<u16>,
   tolerances: (u16, u16),
   seed: u64,
 ) {
   chosen = Settings {
-    thresholds: levels.keys().sorted(),
+    thresholds: threshold_set.keys().sorted(),
     fine_tolerance: min(tolerances.0, tolerances.1),
     coarse_tolerance: max(tolerances.0, tolerances.1),
   }

@@ -35,10 +35,10 @@ test "cutting again and again changes no density, and gives the bytes of one str
   y: Side,
   z: Side,
   share: Share,
-  levels: Set<u8>,
+  threshold_set: Set<u8>,
   seed: u64,
 ) {
-  chosen = Settings { ..settings, thresholds: levels.keys().sorted().map(n => 10 * u16(n)) }
+  chosen = Settings { ..settings, thresholds: threshold_set.keys().sorted().map(n => 10 * u16(n)) }
   original = patchwork_volume(Shape { x, y, z }, share, seed)
   source = fossil.compress(original.shape, original.voxels, chosen)
   full = Scan.open(source)

@@ -45,14 +45,14 @@ test "any densities keep the rules, under any settings" (
   y: SmallSide,
   z: SmallSide,
   palette: [u16; 6],
-  levels: Set<u16>,
+  threshold_set: Set<u16>,
   tolerances: (u16, u16),
   seed: u64,
 ) {
   var rng = random.new(seed)
   volume = model.volume_of(Shape { x, y, z }, p => palette[(p.x / 6 + rng.below(2) * p.z) % 6])
   settings = Settings {
-    thresholds: levels.keys().sorted(),
+    thresholds: threshold_set.keys().sorted(),
     fine_tolerance: min(tolerances.0, tolerances.1),
     coarse_tolerance: max(tolerances.0, tolerances.1),
   }

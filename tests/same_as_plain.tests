@@ -82,7 +82,7 @@ test "blocks of any width are the same as in the plain version, under any settin
   x: SmallSide,
   y: SmallSide,
   z: SmallSide,
-  levels: Set<u16>,
+  threshold_set: Set<u16>,
   seed: u64,
 ) {
   // Each block's densities are spread over a different range.
@@ -96,7 +96,7 @@ test "blocks of any width are the same as in the plain version, under any settin
 
   coarse = rng.below(1 << rng.below(17))
   settings = Settings {
-    thresholds: levels.keys().sorted(),
+    thresholds: threshold_set.keys().sorted(),
     fine_tolerance: u16(coarse >> rng.below(17)),
     coarse_tolerance: u16(coarse),
     margin: u16(1 + rng.below(3)),
@@ -109,7 +109,7 @@ type Width = Int where 0 <= it <= 16
 
 test "a forged brick decodes as in the plain version, even with codes past the highest density" (
   grids: [(Width, Bool, u16); 8],
-  levels: Set<u16>,
+  threshold_set: Set<u16>,
   seed: u64,
 ) {
   var rng = random.new(seed), body = List<u8>()
@@ -122,9 +122,9 @@ test "a forged brick decodes as in the plain version, even with codes past the h
 
   // It takes the place of the one brick in a uniform scan, whose trailer starts with its stamp.
   shape = Shape { x: 8, y: 8, z: 8 }
-  settings = Settings { ..specimen.settings, thresholds: levels.keys().sorted() }
+  settings = Settings { ..specimen.settings, thresholds: threshold_set.keys().sorted() }
   uniform = fossil.compress(shape, [0; 512], settings)
-  header = uniform[..30 + 2 * levels.size]
+  header = uniform[..30 + 2 * threshold_set.size]
   var trailer = copy uniform[header.size..uniform.size - 4]
   body.put_le32(crc.crc32c(0, body) ^ trailer.load_le32(0))
   trailer[4] = 128

@@ -100,7 +100,7 @@ proof fn brick_is_there(input: Input, found: Group, group: Group, number: Int) {
 
   require input.is_ready(),
     0 <= number < band.bricks(),
-    band.has_levels(found, number / group_size, layer.z),
+    band.has_slots(found, number / group_size, layer.z),
     is_filled(group, found)
 
   claim band.is_in_group(number, found, volume, layer.z) and group.has_brick(number % group_size)
@@ -135,7 +135,7 @@ proof fn brick_is_planned(
   require input.is_ready(),
     first <= number < first + count <= band.bricks(),
     was.entries.size == first * entry_size
-  require band.has_levels(found, was.groups.size, layer.z),
+  require band.has_slots(found, was.groups.size, layer.z),
     is_filled(group, found),
     plan.follows(was, group, count, quantizer)
 
@@ -170,7 +170,7 @@ proof fn one_more_group(plan: Plan, was: Plan, input: Input, found: Group, group
   spec count = min(band.bricks() - first, group_size)
 
   require input.is_ready(), was.is_right(first, band, layer, volume, quantizer), count > 0
-  require band.has_levels(found, was.groups.size, layer.z),
+  require band.has_slots(found, was.groups.size, layer.z),
     is_filled(group, found),
     plan.follows(was, group, count, quantizer)
 

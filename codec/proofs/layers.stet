@@ -6,26 +6,26 @@ spec fn Band.depth(self) -> Int {
   if min(@margin, @shape.z) % 2 == 0 { 4 } else { 2 }
 }
 
-spec fn Band.levels(self) -> Int { (8 + 2 * min(@margin, @shape.z)) / @depth() }
+spec fn Band.slots(self) -> Int { (8 + 2 * min(@margin, @shape.z)) / @depth() }
 
-// Whether some lanes have seen all that the nth group has in one half of a level.
-spec fn Band.is_level(
+// Whether some lanes have seen all that the nth group has in one half of a slot.
+spec fn Band.is_slot(
   self,
   found: Extremes,
   ring: ExtremesList,
-  level: Int,
+  slot: Int,
   half_y: Int,
   n: Int,
 ) -> Bool {
   every k in 0..lanes {
-    found.at(k).covers(ring.bounds((2 * level + half_y) * @half() + n * lanes + k))
+    found.at(k).covers(ring.bounds((2 * slot + half_y) * @half() + n * lanes + k))
   }
 }
 
-// Whether each quarter of a group has a level of the reaches, if it needs it.
-spec fn Band.has_level(self, reaches: [Extremes; 4], n: Int, z: Int, count: Int) -> Bool {
+// Whether each quarter of a group has a slot of the reaches, if it needs it.
+spec fn Band.has_slot(self, reaches: [Extremes; 4], n: Int, z: Int, count: Int) -> Bool {
   opaque
-  (start, level) = (count * @depth(), (z / @depth() + count) % @levels())
+  (start, slot) = (count * @depth(), (z / @depth() + count) % @slots())
   every quarter in 0..4 {
     is_needed = if quarter < 2 {
       start < 4 + 2 * min(@margin, @shape.z)
@@ -33,19 +33,18 @@ spec fn Band.has_level(self, reaches: [Extremes; 4], n: Int, z: Int, count: Int)
       start >= 4 and z + 4 < @shape.z
     }
 
-    if is_needed { @is_level(reaches[quarter], @reaches, level, quarter % 2, n) }
+    if is_needed { @is_slot(reaches[quarter], @reaches, slot, quarter % 2, n) }
   }
 }
 
-pub spec fn Band.has_levels(self, group: Group, n: Int, z: Int) -> Bool {
+pub spec fn Band.has_slots(self, group: Group, n: Int, z: Int) -> Bool {
   opaque
-  (every count in 0..@levels() { @has_level(group.reaches, n, z, count) })
-    and every quarter in 0..4 {
-      @is_level(group.blocks[quarter], @blocks, @block_level(z + quarter / 2 * 4), quarter % 2, n)
-    }
+  (every count in 0..@slots() { @has_slot(group.reaches, n, z, count) }) and every quarter in 0..4 {
+    @is_slot(group.blocks[quarter], @blocks, @block_slot(z + quarter / 2 * 4), quarter % 2, n)
+  }
 }
 
-proof fn level_stays(
+proof fn slot_stays(
   band: Band,
   reaches: [Extremes; 4],
   was: [Extremes; 4],
@@ -53,9 +52,9 @@ proof fn level_stays(
   z: Int,
   count: Int,
 ) {
-  require band.has_level(was, n, z, count),
+  require band.has_slot(was, n, z, count),
     every quarter in 0..4 { reaches[quarter].covers(was[quarter]) }
-  claim band.has_level(reaches, n, z, count)
+  claim band.has_slot(reaches, n, z, count)
 }
 
 pub proof fn places_in_ring_differ(a: Int, b: Int, size: Int) {
@@ -63,12 +62,12 @@ pub proof fn places_in_ring_differ(a: Int, b: Int, size: Int) {
   claim a % size != b % size
 }
 
-// A lane of a level has what was noted for its block.
+// A lane of a slot has what was noted for its block.
 proof fn lane_has_slice(
   band: Band,
   found: Extremes,
   ring: ExtremesList,
-  level: Int,
+  slot: Int,
   picture: Picture,
   margin: Int,
   number: Int,
@@ -82,8 +81,8 @@ proof fn lane_has_slice(
     left < band.shape.x,
     top < band.shape.y,
     picture.shape == band.shape
-  require band.has_rows(ring, level, picture, margin, band.block_rows()),
-    band.is_level(found, ring, level, block / 2 % 2, number / group_size)
+  require band.has_rows(ring, slot, picture, margin, band.block_rows()),
+    band.is_slot(found, ring, slot, block / 2 % 2, number / group_size)
 
   spec lane = number % group_size * 2 + block % 2
   claim has_around(found.at(lane), picture, left, top, margin)
@@ -92,15 +91,15 @@ proof fn lane_has_slice(
   (row, column) = (number / in_row * 2 + block / 2 % 2, number % in_row * 2 + block % 2)
   prove 0 <= row < band.block_rows() and 0 <= column < (band.shape.x + 3) / 4
   prove row % 2 == block / 2 % 2 and row / 2 == number / in_row
-  place = level * 2 * band.half() + band.row_start(row) + column
-  prove place == (2 * level + block / 2 % 2) * band.half() + number / group_size * lanes + lane
+  place = slot * 2 * band.half() + band.row_start(row) + column
+  prove place == (2 * slot + block / 2 % 2) * band.half() + number / group_size * lanes + lane
 }
 
 // A group has every voxel within the margin of its blocks, whichever layer that's in.
 pub proof fn group_has_brick(band: Band, group: Group, number: Int, volume: Volume, z: Int) {
   require 0 <= number < band.bricks(),
     band.is_ready(volume, z),
-    band.has_levels(group, number / group_size, z)
+    band.has_slots(group, number / group_size, z)
   claim band.is_in_group(number, group, volume, z)
 
   prove every block in 0..8 {
@@ -130,7 +129,7 @@ proof fn group_has_block(
   spec (left, top, front) = (corner.0, corner.1, corner.2)
   spec (n, lane, margin) = (number / group_size, number % group_size * 2 + block % 2, band.margin)
 
-  require 0 <= number < band.bricks(), band.is_ready(volume, z), band.has_levels(group, n, z)
+  require 0 <= number < band.bricks(), band.is_ready(volume, z), band.has_slots(group, n, z)
   require 0 <= block < 8, left < band.shape.x, top < band.shape.y, front < band.shape.z
 
   spec (own, reach) = (group.blocks[block / 2], group.reaches[block / 2])
@@ -144,7 +143,7 @@ proof fn group_has_block(
       band,
       own,
       band.blocks,
-      band.block_level(slice),
+      band.block_slot(slice),
       volume.picture(slice),
       0,
       number,
@@ -156,15 +155,15 @@ proof fn group_has_block(
     has_around(reach.at(lane), volume.picture(slice), left, top, margin)
   } by {
     count = (slice + min(margin, band.shape.z) - z) / band.depth()
-    level_of_slice(band, slice, z)
-    prove band.has_level(group.reaches, n, z, count)
+    slot_of_slice(band, slice, z)
+    prove band.has_slot(group.reaches, n, z, count)
       and band.has_reaches(volume.picture(slice), slice)
 
     lane_has_slice(
       band,
       reach,
       band.reaches,
-      band.reach_level(slice),
+      band.reach_slot(slice),
       volume.picture(slice),
       margin,
       number,
@@ -173,38 +172,38 @@ proof fn group_has_block(
   }
 }
 
-proof fn level_of_slice(band: Band, slice: Int, z: Int) {
+proof fn slot_of_slice(band: Band, slice: Int, z: Int) {
   require 0 <= z < band.shape.z,
     z % 8 == 0,
     max(z - band.margin, 0) <= slice < min(z + 8 + band.margin, band.shape.z)
 
   spec count = (slice + min(band.margin, band.shape.z) - z) / band.depth()
-  claim 0 <= count < band.levels()
-    and band.reach_level(slice) == (z / band.depth() + count) % band.levels()
+  claim 0 <= count < band.slots()
+    and band.reach_slot(slice) == (z / band.depth() + count) % band.slots()
 }
 
-// Whether a ring is as it was, apart from `count` levels from `first` on.
+// Whether a ring is as it was, apart from `count` slots from `first` on.
 spec fn are_kept(
   ring: ExtremesList,
   was: ExtremesList,
   first: Int,
   count: Int,
-  levels: Int,
+  slots: Int,
   size: Int,
 ) -> Bool {
   opaque
-  every level in first + count..first + levels { is_level_kept(ring, was, level, levels, size) }
+  every slot in first + count..first + slots { is_slot_kept(ring, was, slot, slots, size) }
 }
 
-spec fn is_level_kept(
+spec fn is_slot_kept(
   ring: ExtremesList,
   was: ExtremesList,
-  level: Int,
-  levels: Int,
+  slot: Int,
+  slots: Int,
   size: Int,
 ) -> Bool {
   opaque
-  levels > 0 and is_kept(ring, was, level % levels * size, size)
+  slots > 0 and is_kept(ring, was, slot % slots * size, size)
 }
 
 spec fn is_kept(ring: ExtremesList, was: ExtremesList, start: Int, size: Int) -> Bool {
@@ -214,38 +213,37 @@ spec fn is_kept(ring: ExtremesList, was: ExtremesList, start: Int, size: Int) ->
   }
 }
 
-proof fn kept_level_has_rows(
+proof fn kept_slot_has_rows(
   band: Band,
   ring: ExtremesList,
   was: ExtremesList,
-  level: Int,
+  slot: Int,
   picture: Picture,
   margin: Int,
 ) {
-  require picture.shape == band.shape,
-    is_kept(ring, was, level * (2 * band.half()), 2 * band.half())
-  require band.has_rows(was, level, picture, margin, band.block_rows())
-  claim band.has_rows(ring, level, picture, margin, band.block_rows())
+  require picture.shape == band.shape, is_kept(ring, was, slot * (2 * band.half()), 2 * band.half())
+  require band.has_rows(was, slot, picture, margin, band.block_rows())
+  claim band.has_rows(ring, slot, picture, margin, band.block_rows())
 }
 
 proof fn like_bands_agree(
   band: Band,
   other: Band,
   ring: ExtremesList,
-  level: Int,
+  slot: Int,
   picture: Picture,
   margin: Int,
 ) {
-  require band.is_like(other), other.has_rows(ring, level, picture, margin, other.block_rows())
-  claim band.has_rows(ring, level, picture, margin, band.block_rows())
+  require band.is_like(other), other.has_rows(ring, slot, picture, margin, other.block_rows())
+  claim band.has_rows(ring, slot, picture, margin, band.block_rows())
 }
 
 proof fn later_slices_stay(band: Band, was: Band, volume: Volume, z: Int) {
-  spec (size, block_levels) = (2 * was.half(), (11 + min(was.margin, was.shape.z)) / 4)
+  spec (size, block_slots) = (2 * was.half(), (11 + min(was.margin, was.shape.z)) / 4)
 
   require band.is_like(was), was.is_ready(volume, z), z + 8 < was.shape.z
-  require are_kept(band.blocks, was.blocks, z / 4, 2, block_levels, size)
-  require are_kept(band.reaches, was.reaches, z / was.depth(), 8 / was.depth(), was.levels(), size)
+  require are_kept(band.blocks, was.blocks, z / 4, 2, block_slots, size)
+  require are_kept(band.reaches, was.reaches, z / was.depth(), 8 / was.depth(), was.slots(), size)
 
   claim band.remembers(volume, z + 8)
 
@@ -253,28 +251,28 @@ proof fn later_slices_stay(band: Band, was: Band, volume: Volume, z: Int) {
   prove every slice in z + 8..volume.slices.size {
     band.has_blocks(volume.picture(slice), slice)
   } by {
-    prove is_level_kept(band.blocks, was.blocks, slice / 4, block_levels, size)
-    kept_level_has_rows(
+    prove is_slot_kept(band.blocks, was.blocks, slice / 4, block_slots, size)
+    kept_slot_has_rows(
       was,
       band.blocks,
       was.blocks,
-      was.block_level(slice),
+      was.block_slot(slice),
       volume.picture(slice),
       0,
     )
-    like_bands_agree(band, was, band.blocks, was.block_level(slice), volume.picture(slice), 0)
+    like_bands_agree(band, was, band.blocks, was.block_slot(slice), volume.picture(slice), 0)
   }
 
   prove every slice in max(z + 8 - was.margin, 0)..volume.slices.size {
     band.has_reaches(volume.picture(slice), slice)
   } by {
     count = (slice + min(was.margin, was.shape.z) - z) / was.depth()
-    prove is_level_kept(band.reaches, was.reaches, z / was.depth() + count, was.levels(), size)
-    kept_level_has_rows(
+    prove is_slot_kept(band.reaches, was.reaches, z / was.depth() + count, was.slots(), size)
+    kept_slot_has_rows(
       was,
       band.reaches,
       was.reaches,
-      was.reach_level(slice),
+      was.reach_slot(slice),
       volume.picture(slice),
       was.margin,
     )
@@ -282,7 +280,7 @@ proof fn later_slices_stay(band: Band, was: Band, volume: Volume, z: Int) {
       band,
       was,
       band.reaches,
-      was.reach_level(slice),
+      was.reach_slot(slice),
       volume.picture(slice),
       was.margin,
     )
@@ -308,23 +306,23 @@ pub proof fn one_more_slice(band: Band, was: Band, volume: Volume, slice: [u16],
       was,
       band.reaches,
       was.reaches,
-      was.reach_level(n),
+      was.reach_slot(n),
       volume.picture(n),
       was.margin,
       was.block_rows(),
     )
-    like_bands_agree(band, was, band.reaches, was.reach_level(n), volume.picture(n), was.margin)
+    like_bands_agree(band, was, band.reaches, was.reach_slot(n), volume.picture(n), was.margin)
     if n >= z {
       rows_stay(
         was,
         band.blocks,
         was.blocks,
-        was.block_level(n),
+        was.block_slot(n),
         volume.picture(n),
         0,
         was.block_rows(),
       )
-      like_bands_agree(band, was, band.blocks, was.block_level(n), volume.picture(n), 0)
+      like_bands_agree(band, was, band.blocks, was.block_slot(n), volume.picture(n), 0)
     }
   }
 }

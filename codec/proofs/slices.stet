@@ -10,9 +10,9 @@ spec fn Band.half(self) -> Int { (2 * @bricks() + 31) / 32 * 32 + 32 }
 spec fn Band.row_start(self, row: Int) -> Int { row % 2 * @half() + row / 2 * 2 * @shape.in_row() }
 
 // The place of a slice in each ring.
-spec fn Band.block_level(self, z: Int) -> Int { z / 4 % ((11 + min(@margin, @shape.z)) / 4) }
+spec fn Band.block_slot(self, z: Int) -> Int { z / 4 % ((11 + min(@margin, @shape.z)) / 4) }
 
-spec fn Band.reach_level(self, z: Int) -> Int {
+spec fn Band.reach_slot(self, z: Int) -> Int {
   margin = min(@margin, @shape.z)
   if margin % 2 == 0 {
     (z + margin) / 4 % (2 + margin / 2)
@@ -83,7 +83,7 @@ spec fn has_shift(part: Extremes, line: ExtremesList, start: Int, shift: Int) ->
 
 // Whether the first blocks of a row have seen their columns, and a margin on both sides.
 spec fn has_columns(
-  level: ExtremesList,
+  slot: ExtremesList,
   start: Int,
   columns: ExtremesList,
   margin: Int,
@@ -92,7 +92,7 @@ spec fn has_columns(
   opaque
   every block in 0..count {
     0 <= start + block < 1 << 64 and every i in 0..4 + 2 * margin {
-      level.bounds(start + block).covers(columns.bounds(4 * block + i))
+      slot.bounds(start + block).covers(columns.bounds(4 * block + i))
     }
   }
 }
@@ -107,11 +107,11 @@ pub spec fn has_around(bounds: Bounds, picture: Picture, left: Int, top: Int, ma
   }
 }
 
-// The same for each block in the first rows of a level.
+// The same for each block in the first rows of a slot.
 spec fn Band.has_rows(
   self,
   ring: ExtremesList,
-  level: Int,
+  slot: Int,
   picture: Picture,
   margin: Int,
   rows: Int,
@@ -119,7 +119,7 @@ spec fn Band.has_rows(
   opaque
   every row in 0..rows {
     every block in 0..(picture.shape.x + 3) / 4 {
-      place = level * 2 * @half() + @row_start(row) + block
+      place = slot * 2 * @half() + @row_start(row) + block
       0 <= place < 1 << 64
         and has_around(ring.bounds(place), picture, 4 * block, @from_y + 4 * row, margin)
     }
@@ -219,22 +219,22 @@ proof fn rows_stay(
   band: Band,
   ring: ExtremesList,
   was: ExtremesList,
-  level: Int,
+  slot: Int,
   picture: Picture,
   margin: Int,
   rows: Int,
 ) {
-  require ring.covers(was), band.has_rows(was, level, picture, margin, rows)
-  claim band.has_rows(ring, level, picture, margin, rows)
+  require ring.covers(was), band.has_rows(was, slot, picture, margin, rows)
+  claim band.has_rows(ring, slot, picture, margin, rows)
 
   prove every row in 0..rows {
     every block in 0..(picture.shape.x + 3) / 4 {
-      place = level * 2 * band.half() + band.row_start(row) + block
+      place = slot * 2 * band.half() + band.row_start(row) + block
       0 <= place < 1 << 64
         and has_around(ring.bounds(place), picture, 4 * block, band.from_y + 4 * row, margin)
     }
   } by {
-    place = level * 2 * band.half() + band.row_start(row) + block
+    place = slot * 2 * band.half() + band.row_start(row) + block
     prove 0 <= place < 1 << 64
       and has_around(was.bounds(place), picture, 4 * block, band.from_y + 4 * row, margin)
   }
@@ -244,22 +244,22 @@ proof fn one_more_row(
   band: Band,
   ring: ExtremesList,
   was: ExtremesList,
-  level: Int,
+  slot: Int,
   columns: ExtremesList,
   picture: Picture,
   margin: Int,
   row: Int,
 ) {
-  spec (start, top) = (level * 2 * band.half() + band.row_start(row), band.from_y + 4 * row)
+  spec (start, top) = (slot * 2 * band.half() + band.row_start(row), band.from_y + 4 * row)
   spec (side, count) = (min(margin, picture.shape.x), (picture.shape.x + 3) / 4)
 
-  require margin >= 0, ring.covers(was), band.has_rows(was, level, picture, margin, row)
+  require margin >= 0, ring.covers(was), band.has_rows(was, slot, picture, margin, row)
   require are_columns(columns, side, picture, top, margin, picture.shape.x),
     has_columns(ring, start, columns, side, count)
 
-  claim band.has_rows(ring, level, picture, margin, row + 1)
+  claim band.has_rows(ring, slot, picture, margin, row + 1)
 
-  rows_stay(band, ring, was, level, picture, margin, row)
+  rows_stay(band, ring, was, slot, picture, margin, row)
   prove every block in 0..count {
     0 <= start + block < 1 << 64
       and has_around(ring.bounds(start + block), picture, 4 * block, top, margin)
