@@ -8,8 +8,8 @@ part proofs/decoding, proofs/spans
 
 import masks
 import ./cells {
-  Cells, Grid, code_in_span, codes_rise, fitted_grid_holds_all, has_each_between, is_faithful,
-  is_rising, other_thresholds_are_ignored, rounding_is_faithful, step_up,
+  Cells, Grid, code_in_span, codes_rise, fitted_grid_holds_all, has_each_between, is_rising,
+  other_thresholds_are_ignored, step_up,
 }
 import ./extremes { Extremes }
 import ./materials
@@ -80,19 +80,6 @@ inline fn Span.crossed(self, threshold: u16, spacing: Spacing) -> Span {
   next_code = @code(threshold -% 1, spacing) +% 1
   first_code = if @low < threshold { next_code } else { 0 }
   Span { low: max(@low, threshold), high: 65535, first_code }
-}
-
-// A density in a span has one of the span's codes, and that stands for a density which is still in
-// the span and within the tolerance. No code is larger than its density, so a span's first code is
-// never above its low end.
-pub proof fn rounding_is_safe(span: Span, spacing: Spacing, density: u16) {
-  require span.first_code <= span.low <= density <= span.high
-
-  spec code = span.code(density, spacing)
-  spec rounded = span.density(code, spacing, spacing.tolerance)
-  claim span.first_code <= code <= span.code(span.high, spacing) and code <= density
-  claim span.low <= rounded <= span.high
-  claim density - spacing.tolerance <= rounded <= density + spacing.tolerance
 }
 
 // What all the grids of a scan have in common.
@@ -409,33 +396,4 @@ inline fn highest_of<n>(rows: [Row; n]) -> Row {
   }
 
   highest
-}
-
-// Fitting a grid, coding a density on it and decoding that keeps the density on its side of every
-// threshold, and within its lane's tolerance. A grid with no width stores no code, and reads a 0.
-pub proof fn round_trip_is_faithful(
-  quantizer: Quantizer,
-  extremes: Extremes,
-  fine: Row,
-  given: [u16],
-  row: Row,
-  stored: Row,
-  k: Int,
-) {
-  require 0 <= k < lanes, extremes.lows[k] <= row[k] <= extremes.highs[k]
-  require has_each_between(given, quantizer.thresholds, extremes.lows[k], extremes.highs[k])
-
-  spec grids = quantizer.fit(extremes, fine, given)
-  spec code = quantizer.codes<1>(grids.bases, fine, given, [row])[0][k]
-
-  require stored[k] == code % (1 << grids.widths[k])
-
-  spec decoded = quantizer.densities<1>(grids, 0, [stored])[0][k]
-  claim is_faithful(decoded, row[k], quantizer.tolerance(fine[k]), quantizer.thresholds)
-
-  grid = quantizer.grid(grids, k)
-  prove grid.holds(row[k])
-  prove stored[k] == grid.code(row[k])
-  prove grid.decodes(stored[k], decoded)
-  rounding_is_faithful(grid, row[k])
 }

@@ -109,12 +109,6 @@ pub spec fn Stack.is_inside(self, scan: Shape) -> Bool {
   @is_valid() and @columns.to <= columns and @rows.to <= rows and @slices.to <= slices
 }
 
-pub spec fn Stack.has_bricks_like(self, other: Stack) -> Bool {
-  @columns.brick_count() == other.columns.brick_count()
-    and @rows.brick_count() == other.rows.brick_count()
-    and @slices.brick_count() == other.slices.brick_count()
-}
-
 pub spec fn Stack.volume(self) -> Int { @columns.size() * @rows.size() * @slices.size() }
 
 // Whether there are `count` valid strips, each with a brick for every column of them.
