@@ -6,6 +6,7 @@ import parallel
 import ./brick {
   Stored, StoredScan, brick_side, entry_size, offset_at, offsets_rise, size_at, tag_at, value_at,
 }
+import ./cache
 import ./format { Damaged, Header, HeaderLayout, Trailer, TrailerLayout }
 import ./grey { BadWindow, GreyLevels, Scale, TooManyThresholds, Window }
 import ./grid { Quantizer }

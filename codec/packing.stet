@@ -12,6 +12,7 @@ import ./brick {
   Layout, Stored, blocks_in_brick, brick_side, entry_size, fine_flag, grid_size, grids_size,
   offset_at, split_tag, starts_rise, width_bits,
 }
+import ./cache
 import ./cells { Grid, has_each_between, is_rising }
 import ./grid { Quantizer, block_side, block_volume, max_width }
 import ./planes { CodeBytes, plane_size }
@@ -23,6 +24,10 @@ import ./stamps
 // Planes are written eight at a time, even past the end of a body, where the next one overwrites
 // them. So a body is handled as the start of a window that's large enough for any such write.
 const window_size = grids_size + blocks_in_brick * 32 * plane_size
+
+// A brick's voxels are in sixteen places that are far apart, which the processor may not follow by
+// itself. So they're asked for while the brick that's this many to their left is packed.
+const bricks_ahead = 4
 
 // Whether these are the counts of each material's voxels in the first bricks of a band.
 pub spec fn are_counts(
@@ -184,10 +189,10 @@ inline fn add_brick(
     bands.stored_place(column, 2 * row + 1, in_row),
   ]
   for slice in layer.slices {
-    for place in places { slice.prefetch(place + 4 * lanes) }
+    for place in places { slice.prefetch(place + bricks_ahead * lanes) }
   }
 
-  for line in 0..4 { output.prefetch(2048 + 64 * line) }
+  cache.prefetch_later_bodies(output)
 
   highest = group.first_material + group.highest[2 * n]
   source = Source { places, inside, thresholds: quantizer.thresholds[lowest..highest] }

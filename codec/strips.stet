@@ -77,6 +77,10 @@ simd fn Index.solid_strip(self, first: Size, count: Size, stamp: u32) -> Strip {
   Strip { first, number_step: 1, entries, stamp, ranges }
 }
 
+// The entries of a strip along y are far apart, so each would miss the cache. An entry takes little
+// work, so it's asked for this many bricks early, to arrive in time.
+const entries_ahead = 12
+
 simd fn Index.spread_strip(self, first: Size, number_step: Size, count: Size, stamp: u32) -> Strip {
   proved require count >= 1
     and 1 <= number_step
@@ -91,7 +95,7 @@ simd fn Index.spread_strip(self, first: Size, number_step: Size, count: Size, st
 
     prove 0 <= n * number_step <= (count - 1) * number_step
     number = first + n * number_step
-    @offsets.prefetch(number + 12 * number_step, @entries)
+    @offsets.prefetch(number + entries_ahead * number_step, @entries)
     entry = @entries.chunk(number, entry_size)
     entries.chunk(n, entry_size).copy_from(entry)
     size = brick.size_in(entry)
@@ -154,6 +158,10 @@ fn Strip.room_for_bodies(self) -> List<u8> {
   bodies
 }
 
+// The processor can't guess where the next range is, and copying one is much quicker than waiting
+// for it. So this many are kept on their way.
+const ranges_ahead = 8
+
 // Copies its bodies together, unless they're in just one range.
 fn Strip.gather(self, file: [u8]) -> List<u8> {
   proved require @is_sound(file.size)
@@ -165,8 +173,10 @@ fn Strip.gather(self, file: [u8]) -> List<u8> {
   for n, range in @ranges {
     invariant is_copied(bodies, addresses(@ranges[..n]), file)
 
-    if @ranges.get(n + 8) is some(later) {
-      for at in later.at..later.at + later.size + 63 by 64 { file.prefetch(at) }
+    if @ranges.get(n + ranges_ahead) is some(later) {
+      // A range may start partway through a line, and so end in one more.
+      end = later.at + later.size + cache.line_size - 1
+      for at in later.at..end by cache.line_size { file.prefetch(at) }
     }
 
     proof one_more_range(@ranges, n)
@@ -355,6 +365,10 @@ fn Index.lowest_voxel(self, number: Size) -> Point {
   }
 }
 
+// Checking is the first to read a body, and has little other work to do while it waits. So it asks
+// for one more cache line than decoding does.
+const lines_for_each_check = 5
+
 // Returns the number of its first damaged brick.
 simd fn Strip.find_damage(self, bodies: [u8]) -> Size? {
   spec count = @entries.size / entry_size
@@ -375,7 +389,7 @@ simd fn Strip.find_damage(self, bodies: [u8]) -> Size? {
     prove tag_at(entry, 0) == tag_at(@entries, n)
       and value_at(entry, 0) == value_at(@entries, n)
       and size == size_at(@entries, n)
-    for line in 0..5 { rest.prefetch(2048 + 64 * line) }
+    cache.prefetch_later_bodies(rest, lines_for_each_check)
     number = @first + n * @number_step
     if not brick.is_intact(entry, rest[..size], number, @stamp) { return number }
     rest = rest[size..]

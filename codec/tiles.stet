@@ -12,6 +12,7 @@ import ./brick {
   Layout, Stored, brick_side, entry_size, fine_flag, grid_size, grids_size, offset_at, split_tag,
   width_bits,
 }
+import ./cache
 import ./grid { Grids, Quantizer, block_side, block_volume, max_width }
 import ./planes { CodeBytes, plane_size }
 import ./rows { Row, four, lanes, put_row, row_at }
@@ -476,7 +477,7 @@ inline fn next_brick<n>(
   rest = bodies[at..]
   size = brick.body_size(entry[0], value)
   at += size
-  for line in 0..4 { rest.prefetch(2048 + 64 * line) }
+  cache.prefetch_later_bodies(rest)
   if rest.size < window_size { spare[..size].copy_from(rest[..size]) }
   window = if rest.size < window_size { spare[..] } else { rest[..window_size] }
   decode(u32(entry[0]) | (u32(value) << 8), window)
@@ -670,7 +671,9 @@ inline fn copy_line(source: [u16], edit target: [u16]) {
 // Each tile asks for its own size of the output, so that all of its batch's part is in the cache by
 // the time that it's delivered.
 inline fn Crop.prefetch(self, column: Size, output: [u16]) {
-  at = column % brick_side * @width + column / brick_side * 64
+  // Eight tiles side by side are as wide as one has voxels, so each takes one of their lines.
+  tile_area = brick_side * brick_side
+  at = column % brick_side * @width + column / brick_side * tile_area
   output.prefetch(at)
   output.prefetch(at + lanes)
 }
