@@ -27,7 +27,7 @@ test "a download that was resumed after the scan was replaced is refused" {
   // The header and the one body have arrived.
   end = plain.bodies(earlier, cube, one_threshold)[0].end
   mixed = earlier[..end] + later[end..]
-  expect Scan.open(mixed).voxels() fails :bad_brick(Point { x: 0, y: 0, z: 0 })
+  expect Scan.open(mixed).voxels() fails :bad_brick(zero)
 }
 
 test "a file that was overwritten after its index was read is refused" {
@@ -109,18 +109,14 @@ test "a cut-out that has parts of another file can be neither decoded nor cut" (
     copy source,
   ]
 
+  bodies = plain.cut_bodies(file, corner, box, one_threshold)
   var rng = random.new(seed)
   for other in others {
-    for mixed in mixtures(
-      file,
-      other,
-      plain.cut_bodies(file, corner, box, one_threshold),
-      edit rng,
-    ) {
+    for mixed in mixtures(file, other, bodies, edit rng) {
       if mixed == file or mixed == other { continue }
       opened = Scan.open(mixed) catch _ { continue }
       expect opened.voxels() fails :bad_brick(_)
-      expect opened.cut(Point { x: 0, y: 0, z: 0 }, opened.index.shape) fails :bad_brick(_)
+      expect opened.cut(zero, opened.index.shape) fails :bad_brick(_)
     }
   }
 }
@@ -136,17 +132,17 @@ fn mixtures(file: [u8], other: [u8], bodies: [plain.Body], edit rng: random.Rng)
 }
 
 test "cut-outs of version 1 files refuse each other's bricks" {
-  corner = Point { x: 0, y: 0, z: 0 }
   files = [1, 2].map(z => {
     volume = Volume { shape: cube, voxels: Scan.open(with_bone_from(z)).voxels() }
-    Scan.open(plain.compress(volume, one_threshold, 1)).cut(corner, cube)
+    Scan.open(plain.compress(volume, one_threshold, 1)).cut(zero, cube)
   })
 
   expect files[0].size == files[1].size
-  end = plain.cut_bodies(files[0], corner, cube, one_threshold)[0].end
-  expect Scan.open(files[0][..end] + files[1][end..]).voxels() fails :bad_brick(corner)
+  end = plain.cut_bodies(files[0], zero, cube, one_threshold)[0].end
+  expect Scan.open(files[0][..end] + files[1][end..]).voxels() fails :bad_brick(zero)
 }
 
+// The next tests use two scans that differ only in where their pit is.
 const two_bricks = Shape { x: 16, y: 8, z: 8 }
 const one_voxel = Shape { x: 1, y: 1, z: 1 }
 const pit_a = Point { x: 0, y: 1, z: 2 }

@@ -126,7 +126,7 @@ test "any scan in version 1 or 2 is read just as it is in version 4" (
 test "an uncut scan's origin is (0, 0, 0), in every version" {
   original = samples.patchwork_volume(Shape { x: 7, y: 2, z: 3 }, 4, 1)
   file = plain.compress(original, samples.settings, each(u16(1), 2, 4))
-  expect Scan.open(file).index.origin == Point { x: 0, y: 0, z: 0 }
+  expect Scan.open(file).index.origin == zero
 }
 
 test "the spelled-out cut-out in version 3 is still read" {
@@ -180,7 +180,7 @@ test "a cut-out is the plain version's, from any version of its source" (
 ) {
   original = patchwork_volume(Shape { x, y, z }, share, seed)
   source = if version == 3 or version == 5 {
-    plain.cut(original, samples.settings, Point { x: 0, y: 0, z: 0 }, original.shape, version)
+    plain.cut(original, samples.settings, zero, original.shape, version)
   } else {
     plain.compress(original, samples.settings, version)
   }
