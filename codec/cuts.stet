@@ -160,7 +160,6 @@ fn join(strips: [Bricks]) -> Joined {
     }
 
     own = strip.bodies[..bounds[n + 1] - bounds[n]]
-    proof own_bodies_are_copy(strip, own)
     entries.extend(strip.entries)
     bodies.extend(own)
   }
@@ -174,11 +173,8 @@ fn Joined.seal(edit self, strips: [Bricks], first: Size, width: Size) -> List<Li
   proved require @is_of(strips)
   claim @is_of(strips)
 
-  spec unsealed = @bodies
-
   // allow(slow-guard): the check takes one step for each strip.
   parallel.map_parts(edit @bodies, @bounds, (n, edit own) => {
-    invariant @bodies.size == unsealed.size and @bodies[@bounds[n]..] == unsealed[@bounds[n]..]
     invariant every done in 0..n {
       has_copy(@bodies, @bounds[done], @bounds[done + 1], strips[done])
     }

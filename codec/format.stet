@@ -258,7 +258,6 @@ pub fn Header.read(layout: HeaderLayout, take bytes: List<u8>, file_size: Size) 
 
   (common, rest) = (bytes[..layout.thresholds_end()], bytes[layout.thresholds_end()..])
   (shape, settings) = read_common_header(common)
-  proof description_stays(common, bytes, shape, settings)
   voxel_count = shape.voxel_count() else fail Damaged.bad_header
 
   origin = read_origin(rest, shape, file_size - bytes.size)

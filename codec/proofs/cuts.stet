@@ -52,17 +52,6 @@ spec fn Joined.is_of(self, strips: [Bricks]) -> Bool {
     and every n, strip in strips { has_copy(@bodies, @bounds[n], @bounds[n + 1], strip) }
 }
 
-proof fn own_bodies_are_copy(strip: Bricks, own: [u8]) {
-  require own.is_prefix_of(strip.bodies), brick.are_whole(strip.entries, own)
-  claim is_copy(own, strip)
-
-  prove every n in 0..strip.entries.size / entry_size {
-    Stored.at(strip.entries, own, n) == Stored.at(strip.entries, strip.bodies, n)
-  } by {
-    brick.brick_stays(strip.entries, own, strip.entries, strip.bodies, n)
-  }
-}
-
 proof fn strip_follows_on(
   entries: [u8],
   bodies: [u8],
@@ -80,11 +69,6 @@ proof fn strip_follows_on(
   claim is_joined(entries + strip.entries, bodies + own, strips[..n + 1], width)
 
   brick.bricks_follow_on(entries, bodies, strip.entries, own)
-  prove every k in 0..(n + 1) * width {
-    strips[..n + 1].get(k / width) is some(found)
-      and Stored.at(entries + strip.entries, bodies + own, k)
-        == Stored.at(found.entries, found.bodies, k % width)
-  }
 }
 
 // So the first `count` copies are those strips' bricks, one after another.
@@ -111,7 +95,6 @@ proof fn copies_are_joined(joined: Joined, strips: [Bricks], width: Int, count: 
       n,
       joined.bodies[start..end],
     )
-    prove joined.bodies[..start] + joined.bodies[start..end] == joined.bodies[..end]
   }
 }
 
