@@ -218,8 +218,14 @@ fn Index.gather_strips(self, stack: Stack, file: [u8]) -> Gathered {
   proof strips_are_sound(self, strips, stack)
   prove every strip in strips { strip.is_sound(file.size) }
 
-  // With `parallel.map` here, the release of a program that imports the package can't be proved.
-  copies = parallel.filled_by(strips.size, n => strips[n].gather(file))
+  // Only a slice across x has bodies that are apart, and so any copying to share among the cores.
+  copies = if stack.axis == :x {
+    // With `parallel.map` here, the release of a program that imports the package can't be proved.
+    parallel.filled_by(strips.size, n => strips[n].gather(file))
+  } else {
+    List.filled_by(strips.size, n => strips[n].gather(file))
+  }
+
   Gathered { strips, copies }
 }
 
