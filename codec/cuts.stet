@@ -96,16 +96,22 @@ fn Cutter.add_layer(edit self, layer: Stack, strips: [Bricks], quantizer: Quanti
 
   count_layer(layer, strips, quantizer, edit @counts)
 
-  width = layer.columns.brick_count()
-  var joined = join(strips)
-  digests = joined.seal(strips, @entries.size / entry_size, width)
-  proof copies_are_joined(joined, strips, width, strips.size)
+  (first, width) = (@entries.size / entry_size, layer.columns.brick_count())
+  (entries, joined) = join(strips, proof_only(width))
+  var bodies = joined
+  stamps.seal(entries, first, edit bodies)
+
+  // The source's strips differ from their copies only in checksums, so they give the same digests.
+  digests = parallel.filled_by(strips.size, row => {
+    stamps.digests_of(strips[row].entries, first + row * width, strips[row].bodies)
+  })
+
   stamp = stamps.of_layer(digests.map(strip => strip[..]))
-  stamps.apply(stamp, joined.entries, edit joined.bodies)
+  stamps.apply(stamp, entries, edit bodies)
 
   @layer_stamps.push(stamp)
-  @entries.extend(joined.entries)
-  joined.bodies
+  @entries.extend(entries)
+  bodies
 }
 
 // Whether it's an earlier Cutter with more layers.
@@ -137,55 +143,23 @@ inline fn Cutter.trailer(self) -> List<u8> {
   format.trailer(@header, @layer_stamps, @entries, @counts)
 }
 
-// Copies of some strips, one after another. The nth's bodies are from its bound up to the next.
-type Joined { entries: List<u8>, bodies: List<u8>, bounds: List<Int> }
+// Returns the entries and the bodies of some strips, which have `width` bricks each.
+fn join(strips: [Bricks], width: ProofOnly<Int>) -> (List<u8>, List<u8>) {
+  proved require width >= 1 and every strip in strips { strip.entries.size == width * entry_size }
+  claim is_joined(result.0, result.1, strips, width)
 
-fn join(strips: [Bricks]) -> Joined {
-  proved require every strip in strips { strip.entries.size % entry_size == 0 }
-  claim result.is_of(strips)
-
-  var bounds = List.filled(strips.size + 1, 0)
-  for n, strip in strips {
-    invariant bounds.size == strips.size + 1 and are_bounds(bounds, strips, n)
-
-    bounds[n + 1] = bounds[n] + brick.bodies_size(strip.entries)
-  }
-
+  sizes = strips.map(strip => brick.bodies_size(strip.entries))
   var entries = List<u8>(), bodies = List<u8>()
-  bodies.reserve_exact(bounds[strips.size])
+  bodies.reserve_exact(sizes.sum())
   for n, strip in strips {
-    invariant entries == entries_of(strips, n) and bodies.size == bounds[n]
-    invariant every done in 0..n {
-      has_copy(bodies, bounds[done], bounds[done + 1], strips[done])
-    }
+    // The earlier strips are copied, with nothing between their bodies.
+    invariant is_joined(entries, bodies, strips[..n], width)
 
-    own = strip.bodies[..bounds[n + 1] - bounds[n]]
+    own = strip.bodies[..sizes[n]]
+    proof strip_follows_on(entries, bodies, strips, width, n, own)
     entries.extend(strip.entries)
     bodies.extend(own)
   }
 
-  Joined { entries, bodies, bounds }
-}
-
-// Seals the copies, and returns each one's digests. They have `width` bricks each, which are
-// numbered from `first`.
-fn Joined.seal(edit self, strips: [Bricks], first: Size, width: Size) -> List<List<u8>> {
-  proved require @is_of(strips)
-  claim @is_of(strips)
-
-  // allow(slow-guard): the check takes one step for each strip.
-  parallel.map_parts(edit @bodies, @bounds, (n, edit own) => {
-    invariant every done in 0..n {
-      has_copy(@bodies, @bounds[done], @bounds[done + 1], strips[done])
-    }
-
-    seal_strip(strips[n], first + n * width, edit own)
-  })
-}
-
-inline fn seal_strip(strip: Bricks, first_number: Size, edit bodies: [u8]) -> List<u8> {
-  proved require is_copy(bodies, strip)
-  claim is_copy(bodies, strip)
-
-  stamps.seal(strip.entries, first_number, edit bodies)
+  (entries, bodies)
 }

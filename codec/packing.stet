@@ -124,8 +124,8 @@ pub simd fn pack(
   // Reading a body just after it was written would stall, so the checksums come last.
   prove band.brick_count() / in_row * in_row == count
   first_number = brick.number_at(Point { x: 0, y: band.from_y, z: layer.z }, band.shape)
-  digests = stamps.seal(plan.entries, first_number, edit output)
-  Packed { counts, digests }
+  stamps.seal(plan.entries, first_number, edit output)
+  Packed { counts, digests: stamps.digests_of(plan.entries, first_number, output) }
 }
 
 // Counts one brick's voxels, and writes all but the checksum of its body. Returns the size of that.

@@ -10,29 +10,29 @@
 // brick's number. A CRC won't do for either hash. It's linear, so a small change in one brick can
 // cancel a like change in another, or the difference between two bricks' numbers.
 //
-// Stamping a layer takes three steps, and each needs what the one before it returns:
-//   1. `seal` each of its bands or strips, which can be done on separate cores.
-//   2. Give all their digests to `of_layer`, in the file's order.
-//   3. `apply` that stamp to each body, just once. Sealing a body again would remove its stamp.
+// Compressing and cutting both stamp a layer by `seal`, `digests_of`, `of_layer` and `apply`, in
+// that order. `apply` has to come last, and just once, since sealing or applying again would remove
+// the stamp. The first two could change places, as a digest leaves out the checksum.
+//
+// `seal` is apart from `apply` so that it can read each body while that's still cached. Merging
+// them made compressing with tolerances of 0 take about 5% more CPU time.
 
 import xxh
 import ./brick { Stored, checksum_size, entry_size, offset_at }
 
 const digest_size = entry_size + 8
 
-// Ends each body with its checksum, which has no stamp yet, and returns their digests.
-pub simd fn seal(entries: [u8], first_number: Size, edit bodies: [u8]) -> List<u8> {
+// Ends each body with its checksum, which has no stamp yet.
+pub simd fn seal(entries: [u8], first_number: Size, edit bodies: [u8]) {
   claim are_same_bricks(entries, bodies, old bodies)
 
   set_checksums(entries, edit bodies, (n, body) => {
     brick.checksum(body[..body.size - checksum_size], first_number + n)
   })
-
-  digests_of(entries, first_number, bodies)
 }
 
 // Returns the digests of some bodies, one after another.
-fn digests_of(entries: [u8], first_number: Size, bodies: [u8]) -> List<u8> {
+pub fn digests_of(entries: [u8], first_number: Size, bodies: [u8]) -> List<u8> {
   var digests = List<u8>(), rest = bodies
   digests.reserve_exact(entries.size / entry_size * digest_size)
   for n in 0..entries.size / entry_size {
@@ -47,7 +47,7 @@ fn digests_of(entries: [u8], first_number: Size, bodies: [u8]) -> List<u8> {
   digests
 }
 
-// Returns a layer's stamp, given the digests of each of its bands or strips.
+// Returns a layer's stamp, given the digests of each of its bands or strips, in the file's order.
 pub fn of_layer(digests: [[u8]]) -> u32 {
   var hash = xxh.Xxh64.new()
   for part in digests { hash.add(part) }

@@ -14,44 +14,6 @@ spec fn is_joined(entries: [u8], bodies: [u8], strips: [Bricks], width: Int) -> 
     }
 }
 
-// Whether some bytes are just a strip's bodies, with any checksums.
-spec fn is_copy(bodies: [u8], strip: Bricks) -> Bool {
-  opaque
-  brick.are_whole(strip.entries, bodies)
-    and stamps.are_same_bricks(strip.entries, bodies, strip.bodies)
-}
-
-spec fn has_copy(bodies: [u8], start: Int, end: Int, strip: Bricks) -> Bool {
-  0 <= start <= end <= bodies.size and is_copy(bodies[start..end], strip)
-}
-
-// The entries of the first `count` strips.
-spec fn entries_of(strips: [Bricks], count: Int) -> [u8] {
-  decreases count
-
-  if 0 < count <= strips.size {
-    entries_of(strips, count - 1) + strips[count - 1].entries
-  } else {
-    []
-  }
-}
-
-// Whether they leave just enough room for the bodies of each of the first `count` strips.
-spec fn are_bounds(bounds: [Int], strips: [Bricks], count: Int) -> Bool {
-  0 <= count <= strips.size and count < bounds.size and bounds[0] == 0 and every n in 0..count {
-    entries = strips[n].entries
-    bounds[n + 1] == bounds[n] + offset_at(entries, entries.size / entry_size)
-  }
-}
-
-spec fn Joined.is_of(self, strips: [Bricks]) -> Bool {
-  @entries == entries_of(strips, strips.size)
-    and @bounds.size == strips.size + 1
-    and @bounds[0] == 0
-    and @bounds[strips.size] == @bodies.size
-    and every n, strip in strips { has_copy(@bodies, @bounds[n], @bounds[n + 1], strip) }
-}
-
 proof fn strip_follows_on(
   entries: [u8],
   bodies: [u8],
@@ -64,37 +26,21 @@ proof fn strip_follows_on(
 
   spec strip = strips[n]
 
-  require strip.entries.size == width * entry_size, is_copy(own, strip)
+  require strip.entries.size == width * entry_size,
+    own.is_prefix_of(strip.bodies),
+    brick.are_whole(strip.entries, own)
 
   claim is_joined(entries + strip.entries, bodies + own, strips[..n + 1], width)
 
   brick.bricks_follow_on(entries, bodies, strip.entries, own)
-}
-
-// So the first `count` copies are those strips' bricks, one after another.
-proof fn copies_are_joined(joined: Joined, strips: [Bricks], width: Int, count: Int) {
-  require joined.is_of(strips), 0 <= count <= strips.size
-  require width >= 1, every strip in strips { strip.entries.size == width * entry_size }
-  claim is_joined(
-    entries_of(strips, count),
-    joined.bodies[..joined.bounds[count]],
-    strips[..count],
-    width,
-  )
-  decreases count
-
-  if count > 0 {
-    n = count - 1
-    (start, end) = (joined.bounds[n], joined.bounds[count])
-    copies_are_joined(joined, strips, width, n)
-    strip_follows_on(
-      entries_of(strips, n),
-      joined.bodies[..start],
-      strips,
-      width,
-      n,
-      joined.bodies[start..end],
-    )
+  prove every k in 0..(n + 1) * width {
+    strips[..n + 1].get(k / width) is some(found)
+      and Stored.at(entries + strip.entries, bodies + own, k)
+        == Stored.at(found.entries, found.bodies, k % width)
+  } by {
+    if k >= n * width {
+      brick.brick_stays(strip.entries, own, strip.entries, strip.bodies, k % width)
+    }
   }
 }
 
